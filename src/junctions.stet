@@ -1,0 +1,35 @@
+// How an editor adds, changes and removes junctions.
+import calls { Edit, Seen }
+import server/backend { Staff, Tx }
+import ../share/trail { Junction }
+import ./access
+import ./names
+import ./state { State }
+
+// allow(mass-assignment): An editor sets every field.
+export mutation add(_: Staff, edit db: State, edit tx: Tx, junction: Junction) -> Text {
+  id = tx.new_id()
+  check_name(db, id, junction.name)
+  db.junctions.insert(id, junction)
+  id
+}
+
+// allow(mass-assignment): An editor sets every field.
+export mutation update(_: Staff, edit db: State, id: Text, change: Edit<Junction>) -> Junction {
+  junction = change.over(access.junction(db, id))
+  check_name(db, id, junction.name)
+  db.junctions.put(id, junction)
+  junction
+}
+
+// allow(mass-assignment): What was seen is only compared.
+export mutation remove(_: Staff, edit db: State, id: Text, seen: Seen<Junction>) {
+  junction = db.junctions.get(id) else return
+  seen.check_unchanged(junction)
+  db.junctions.remove(id)
+}
+
+fn check_name(db: State, id: Str, name: Str) {
+  others = db.junctions.all().to_list().filter(row => row.0 != id)
+  names.check_is_free(name, "junction", others.map(row => Text(row.1.name)))
+}
