@@ -2,7 +2,7 @@
 // only an editor or an admin can supply.
 import calls
 import server/backend { User }
-import ../share/trail { Junction }
+import ../share/trail { Junction, Segment }
 import ./roles { Role }
 import ./state { State }
 
@@ -10,4 +10,8 @@ pub fn is_editor(user: User) -> Bool { user.role >= Role.editor.rank() }
 
 pub fn junction(db: State, id: Str) -> Junction {
   db.junctions.get(id) else fail calls.not_found("That junction has been removed.")
+}
+
+pub fn segment(db: State, id: Str) -> Segment {
+  db.segments.get(id) else fail calls.not_found("That segment has been removed.")
 }

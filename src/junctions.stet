@@ -26,6 +26,12 @@ export mutation update(_: Staff, edit db: State, id: Text, change: Edit<Junction
 export mutation remove(_: Staff, edit db: State, id: Text, seen: Seen<Junction>) {
   junction = db.junctions.get(id) else return
   seen.check_unchanged(junction)
+  meeting_here = db.segments.all_with_key(it => it.junction, id).values()
+  if not meeting_here.is_empty() {
+    listed = meeting_here.map(segment => Text(segment.name)).join(", ")
+    fail calls.invalid("First move or remove the segments that end at {junction.name}: {listed}.")
+  }
+
   db.junctions.remove(id)
 }
 

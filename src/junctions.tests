@@ -57,7 +57,7 @@ test "anyone can read the junctions, and only an editor can add one" with test_t
     expect anonymous().send(adding) fails e and e.kind is :signed_out
     _ = signed_in("admin").send(adding)
     expect anonymous().send(Server.network.atlas()).junctions.size == 1
-    tab = ann.open_tab("/network")
+    tab = ann.open_tab("/network?show=junctions")
     expect tab.is_visible("Ford") and not tab.is_visible("Edit Ford")
     expect not tab.is_visible("Add a junction")
   })

@@ -1,8 +1,13 @@
 // The network as anyone may read it.
-import server/backend { User }
+import server/backend { Staff, User }
 import ../share/atlas { Atlas }
 import ./state { State }
 
-pub fn atlas_of(db: State) -> Atlas { Atlas { junctions: db.junctions.all().to_map() } }
+pub fn atlas_of(db: State) -> Atlas {
+  Atlas { junctions: db.junctions.all().to_map(), segments: db.segments.all().to_map() }
+}
 
 export query atlas(_user: User?, db: State) -> Atlas by anyone { atlas_of(db) }
+
+// An editor's screens await this one, so that anyone else is told before they fill in a form.
+export query atlas_to_edit(_: Staff, db: State) -> Atlas { atlas_of(db) }

@@ -3,7 +3,7 @@
 import server/members
 import server/saved_state
 import server/store
-import ../share/trail { Junction }
+import ../share/trail { Junction, Segment }
 import ./roles { Role }
 
 // A form shows the message that follows each `where`.
@@ -14,6 +14,16 @@ pub type State {
   // By user id. Show these to others, and not email addresses.
   pub names: store.Table<Text, UserName> = store.Table(),
   pub junctions: store.Table<Text, Junction> = store.Table(),
+  pub segments: store.Table<Text, Segment, store.InMemory, SegmentIndexes> = store.Table(),
+}
+
+pub data SegmentIndexes { junction: store.Index<Text> }
+
+pub SegmentIndexes is store.Indexes<Text, Segment> {
+  fn add_keys(edit self, _id: Text, segment: Segment) {
+    @junction.add(segment.from)
+    @junction.add(segment.to)
+  }
 }
 
 pub State is store.Tables
@@ -37,17 +47,35 @@ pub State is saved_state.Stored {
   // This runs after every change, and if a rule is broken, nothing is saved. Each `proved require`
   // has `stet prove` show that no mutation can break that rule.
   fn rules(before: State, after: State, edit tx: saved_state.Tx) {
-    State { names, junctions } = after
+    State { names, junctions, segments } = after
     is_editor = tx.role >= Role.editor.rank()
 
     only_own_name = names.all_changes(before.names, (member_id, _, _) => member_id == tx.user_id)
     tx.guard_rule("only an editor can set someone else's name", only_own_name or is_editor)
 
     guides_are_untouched = junctions.all_changes(before.junctions, (_, _, _) => false)
+      and segments.all_changes(before.segments, (_, _, _) => false)
     kept_guides = tx.keeps_rule(
       "only an editor can change what guides are made from",
       is_editor or guides_are_untouched,
     )
     proved require kept_guides
+  }
+
+  // These are true of all the rows. They're checked after every change, and when a new release
+  // starts.
+  fn invariants(before: State, after: State, edit checks: saved_state.Checks) {
+    State { junctions, segments, .. } = after
+
+    ends_exist = segments.all_new_values(
+      before.segments,
+      segment => (segment.from, segment.to),
+      ((from, to)) => junctions.has(from) and junctions.has(to),
+    )
+    ends_stay = junctions.all_changes(before.junctions, (id, _, _) => {
+      junctions.has(id) or segments.count_by(it => it.junction, id) == 0
+    })
+
+    checks.guard_rule("a segment's junctions exist", ends_exist and ends_stay)
   }
 }

@@ -3,9 +3,22 @@
 
 const ford = Junction { name: "Ford", height: 100 }
 
+const lane = Segment {
+  name: "Lane",
+  from: "ford",
+  to: "mill",
+  distance: 900,
+  climb: 0,
+  descent: 0,
+  directions: "Go east.",
+  directions_back: "Go west.",
+}
+
 fn sample_state() -> State {
   var sample = State {}
   sample.junctions.insert("ford", ford)
+  sample.junctions.insert("mill", Junction { name: "Mill", height: 100 })
+  sample.segments.insert("lane", lane)
   sample
 }
 
@@ -31,4 +44,10 @@ test "only an editor can set someone else's name" {
 test "only an editor can change what guides are made from" {
   expect is_only_for_editors(db => db.junctions.put("new", ford))
   expect is_only_for_editors(db => db.junctions.put("ford", Junction { ..ford, height: 101 }))
+  expect is_only_for_editors(db => db.segments.put("lane", Segment { ..lane, climb: 5 }))
+}
+
+test "a segment's junctions exist" {
+  expect not is_allowed("ed", db => db.segments.put("new", Segment { ..lane, to: "nowhere" }))
+  expect not is_allowed("ed", db => db.junctions.remove(each("ford", "mill")))
 }

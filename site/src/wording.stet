@@ -1,3 +1,9 @@
 // How figures are written, so that every screen writes them alike.
+import locale
+
+pub fn distance(meters: Int) -> Text {
+  if meters < 1_000 { return "{meters} m" }
+  "{locale.number(F64(meters) / 1_000.0, max_decimals: 2)} km"
+}
 
 pub fn height(meters: Int) -> Text { "{meters.with_commas()} m" }

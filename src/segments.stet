@@ -1,0 +1,40 @@
+// How an editor adds, changes and removes segments.
+import calls { Edit, Seen }
+import server/backend { Staff, Tx }
+import ../share/trail { Segment }
+import ./access
+import ./names
+import ./state { State }
+
+// allow(mass-assignment): An editor sets every field.
+export mutation add(_: Staff, edit db: State, edit tx: Tx, segment: Segment) -> Text {
+  id = tx.new_id()
+  check_fits(db, id, segment)
+  db.segments.insert(id, segment)
+  id
+}
+
+// allow(mass-assignment): An editor sets every field.
+export mutation update(_: Staff, edit db: State, id: Text, change: Edit<Segment>) -> Segment {
+  segment = change.over(access.segment(db, id))
+  check_fits(db, id, segment)
+  db.segments.put(id, segment)
+  segment
+}
+
+// allow(mass-assignment): What was seen is only compared.
+export mutation remove(_: Staff, edit db: State, id: Text, seen: Seen<Segment>) {
+  segment = db.segments.get(id) else return
+  seen.check_unchanged(segment)
+  db.segments.remove(id)
+}
+
+fn check_fits(db: State, id: Str, segment: Segment) {
+  others = db.segments.all().to_list().filter(row => row.0 != id)
+  names.check_is_free(segment.name, "segment", others.map(row => Text(row.1.name)))
+  for (field, junction) in [("from", segment.from), ("to", segment.to)] {
+    if not db.junctions.has(junction) {
+      fail calls.invalid("That junction has been removed.", field: field)
+    }
+  }
+}
