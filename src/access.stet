@@ -2,6 +2,7 @@
 // only an editor or an admin can supply.
 import calls
 import server/backend { User }
+import ../share/route { Route }
 import ../share/trail { Junction, Segment }
 import ./roles { Role }
 import ./state { State }
@@ -14,4 +15,8 @@ pub fn junction(db: State, id: Str) -> Junction {
 
 pub fn segment(db: State, id: Str) -> Segment {
   db.segments.get(id) else fail calls.not_found("That segment has been removed.")
+}
+
+pub fn route(db: State, id: Str) -> Route {
+  db.routes.get(id) else fail calls.not_found("That route has been removed.")
 }

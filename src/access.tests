@@ -50,7 +50,7 @@ fn set_up_users(name: Str) -> Customer {
     people: [user],
     staff: [copy admin, copy clerk],  // They may see every user's data.
     staff_only: [
-      "/_calls/people/*", "/_calls/junctions/*", "/_calls/segments/*",
+      "/_calls/people/*", "/_calls/club_routes/*", "/_calls/junctions/*", "/_calls/segments/*",
       "/_calls/network/atlas_to_edit",
     ],
     refused: [(signed_out, "/_calls/account/my_name"), (clerk, only_for_admins)],

@@ -3,6 +3,7 @@ import server/backend
 import server/http
 import ./account
 import ./account_mail
+import ./club_routes
 import ./junctions
 import ./network
 import ./people
@@ -20,6 +21,7 @@ pub fn config() -> http.Config {
 // A file's add_routes serves its queries and mutations.
 pub fn add(edit router: backend.Router) {
   account.add_routes(edit router)
+  club_routes.add_routes(edit router)
   junctions.add_routes(edit router)
   network.add_routes(edit router)
   people.add_routes(edit router)

@@ -1,6 +1,7 @@
 // How an editor adds, changes and removes segments.
 import calls { Edit, Seen }
 import server/backend { Staff, Tx }
+import ../share/route { Route }
 import ../share/trail { Segment }
 import ./access
 import ./names
@@ -19,6 +20,7 @@ export mutation update(_: Staff, edit db: State, id: Text, change: Edit<Segment>
   segment = change.over(access.segment(db, id))
   check_fits(db, id, segment)
   db.segments.put(id, segment)
+  for route in db.routes_along(id) { check_still_fits(db, route) }
   segment
 }
 
@@ -26,6 +28,13 @@ export mutation update(_: Staff, edit db: State, id: Text, change: Edit<Segment>
 export mutation remove(_: Staff, edit db: State, id: Text, seen: Seen<Segment>) {
   segment = db.segments.get(id) else return
   seen.check_unchanged(segment)
+  users = db.routes_along(id).map(route => Text(route.name))
+  if not users.is_empty() {
+    fail calls.invalid(
+      "First take {segment.name} out of the routes that use it: {users.join(", ")}."
+    )
+  }
+
   db.segments.remove(id)
 }
 
@@ -36,5 +45,16 @@ fn check_fits(db: State, id: Str, segment: Segment) {
     if not db.junctions.has(junction) {
       fail calls.invalid("That junction has been removed.", field: field)
     }
+  }
+}
+
+// A route's grade also limits its detours, so it's never raised without the editor's say.
+fn check_still_fits(db: State, route: Route) {
+  match db.flaw_in(route) else return {
+    :broken => fail calls.invalid("Moving this segment would leave a gap in {route.name}.")
+    :too_hard(_) => fail calls.invalid(
+      "{route.name} uses this segment, and is graded {route.grade.name}. Raise its grade first.",
+      field: "grade",
+    )
   }
 }

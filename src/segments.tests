@@ -9,7 +9,7 @@ import ./network
 with scenarios
 
 // Adds two junctions, and returns a segment that would join them.
-fn unsaved_lane(editor: TestClient) -> Segment {
+pub fn unsaved_lane(editor: TestClient) -> Segment {
   ford = editor.send(Server.junctions.add(Junction { name: "Ford", height: 100 }))
   mill = editor.send(Server.junctions.add(Junction { name: "Mill", height: 160 }))
   Segment {

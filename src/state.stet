@@ -3,6 +3,7 @@
 import server/members
 import server/saved_state
 import server/store
+import ../share/route { Flaw, Route }
 import ../share/trail { Junction, Segment }
 import ./roles { Role }
 
@@ -15,6 +16,7 @@ pub type State {
   pub names: store.Table<Text, UserName> = store.Table(),
   pub junctions: store.Table<Text, Junction> = store.Table(),
   pub segments: store.Table<Text, Segment, store.InMemory, SegmentIndexes> = store.Table(),
+  pub routes: store.Table<Text, Route, store.InMemory, RouteIndexes> = store.Table(),
 }
 
 pub data SegmentIndexes { junction: store.Index<Text> }
@@ -26,7 +28,23 @@ pub SegmentIndexes is store.Indexes<Text, Segment> {
   }
 }
 
+pub data RouteIndexes { segment: store.Index<Text> }
+
+pub RouteIndexes is store.Indexes<Text, Route> {
+  fn add_keys(edit self, _id: Text, route: Route) {
+    for segment in route.chain { @segment.add(segment) }
+  }
+}
+
 pub State is store.Tables
+
+pub fn State.routes_along(self, segment: Str) -> List<Route> {
+  @routes.all_with_key(it => it.segment, segment).values()
+}
+
+pub fn State.flaw_in(self, route: Route) -> Flaw? {
+  route.flaw(Map.of(@segments.get_all(route.chain), row => row))
+}
 
 pub const database = saved_state.Database<State>.new()
 
@@ -47,7 +65,7 @@ pub State is saved_state.Stored {
   // This runs after every change, and if a rule is broken, nothing is saved. Each `proved require`
   // has `stet prove` show that no mutation can break that rule.
   fn rules(before: State, after: State, edit tx: saved_state.Tx) {
-    State { names, junctions, segments } = after
+    State { names, junctions, segments, routes } = after
     is_editor = tx.role >= Role.editor.rank()
 
     only_own_name = names.all_changes(before.names, (member_id, _, _) => member_id == tx.user_id)
@@ -55,6 +73,7 @@ pub State is saved_state.Stored {
 
     guides_are_untouched = junctions.all_changes(before.junctions, (_, _, _) => false)
       and segments.all_changes(before.segments, (_, _, _) => false)
+      and routes.all_changes(before.routes, (_, _, _) => false)
     kept_guides = tx.keeps_rule(
       "only an editor can change what guides are made from",
       is_editor or guides_are_untouched,
@@ -65,7 +84,7 @@ pub State is saved_state.Stored {
   // These are true of all the rows. They're checked after every change, and when a new release
   // starts.
   fn invariants(before: State, after: State, edit checks: saved_state.Checks) {
-    State { junctions, segments, .. } = after
+    State { junctions, segments, routes, .. } = after
 
     ends_exist = segments.all_new_values(
       before.segments,
@@ -77,5 +96,16 @@ pub State is saved_state.Stored {
     })
 
     checks.guard_rule("a segment's junctions exist", ends_exist and ends_stay)
+
+    starts_sound =
+      routes.all_new_values(before.routes, route => route, route => after.flaw_in(route) is none)
+    stays_sound = segments.all_changes(before.segments, (id, _, _) => {
+      after.routes_along(id).all(route => after.flaw_in(route) is none)
+    })
+
+    checks.guard_rule(
+      "a route is an unbroken chain, within its grade",
+      starts_sound and stays_sound,
+    )
   }
 }

@@ -14,11 +14,14 @@ const lane = Segment {
   directions_back: "Go west.",
 }
 
+const stroll = Route { name: "Stroll", start: "ford", chain: ["lane"] }
+
 fn sample_state() -> State {
   var sample = State {}
   sample.junctions.insert("ford", ford)
   sample.junctions.insert("mill", Junction { name: "Mill", height: 100 })
   sample.segments.insert("lane", lane)
+  sample.routes.insert("stroll", stroll)
   sample
 }
 
@@ -45,9 +48,22 @@ test "only an editor can change what guides are made from" {
   expect is_only_for_editors(db => db.junctions.put("new", ford))
   expect is_only_for_editors(db => db.junctions.put("ford", Junction { ..ford, height: 101 }))
   expect is_only_for_editors(db => db.segments.put("lane", Segment { ..lane, climb: 5 }))
+  expect is_only_for_editors(db => db.routes.remove("stroll"))
 }
 
 test "a segment's junctions exist" {
   expect not is_allowed("ed", db => db.segments.put("new", Segment { ..lane, to: "nowhere" }))
   expect not is_allowed("ed", db => db.junctions.remove(each("ford", "mill")))
+}
+
+test "a route is an unbroken chain, within its grade" {
+  expect is_allowed("ed", db => db.routes.put("new", Route { ..stroll, chain: ["lane", "lane"] }))
+  expect not is_allowed("ed", db => db.routes.put("new", Route { ..stroll, start: "nowhere" }))
+  expect not is_allowed("ed", db => db.routes.put("new", Route {
+    ..stroll,
+    chain: ["lane", "gone"],
+  }))
+
+  expect not is_allowed("ed", db => db.segments.put("lane", Segment { ..lane, grade: :moderate }))
+  expect not is_allowed("ed", db => db.segments.remove("lane"))
 }

@@ -1,0 +1,71 @@
+// A walk is a list of legs, and a leg is a segment taken in one direction.
+import ./trail { Distance, Grade, Rise, Segment }
+
+pub data Leg {
+  segment: Text,
+  is_backward: Bool,  // Whether it goes from the segment's `to` to its `from`.
+  from: Text,
+  to: Text,
+  distance: Distance,
+  climb: Rise,
+  descent: Rise,
+  grade: Grade,
+  is_detour: Bool = false,
+}
+
+pub fn Leg.along(id: Str, segment: Segment) -> Leg {
+  Leg {
+    segment: id,
+    is_backward: false,
+    from: segment.from,
+    to: segment.to,
+    distance: segment.distance,
+    climb: segment.climb,
+    descent: segment.descent,
+    grade: segment.grade,
+  }
+}
+
+pub fn Leg.reversed(self) -> Leg {
+  Leg {
+    ..self,
+    is_backward: not @is_backward,
+    from: @to,
+    to: @from,
+    climb: @descent,
+    descent: @climb,
+  }
+}
+
+// Whether the legs lead from `start` to `finish`, with each one beginning where the last one ended.
+pub spec fn is_unbroken(legs: [Leg], start: Str, finish: Str) -> Bool {
+  if legs.size == 0 { return start == finish }
+  legs[0].from == start
+    and legs[legs.size - 1].to == finish
+    and every i in 1..legs.size { legs[i - 1].to == legs[i].from }
+}
+
+pub data Totals { distance: Int, climb: Int, descent: Int }
+
+pub fn totals(legs: [Leg]) -> Totals {
+  Totals {
+    distance: legs.sum(leg => leg.distance),
+    climb: legs.sum(leg => leg.climb),
+    descent: legs.sum(leg => leg.descent),
+  }
+}
+
+// The same walk from its other end.
+pub fn reversed(legs: [Leg]) -> List<Leg> {
+  claim result.size == legs.size
+  claim every i in 0..legs.size { result[i] == legs[legs.size - 1 - i].reversed() }
+  claim totals(result).distance == totals(legs).distance
+  claim totals(result).climb == totals(legs).descent
+  claim totals(result).descent == totals(legs).climb
+
+  legs.reversed().map(leg => leg.reversed())
+}
+
+// Naismith's rule, for a steady walker with no stops: 4 km an hour, and an hour more for each 600 m
+// of climb. It's rounded up to five minutes.
+pub fn Totals.minutes(self) -> Int { (@distance * 3 + @climb * 20).ceil_div(1_000) * 5 }
