@@ -69,3 +69,9 @@ pub fn reversed(legs: [Leg]) -> List<Leg> {
 // Naismith's rule, for a steady walker with no stops: 4 km an hour, and an hour more for each 600 m
 // of climb. It's rounded up to five minutes.
 pub fn Totals.minutes(self) -> Int { (@distance * 3 + @climb * 20).ceil_div(1_000) * 5 }
+
+// `legs` are walked in place of those that it `replaces`. If there are none, those are just left out.
+pub data Detour { legs: List<Leg>, replaces: List<Leg> }
+
+// A route as it can be walked on one day. `legs` is the whole walk, including its detours.
+pub data Plan { legs: List<Leg>, detours: List<Detour> }

@@ -1,0 +1,64 @@
+import ../../share/route
+import ./sketches { both_ways, sketch, spelled }
+
+// Walks `junctions`, such as "abc", with the segments in `closed` shut, and spells the result.
+fn walked(network: Str, junctions: Str, closed: Str) -> Text {
+  (all_legs, shut) = (both_ways(sketch(network)), Set.of(closed.words().list().map(id => Text(id))))
+  var legs = List<Leg>()
+  for i in 1..junctions.size {
+    step = junctions[i - 1..i + 1]
+    legs.push(all_legs.first_where(leg => leg.from + leg.to == step) else panic("no {step}"))
+  }
+
+  plan =
+    avoiding(legs, shut, all_legs.filter(leg => not shut.has(leg.segment))) else return "closed"
+  spelled(plan.legs)
+}
+
+test "the shortest of the ways round is taken" {
+  expect walked("ab5 bc5 cd5 bx4 xc4 by3 yc4", "abcd", "") == "abcd"
+  expect walked("ab5 bc5 cd5 bx4 xc4 by3 yc4", "abcd", "bc") == "abycd"
+  expect walked("ab5 bc5 cd5 bx4 xc4 by3 yc4", "abcd", "bc yc") == "abxcd"
+  expect walked("ab5 bc5 cd5 bx4 xc4 by3 yc4", "abcd", "bc yc bx") == "closed"
+}
+
+test "a detour turns off sooner or rejoins later, and doesn't double back" {
+  expect walked("ab5 bc5 cd5 ax4 xd4", "abcd", "bc") == "axd"
+  expect walked("ab5 bc5 cd5 bx4 xd4", "abcd", "bc") == "abxd"
+}
+
+test "a short cut doesn't win by skipping the open part of the route" {
+  expect walked("ab50 bc5 cd50 ad1 bx10 xc10", "abcd", "bc") == "abxcd"
+}
+
+test "closures that are apart get a detour each" {
+  expect walked("ab5 bc5 cd5 ax3 xb3 cy3 yd3", "abcd", "ab cd") == "axbcyd"
+}
+
+test "one detour gets round several closures, if the route between them is of no use" {
+  expect walked("ab5 bc5 ax3 xc3", "abc", "ab bc") == "axc"
+  expect walked("ab5 bc5 ax3 xb1 xc3", "abc", "ab bc") == "axc"
+  expect walked("ab5 bc5 cd5 ax3 xb1 xd9", "abcd", "ab cd") == "axd"
+}
+
+test "the rest of a circuit isn't a detour, however short it is" {
+  expect walked("ab1 bc1 cd1 da1", "abcda", "bc") == "closed"
+  expect walked("ab1 bc1 cd1 da1 bx20 xc20", "abcda", "bc") == "abxcda"
+}
+
+test "a route there and back still gets to its summit if it can" {
+  expect walked("ab5 bt5 bx4 xt4", "abtba", "bt") == "abxtxba"
+  expect walked("ab5 bt5 ax4 xb4", "abtba", "ab") == "axbtbxa"
+}
+
+test "a part that can't be reached is left out, if the route comes back from it" {
+  expect walked("ab5 bt5 ax1 xb1", "abtba", "bt") == "aba"
+  expect walked("ab5 bv1 bc5", "abvbc", "bv") == "abc"
+  expect walked("ab5 bc5 cd5 db5", "abcdba", "cd") == "aba"
+  expect walked("ab5 bt5", "abtba", "ab") == "closed"
+}
+
+test "a loop at the end of a closed approach is still walked" {
+  expect walked("sa5 ab5 bc5 ca5 sb6", "sabcas", "sa") == "sbcabs"
+  expect walked("sa5 ab5 bc5 ca5 sc6", "sabcas", "sa") == "scabcs"
+}
