@@ -7,7 +7,7 @@ The brief leaves these open. Each says what the app does today.
   other, over suitable segments. Where that way would go back along the route, the walker turns off
   sooner or rejoins later, and is spared the walk there and back. So detours are compared by their
   own distance plus the distance of open route that they miss. Comparing whole walks instead would
-  favor skipping most of a route.
+  favor skipping most of a route. The rest of a circuit never counts as a detour by itself.
 - **What if a closure cuts off a summit or a side loop?** If the route comes back through a junction
   that it has already passed, the part that can't be walked is left out. The route is then offered
   as "Cut short", and its guide names the junctions that are missed.

@@ -17,6 +17,8 @@ pub data Route {
 
 pub Route is Json
 
+pub type Direction = forward | reverse
+
 // The segment as it's walked from `junction`, or none if it doesn't end there.
 pub fn leg_from(junction: Str, id: Str, segment: Segment) -> Leg? {
   leg = Leg.along(id, segment)
@@ -29,12 +31,14 @@ pub fn follow(start: Str, chain: [Text], segments: Map<Text, Segment>) -> List<L
     legs.size == chain.size
       and (legs.is_empty() or is_unbroken(legs, start, legs[legs.size - 1].to))
       and every i in 0..legs.size { legs[i].segment == chain[i] and not legs[i].is_detour }
+      and every leg in legs { leg.is_true_to(segments) }
   }
 
   var legs = List<Leg>(), at = Text(start)
   for done, id in chain {
     invariant legs.size == done and is_unbroken(legs, start, at)
     invariant every i in 0..done { legs[i].segment == chain[i] and not legs[i].is_detour }
+    invariant every leg in legs { leg.is_true_to(segments) }
     leg = try leg_from(at, id, try segments.get(id))
     at = leg.to
     legs.push(leg)

@@ -27,6 +27,10 @@ test "a detour turns off sooner or rejoins later, and doesn't double back" {
   expect walked("ab5 bc5 cd5 bx4 xd4", "abcd", "bc") == "abxd"
 }
 
+test "a detour may borrow a later part of the route, if that's the shortest way round" {
+  expect walked("ab1 bc1 cd1 de1 ae1 bd1", "abcde", "ab") == "aedbcde"
+}
+
 test "a short cut doesn't win by skipping the open part of the route" {
   expect walked("ab50 bc5 cd50 ad1 bx10 xc10", "abcd", "bc") == "abxcd"
 }

@@ -30,41 +30,53 @@ pub fn best_bypass(route: [Leg], usable: [Leg], gap: Gap) -> Bypass? {
   require gap.latest <= route.size
   claim if result is some(bypass) { bypass.gap == gap and bypass.fits(route, usable) }
 
-  // Turning off sooner does all that walking back along the route could, without the wasted walk.
-  beside = route[gap.earliest..gap.first] + route[gap.end..gap.latest]
-  paths = Paths.of(usable.filter(leg => not beside.any(other => is_retracing(leg, other))))
-
   var best: Bypass? = none
-  for leave in reverse gap.earliest..=gap.first {
-    invariant if best is some(bypass) { bypass.gap == gap and bypass.fits(route, usable) }
+  improve(edit best, route, gap, Paths.of(usable))
 
-    // Leaving any earlier would miss more of the route than the best so far costs in all.
-    least = Cost { is_last_resort: false, meters: totals(route[leave..gap.first]).distance, walked: 0 }
+  // On a circuit, the shortest way round may be the rest of the circuit, which is no detour. That
+  // would hide a longer one that is, so look again, away from the route.
+  beside = gap.segments_beside(route)
+  improve(edit best, route, gap, Paths.of(usable.filter(leg => not beside.has(leg.segment))))
+  best
+}
+
+fn Gap.segments_beside(self, route: [Leg]) -> Set<Text> {
+  Set.of((route[@earliest..@first] + route[@end..@latest]).map(leg => Text(leg.segment)))
+}
+
+// Tries each place to leave the route with each place to rejoin it.
+fn improve(edit best: Bypass?, route: [Leg], gap: Gap, paths: Paths) {
+  require gap.latest <= route.size
+  claim best == old best or (best is some(bypass) and bypass.gap == gap and bypass.is_over(paths, route))
+
+  beside = gap.segments_beside(route)
+  for leave in reverse gap.earliest..=gap.first {
+    invariant best == old best or (best is some(bypass) and bypass.gap == gap and bypass.is_over(paths, route))
+
+    // Leaving here or earlier would miss more of the route than the best so far costs in all.
+    least = Cost { meters: totals(route[leave..gap.first]).distance }
     if best is some(bypass) and bypass.cost(route) < least { break }
 
     ways = paths.shortest_from(junction_at(route, leave))
     for rejoin in gap.end..=gap.latest {
-      invariant if best is some(bypass) { bypass.gap == gap and bypass.fits(route, usable) }
+      invariant best == old best or (best is some(bypass) and bypass.gap == gap and bypass.is_over(paths, route))
       way = ways.get(junction_at(route, rejoin)) else continue
-      if is_only_the_route(way.legs, beside) { continue }
+      if not way.legs.is_empty() and way.legs.all(leg => beside.has(leg.segment)) { continue }
       found = Bypass { gap, leave, rejoin, legs: way.legs }
       if best is some(bypass) and bypass.cost(route) <= found.cost(route) { continue }
       best = found
     }
   }
-
-  best
 }
 
-fn is_retracing(leg: Leg, other: Leg) -> Bool { leg.segment == other.segment and leg.from == other.to }
-
-fn is_only_the_route(legs: [Leg], beside: [Leg]) -> Bool {
-  not legs.is_empty() and legs.all(leg => beside.any(other => other.segment == leg.segment))
+spec fn Bypass.is_over(self, paths: Paths, route: [Leg]) -> Bool {
+  paths.lead(@legs, junction_at(route, @leave), junction_at(route, @rejoin))
 }
 
 // `meters` is the detour's own distance, which is `walked`, plus the open route that it misses. A cut
-// that misses open route is a last resort, or else a loop would be dropped to save a detour.
-data Cost { is_last_resort: Bool, meters: Int, walked: Int }
+// that misses open route is a last resort, or else a loop would be dropped to save a detour. A
+// tie goes to less walking, which is what keeps a detour from doubling back along the route.
+data Cost { is_last_resort: Bool = false, meters: Int, walked: Int = 0 }
 
 Cost is Ordered
 
