@@ -39,6 +39,7 @@ pub fn follow(start: Str, chain: [Text], segments: Map<Text, Segment>) -> List<L
     invariant legs.size == done and is_unbroken(legs, start, at)
     invariant every i in 0..done { legs[i].segment == chain[i] and not legs[i].is_detour }
     invariant every leg in legs { leg.is_true_to(segments) }
+
     leg = try leg_from(at, id, try segments.get(id))
     at = leg.to
     legs.push(leg)

@@ -40,11 +40,19 @@ pub fn Leg.reversed(self) -> Leg {
 // Whether the leg has the junctions and the figures that the editor entered for its segment.
 pub spec fn Leg.is_true_to(self, segments: Map<Text, Segment>) -> Bool {
   saved = segments.get(@segment) else return false
-  @distance == saved.distance and @grade == saved.grade and if @is_backward {
-    @from == saved.to and @to == saved.from and @climb == saved.descent and @descent == saved.climb
-  } else {
-    @from == saved.from and @to == saved.to and @climb == saved.climb and @descent == saved.descent
-  }
+  @distance == saved.distance
+    and @grade == saved.grade
+    and if @is_backward {
+      @from == saved.to
+        and @to == saved.from
+        and @climb == saved.descent
+        and @descent == saved.climb
+    } else {
+      @from == saved.from
+        and @to == saved.to
+        and @climb == saved.climb
+        and @descent == saved.descent
+    }
 }
 
 // Whether the legs lead from `start` to `finish`, with each one beginning where the last one ended.
@@ -80,7 +88,8 @@ pub fn reversed(legs: [Leg]) -> List<Leg> {
 // of climb. It's rounded up to five minutes.
 pub fn Totals.minutes(self) -> Int { (@distance * 3 + @climb * 20).ceil_div(1_000) * 5 }
 
-// `legs` are walked in place of those that it `replaces`. If there are none, those are just left out.
+// `legs` are walked in place of those that it `replaces`. If there are none, those are just left
+// out.
 pub data Detour { legs: List<Leg>, replaces: List<Leg> }
 
 // A route as it can be walked on one day. `legs` is the whole walk, including its detours.
@@ -89,10 +98,8 @@ pub data Plan { legs: List<Leg>, detours: List<Detour> }
 // Reversing mirrors the plan, and doesn't search again. Otherwise, of two detours that tie, each
 // direction could get a different one, and their climb and descent wouldn't swap.
 pub fn Plan.reversed(self) -> Plan {
-  detours = @detours.reversed().map(detour => Detour {
-    legs: reversed(detour.legs),
-    replaces: reversed(detour.replaces),
-  })
+  detours = @detours.reversed()
+    .map(detour => Detour { legs: reversed(detour.legs), replaces: reversed(detour.replaces) })
 
   Plan { legs: reversed(@legs), detours }
 }

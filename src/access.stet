@@ -2,6 +2,7 @@
 // only an editor or an admin can supply.
 import calls
 import server/backend { User }
+import ../share/closure { Closure }
 import ../share/route { Route }
 import ../share/trail { Junction, Segment }
 import ./roles { Role }
@@ -19,4 +20,8 @@ pub fn segment(db: State, id: Str) -> Segment {
 
 pub fn route(db: State, id: Str) -> Route {
   db.routes.get(id) else fail calls.not_found("That route has been removed.")
+}
+
+pub fn closure(db: State, id: Str) -> Closure {
+  db.closures.get(id) else fail calls.not_found("That closure has been lifted.")
 }

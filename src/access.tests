@@ -13,6 +13,7 @@ test "each route keeps users apart" with scenarios {
   access_test.run(play, set_up_users, [
     :shared("/_calls/account/join"),
     :shared("/_calls/reset/*"),
+    :shared("/_calls/closures/board"),
     :shared("/_calls/network/atlas"),
   ])
 }
@@ -50,7 +51,12 @@ fn set_up_users(name: Str) -> Customer {
     people: [user],
     staff: [copy admin, copy clerk],  // They may see every user's data.
     staff_only: [
-      "/_calls/people/*", "/_calls/club_routes/*", "/_calls/junctions/*", "/_calls/segments/*",
+      "/_calls/people/*",
+      "/_calls/closures/* except /_calls/closures/board",
+      "/_calls/sample/*",
+      "/_calls/club_routes/*",
+      "/_calls/junctions/*",
+      "/_calls/segments/*",
       "/_calls/network/atlas_to_edit",
     ],
     refused: [(signed_out, "/_calls/account/my_name"), (clerk, only_for_admins)],

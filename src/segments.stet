@@ -35,6 +35,7 @@ export mutation remove(_: Staff, edit db: State, id: Text, seen: Seen<Segment>) 
     )
   }
 
+  for key in db.closures.all_with_key(it => it.segment, id).keys() { db.closures.remove(key) }
   db.segments.remove(id)
 }
 

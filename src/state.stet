@@ -3,6 +3,7 @@
 import server/members
 import server/saved_state
 import server/store
+import ../share/closure { Closure }
 import ../share/route { Flaw, Route }
 import ../share/trail { Junction, Segment }
 import ./roles { Role }
@@ -17,6 +18,7 @@ pub type State {
   pub junctions: store.Table<Text, Junction> = store.Table(),
   pub segments: store.Table<Text, Segment, store.InMemory, SegmentIndexes> = store.Table(),
   pub routes: store.Table<Text, Route, store.InMemory, RouteIndexes> = store.Table(),
+  pub closures: store.Table<Text, Closure, store.InMemory, ClosureIndexes> = store.Table(),
 }
 
 pub data SegmentIndexes { junction: store.Index<Text> }
@@ -34,6 +36,12 @@ pub RouteIndexes is store.Indexes<Text, Route> {
   fn add_keys(edit self, _id: Text, route: Route) {
     for segment in route.chain { @segment.add(segment) }
   }
+}
+
+pub data ClosureIndexes { segment: store.Index<Text> }
+
+pub ClosureIndexes is store.Indexes<Text, Closure> {
+  fn add_keys(edit self, _id: Text, closure: Closure) { @segment.add(closure.segment) }
 }
 
 pub State is store.Tables
@@ -65,7 +73,7 @@ pub State is saved_state.Stored {
   // This runs after every change, and if a rule is broken, nothing is saved. Each `proved require`
   // has `stet prove` show that no mutation can break that rule.
   fn rules(before: State, after: State, edit tx: saved_state.Tx) {
-    State { names, junctions, segments, routes } = after
+    State { names, junctions, segments, routes, closures } = after
     is_editor = tx.role >= Role.editor.rank()
 
     only_own_name = names.all_changes(before.names, (member_id, _, _) => member_id == tx.user_id)
@@ -74,6 +82,7 @@ pub State is saved_state.Stored {
     guides_are_untouched = junctions.all_changes(before.junctions, (_, _, _) => false)
       and segments.all_changes(before.segments, (_, _, _) => false)
       and routes.all_changes(before.routes, (_, _, _) => false)
+      and closures.all_changes(before.closures, (_, _, _) => false)
     kept_guides = tx.keeps_rule(
       "only an editor can change what guides are made from",
       is_editor or guides_are_untouched,
@@ -84,7 +93,7 @@ pub State is saved_state.Stored {
   // These are true of all the rows. They're checked after every change, and when a new release
   // starts.
   fn invariants(before: State, after: State, edit checks: saved_state.Checks) {
-    State { junctions, segments, routes, .. } = after
+    State { junctions, segments, routes, closures, .. } = after
 
     ends_exist = segments.all_new_values(
       before.segments,
@@ -96,6 +105,14 @@ pub State is saved_state.Stored {
     })
 
     checks.guard_rule("a segment's junctions exist", ends_exist and ends_stay)
+
+    on_a_segment =
+      closures.all_new_values(before.closures, closure => closure.segment, id => segments.has(id))
+    none_left = segments.all_changes(before.segments, (id, _, _) => {
+      segments.has(id) or closures.count_by(it => it.segment, id) == 0
+    })
+
+    checks.guard_rule("a closure's segment exists", on_a_segment and none_left)
 
     starts_sound =
       routes.all_new_values(before.routes, route => route, route => after.flaw_in(route) is none)

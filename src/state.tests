@@ -1,5 +1,6 @@
 // These tests break each rule on purpose. The mutations never do, so nothing else would notice if a
 // rule were weakened or removed.
+import time
 
 const ford = Junction { name: "Ford", height: 100 }
 
@@ -15,6 +16,8 @@ const lane = Segment {
 }
 
 const stroll = Route { name: "Stroll", start: "ford", chain: ["lane"] }
+
+const flood = Closure { segment: "lane", first_day: time.date(Moment.epoch()), reason: "Flood" }
 
 fn sample_state() -> State {
   var sample = State {}
@@ -49,6 +52,7 @@ test "only an editor can change what guides are made from" {
   expect is_only_for_editors(db => db.junctions.put("ford", Junction { ..ford, height: 101 }))
   expect is_only_for_editors(db => db.segments.put("lane", Segment { ..lane, climb: 5 }))
   expect is_only_for_editors(db => db.routes.remove("stroll"))
+  expect is_only_for_editors(db => db.closures.put("new", flood))
 }
 
 test "a segment's junctions exist" {
@@ -66,4 +70,13 @@ test "a route is an unbroken chain, within its grade" {
 
   expect not is_allowed("ed", db => db.segments.put("lane", Segment { ..lane, grade: :moderate }))
   expect not is_allowed("ed", db => db.segments.remove("lane"))
+}
+
+test "a closure's segment exists" {
+  expect not is_allowed("ed", db => db.closures.put("new", Closure { ..flood, segment: "gone" }))
+  expect not is_allowed("ed", db => {
+    db.closures.put("new", flood)
+    db.routes.remove("stroll")
+    db.segments.remove("lane")
+  })
 }

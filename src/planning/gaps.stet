@@ -1,6 +1,7 @@
 // The best way round one closed stretch of a route.
 //
-// A position on a route counts the legs before it, so 0 is the start and `route.size` is the finish.
+// A position on a route counts the legs before it, so 0 is the start and `route.size` is the
+// finish.
 import ../../share/walk { Leg, is_unbroken, totals }
 import ./shortest { Paths }
 
@@ -47,11 +48,13 @@ fn Gap.segments_beside(self, route: [Leg]) -> Set<Text> {
 // Tries each place to leave the route with each place to rejoin it.
 fn improve(edit best: Bypass?, route: [Leg], gap: Gap, paths: Paths) {
   require gap.latest <= route.size
-  claim best == old best or (best is some(bypass) and bypass.gap == gap and bypass.is_over(paths, route))
+  claim best == old best
+    or (best is some(bypass) and bypass.gap == gap and bypass.is_over(paths, route))
 
   beside = gap.segments_beside(route)
   for leave in reverse gap.earliest..=gap.first {
-    invariant best == old best or (best is some(bypass) and bypass.gap == gap and bypass.is_over(paths, route))
+    invariant best == old best
+      or (best is some(bypass) and bypass.gap == gap and bypass.is_over(paths, route))
 
     // Leaving here or earlier would miss more of the route than the best so far costs in all.
     least = Cost { meters: totals(route[leave..gap.first]).distance }
@@ -59,7 +62,9 @@ fn improve(edit best: Bypass?, route: [Leg], gap: Gap, paths: Paths) {
 
     ways = paths.shortest_from(junction_at(route, leave))
     for rejoin in gap.end..=gap.latest {
-      invariant best == old best or (best is some(bypass) and bypass.gap == gap and bypass.is_over(paths, route))
+      invariant best == old best
+        or (best is some(bypass) and bypass.gap == gap and bypass.is_over(paths, route))
+
       way = ways.get(junction_at(route, rejoin)) else continue
       if not way.legs.is_empty() and way.legs.all(leg => beside.has(leg.segment)) { continue }
       found = Bypass { gap, leave, rejoin, legs: way.legs }
@@ -73,8 +78,8 @@ spec fn Bypass.is_over(self, paths: Paths, route: [Leg]) -> Bool {
   paths.lead(@legs, junction_at(route, @leave), junction_at(route, @rejoin))
 }
 
-// `meters` is the detour's own distance, which is `walked`, plus the open route that it misses. A cut
-// that misses open route is a last resort, or else a loop would be dropped to save a detour. A
+// `meters` is the detour's own distance, which is `walked`, plus the open route that it misses. A
+// cut that misses open route is a last resort, or else a loop would be dropped to save a detour. A
 // tie goes to less walking, which is what keeps a detour from doubling back along the route.
 data Cost { is_last_resort: Bool = false, meters: Int, walked: Int = 0 }
 

@@ -2,7 +2,13 @@
 import ../../share/trail { Distance, Grade, JunctionId, Rise, Segment }
 import ../../share/walk { Leg }
 
-pub fn segment(from: Str, to: Str, distance: Distance, grade: Grade = :easy, climb: Rise = 0) -> Segment {
+pub fn segment(
+  from: Str,
+  to: Str,
+  distance: Distance,
+  grade: Grade = :easy,
+  climb: Rise = 0,
+) -> Segment {
   Segment {
     name: "Path",
     from: JunctionId(from),
