@@ -103,3 +103,16 @@ pub fn Plan.reversed(self) -> Plan {
 
   Plan { legs: reversed(@legs), detours }
 }
+
+pub table Standing | label: Str {
+  open             | "Open"
+  detoured         | "Detour"
+  cut_short        | "Cut short"
+  closed           | "Closed"
+}
+
+pub fn standing(offer: Plan?) -> Standing {
+  plan = offer else return :closed
+  if plan.detours.is_empty() { return :open }
+  if plan.detours.any(detour => detour.legs.is_empty()) { :cut_short } else { :detoured }
+}

@@ -5,6 +5,7 @@ import ./account
 import ./account_mail
 import ./closures
 import ./club_routes
+import ./guides
 import ./junctions
 import ./network
 import ./people
@@ -25,6 +26,7 @@ pub fn add(edit router: backend.Router) {
   account.add_routes(edit router)
   closures.add_routes(edit router)
   club_routes.add_routes(edit router)
+  guides.add_routes(edit router)
   junctions.add_routes(edit router)
   network.add_routes(edit router)
   people.add_routes(edit router)

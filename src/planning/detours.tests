@@ -1,4 +1,3 @@
-import ../../share/route
 import ./sketches { both_ways, sketch, spelled }
 
 // Walks `junctions`, such as "abc", with the segments in `closed` shut, and spells the result.

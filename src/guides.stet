@@ -1,0 +1,122 @@
+// What walkers read: the list of routes, and one route's guide. Both are for a day, which is today
+// unless they choose another.
+import time { Date }
+import server/backend { Now, ServerZone, User }
+import ../share/atlas { Atlas }
+import ../share/profile { Point }
+import ../share/route { Direction, Route }
+import ../share/trail { Grade }
+import ../share/walk { Leg, Standing, Totals }
+import ./access
+import ./calendar
+import ./closures { Notice }
+import ./itinerary { Itinerary }
+import ./network
+import ./planning/offers { Ground }
+import ./state { State }
+
+// What's the same on every day. `start` and `finish` are for walking it forward.
+pub data Heading { id: Text, name: Text, summary: Text, grade: Grade, start: Text, finish: Text }
+
+// The figures are the day's. A route that's closed has none.
+pub data Card { heading: Heading, standing: Standing, totals: Totals?, profile: List<Point> }
+
+pub data Listing { today: Date, day: Date, cards: List<Card> }
+
+// The easiest come first.
+export query list(
+  _user: User?,
+  db: State,
+  now: Now,
+  zone: ServerZone,
+  date: Date?,
+) -> Listing by anyone {
+  today = calendar.today(now, zone)
+  (day, atlas, ground) = (date else today, network.atlas_of(db), network.ground_of(db))
+  routes = db.routes.all().to_list().sorted_by(((_, route)) => (Int(route.grade), Text(route.name)))
+  cards = routes.map(((id, route)) => {
+    offer = ground.offer(route, :forward, day)
+    Card {
+      heading: heading(id, route, atlas),
+      standing: walk.standing(offer),
+      totals: offer.map(plan => walk.totals(plan.legs)),
+      profile: profile.of(offer?.legs else [], atlas),
+    }
+  })
+
+  Listing { today, day, cards }
+}
+
+pub data Outlook { key day: Date, standing: Standing }
+
+pub data Guide {
+  heading: Heading,
+  today: Date,
+  day: Date,
+  standing: Standing,
+  itinerary: Itinerary?,   // It's none if the route is closed.
+  usual: List<Leg>,        // the route with nothing closed, forward
+  closures: List<Notice>,  // all of the day's, whether or not they're on this route
+  outlook: List<Outlook>,
+  atlas: Atlas,
+}
+
+export query guide(
+  _user: User?,
+  db: State,
+  now: Now,
+  zone: ServerZone,
+  id: Text,
+  direction: Direction,
+  date: Date?,
+) -> Guide by anyone {
+  (route, today) = (access.route(db, id), calendar.today(now, zone))
+  (day, atlas, ground) = (date else today, network.atlas_of(db), network.ground_of(db))
+  offer = ground.offer(route, direction, day)
+  Guide {
+    heading: heading(id, route, atlas),
+    today,
+    day,
+    standing: walk.standing(offer),
+    itinerary: offer.map(plan => itinerary.of(plan, atlas)),
+    usual: usual_legs(route, atlas),
+    closures: closures.notices(db, closure => closure.covers(day)),
+    outlook: outlook(ground, route, today),
+    atlas,
+  }
+}
+
+fn usual_legs(saved: Route, atlas: Atlas) -> List<Leg> {
+  route.follow(saved.start, saved.chain, atlas.segments) else panic("a saved route is unbroken")
+}
+
+fn heading(id: Str, route: Route, atlas: Atlas) -> Heading {
+  legs = usual_legs(route, atlas)
+  Heading {
+    id,
+    name: route.name,
+    summary: route.summary,
+    grade: route.grade,
+    start: atlas.junction_name(route.start),
+    finish: atlas.junction_name(legs[legs.size - 1].to),
+  }
+}
+
+const outlook_days = 14
+
+// Most days have the same closures as the one before, and so needn't be planned again.
+fn outlook(ground: Ground, route: Route, today: Date) -> List<Outlook> {
+  var days = List<Outlook>()
+  for day in today.through(calendar.days_after(today, outlook_days - 1)) {
+    standing = if days.last() is some(last)
+        and ground.closed_on(last.day) == ground.closed_on(day) {
+      last.standing
+    } else {
+      walk.standing(ground.offer(route, :forward, day))
+    }
+
+    days.push(Outlook { day, standing })
+  }
+
+  days
+}

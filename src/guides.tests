@@ -1,0 +1,85 @@
+// The figures here were worked out by hand from sample.json.
+import server/scenarios { anonymous, kill, start }
+import ../share/closure { Closure }
+import ./main { play }
+import ./sample { editor_of_sample, march }
+
+with scenarios
+
+pub fn guide_to(id: Str, day: Int = 1, direction: Direction = :forward) -> Guide {
+  anonymous().send(Server.guides.guide(id, direction, march(day)))
+}
+
+fn walked(id: Str, day: Int = 1, direction: Direction = :forward) -> Itinerary {
+  guide_to(id, day: day, direction: direction).itinerary else panic("{id} isn't offered")
+}
+
+pub fn segments_of(id: Str, day: Int = 1) -> List<Text> {
+  walked(id, day: day).steps.map(step => Text(step.name))
+}
+
+test "an easy route goes round by the stepping stones, and not by the shorter gorge" {
+  play(() => {
+    _ = editor_of_sample()
+    expect segments_of("riverside")
+      == ["Mill Lane", "Weir Path", "Willow Bank", "Monks' Trod", "Abbey Drive"]
+    expect walked("riverside").totals == Totals { distance: 6_750, climb: 70, descent: 40 }
+    expect walked("riverside", direction: :reverse).totals
+      == Totals { distance: 6_750, climb: 40, descent: 70 }
+  })
+}
+
+test "one closure reaches every route that shares the segment, and lasts through a restart" {
+  play(() => {
+    _ = editor_of_sample()
+    kill()
+    start([])
+    cards = anonymous().send(Server.guides.list(none)).cards
+    expect cards.filter(card => card.standing is not :open).map(card => Text(card.heading.name))
+      == ["Riverside Way", "Heron Tarn Round"]
+  })
+}
+
+test "a route with no way round isn't offered on just those days" {
+  play(() => {
+    _ = editor_of_sample()
+    expect guide_to("beech-loop", day: 3).itinerary is none
+    closed_days = guide_to("beech-loop").outlook.filter(it => it.standing is :closed)
+    expect closed_days.map(it => it.day) == [march(3), march(4), march(5)]
+  })
+}
+
+test "a guide names what its detour misses" {
+  play(() => {
+    editor = editor_of_sample()
+    editor.send(Server.closures.add(Closure {
+      segment: "summit-ridge",
+      first_day: march(1),
+      reason: "Ice",
+    }))
+
+    expect guide_to("grey-pike").standing is :cut_short
+    expect walked("grey-pike").missed == ["Grey Pike"]
+    expect walked("skyline").missed == ["Grey Pike", "Eagle Crag"]
+  })
+}
+
+test "the height line has each top and dip, and is the same from the other end" {
+  play(() => {
+    _ = editor_of_sample()
+    heights = walked("skyline").profile.map(point => point.height)
+    expect heights[..6] == [180, 290, 520, 430, 480, 705]
+    expect walked("skyline").profile[3].distance == 1_500 + 1_700 + 2_000 * 90 / 140
+    expect walked("skyline", direction: :reverse).profile.map(point => point.height)
+      == heights.reversed()
+  })
+}
+
+test "the first and last days of the calendar have guides too" {
+  play(() => {
+    _ = editor_of_sample()
+    (first, last) = (Date.of(0, 1, 1), Date.of(9999, 12, 31))
+    expect anonymous().send(Server.guides.guide("riverside", :forward, first)).standing is :open
+    expect anonymous().send(Server.guides.guide("riverside", :forward, last)).standing is :detoured
+  })
+}
