@@ -2,14 +2,29 @@
 
 @palette { color: #2f6b3f; gray: warm }
 
-:root { --font-heading: "Iowan Old Style", Charter, Georgia, serif }
+:root {
+  --font-heading: "Iowan Old Style", Charter, Georgia, serif;
+  --font-size: 15px;
+  --route: light-dark(#2f6b3f, #7cc48c);
+  --detour: light-dark(#c26a00, #f2a93b);
+  --closed: light-dark(#c22f2f, #f27d72);
+}
 
 .brand { font-family: var(--font-heading); font-size: 1.15rem }
 .account { display: flex; align-items: center; gap: .5rem; color: inherit; text-decoration: none }
 
 /* Fields side by side, for as long as they fit. */
 .fields { display: grid; grid-template-columns: repeat(auto-fit, minmax(8.5rem, 1fr)); gap: 1rem; align-items: start }
+.controls, .day-picker { display: flex; flex-wrap: wrap; align-items: end; gap: .75rem 1rem }
 .row-buttons { display: inline-flex; gap: .25rem }
+
+/* A junction's number on a walk. */
+.stop {
+  --size: 1.6rem;
+  display: grid; place-items: center; flex: none; width: var(--size); height: var(--size);
+  border-radius: 50%; background: var(--foreground); color: var(--background);
+  font-size: calc(var(--size) * .55); font-weight: 600; line-height: 1; print-color-adjust: exact;
+}
 
 /* The grades have the colors of ski runs, which most walkers know. */
 .grade::before { content: ""; width: .55em; height: .55em; border-radius: 50%; background: var(--grade) }

@@ -1,6 +1,8 @@
 // The figures here were worked out by hand from sample.json.
-import server/scenarios { anonymous, kill, start }
+import test_tabs { css }
+import server/scenarios { anonymous, becomes_true, kill, start }
 import ../share/closure { Closure }
+import ./account { signed_in }
 import ./main { play }
 import ./sample { editor_of_sample, march }
 
@@ -81,5 +83,45 @@ test "the first and last days of the calendar have guides too" {
     (first, last) = (Date.of(0, 1, 1), Date.of(9999, 12, 31))
     expect anonymous().send(Server.guides.guide("riverside", :forward, first)).standing is :open
     expect anonymous().send(Server.guides.guide("riverside", :forward, last)).standing is :detoured
+  })
+}
+
+// ## The list of routes
+
+test "the list shows each route's standing and figures for the chosen day" with test_tabs {
+  play(() => {
+    _ = editor_of_sample()
+    tab = anonymous().open_tab("/")
+    expect tab.count(css(".route-card")) == 6
+    tab.type("No harder than", "Easy")
+    expect tab.texts(css(".route-card h2"))
+      == ["Beech Wood Loop", "Riverside Way", "Silver Falls Stroll"]
+    expect tab.texts(css(".standing")) == ["Open", "Detour", "Open"]
+    expect tab.texts(css(".figures span")) == [
+      "5.7 km", "140 m up", "1 h 40 min",
+      "6.75 km", "70 m up", "1 h 50 min",
+      "6.4 km", "140 m up", "1 h 50 min",
+    ]
+
+    tab.type("Walking on", "2027-03-03")
+    tab.press("enter")
+    expect tab.texts(css(".standing")) == ["Closed", "Detour", "Open"]
+    expect tab.count(css(".figures")) == 2
+
+    tab.type("Walking on", "2027-02-01")
+    tab.press("enter")
+    expect tab.has_text(css(".alert"), "February 1, 2027 has already passed.")
+    tab.click("Back to today")
+    expect tab.count(css(".alert")) == 0
+  })
+}
+
+test "with no routes, only an editor is offered the sample" with test_tabs {
+  play(() => {
+    visitor = anonymous().open_tab("/")
+    expect visitor.is_visible("There are no routes yet.")
+      and not visitor.is_visible("Load a sample dale")
+    signed_in("admin").open_tab("/").click("Load a sample dale")
+    expect becomes_true(15s, () => visitor.is_visible("Riverside Way"))
   })
 }

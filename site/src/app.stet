@@ -7,6 +7,7 @@ import ./account_screen
 import ./network_screen
 import ./people_screen
 import ./reset_screens
+import ./routes_screen
 import ./segment_screen
 import ./sign_in { SignInForm }
 

@@ -32,6 +32,7 @@ pub view Shell(children: view()) in Layout {
     <header>
       <a class="brand" href="/"><Icon name={icons.mountain}/>"Trail Guides"</a>
       <nav>
+        <a href="/" aria-current={current_if("routes")}><Icon name={icons.signpost}/>"Routes"</a>
         <a href="/network" aria-current={current_if("network")}>
           <Icon name={icons.waypoints}/>
           "Network"

@@ -7,3 +7,15 @@ pub fn distance(meters: Int) -> Text {
 }
 
 pub fn height(meters: Int) -> Text { "{meters.with_commas()} m" }
+
+pub fn minutes(count: Int) -> Text {
+  match (count / 60, count % 60) {
+    (0, rest) => "{rest} min"
+    (hours, 0) => "{hours} h"
+    (hours, rest) => "{hours} h {rest} min"
+  }
+}
+
+pub fn ends(start: Str, finish: Str) -> Text {
+  if start == finish { "From {start} and back" } else { "{start} to {finish}" }
+}
