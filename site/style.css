@@ -18,6 +18,25 @@
 .controls, .day-picker { display: flex; flex-wrap: wrap; align-items: end; gap: .75rem 1rem }
 .row-buttons { display: inline-flex; gap: .25rem }
 
+/* Words on the left, and drawings that stay in view on the right. A phone has the drawings first. */
+.beside { display: grid; gap: 1.5rem 2.5rem; align-items: start }
+.beside > * { min-width: 0 }
+.drawings { display: grid; gap: 1rem }
+.drawings figure { margin: 0; break-inside: avoid }
+.drawings figcaption { font-size: .8rem; color: var(--muted-foreground) }
+@media screen and (min-width: 60rem) {
+  .beside { grid-template-columns: 5fr 6fr }
+  .beside > .drawings { order: 1 }
+}
+@media screen and (min-width: 60rem) and (min-height: 50rem) { .beside > .drawings { position: sticky; top: 4.5rem } }
+
+.closure-alert .stack { gap: .35rem; overflow-wrap: anywhere }
+.closure-alert h2 { font-size: 1.1rem }
+.closure-alert p { color: var(--foreground) }
+
+@media print { .screen-only { display: none } }
+@media screen { .paper-only { display: none } }
+
 /* A junction's number on a walk. */
 .stop {
   --size: 1.6rem;

@@ -125,3 +125,74 @@ test "with no routes, only an editor is offered the sample" with test_tabs {
     expect becomes_true(15s, () => visitor.is_visible("Riverside Way"))
   })
 }
+
+// ## One route's guide
+
+test "a guide gives the detour, the totals and the directions, and then their reverse"
+    with test_tabs {
+  play(() => {
+    _ = editor_of_sample()
+    tab = anonymous().open_tab("/")
+    tab.click("Riverside Way")
+    expect tab.texts(css(".closure-alert p")) == [
+      "Mill Bridge is closed from Feb 26, 2027 until further notice. The footbridge was washed out in the storm.",
+      "From Old Mill, take Weir Path and Willow Bank to rejoin the route at Alder Meadow. That adds 750 m.",
+    ]
+    expect tab.texts(css(".totals dd")) == ["6.75 km", "70 m", "40 m", "1 h 50 min"]
+    expect tab.texts(css(".directions h3")) == [
+      "Village Green", "Old Mill", "Stepping Stones", "Alder Meadow", "Abbey Ruins", "Abbey Halt",
+    ]
+    expect tab.texts(css(".stretch.detour strong")) == ["Weir Path", "Willow Bank"]
+    expect tab.texts(css(".stretch p"))[1].starts_with("Keep the river on your right")
+    expect tab.texts(css(".stretch small"))[1] == "1.1 km · 15 m up · 5 m down"
+    expect tab.texts(css(".junction small"))[2] == "Height 200 m · 2.5 km walked"
+
+    tab.click("From Abbey Halt")
+    expect tab.texts(css(".closure-alert p"))[1]
+      == "From Alder Meadow, take Willow Bank and Weir Path to rejoin the route at Old Mill. That adds 750 m."
+    expect tab.texts(css(".totals dd")) == ["6.75 km", "40 m", "70 m", "1 h 50 min"]
+    expect tab.texts(css(".directions h3"))[0] == "Abbey Halt"
+    expect tab.texts(css(".stretch p"))[3].starts_with("Keep the river on your left")
+    expect tab.texts(css(".stretch small"))[3] == "1.1 km · 5 m up · 15 m down"
+    tab.reload()
+    expect tab.texts(css(".directions h3"))[0] == "Abbey Halt"
+  })
+}
+
+test "the height chart draws the walk to scale, with the detour set apart" with test_tabs {
+  play(() => {
+    _ = editor_of_sample()
+    tab = anonymous().open_tab("/routes/riverside")
+    expect tab.texts(css(".level")) == ["160 m", "180 m", "200 m", "220 m", "240 m", "260 m"]
+    expect tab.texts(css(".milestone")) == ["0", "2 km", "4 km", "6 km"]
+
+    // The detour begins at 190 m after 1,400 m of 6,750, and goes over 205 m on the way to 200 m.
+    expect tab.attribute(css(".height-chart .detour polyline"), "points")
+      == "20.7,70 33,55 37,60 51.1,55"
+  })
+}
+
+test "on a day with no way round, there are no directions to follow" with test_tabs {
+  play(() => {
+    _ = editor_of_sample()
+    tab = anonymous().open_tab("/routes/beech-loop")
+    expect tab.count(css(".directions")) == 1 and tab.count(css(".closure-alert")) == 0
+    tab.click("Mar 5: Closed")
+    expect tab.is_visible("This route is closed on Friday, March 5, 2027")
+    expect tab.count(css(".directions")) == 0 and tab.count(css(".totals")) == 0
+    expect tab.value("Walking on") == "2027-03-05"
+    tab.click("Mar 6: Open")
+    expect tab.count(css(".directions")) == 1
+  })
+}
+
+test "the day that's chosen in the list goes with the walker to a guide" with test_tabs {
+  play(() => {
+    _ = editor_of_sample()
+    tab = anonymous().open_tab("/?date=2027-03-10")
+    tab.click("The Skyline")
+    expect tab.is_visible("You won't get to Grey Pike and Eagle Crag.")
+    tab.visit("/routes/nowhere")
+    expect tab.is_visible("That route has been removed.")
+  })
+}

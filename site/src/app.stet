@@ -4,6 +4,7 @@ import calls { CallError }
 import site
 import ./layout { Narrow }
 import ./account_screen
+import ./guide_screen
 import ./network_screen
 import ./people_screen
 import ./reset_screens

@@ -1,5 +1,7 @@
 // How figures are written, so that every screen writes them alike.
 import locale
+import ../../share/closure { Closure }
+import ../../share/walk { Leg }
 
 pub fn distance(meters: Int) -> Text {
   if meters < 1_000 { return "{meters} m" }
@@ -18,4 +20,15 @@ pub fn minutes(count: Int) -> Text {
 
 pub fn ends(start: Str, finish: Str) -> Text {
   if start == finish { "From {start} and back" } else { "{start} to {finish}" }
+}
+
+pub fn figures(leg: Leg) -> Text {
+  "{distance(leg.distance)} · {height(leg.climb)} up · {height(leg.descent)} down"
+}
+
+// This follows the word "closed".
+pub fn days(closure: Closure) -> Text {
+  first = locale.date(closure.first_day)
+  last = closure.last_day else return "from {first} until further notice"
+  if last == closure.first_day { "on {first}" } else { "from {first} through {locale.date(last)}" }
 }

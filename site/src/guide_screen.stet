@@ -1,0 +1,85 @@
+// One route's guide. The direction and the day are in the address, so a link shows the same walk.
+import icons { Icon }
+import locale
+import time { Date }
+import ../../share/route { Direction }
+import ../../src/guides { Guide, Heading }
+import ./closure_alert { ClosureAlert }
+import ./day_picker { DayPicker, PastDayWarning }
+import ./directions { Directions }
+import ./grades { GradeBadge }
+import ./height_chart { HeightChart }
+import ./layout { Shell }
+import ./outlook_strip { OutlookStrip }
+import ./totals_view { TotalsView }
+
+view GuideScreen(
+  id: Text,
+  edit direction: Direction = :forward,
+  edit date: Date? = none,
+) at "/routes/{id}" in Shell {
+  live guide = await Server.guides.guide(id, @direction, @date)
+  live heading = @guide.heading
+
+  <title>{@heading.name}</title>
+  <main class="flow">
+    <header>
+      <hgroup>
+        <div class="row"><h1>{@heading.name}</h1><GradeBadge grade={@heading.grade}/></div>
+        <p>{@heading.summary}</p>
+      </hgroup>
+      <button class="ghost screen-only" on.click={Window.print()}>
+        <Icon name={icons.printer}/>"Print"
+      </button>
+    </header>
+    <div class="controls screen-only">
+      <DirectionPicker guide={@guide} direction={edit @direction}/>
+      <DayPicker date={edit @date} day={@guide.day} today={@guide.today}/>
+    </div>
+    <p class="paper-only">
+      "For {locale.date(@guide.day, :full)}, as things stood on {locale.date(@guide.today, :long)}."
+    </p>
+    <OutlookStrip
+      days={@guide.outlook}
+      chosen={@guide.day}
+      on.choose={@date = if value == @guide.today { none } else { value }}
+    />
+    <PastDayWarning day={@guide.day} today={@guide.today}/>
+    if @guide.standing is not :open { <ClosureAlert guide={@guide}/> }
+    <Walk guide={@guide}/>
+  </main>
+}
+
+view DirectionPicker(guide: Guide, edit direction: Direction) {
+  <div class="segmented" role="group" aria-label="Direction">
+    for choice in Direction.all key choice {
+      <button aria-pressed={choice == @direction} on.click={@direction = choice}>
+        {direction_label(guide.heading, choice)}
+      </button>
+    }
+  </div>
+}
+
+fn direction_label(heading: Heading, direction: Direction) -> Text {
+  match (direction, heading.start == heading.finish) {
+    (:forward, true) => "Usual way"
+    (:reverse, true) => "In reverse"
+    (:forward, false) => "From {heading.start}"
+    (:reverse, false) => "From {heading.finish}"
+  }
+}
+
+view Walk(guide: Guide) {
+  itinerary = guide.itinerary else return
+
+  <TotalsView totals={itinerary.totals}/>
+  <div class="beside">
+    <div class="drawings">
+      <figure class="card">
+        <HeightChart points={itinerary.profile}/>
+        <figcaption>"Heights are measured at the junctions, and sketched in between."</figcaption>
+      </figure>
+    </div>
+    <div class="stack"><h2>"Directions"</h2><Directions itinerary={itinerary}/></div>
+  </div>
+}
