@@ -10,6 +10,9 @@
   --closed: light-dark(#c22f2f, #f27d72);
 }
 
+h2, h3 { font-family: var(--font-heading) }
+h2 { font-size: 1.3rem }
+.card p, .alert p, dialog p, li p { margin-block: 0 }
 .brand { font-family: var(--font-heading); font-size: 1.15rem }
 .account { display: flex; align-items: center; gap: .5rem; color: inherit; text-decoration: none }
 
@@ -19,7 +22,7 @@
 .row-buttons { display: inline-flex; gap: .25rem }
 
 /* Words on the left, and drawings that stay in view on the right. A phone has the drawings first. */
-.beside { display: grid; gap: 1.5rem 2.5rem; align-items: start }
+.beside { display: grid; gap: 1.5rem 2.5rem; align-items: start; margin-top: .75rem }
 .beside > * { min-width: 0 }
 .drawings { display: grid; gap: 1rem }
 .drawings figure { margin: 0; break-inside: avoid }
@@ -30,9 +33,12 @@
 }
 @media screen and (min-width: 60rem) and (min-height: 50rem) { .beside > .drawings { position: sticky; top: 4.5rem } }
 
+.network-map { display: grid; gap: .6rem; width: 100%; max-width: 46rem; margin-inline: auto }
+.network-map figcaption { gap: .4rem }
+
 .closure-alert .stack { gap: .35rem; overflow-wrap: anywhere }
 .closure-alert h2 { font-size: 1.1rem }
-.closure-alert p { color: var(--foreground) }
+.closure-alert p { max-width: none; color: var(--foreground) }
 
 @media print { .screen-only { display: none } }
 @media screen { .paper-only { display: none } }

@@ -196,3 +196,20 @@ test "the day that's chosen in the list goes with the walker to a guide" with te
     expect tab.is_visible("That route has been removed.")
   })
 }
+
+test "the map marks the walk, its detour and the closures, and numbers it as the directions do"
+    with test_tabs {
+  play(() => {
+    _ = editor_of_sample()
+    tab = anonymous().open_tab("/routes/riverside?direction=reverse")
+    expect tab.count(css(".trail.walked")) == 5
+    expect tab.count(css(".trail.detour")) == 2
+      and tab.count(css(".detour[data-segment=weir-path]")) == 1
+    expect tab.attribute(css(".trail.skipped"), "data-segment") == "mill-bridge"
+    expect tab.attribute(css(".closed-mark"), "data-segment") == "mill-bridge"
+    expect tab.texts(css(".place.passed text")) == [
+      "2", "Abbey Ruins", "6", "Village Green", "1", "Abbey Halt",
+      "3", "Alder Meadow", "5", "Old Mill", "4", "Stepping Stones",
+    ]
+  })
+}

@@ -62,3 +62,19 @@ test "anyone can read the junctions, and only an editor can add one" with test_t
     expect not tab.is_visible("Add a junction")
   })
 }
+
+test "a click on the map puts the junction there" with test_tabs {
+  play(() => {
+    editor = signed_in("admin")
+    tab = editor.open_tab("/network")
+    tab.click("Add a junction")
+    tab.type("Name", "Ford")
+    tab.type("Height in meters", "100")
+    tab.point_at(css(".spot-picker"), 2.0, 2.0)
+    tab.pointer_down()
+    tab.pointer_up()
+    tab.click("Save junction")
+    expect editor.send(Server.network.atlas()).junctions.values().map(it => (it.x, it.y))
+      == [(0, 0)]
+  })
+}

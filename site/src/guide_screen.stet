@@ -12,6 +12,7 @@ import ./height_chart { HeightChart }
 import ./layout { Shell }
 import ./outlook_strip { OutlookStrip }
 import ./totals_view { TotalsView }
+import ./trail_map { Marks, TrailMap }
 
 view GuideScreen(
   id: Text,
@@ -70,11 +71,14 @@ fn direction_label(heading: Heading, direction: Direction) -> Text {
 }
 
 view Walk(guide: Guide) {
+  if guide.itinerary is none { <div class="drawings"><GuideMap guide={guide}/></div> }
+
   itinerary = guide.itinerary else return
 
   <TotalsView totals={itinerary.totals}/>
   <div class="beside">
     <div class="drawings">
+      <GuideMap guide={guide}/>
       <figure class="card">
         <HeightChart points={itinerary.profile}/>
         <figcaption>"Heights are measured at the junctions, and sketched in between."</figcaption>
@@ -82,4 +86,17 @@ view Walk(guide: Guide) {
     </div>
     <div class="stack"><h2>"Directions"</h2><Directions itinerary={itinerary}/></div>
   </div>
+}
+
+view GuideMap(guide: Guide) {
+  live walk = (guide.itinerary?.steps else []).map(step => step.leg)
+  live marks = Marks {
+    walk: @walk,
+    skipped: guide.usual
+      .map(leg => Text(leg.segment))
+      .filter(id => not @walk.any(leg => leg.segment == id)),
+    closed: guide.closures.map(notice => Text(notice.closure.segment)),
+  }
+
+  <TrailMap atlas={guide.atlas} marks={@marks} is_close_up/>
 }

@@ -75,11 +75,18 @@ pub view HeightChart(points: List<Point>) {
   </div>
 }
 
-// Just the outline, for a route's card.
-pub view Skyline(points: List<Point>) {
-  <div class="skyline" aria-hidden="true">
-    <Slopes points={points} scale={scale_for(points, 500)}/>
-  </div>
+// Just the outline, for a route's card. Cards share a scale, so that they can be compared.
+pub view Skyline(points: List<Point>, span: Int) {
+  live lowest = points.map(point => point.height).min() else 0
+  live scale = Scale { ..scale_for(points, span), low: @lowest - span / 5, high: @lowest + span }
+
+  <div class="skyline" aria-hidden="true"><Slopes points={points} scale={@scale}/></div>
+}
+
+// The most that any of these walks rises above its lowest point, unless they're all nearly level.
+pub fn shared_span(lines: [List<Point>]) -> Int {
+  heights = lines.map(points => points.map(point => point.height))
+  max(200, heights.map(line => (line.max() else 0) - (line.min() else 0)).max() else 0)
 }
 
 view Slopes(points: List<Point>, scale: Scale) {

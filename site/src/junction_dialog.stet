@@ -1,9 +1,11 @@
 import editing { Draft }
 import widgets/dialog
 import ../../share/atlas { Atlas }
-import ../../share/trail { Junction }
+import ../../share/trail { Junction, MapX, MapY, map_height, map_width }
 import ../../src/junctions
 import ./layout { Field }
+import ./map_geometry { whole_map }
+import ./trail_map { MapSheet, Marks }
 
 // Edits the junction that has this id, or adds one if there's no id.
 pub view JunctionDialog(atlas: Atlas, id: Text?, on.close) {
@@ -11,7 +13,7 @@ pub view JunctionDialog(atlas: Atlas, id: Text?, on.close) {
   live title = if id is none { "Add a junction" } else { "Edit a junction" }
   var draft = Draft.of(@saved)
 
-  <dialog.AlertDialog aria-label={@title} on.close={on.close()}>
+  <dialog.AlertDialog class="junction-dialog" aria-label={@title} on.close={on.close()}>
     <form
       edits={edit @draft}
       key={id else ""}
@@ -29,10 +31,34 @@ pub view JunctionDialog(atlas: Atlas, id: Text?, on.close) {
         <Field label="Name" value={edit @draft.name} required autofocus/>
         <Field label="Height in meters" inputmode="numeric" value={edit @draft.height} required/>
       </div>
+      <SpotPicker atlas={atlas} x={edit @draft.x} y={edit @draft.y}/>
       <footer>
         <button type="button" on.click={on.close()}>"Cancel"</button>
         <button class="primary">"Save junction"</button>
       </footer>
     </form>
   </dialog.AlertDialog>
+}
+
+// The sliders do for a keyboard what a click on the map does.
+view SpotPicker(atlas: Atlas, edit x: Draft<MapX>, edit y: Draft<MapY>) {
+  fn move_to(click: PointerEvent) {
+    across = F64(whole_map.left) + click.x / click.width * F64(whole_map.width)
+    down = F64(whole_map.top) + click.y / click.height * F64(whole_map.height)
+    @x.set(MapX(across.round().to_int_clamped(0, map_width)))
+    @y.set(MapY(down.round().to_int_clamped(0, map_height)))
+  }
+
+  <p class="muted">"Click the sketch map where it belongs."</p>
+  <div class="spot-picker" role="presentation" on.click={move_to(event)}>
+    <MapSheet atlas={atlas} marks={Marks {}} frame={whole_map}>
+      if @x.value() is some(across) and @y.value() is some(down) {
+        <circle class="pin" cx={across} cy={down} r="0.6em"/>
+      }
+    </MapSheet>
+  </div>
+  <div class="fields">
+    <Field label="West to east" type="range" min="0" max={map_width} value={edit @x}/>
+    <Field label="North to south" type="range" min="0" max={map_height} value={edit @y}/>
+  </div>
 }

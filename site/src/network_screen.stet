@@ -2,12 +2,15 @@
 // them.
 import icons { Icon }
 import widgets/tabs
+import ../../share/trail { Grade }
 import ../../src/account
 import ../../src/network
+import ./grades { GradeBadge }
 import ./junction_dialog { JunctionDialog }
 import ./junction_table { JunctionTable }
 import ./layout { Shell }
 import ./segment_table { SegmentTable }
+import ./trail_map { Marks, TrailMap }
 
 table Listing | label: Str {
   segments    | "Segments"
@@ -45,6 +48,15 @@ view NetworkScreen(edit show: Listing = :segments) at "/network" in Shell {
         </a>
       }
     </header>
+    if not @atlas.junctions.is_empty() {
+      <figure class="network-map">
+        <TrailMap atlas={@atlas} marks={Marks {}}/>
+        <figcaption class="row">
+          for grade in Grade.all key grade { <GradeBadge grade={grade}/> }
+          <small class="muted end">"A sketch, and not to scale."</small>
+        </figcaption>
+      </figure>
+    }
     <tabs.Tabs
       id="listing"
       aria-label="Listing"

@@ -9,7 +9,7 @@ import ../../src/network
 import ../../src/sample
 import ./day_picker { DayPicker, PastDayWarning }
 import ./grades { GradeBadge }
-import ./height_chart { Skyline }
+import ./height_chart { Skyline, shared_span }
 import ./layout { Shell }
 import ./standing_badge { StandingBadge }
 import ./wording
@@ -18,6 +18,7 @@ view RoutesScreen(edit date: Date? = none, edit up_to: Grade = :severe) at "/" i
   live viewer = await Server.account.viewer()
   live listing = await Server.guides.list(@date)
   live shown = @listing.cards.filter(card => card.heading.grade.is_within(@up_to))
+  live span = shared_span(@listing.cards.map(card => card.profile))
 
   <title>"Trail Guides"</title>
   <main class="flow">
@@ -44,13 +45,15 @@ view RoutesScreen(edit date: Date? = none, edit up_to: Grade = :severe) at "/" i
       <PastDayWarning day={@listing.day} today={@listing.today}/>
       if @shown.is_empty() { <p class="empty">"None of the routes is that easy."</p> }
       <ul class="route-cards">
-        for card in @shown key card.heading.id { <RouteCard card={card} date={@date}/> }
+        for card in @shown key card.heading.id {
+          <RouteCard card={card} date={@date} span={@span}/>
+        }
       </ul>
     }
   </main>
 }
 
-view RouteCard(card: Card, date: Date?) {
+view RouteCard(card: Card, date: Date?, span: Int) {
   live heading = card.heading
 
   <li class="card route-card">
@@ -79,7 +82,7 @@ view RouteCard(card: Card, date: Date?) {
         <span><Icon name={icons.trending_up}/>"{wording.height(totals.climb)} up"</span>
         <span><Icon name={icons.clock}/>{wording.minutes(totals.minutes())}</span>
       </p>
-      <Skyline points={card.profile}/>
+      <Skyline points={card.profile} span={span}/>
     } else {
       <p class="no-way">"There's no suitable way round a closure on this day."</p>
     }
