@@ -33,6 +33,9 @@ h2 { font-size: 1.3rem }
 }
 @media screen and (min-width: 60rem) and (min-height: 50rem) { .beside > .drawings { position: sticky; top: 4.5rem } }
 
+.drawings .totals { grid-template-columns: repeat(auto-fit, minmax(7rem, 1fr)); gap: 1rem }
+.drawings .totals dd { font-size: 1.25rem }
+
 .network-map { display: grid; gap: .6rem; width: 100%; max-width: 46rem; margin-inline: auto }
 .network-map figcaption { gap: .4rem }
 

@@ -1,8 +1,10 @@
+import test_tabs { css }
 import server/scenarios
 import ../share/trail { Junction, Segment }
 import ./account { joined, signed_in }
 import ./junctions
 import ./main { play }
+import ./sample { editor_of_sample }
 import ./segments { unsaved_lane }
 
 with scenarios
@@ -54,5 +56,77 @@ test "a segment can't be moved, regraded or removed from under a route" {
 
     editor.send(Server.club_routes.remove(stroll_id, Seen.of(stroll)))
     editor.send(Server.segments.remove(id, Seen.of(lane)))
+  })
+}
+
+// ## Through the page
+
+test "an editor chains a route, by buttons and on the map, and it gets a guide" with test_tabs {
+  play(() => {
+    tab = editor_of_sample().open_tab("/")
+    tab.click("Add a route")
+    tab.type("Name", "To the Tarn")
+    tab.type("Start", "Abbey Halt")
+    tab.click("Save route")
+    expect tab.has_text(css("form"), "A route needs from 1 to 200 segments.")
+
+    expect tab.texts(css(".ways-on b")) == ["Abbey Drive"]
+    tab.click("Take Abbey Drive")
+    expect tab.texts(css(".ways-on b")) == ["Abbey Drive", "Falls Walk", "Monks' Trod"]
+    tab.click("Take Monks' Trod")
+    tab.click("Remove stop 3 and those after it")
+    tab.click("Take Falls Walk")
+    tab.click(css("[data-segment=beck-side] .halo"))
+    expect tab.texts(css(".totals dd"))[..3] == ["4.8 km", "220 m", "20 m"]
+    expect tab.value("Grade, which also limits detours") == "moderate"
+
+    tab.type("Grade, which also limits detours", "Easy")
+    tab.click("Save route")
+    expect tab.has_text(css("form"), "Beck Side is moderate, so the route can't be graded easy.")
+    tab.type("Grade, which also limits detours", "Moderate")
+    tab.click("Save route")
+    expect tab.texts(css(".directions h3"))
+      == ["Abbey Halt", "Abbey Ruins", "Silver Falls", "Heron Tarn"]
+  })
+}
+
+test "raising a route's grade lets it take a harder, shorter detour" with test_tabs {
+  play(() => {
+    tab = editor_of_sample().open_tab("/routes/riverside")
+    tab.click("Edit")
+    tab.type("Grade, which also limits detours", "Hard")
+    tab.click("Save route")
+    expect tab.texts(css(".stretch.detour strong")) == ["Mill Gorge"]
+  })
+}
+
+test "a second editor's save doesn't undo the first's" with test_tabs {
+  play(() => {
+    editor = editor_of_sample()
+    address = "/routes/riverside/edit"
+    (laptop, phone) = (editor.open_tab(address), editor.open_tab(address, browser: "phone"))
+    phone.type("Name", "River Walk")
+    laptop.click("Remove stop 5 and those after it")
+    laptop.click("Save route")
+    phone.click("Save route")
+    expect editor.send(Server.club_routes.to_edit("riverside")).name == "Riverside Way"
+    phone.click("Save route")
+    saved = editor.send(Server.club_routes.to_edit("riverside"))
+    expect saved.name == "River Walk" and saved.chain.size == 3
+  })
+}
+
+test "an editor removes a route, and a member has no way to" with test_tabs {
+  play(() => {
+    (editor, ann) = (editor_of_sample(), joined("ann"))
+    saved = editor.send(Server.club_routes.to_edit("riverside"))
+    expect not ann.open_tab("/routes/riverside").is_visible("Edit")
+    expect ann.send(Server.club_routes.remove("riverside", Seen.of(saved))) fails e
+      and e.kind is :forbidden
+
+    tab = editor.open_tab("/routes/riverside/edit")
+    tab.click("Remove route")
+    tab.click("Remove")
+    expect tab.address() == "/" and tab.count(css(".route-card")) == 5
   })
 }

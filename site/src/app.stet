@@ -8,6 +8,7 @@ import ./guide_screen
 import ./network_screen
 import ./people_screen
 import ./reset_screens
+import ./route_editor
 import ./routes_screen
 import ./segment_screen
 import ./sign_in { SignInForm }

@@ -3,6 +3,7 @@ import icons { Icon }
 import locale
 import time { Date }
 import ../../share/route { Direction }
+import ../../src/account
 import ../../src/guides { Guide, Heading }
 import ./closure_alert { ClosureAlert }
 import ./day_picker { DayPicker, PastDayWarning }
@@ -19,6 +20,7 @@ view GuideScreen(
   edit direction: Direction = :forward,
   edit date: Date? = none,
 ) at "/routes/{id}" in Shell {
+  live viewer = await Server.account.viewer()
   live guide = await Server.guides.guide(id, @direction, @date)
   live heading = @guide.heading
 
@@ -29,6 +31,11 @@ view GuideScreen(
         <div class="row"><h1>{@heading.name}</h1><GradeBadge grade={@heading.grade}/></div>
         <p>{@heading.summary}</p>
       </hgroup>
+      if @viewer.is_editor {
+        <a class="button ghost screen-only" href="/routes/{id}/edit">
+          <Icon name={icons.pencil}/>"Edit"
+        </a>
+      }
       <button class="ghost screen-only" on.click={Window.print()}>
         <Icon name={icons.printer}/>"Print"
       </button>

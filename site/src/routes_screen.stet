@@ -29,6 +29,9 @@ view RoutesScreen(edit date: Date? = none, edit up_to: Grade = :severe) at "/" i
           "The club's routes on {locale.date(@listing.day, :full)}, with a way round any closure."
         </p>
       </hgroup>
+      if @viewer.is_editor {
+        <a class="button primary" href="/new-route"><Icon name={icons.plus}/>"Add a route"</a>
+      }
     </header>
     if @listing.cards.is_empty() {
       <NoRoutes is_editor={@viewer.is_editor}/>

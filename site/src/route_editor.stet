@@ -1,0 +1,138 @@
+// Where an editor names a route, grades it and chains its segments.
+import calls
+import editing { Draft }
+import router
+import widgets/dialog
+import ../../share/atlas { Atlas }
+import ../../share/profile
+import ../../share/route { Route }
+import ../../share/walk { Leg }
+import ../../src/club_routes
+import ../../src/network
+import ./chain_builder { ChosenLegs, WaysOn, legs_so_far, ways_on }
+import ./grades { GradeField }
+import ./height_chart { HeightChart }
+import ./junction_field { JunctionField }
+import ./layout { Field, Shell }
+import ./totals_view { TotalsView }
+import ./trail_map { Marks, TrailMap }
+
+view NewRouteScreen() at "/new-route" in Shell {
+  live atlas = await Server.network.atlas_to_edit()
+
+  <title>"Add a route"</title>
+  <main class="flow">
+    <h1>"Add a route"</h1>
+    if @atlas.segments.is_empty() {
+      <p class="empty">
+        "A route is a chain of segments, so " <a href="/network">"add those first"</a> "."
+      </p>
+    } else {
+      <RouteForm atlas={@atlas} id={none} saved={none}/>
+    }
+  </main>
+}
+
+view EditRouteScreen(id: Text) at "/routes/{id}/edit" in Shell {
+  live atlas = await Server.network.atlas_to_edit()
+  live saved = await Server.club_routes.to_edit(id)
+  live decision = calls.deciding_on(@saved)
+
+  <title>"Edit {@saved.name}"</title>
+  <main class="flow">
+    <header>
+      <h1>"Edit {@saved.name}"</h1>
+      <button
+        class="ghost danger"
+        on.click={
+          if await dialog.confirm(
+            "Remove {@saved.name}?",
+            detail: "Its segments stay in the network.",
+            accept: "Remove",
+            is_destructive: true,
+          ) {
+            await Server.club_routes.remove(id, @decision.seen)
+            router.replace("/")
+          }
+        }
+      >
+        "Remove route"
+      </button>
+    </header>
+    <RouteForm atlas={@atlas} id={id} saved={@saved}/>
+  </main>
+}
+
+view RouteForm(atlas: Atlas, id: Text?, saved: Route?) {
+  var draft = Draft.of(saved)
+  live start = @draft.start.text()
+  live legs = legs_so_far(atlas, @start, @draft.chain.map(part => part.text()))
+  live end = @legs.last()?.to else @start
+
+  fn go_on(segment_id: Text) {
+    @draft.chain.truncate(@legs.size)
+    @draft.chain.push(Draft.of(segment_id))
+    grade = atlas.segment(segment_id).grade
+    if not grade.is_within(@draft.grade.value() else :easy) { @draft.grade.set(grade) }
+  }
+
+  <div class="beside">
+    <form
+      edits={edit @draft}
+      key={id else ""}
+      on.submit={
+        if id is some(known) {
+          await Server.club_routes.update(known, form)
+          router.push("/routes/{known}")
+        } else {
+          added = await Server.club_routes.add(form)
+          router.push("/routes/{added}")
+        }
+      }
+    >
+      <Field label="Name" value={edit @draft.name} required/>
+      <div><label>"Description" <textarea value={edit @draft.summary}></textarea></label></div>
+      <div class="fields">
+        <JunctionField
+          label="Start"
+          atlas={atlas}
+          value={edit @draft.start}
+          on.change={@draft.chain.clear()}
+        />
+        <GradeField label="Grade, which also limits detours" value={edit @draft.grade}/>
+      </div>
+      <div class="stack" tabindex="-1" form-part={edit @draft.chain}>
+        <ChosenLegs atlas={atlas} legs={@legs} on.cut={@draft.chain.truncate(value)}/>
+        if atlas.junctions.has(@end) {
+          <WaysOn atlas={atlas} junction={@end} on.choose={go_on(value)}/>
+        }
+      </div>
+      <footer>
+        <button
+          type="button"
+          on.click={router.push(if id is some(known) { "/routes/{known}" } else { "/" })}
+        >
+          "Cancel"
+        </button>
+        <button class="primary">"Save route"</button>
+      </footer>
+    </form>
+    <Preview atlas={atlas} legs={@legs} end={@end} on.choose={go_on(value)}/>
+  </div>
+}
+
+view Preview(atlas: Atlas, legs: List<Leg>, end: Text, on.choose: Text) {
+  live choices = ways_on(atlas, end).map(leg => Text(leg.segment))
+
+  <div class="drawings">
+    <TrailMap
+      atlas={atlas}
+      marks={Marks { walk: legs, choices: @choices }}
+      on.pick={on.choose(value)}
+    />
+    if not legs.is_empty() {
+      <TotalsView totals={walk.totals(legs)}/>
+      <figure class="card"><HeightChart points={profile.of(legs, atlas)}/></figure>
+    }
+  </div>
+}
