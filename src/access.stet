@@ -2,11 +2,12 @@
 // only an editor or an admin can supply.
 import calls
 import server/backend { User }
+import server/private_rows
 import ../share/closure { Closure }
 import ../share/route { Route }
 import ../share/trail { Junction, Segment }
 import ./roles { Role }
-import ./state { State }
+import ./state { Report, State }
 
 pub fn is_editor(user: User) -> Bool { user.role >= Role.editor.rank() }
 
@@ -24,4 +25,37 @@ pub fn route(db: State, id: Str) -> Route {
 
 pub fn closure(db: State, id: Str) -> Closure {
   db.closures.get(id) else fail calls.not_found("That closure has been lifted.")
+}
+
+// ## Reports
+// Only its reporter and the editors may read one, or learn that it exists.
+
+pub fn no_such_report() -> calls.CallError {
+  calls.not_found("That report isn't there. It may have been withdrawn.")
+}
+
+// Returns the reporter's id too.
+pub fn report(db: State, user: User, id: Str) -> (Text, Report) {
+  claim if succeeds {
+    db.reports.row(id) is some(stored)
+      and (stored.owner == user.id or user.role >= Role.editor.rank())
+  }
+
+  stored = db.reports.get(id) else fail no_such_report()
+  reader = private_rows.read_as(if is_editor(user) { stored.owner } else { user.id })
+  (stored.owner, stored.read(reader) else fail no_such_report())
+}
+
+// Oldest first.
+pub fn report_ids(db: State, user: User) -> List<Text> {
+  if is_editor(user) { return db.reports.all().keys() }
+  db.reports.all_with_key(it => it.reporter, user.id).keys()
+}
+
+pub fn check_is_reporter(db: State, user_id: Str, id: Str) {
+  if db.reports.get(id)?.owner != user_id { fail no_such_report() }
+}
+
+pub fn reports_to_decide(db: State, user: User) -> Int {
+  if is_editor(user) { db.reports.size() - db.decisions.size() } else { 0 }
 }

@@ -1,16 +1,19 @@
 import server/access_test { Customer }
 import server/scenarios { anonymous }
 import server/two_worlds
+import ../share/closure { Closure, Reason }
 import ./account { joined, signed_in }
+import ./guides
 import ./main { play }
 import ./people { invited }
+import ./reports { landslip }
+import ./sample { editor_of_sample }
 
 // This fails if a user can see or change what's another's, or use what's only for staff. It finds
-// each export by itself, so keep it when you replace the example. If the app is meant to share
-// something, list that here.
+// each export by itself, apart from those that are listed here as meant for everyone.
 test "each route keeps users apart" with scenarios {
   set_time_limit(5m)
-  access_test.run(play, set_up_users, [
+  access_test.run(play_with_sample, set_up_users, [
     :shared("/_calls/account/join"),
     :shared("/_calls/reset/*"),
     :shared("/_calls/closures/board"),
@@ -20,8 +23,7 @@ test "each route keeps users apart" with scenarios {
 }
 
 // The test above lets a `:shared` route send anything. This one plays a scene twice, changing only
-// a secret, and fails if any route then sends an outsider something different. Copy it for each
-// thing that your app hides, such as a private title or a bid.
+// a secret, and fails if any route then sends an outsider something different.
 test "only staff can tell what a member's email address is" with scenarios {
   set_time_limit(5m)
   two_worlds.run(play, worlds => {
@@ -32,6 +34,20 @@ test "only staff can tell what a member's email address is" with scenarios {
       () => admin.post_call(Server.people.invite("Ann", "ann@example.com", :member)),
       () => admin.post_call(Server.people.invite("Ann", "amy@example.com", :member)),
     )
+  })
+}
+
+test "only its reporter and the editors can tell that a report has been sent" with scenarios {
+  set_time_limit(5m)
+  two_worlds.run(play, worlds => {
+    _ = editor_of_sample()
+    (ann, bo) = (joined("ann"), joined("bo"))
+    _ = worlds.secretly(
+      owner: ann,
+      outsiders: [bo, anonymous()],
+      () => ann.post_call(Server.reports.send(landslip())),
+    )
+    _ = bo.send(Server.guides.guide("riverside", :forward, landslip().first_day))
   })
 }
 
@@ -48,12 +64,16 @@ fn set_up_users(name: Str) -> Customer {
   expect signed_out.post("/_calls/sign_out", "").status() == 204
   ((clerk, _), (leaver, leaver_id)) =
     (invited("clerk-{name}", :editor), invited("left-{name}", :editor))
+  user.send(Server.reports.send(Closure { ..landslip(), reason: Reason("Seen by {name}") }))
+  leaver.send(Server.reports.send(landslip()))
   Customer {
     people: [user],
     staff: [copy admin, copy clerk],  // They may see every user's data.
     staff_only: [
       "/_calls/people/*",
       "/_calls/closures/* except /_calls/closures/board",
+      "/_calls/reports/accept",
+      "/_calls/reports/decline",
       "/_calls/sample/*",
       "/_calls/club_routes/*",
       "/_calls/junctions/*",
@@ -63,4 +83,11 @@ fn set_up_users(name: Str) -> Customer {
     refused: [(signed_out, "/_calls/account/my_name"), (clerk, only_for_admins)],
     leavers: [(leaver, admin.new_call(Server.people.set_disabled(leaver_id, true)))],
   }
+}
+
+fn play_with_sample(scene: fn()) {
+  play(() => {
+    _ = editor_of_sample()
+    scene()
+  })
 }

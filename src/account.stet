@@ -15,11 +15,15 @@ export query my_name(user: User, db: State) -> Text { name_of(db, user.id) }
 
 // Who is looking at the page. It decides which buttons to draw, and the server checks each call
 // anyway.
-pub data Viewer { name: Text? = none, is_editor: Bool = false }
+pub data Viewer { name: Text? = none, is_editor: Bool = false, reports_to_decide: Int = 0 }
 
 export query viewer(user: User?, db: State) -> Viewer by anyone {
   member = user else return Viewer {}
-  Viewer { name: name_of(db, member.id), is_editor: access.is_editor(member) }
+  Viewer {
+    name: name_of(db, member.id),
+    is_editor: access.is_editor(member),
+    reports_to_decide: access.reports_to_decide(db, member),
+  }
 }
 
 export query is_admin(user: User) -> Bool { user.role >= Role.admin.rank() }

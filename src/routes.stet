@@ -9,6 +9,7 @@ import ./guides
 import ./junctions
 import ./network
 import ./people
+import ./reports
 import ./reset
 import ./sample
 import ./segments
@@ -30,6 +31,7 @@ pub fn add(edit router: backend.Router) {
   junctions.add_routes(edit router)
   network.add_routes(edit router)
   people.add_routes(edit router)
+  reports.add_routes(edit router)
   reset.add_routes(edit router)
   sample.add_routes(edit router)
   segments.add_routes(edit router)

@@ -1,6 +1,7 @@
 // What the server saves, and the rules that it follows. Rows are held in memory, and each change is
 // synced to a log on disk before the reply is sent.
 import server/members
+import server/private_rows { Private }
 import server/saved_state
 import server/store
 import ../share/closure { Closure }
@@ -12,13 +13,26 @@ import ./roles { Role }
 pub type UserName = Text
   where not it.is_blank() and it.char_count() <= 100, "Enter a name of up to 100 characters."
 
+pub type Reply = Text where it.char_count() <= 500, "Keep the reply to 500 characters."
+
+// The closure that a member proposes. It's owned by them.
+pub data Report { closure: Closure, sent_at: Moment }
+
+pub data Decision { is_accepted: Bool, reply: Reply }
+
 pub type State {
   // By user id. Show these to others, and not email addresses.
   pub names: store.Table<Text, UserName> = store.Table(),
+
+  // Guides are made from these four.
   pub junctions: store.Table<Text, Junction> = store.Table(),
   pub segments: store.Table<Text, Segment, store.InMemory, SegmentIndexes> = store.Table(),
   pub routes: store.Table<Text, Route, store.InMemory, RouteIndexes> = store.Table(),
   pub closures: store.Table<Text, Closure, store.InMemory, ClosureIndexes> = store.Table(),
+
+  // A report is waiting until there's a decision under its id.
+  pub reports: store.Table<Text, Private<Report>, store.InMemory, ReportIndexes> = store.Table(),
+  pub decisions: store.Table<Text, Decision> = store.Table(),
 }
 
 pub data SegmentIndexes { junction: store.Index<Text> }
@@ -42,6 +56,12 @@ pub data ClosureIndexes { segment: store.Index<Text> }
 
 pub ClosureIndexes is store.Indexes<Text, Closure> {
   fn add_keys(edit self, _id: Text, closure: Closure) { @segment.add(closure.segment) }
+}
+
+pub data ReportIndexes { reporter: store.Index<Text> }
+
+pub ReportIndexes is store.Indexes<Text, Private<Report>> {
+  fn add_keys(edit self, _id: Text, report: Private<Report>) { @reporter.add(report.owner) }
 }
 
 pub State is store.Tables
@@ -73,7 +93,7 @@ pub State is saved_state.Stored {
   // This runs after every change, and if a rule is broken, nothing is saved. Each `proved require`
   // has `stet prove` show that no mutation can break that rule.
   fn rules(before: State, after: State, edit tx: saved_state.Tx) {
-    State { names, junctions, segments, routes, closures } = after
+    State { names, junctions, segments, routes, closures, reports, decisions } = after
     is_editor = tx.role >= Role.editor.rank()
 
     only_own_name = names.all_changes(before.names, (member_id, _, _) => member_id == tx.user_id)
@@ -88,6 +108,38 @@ pub State is saved_state.Stored {
       is_editor or guides_are_untouched,
     )
     proved require kept_guides
+
+    reports_are_untouched = reports.all_changes(before.reports, (_, _, _) => false)
+    kept_apart = tx.keeps_rule(
+      "sending or withdrawing a report changes no guide",
+      reports_are_untouched or guides_are_untouched,
+    )
+    proved require kept_apart
+
+    only_own_reports = reports.all_changes(before.reports, (id, was, now) => match (was, now) {
+      (none, some(sent)) => sent.owner == tx.user_id
+      (some(withdrawn), none) => withdrawn.owner == tx.user_id and not decisions.has(id)
+      else => false
+    })
+
+    kept_reports = tx.keeps_rule(
+      "a report is only sent by its reporter, or withdrawn by them while it's waiting",
+      only_own_reports,
+    )
+    proved require kept_reports
+
+    decided_once = decisions.all_changes(before.decisions, (id, was, _) => {
+      is_editor and was is none and reports.has(id)
+    })
+
+    kept_decisions = tx.keeps_rule("a report is decided once, by an editor", decided_once)
+    proved require kept_decisions
+
+    only_accepted = closures.all_changes(before.closures, (id, _, _) => {
+      not reports.has(id) or decisions.get(id)?.is_accepted == true
+    })
+
+    tx.guard_rule("a report only becomes a closure if it's accepted", only_accepted)
   }
 
   // These are true of all the rows. They're checked after every change, and when a new release

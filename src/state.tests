@@ -19,12 +19,21 @@ const stroll = Route { name: "Stroll", start: "ford", chain: ["lane"] }
 
 const flood = Closure { segment: "lane", first_day: time.date(Moment.epoch()), reason: "Flood" }
 
+const approval = Decision { is_accepted: true, reply: "" }
+const refusal = Decision { is_accepted: false, reply: "" }
+
+fn report_by(user_id: Str, closure: Closure = flood) -> Private<Report> {
+  Private(user_id, Report { closure, sent_at: Moment.epoch() })
+}
+
 fn sample_state() -> State {
   var sample = State {}
   sample.junctions.insert("ford", ford)
   sample.junctions.insert("mill", Junction { name: "Mill", height: 100 })
   sample.segments.insert("lane", lane)
   sample.routes.insert("stroll", stroll)
+  for id in ["waiting", "declined"] { sample.reports.insert(id, report_by("ann")) }
+  sample.decisions.insert("declined", refusal)
   sample
 }
 
@@ -78,5 +87,36 @@ test "a closure's segment exists" {
     db.closures.put("new", flood)
     db.routes.remove("stroll")
     db.segments.remove("lane")
+  })
+}
+
+test "sending or withdrawing a report changes no guide" {
+  expect not is_allowed("ed", db => {
+    db.reports.put("new", report_by("ed"))
+    db.closures.put("other", flood)
+  })
+}
+
+test "a report is only sent by its reporter, or withdrawn by them while it's waiting" {
+  expect is_allowed("bo", db => db.reports.put("new", report_by("bo")))
+  expect is_allowed("ann", db => db.reports.remove("waiting"))
+  expect not is_allowed(each("bo", "ed"), db => db.reports.put("new", report_by("ann")))
+  expect not is_allowed(each("bo", "ed"), db => db.reports.remove("waiting"))
+  expect not is_allowed("ann", db => db.reports.remove("declined"))
+  reworded = report_by("ann", closure: Closure { ..flood, reason: "Fire" })
+  expect not is_allowed("ann", db => db.reports.put("waiting", reworded))
+}
+
+test "a report is decided once, by an editor" {
+  expect is_only_for_editors(db => db.decisions.put("waiting", approval))
+  expect not is_allowed("ed", db => db.decisions.put(each("declined", "unsent"), approval))
+  expect not is_allowed("ed", db => db.decisions.remove("declined"))
+}
+
+test "a report only becomes a closure if it's accepted" {
+  expect not is_allowed("ed", db => db.closures.put(each("waiting", "declined"), flood))
+  expect is_allowed("ed", db => {
+    db.decisions.put("waiting", approval)
+    db.closures.put("waiting", flood)
   })
 }
