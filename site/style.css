@@ -36,6 +36,13 @@ h2 { font-size: 1.3rem }
 .drawings .totals { grid-template-columns: repeat(auto-fit, minmax(7rem, 1fr)); gap: 1rem }
 .drawings .totals dd { font-size: 1.25rem }
 
+/* Closures and reports, one under another. */
+.cards { display: grid; gap: .75rem; margin: 0; padding: 0; list-style: none }
+.cards:empty, .effects ul:empty { display: none }
+.cards > li { display: grid; gap: .3rem; margin: 0; overflow-wrap: anywhere }
+.cards h3 { font-size: 1.15rem }
+.cards .days { font-weight: 600 }
+
 .network-map { display: grid; gap: .6rem; width: 100%; max-width: 46rem; margin-inline: auto }
 .network-map figcaption { gap: .4rem }
 

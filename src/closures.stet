@@ -28,6 +28,8 @@ pub fn notices(db: State, is_wanted: fn(Closure) -> Bool) -> List<Notice> {
   })
 }
 
+export query to_edit(_: Staff, db: State, id: Text) -> Closure { access.closure(db, id) }
+
 // allow(mass-assignment): An editor sets every field.
 export mutation add(_: Staff, edit db: State, edit tx: Tx, zone: ServerZone, closure: Closure) {
   check_can_begin(db, closure, calendar.today(tx.now, zone))

@@ -1,4 +1,5 @@
-import server/scenarios { anonymous, wait }
+import test_tabs { css }
+import server/scenarios { anonymous, becomes_true, wait }
 import ./account { joined }
 import ./main { play, play_in_zone }
 import ./network
@@ -79,5 +80,58 @@ test "removing a segment removes its closures" {
       else panic("it's in the sample")
     editor.send(Server.segments.remove("mill-gorge", Seen.of(gorge)))
     expect not listed().has("Mill Gorge")
+  })
+}
+
+// ## Through the page
+
+test "anyone sees what's closed and what's coming, and only an editor has buttons" with test_tabs {
+  play(() => {
+    editor = editor_of_sample()
+    tab = anonymous().open_tab("/closures")
+    expect tab.texts(css("#current h3")) == ["Mill Bridge"]
+    expect tab.texts(css("#current small")) == ["Part of Heron Tarn Round and Riverside Way"]
+    expect tab.texts(css("#coming .days")) == [
+      "Closed from Mar 3, 2027 through Mar 5, 2027",
+      "Closed from Mar 8, 2027 through Apr 30, 2027",
+    ]
+    expect tab.attribute(css(".closed-mark"), "data-segment") == "mill-bridge"
+    expect tab.count(css(".cards button")) == 0 and not tab.is_visible("Close a segment")
+    expect editor.open_tab("/closures").count(css(".cards button")) == 3
+  })
+}
+
+test "an editor sees what a closure would do, even to a detour, before saving it" with test_tabs {
+  play(() => {
+    tab = editor_of_sample().open_tab("/closures")
+    tab.click("Close a segment")
+    tab.type("Segment", "Willow Bank (Stepping Stones to Alder Meadow)")
+    expect tab.texts(css(".effects li > *"))
+      == ["Heron Tarn Round", "5.7 km", "Detour", "Riverside Way", "Closed"]
+
+    tab.type("What's wrong", "The boardwalk is under water.")
+    tab.type("Last day, if known", "2027-02-28")
+    tab.click("Save closure")
+    expect tab.has_text(css("form"), "The last day can't be before the first.")
+    tab.type("Last day, if known", "2027-03-01")
+    tab.click("Save closure")
+    expect tab.texts(css("#current .days"))[1] == "Closed on Mar 1, 2027"
+  })
+}
+
+test "an open guide follows a closure as it's put off, and then lifted" with test_tabs {
+  play(() => {
+    tab = editor_of_sample().open_tab("/closures")
+    walker = anonymous().open_tab("/routes/riverside", browser: "phone")
+    tab.click("Edit the closure of Mill Bridge")
+    expect tab.texts(css(".effects .muted")) == ["10.75 km", "6.75 km"]
+    tab.type("First day closed", "2027-03-02")
+    tab.click("Save closure")
+    expect becomes_true(15s, () => walker.is_visible("Mar 1: Open"))
+    expect walker.is_visible("Mar 2: Detour") and walker.texts(css(".totals dd"))[0] == "6 km"
+
+    tab.click("Lift the closure of Mill Bridge")
+    tab.click("Lift it")
+    expect becomes_true(15s, () => walker.is_visible("Mar 2: Open"))
   })
 }

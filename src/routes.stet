@@ -5,6 +5,7 @@ import ./account
 import ./account_mail
 import ./closures
 import ./club_routes
+import ./effects
 import ./guides
 import ./junctions
 import ./network
@@ -27,6 +28,7 @@ pub fn add(edit router: backend.Router) {
   account.add_routes(edit router)
   closures.add_routes(edit router)
   club_routes.add_routes(edit router)
+  effects.add_routes(edit router)
   guides.add_routes(edit router)
   junctions.add_routes(edit router)
   network.add_routes(edit router)

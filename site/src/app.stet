@@ -4,6 +4,8 @@ import calls { CallError }
 import site
 import ./layout { Narrow }
 import ./account_screen
+import ./closure_editor
+import ./closures_screen
 import ./guide_screen
 import ./network_screen
 import ./people_screen

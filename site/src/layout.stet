@@ -33,6 +33,9 @@ pub view Shell(children: view()) in Layout {
       <a class="brand" href="/"><Icon name={icons.mountain}/>"Trail Guides"</a>
       <nav>
         <a href="/" aria-current={current_if("routes")}><Icon name={icons.signpost}/>"Routes"</a>
+        <a href="/closures" aria-current={current_if("closures")}>
+          <Icon name={icons.construction}/>"Closures"
+        </a>
         <a href="/network" aria-current={current_if("network")}>
           <Icon name={icons.waypoints}/>
           "Network"

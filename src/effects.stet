@@ -1,0 +1,49 @@
+// What closing a segment would do to the routes, for an editor to see before they decide.
+import time { Date }
+import server/backend { Now, ServerZone, Staff }
+import ../share/closure { Closure, SegmentId }
+import ../share/walk { Standing, totals }
+import ./calendar
+import ./network
+import ./planning/offers { Ground }
+import ./state { State }
+
+// `distance` is the whole walk's, and is none if the route would be closed.
+pub data Effect { key route: Text, standing: Standing, distance: Int? }
+
+pub data Forecast { day: Date, effects: List<Effect> }
+
+// This is for the closure's first day, or today if it has begun. It includes a route whose detour
+// uses the segment. `replacing` is the id of a closure that's being edited, which is left out.
+export query of_closing(
+  _: Staff,
+  db: State,
+  now: Now,
+  zone: ServerZone,
+  segment: Text,
+  first_day: Date,
+  replacing: Text?,
+) -> Forecast {
+  today = calendar.today(now, zone)
+  day = if first_day < today { today } else { first_day }
+  id = SegmentId.of(segment) else return Forecast { day, effects: [] }
+  others = db.closures.all().to_list().filter(row => row.0 != replacing).map(row => row.1)
+  before = Ground { ..network.ground_of(db), closures: others }
+  after = Ground {
+    ..before,
+    closures: others + [Closure { segment: id, first_day, reason: "Proposed" }],
+  }
+
+  effects = db.routes.all().values().filter_map(route => {
+    was = try before.offer(route, :forward, day)
+    if not was.legs.any(leg => leg.segment == id) { return none }
+    offer = after.offer(route, :forward, day)
+    Effect {
+      route: route.name,
+      standing: walk.standing(offer),
+      distance: offer.map(plan => totals(plan.legs).distance),
+    }
+  })
+
+  Forecast { day, effects: effects.sorted_by(effect => Text(effect.route)) }
+}
