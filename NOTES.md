@@ -10,7 +10,8 @@ The brief leaves these open. Each says what the app does today.
   favor skipping most of a route. The rest of a circuit never counts as a detour by itself.
 - **What if a closure cuts off a summit or a side loop?** If the route comes back through a junction
   that it has already passed, the part that can't be walked is left out. The route is then offered
-  as "Cut short", and its guide names the junctions that are missed.
+  as "Cut short", and its guide names the junctions that are missed. It gets the same label if a
+  detour takes a quarter or more off its distance.
 - **Do walkers need an account?** No. Guides and closures are public, and only reporting needs one.
 - **Who counts as a member?** Anyone who joins with an email address that they've confirmed. To have
   editors invite everyone instead, change share/joining.stet.

@@ -92,6 +92,9 @@ pub fn Totals.minutes(self) -> Int { (@distance * 3 + @climb * 20).ceil_div(1_00
 // out.
 pub data Detour { legs: List<Leg>, replaces: List<Leg> }
 
+// In meters. It's negative if the detour is shorter than what it replaces.
+pub fn Detour.added(self) -> Int { totals(@legs).distance - totals(@replaces).distance }
+
 // A route as it can be walked on one day. `legs` is the whole walk, including its detours.
 pub data Plan { legs: List<Leg>, detours: List<Detour> }
 
@@ -111,8 +114,13 @@ pub table Standing | label: Str {
   closed           | "Closed"
 }
 
+// Calling it a detour would mislead if part of the route is just left out, or a quarter of its
+// distance is lost.
 pub fn standing(offer: Plan?) -> Standing {
   plan = offer else return :closed
   if plan.detours.is_empty() { return :open }
-  if plan.detours.any(detour => detour.legs.is_empty()) { :cut_short } else { :detoured }
+  walked = totals(plan.legs).distance
+  usual = walked - plan.detours.sum(detour => detour.added())
+  is_short = walked * 4 <= usual * 3 or plan.detours.any(detour => detour.legs.is_empty())
+  if is_short { :cut_short } else { :detoured }
 }

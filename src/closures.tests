@@ -107,7 +107,7 @@ test "an editor sees what a closure would do, even to a detour, before saving it
     tab.click("Close a segment")
     tab.type("Segment", "Willow Bank (Stepping Stones to Alder Meadow)")
     expect tab.texts(css(".effects li > *"))
-      == ["Heron Tarn Round", "5.7 km", "Detour", "Riverside Way", "Closed"]
+      == ["Heron Tarn Round", "5.7 km", "Cut short", "Riverside Way", "Closed"]
 
     tab.type("What's wrong", "The boardwalk is under water.")
     tab.type("Last day, if known", "2027-02-28")

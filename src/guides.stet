@@ -19,7 +19,13 @@ import ./state { State }
 pub data Heading { id: Text, name: Text, summary: Text, grade: Grade, start: Text, finish: Text }
 
 // The figures are the day's. A route that's closed has none.
-pub data Card { heading: Heading, standing: Standing, totals: Totals?, profile: List<Point> }
+pub data Card {
+  heading: Heading,
+  standing: Standing,
+  totals: Totals?,
+  profile: List<Point>,
+  missed: List<Text>,
+}
 
 pub data Listing { today: Date, day: Date, cards: List<Card> }
 
@@ -41,6 +47,7 @@ export query list(
       standing: walk.standing(offer),
       totals: offer.map(plan => walk.totals(plan.legs)),
       profile: profile.of(offer?.legs else [], atlas),
+      missed: offer.map(plan => itinerary.missed(plan, atlas)) else [],
     }
   })
 

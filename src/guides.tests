@@ -190,6 +190,7 @@ test "the day that's chosen in the list goes with the walker to a guide" with te
   play(() => {
     _ = editor_of_sample()
     tab = anonymous().open_tab("/?date=2027-03-10")
+    expect tab.texts(css(".missed")) == ["Misses Grey Pike and Eagle Crag"]
     tab.click("The Skyline")
     expect tab.is_visible("You won't get to Grey Pike and Eagle Crag.")
     tab.visit("/routes/nowhere")

@@ -29,7 +29,7 @@ pub fn of(plan: Plan, atlas: Atlas) -> Itinerary {
     totals: totals(plan.legs),
     profile: profile.of(plan.legs, atlas),
     detours: plan.detours.map(detour => note(detour, atlas)),
-    missed: missed(plan).map(id => atlas.junction_name(id)),
+    missed: missed(plan, atlas),
   }
 }
 
@@ -57,12 +57,12 @@ fn note(detour: Detour, atlas: Atlas) -> DetourNote {
     from: atlas.junction_name(replaces[0].from),
     to: atlas.junction_name(replaces[replaces.size - 1].to),
     via: detour.legs.map(leg => Text(atlas.segment(leg.segment).name)),
-    added: totals(detour.legs).distance - totals(replaces).distance,
+    added: detour.added(),
   }
 }
 
-fn missed(plan: Plan) -> List<Text> {
+pub fn missed(plan: Plan, atlas: Atlas) -> List<Text> {
   passed = Set.of(plan.legs.flat_map(leg => [Text(leg.from), Text(leg.to)]))
   replaced = plan.detours.flat_map(detour => detour.replaces.map(leg => Text(leg.to)))
-  Set.of(replaced).keys().filter(id => not passed.has(id))
+  Set.of(replaced).keys().filter(id => not passed.has(id)).map(id => atlas.junction_name(id))
 }

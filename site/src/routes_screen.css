@@ -11,3 +11,4 @@ h2 a::after { content: ""; position: absolute; inset: 0; z-index: 1 }
 .figures span { display: inline-flex; align-items: center; gap: .35rem }
 .figures :global(svg) { color: var(--muted-foreground) }
 .no-way { display: grid; place-items: center; min-height: 6rem; padding: 1rem 1.25rem; text-align: center; color: var(--muted-foreground); background: var(--muted) }
+.missed { margin-top: .25rem; color: var(--muted-foreground) }

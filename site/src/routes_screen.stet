@@ -78,6 +78,7 @@ view RouteCard(card: Card, date: Date?, span: Int) {
       <div class="row">
         <GradeBadge grade={@heading.grade}/><StandingBadge standing={card.standing}/>
       </div>
+      if not card.missed.is_empty() { <small class="missed">"Misses {locale.list(card.missed)}"</small> }
     </div>
     if card.totals is some(totals) {
       <p class="figures">
