@@ -41,6 +41,7 @@ h2 { font-size: 1.3rem }
 .cards:empty, .effects ul:empty { display: none }
 .cards > li { display: grid; gap: .3rem; margin: 0; overflow-wrap: anywhere }
 .cards h3 { font-size: 1.15rem }
+.cards .reply { padding-inline-start: .75rem; border-inline-start: 3px solid var(--border) }
 .cards .days { font-weight: 600 }
 
 .network-map { display: grid; gap: .6rem; width: 100%; max-width: 46rem; margin-inline: auto }

@@ -1,9 +1,10 @@
 import calls { Seen }
 import tasks
-import server/scenarios { TestClient, anonymous, wait }
+import test_tabs { BrowserTab, css }
+import server/scenarios { TestClient, anonymous, becomes_true, wait }
 import ../share/trail { Segment }
-import ./account { joined }
-import ./guides { guide_to, segments_of }
+import ./account { joined, sign_in_by_form }
+import ./guides { guide_to }
 import ./main { play }
 import ./network
 import ./people { invited }
@@ -123,5 +124,90 @@ test "a member may have twenty reports waiting" {
       and e.message.starts_with("You have 20")
     editor.send(Server.reports.decline(first, ""))
     ann.send(Server.reports.send(landslip()))
+  })
+}
+
+// ## Through the page
+
+fn fill_in_report(tab: BrowserTab) {
+  tab.type("Segment", "Monks' Trod (Alder Meadow to Abbey Ruins)")
+  tab.type("What's wrong", "Bull in the field, I think")
+}
+
+test "a member reports, an editor corrects and accepts, and a walker's open guide changes"
+    with test_tabs {
+  play(() => {
+    desk = editor_of_sample().open_tab("/reports")
+    walker = anonymous().open_tab("/routes/riverside", browser: "phone")
+    ann = joined("ann").open_tab("/closures")
+    ann.click("Report a closure")
+    fill_in_report(ann)
+    ann.click("Send report")
+    expect ann.texts(css("#waiting .days"))
+      == ["Reported closed from Mar 1, 2027 until further notice"]
+    expect ann.count(css("nav .badge")) == 0
+      and not ann.is_visible("Review the report on Monks' Trod")
+    expect becomes_true(15s, () => desk.texts(css("nav .badge")) == ["1"])
+    expect walker.is_visible("Mar 1: Detour")
+
+    desk.click("Review the report on Monks' Trod")
+    expect desk.texts(css(".effects li > *")) == ["Riverside Way", "Closed"]
+    desk.type("What's wrong", "A bull is loose.")
+    desk.type("Last day, if known", "2027-03-02")
+    desk.type("Reply to ann, if you like", "Thanks!")
+    desk.click("Accept")
+    expect desk.count(css("nav .badge")) == 0
+    expect becomes_true(
+      15s,
+      () => walker.is_visible("Mar 2: Closed") and walker.is_visible("Mar 3: Detour"),
+    )
+    expect walker.screen().contains("A bull is loose.") and not walker.screen().contains("I think")
+    expect becomes_true(15s, () => ann.texts(css("#decided .badge")) == ["Accepted"])
+    expect ann.is_visible("The editor replied: Thanks!")
+  })
+}
+
+test "an editor declines a report, and another who was about to accept it is told" with test_tabs {
+  play(() => {
+    (editor, (other, _)) = (editor_of_sample(), invited("ed", :editor))
+    address = "/reports/{sent_by(joined("ann"))}/review"
+    (first, second) = (editor.open_tab(address), other.open_tab(address))
+    second.set_network(:late_request(2s))
+    second.click("Accept")
+    first.click("Decline")
+    expect first.texts(css("#decided .badge")) == ["Declined"]
+    expect becomes_true(
+      15s,
+      () => second.screen().contains("An editor has already declined that report."),
+    )
+    expect guide_to("riverside", day: 2).standing is :detoured
+  })
+}
+
+test "a report is sent once, whatever the network does, and can be withdrawn" with test_tabs {
+  play(() => {
+    _ = editor_of_sample()
+    ann = joined("ann")
+    tab = ann.open_tab("/reports/new")
+    fill_in_report(tab)
+    tab.set_network(each(:lost_request(1), :lost_reply(1), :repeat(5s)))
+    tab.click("Send report")
+    wait(45s)
+    expect ann.send(Server.reports.inbox()).waiting.size == 1
+    tab.click("Withdraw the report on Monks' Trod")
+    tab.click("Withdraw")
+    expect becomes_true(45s, () => tab.is_visible("No reports are waiting."))
+  })
+}
+
+test "a visitor signs in to report, and is told if the closure is already known" with test_tabs {
+  play(() => {
+    _ = (editor_of_sample(), joined("ann"))
+    tab = anonymous().open_tab("/routes/riverside")
+    tab.click("Report a closure")
+    sign_in_by_form(tab, "ann", "a-password")
+    tab.type("Segment", "Mill Bridge (Old Mill to Alder Meadow)")
+    expect tab.texts(css(".alert"))
+      == ["The guides already have Mill Bridge as closed from Feb 26, 2027 until further notice."]
   })
 }

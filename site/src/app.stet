@@ -9,7 +9,10 @@ import ./closures_screen
 import ./guide_screen
 import ./network_screen
 import ./people_screen
+import ./report_screen
+import ./reports_screen
 import ./reset_screens
+import ./review_screen
 import ./route_editor
 import ./routes_screen
 import ./segment_screen

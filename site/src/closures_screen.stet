@@ -23,6 +23,10 @@ view ClosuresScreen() at "/closures" in Shell {
       <hgroup><h1>"Closures"</h1><p>"Every guide already allows for these."</p></hgroup>
       if @viewer.is_editor {
         <a class="button primary" href="/closures/new"><Icon name={icons.ban}/>"Close a segment"</a>
+      } else {
+        <a class="button primary" href="/reports/new">
+          <Icon name={icons.flag}/>"Report a closure"
+        </a>
       }
     </header>
     <div class="beside">

@@ -55,6 +55,9 @@ view GuideScreen(
     <PastDayWarning day={@guide.day} today={@guide.today}/>
     if @guide.standing is not :open { <ClosureAlert guide={@guide}/> }
     <Walk guide={@guide}/>
+    <p class="muted screen-only">
+      "Found a path blocked? " <a href="/reports/new">"Report a closure"</a>
+    </p>
   </main>
 }
 

@@ -36,6 +36,13 @@ pub view Shell(children: view()) in Layout {
         <a href="/closures" aria-current={current_if("closures")}>
           <Icon name={icons.construction}/>"Closures"
         </a>
+        <a href="/reports" aria-current={current_if("reports")}>
+          <Icon name={icons.flag}/>
+          "Reports"
+          if @viewer.reports_to_decide > 0 {
+            <span class="badge warning">"{@viewer.reports_to_decide}"</span>
+          }
+        </a>
         <a href="/network" aria-current={current_if("network")}>
           <Icon name={icons.waypoints}/>
           "Network"

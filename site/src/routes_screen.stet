@@ -78,7 +78,9 @@ view RouteCard(card: Card, date: Date?, span: Int) {
       <div class="row">
         <GradeBadge grade={@heading.grade}/><StandingBadge standing={card.standing}/>
       </div>
-      if not card.missed.is_empty() { <small class="missed">"Misses {locale.list(card.missed)}"</small> }
+      if not card.missed.is_empty() {
+        <small class="missed">"Misses {locale.list(card.missed)}"</small>
+      }
     </div>
     if card.totals is some(totals) {
       <p class="figures">

@@ -1,0 +1,69 @@
+// Where an editor accepts or declines a report.
+import editing { Draft }
+import router
+import widgets/toasts
+import ../../share/atlas { Atlas }
+import ../../share/closure { Closure }
+import ../../src/network
+import ../../src/reports { Listed }
+import ./closure_fields { ClosureFields, Effects, SegmentPicker }
+import ./layout { Field, Shell }
+import ./reports_screen { ReportSummary }
+
+view ReviewScreen(id: Text) at "/reports/{id}/review" in Shell {
+  live atlas = await Server.network.atlas_to_edit()
+  live report = await Server.reports.one(id)
+
+  <title>"Review a report"</title>
+  <main class="flow">
+    <h1>"Review a report"</h1>
+    <ul class="cards"><li class="card"><ReportSummary report={@report}/></li></ul>
+    if @report.status is :waiting {
+      <DecisionForm atlas={@atlas} report={@report}/>
+    } else {
+      <p>"This report has been decided. " <a href="/reports">"See the others"</a></p>
+    }
+  </main>
+}
+
+// A report can't be reworded, so the one that's decided is always the one that was read.
+view DecisionForm(atlas: Atlas, report: Listed) {
+  var draft = Draft<Closure?>.blank().preset((edit new) => new.set(report.closure))
+  var reply = ""
+
+  fn finish(message: Str) {
+    toasts.show(message, kind: :success)
+    router.push("/reports")
+  }
+
+  <div class="beside">
+    <form
+      edits={edit @draft}
+      key={report.id}
+      on.submit={
+        await Server.reports.accept(report.id, @reply, form)
+        finish("The guides now allow for this closure.")
+      }
+    >
+      <p class="muted">"If you accept it, everyone will see what's below, so correct it first."</p>
+      <ClosureFields atlas={atlas} closure={edit @draft}/>
+      <Field label="Reply to {report.reporter}, if you like" maxlength="500" value={edit @reply}/>
+      <footer>
+        <button
+          type="button"
+          on.click={
+            await Server.reports.decline(report.id, @reply)
+            finish("The report was declined, and no guide has changed.")
+          }
+        >
+          "Decline"
+        </button>
+        <button class="primary">"Accept"</button>
+      </footer>
+    </form>
+    <div class="drawings">
+      <Effects closure={@draft}/>
+      <SegmentPicker atlas={atlas} segment={edit @draft.segment}/>
+    </div>
+  </div>
+}
