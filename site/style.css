@@ -12,17 +12,20 @@
 
 h2, h3 { font-family: var(--font-heading) }
 h2 { font-size: 1.3rem }
-.card p, .alert p, dialog p, li p { margin-block: 0 }
+.card p, .alert p, form p, li p { margin-block: 0 }
 .brand { font-family: var(--font-heading); font-size: 1.15rem }
+nav .badge { border-radius: 1rem; background: var(--closed); color: var(--background) }
+.narrow form.card { max-width: none }
 .account { display: flex; align-items: center; gap: .5rem; color: inherit; text-decoration: none }
 
 /* Fields side by side, for as long as they fit. */
 .fields { display: grid; grid-template-columns: repeat(auto-fit, minmax(8.5rem, 1fr)); gap: 1rem; align-items: start }
 .controls, .day-picker { display: flex; flex-wrap: wrap; align-items: end; gap: .75rem 1rem }
+.day-picker .link { min-height: 2.1rem }
 .row-buttons { display: inline-flex; gap: .25rem }
 
 /* Words on the left, and drawings that stay in view on the right. A phone has the drawings first. */
-.beside { display: grid; gap: 1.5rem 2.5rem; align-items: start; margin-top: .75rem }
+.beside { display: grid; gap: 1.5rem 2.5rem; align-items: start; margin-top: 1.5rem }
 .beside > * { min-width: 0 }
 .drawings { display: grid; gap: 1rem }
 .drawings figure { margin: 0; break-inside: avoid }
@@ -44,14 +47,16 @@ h2 { font-size: 1.3rem }
 .cards .reply { padding-inline-start: .75rem; border-inline-start: 3px solid var(--border) }
 .cards .days { font-weight: 600 }
 
-.network-map { display: grid; gap: .6rem; width: 100%; max-width: 46rem; margin-inline: auto }
-.network-map figcaption { gap: .4rem }
+.lone-map { width: 100%; max-width: 42rem; margin-inline: auto }
 
 .closure-alert .stack { gap: .35rem; overflow-wrap: anywhere }
 .closure-alert h2 { font-size: 1.1rem }
 .closure-alert p { max-width: none; color: var(--foreground) }
 
-@media print { .screen-only { display: none } }
+@media print {
+  .screen-only { display: none }
+  .drawings { grid-template-columns: 1fr 1fr; align-items: start }
+}
 @media screen { .paper-only { display: none } }
 
 /* A junction's number on a walk. */

@@ -80,3 +80,16 @@ test "nobody joins without the code that was mailed to their address" with scena
     expect anonymous().send(Server.account.sign_in("bo@example.com", "a-password")) fails _
   })
 }
+
+test "joining leads to the routes, and signing out reaches every tab" with scenarios, test_tabs {
+  play(() => {
+    tab = open_tab("/")
+    tab.click("Members' sign-in")
+    join_by_form(tab, "ann")
+    expect tab.address() == "/"
+    tab.click("Reports")
+    expect tab.is_visible("Your reports")
+    open_tab("/account").click("Sign out")
+    expect tab.is_visible("Sign in") and not tab.is_visible("Your reports")
+  })
+}

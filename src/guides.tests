@@ -214,3 +214,14 @@ test "the map marks the walk, its detour and the closures, and numbers it as the
     ]
   })
 }
+
+test "no screen is wider than a phone" with test_tabs {
+  play(() => {
+    tab = editor_of_sample().open_tab("/")
+    tab.resize(360, 740)
+    tab.visit(
+      each("/", "/routes/skyline", "/routes/skyline/edit", "/closures", "/closures/new", "/network")
+    )
+    expect not tab.overflows_horizontally(css("html"))
+  })
+}

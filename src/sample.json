@@ -97,8 +97,8 @@
       "directions_back": "Zigzag down the loose scree, and go round the head of the tarn to its outflow."
     },
     "summit-ridge": {
-      "name": "Summit Ridge", "from": "col", "to": "pike", "distance": 1800, "climb": 202, "descent": 20, "grade": "hard",
-      "directions": "Follow the cairns up the broad ridge, over a false top, to the summit pillar.",
+      "name": "Summit Ridge", "from": "col", "to": "pike", "distance": 1800, "climb": 182, "descent": 0, "grade": "hard",
+      "directions": "Follow the cairns up the broad ridge to the summit pillar.",
       "directions_back": "From the pillar, follow the cairns southwest. In mist, keep the steep ground on your right."
     },
     "eagle-edge": {

@@ -13,7 +13,7 @@ pub view DayPicker(edit date: Date?, day: Date, today: Date) {
       />
     </label>
     if day != today {
-      <button class="ghost" on.click={@date = none}>"Back to today"</button>
+      <button class="link" on.click={@date = none}>"Back to today"</button>
     }
   </div>
 }

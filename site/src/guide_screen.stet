@@ -36,7 +36,7 @@ view GuideScreen(
           <Icon name={icons.pencil}/>"Edit"
         </a>
       }
-      <button class="ghost screen-only" on.click={Window.print()}>
+      <button class="ghost screen-only wide-only" on.click={Window.print()}>
         <Icon name={icons.printer}/>"Print"
       </button>
     </header>
@@ -81,7 +81,7 @@ fn direction_label(heading: Heading, direction: Direction) -> Text {
 }
 
 view Walk(guide: Guide) {
-  if guide.itinerary is none { <div class="drawings"><GuideMap guide={guide}/></div> }
+  if guide.itinerary is none { <div class="lone-map"><GuideMap guide={guide}/></div> }
 
   itinerary = guide.itinerary else return
 

@@ -40,7 +40,7 @@ pub view Shell(children: view()) in Layout {
           <Icon name={icons.flag}/>
           "Reports"
           if @viewer.reports_to_decide > 0 {
-            <span class="badge warning">"{@viewer.reports_to_decide}"</span>
+            <span class="badge">"{@viewer.reports_to_decide}"</span>
           }
         </a>
         <a href="/network" aria-current={current_if("network")}>
@@ -67,7 +67,7 @@ fn current_if(section: Str) -> Literal? {
   if (router.segments().first() else "routes") == section { "page" } else { none }
 }
 
-// For a screen that's just a short form or a message.
+// For a screen that's just one form, list or message.
 pub view Narrow(children: view()) in Shell { <main class="flow narrow">children()</main> }
 
 // An input and its label. If what's typed is refused, Stet puts the reason after the label, inside

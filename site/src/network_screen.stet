@@ -2,10 +2,8 @@
 // them.
 import icons { Icon }
 import widgets/tabs
-import ../../share/trail { Grade }
 import ../../src/account
 import ../../src/network
-import ./grades { GradeBadge }
 import ./junction_dialog { JunctionDialog }
 import ./junction_table { JunctionTable }
 import ./layout { Shell }
@@ -49,13 +47,7 @@ view NetworkScreen(edit show: Listing = :segments) at "/network" in Shell {
       }
     </header>
     if not @atlas.junctions.is_empty() {
-      <figure class="network-map">
-        <TrailMap atlas={@atlas} marks={Marks {}}/>
-        <figcaption class="row">
-          for grade in Grade.all key grade { <GradeBadge grade={grade}/> }
-          <small class="muted end">"A sketch, and not to scale."</small>
-        </figcaption>
-      </figure>
+      <div class="lone-map"><TrailMap atlas={@atlas} marks={Marks {}}/></div>
     }
     <tabs.Tabs
       id="listing"

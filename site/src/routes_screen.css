@@ -4,6 +4,7 @@
 .route-card:hover, .route-card:focus-within { border-color: var(--primary) }
 .words { display: grid; gap: .2rem; padding: 1.1rem 1.25rem 0; margin-bottom: auto }
 .words .row { margin-top: .45rem; gap: .4rem }
+h2 { margin: 0 }
 h2 a { color: inherit; text-decoration: none }
 h2 a::after { content: ""; position: absolute; inset: 0; z-index: 1 }
 

@@ -1,7 +1,7 @@
 // The club's sketch map, with a walk and the closures marked on it.
 import extra/zoomable { Zoomable }
 import ../../share/atlas { Atlas }
-import ../../share/trail { Junction }
+import ../../share/trail { Grade, Junction }
 import ../../share/walk { Leg }
 import ./map_geometry { Curve, Frame, curves, frame_round, whole_map }
 
@@ -18,9 +18,28 @@ pub data Marks {
 pub view TrailMap(atlas: Atlas, marks: Marks, is_close_up: Bool = false, on.pick: Text) {
   live frame = if is_close_up { frame_round(of_interest(atlas, marks)) } else { whole_map }
 
-  <Zoomable label="Sketch map" class="trail-map">
-    <MapSheet atlas={atlas} marks={marks} frame={@frame} on.pick={on.pick(value)}/>
-  </Zoomable>
+  <figure>
+    <Zoomable label="Sketch map" class="trail-map">
+      <MapSheet atlas={atlas} marks={marks} frame={@frame} on.pick={on.pick(value)}/>
+    </Zoomable>
+    <MapKey marks={marks}/>
+  </figure>
+}
+
+// A map with a route on it shows the other paths in gray, and not in their grades' colors.
+fn Marks.has_route(self) -> Bool { not (@walk.is_empty() and @skipped.is_empty()) }
+
+view MapKey(marks: Marks) {
+  <figcaption>
+    if not marks.has_route() {
+      for grade in Grade.all key grade { <span class="key grade-{grade.name}">{grade.label}</span> }
+    }
+    if not marks.walk.is_empty() { <span class="key key-route">"Route"</span> }
+    if marks.walk.any(leg => leg.is_detour) { <span class="key key-detour">"Detour"</span> }
+    if not marks.skipped.is_empty() { <span class="key key-skipped">"Usual route"</span> }
+    if not marks.closed.is_empty() { <span class="key key-closed">"Closed"</span> }
+    <span class="scale-note">"Not to scale"</span>
+  </figcaption>
 }
 
 fn of_interest(atlas: Atlas, marks: Marks) -> List<Junction> {
@@ -37,7 +56,7 @@ pub view MapSheet(atlas: Atlas, marks: Marks, frame: Frame, on.pick: Text, child
 
   <svg
     class="sheet"
-    class.has-walk={not marks.walk.is_empty()}
+    class.has-route={marks.has_route()}
     viewBox="{frame.left} {frame.top} {frame.width} {frame.height}"
     font-size="{frame.width / 48}"
     role="img"
