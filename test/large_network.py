@@ -1,0 +1,98 @@
+#!/usr/bin/env python3
+"""Enters a network far larger than a club's into the built server, and reads every guide.
+
+It's a grid of 400 junctions and 760 segments, with 40 routes along its rows and columns, one route
+of the greatest length allowed, and 30 closures.
+"""
+import datetime, json, os, random, subprocess, time, urllib.error, urllib.request
+
+SIDE = 20
+URL = os.environ["URL"]
+cookie = ""
+
+
+def call(name, **arguments):
+    global cookie
+    headers = {"Content-Type": "application/json", "Origin": URL, "Cookie": cookie}
+    request = urllib.request.Request(f"{URL}/_calls/{name}", json.dumps(arguments).encode(), headers)
+    with urllib.request.urlopen(request, timeout=60) as reply:
+        cookie = reply.headers.get("Set-Cookie", cookie).split(";")[0]
+        return json.load(reply)
+
+
+def sign_in():
+    for _ in range(300):
+        try:
+            return call("account/sign_in", email="admin@example.com", password="a-long-password")
+        except urllib.error.HTTPError:
+            raise
+        except OSError:
+            time.sleep(0.1)
+    raise SystemExit("The server didn't start.")
+
+
+def enter_network():
+    """Returns the ids of the segments that are closed."""
+    chance = random.Random(1)
+    spots = [(x, y) for x in range(SIDE) for y in range(SIDE)]
+    junctions = {
+        (x, y): call("junctions/add", junction=dict(name=f"J {x} {y}", height=100, x=x * 50, y=y * 30))
+        for x, y in spots
+    }
+
+    segments = {}
+    for a in spots:
+        for b in [(a[0] + 1, a[1]), (a[0], a[1] + 1)]:
+            if b in junctions:
+                segments[a, b] = segments[b, a] = call("segments/add", segment={
+                    "name": f"S {a} {b}", "from": junctions[a], "to": junctions[b],
+                    "distance": chance.randint(200, 900),
+                    "climb": chance.randint(0, 50), "descent": chance.randint(0, 50),
+                    "directions": "Go on. " * 30, "directions_back": "Go back. " * 30,
+                })
+
+    rows = [[(x, y) for x in range(SIDE)] for y in range(SIDE)]
+    columns = [[(y, x) for x, y in row] for row in rows]
+    snake = [spot for y, row in enumerate(rows) for spot in (row[::-1] if y % 2 else row)][:201]
+    for number, stops in enumerate(rows + columns + [snake]):
+        chain = [segments[pair] for pair in zip(stops, stops[1:])]
+        call("club_routes/add", route=dict(name=f"R {number}", start=junctions[stops[0]], chain=chain))
+
+    closed = chance.sample(list(dict.fromkeys(segments.values())), 30)
+    today = datetime.date.fromisoformat(call("closures/board")["today"])
+    for number, segment in enumerate(closed):
+        last_day = str(today + datetime.timedelta(days=1 + number))
+        call("closures/add", closure=dict(segment=segment, first_day=str(today), last_day=last_day, reason="Mud"))
+    return set(closed)
+
+
+def timed(label, name, **arguments):
+    start = time.monotonic()
+    result = call(name, **arguments)
+    print(f"{label}: {time.monotonic() - start:.3f} s")
+    return result
+
+
+def check_guides(closed):
+    cards = timed("the list", "guides/list")["cards"]
+    assert len(cards) == 2 * SIDE + 1
+    assert any(card["standing"] == "detoured" for card in cards)
+    for card in cards:
+        name, id = card["heading"]["name"], card["heading"]["id"]
+        there = timed(name, "guides/guide", id=id, direction="forward")["itinerary"]
+        back = call("guides/guide", id=id, direction="reverse")["itinerary"]
+        legs = [step["leg"] for step in there["steps"]]
+        assert all(a["to"] == b["from"] for a, b in zip(legs, legs[1:])), name
+        assert not closed & {leg["segment"] for leg in legs}, name
+        assert there["totals"]["climb"] == back["totals"]["descent"], name
+        assert there["totals"]["descent"] == back["totals"]["climb"], name
+
+
+settings = dict(os.environ, ADMIN_EMAIL="admin@example.com", ADMIN_PASSWORD="a-long-password")
+server = subprocess.Popen([os.environ["PROGRAM"]], env=settings, stderr=subprocess.DEVNULL)
+try:
+    sign_in()
+    check_guides(enter_network())
+finally:
+    server.terminate()
+    server.wait()
