@@ -77,6 +77,34 @@ export query guide(
   direction: Direction,
   date: Date?,
 ) -> Guide by anyone {
+  // These are the harms that matter most, claimed of the steps that are sent and the rows that are
+  // saved. No walker is sent down a closed path, left between two steps, or led out of their depth.
+  claim if succeeds and result.itinerary is some(sent) {
+    every step in sent.steps {
+      every key: Text {
+        if db.closures.row(key) is some(closure) and closure.segment == step.leg.segment {
+          result.day < closure.first_day or (closure.last_day is some(last) and last < result.day)
+        }
+      }
+    }
+  }
+
+  claim if succeeds and result.itinerary is some(sent) {
+    every i in 1..sent.steps.size { sent.steps[i - 1].leg.to == sent.steps[i].leg.from }
+  }
+
+  claim if succeeds and result.itinerary is some(sent) {
+    every step in sent.steps {
+      if step.leg.is_detour {
+        db.segments.row(step.leg.segment) is some(segment)
+          and db.routes.row(id) is some(saved)
+          and Int(segment.grade) <= Int(saved.grade)
+      }
+    }
+  }
+
+  claim if succeeds and date is some(asked) { result.day == asked }
+
   (route, today) = (access.route(db, id), calendar.today(now, zone))
   (day, atlas, ground) = (date else today, network.atlas_of(db), network.ground_of(db))
   offer = ground.offer(route, direction, day)

@@ -34,8 +34,12 @@ pub fn of(plan: Plan, atlas: Atlas) -> Itinerary {
 }
 
 fn steps(legs: [Leg], atlas: Atlas) -> List<Step> {
+  claim result.size == legs.size and every i in 0..legs.size { result[i].leg == legs[i] }
+
   var found = List<Step>(), so_far = 0
-  for leg in legs {
+  for done, leg in legs {
+    invariant found.size == done and every i in 0..done { found[i].leg == legs[i] }
+
     (segment, to) = (atlas.segment(leg.segment), atlas.junction(leg.to))
     so_far += leg.distance
     found.push(Step {
