@@ -109,6 +109,11 @@ test "an editor sees what a closure would do, even to a detour, before saving it
     expect tab.texts(css(".effects li > *"))
       == ["Heron Tarn Round", "5.7 km", "Cut short", "Riverside Way", "Closed"]
 
+    // By then Beech Wood is shut too, which was the round's last way home.
+    tab.type("First day closed", "2027-03-04")
+    expect tab.texts(css(".effects .standing")) == ["Closed", "Closed"]
+    tab.type("First day closed", "2027-03-01")
+
     tab.type("What's wrong", "The boardwalk is under water.")
     tab.type("Last day, if known", "2027-02-28")
     tab.click("Save closure")

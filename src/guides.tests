@@ -169,6 +169,8 @@ test "the height chart draws the walk to scale, with the detour set apart" with 
     // The detour begins at 190 m after 1,400 m of 6,750, and goes over 205 m on the way to 200 m.
     expect tab.attribute(css(".height-chart .detour polyline"), "points")
       == "20.7,70 33,55 37,60 51.1,55"
+    expect tab.texts(css(".height-chart .stop")) == ["1", "2", "3", "4", "5", "6"]
+    expect tab.attribute(css(".height-chart .stop", text: "3"), "style") == "left: 37%; top: 60%;"
   })
 }
 
@@ -179,6 +181,8 @@ test "on a day with no way round, there are no directions to follow" with test_t
     expect tab.count(css(".directions")) == 1 and tab.count(css(".closure-alert")) == 0
     tab.click("Mar 5: Closed")
     expect tab.is_visible("This route is closed on Friday, March 5, 2027")
+    expect tab.texts(css(".closure-alert strong"))
+      == ["Beech Wood is closed from Mar 3, 2027 through Mar 5, 2027."]
     expect tab.count(css(".directions")) == 0 and tab.count(css(".totals")) == 0
     expect tab.value("Walking on") == "2027-03-05"
     tab.click("Mar 6: Open")
@@ -192,7 +196,10 @@ test "the day that's chosen in the list goes with the walker to a guide" with te
     tab = anonymous().open_tab("/?date=2027-03-10")
     expect tab.texts(css(".missed")) == ["Misses Grey Pike and Eagle Crag"]
     tab.click("The Skyline")
-    expect tab.is_visible("You won't get to Grey Pike and Eagle Crag.")
+    expect tab.texts(css(".closure-alert p"))[1..] == [
+      "From Raven Col, take Tarn Screes and Beck Side to rejoin the route at Silver Falls. That's 2 km shorter.",
+      "You won't get to Grey Pike and Eagle Crag.",
+    ]
     tab.visit("/routes/nowhere")
     expect tab.is_visible("That route has been removed.")
   })
@@ -223,5 +230,14 @@ test "no screen is wider than a phone" with test_tabs {
       each("/", "/routes/skyline", "/routes/skyline/edit", "/closures", "/closures/new", "/network")
     )
     expect not tab.overflows_horizontally(css("html"))
+  })
+}
+
+test "an editor who clicks and types at random can't break the page" with test_tabs {
+  set_time_limit(2m)
+  play(() => {
+    tab = editor_of_sample()
+      .open_tab(each("/routes/tarn-round", "/routes/riverside/edit", "/closures/new", "/network"))
+    tab.run_random_steps(40)
   })
 }

@@ -70,11 +70,14 @@ test "a click on the map puts the junction there" with test_tabs {
     tab.click("Add a junction")
     tab.type("Name", "Ford")
     tab.type("Height in meters", "100")
-    tab.point_at(css(".spot-picker"), 2.0, 2.0)
+    box = tab.bounding_box(css(".spot-picker"))
+    tab.point_at(css(".spot-picker"), box.width / 4.0, box.height * 3.0 / 4.0)
     tab.pointer_down()
     tab.pointer_up()
     tab.click("Save junction")
-    expect editor.send(Server.network.atlas()).junctions.values().map(it => (it.x, it.y))
-      == [(0, 0)]
+
+    // The picture is 1,140 by 710 with its margins, and a pixel is about two of those units.
+    saved = editor.send(Server.network.atlas()).junctions.values()[0]
+    expect (saved.x - 215).abs() <= 3 and (saved.y - 497).abs() <= 3
   })
 }

@@ -118,6 +118,7 @@ test "a detour and the open route that it misses add up to the shortest way roun
   (ground, route) = drawn(stops, others) else panic("it has four legs")
   plan = ground.offer(route, :forward, march(1)) else return
   expect plan.detours.size == 1
+  for i in 1..plan.legs.size { expect plan.legs[i].segment != plan.legs[i - 1].segment }
   missed = plan.detours[0].replaces.filter(leg => not ground.closed_on(march(1)).has(leg.segment))
   expect totals(plan.detours[0].legs + missed).distance
     == least_distance(ground, ["{from}"], "{to}")
