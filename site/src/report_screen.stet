@@ -24,7 +24,7 @@ view NewReportScreen() at "/reports/new" in Shell {
     <hgroup>
       <h1>"Report a closure"</h1>
       <p>
-        "Thank you, {@name}. An editor will read this, and the guides change only if they accept it."
+        "Thank you, {@name}. If an editor accepts this, the guides will change, and may quote you without your name."
       </p>
     </hgroup>
     <div class="beside">

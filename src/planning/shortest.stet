@@ -57,11 +57,7 @@ pub fn Paths.shortest_from(self, start: Str) -> Map<Text, Way> {
   ways[start] = Way { legs: [], distance: 0 }
   frontier.add(start)
   while nearest(frontier, ways) is some(junction) {
-    invariant ways.get(start) is some(way) and way.distance <= 0
-    invariant every finish, way in ways {
-      @lead(way.legs, start, finish) and way.distance == length(way.legs)
-    }
-
+    invariant @are_real(ways, start)
     invariant every leg: Leg {
       if @has(leg) { frontier.has(leg.from) or is_no_shortcut(leg, ways) }
     }
@@ -69,11 +65,7 @@ pub fn Paths.shortest_from(self, start: Str) -> Map<Text, Way> {
     frontier.swap_remove(junction)
     onward = @leaving.get(junction) else continue
     for done, leg in onward {
-      invariant ways.get(start) is some(way) and way.distance <= 0
-      invariant every finish, way in ways {
-        @lead(way.legs, start, finish) and way.distance == length(way.legs)
-      }
-
+      invariant @are_real(ways, start)
       invariant every other: Leg {
         if @has(other) {
           frontier.has(other.from) or is_no_shortcut(other, ways) or onward[done..].has(other)
@@ -112,6 +104,12 @@ fn try_leg(edit ways: Map<Text, Way>, leg: Leg) -> Bool {
   if ways.get(leg.to) is some(known) and known.distance <= distance { return false }
   ways[leg.to] = Way { legs: so_far.legs + [leg], distance }
   true
+}
+
+spec fn Paths.are_real(self, ways: Map<Text, Way>, start: Str) -> Bool {
+  ways.get(start) is some(first) and first.distance <= 0 and every finish, way in ways {
+    @lead(way.legs, start, finish) and way.distance == length(way.legs)
+  }
 }
 
 spec fn is_no_shortcut(leg: Leg, ways: Map<Text, Way>) -> Bool {
