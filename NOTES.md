@@ -52,3 +52,16 @@ The network:
 - A closure shuts a whole segment in both directions, from its first day to its last, including
   both. With no last day, it lasts until an editor lifts it.
 - "Today" is the day in the server's time zone.
+- A route may pass a junction or a segment more than once, and has up to 200 segments.
+- A segment can't be moved or regraded if that would break a route, or make it harder than its
+  grade. The editor has to change the route first. Removing a segment removes its closures.
+- No two junctions, segments or routes share a name, whatever its capitals.
+- Totals add up the climb and descent that were entered for each segment. The height chart goes by
+  the junctions' heights, with one top or dip between each two. A segment's form warns if the two
+  disagree by over 10 m, but still saves it.
+- Walking time is 4 km an hour, plus an hour for each 600 m of climb, rounded up to five minutes.
+- A closure that's already over can't be reported, accepted or added. A past day's guide can be read,
+  with a warning, and goes by the closures as they're recorded now.
+- An editor may correct a report's segment, days and wording as they accept it. The closure is then
+  public, without the reporter's name.
+- A member may have 20 reports waiting. The list of reports shows the newest 50 that were decided.
