@@ -63,9 +63,9 @@ test "a member can't decide a report, or read or withdraw someone else's" {
 
 test "when two editors decide a report as it's withdrawn, just one of the three succeeds" {
   play(() => {
+    (editor, (other, _), ann) = (editor_of_sample(), invited("ed", :editor), joined("ann"))
+    id = sent_by(ann)
     simulate(only: [], () => {
-      (editor, (other, _), ann) = (editor_of_sample(), invited("ed", :editor), joined("ann"))
-      id = sent_by(ann)
       replies = tasks.map_index(3, i => match i {
         0 => editor.post_call(Server.reports.accept(id, "", landslip()))
         1 => other.post_call(Server.reports.decline(id, ""))
