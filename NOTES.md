@@ -3,15 +3,25 @@
 ## Open questions
 The brief leaves these open. Each says what the app does today.
 
-- **What makes a detour the shortest?** It's the shortest way from one end of the closure to the
-  other, over suitable segments. Where that way would go back along the route, the walker turns off
-  sooner or rejoins later, and is spared the walk there and back. So detours are compared by their
-  own distance plus the distance of open route that they miss. Comparing whole walks instead would
-  favor skipping most of a route. The rest of a circuit never counts as a detour by itself.
-- **What if a closure cuts off a summit or a side loop?** If the route comes back through a junction
-  that it has already passed, the part that can't be walked is left out. The route is then offered
-  as "Cut short", and its guide names the junctions that are missed. It gets the same label if a
-  detour takes a quarter or more off its distance.
+- **Where may a detour go?** Over open segments within the route's grade, and off the rest of the
+  route. It leaves where it last meets the route, and rejoins where it first meets it again, so a
+  walker doesn't pass the finish or a later junction and then come back to it. It may use any of the
+  part that it replaces. On a route that crosses itself, "the rest" ends where the route is back at
+  the detour's other end, and leaves out a loop that begins where the detour leaves or rejoins.
+  Otherwise a summit or a loop that can still be reached would be lost. Even there, a detour never
+  takes the segment just before it or just after it.
+- **Is the rest of a circuit a way round?** No, and nor is any of it. So with Beech Wood closed, Beech
+  Wood Loop is closed, although one could go backward to Old Mill and make a small loop there. The
+  other answer would offer walks that have little to do with the route.
+- **What makes a detour the shortest?** Detours are compared by their own distance plus the distance
+  of open route that they miss, added up over all of the day's detours. Comparing whole walks instead
+  would favor skipping most of a route. A tie goes to less walking off the route, and then to fewer
+  detours.
+- **What if a closure cuts off a summit or a side loop?** Where the route comes back through a
+  junction that it has already passed, the part between may be left out. That's a last resort, so any
+  detour that keeps it is preferred, and then the one that loses the fewest stops. The route is then
+  offered as "Cut short", and its guide names the junctions that are missed. It gets the same label
+  if detours take a quarter or more off its distance.
 - **Do walkers need an account?** No. Guides and closures are public, and only reporting needs one.
 - **Who counts as a member?** Anyone who joins with an email address that they've confirmed. To have
   editors invite everyone instead, change share/joining.stet.
@@ -31,7 +41,8 @@ Guides:
 1. A route that's offered is one unbroken walk from its start to its finish.
 2. It never uses a segment that's closed on the chosen day.
 3. Its detours are never harder than the route's own grade, and nor is any other part of it.
-4. Each detour is the shortest suitable one. If there's none, the route isn't offered that day.
+4. Its detours are the shortest suitable ones, as the first four questions above have it. If there
+   are none, the route isn't offered that day. Closing another segment never opens a closed route.
 5. Reversing a route swaps its climb and descent exactly, with or without detours.
 
 Reports:

@@ -95,6 +95,15 @@ pub data Detour { legs: List<Leg>, replaces: List<Leg> }
 // In meters. It's negative if the detour is shorter than what it replaces.
 pub fn Detour.added(self) -> Int { totals(@legs).distance - totals(@replaces).distance }
 
+// Whether the part that it replaces comes back to a junction, as from a summit or round a loop.
+pub fn Detour.skips_a_loop(self) -> Bool {
+  for last, leg in @replaces {
+    if @replaces[..last + 1].any(earlier => earlier.from == leg.to) { return true }
+  }
+
+  false
+}
+
 // A route as it can be walked on one day. `legs` is the whole walk, including its detours.
 pub data Plan { legs: List<Leg>, detours: List<Detour> }
 
@@ -114,13 +123,13 @@ pub table Standing | label: Str {
   closed           | "Closed"
 }
 
-// Calling it a detour would mislead if part of the route is just left out, or a quarter of its
-// distance is lost.
+// Calling it a detour would mislead if a summit or a loop is left out, or a quarter of the
+// route's distance is lost.
 pub fn standing(offer: Plan?) -> Standing {
   plan = offer else return :closed
   if plan.detours.is_empty() { return :open }
   walked = totals(plan.legs).distance
   usual = walked - plan.detours.sum(detour => detour.added())
-  is_short = walked * 4 <= usual * 3 or plan.detours.any(detour => detour.legs.is_empty())
+  is_short = walked * 4 <= usual * 3 or plan.detours.any(detour => detour.skips_a_loop())
   if is_short { :cut_short } else { :detoured }
 }

@@ -1,4 +1,5 @@
 // The figures here were worked out by hand from sample.json.
+import calls { Seen }
 import test_tabs { css }
 import server/scenarios { anonymous, becomes_true, kill, start }
 import ../share/closure { Closure }
@@ -48,6 +49,25 @@ test "a route with no way round isn't offered on just those days" {
     expect guide_to("beech-loop", day: 3).itinerary is none
     closed_days = guide_to("beech-loop").outlook.filter(it => it.standing is :closed)
     expect closed_days.map(it => it.day) == [march(3), march(4), march(5)]
+  })
+}
+
+test "closing more of a circuit doesn't open it" {
+  play(() => {
+    editor = editor_of_sample()
+    bridge = editor.send(Server.closures.to_edit("mill-bridge"))
+    editor.send(Server.closures.lift("mill-bridge", Seen.of(bridge)))
+    editor.send(Server.closures.add(Closure {
+      segment: "weir-path",
+      first_day: march(4),
+      reason: "Flood",
+    }))
+
+    // Beech Wood is closed alone on the 3rd, and Weir Path alone from the 6th.
+    expect guide_to("beech-loop").outlook[1..6].map(it => it.standing)
+      == [:open, :closed, :closed, :closed, :detoured]
+    expect segments_of("beech-loop", day: 6)
+      == ["Church Path", "Beech Wood", "Willow Bank", "Mill Bridge", "Mill Lane"]
   })
 }
 

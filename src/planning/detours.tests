@@ -26,8 +26,15 @@ test "a detour turns off sooner or rejoins later, and doesn't double back" {
   expect walked("ab5 bc5 cd5 bx4 xd4", "abcd", "bc") == "abxd"
 }
 
-test "a detour may borrow a later part of the route, if that's the shortest way round" {
-  expect walked("ab1 bc1 cd1 de1 ae1 bd1", "abcde", "ab") == "aedbcde"
+test "a detour rejoins the route where it first meets it, and doesn't go past to come back" {
+  expect walked("cd7 da18 ab6 ca10 bd2", "cdab", "cd") == "cab"
+  expect walked("cd7 da18 ab6 ca10 bd2", "badc", "cd") == "bac"
+  expect walked("cd7 da18 ab6 ca10 bd2", "cdabadc", "cd") == "cabac"
+  expect walked("ab1 bc1 cd1 de1 ae1 bd1", "abcde", "ab") == "ae"
+}
+
+test "a detour may borrow a part of the route that it replaces, even backward" {
+  expect walked("ab5 bc5 cd5 de5 ef5 ad9 bf9", "abcdef", "ab de") == "adcbf"
 }
 
 test "a short cut doesn't win by skipping the open part of the route" {
@@ -49,9 +56,23 @@ test "the rest of a circuit isn't a detour, however short it is" {
   expect walked("ab1 bc1 cd1 da1 bx20 xc20", "abcda", "bc") == "abxcda"
 }
 
+test "the rest of a circuit isn't a detour, however many of its segments are closed" {
+  // This is Beech Wood Loop, with Mill Bridge and Willow Bank beside it.
+  dale = "ab15 bc17 cd11 da14 dx13 xc9"
+  expect walked(dale, "abcda", each("bc", "bc cd")) == "closed"
+  expect walked(dale, "abcda", "cd") == "abcxda"
+}
+
+test "the rest of a circuit isn't a detour, even if it has a summit or is walked twice" {
+  expect walked("ab1 bt1 bc1 cd1 da1", "abtbcda", each("ab", "bc", "cd", "da")) == "closed"
+  expect walked("ab1 bc1 ca1", "abcabca", each("ab", "bc", "ca")) == "closed"
+}
+
 test "a route there and back still gets to its summit if it can" {
   expect walked("ab5 bt5 bx4 xt4", "abtba", "bt") == "abxtxba"
   expect walked("ab5 bt5 ax4 xb4", "abtba", "ab") == "axbtbxa"
+  expect walked("ab5 bt5 bc5 cd5 cx4 xt4", "abtbcd", "bt") == "abcxtxcd"
+  expect walked("ab1 bt1 bc1 ac1 bx9 xc9", "abtbc", "bc") == "abtbxc"
 }
 
 test "a part that can't be reached is left out, if the route comes back from it" {

@@ -42,6 +42,13 @@ test "both directions take the same one of two detours that tie" {
   expect offered(ground, bridge_walk, direction: :reverse) == "bxa"
 }
 
+test "a route that loses a summit is cut short, even if a longer detour takes its place" {
+  ground = Ground { segments: sketch("ab5 bt1 bc5 ac20"), closures: [shut("bt"), shut("bc")] }
+  route = Route { name: "Top", start: "a", chain: ["ab", "bt", "bt", "bc"] }
+  expect offered(ground, route) == "ac"
+  expect walk.standing(ground.offer(route, each(:forward, :reverse), march(1))) is :cut_short
+}
+
 // ## Drawn networks
 
 // Few junctions and short distances make for many ties, loops and parallel segments.
@@ -118,10 +125,20 @@ test "a detour and the open route that it misses add up to the shortest way roun
   (ground, route) = drawn(stops, others) else panic("it has four legs")
   plan = ground.offer(route, :forward, march(1)) else return
   expect plan.detours.size == 1
-  for i in 1..plan.legs.size { expect plan.legs[i].segment != plan.legs[i - 1].segment }
+  expect Set.of(plan.legs.map(leg => Text(leg.to)) + ["0"]).size == plan.legs.size + 1
   missed = plan.detours[0].replaces.filter(leg => not ground.closed_on(march(1)).has(leg.segment))
-  expect totals(plan.detours[0].legs + missed).distance
-    == least_distance(ground, ["{from}"], "{to}")
+
+  // A way round keeps off the stops before it leaves the route, and those after it rejoins.
+  var costs = List<Int>()
+  for leave in 0..=from {
+    for rejoin in to..=4 {
+      outside = [0, 1, 2, 3, 4].filter(it => it < leave or it > rejoin).map(it => "{it}")
+      way = least_distance(ground, outside + ["{leave}"], "{rejoin}") else continue
+      costs.push(way + meters[leave..from].sum() + meters[to..rejoin].sum())
+    }
+  }
+
+  expect totals(plan.detours[0].legs + missed).distance == costs.min()
 }
 
 test "the detours that a plan lists are those in its walk, and each replaces something closed" (
