@@ -3,6 +3,7 @@
 // A position on a route counts the legs before it, so 0 is the start and `route.size` is the
 // finish.
 import ../../share/walk { Leg, is_unbroken, reversed, totals }
+import ./shortest { Fence }
 
 // A route on one day. `usable` has the legs that are open and within its grade.
 pub data Course { route: List<Leg>, closed: Set<Text>, usable: List<Leg> } where route.size > 0
@@ -27,26 +28,11 @@ pub spec fn Course.allows(self, bypass: Bypass) -> Bool {
   is_unbroken(bypass.legs, from, to)
     and (from != to or bypass.legs.is_empty())
     and every leg in bypass.legs {
-      @usable.has(leg)
-        and not @turns_back(bypass.leave, leg)
-        and @fence(bypass.leave, bypass.rejoin).lets_through(leg)
+      @usable.has(leg) and @fence(bypass.leave, bypass.rejoin).lets_through(leg)
     }
 }
 
-// Whether the leg is on the segment by which the route came to `leave`.
-pub fn Course.turns_back(self, leave: Size, leg: Leg) -> Bool {
-  require leave <= @route.size
-
-  leave > 0 and leg.segment == @route[leave - 1].segment
-}
-
 // The rest of the route, which a detour keeps off.
-pub type Fence { segments: Set<Text>, junctions: Set<Text> }
-
-pub fn Fence.lets_through(self, leg: Leg) -> Bool {
-  not @segments.has(leg.segment) and not @junctions.has(leg.to)
-}
-
 pub fn Course.fence(self, leave: Size, rejoin: Size) -> Fence {
   require leave < rejoin <= @route.size
 
@@ -60,8 +46,18 @@ pub fn Course.fence(self, leave: Size, rejoin: Size) -> Fence {
     junctions.swap_remove(replaced.to)
   }
 
+  if leave > 0 { segments.add(@route[leave - 1].segment) }
   if rejoin < @route.size { segments.add(@route[rejoin].segment) }
   Fence { segments, junctions }
+}
+
+// The part of the fence that's the same wherever a detour rejoins.
+pub fn Course.fence_behind(self, leave: Size) -> Fence {
+  require leave <= @route.size
+
+  var fence = Fence {}
+  if leave > 0 { fence.segments.add(@route[leave - 1].segment) }
+  fence
 }
 
 // `legs` follow the route away from one end of a detour, and count until they get to its `far_end`.

@@ -30,63 +30,82 @@ pub fn Paths.of(legs: [Leg]) -> Paths {
   Paths { leaving }
 }
 
-pub data Way { legs: List<Leg>, distance: Int }
+// What a search has to keep off.
+pub data Fence { segments: Set<Text> = Set(), junctions: Set<Text> = Set() }
 
-pub spec fn Paths.lead(self, legs: [Leg], start: Str, finish: Str) -> Bool {
-  is_unbroken(legs, start, finish) and every leg in legs { @has(leg) }
+pub fn Fence.lets_through(self, leg: Leg) -> Bool {
+  not @segments.has(leg.segment) and not @junctions.has(leg.to)
+}
+
+pub spec fn Paths.lead(self, legs: [Leg], start: Str, finish: Str, fence: Fence) -> Bool {
+  is_unbroken(legs, start, finish) and every leg in legs { @has(leg) and fence.lets_through(leg) }
 }
 
 pub spec fn length(legs: [Leg]) -> Int { legs.sum(leg => leg.distance) }
 
+// A search keeps just the last leg of each way, since copying whole ways took most of its time.
+pub data Way { last: Leg?, distance: Int }
+
 // Returns a way to each junction that can be reached.
-pub fn Paths.shortest_from(self, start: Str) -> Map<Text, Way> {
-  claim every finish, way in result {
-    @lead(way.legs, start, finish) and way.distance == length(way.legs)
-  }
+pub fn Paths.shortest_from(self, start: Str, fence: Fence) -> Map<Text, Way> {
+  claim @are_real(result, start, fence)
 
   // No walk over these paths is shorter, or gets to a junction that was left out.
   claim every other: List<Leg> {
     every finish: Text {
-      if @lead(other, start, finish) {
+      if @lead(other, start, finish, fence) {
         result.get(finish) is some(way) and way.distance <= length(other)
       }
     }
   }
 
   var ways = Map<Text, Way>(), frontier = Set<Text>()
-  ways[start] = Way { legs: [], distance: 0 }
+  ways[start] = Way { last: none, distance: 0 }
   frontier.add(start)
   while nearest(frontier, ways) is some(junction) {
-    invariant @are_real(ways, start)
+    invariant @are_real(ways, start, fence)
     invariant every leg: Leg {
-      if @has(leg) { frontier.has(leg.from) or is_no_shortcut(leg, ways) }
+      if @has(leg) and fence.lets_through(leg) {
+        frontier.has(leg.from) or is_no_shortcut(leg, ways)
+      }
     }
 
     frontier.swap_remove(junction)
     onward = @leaving.get(junction) else continue
     for done, leg in onward {
-      invariant @are_real(ways, start)
+      invariant @are_real(ways, start, fence)
       invariant every other: Leg {
-        if @has(other) {
+        if @has(other) and fence.lets_through(other) {
           frontier.has(other.from) or is_no_shortcut(other, ways) or onward[done..].has(other)
         }
       }
 
-      if try_leg(edit ways, leg) { frontier.add(leg.to) }
+      if fence.lets_through(leg) and try_leg(edit ways, leg) { frontier.add(leg.to) }
     }
   }
 
   prove every other: List<Leg> {
     every finish: Text {
-      if @lead(other, start, finish) {
+      if @lead(other, start, finish, fence) {
         ways.get(finish) is some(way) and way.distance <= length(other)
       }
     }
   } by {
-    none_is_shorter(self, ways, start, other)
+    none_is_shorter(self, ways, start, fence, other)
   }
 
   ways
+}
+
+// Traces a search's way back from `finish`.
+pub fn legs_to(finish: Str, ways: Map<Text, Way>) -> List<Leg> {
+  var legs = List<Leg>(), at = Text(finish)
+  while ways.get(at)?.last is some(leg) {
+    legs.insert(0, leg)
+    at = leg.from
+  }
+
+  legs
 }
 
 fn nearest(frontier: Set<Text>, ways: Map<Text, Way>) -> Text? {
@@ -102,13 +121,22 @@ fn try_leg(edit ways: Map<Text, Way>, leg: Leg) -> Bool {
   so_far = ways.get(leg.from) else return false
   distance = so_far.distance + leg.distance
   if ways.get(leg.to) is some(known) and known.distance <= distance { return false }
-  ways[leg.to] = Way { legs: so_far.legs + [leg], distance }
+  ways[leg.to] = Way { last: leg, distance }
   true
 }
 
-spec fn Paths.are_real(self, ways: Map<Text, Way>, start: Str) -> Bool {
-  ways.get(start) is some(first) and first.distance <= 0 and every finish, way in ways {
-    @lead(way.legs, start, finish) and way.distance == length(way.legs)
+pub spec fn Paths.are_real(self, ways: Map<Text, Way>, start: Str, fence: Fence) -> Bool {
+  ways.get(start) == Way { last: none, distance: 0 } and every finish, way in ways {
+    way.distance >= 0
+      and if way.last is some(leg) {
+        @has(leg)
+          and fence.lets_through(leg)
+          and leg.to == finish
+          and ways.get(leg.from) is some(before)
+          and before.distance + leg.distance <= way.distance
+      } else {
+        finish == start
+      }
   }
 }
 
@@ -118,17 +146,25 @@ spec fn is_no_shortcut(leg: Leg, ways: Map<Text, Way>) -> Bool {
 }
 
 // If no single leg is a shortcut, then no walk is. This goes by induction on the walk's last leg.
-proof fn none_is_shorter(paths: Paths, ways: Map<Text, Way>, start: Str, other: [Leg]) {
+proof fn none_is_shorter(
+  paths: Paths,
+  ways: Map<Text, Way>,
+  start: Str,
+  fence: Fence,
+  other: [Leg],
+) {
   require ways.get(start) is some(way) and way.distance <= 0
   require every leg: Leg {
-    if paths.has(leg) { is_no_shortcut(leg, ways) }
+    if paths.has(leg) and fence.lets_through(leg) { is_no_shortcut(leg, ways) }
   }
 
   claim every finish: Text {
-    if paths.lead(other, start, finish) {
+    if paths.lead(other, start, finish, fence) {
       ways.get(finish) is some(way) and way.distance <= length(other)
     }
   }
 
-  if other.size > 0 { none_is_shorter(paths, ways, start, other[..other.size - 1]) }
+  if other.size > 0 {
+    none_is_shorter(paths, ways, start, fence, other[..other.size - 1])
+  }
 }
