@@ -1,0 +1,135 @@
+// A slow planner, written from NOTES.md, that tries every set of detours there is. It shares no
+// code with the real one, and has to stay that way.
+import ../../share/walk { Plan }
+import ./drawn { Drawing, any_day, drawings_of_every_shape }
+
+// Stops lost with a summit or a loop, detours plus open route missed, detours alone, and their
+// count.
+type Price = (Int, Int, Int, Int)
+
+fn plus(one: Price, other: Price) -> Price {
+  (one.0 + other.0, one.1 + other.1, one.2 + other.2, one.3 + other.3)
+}
+
+fn is_shut(drawing: Drawing, id: Str) -> Bool {
+  drawing.ground.closures.any(closure => closure.segment == id)
+}
+
+// The price of going `walked` meters from stop number `leave` to stop number `rejoin`.
+fn price(drawing: Drawing, leave: Int, rejoin: Int, walked: Int) -> Price {
+  stops = drawing.stops.bytes[leave..rejoin + 1]
+  comes_back = stops.any(stop => stops.count(other => other == stop) > 1)
+  lost = if walked == 0 { stops.size - 1 } else if comes_back { stops.size - 2 } else { 0 }
+  missed = drawing.route.chain[leave..rejoin]
+    .filter(id => not is_shut(drawing, id))
+    .sum(id => drawing.ground.segments.get(id)?.distance else panic("it's drawn"))
+
+  (lost, walked + missed, walked, 1)
+}
+
+// The junctions and segments of the rest of the route, going from `near` by `step`.
+fn rest_of_route(drawing: Drawing, near: Int, far: Int, step: Int) -> List<(u8, Text)> {
+  var rest = List<(u8, Text)>(), at = near, has_been_back = false
+  while 0 <= at + step < drawing.stops.size {
+    (stop, id) = (drawing.stops[at + step], drawing.route.chain[min(at, at + step)])
+    rest.push((stop, id))
+    if stop == drawing.stops[far] { break }
+    if stop == drawing.stops[near] and not has_been_back {
+      has_been_back = true
+      if id != rest[0].1 { rest.clear() }
+    }
+
+    at += step
+  }
+
+  rest
+}
+
+fn may_take(drawing: Drawing, leave: Int, rejoin: Int, id: Str, to: u8) -> Bool {
+  chain = drawing.route.chain
+  if is_shut(drawing, id) or drawing.ground.segments.get(id)?.grade == some(:hard) { return false }
+  if (leave > 0 and chain[leave - 1] == id) or chain.get(rejoin) == id { return false }
+  rest = rest_of_route(drawing, leave, rejoin, -1) + rest_of_route(drawing, rejoin, leave, 1)
+  (chain[leave..rejoin].has(id) or not rest.any(it => it.1 == id))
+    and (drawing.stops.bytes[leave..rejoin + 1].has(to) or not rest.any(it => it.0 == to))
+}
+
+// Tries every way that passes no junction twice.
+fn least_meters(drawing: Drawing, leave: Int, rejoin: Int, passed: [u8]) -> Int? {
+  here = passed[passed.size - 1]
+  if here == drawing.stops[rejoin] { return 0 }
+  var found = List<Int>()
+  for id, segment in drawing.ground.segments {
+    to = if id[0] == here { id[1] } else if id[1] == here { id[0] } else { continue }
+    if passed.has(to) or not may_take(drawing, leave, rejoin, id, to) { continue }
+    found.push(
+      segment.distance + (least_meters(drawing, leave, rejoin, passed + [to]) else continue)
+    )
+  }
+
+  found.min()
+}
+
+// The price of each way from stop number `at` to the finish, and whether any walking is left in it.
+fn every_way(drawing: Drawing, at: Int) -> List<(Price, Bool)> {
+  chain = drawing.route.chain
+  if at == chain.size { return [((0, 0, 0, 0), false)] }
+  var found = List<(Price, Bool)>()
+  if not is_shut(drawing, chain[at]) {
+    for (rest, _) in every_way(drawing, at + 1) { found.push((rest, true)) }
+  }
+
+  for rejoin in at + 1..=chain.size {
+    if not chain[at..rejoin].any(id => is_shut(drawing, id)) { continue }
+    walked = least_meters(drawing, at, rejoin, [drawing.stops[at]]) else continue
+    for (rest, has_walking) in every_way(drawing, rejoin) {
+      found.push((plus(price(drawing, at, rejoin, walked), rest), has_walking or walked > 0))
+    }
+  }
+
+  found
+}
+
+// Reads the plan's walk along the route. It's none if that doesn't fit, or a detour isn't allowed.
+fn price_of(
+  drawing: Drawing,
+  plan: Plan,
+  detours_done: Int = 0,
+  at: Int = 0,
+  done: Int = 0,
+) -> Price? {
+  chain = drawing.route.chain
+  if at == chain.size {
+    return if done == plan.legs.size and detours_done == plan.detours.size {
+      (0, 0, 0, 0)
+    } else {
+      none
+    }
+  }
+
+  if plan.detours.get(detours_done) is some(detour)
+      and chain[at..].starts_with(detour.replaces.map(leg => Text(leg.segment)))
+      and plan.legs[done..].starts_with(detour.legs) {
+    rejoin = at + detour.replaces.size
+    if detour.legs.all(leg => may_take(drawing, at, rejoin, leg.segment, leg.to[0]))
+        and price_of(drawing, plan, detours_done + 1, rejoin, done + detour.legs.size)
+          is some(rest) {
+      return plus(price(drawing, at, rejoin, detour.legs.sum(leg => leg.distance)), rest)
+    }
+  }
+
+  if plan.legs.get(done)?.segment != chain[at] { return none }
+  price_of(drawing, plan, detours_done, at + 1, done + 1)
+}
+
+test "a route of any shape gets the cheapest detours that are allowed, and is closed if it has none" (
+  seed: u32,
+) {
+  for drawing in drawings_of_every_shape(seed) {
+    cheapest = every_way(drawing, 0).filter(way => way.1).map(way => way.0).min()
+    offered = drawing.ground.offer(drawing.route, :forward, any_day)
+      .map(plan => price_of(drawing, plan) else panic("not allowed: {drawing.described()}"))
+
+    expect (drawing.described(), offered) == (drawing.described(), cheapest)
+  }
+}
