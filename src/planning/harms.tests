@@ -1,0 +1,105 @@
+// What must never happen to a walker, put without regard to how detours are chosen.
+import ../../share/walk { Leg, Standing }
+import ./drawn {
+  Drawing, any_day, circuits, closure_of, drawings, drawings_of_every_shape, lines, there_and_back,
+}
+import ./offers { Ground }
+import ./sketches { spelled }
+
+fn walk_on(drawing: Drawing) -> List<Leg>? {
+  drawing.ground.offer(drawing.route, :forward, any_day)?.legs
+}
+
+// Prints the drawing if it's false.
+fn expect_of(drawing: Drawing, is_so: Bool) {
+  expect (if is_so { "" } else { "{drawing.described()}: {spelled(walk_on(drawing) else [])}" })
+    == ""
+}
+
+fn can_reach(drawing: Drawing, goal: u8) -> Bool {
+  var reached: List<u8> = [drawing.stops[0]]
+  for _ in 0..7 {
+    for id, segment in drawing.ground.segments {
+      if segment.grade is :hard or drawing.ground.closures.any(it => it.segment == id) { continue }
+      if reached.has(id[0]) != reached.has(id[1]) { reached.extend([id[0], id[1]]) }
+    }
+  }
+
+  reached.has(goal)
+}
+
+test "closing another segment never opens a closed route" (seed: u32) {
+  for drawing in drawings_of_every_shape(seed) {
+    if walk_on(drawing) is not none { continue }
+    for id, _ in drawing.ground.segments {
+      var worse = copy drawing
+      worse.ground.closures.push(closure_of(id))
+      expect_of(worse, walk_on(worse) is none)
+    }
+  }
+}
+
+test "on a line or a circuit, a walker passes no stop twice, and walks none of it twice" (
+  seed: u32,
+) {
+  for drawing in drawings(seed, lines + circuits) {
+    legs = walk_on(drawing) else continue
+    is_circuit = circuits.has(drawing.stops)
+    passed = spelled(legs)[(if is_circuit { 1 } else { 0 })..]
+    expect_of(drawing, drawing.stops.bytes.all(stop => passed.bytes.count(it => it == stop) <= 1))
+    expect_of(drawing, drawing.route.chain.all(id => legs.count(leg => leg.segment == id) <= 1))
+  }
+}
+
+test "on a line, a walker never turns round" (seed: u32) {
+  for drawing in drawings(seed, lines) {
+    legs = walk_on(drawing) else continue
+    for i in 1..legs.size { expect_of(drawing, legs[i].segment != legs[i - 1].segment) }
+  }
+}
+
+test "a route there and back gets to its far end whenever that can be reached, and just once" (
+  seed: u32,
+) {
+  for drawing in drawings(seed, there_and_back) {
+    far_end = drawing.stops[drawing.stops.size / 2]
+    visits = spelled(walk_on(drawing) else []).bytes.count(stop => stop == far_end)
+    expect_of(drawing, visits == if can_reach(drawing, far_end) { 1 } else { 0 })
+  }
+}
+
+test "a route of any shape between two places is only closed if nothing joins them" (seed: u32) {
+  for drawing in drawings_of_every_shape(seed) {
+    finish = drawing.stops[drawing.stops.size - 1]
+    if finish == drawing.stops[0] { continue }
+    expect_of(drawing, (walk_on(drawing) is not none) == can_reach(drawing, finish))
+  }
+}
+
+test "a walker is never sent off a part of the route that's all open" (seed: u32) {
+  for drawing in drawings_of_every_shape(seed) {
+    plan = drawing.ground.offer(drawing.route, :forward, any_day) else continue
+    for detour in plan.detours {
+      closures = drawing.ground.closures
+      expect_of(drawing, detour.replaces.any(leg => closures.any(it => it.segment == leg.segment)))
+    }
+  }
+}
+
+// Most of the tests above would pass if every drawn route were closed.
+test "the drawings have every standing but open, and circuits with several detours" {
+  var standings = List<Standing>(), most_detours = 0
+  for seed in 0..40 {
+    for drawing in drawings(u32(seed), circuits) {
+      offer = drawing.ground.offer(drawing.route, :forward, any_day)
+      standings.push(walk.standing(offer))
+      most_detours = max(most_detours, offer?.detours.size else 0)
+    }
+  }
+
+  for wanted in [Standing.detoured, :cut_short, :closed] {
+    expect standings.count(it => it == wanted) >= 5
+  }
+
+  expect most_detours >= 2
+}
