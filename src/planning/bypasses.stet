@@ -3,10 +3,11 @@
 // A position on a route counts the legs before it, so 0 is the start and `route.size` is the
 // finish.
 import ../../share/walk { Leg, is_unbroken, reversed, totals }
-import ./shortest { Fence }
+import ./shortest { Fence, length }
 
 // A route on one day. `usable` has the legs that are open and within its grade.
-pub data Course { route: List<Leg>, closed: Set<Text>, usable: List<Leg> } where route.size > 0
+pub data Course { route: List<Leg>, closed: Set<Text>, usable: List<Leg> }
+  where 0 < route.size <= 200
 
 pub fn Course.junction_at(self, position: Size) -> Str {
   require position <= @route.size
@@ -28,45 +29,130 @@ pub spec fn Course.allows(self, bypass: Bypass) -> Bool {
   is_unbroken(bypass.legs, from, to)
     and (from != to or bypass.legs.is_empty())
     and every leg in bypass.legs {
-      @usable.has(leg) and @fence(bypass.leave, bypass.rejoin).lets_through(leg)
+      @usable.has(leg) and may_take(@route, bypass.leave, bypass.rejoin, leg)
     }
 }
 
-// The rest of the route, which a detour keeps off.
-pub fn Course.fence(self, leave: Size, rejoin: Size) -> Fence {
-  require leave < rejoin <= @route.size
+// A detour keeps off the segments on either side of it, and off the rest of the route. It may use
+// whatever it replaces, even if the route comes that way again.
+pub spec fn may_take(route: [Leg], leave: Size, rejoin: Size, leg: Leg) -> Bool {
+  if not (leave < rejoin <= route.size <= 200) { return false }
+  (rest, replaced) = (rest_of(route, leave, rejoin), route[leave..rejoin])
+  (leave == 0 or leg.segment != route[leave - 1].segment)
+    and (rejoin == route.size or leg.segment != route[rejoin].segment)
+    and (replaced.any(it => it.segment == leg.segment)
+      or not rest.any(it => it.segment == leg.segment))
+    and (replaced.any(it => it.from == leg.to or it.to == leg.to)
+      or not rest.any(it => it.to == leg.to))
+}
 
-  rest = onward(reversed(@route[..leave]), @junction_at(rejoin))
-    + onward(@route[rejoin..], @junction_at(leave))
+// Whether the bypasses are allowed and in order, and leave nothing closed from `from` to the
+// finish.
+pub spec fn Course.gets_round(self, bypasses: [Bypass], from: Int) -> Bool {
+  first = bypasses.first() else return @is_open(from, @route.size)
+  @allows(first) and @is_open(from, first.leave) and @gets_round(bypasses[1..], first.rejoin)
+}
+
+// The walk from `from` to the finish, with the bypasses in place of what they get round.
+pub spec fn Course.walk(self, bypasses: [Bypass], from: Int) -> [Leg] {
+  first = bypasses.first() else return @stretch(from, @route.size)
+  @stretch(from, first.leave) + first.legs + @walk(bypasses[1..], first.rejoin)
+}
+
+spec fn Course.stretch(self, from: Int, to: Int) -> [Leg] {
+  if 0 <= from <= to <= @route.size { @route[from..to] } else { [] }
+}
+
+pub spec fn Course.is_open(self, from: Int, to: Int) -> Bool {
+  0 <= from <= to <= @route.size and every i in from..to { not @closed.has(@route[i].segment) }
+}
+
+// What a detour has to keep off, in the form that a search takes.
+pub fn fence(route: [Leg], leave: Size, rejoin: Size) -> Fence {
+  require leave < rejoin <= route.size <= 200
+  claim every leg: Leg {
+    result.lets_through(leg) == may_take(route, leave, rejoin, leg)
+  }
+
+  rest = rest_of(route, leave, rejoin)
   var segments = Set.of(rest.map(leg => Text(leg.segment)))
   var junctions = Set.of(rest.map(leg => Text(leg.to)))
-  for replaced in @route[leave..rejoin] {
+  for done, replaced in route[leave..rejoin] {
+    invariant every id: Text {
+      segments.has(id)
+        == (rest.any(it => it.segment == id)
+          and not route[leave..leave + done].any(it => it.segment == id))
+    }
+
+    invariant every id: Text {
+      junctions.has(id)
+        == (rest.any(it => it.to == id)
+          and not route[leave..leave + done].any(it => it.from == id or it.to == id))
+    }
+
     segments.swap_remove(replaced.segment)
     junctions.swap_remove(replaced.from)
     junctions.swap_remove(replaced.to)
   }
 
-  if leave > 0 { segments.add(@route[leave - 1].segment) }
-  if rejoin < @route.size { segments.add(@route[rejoin].segment) }
+  if leave > 0 { segments.add(route[leave - 1].segment) }
+  if rejoin < route.size { segments.add(route[rejoin].segment) }
   Fence { segments, junctions }
 }
 
 // The part of the fence that's the same wherever a detour rejoins.
-pub fn Course.fence_behind(self, leave: Size) -> Fence {
-  require leave <= @route.size
+pub fn fence_behind(route: [Leg], leave: Size) -> Fence {
+  require leave <= route.size
 
-  var fence = Fence {}
-  if leave > 0 { fence.segments.add(@route[leave - 1].segment) }
-  fence
+  var behind = Fence {}
+  if leave > 0 { behind.segments.add(route[leave - 1].segment) }
+  behind
+}
+
+// Each leg leads away from the detour.
+fn rest_of(route: [Leg], leave: Size, rejoin: Size) -> List<Leg> {
+  require leave < rejoin <= route.size <= 200
+
+  onward(reversed(route[..leave]), route[rejoin - 1].to)
+    + onward(route[rejoin..], route[leave].from)
 }
 
 // `legs` follow the route away from one end of a detour, and count until they get to its `far_end`.
 // A loop from that first end doesn't count, since crossing the loop may be the only way to its
 // start. A trip there and back isn't a loop.
 fn onward(legs: [Leg], far_end: Str) -> List<Leg> {
+  claim result.size <= legs.size
+  claim if every i in 0..legs.size {
+    legs[i].to != legs[0].from and (legs[i].to != far_end or i == legs.size - 1)
+  } {
+    result == legs
+  }
+
   counted = legs[..(legs.find_where(leg => leg.to == far_end).map(at => at + 1) else legs.size)]
   back = counted.find_where(leg => leg.to == counted[0].from) else return counted
   if counted[back].segment == counted[0].segment { counted } else { counted[back + 1..] }
+}
+
+// On a line or a plain circuit, the rest of the route is all of it. So a detour never gets to a
+// stop that's before it leaves or after it rejoins, apart from a circuit's start if that's its own
+// end.
+pub proof fn keeps_off_other_stops(course: Course, bypass: Bypass, stop: Size) {
+  spec size = course.route.size
+
+  require is_unbroken(course.route, course.junction_at(0), course.junction_at(size))
+  require every later in 0..=size {
+    every earlier in 0..later {
+      course.junction_at(earlier) != course.junction_at(later) or (earlier == 0 and later == size)
+    }
+  }
+
+  require course.allows(bypass) and stop <= size and (stop < bypass.leave or bypass.rejoin < stop)
+
+  claim every leg in bypass.legs {
+    if leg.to == course.junction_at(stop) {
+      leg.to == course.junction_at(bypass.leave) or leg.to == course.junction_at(bypass.rejoin)
+    }
+  }
 }
 
 // ## What it costs
@@ -78,13 +164,67 @@ pub data Cost { left_out: Int = 0, meters: Int = 0, walked: Int = 0, detours: In
 
 pub Cost is Ordered
 
+// A cost as the proofs work it out, with no limit on its numbers.
+pub spec data Price { left_out: Int, meters: Int, walked: Int, detours: Int }
+
+pub spec fn Cost.price(self) -> Price {
+  Price { left_out: @left_out, meters: @meters, walked: @walked, detours: @detours }
+}
+
+pub spec fn Price.is_at_most(self, other: Price) -> Bool {
+  (@left_out, @meters, @walked, @detours)
+    <= (other.left_out, other.meters, other.walked, other.detours)
+}
+
+pub spec fn Course.price(self, bypasses: [Bypass]) -> Price {
+  claim result.left_out >= 0 and result.meters >= 0 and result.walked >= 0 and result.detours >= 0
+
+  first = bypasses.first() else return Price { left_out: 0, meters: 0, walked: 0, detours: 0 }
+  @price_with(first, @price(bypasses[1..]))
+}
+
+pub spec fn Course.price_with(self, bypass: Bypass, rest: Price) -> Price {
+  Price {
+    left_out: rest.left_out + @stops_lost(bypass.leave, bypass.rejoin),
+    meters: rest.meters + length(bypass.legs) + @missed(bypass.leave, bypass.rejoin),
+    walked: rest.walked + length(bypass.legs),
+    detours: rest.detours + 1,
+  }
+}
+
+pub spec fn Course.missed(self, leave: Size, rejoin: Size) -> Int {
+  if not (leave <= rejoin <= @route.size) { return 0 }
+  @route[leave..rejoin].sum(leg => if @closed.has(leg.segment) { 0 } else { leg.distance })
+}
+
+pub spec fn Course.stops_lost(self, leave: Size, rejoin: Size) -> Int {
+  if not (leave < rejoin <= @route.size) { return 0 }
+  if @junction_at(leave) == @junction_at(rejoin) { return rejoin - leave }
+  if @comes_back(leave, rejoin) { rejoin - leave - 1 } else { 0 }
+}
+
+pub spec fn Course.comes_back(self, from: Size, to: Size) -> Bool {
+  to <= @route.size and any later in from..=to {
+    any earlier in from..later { @junction_at(earlier) == @junction_at(later) }
+  }
+}
+
 // The first position at which the route, from `leave` on, is back at a junction that it has passed.
 // It's past the finish if there's none.
 pub fn Course.first_return(self, leave: Size) -> Int {
   require leave <= @route.size
+  claim every to in leave..=@route.size { (result <= to) == @comes_back(leave, to) }
 
   var passed = Set<Text>()
   for position in leave..=@route.size {
+    invariant every junction: Text {
+      passed.has(junction) == any i in leave..position { @junction_at(i) == junction }
+    }
+
+    invariant every later in leave..position {
+      every earlier in leave..later { @junction_at(earlier) != @junction_at(later) }
+    }
+
     if passed.has(@junction_at(position)) { return position }
     passed.add(@junction_at(position))
   }

@@ -1,17 +1,39 @@
 // Chooses all of a route's detours together, since where one rejoins limits where the next may
 // leave. It works back from the finish, and finds the cheapest way on from each position.
 import ../../share/walk { Leg, totals }
-import ./bypasses { Bypass, Cost, Course }
-import ./shortest { Fence, Paths, Way, legs_to }
+import ./bypasses { Bypass, Cost, Course, Price, fence_behind }
+import ./shortest { Fence, Paths, Way, length }
 
 // The bypasses between some position and the finish, in order.
 pub data Choice { bypasses: List<Bypass>, cost: Cost }
 
+// It gets round every closure, and nothing else that does is cheaper. It's only none if nothing
+// does.
+pub spec fn is_cheapest(course: Course, found: Choice?, from: Int) -> Bool {
+  is_sound(course, found, from) and every other: List<Bypass> {
+    if course.gets_round(other, from) { is_within(found, course.price(other)) }
+  }
+}
+
+spec fn is_sound(course: Course, found: Choice?, from: Int) -> Bool {
+  chosen = found else return true
+  course.gets_round(chosen.bypasses, from) and chosen.cost.price() == course.price(chosen.bypasses)
+}
+
+spec fn is_within(found: Choice?, price: Price) -> Bool {
+  found is some(chosen) and chosen.cost.price().is_at_most(price)
+}
+
 pub fn choice(course: Course) -> Choice? {
+  claim is_cheapest(course, result, 0)
+
   var known = List<Choice?>.filled(course.route.size + 1, none)
   known[course.route.size] = Choice { bypasses: [], cost: Cost {} }
   paths = Paths.of(course.usable)
   for leave in reverse 0..course.route.size {
+    invariant known.size == course.route.size + 1
+    invariant every later in leave + 1..known.size { is_cheapest(course, known[later], later) }
+
     known[leave] = choice_at(course, paths, leave, known)
   }
 
@@ -21,11 +43,23 @@ pub fn choice(course: Course) -> Choice? {
 // `known` has the answer for each position after `leave`.
 fn choice_at(course: Course, paths: Paths, leave: Size, known: [Choice?]) -> Choice? {
   require leave < course.route.size and known.size == course.route.size + 1
+  proved require every leg: Leg { paths.has(leg) == course.usable.has(leg) }
+  proved require every later in leave + 1..known.size { is_cheapest(course, known[later], later) }
+  claim is_cheapest(course, result, leave)
 
-  var best = if course.closed.has(course.route[leave].segment) { none } else { known[leave + 1] }
+  is_open = not course.closed.has(course.route[leave].segment)
+  var best = if is_open { known[leave + 1] } else { none }
   var missed = 0, unfenced: Map<Text, Way>? = none
   first_return = course.first_return(leave)
   for rejoin in leave + 1..=course.route.size {
+    invariant missed == course.missed(leave, rejoin - 1)
+    invariant if unfenced is some(ways) { is_search_from(course, paths, leave, ways) }
+    invariant is_sound(course, best, leave)
+    invariant if is_open and known[leave + 1] is some(on) { is_within(best, on.cost.price()) }
+    invariant every other: Bypass {
+      if other.leave == leave and other.rejoin < rejoin { is_no_better(course, other, known, best) }
+    }
+
     missed += course.open_meters(course.route[rejoin - 1])
     rest = known[rejoin] else continue
     least = Cost {
@@ -37,21 +71,20 @@ fn choice_at(course: Course, paths: Paths, leave: Size, known: [Choice?]) -> Cho
 
     // Searching is the slow part, and most positions are too far from a closure to need it.
     if not beats(least, best) { continue }
-
-    // One search serves for every place to rejoin, since more fence can only make a way longer.
-    (from, to) = (course.junction_at(leave), course.junction_at(rejoin))
-    if unfenced is none {
-      unfenced = paths.shortest_from(from, course.fence_behind(leave))
-    }
-
+    if unfenced is none { unfenced = search_from(course, paths, leave) }
     ways = unfenced else panic("it has just been set")
-    if not beats(walking(ways.get(to)?.distance else continue, least), best) { continue }
+    way = ways.get(course.junction_at(rejoin)) else continue
+    if not beats(walking(way.distance, least), best) { continue }
 
-    legs = within(course.fence(leave, rejoin), paths, from, to, legs_to(to, ways)) else continue
-    cost = walking(totals(legs).distance, least)
-    if beats(cost, best) {
-      best = Choice { bypasses: [Bypass { leave, rejoin, legs }] + rest.bypasses, cost }
-    }
+    bypass = shortest_bypass(course, paths, leave, rejoin, ways) else continue
+    cost = walking(totals(bypass.legs).distance, least)
+    if beats(cost, best) { best = Choice { bypasses: [bypass] + rest.bypasses, cost } }
+  }
+
+  prove every other: List<Bypass> {
+    if course.gets_round(other, leave) { is_within(best, course.price(other)) }
+  } by {
+    first_step_decides(course, leave, known, best, other)
   }
 
   best
@@ -63,9 +96,105 @@ fn walking(meters: Int, cost: Cost) -> Cost {
   Cost { ..cost, meters: cost.meters + meters, walked: cost.walked + meters }
 }
 
+// One search serves for every place to rejoin, since more fence can only make a way longer.
+fn search_from(course: Course, paths: Paths, leave: Size) -> Map<Text, Way> {
+  require leave < course.route.size
+  proved require every leg: Leg { paths.has(leg) == course.usable.has(leg) }
+  claim is_search_from(course, paths, leave, result)
+
+  (from, fence) = (course.junction_at(leave), fence_behind(course.route, leave))
+  prove every other: Bypass {
+    if other.leave == leave and course.allows(other) {
+      paths.lead(other.legs, from, course.junction_at(other.rejoin), fence)
+    }
+  }
+
+  paths.shortest_from(from, fence)
+}
+
+spec fn is_search_from(course: Course, paths: Paths, leave: Size, ways: Map<Text, Way>) -> Bool {
+  leave < course.route.size
+    and paths.are_real(ways, course.junction_at(leave), fence_behind(course.route, leave))
+    and every other: Bypass {
+      if other.leave == leave and course.allows(other) {
+        ways.get(course.junction_at(other.rejoin)) is some(way)
+          and way.distance <= length(other.legs)
+      }
+    }
+}
+
 // It only searches again if the `unfenced` way crosses the fence.
-fn within(fence: Fence, paths: Paths, from: Str, to: Str, take unfenced: List<Leg>) -> List<Leg>? {
-  if unfenced.all(leg => fence.lets_through(leg)) { return unfenced }
+fn shortest_bypass(
+  course: Course,
+  paths: Paths,
+  leave: Size,
+  rejoin: Size,
+  unfenced: Map<Text, Way>,
+) -> Bypass? {
+  require leave < rejoin <= course.route.size
+  proved require every leg: Leg { paths.has(leg) == course.usable.has(leg) }
+  proved require is_search_from(course, paths, leave, unfenced)
+    and unfenced.has(course.junction_at(rejoin))
+  claim if result is some(found) {
+    found.leave == leave and found.rejoin == rejoin and course.allows(found)
+  }
+
+  claim every other: Bypass {
+    if other.leave == leave and other.rejoin == rejoin and course.allows(other) {
+      result is some(found) and length(found.legs) <= length(other.legs)
+    }
+  }
+
+  (from, to, fence) = (
+    course.junction_at(leave),
+    course.junction_at(rejoin),
+    bypasses.fence(course.route, leave, rejoin),
+  )
+  legs = paths.legs_of(unfenced, from, to, fence_behind(course.route, leave))
+  if legs.all(leg => fence.lets_through(leg)) { return Bypass { leave, rejoin, legs } }
   ways = paths.shortest_from(from, fence)
-  if ways.has(to) { legs_to(to, ways) } else { none }
+  if not ways.has(to) { return none }
+  Bypass { leave, rejoin, legs: paths.legs_of(ways, from, to, fence) }
+}
+
+spec fn is_no_better(course: Course, other: Bypass, known: [Choice?], best: Choice?) -> Bool {
+  if course.allows(other) and known.get(other.rejoin) is some(some(rest)) {
+    is_within(best, course.price_with(other, rest.cost.price()))
+  } else {
+    true
+  }
+}
+
+// Any other way on from `leave` begins with a bypass or with the route's next leg, and then does no
+// better than what's known.
+proof fn first_step_decides(
+  course: Course,
+  leave: Size,
+  known: [Choice?],
+  best: Choice?,
+  other: [Bypass],
+) {
+  require leave < course.route.size and known.size == course.route.size + 1
+  require every later in leave + 1..known.size { is_cheapest(course, known[later], later) }
+  require if not course.closed.has(course.route[leave].segment) and known[leave + 1] is some(on) {
+    is_within(best, on.cost.price())
+  }
+
+  require every first: Bypass {
+    if first.leave == leave { is_no_better(course, first, known, best) }
+  }
+
+  claim if course.gets_round(other, leave) { is_within(best, course.price(other)) }
+
+  if not course.gets_round(other, leave) { return }
+  if other.size > 0 and other[0].leave == leave {
+    prove course.gets_round(other[1..], other[0].rejoin)
+    prove is_cheapest(course, known[other[0].rejoin], other[0].rejoin)
+    prove is_within(known[other[0].rejoin], course.price(other[1..]))
+    prove is_no_better(course, other[0], known, best)
+  } else {
+    prove course.gets_round(other, leave + 1)
+    prove is_cheapest(course, known[leave + 1], leave + 1)
+    prove is_within(known[leave + 1], course.price(other))
+  }
 }

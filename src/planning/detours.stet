@@ -1,29 +1,49 @@
 // Takes a route round all of its closed segments.
 import ../../share/walk { Detour, Leg, Plan, is_unbroken }
-import ./bypasses { Course }
+import ./bypasses { Bypass, Course }
 import ./cheapest
 
-// `usable` has the legs that a detour may take. The result is none if there's no way round, or if
-// nothing would be left to walk.
-pub fn avoiding(route: [Leg], closed: Set<Text>, usable: [Leg]) -> Plan? {
-  require route.size > 0
-  proved require is_unbroken(route, route[0].from, route[route.size - 1].to)
+// The result is none if there's no way round, or if nothing would be left to walk.
+pub fn avoiding(course: Course) -> Plan? {
+  proved require is_unbroken(
+    course.route,
+    course.junction_at(0),
+    course.junction_at(course.route.size),
+  )
   claim if result is some(plan) {
     plan.legs.size > 0
-      and is_unbroken(plan.legs, route[0].from, route[route.size - 1].to)
+      and is_unbroken(plan.legs, course.route[0].from, course.route[course.route.size - 1].to)
       and every leg in plan.legs {
-        usable.has(leg) or (route.has(leg) and not closed.has(leg.segment))
+        course.usable.has(leg) or (course.route.has(leg) and not course.closed.has(leg.segment))
       }
   }
 
-  claim if every leg in route { not closed.has(leg.segment) } {
-    result is some(plan) and plan.legs == route and plan.detours.is_empty()
+  claim if every leg in course.route { not course.closed.has(leg.segment) } {
+    result is some(plan) and plan.legs == course.route and plan.detours.is_empty()
   }
 
-  if not route.any(leg => closed.has(leg.segment)) { return Plan { legs: route, detours: [] } }
-  choice = try cheapest.choice(Course { route, closed, usable })
+  claim (result is some(plan) and plan.detours.is_empty())
+    == every leg in course.route { not course.closed.has(leg.segment) }
+
+  claim if result is some(plan) { is_best_walk(course, plan.legs) }
+  claim if result is none { has_no_walk(course) }
+
+  Course { route, closed, .. } = course
+  if not route.any(leg => closed.has(leg.segment)) {
+    proof is_best_with(course, [], route)
+    return Plan { legs: route, detours: [] }
+  }
+
+  chosen = (try cheapest.choice(course)).bypasses
   var legs = List<Leg>(), detours = List<Detour>(), at: Size = 0
-  for bypass in choice.bypasses {
+  for done, bypass in chosen {
+    invariant at <= route.size and is_unbroken(legs, route[0].from, course.junction_at(at))
+    invariant course.gets_round(chosen[done..], at) and detours.size == done
+    invariant legs + course.walk(chosen[done..], at) == course.walk(chosen, 0)
+    invariant every leg in legs {
+      course.usable.has(leg) or (route.has(leg) and not closed.has(leg.segment))
+    }
+
     legs.extend(route[at..bypass.leave])
     legs.extend(bypass.legs)
     detours.push(Detour { legs: bypass.legs, replaces: route[bypass.leave..bypass.rejoin] })
@@ -31,5 +51,63 @@ pub fn avoiding(route: [Leg], closed: Set<Text>, usable: [Leg]) -> Plan? {
   }
 
   legs.extend(route[at..])
+  proof is_best_with(course, chosen, legs)
   if legs.is_empty() { none } else { Plan { legs, detours } }
+}
+
+// The legs are the route with bypasses that are allowed, and no others would be cheaper.
+pub spec fn is_best_walk(course: Course, legs: [Leg]) -> Bool {
+  any chosen: List<Bypass> {
+    is_cheapest(course, chosen) and legs == course.walk(chosen, 0)
+  }
+}
+
+spec fn is_cheapest(course: Course, chosen: [Bypass]) -> Bool {
+  course.gets_round(chosen, 0) and every other: List<Bypass> {
+    if course.gets_round(other, 0) { course.price(chosen).is_at_most(course.price(other)) }
+  }
+}
+
+pub spec fn has_no_walk(course: Course) -> Bool {
+  every other: List<Bypass> {
+    if course.gets_round(other, 0) { course.walk(other, 0).size == 0 }
+  }
+}
+
+// If the cheapest bypasses leave nothing to walk, then so do any others.
+proof fn is_best_with(course: Course, chosen: List<Bypass>, legs: [Leg]) {
+  require is_cheapest(course, chosen) and legs == course.walk(chosen, 0)
+  claim is_best_walk(course, legs)
+  claim if legs.size == 0 { has_no_walk(course) }
+
+  nothing_left_loses_most(course, chosen, 0)
+  prove every other: List<Bypass> {
+    if course.gets_round(other, 0) and legs.size == 0 { course.walk(other, 0).size == 0 }
+  } by {
+    nothing_left_loses_most(course, other, 0)
+  }
+}
+
+proof fn nothing_left_loses_most(course: Course, taken: [Bypass], from: Int) {
+  require course.gets_round(taken, from)
+  claim course.price(taken).left_out <= course.route.size - from
+  claim (course.price(taken).left_out == course.route.size - from)
+    == (course.walk(taken, from).size == 0)
+
+  if taken.size > 0 { nothing_left_loses_most(course, taken[1..], taken[0].rejoin) }
+}
+
+// With more closed, any way round that's left was there before.
+pub proof fn ways_round_only_get_fewer(before: Course, after: Course, taken: [Bypass], from: Int) {
+  require identical(before.route, after.route) and after.gets_round(taken, from)
+  require every id: Text {
+    if before.closed.has(id) { after.closed.has(id) }
+  }
+
+  require every leg in after.usable { before.usable.has(leg) }
+  claim before.gets_round(taken, from) and before.walk(taken, from) == after.walk(taken, from)
+
+  if taken.size > 0 {
+    ways_round_only_get_fewer(before, after, taken[1..], taken[0].rejoin)
+  }
 }

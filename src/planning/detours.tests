@@ -9,8 +9,8 @@ fn walked(network: Str, junctions: Str, closed: Str) -> Text {
     legs.push(all_legs.first_where(leg => leg.from + leg.to == step) else panic("no {step}"))
   }
 
-  plan =
-    avoiding(legs, shut, all_legs.filter(leg => not shut.has(leg.segment))) else return "closed"
+  usable = all_legs.filter(leg => not shut.has(leg.segment))
+  plan = avoiding(Course { route: legs, closed: shut, usable }) else return "closed"
   spelled(plan.legs)
 }
 

@@ -5,6 +5,7 @@ import ../../share/closure { Closure }
 import ../../share/route { Direction, Route, follow }
 import ../../share/trail { Grade, Segment }
 import ../../share/walk { Leg, Plan, is_unbroken, totals }
+import ./bypasses { Bypass, Course }
 import ./detours
 
 // All that a plan is made from. Members' reports are no part of it.
@@ -39,10 +40,58 @@ pub fn Ground.offer(self, route: Route, direction: Direction, day: Date) -> Plan
     result is some(plan) and plan.detours.is_empty() and plan.legs.size == usual.size
   }
 
-  usual = try follow(route.start, route.chain, @segments)
-  closed = @closed_on(day)
-  plan = try detours.avoiding(usual, closed, @suitable_legs(route.grade, closed))
+  course = try @course(route, day)
+  plan = try detours.avoiding(course)
+  prove every leg in plan.legs {
+    leg.is_true_to(@segments) and not @is_closed(leg.segment, day)
+  }
+
+  prove every leg in plan.legs {
+    if leg.is_detour { Int(leg.grade) <= Int(route.grade) } else { route.chain.has(leg.segment) }
+  }
+
   if direction is :reverse { plan.reversed() } else { plan }
+}
+
+// The other direction is the same walk from its other end.
+pub proof fn the_cheapest_way_round_is_offered(ground: Ground, route: Route, day: Date) {
+  claim if ground.course(route, day) is some(course) {
+    match ground.offer(route, :forward, day) {
+      some(plan) => detours.is_best_walk(course, plan.legs)
+      none => detours.has_no_walk(course)
+    }
+  }
+}
+
+// This compares two days, or a day before and after a change to the closures.
+pub proof fn closing_more_never_opens_a_route(
+  before: Ground,
+  after: Ground,
+  route: Route,
+  day: Date,
+  other_day: Date,
+) {
+  require identical(before.segments, after.segments)
+  require every id: Text {
+    if before.is_closed(id, day) { after.is_closed(id, other_day) }
+  }
+
+  claim if before.offer(route, :forward, day) returns none
+      and after.offer(route, :forward, other_day) returns offer {
+    offer is none
+  }
+
+  if before.course(route, day) returns some(less)
+      and after.course(route, other_day) returns some(more) {
+    prove every leg in more.usable { less.usable.has(leg) }
+    prove every taken: List<Bypass> {
+      if more.gets_round(taken, 0) {
+        less.gets_round(taken, 0) and less.walk(taken, 0) == more.walk(taken, 0)
+      }
+    } by {
+      detours.ways_round_only_get_fewer(less, more, taken, 0)
+    }
+  }
 }
 
 pub proof fn reversing_swaps_climb_and_descent(ground: Ground, route: Route, day: Date) {
@@ -69,21 +118,24 @@ pub fn Ground.closed_on(self, day: Date) -> Set<Text> {
   Set.of(@closures.filter(closure => closure.covers(day)).map(closure => Text(closure.segment)))
 }
 
-fn Ground.suitable_legs(self, limit: Grade, closed: Set<Text>) -> List<Leg> {
-  claim every leg in result {
-    leg.is_detour
-      and leg.is_true_to(@segments)
-      and Int(leg.grade) <= Int(limit)
-      and not closed.has(leg.segment)
+fn Ground.course(self, route: Route, day: Date) -> Course? {
+  claim if result is some(course) {
+    every id: Text { course.closed.has(id) == @is_closed(id, day) } and every leg: Leg {
+      course.usable.has(leg) == @is_suitable(leg, route.grade, course.closed)
+    }
   }
+
+  (usual, closed) = (try follow(route.start, route.chain, @segments), @closed_on(day))
+  Course { route: usual, usable: @suitable_legs(route.grade, closed), closed }
+}
+
+fn Ground.suitable_legs(self, limit: Grade, closed: Set<Text>) -> List<Leg> {
+  claim every leg: Leg { result.has(leg) == @is_suitable(leg, limit, closed) }
 
   var legs = List<Leg>()
   for id, segment in @segments {
-    invariant every leg in legs {
-      leg.is_detour
-        and leg.is_true_to(@segments)
-        and Int(leg.grade) <= Int(limit)
-        and not closed.has(leg.segment)
+    invariant every leg: Leg {
+      legs.has(leg) == (@is_suitable(leg, limit, closed) and not _rest.has(leg.segment))
     }
 
     if closed.has(id) or not segment.grade.is_within(limit) { continue }
@@ -93,4 +145,11 @@ fn Ground.suitable_legs(self, limit: Grade, closed: Set<Text>) -> List<Leg> {
   }
 
   legs
+}
+
+spec fn Ground.is_suitable(self, leg: Leg, limit: Grade, closed: Set<Text>) -> Bool {
+  leg.is_detour
+    and leg.is_true_to(@segments)
+    and Int(leg.grade) <= Int(limit)
+    and not closed.has(leg.segment)
 }

@@ -97,10 +97,25 @@ pub fn Paths.shortest_from(self, start: Str, fence: Fence) -> Map<Text, Way> {
   ways
 }
 
-// Traces a search's way back from `finish`.
-pub fn legs_to(finish: Str, ways: Map<Text, Way>) -> List<Leg> {
+// Traces a way that `shortest_from` found, back from its finish.
+pub fn Paths.legs_of(
+  self,
+  ways: Map<Text, Way>,
+  start: Str,
+  finish: Str,
+  fence: Fence,
+) -> List<Leg> {
+  proved require @are_real(ways, start, fence) and ways.has(finish)
+  claim @lead(result, start, finish, fence)
+  claim ways.get(finish) is some(way) and length(result) <= way.distance
+
   var legs = List<Leg>(), at = Text(finish)
   while ways.get(at)?.last is some(leg) {
+    invariant @lead(legs, at, finish, fence)
+    invariant ways.get(at) is some(here)
+      and ways.get(finish) is some(way)
+      and here.distance + length(legs) <= way.distance
+
     legs.insert(0, leg)
     at = leg.from
   }
