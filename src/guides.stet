@@ -6,7 +6,7 @@ import ../share/atlas { Atlas }
 import ../share/profile { Point }
 import ../share/route { Direction, Route }
 import ../share/trail { Grade }
-import ../share/walk { Leg, Standing, Totals }
+import ../share/walk { Leg, Standing, Totals, is_unbroken }
 import ./access
 import ./calendar
 import ./closures { Notice }
@@ -103,21 +103,90 @@ export query guide(
     }
   }
 
-  claim if succeeds and date is some(asked) { result.day == asked }
+  claim if succeeds {
+    result.today == zone.to_local(now).date and result.day == (date else result.today)
+  }
+
+  // It begins and ends where the saved route does, in the direction that was asked for.
+  claim if succeeds {
+    db.routes.row(id) is some(saved) and is_chain_of(saved, result.usual, db)
+  }
+
+  claim if succeeds and result.itinerary is some(sent) {
+    spec ends = (result.usual[0].from, result.usual[result.usual.size - 1].to)
+    sent.steps.size > 0 and match direction {
+      :forward => (sent.steps[0].leg.from, sent.steps[sent.steps.size - 1].leg.to) == ends
+      :reverse => (sent.steps[sent.steps.size - 1].leg.to, sent.steps[0].leg.from) == ends
+    }
+  }
+
+  claim if succeeds and result.itinerary is some(sent) {
+    db.junctions.row(sent.steps[0].leg.from) is some(start)
+      and sent.start == start.name
+      and sent.start_height == start.height
+  }
+
+  // Its words and figures are the saved ones, for the way that each segment is walked.
+  claim if succeeds and result.itinerary is some(sent) {
+    sent.adds_up() and every step in sent.steps {
+      db.segments.row(step.leg.segment) is some(segment)
+        and db.junctions.row(step.leg.to) is some(to)
+        and step.is_told_from(segment, to)
+    }
+  }
 
   (route, today) = (access.route(db, id), calendar.today(now, zone))
   (day, atlas, ground) = (date else today, network.atlas_of(db), network.ground_of(db))
-  offer = ground.offer(route, direction, day)
+  (usual, offer) = (usual_legs(route, atlas), ground.offer(route, direction, day))
+  prove identical(atlas.segments, ground.segments)
+  prove if offer is some(plan) {
+    match direction {
+      :forward => is_unbroken(plan.legs, usual[0].from, usual[usual.size - 1].to)
+      :reverse => is_unbroken(plan.legs, usual[usual.size - 1].to, usual[0].from)
+    }
+  }
+
   Guide {
     heading: heading(id, route, atlas),
     today,
     day,
     standing: walk.standing(offer),
     itinerary: offer.map(plan => itinerary.of(plan, atlas)),
-    usual: usual_legs(route, atlas),
+    usual,
     closures: closures.notices(db, closure => closure.covers(day)),
     outlook: outlook(ground, route, today),
     atlas,
+  }
+}
+
+spec fn is_chain_of(saved: Route, legs: [Leg], db: State) -> Bool {
+  legs.size == saved.chain.size
+    and is_unbroken(legs, saved.start, legs[legs.size - 1].to)
+    and every i in 0..legs.size {
+      legs[i].segment == saved.chain[i]
+        and db.segments.row(saved.chain[i]) is some(segment)
+        and ((legs[i].from, legs[i].to) == (segment.from, segment.to)
+          or (legs[i].from, legs[i].to) == (segment.to, segment.from))
+    }
+}
+
+pub proof fn reversing_a_guide_swaps_its_totals(
+  user: User?,
+  db: State,
+  now: Now,
+  zone: ServerZone,
+  id: Text,
+  date: Date?,
+) {
+  claim if guide(user, db, now, zone, id, :forward, date) returns there
+      and guide(user, db, now, zone, id, :reverse, date) returns back {
+    match (there.itinerary, back.itinerary) {
+      (some(one), some(other)) => other.totals.climb == one.totals.descent
+        and other.totals.descent == one.totals.climb
+        and other.totals.distance == one.totals.distance
+      (none, none) => true
+      else => false
+    }
   }
 }
 
