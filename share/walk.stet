@@ -97,11 +97,33 @@ pub fn Detour.added(self) -> Int { totals(@legs).distance - totals(@replaces).di
 
 // Whether the part that it replaces comes back to a junction, as from a summit or round a loop.
 pub fn Detour.skips_a_loop(self) -> Bool {
+  claim result == comes_back(@replaces)
+
   for last, leg in @replaces {
     if @replaces[..last + 1].any(earlier => earlier.from == leg.to) { return true }
   }
 
   false
+}
+
+spec fn comes_back(legs: [Leg]) -> Bool {
+  any last in 0..legs.size {
+    any first in 0..=last { legs[first].from == legs[last].to }
+  }
+}
+
+spec fn Detour.exact_added(self) -> Int {
+  @legs.sum(leg => leg.distance) - @replaces.sum(leg => leg.distance)
+}
+
+spec fn Detour.counts_as(self, other: Detour) -> Bool {
+  @exact_added() == other.exact_added() and comes_back(@replaces) == comes_back(other.replaces)
+}
+
+fn Detour.reversed(self) -> Detour {
+  claim result.counts_as(self)
+
+  Detour { legs: reversed(@legs), replaces: reversed(@replaces) }
 }
 
 // A route as it can be walked on one day. `legs` is the whole walk, including its detours.
@@ -110,10 +132,23 @@ pub data Plan { legs: List<Leg>, detours: List<Detour> }
 // Reversing mirrors the plan, and doesn't search again. Otherwise, of two detours that tie, each
 // direction could get a different one, and their climb and descent wouldn't swap.
 pub fn Plan.reversed(self) -> Plan {
-  detours = @detours.reversed()
-    .map(detour => Detour { legs: reversed(detour.legs), replaces: reversed(detour.replaces) })
+  claim standing(result) == standing(self)
 
+  detours = @detours.reversed().map(detour => detour.reversed())
+  proof mirrored_detours_count_the_same(@detours, detours)
   Plan { legs: reversed(@legs), detours }
+}
+
+proof fn mirrored_detours_count_the_same(there: [Detour], back: [Detour]) {
+  require there.size == back.size
+  require every i in 0..back.size { back[i].counts_as(there[there.size - 1 - i]) }
+  claim back.sum(it => it.exact_added()) == there.sum(it => it.exact_added())
+  claim (any it in back { comes_back(it.replaces) }) == any it in there { comes_back(it.replaces) }
+
+  if back.size > 0 {
+    mirrored_detours_count_the_same(there[1..], back[..back.size - 1])
+    prove back[back.size - 1].counts_as(there[0])
+  }
 }
 
 pub table Standing | label: Str {
@@ -126,6 +161,15 @@ pub table Standing | label: Str {
 // Calling it a detour would mislead if a summit or a loop is left out, or a quarter of the
 // route's distance is lost.
 pub fn standing(offer: Plan?) -> Standing {
+  claim (result is :closed) == (offer is none)
+  claim (result is :open) == (offer is some(plan) and plan.detours.is_empty())
+  claim if offer is some(plan) and not plan.detours.is_empty() {
+    spec walked = plan.legs.sum(leg => leg.distance)
+    spec lost = -plan.detours.sum(it => it.exact_added())
+    (result is :cut_short)
+      == (lost * 4 >= walked + lost or any it in plan.detours { comes_back(it.replaces) })
+  }
+
   plan = offer else return :closed
   if plan.detours.is_empty() { return :open }
   walked = totals(plan.legs).distance

@@ -6,7 +6,7 @@ import ../share/atlas { Atlas }
 import ../share/profile { Point }
 import ../share/route { Direction, Route }
 import ../share/trail { Grade }
-import ../share/walk { Leg, Standing, Totals, is_unbroken }
+import ../share/walk { Leg, Plan, Standing, Totals, is_unbroken }
 import ./access
 import ./calendar
 import ./closures { Notice }
@@ -37,21 +37,49 @@ export query list(
   zone: ServerZone,
   date: Date?,
 ) -> Listing by anyone {
+  claim if succeeds {
+    result.today == zone.to_local(now).date and result.day == (date else result.today)
+  }
+
+  claim if succeeds {
+    every it in result.cards {
+      db.routes.row(it.heading.id) is some(saved)
+        and it.shows(network.ground_of(db).offer(saved, :forward, result.day), network.atlas_of(db))
+    }
+  }
+
+  claim if succeeds {
+    every id: Text {
+      db.routes.row(id) is none or any it in result.cards { it.heading.id == id }
+    }
+  }
+
   today = calendar.today(now, zone)
   (day, atlas, ground) = (date else today, network.atlas_of(db), network.ground_of(db))
   routes = db.routes.all().to_list().sorted_by(((_, route)) => (Int(route.grade), Text(route.name)))
-  cards = routes.map(((id, route)) => {
-    offer = ground.offer(route, :forward, day)
-    Card {
-      heading: heading(id, route, atlas),
-      standing: walk.standing(offer),
-      totals: offer.map(plan => walk.totals(plan.legs)),
-      profile: profile.of(offer?.legs else [], atlas),
-      missed: offer.map(plan => itinerary.missed(plan, atlas)) else [],
-    }
-  })
-
+  cards = routes.map(((id, route)) => card(id, route, ground.offer(route, :forward, day), atlas))
   Listing { today, day, cards }
+}
+
+fn card(id: Str, route: Route, offer: Plan?, atlas: Atlas) -> Card {
+  claim result.heading.id == id and result.shows(offer, atlas)
+
+  Card {
+    heading: heading(id, route, atlas),
+    standing: walk.standing(offer),
+    totals: offer.map(plan => walk.totals(plan.legs)),
+    profile: profile.of(offer?.legs else [], atlas),
+    missed: offer.map(plan => itinerary.missed(plan, atlas)) else [],
+  }
+}
+
+spec fn Card.shows(self, offer: Plan?, atlas: Atlas) -> Bool {
+  @standing == walk.standing(offer) and match offer {
+    some(plan) => @totals == walk.totals(plan.legs)
+      and @profile == profile.of(plan.legs, atlas)
+      and @missed == itinerary.missed(plan, atlas)
+    none => @totals is none
+  }
 }
 
 pub data Outlook { key day: Date, standing: Standing }
@@ -135,10 +163,32 @@ export query guide(
     }
   }
 
+  // It's "Closed" just when it has no directions, and "Open" just when none of the route is closed.
+  claim if succeeds { (result.standing is :closed) == (result.itinerary is none) }
+  claim if succeeds {
+    (result.standing is :open)
+      == every leg in result.usual { not network.is_closed(db, leg.segment, result.day) }
+  }
+
+  // Its standing is the forward walk's, as it is in the list and for each day of the outlook.
+  claim if succeeds
+      and db.routes.row(id) is some(saved)
+      and standing_on(result.day, saved, network.ground_of(db)) returns forward {
+    result.standing == forward
+  }
+
+  claim if succeeds and db.routes.row(id) is some(saved) {
+    every it in result.outlook { it.is_right(saved, network.ground_of(db)) }
+  }
+
   (route, today) = (access.route(db, id), calendar.today(now, zone))
   (day, atlas, ground) = (date else today, network.atlas_of(db), network.ground_of(db))
   (usual, offer) = (usual_legs(route, atlas), ground.offer(route, direction, day))
+  proof offers.standing_is_the_same_both_ways(ground, route, day)
   prove identical(atlas.segments, ground.segments)
+  prove is_chain_of(route, usual, db)
+  prove (offer is some(plan) and plan.detours.is_empty())
+    == every leg in usual { not ground.is_closed(leg.segment, day) }
   prove if offer is some(plan) {
     match direction {
       :forward => is_unbroken(plan.legs, usual[0].from, usual[usual.size - 1].to)
@@ -170,6 +220,55 @@ spec fn is_chain_of(saved: Route, legs: [Leg], db: State) -> Bool {
     }
 }
 
+fn usual_legs(saved: Route, atlas: Atlas) -> List<Leg> {
+  route.follow(saved.start, saved.chain, atlas.segments) else panic("a saved route is unbroken")
+}
+
+fn heading(id: Str, route: Route, atlas: Atlas) -> Heading {
+  legs = usual_legs(route, atlas)
+  Heading {
+    id,
+    name: route.name,
+    summary: route.summary,
+    grade: route.grade,
+    start: atlas.junction_name(route.start),
+    finish: atlas.junction_name(legs[legs.size - 1].to),
+  }
+}
+
+fn standing_on(day: Date, route: Route, ground: Ground) -> Standing {
+  walk.standing(ground.offer(route, :forward, day))
+}
+
+spec fn Outlook.is_right(self, route: Route, ground: Ground) -> Bool {
+  standing_on(@day, route, ground) returns _ and @standing == standing_on(@day, route, ground)
+}
+
+const outlook_days = 14
+
+// Most days have the same closures as the one before, and so needn't be planned again.
+fn outlook(ground: Ground, route: Route, today: Date) -> List<Outlook> {
+  claim every it in result { it.is_right(route, ground) }
+
+  var days = List<Outlook>()
+  for day in today.through(calendar.days_after(today, outlook_days - 1)) {
+    invariant every it in days { it.is_right(route, ground) }
+
+    standing = if days.last() is some(last)
+        and ground.closed_ids(last.day) == ground.closed_ids(day) {
+      last.standing
+    } else {
+      standing_on(day, route, ground)
+    }
+
+    days.push(Outlook { day, standing })
+  }
+
+  days
+}
+
+// ## What one reply says of another
+
 pub proof fn reversing_a_guide_swaps_its_totals(
   user: User?,
   db: State,
@@ -190,37 +289,46 @@ pub proof fn reversing_a_guide_swaps_its_totals(
   }
 }
 
-fn usual_legs(saved: Route, atlas: Atlas) -> List<Leg> {
-  route.follow(saved.start, saved.chain, atlas.segments) else panic("a saved route is unbroken")
-}
-
-fn heading(id: Str, route: Route, atlas: Atlas) -> Heading {
-  legs = usual_legs(route, atlas)
-  Heading {
-    id,
-    name: route.name,
-    summary: route.summary,
-    grade: route.grade,
-    start: atlas.junction_name(route.start),
-    finish: atlas.junction_name(legs[legs.size - 1].to),
-  }
-}
-
-const outlook_days = 14
-
-// Most days have the same closures as the one before, and so needn't be planned again.
-fn outlook(ground: Ground, route: Route, today: Date) -> List<Outlook> {
-  var days = List<Outlook>()
-  for day in today.through(calendar.days_after(today, outlook_days - 1)) {
-    standing = if days.last() is some(last)
-        and ground.closed_on(last.day) == ground.closed_on(day) {
-      last.standing
-    } else {
-      walk.standing(ground.offer(route, :forward, day))
+pub proof fn the_list_agrees_with_each_guide(
+  user: User?,
+  db: State,
+  now: Now,
+  zone: ServerZone,
+  id: Text,
+  direction: Direction,
+  date: Date?,
+) {
+  claim if list(user, db, now, zone, date) returns listing
+      and guide(user, db, now, zone, id, direction, date) returns sent {
+    every it in listing.cards {
+      if it.heading.id == id {
+        it.standing == sent.standing
+          and if direction is :forward {
+            it.totals == sent.itinerary?.totals
+              and if sent.itinerary is some(walked) {
+                it.profile == walked.profile and it.missed == walked.missed
+              }
+          }
+      }
     }
-
-    days.push(Outlook { day, standing })
   }
+}
 
-  days
+pub proof fn the_outlook_agrees_with_each_guide(
+  user: User?,
+  db: State,
+  now: Now,
+  zone: ServerZone,
+  id: Text,
+  direction: Direction,
+  date: Date?,
+  other_direction: Direction,
+  day: Date,
+) {
+  claim if guide(user, db, now, zone, id, direction, date) returns sent
+      and guide(user, db, now, zone, id, other_direction, day) returns that_day {
+    every it in sent.outlook {
+      if it.day == day { it.standing == that_day.standing }
+    }
+  }
 }

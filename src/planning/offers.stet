@@ -40,6 +40,11 @@ pub fn Ground.offer(self, route: Route, direction: Direction, day: Date) -> Plan
     result is some(plan) and plan.detours.is_empty() and plan.legs.size == usual.size
   }
 
+  // A walker is only told that a route is open if it is.
+  claim if result is some(plan) and plan.detours.is_empty() {
+    every id in route.chain { not @is_closed(id, day) }
+  }
+
   course = try @course(route, day)
   plan = try detours.avoiding(course)
   prove every leg in plan.legs {
@@ -105,6 +110,11 @@ pub proof fn reversing_swaps_climb_and_descent(ground: Ground, route: Route, day
   }
 }
 
+pub proof fn standing_is_the_same_both_ways(ground: Ground, route: Route, day: Date) {
+  claim walk.standing(ground.offer(route, :reverse, day))
+    == walk.standing(ground.offer(route, :forward, day))
+}
+
 // This spells out the dates, so that a slip in `Closure.covers` can't change the claims too.
 pub spec fn Ground.is_closed(self, segment: Str, day: Date) -> Bool {
   any closure in @closures {
@@ -115,7 +125,11 @@ pub spec fn Ground.is_closed(self, segment: Str, day: Date) -> Bool {
 pub fn Ground.closed_on(self, day: Date) -> Set<Text> {
   claim every id: Text { result.has(id) == @is_closed(id, day) }
 
-  Set.of(@closures.filter(closure => closure.covers(day)).map(closure => Text(closure.segment)))
+  Set.of(@closed_ids(day))
+}
+
+pub fn Ground.closed_ids(self, day: Date) -> List<Text> {
+  @closures.filter(closure => closure.covers(day)).map(closure => Text(closure.segment))
 }
 
 fn Ground.course(self, route: Route, day: Date) -> Course? {
