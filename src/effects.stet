@@ -25,13 +25,16 @@ export query of_closing(
   replacing: Text?,
 ) -> Forecast {
   today = calendar.today(now, zone)
-  day = if first_day < today { today } else { first_day }
+  forecast(db, segment, if first_day < today { today } else { first_day }, replacing)
+}
+
+pub fn forecast(db: State, segment: Str, day: Date, replacing: Text?) -> Forecast {
   id = SegmentId.of(segment) else return Forecast { day, effects: [] }
   others = db.closures.all().to_list().filter(row => row.0 != replacing).map(row => row.1)
   before = Ground { ..network.ground_of(db), closures: others }
   after = Ground {
     ..before,
-    closures: others + [Closure { segment: id, first_day, reason: "Proposed" }],
+    closures: others + [Closure { segment: id, first_day: day, reason: "Proposed" }],
   }
 
   effects = db.routes.all().values().filter_map(route => {

@@ -1,0 +1,124 @@
+// The list, the outlook, the guide and an editor's forecast have to tell one story. These tests
+// save drawn networks, and work out what each reply should say from the guide's steps alone.
+import random
+import time { Date }
+import zone
+import server/backend { Now, ServerZone }
+import ../share/closure { Closure }
+import ../share/route { Direction }
+import ../share/trail { Height, Junction, Name }
+import ../share/walk { Standing }
+import ./calendar { days_after }
+import ./effects { Effect }
+import ./guides { Guide, Listing }
+import ./planning/drawn { Drawing, any_day, closure_of, drawings_of_every_shape }
+import ./state { State }
+
+// A junction's name is its letter. The closures begin and end on days around the outlook's.
+fn saved(drawing: Drawing, seed: u32) -> State {
+  var db = State {}, rng = random.new(seed)
+  for letter in "abcdefg".chars {
+    db.junctions.insert("{letter}", Junction {
+      name: Name("{letter}"),
+      height: Height(rng.below(50)),
+    })
+  }
+
+  for id, segment in drawing.ground.segments { db.segments.insert(id, segment) }
+  db.routes.insert("drawn", drawing.route)
+  for i, closure in drawing.ground.closures {
+    first_day = days_after(any_day, rng.below(12) - 4)
+    last_day = if rng.below(3) == 0 { none } else { some(days_after(first_day, rng.below(9))) }
+    db.closures.insert("{i}", Closure { ..closure, first_day, last_day })
+  }
+
+  db
+}
+
+fn utc() -> ServerZone {
+  ServerZone(zone.parse_posix("UTC0") else panic("it is a zone"))
+}
+
+// A test's clock starts on `any_day`.
+fn guide_for(db: State, day: Date, direction: Direction = :forward) -> Guide {
+  guides.guide(none, db, Now(Clock.now()), utc(), "drawn", direction, day)
+}
+
+fn list_for(db: State, day: Date) -> Listing { guides.list(none, db, Now(Clock.now()), utc(), day) }
+
+fn distance_of(guide: Guide) -> Int? { guide.itinerary?.totals.distance }
+
+test "the outlook is the next 14 days, each as the list and the guide have it" (
+  seed: u32,
+  direction: Direction,
+) {
+  drawings = drawings_of_every_shape(seed)
+  db = saved(drawings[Int(seed) % drawings.size], seed)
+
+  // It begins today, whichever day's guide it's on.
+  outlook = guide_for(db, days_after(any_day, 30), direction: direction).outlook
+  expect outlook.map(it => it.day) == List.filled_by(14, i => days_after(any_day, i))
+  for it in outlook {
+    guide = guide_for(db, it.day, direction: direction)
+    [card] = list_for(db, it.day).cards else panic("there's one route")
+    expect it.standing == guide.standing and card.standing == guide.standing
+    expect card.heading == guide.heading
+    expect card.totals?.distance == distance_of(guide)
+    totals = guide.itinerary?.totals
+    expect card.totals?.climb == if direction is :forward { totals?.climb } else { totals?.descent }
+    expect card.missed.sorted() == (guide.itinerary?.missed else []).sorted()
+  }
+}
+
+test "a guide's heading, notes, label and height line fit its steps" (
+  seed: u32,
+  direction: Direction,
+) {
+  for drawing in drawings_of_every_shape(seed) {
+    guide = guide_for(saved(drawing, seed), days_after(any_day, 5), direction: direction)
+    stops = drawing.stops
+    expect (guide.heading.start, guide.heading.finish) == (stops[..1], stops[stops.size - 1..])
+    sent = guide.itinerary else continue
+
+    passed = sent.start + sent.steps.map(step => Text(step.to)).join("")
+    unreached =
+      Set.of(stops.chars.list().map(stop => "{stop}").filter(stop => not passed.contains(stop)))
+    expect Set.of(sent.missed) == unreached and sent.missed.size == unreached.size
+
+    usual = guide.usual.sum(leg => leg.distance)
+    expect usual + sent.detours.sum(note => note.added) == sent.totals.distance
+    expect sent.detours.sum(note => note.via.size) == sent.steps.count(step => step.leg.is_detour)
+    for note in sent.detours {
+      expect passed.contains(note.from) and passed.contains(note.to)
+    }
+
+    // On a route that doesn't cross itself, only the distance can make it "Cut short".
+    is_short = sent.totals.distance * 4 <= usual * 3
+    if is_short
+        or Set.of(stops.bytes[1..]).size == stops.size - 1
+          and not stops[1..stops.size - 1].contains(stops[..1]) {
+      expect (guide.standing is :cut_short) == is_short
+    }
+
+    expect sent.profile
+        .filter(point => point.is_junction)
+        .map(point => (point.distance, point.height))
+      == [(0, sent.start_height)] + sent.steps.map(step => (step.so_far, step.to_height))
+  }
+}
+
+test "closing a segment does what the editor was told, and nothing that they weren't" (seed: u32) {
+  drawings = drawings_of_every_shape(seed)
+  (drawing, day) = (drawings[Int(seed) % drawings.size], days_after(any_day, 5))
+  db = saved(drawing, seed)
+  [before] = list_for(db, day).cards else panic("there's one route")
+  for id, _ in drawing.ground.segments {
+    var later = copy db
+    later.closures.insert("new", closure_of(id))
+    [after] = list_for(later, day).cards else panic("there's one route")
+    told = effects.forecast(db, id, day, none).effects.first()
+      else Effect { route: "Drawn", standing: before.standing, distance: before.totals?.distance }
+
+    expect (told.standing, told.distance) == (after.standing, after.totals?.distance)
+  }
+}
