@@ -51,6 +51,24 @@ test "only its reporter and the editors can tell that a report has been sent" wi
   })
 }
 
+// Everyone sees the closure, as the editor worded it, but not the reply or the report behind it.
+test "only its reporter and the editors can tell what the reply to a report was" with scenarios {
+  set_time_limit(5m)
+  two_worlds.run(play, worlds => {
+    (editor, ann, bo) = (editor_of_sample(), joined("ann"), joined("bo"))
+    ann.send(Server.reports.send(landslip()))
+    id = ann.send(Server.reports.inbox()).waiting[0].id
+    _ = worlds.secretly_either(
+      owner: editor,
+      outsiders: [bo, anonymous()],
+      () => editor.post_call(Server.reports.accept(id, "Thanks, Ann.", landslip())),
+      () => editor.post_call(Server.reports.accept(id, "Stay off it next time.", landslip())),
+    )
+    _ = bo.post_call(Server.reports.one(id))
+    _ = bo.send(Server.guides.guide("riverside", :forward, landslip().first_day))
+  })
+}
+
 // List what a lower role may use after `except`, so that a route that's added later is refused too.
 const only_for_admins = """
   /_calls/people/* except /_calls/people/list /_calls/people/invite /_calls/people/withdraw

@@ -7,7 +7,6 @@ import server/backend { Now, ServerZone }
 import ../share/closure { Closure }
 import ../share/route { Direction }
 import ../share/trail { Height, Junction, Name }
-import ../share/walk { Standing }
 import ./calendar { days_after }
 import ./effects { Effect }
 import ./guides { Guide, Listing }

@@ -1,0 +1,86 @@
+// Proofs that a reply doesn't depend on a report. Each makes a reply, changes the reports, and
+// makes it again. Nothing calls them, and main.stet imports this file so that they're proved.
+import time { Date }
+import server/backend { Now, ServerZone, User }
+import server/private_rows { Private }
+import ../share/route { Direction }
+import ./access
+import ./closures
+import ./guides
+import ./reports
+import ./state { Decision, Report, State }
+
+// Whatever is saved under one id. Sending, withdrawing or declining a report changes only this.
+pub data Filed { id: Text, report: Private<Report>?, decision: Decision? }
+
+fn file(edit db: State, filed: Filed) {
+  if filed.report is some(report) {
+    db.reports.put(filed.id, report)
+  } else {
+    db.reports.remove(filed.id)
+  }
+
+  if filed.decision is some(decision) {
+    db.decisions.put(filed.id, decision)
+  } else {
+    db.decisions.remove(filed.id)
+  }
+}
+
+// A refusal could give a report away too, so those are compared as well.
+type Outcome<T, E> = replied(T) | refused(E)
+
+fn outcome<T, E>(call: fn() -> T fails E) -> Outcome<T, E> {
+  :replied(call() catch failure { return :refused(failure) })
+}
+
+pub fn no_report_changes_a_guide(
+  edit db: State,
+  filed: Filed,
+  user: User?,
+  now: Now,
+  zone: ServerZone,
+  id: Text,
+  direction: Direction,
+  date: Date?,
+) -> ProofOnly<Bool> fails nothing {
+  claim result
+
+  before = outcome(() => guides.guide(user, db, now, zone, id, direction, date))
+  file(edit db, filed)
+  after = outcome(() => guides.guide(user, db, now, zone, id, direction, date))
+  proof_only(identical(before, after))
+}
+
+pub fn no_report_changes_the_list(
+  edit db: State,
+  filed: Filed,
+  user: User?,
+  now: Now,
+  zone: ServerZone,
+  date: Date?,
+) -> ProofOnly<Bool> fails nothing {
+  claim result
+
+  before = outcome(() => guides.list(user, db, now, zone, date))
+  file(edit db, filed)
+  after = outcome(() => guides.list(user, db, now, zone, date))
+  proof_only(identical(before, after))
+}
+
+// A member who asks for a report learns nothing of anyone else's, or of the editor's reply to it.
+pub fn others_reports_stay_hidden(
+  edit db: State,
+  filed: Filed,
+  user: User,
+  asked_id: Text,
+) -> ProofOnly<Bool> fails nothing {
+  claim result
+
+  is_theirs = db.reports.get(filed.id)?.owner == user.id or filed.report?.owner == user.id
+  if is_theirs or access.is_editor(user) { return proof_only(true) }
+  before = outcome(() => reports.one(user, db, asked_id))
+  file(edit db, filed)
+  after = outcome(() => reports.one(user, db, asked_id))
+  proof_only(identical(before, after))
+}
