@@ -52,6 +52,13 @@ pub fn follow(start: Str, chain: [Text], segments: Map<Text, Segment>) -> List<L
 pub type Flaw = broken | too_hard(segment: Text)
 
 pub fn Route.flaw(self, segments: Map<Text, Segment>) -> Flaw? {
+  claim (result == some(:broken)) == (follow(@start, @chain, segments) is none)
+  claim if result is none {
+    every id in @chain {
+      segments.get(id) is some(segment) and Int(segment.grade) <= Int(@grade)
+    }
+  }
+
   legs = follow(@start, @chain, segments) else return :broken
   :too_hard((try legs.first_where(leg => not leg.grade.is_within(@grade))).segment)
 }

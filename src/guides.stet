@@ -154,6 +154,11 @@ export query guide(
       and sent.start_height == start.height
   }
 
+  // A step that isn't marked as a detour is part of the route.
+  claim if succeeds and result.itinerary is some(sent) and db.routes.row(id) is some(saved) {
+    every step in sent.steps { step.leg.is_detour or saved.chain.has(step.leg.segment) }
+  }
+
   // Its words and figures are the saved ones, for the way that each segment is walked.
   claim if succeeds and result.itinerary is some(sent) {
     sent.adds_up() and every step in sent.steps {

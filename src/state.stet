@@ -48,6 +48,10 @@ pub data RouteIndexes { segment: store.Index<Text> }
 
 pub RouteIndexes is store.Indexes<Text, Route> {
   fn add_keys(edit self, _id: Text, route: Route) {
+    claim every id: Text {
+      @segment.has(id) == ((old @segment).has(id) or route.chain.has(id))
+    }
+
     for segment in route.chain { @segment.add(segment) }
   }
 }
@@ -67,10 +71,21 @@ pub ReportIndexes is store.Indexes<Text, Private<Report>> {
 pub State is store.Tables
 
 pub fn State.routes_along(self, segment: Str) -> List<Route> {
+  // When a segment changes, these are the routes that are checked again, so none may be left out.
+  claim every id: Text {
+    if @routes.row(id) is some(route) and route.chain.has(segment) { result.has(route) }
+  }
+
   @routes.all_with_key(it => it.segment, segment).values()
 }
 
 pub fn State.flaw_in(self, route: Route) -> Flaw? {
+  claim if result is none {
+    every id in route.chain {
+      @segments.row(id) is some(segment) and Int(segment.grade) <= Int(route.grade)
+    }
+  }
+
   route.flaw(Map.of(@segments.get_all(route.chain), row => row))
 }
 
