@@ -154,6 +154,27 @@ export query guide(
       and sent.start_height == start.height
   }
 
+  // A circuit has the same ends both ways, so this says which way round its steps go.
+  claim if succeeds and result.standing is :open and result.itinerary is some(sent) {
+    sent.steps.size == result.usual.size and every i in 0..sent.steps.size {
+      sent.steps[i].leg == match direction {
+        :forward => result.usual[i]
+        :reverse => result.usual[result.usual.size - 1 - i].reversed()
+      }
+    }
+  }
+
+  // Its steps are the planner's, so what offers.stet proves about the choice of detours is true of
+  // them.
+  claim if succeeds and db.routes.row(id) is some(saved) {
+    match (result.itinerary, network.ground_of(db).offer(saved, direction, result.day)) {
+      (some(sent), some(plan)) => sent.steps.size == plan.legs.size
+        and every i in 0..plan.legs.size { sent.steps[i].leg == plan.legs[i] }
+      (none, none) => true
+      else => false
+    }
+  }
+
   // A step that isn't marked as a detour is part of the route.
   claim if succeeds and result.itinerary is some(sent) and db.routes.row(id) is some(saved) {
     every step in sent.steps { step.leg.is_detour or saved.chain.has(step.leg.segment) }

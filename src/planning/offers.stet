@@ -37,7 +37,12 @@ pub fn Ground.offer(self, route: Route, direction: Direction, day: Date) -> Plan
   // The claims above would all hold if nothing were ever offered.
   claim if follow(route.start, route.chain, @segments) is some(usual)
       and every id in route.chain { not @is_closed(id, day) } {
-    result is some(plan) and plan.detours.is_empty() and plan.legs.size == usual.size
+    result is some(plan)
+      and plan.detours.is_empty()
+      and plan.legs == match direction {
+        :forward => usual
+        :reverse => walk.reversed(usual)
+      }
   }
 
   // A walker is only told that a route is open if it is.
@@ -58,7 +63,6 @@ pub fn Ground.offer(self, route: Route, direction: Direction, day: Date) -> Plan
   if direction is :reverse { plan.reversed() } else { plan }
 }
 
-// The other direction is the same walk from its other end.
 pub proof fn the_cheapest_way_round_is_offered(ground: Ground, route: Route, day: Date) {
   claim if ground.course(route, day) is some(course) {
     match ground.offer(route, :forward, day) {
@@ -103,6 +107,7 @@ pub proof fn reversing_swaps_climb_and_descent(ground: Ground, route: Route, day
   spec there = ground.offer(route, :forward, day)
   spec back = ground.offer(route, :reverse, day)
   claim (there is none) == (back is none)
+  claim if there is some(one) and back is some(other) { other.legs == walk.reversed(one.legs) }
   claim if there is some(one) and back is some(other) {
     totals(other.legs).climb == totals(one.legs).descent
       and totals(other.legs).descent == totals(one.legs).climb
