@@ -1,8 +1,9 @@
 #!/usr/bin/env python3
 """Enters a network far larger than a club's into the built server, and reads every guide.
 
-It's a grid of 400 junctions and 760 segments, with 40 routes along its rows and columns, one route
-of the greatest length allowed, and 30 closures.
+It's a grid of 400 junctions and 760 segments, with 30 closures and 40 routes along its rows and
+columns. A circuit goes round its edge, and two routes are of the greatest length allowed: one that
+snakes across it, and one there and back.
 """
 import datetime, json, os, random, subprocess, time, urllib.error, urllib.request
 
@@ -54,7 +55,9 @@ def enter_network():
     rows = [[(x, y) for x in range(SIDE)] for y in range(SIDE)]
     columns = [[(y, x) for x, y in row] for row in rows]
     snake = [spot for y, row in enumerate(rows) for spot in (row[::-1] if y % 2 else row)][:201]
-    for number, stops in enumerate(rows + columns + [snake]):
+    edge = rows[0] + columns[-1][1:] + rows[-1][-2::-1] + columns[0][-2::-1]
+    there_and_back = snake[:101] + snake[99::-1]
+    for number, stops in enumerate(rows + columns + [snake, edge, there_and_back]):
         chain = [segments[pair] for pair in zip(stops, stops[1:])]
         call("club_routes/add", route=dict(name=f"R {number}", start=junctions[stops[0]], chain=chain))
 
@@ -75,15 +78,21 @@ def timed(label, name, **arguments):
 
 def check_guides(closed):
     cards = timed("the list", "guides/list")["cards"]
-    assert len(cards) == 2 * SIDE + 1
+    assert len(cards) == 2 * SIDE + 3
     assert any(card["standing"] == "detoured" for card in cards)
     for card in cards:
         name, id = card["heading"]["name"], card["heading"]["id"]
-        there = timed(name, "guides/guide", id=id, direction="forward")["itinerary"]
+        guide = timed(name, "guides/guide", id=id, direction="forward")
+        there = guide["itinerary"]
+        assert card["standing"] == guide["standing"] == guide["outlook"][0]["standing"], name
+        assert card["totals"] == there["totals"], name
         back = call("guides/guide", id=id, direction="reverse")["itinerary"]
         legs = [step["leg"] for step in there["steps"]]
         assert all(a["to"] == b["from"] for a, b in zip(legs, legs[1:])), name
         assert not closed & {leg["segment"] for leg in legs}, name
+        stops = [leg["to"] for leg in guide["usual"]]
+        if len(set(stops)) == len(stops):
+            assert all(sum(leg["to"] == stop for leg in legs) <= 1 for stop in stops), name
         assert there["totals"]["climb"] == back["totals"]["descent"], name
         assert there["totals"]["descent"] == back["totals"]["climb"], name
 

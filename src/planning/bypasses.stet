@@ -100,13 +100,55 @@ pub fn fence(route: [Leg], leave: Size, rejoin: Size) -> Fence {
   Fence { segments, junctions }
 }
 
-// The part of the fence that's the same wherever a detour rejoins.
+// A part of the fence that's the same wherever a detour rejoins. It has the stops just behind that
+// the route doesn't come to again, which saves most of the searches on a long route.
 pub fn fence_behind(route: [Leg], leave: Size) -> Fence {
-  require leave <= route.size
+  require leave < route.size <= 200
+  claim every rejoin in leave + 1..=route.size {
+    every leg: Leg {
+      if may_take(route, leave, rejoin, leg) { result.lets_through(leg) }
+    }
+  }
 
   var behind = Fence {}
   if leave > 0 { behind.segments.add(route[leave - 1].segment) }
+  if route[..leave].any(leg => leg.from == route[leave - 1].to) { return behind }
+  ahead = Set.of(route[leave..].flat_map(leg => [Text(leg.from), Text(leg.to)]))
+  for stop in reverse 0..leave {
+    invariant every id: Text {
+      behind.segments.has(id) == (leave > 0 and id == route[leave - 1].segment)
+    }
+
+    invariant every i in stop..leave { not ahead.has(route[i].from) }
+    invariant every id: Text {
+      if behind.junctions.has(id) {
+        not ahead.has(id) and every rejoin in leave + 1..=route.size {
+          rest_of(route, leave, rejoin).any(it => it.to == id)
+        }
+      }
+    }
+
+    if ahead.has(route[stop].from) { break }
+    prove every rejoin in leave + 1..=route.size {
+      rest_of(route, leave, rejoin).any(it => it.to == route[stop].from)
+    } by {
+      is_in_the_rest(route, leave, rejoin, stop)
+    }
+
+    behind.junctions.add(route[stop].from)
+  }
+
   behind
+}
+
+proof fn is_in_the_rest(route: [Leg], leave: Size, rejoin: Size, stop: Size) {
+  require stop < leave < rejoin <= route.size <= 200
+  require every i in 0..leave { route[i].from != route[leave - 1].to }
+  require every i in stop..leave { route[i].from != route[rejoin - 1].to }
+  claim rest_of(route, leave, rejoin).any(it => it.to == route[stop].from)
+
+  prove rest_of(route, leave, rejoin).size > leave - 1 - stop
+  prove rest_of(route, leave, rejoin)[leave - 1 - stop].to == route[stop].from
 }
 
 // Each leg leads away from the detour.

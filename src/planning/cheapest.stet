@@ -32,7 +32,7 @@ pub fn choice(course: Course) -> Choice? {
   paths = Paths.of(course.usable)
   for leave in reverse 0..course.route.size {
     invariant known.size == course.route.size + 1
-    invariant every later in leave + 1..known.size { is_cheapest(course, known[later], later) }
+    invariant every later in leave..known.size { is_cheapest(course, known[later], later) }
 
     known[leave] = choice_at(course, paths, leave, known)
   }
