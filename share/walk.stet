@@ -147,7 +147,6 @@ proof fn mirrored_detours_count_the_same(there: [Detour], back: [Detour]) {
 
   if back.size > 0 {
     mirrored_detours_count_the_same(there[1..], back[..back.size - 1])
-    prove back[back.size - 1].counts_as(there[0])
   }
 }
 

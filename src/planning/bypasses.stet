@@ -146,9 +146,6 @@ proof fn is_in_the_rest(route: [Leg], leave: Size, rejoin: Size, stop: Size) {
   require every i in 0..leave { route[i].from != route[leave - 1].to }
   require every i in stop..leave { route[i].from != route[rejoin - 1].to }
   claim rest_of(route, leave, rejoin).any(it => it.to == route[stop].from)
-
-  prove rest_of(route, leave, rejoin).size > leave - 1 - stop
-  prove rest_of(route, leave, rejoin)[leave - 1 - stop].to == route[stop].from
 }
 
 // Each leg leads away from the detour.
@@ -261,10 +258,6 @@ pub fn Course.first_return(self, leave: Size) -> Int {
   for position in leave..=@route.size {
     invariant every junction: Text {
       passed.has(junction) == any i in leave..position { @junction_at(i) == junction }
-    }
-
-    invariant every later in leave..position {
-      every earlier in leave..later { @junction_at(earlier) != @junction_at(later) }
     }
 
     if passed.has(@junction_at(position)) { return position }

@@ -31,6 +31,7 @@ pub fn choice(course: Course) -> Choice? {
   known[course.route.size] = Choice { bypasses: [], cost: Cost {} }
   paths = Paths.of(course.usable)
   for leave in reverse 0..course.route.size {
+    // The loop goes backward, so here `leave` is the last position that was done.
     invariant known.size == course.route.size + 1
     invariant every later in leave..known.size { is_cheapest(course, known[later], later) }
 
