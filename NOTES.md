@@ -67,6 +67,7 @@ The network:
 - A segment can't be moved or regraded if that would break a route, or make it harder than its
   grade. The editor has to change the route first. Removing a segment removes its closures.
 - No two junctions, segments or routes share a name, whatever its capitals.
+- Two detours may share a path that's off the route, so a walker may take that one twice.
 - Totals add up the climb and descent that were entered for each segment. The height chart goes by
   the junctions' heights, with one top or dip between each two. A segment's form warns if the two
   disagree by over 10 m, but still saves it.

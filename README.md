@@ -9,35 +9,57 @@ Open http://127.0.0.1:8081, sign in, and press "Load a sample dale" to look arou
 Anyone can read the guides, and anyone can join with a code that's mailed to them, which `stet run` prints. Admins make people editors on the People screen, and can demote or disable each other. Editors can invite members and disable them.
 
 ## What's proved
-`stet prove` shows these for every network, route and day:
+`stet prove` shows these for every network, route and day. Of the guide that's sent, against the saved rows:
 
-- A route that's offered is one unbroken walk from its start to its finish, in either direction.
-- No step of a guide is on a segment that's closed that day, and no detour is harder than the route's grade.
-- Reversing an offered walk swaps its climb and descent exactly, and keeps its distance.
-- A route with nothing closed on it is always offered, with no detour.
-- The search between two junctions finds a shortest way over the paths that it's given, if there is one.
+- Its steps are one unbroken walk from the route's start to its finish, or the other way if it's reversed.
+- No step is on a segment that's closed that day. Each is either part of the route, or a detour that's no harder than the route's grade.
+- Each step has the name, figures and directions that were entered for the way that it's walked. The totals, and each distance so far, are the sums of the steps.
+- Reversing it swaps the climb and descent in its totals exactly, and keeps the distance.
+- It says "Open" just when none of the route is closed, and its steps are then the route's own, in order. It says "Closed" just when it has no directions.
 
-It shows these for every change that the server can make:
+Of the list and the outlook:
+
+- Every route is in the list, with the standing, totals, height line and missed junctions of its forward guide for that day.
+- Each day of an outlook has the standing of that day's guide, in either direction.
+
+Of the choice of detours, on a route of any shape with any number of closures:
+
+- No other allowed set of detours is shorter, as NOTES.md measures that. A route is only closed if no allowed set leaves anything to walk.
+- Closing more segments never opens a closed route.
+- On a line or a plain circuit, a detour never gets to a junction of the route outside the part that it replaces.
+
+What's allowed is defined in src/planning/bypasses.stet. On a route that crosses itself, the proofs take the code's word for what "the rest of the route" is, so that's only tested.
+
+Of every change that the server can make:
 
 - Only an editor can change a junction, a segment, a route or a closure, and sending or withdrawing a report changes none of them.
 - A report is never reworded, and is only sent or withdrawn by its reporter. It's decided once, by an editor.
 
-Only one function can open a saved report, and it's proved to do so just for its reporter or an editor. The proofs take the word of Stet's store, and say nothing about a call that panics.
+Of reports:
+
+- No guide, and nothing in the list of routes, depends on a report or on a decision. They go by the closure that accepting one adds.
+- Only one function can open a saved report, and it does so just for its reporter or an editor. A member who asks for a report by its id gets the same reply whatever other people have reported, or been told.
+
+The proofs stop at the server's replies, and so don't cover the page. They take the word of Stet's store and sign-in, and say nothing about timing, or about a call that panics or doesn't end.
 
 ## What's checked on every change
-Nothing is saved that would leave a route with a gap or a segment above its grade, a segment without its junctions, or a report as a closure without its being accepted.
+Nothing is saved that would leave a route with a gap or a segment above its grade, a segment without its junctions, a closure without its segment, or a report as a closure without its being accepted. Nor can a member set someone else's name.
+
+So it's this check, and not a proof, that keeps a route's own segments within its grade.
 
 ## What's only tested
-- **Which detour is chosen,** and that one is offered whenever it could be. Where it leaves and rejoins the route is compared with a slow search on drawn networks, for one closed stretch on a route that doesn't cross itself. Circuits, routes that turn back and several closures have examples.
-- That a waiting or declined report shows in no guide, and that nobody else can tell it was sent or read the editor's reply.
-- The words, totals and drawings on the page, the list of routes, and what an editor is shown of a closure's effects.
+- **The rules for detours, as NOTES.md words them.** A slow planner that shares no code with the real one tries every set of detours on drawn lines, circuits, loops and routes that turn back, with up to three closures. Other drawn tests check that a walker passes no stop twice on a line or a circuit, gets to the far end of a route there and back if that can be reached, and is only refused a route between two places if nothing joins them.
+- **The rest of a guide,** on drawn networks: its heading, its notes on each detour, the junctions that it says are missed, the junctions on its height line, and whether it's called "Detour" or "Cut short". So are the outlook's 14 days, and what an editor is shown of a closure's effects.
+- That nobody else can tell from any other reply, such as their own list of reports, that a report was sent or what the editor answered.
+- The closures that a guide lists, walking times, unique names, the limit on waiting reports, and everything on the page. These have examples.
 - People acting at once, screens that are out of date, lost replies and crashes.
-- Size. test/large_network.py runs 760 segments, 41 routes and 30 closures through the built server. On the machine where it was written, the list took 0.2 s and the slowest guide 0.8 s.
+- Size. test/large_network.py runs 760 segments, 43 routes and 30 closures through the built server. On the machine where it was last measured, the list took 0.15 s and the slowest guide 0.6 s.
 
 Run the tests with `stet test --scripts`.
 
 ## Finding your way
-- src/planning/ works out a day's walk. Start at offers.stet, which has the claims.
+- src/planning/ works out a day's walk. Start at offers.stet, which has the claims. bypasses.stet says where a detour may go and what it costs, and cheapest.stet chooses them.
+- src/guides.stet has the claims about what's sent, and src/privacy.stet has those about reports.
 - src/state.stet has the saved data and its rules, and src/access.stet says who may read what. The other files in src/ export what the page calls.
 - share/ has the types and sums that both sides use.
 - site/ is the page, which starts in site/src/app.stet.
