@@ -32,6 +32,25 @@ test "a route is refused if it has a gap, or is graded below one of its segments
   })
 }
 
+test "two segments can't share a name, and nor can two routes" {
+  play(() => {
+    editor = signed_in("admin")
+    lane = unsaved_lane(editor)
+    stroll = Route {
+      name: "Stroll",
+      start: lane.from,
+      chain: [editor.send(Server.segments.add(lane))],
+    }
+
+    expect editor.send(Server.segments.add(Segment { ..lane, name: "LANE" })) fails e
+      and e.message == "There's already a segment called Lane."
+
+    _ = editor.send(Server.club_routes.add(stroll))
+    expect editor.send(Server.club_routes.add(Route { ..stroll, name: "stroll" })) fails e
+      and e.message == "There's already a route called Stroll."
+  })
+}
+
 test "a segment can't be moved, regraded or removed from under a route" {
   play(() => {
     editor = signed_in("admin")
