@@ -28,6 +28,7 @@ test "a detour turns off sooner or rejoins later, and doesn't double back" {
 
 test "a detour rejoins the route where it first meets it, and doesn't go past to come back" {
   expect walked("cd7 da18 ab6 ca10 bd2", "cdab", "cd") == "cab"
+  expect walked("cd700 da1800 ab600 ca1000 bd200", "cdab", "cd") == "cab"
   expect walked("cd7 da18 ab6 ca10 bd2", "badc", "cd") == "bac"
   expect walked("cd7 da18 ab6 ca10 bd2", "cdabadc", "cd") == "cabac"
   expect walked("ab1 bc1 cd1 de1 ae1 bd1", "abcde", "ab") == "ae"
@@ -52,7 +53,7 @@ test "one detour gets round several closures, if the route between them is of no
 }
 
 test "the rest of a circuit isn't a detour, however short it is" {
-  expect walked("ab1 bc1 cd1 da1", "abcda", "bc") == "closed"
+  expect walked("ab1 bc1 cd1 da1", "abcda", each("ab", "bc", "cd", "da")) == "closed"
   expect walked("ab1 bc1 cd1 da1 bx20 xc20", "abcda", "bc") == "abxcda"
 }
 

@@ -1,0 +1,111 @@
+// The sample's routes, with its own closures lifted and one or two segments closed. The figures
+// were worked out by hand from sample.json.
+import calls { Seen }
+import server/scenarios { TestClient }
+import ../share/closure { Closure, SegmentId }
+import ../share/route { Direction }
+import ../share/walk { Totals }
+import ./closures
+import ./guides { guide_to, segments_of }
+import ./main { play }
+import ./sample { editor_of_sample, march }
+
+with scenarios
+
+fn editor_with_nothing_closed() -> TestClient {
+  editor = editor_of_sample()
+  for notice in editor.send(Server.closures.board()).notices {
+    editor.send(Server.closures.lift(notice.id, Seen.of(notice.closure)))
+  }
+
+  editor
+}
+
+fn close(editor: TestClient, segment: Str) {
+  closure = Closure { segment: SegmentId(segment), first_day: march(1), reason: "Flood" }
+  editor.send(Server.closures.add(closure))
+}
+
+fn totals_of(id: Str, direction: Direction = :forward) -> Totals? {
+  guide_to(id, direction: direction).itinerary?.totals
+}
+
+fn missed_by(id: Str) -> List<Text>? { guide_to(id).itinerary?.missed }
+
+test "a circuit whose way out is closed sets off along its way home" {
+  play(() => {
+    close(editor_with_nothing_closed(), "church-path")
+    expect guide_to("tarn-round").standing == :detoured
+    expect segments_of("tarn-round") == [
+      "Mill Lane", "Weir Path", "Beech Wood", "Drove Road", "Peat Track", "Tarn Steps",
+      "Mill Bridge", "Mill Lane",
+    ]
+    expect totals_of("tarn-round") == Totals { distance: 12_700, climb: 390, descent: 390 }
+    expect missed_by("tarn-round") == some([])
+  })
+}
+
+test "a circuit whose way home is closed comes back along its way out" {
+  play(() => {
+    close(editor_with_nothing_closed(), "mill-lane")
+    expect guide_to("tarn-round").standing == :detoured
+    expect segments_of("tarn-round") == [
+      "Church Path", "Drove Road", "Peat Track", "Tarn Steps", "Mill Bridge", "Weir Path",
+      "Beech Wood", "Church Path",
+    ]
+    expect totals_of("tarn-round") == Totals { distance: 12_900, climb: 470, descent: 470 }
+  })
+}
+
+test "a summit whose way up is closed is climbed by its way down" {
+  play(() => {
+    close(editor_with_nothing_closed(), "miners-rake")
+    expect guide_to("grey-pike").standing == :detoured
+    expect segments_of("grey-pike") == [
+      "Church Path", "Drove Road", "Peat Track", "Tarn Screes", "Summit Ridge", "Summit Ridge",
+      "Tarn Screes", "Beck Side", "Falls Walk", "Abbey Drive",
+    ]
+    expect totals_of("grey-pike") == Totals { distance: 16_900, climb: 832, descent: 802 }
+    expect totals_of("grey-pike", direction: :reverse)
+      == Totals { distance: 16_900, climb: 802, descent: 832 }
+    expect missed_by("grey-pike") == some([])
+  })
+}
+
+test "a summit whose way down is closed is left by its way up" {
+  play(() => {
+    close(editor_with_nothing_closed(), "tarn-screes")
+    expect guide_to("grey-pike").standing == :detoured
+    expect segments_of("grey-pike") == [
+      "Church Path", "Drove Road", "Miners' Rake", "Summit Ridge", "Summit Ridge", "Miners' Rake",
+      "Peat Track", "Beck Side", "Falls Walk", "Abbey Drive",
+    ]
+    expect totals_of("grey-pike") == Totals { distance: 17_900, climb: 792, descent: 762 }
+  })
+}
+
+test "a circuit may become a small loop from its way home, until that's closed too" {
+  play(() => {
+    editor = editor_with_nothing_closed()
+    close(editor, "beech-wood")
+    expect guide_to("beech-loop").standing == :detoured
+    expect segments_of("beech-loop")
+      == ["Mill Lane", "Mill Bridge", "Willow Bank", "Weir Path", "Mill Lane"]
+    expect totals_of("beech-loop")?.distance == 6_150
+    expect missed_by("beech-loop") == some(["Beech Gate"])
+
+    close(editor, "mill-bridge")
+    expect guide_to("beech-loop").standing == :closed
+  })
+}
+
+test "a detour that can keep off the rest of the route does, though borrowing would be shorter" {
+  play(() => {
+    editor = editor_with_nothing_closed()
+    close(editor, "church-path")
+    close(editor, "drove-road")
+    expect segments_of("grey-pike")[..6]
+      == ["Mill Lane", "Weir Path", "Beech Wood", "Larch Ride", "Moor Edge", "Miners' Rake"]
+    expect totals_of("grey-pike")?.distance == 19_800
+  })
+}
