@@ -1,30 +1,7 @@
 # Notes
 
 ## Open questions
-The brief leaves these open. Each says what the app does today.
-
-- **Where may a detour go?** Over open segments within the route's grade, and off the rest of the
-  route. It leaves where it last meets the route, and rejoins where it first meets it again, so a
-  walker doesn't pass the finish or a later junction and then come back to it. It may use any of the
-  part that it replaces. On a route that crosses itself, "the rest" ends where the route is back at
-  the detour's other end, and leaves out a loop that begins where the detour leaves or rejoins.
-  Otherwise a summit or a loop that can still be reached would be lost. Even there, a detour never
-  takes the segment just before it or just after it.
-- **Is the rest of a circuit a way round?** No, and nor is any of it. So with Beech Wood closed, Beech
-  Wood Loop is closed, although one could go backward to Old Mill and make a small loop there. The
-  other answer would offer walks that have little to do with the route.
-- **What makes a detour the shortest?** Detours are compared by their own distance plus the distance
-  of open route that they miss, added up over all of the day's detours. Comparing whole walks instead
-  would favor skipping most of a route. A tie goes to less walking off the route, and then to fewer
-  detours.
-- **What if a closure cuts off a summit or a side loop?** Where the route comes back through a
-  junction that it has already passed, the part between may be left out. That's a last resort, so any
-  detour that keeps it is preferred, and then the one that loses the fewest stops. The route is then
-  offered as "Cut short", and its guide names the junctions that are missed. It gets the same label
-  if detours take a quarter or more off its distance.
-- **Do walkers need an account?** No. Guides and closures are public, and only reporting needs one.
-- **Who counts as a member?** Anyone who joins with an email address that they've confirmed. To have
-  editors invite everyone instead, change share/joining.stet.
+There are none.
 
 ## Rules that must always hold
 Who may do what:
@@ -41,8 +18,9 @@ Guides:
 1. A route that's offered is one unbroken walk from its start to its finish.
 2. It never uses a segment that's closed on the chosen day.
 3. Its detours are never harder than the route's own grade, and nor is any other part of it.
-4. Its detours are the shortest suitable ones, as the first four questions above have it. If there
-   are none, the route isn't offered that day. Closing another segment never opens a closed route.
+4. Its detours are the best ones that are allowed, as "Detours" below has it. So no route is closed,
+   or loses a summit or a loop, while those rules allow a way round that keeps it. Closing another
+   segment never opens a closed route.
 5. Reversing a route swaps its climb and descent exactly, with or without detours.
 
 Reports:
@@ -59,6 +37,33 @@ The network:
     segment that a route uses can't be removed, and nor can a junction that a segment meets.
 
 ## Other rules that a user would notice
+Detours:
+
+- A detour goes over open segments within the route's grade. It never takes the segment that the
+  route has just before it or just after it, so a plain circuit with no other paths is closed if any
+  of it is.
+- It keeps off the rest of the route whenever it can, so that a walker doesn't pass the finish or a
+  later junction and then come back to it. It only crosses or borrows the rest if the route would
+  otherwise be closed, or would lose more of a summit or a loop. So with Beech Wood closed, Beech Wood
+  Loop is a small loop from Old Mill.
+- The part that a detour replaces isn't "the rest". On a route that crosses itself, the rest ends
+  where the route is back at the detour's other end, and leaves out a loop that begins where the
+  detour leaves or rejoins.
+- Where the route comes back through a junction that it has already passed, as from a summit or round
+  a loop, the part between may be left out. The route is then "Cut short". It gets the same label if
+  detours take a quarter or more off its distance. A guide names any junctions that are missed.
+- A day's detours are chosen together, by these in order:
+  1. the fewest stops lost with a summit or a loop
+  2. the fewest detours that cross or borrow the rest of the route
+  3. the shortest, which is their own distance plus the distance of open route that they miss.
+     Comparing whole walks instead would favor skipping most of a route.
+  4. the least walking on detours, and then the fewest detours
+- Two detours may share a path, so a walker may take that one twice.
+
+Everything else:
+
+- Anyone who joins with an email address that they've confirmed is a member. To have editors invite
+  everyone instead, change share/joining.stet.
 - The grades are easy, moderate, hard and severe. A segment has one grade for both directions.
 - A closure shuts a whole segment in both directions, from its first day to its last, including
   both. With no last day, it lasts until an editor lifts it.
@@ -67,7 +72,6 @@ The network:
 - A segment can't be moved or regraded if that would break a route, or make it harder than its
   grade. The editor has to change the route first. Removing a segment removes its closures.
 - No two junctions, segments or routes share a name, whatever its capitals.
-- Two detours may share a path that's off the route, so a walker may take that one twice.
 - Totals add up the climb and descent that were entered for each segment. The height chart goes by
   the junctions' heights, with one top or dip between each two. A segment's form warns if the two
   disagree by over 10 m, but still saves it.

@@ -1,10 +1,12 @@
 // What must never happen to a walker, put without regard to how detours are chosen.
 import ../../share/walk { Leg, Standing }
 import ./drawn {
-  Drawing, any_day, circuits, closure_of, drawings, drawings_of_every_shape, lines, there_and_back,
+  Drawing, any_day, circuits, closure_of, drawings, drawings_of_every_shape, lines, summits,
+  there_and_back,
 }
 import ./offers { Ground }
 import ./sketches { spelled }
+import ./slow_planner { has_to_borrow }
 
 fn walk_on(drawing: Drawing) -> List<Leg>? {
   drawing.ground.offer(drawing.route, :forward, any_day)?.legs
@@ -16,11 +18,12 @@ fn expect_of(drawing: Drawing, is_so: Bool) {
     == ""
 }
 
-fn can_reach(drawing: Drawing, goal: u8) -> Bool {
+fn can_reach(drawing: Drawing, goal: u8, without: [Text] = []) -> Bool {
   var reached: List<u8> = [drawing.stops[0]]
   for _ in 0..7 {
     for id, segment in drawing.ground.segments {
       if segment.grade is :hard or drawing.ground.closures.any(it => it.segment == id) { continue }
+      if without.has(id) { continue }
       if reached.has(id[0]) != reached.has(id[1]) { reached.extend([id[0], id[1]]) }
     }
   }
@@ -39,12 +42,13 @@ test "closing another segment never opens a closed route" (seed: u32) {
   }
 }
 
-test "on a line or a circuit, a walker passes no stop twice, and walks none of it twice" (
+test "on a line, or a circuit that needn't borrow, a walker passes no stop or segment of it twice" (
   seed: u32,
 ) {
   for drawing in drawings(seed, lines + circuits) {
     legs = walk_on(drawing) else continue
     is_circuit = circuits.has(drawing.stops)
+    if is_circuit and has_to_borrow(drawing) { continue }
     passed = spelled(legs)[(if is_circuit { 1 } else { 0 })..]
     expect_of(drawing, drawing.stops.bytes.all(stop => passed.bytes.count(it => it == stop) <= 1))
     expect_of(drawing, drawing.route.chain.all(id => legs.count(leg => leg.segment == id) <= 1))
@@ -68,6 +72,24 @@ test "a route there and back gets to its far end whenever that can be reached, a
   }
 }
 
+test "a route gets to its summit whenever that and the finish can be reached" (seed: u32) {
+  for drawing in drawings(seed, summits) {
+    finish = drawing.stops[drawing.stops.size - 1]
+    gets_there = spelled(walk_on(drawing) else []).contains("d")
+    expect_of(drawing, gets_there == (can_reach(drawing, 'd') and can_reach(drawing, finish)))
+  }
+}
+
+test "a circuit isn't closed while one of its stops can be reached by another way in" (seed: u32) {
+  for drawing in drawings(seed, circuits) {
+    if walk_on(drawing) is not none { continue }
+    for stop in 1..drawing.route.chain.size {
+      own_ways_in = drawing.route.chain[stop - 1..stop + 1]
+      expect_of(drawing, not can_reach(drawing, drawing.stops[stop], without: own_ways_in))
+    }
+  }
+}
+
 test "a route of any shape between two places is only closed if nothing joins them" (seed: u32) {
   for drawing in drawings_of_every_shape(seed) {
     finish = drawing.stops[drawing.stops.size - 1]
@@ -87,13 +109,14 @@ test "a walker is never sent off a part of the route that's all open" (seed: u32
 }
 
 // Most of the tests above would pass if every drawn route were closed.
-test "the drawings have every standing but open, and circuits with several detours" {
-  var standings = List<Standing>(), most_detours = 0
+test "the drawings have every standing but open, and circuits that borrow or have several detours" {
+  var standings = List<Standing>(), most_detours = 0, borrowing = 0
   for seed in 0..40 {
     for drawing in drawings(u32(seed), circuits) {
       offer = drawing.ground.offer(drawing.route, :forward, any_day)
       standings.push(walk.standing(offer))
       most_detours = max(most_detours, offer?.detours.size else 0)
+      if has_to_borrow(drawing) { borrowing += 1 }
     }
   }
 
@@ -101,5 +124,5 @@ test "the drawings have every standing but open, and circuits with several detou
     expect standings.count(it => it == wanted) >= 5
   }
 
-  expect most_detours >= 2
+  expect most_detours >= 2 and borrowing >= 5
 }

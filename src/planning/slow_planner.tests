@@ -3,28 +3,39 @@
 import ../../share/walk { Plan }
 import ./drawn { Drawing, any_day, drawings_of_every_shape }
 
-// Stops lost with a summit or a loop, detours plus open route missed, detours alone, and their
-// count.
-type Price = (Int, Int, Int, Int)
+// Stops lost with a summit or a loop, detours that cross or borrow the rest of the route, detours
+// plus open route missed, detours alone, and their count.
+type Price = (Int, Int, Int, Int, Int)
+
+const free: Price = (0, 0, 0, 0, 0)
 
 fn plus(one: Price, other: Price) -> Price {
-  (one.0 + other.0, one.1 + other.1, one.2 + other.2, one.3 + other.3)
+  (one.0 + other.0, one.1 + other.1, one.2 + other.2, one.3 + other.3, one.4 + other.4)
 }
 
 fn is_shut(drawing: Drawing, id: Str) -> Bool {
   drawing.ground.closures.any(closure => closure.segment == id)
 }
 
-// The price of going `walked` meters from stop number `leave` to stop number `rejoin`.
-fn price(drawing: Drawing, leave: Int, rejoin: Int, walked: Int) -> Price {
+// A segment, and the junction that it's walked to.
+type Step = (Text, u8)
+
+fn meters_of(drawing: Drawing, id: Str) -> Int {
+  drawing.ground.segments.get(id)?.distance else panic("it's drawn")
+}
+
+// The price of going by `steps` from stop number `leave` to stop number `rejoin`.
+fn price(drawing: Drawing, leave: Int, rejoin: Int, steps: [Step]) -> Price {
+  walked = steps.sum(step => meters_of(drawing, step.0))
   stops = drawing.stops.bytes[leave..rejoin + 1]
   comes_back = stops.any(stop => stops.count(other => other == stop) > 1)
   lost = if walked == 0 { stops.size - 1 } else if comes_back { stops.size - 2 } else { 0 }
   missed = drawing.route.chain[leave..rejoin]
     .filter(id => not is_shut(drawing, id))
-    .sum(id => drawing.ground.segments.get(id)?.distance else panic("it's drawn"))
+    .sum(id => meters_of(drawing, id))
 
-  (lost, walked + missed, walked, 1)
+  borrows = steps.any(((id, to)) => is_on_the_rest(drawing, leave, rejoin, id, to))
+  (lost, if borrows { 1 } else { 0 }, walked + missed, walked, 1)
 }
 
 // The junctions and segments of the rest of the route, going from `near` by `step`.
@@ -45,26 +56,28 @@ fn rest_of_route(drawing: Drawing, near: Int, far: Int, step: Int) -> List<(u8, 
   rest
 }
 
-fn may_take(drawing: Drawing, leave: Int, rejoin: Int, id: Str, to: u8) -> Bool {
+fn may_take(drawing: Drawing, leave: Int, rejoin: Int, id: Str) -> Bool {
   chain = drawing.route.chain
   if is_shut(drawing, id) or drawing.ground.segments.get(id)?.grade == some(:hard) { return false }
-  if (leave > 0 and chain[leave - 1] == id) or chain.get(rejoin) == id { return false }
+  (leave == 0 or chain[leave - 1] != id) and chain.get(rejoin) != id
+}
+
+fn is_on_the_rest(drawing: Drawing, leave: Int, rejoin: Int, id: Str, to: u8) -> Bool {
   rest = rest_of_route(drawing, leave, rejoin, -1) + rest_of_route(drawing, rejoin, leave, 1)
-  (chain[leave..rejoin].has(id) or not rest.any(it => it.1 == id))
-    and (drawing.stops.bytes[leave..rejoin + 1].has(to) or not rest.any(it => it.0 == to))
+  (rest.any(it => it.1 == id) and not drawing.route.chain[leave..rejoin].has(id))
+    or (rest.any(it => it.0 == to) and not drawing.stops.bytes[leave..rejoin + 1].has(to))
 }
 
 // Tries every way that passes no junction twice.
-fn least_meters(drawing: Drawing, leave: Int, rejoin: Int, passed: [u8]) -> Int? {
+fn least_price(drawing: Drawing, leave: Int, rejoin: Int, steps: [Step]) -> Price? {
+  passed = [drawing.stops[leave]] + steps.map(step => step.1)
   here = passed[passed.size - 1]
-  if here == drawing.stops[rejoin] { return 0 }
-  var found = List<Int>()
-  for id, segment in drawing.ground.segments {
+  if here == drawing.stops[rejoin] { return price(drawing, leave, rejoin, steps) }
+  var found = List<Price>()
+  for id, _ in drawing.ground.segments {
     to = if id[0] == here { id[1] } else if id[1] == here { id[0] } else { continue }
-    if passed.has(to) or not may_take(drawing, leave, rejoin, id, to) { continue }
-    found.push(
-      segment.distance + (least_meters(drawing, leave, rejoin, passed + [to]) else continue)
-    )
+    if passed.has(to) or not may_take(drawing, leave, rejoin, id) { continue }
+    found.push(least_price(drawing, leave, rejoin, steps + [(id, to)]) else continue)
   }
 
   found.min()
@@ -73,7 +86,7 @@ fn least_meters(drawing: Drawing, leave: Int, rejoin: Int, passed: [u8]) -> Int?
 // The price of each way from stop number `at` to the finish, and whether any walking is left in it.
 fn every_way(drawing: Drawing, at: Int) -> List<(Price, Bool)> {
   chain = drawing.route.chain
-  if at == chain.size { return [((0, 0, 0, 0), false)] }
+  if at == chain.size { return [(free, false)] }
   var found = List<(Price, Bool)>()
   if not is_shut(drawing, chain[at]) {
     for (rest, _) in every_way(drawing, at + 1) { found.push((rest, true)) }
@@ -81,14 +94,21 @@ fn every_way(drawing: Drawing, at: Int) -> List<(Price, Bool)> {
 
   for rejoin in at + 1..=chain.size {
     if not chain[at..rejoin].any(id => is_shut(drawing, id)) { continue }
-    walked = least_meters(drawing, at, rejoin, [drawing.stops[at]]) else continue
+    detour = least_price(drawing, at, rejoin, []) else continue
     for (rest, has_walking) in every_way(drawing, rejoin) {
-      found.push((plus(price(drawing, at, rejoin, walked), rest), has_walking or walked > 0))
+      found.push((plus(detour, rest), has_walking or detour.3 > 0))
     }
   }
 
   found
 }
+
+fn cheapest(drawing: Drawing) -> Price? {
+  every_way(drawing, 0).filter(way => way.1).map(way => way.0).min()
+}
+
+// Whether the best walk has to cross or borrow the rest of the route.
+pub fn has_to_borrow(drawing: Drawing) -> Bool { cheapest(drawing) is some(best) and best.1 > 0 }
 
 // Reads the plan's walk along the route. It's none if that doesn't fit, or a detour isn't allowed.
 fn price_of(
@@ -100,21 +120,18 @@ fn price_of(
 ) -> Price? {
   chain = drawing.route.chain
   if at == chain.size {
-    return if done == plan.legs.size and detours_done == plan.detours.size {
-      (0, 0, 0, 0)
-    } else {
-      none
-    }
+    return if done == plan.legs.size and detours_done == plan.detours.size { free } else { none }
   }
 
   if plan.detours.get(detours_done) is some(detour)
       and chain[at..].starts_with(detour.replaces.map(leg => Text(leg.segment)))
       and plan.legs[done..].starts_with(detour.legs) {
     rejoin = at + detour.replaces.size
-    if detour.legs.all(leg => may_take(drawing, at, rejoin, leg.segment, leg.to[0]))
+    if detour.legs.all(leg => may_take(drawing, at, rejoin, leg.segment))
         and price_of(drawing, plan, detours_done + 1, rejoin, done + detour.legs.size)
           is some(rest) {
-      return plus(price(drawing, at, rejoin, detour.legs.sum(leg => leg.distance)), rest)
+      steps = detour.legs.map(leg => (Text(leg.segment), leg.to[0]))
+      return plus(price(drawing, at, rejoin, steps), rest)
     }
   }
 
@@ -126,10 +143,9 @@ test "a route of any shape gets the cheapest detours that are allowed, and is cl
   seed: u32,
 ) {
   for drawing in drawings_of_every_shape(seed) {
-    cheapest = every_way(drawing, 0).filter(way => way.1).map(way => way.0).min()
     offered = drawing.ground.offer(drawing.route, :forward, any_day)
       .map(plan => price_of(drawing, plan) else panic("not allowed: {drawing.described()}"))
 
-    expect (drawing.described(), offered) == (drawing.described(), cheapest)
+    expect (drawing.described(), offered) == (drawing.described(), cheapest(drawing))
   }
 }
