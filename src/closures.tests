@@ -109,9 +109,10 @@ test "an editor sees what a closure would do, even to a detour, before saving it
     expect tab.texts(css(".effects li > *"))
       == ["Heron Tarn Round", "5.7 km", "Cut short", "Riverside Way", "Closed"]
 
-    // By then Beech Wood is shut too, which was the round's last way home.
+    // By then Beech Wood is shut too, so the round comes home by Larch Knoll and Church Path.
     tab.type("First day closed", "2027-03-04")
-    expect tab.texts(css(".effects .standing")) == ["Closed", "Closed"]
+    expect tab.texts(css(".effects li > *"))
+      == ["Heron Tarn Round", "8.6 km", "Detour", "Riverside Way", "Closed"]
     tab.type("First day closed", "2027-03-01")
 
     tab.type("What's wrong", "The boardwalk is under water.")

@@ -55,17 +55,22 @@ test "a route with no way round isn't offered on just those days" {
 test "closing more of a circuit doesn't open it" {
   play(() => {
     editor = editor_of_sample()
-    bridge = editor.send(Server.closures.to_edit("mill-bridge"))
-    editor.send(Server.closures.lift("mill-bridge", Seen.of(bridge)))
     editor.send(Server.closures.add(Closure {
       segment: "weir-path",
       first_day: march(4),
       reason: "Flood",
     }))
 
-    // Beech Wood is closed alone on the 3rd, and Weir Path alone from the 6th.
+    // Beech Wood is closed from the 3rd to the 5th, and Mill Bridge is closed until it's lifted.
     expect guide_to("beech-loop").outlook[1..6].map(it => it.standing)
-      == [:open, :closed, :closed, :closed, :detoured]
+      == [:open, :closed, :closed, :closed, :closed]
+
+    bridge = editor.send(Server.closures.to_edit("mill-bridge"))
+    editor.send(Server.closures.lift("mill-bridge", Seen.of(bridge)))
+    expect guide_to("beech-loop").outlook[1..6].map(it => it.standing)
+      == [:open, :detoured, :detoured, :detoured, :detoured]
+    expect segments_of("beech-loop", day: 4)
+      == ["Mill Lane", "Mill Bridge", "Willow Bank", "Willow Bank", "Mill Bridge", "Mill Lane"]
     expect segments_of("beech-loop", day: 6)
       == ["Church Path", "Beech Wood", "Willow Bank", "Mill Bridge", "Mill Lane"]
   })

@@ -33,17 +33,37 @@ pub spec fn Course.allows(self, bypass: Bypass) -> Bool {
     }
 }
 
-// A detour keeps off the segments on either side of it, and off the rest of the route. It may use
-// whatever it replaces, even if the route comes that way again.
-pub spec fn may_take(route: [Leg], leave: Size, rejoin: Size, leg: Leg) -> Bool {
+// A detour never takes the segment on either side of it.
+spec fn may_take(route: [Leg], leave: Size, rejoin: Size, leg: Leg) -> Bool {
+  leave < rejoin <= route.size
+    and (leave == 0 or leg.segment != route[leave - 1].segment)
+    and (rejoin == route.size or leg.segment != route[rejoin].segment)
+}
+
+// Whether it crosses or borrows the rest of the route. That's allowed, but it counts in its cost.
+pub spec fn Course.borrows(self, bypass: Bypass) -> Bool {
+  any leg in bypass.legs { not keeps_off(@route, bypass.leave, bypass.rejoin, leg) }
+}
+
+// Whatever a detour replaces isn't the rest of the route, even if the route comes that way again.
+spec fn keeps_off(route: [Leg], leave: Size, rejoin: Size, leg: Leg) -> Bool {
   if not (leave < rejoin <= route.size <= 200) { return false }
   (rest, replaced) = (rest_of(route, leave, rejoin), route[leave..rejoin])
-  (leave == 0 or leg.segment != route[leave - 1].segment)
-    and (rejoin == route.size or leg.segment != route[rejoin].segment)
-    and (replaced.any(it => it.segment == leg.segment)
-      or not rest.any(it => it.segment == leg.segment))
+  (replaced.any(it => it.segment == leg.segment) or not rest.any(it => it.segment == leg.segment))
     and (replaced.any(it => it.from == leg.to or it.to == leg.to)
       or not rest.any(it => it.to == leg.to))
+}
+
+// Which bypasses a search is for.
+pub type Reach = keeping_off | borrowing
+
+pub spec fn Course.is_in_reach(self, bypass: Bypass, reach: Reach) -> Bool {
+  @allows(bypass) and (reach is :borrowing or not @borrows(bypass))
+}
+
+spec fn may_reach(route: [Leg], leave: Size, rejoin: Size, reach: Reach, leg: Leg) -> Bool {
+  may_take(route, leave, rejoin, leg)
+    and (reach is :borrowing or keeps_off(route, leave, rejoin, leg))
 }
 
 // Whether the bypasses are allowed and in order, and leave nothing closed from `from` to the
@@ -68,10 +88,27 @@ pub spec fn Course.is_open(self, from: Int, to: Int) -> Bool {
 }
 
 // What a detour has to keep off, in the form that a search takes.
-pub fn fence(route: [Leg], leave: Size, rejoin: Size) -> Fence {
+pub fn fence(route: [Leg], leave: Size, rejoin: Size, reach: Reach) -> Fence {
   require leave < rejoin <= route.size <= 200
   claim every leg: Leg {
-    result.lets_through(leg) == may_take(route, leave, rejoin, leg)
+    result.lets_through(leg) == may_reach(route, leave, rejoin, reach, leg)
+  }
+
+  var found = if reach is :borrowing {
+    Fence {}
+  } else {
+    fence_round_the_rest(route, leave, rejoin)
+  }
+
+  if leave > 0 { found.segments.add(route[leave - 1].segment) }
+  if rejoin < route.size { found.segments.add(route[rejoin].segment) }
+  found
+}
+
+fn fence_round_the_rest(route: [Leg], leave: Size, rejoin: Size) -> Fence {
+  require leave < rejoin <= route.size <= 200
+  claim every leg: Leg {
+    result.lets_through(leg) == keeps_off(route, leave, rejoin, leg)
   }
 
   rest = rest_of(route, leave, rejoin)
@@ -95,23 +132,22 @@ pub fn fence(route: [Leg], leave: Size, rejoin: Size) -> Fence {
     junctions.swap_remove(replaced.to)
   }
 
-  if leave > 0 { segments.add(route[leave - 1].segment) }
-  if rejoin < route.size { segments.add(route[rejoin].segment) }
   Fence { segments, junctions }
 }
 
 // A part of the fence that's the same wherever a detour rejoins. It has the stops just behind that
 // the route doesn't come to again, which saves most of the searches on a long route.
-pub fn fence_behind(route: [Leg], leave: Size) -> Fence {
+pub fn fence_behind(route: [Leg], leave: Size, reach: Reach) -> Fence {
   require leave < route.size <= 200
   claim every rejoin in leave + 1..=route.size {
     every leg: Leg {
-      if may_take(route, leave, rejoin, leg) { result.lets_through(leg) }
+      if may_reach(route, leave, rejoin, reach, leg) { result.lets_through(leg) }
     }
   }
 
   var behind = Fence {}
   if leave > 0 { behind.segments.add(route[leave - 1].segment) }
+  if reach is :borrowing { return behind }
   if route[..leave].any(leg => leg.from == route[leave - 1].to) { return behind }
   ahead = Set.of(route[leave..].flat_map(leg => [Text(leg.from), Text(leg.to)]))
   for stop in reverse 0..leave {
@@ -172,9 +208,9 @@ fn onward(legs: [Leg], far_end: Str) -> List<Leg> {
   if counted[back].segment == counted[0].segment { counted } else { counted[back + 1..] }
 }
 
-// On a line or a plain circuit, the rest of the route is all of it. So a detour never gets to a
-// stop that's before it leaves or after it rejoins, apart from a circuit's start if that's its own
-// end.
+// On a line or a plain circuit, the rest of the route is all of it. So a detour that doesn't
+// borrow never gets to a stop that's before it leaves or after it rejoins, apart from a circuit's
+// start if that's its own end.
 pub proof fn keeps_off_other_stops(course: Course, bypass: Bypass, stop: Size) {
   spec size = course.route.size
 
@@ -185,7 +221,8 @@ pub proof fn keeps_off_other_stops(course: Course, bypass: Bypass, stop: Size) {
     }
   }
 
-  require course.allows(bypass) and stop <= size and (stop < bypass.leave or bypass.rejoin < stop)
+  require course.allows(bypass) and not course.borrows(bypass)
+  require stop <= size and (stop < bypass.leave or bypass.rejoin < stop)
 
   claim every leg in bypass.legs {
     if leg.to == course.junction_at(stop) {
@@ -197,34 +234,49 @@ pub proof fn keeps_off_other_stops(course: Course, bypass: Bypass, stop: Size) {
 // ## What it costs
 
 // These are compared in order. `left_out` counts the stops that are lost with a summit or a loop,
-// which makes that a last resort. `meters` is the detours' own distance, which is `walked`, plus
-// the open route that they miss.
-pub data Cost { left_out: Int = 0, meters: Int = 0, walked: Int = 0, detours: Int = 0 }
+// which makes that a last resort, and `borrowing` counts the detours that cross or borrow. `meters`
+// is the detours' own distance, which is `walked`, plus the open route that they miss.
+pub data Cost {
+  left_out: Int = 0,
+  borrowing: Int = 0,
+  meters: Int = 0,
+  walked: Int = 0,
+  detours: Int = 0,
+}
 
 pub Cost is Ordered
 
 // A cost as the proofs work it out, with no limit on its numbers.
-pub spec data Price { left_out: Int, meters: Int, walked: Int, detours: Int }
+pub spec data Price { left_out: Int, borrowing: Int, meters: Int, walked: Int, detours: Int }
 
 pub spec fn Cost.price(self) -> Price {
-  Price { left_out: @left_out, meters: @meters, walked: @walked, detours: @detours }
+  Price {
+    left_out: @left_out,
+    borrowing: @borrowing,
+    meters: @meters,
+    walked: @walked,
+    detours: @detours,
+  }
 }
 
 pub spec fn Price.is_at_most(self, other: Price) -> Bool {
-  (@left_out, @meters, @walked, @detours)
-    <= (other.left_out, other.meters, other.walked, other.detours)
+  (@left_out, @borrowing, @meters, @walked, @detours)
+    <= (other.left_out, other.borrowing, other.meters, other.walked, other.detours)
 }
 
 pub spec fn Course.price(self, bypasses: [Bypass]) -> Price {
-  claim result.left_out >= 0 and result.meters >= 0 and result.walked >= 0 and result.detours >= 0
+  claim result.left_out >= 0 and result.borrowing >= 0
+  claim result.meters >= 0 and result.walked >= 0 and result.detours >= 0
 
-  first = bypasses.first() else return Price { left_out: 0, meters: 0, walked: 0, detours: 0 }
+  first = bypasses.first()
+    else return Price { left_out: 0, borrowing: 0, meters: 0, walked: 0, detours: 0 }
   @price_with(first, @price(bypasses[1..]))
 }
 
 pub spec fn Course.price_with(self, bypass: Bypass, rest: Price) -> Price {
   Price {
     left_out: rest.left_out + @stops_lost(bypass.leave, bypass.rejoin),
+    borrowing: rest.borrowing + (if @borrows(bypass) { 1 } else { 0 }),
     meters: rest.meters + length(bypass.legs) + @missed(bypass.leave, bypass.rejoin),
     walked: rest.walked + length(bypass.legs),
     detours: rest.detours + 1,

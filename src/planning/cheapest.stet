@@ -1,7 +1,7 @@
 // Chooses all of a route's detours together, since where one rejoins limits where the next may
 // leave. It works back from the finish, and finds the cheapest way on from each position.
 import ../../share/walk { Leg, totals }
-import ./bypasses { Bypass, Cost, Course, Price, fence_behind }
+import ./bypasses { Bypass, Cost, Course, Price, Reach, fence_behind }
 import ./shortest { Fence, Paths, Way, length }
 
 // The bypasses between some position and the finish, in order.
@@ -48,23 +48,65 @@ fn choice_at(course: Course, paths: Paths, leave: Size, known: [Choice?]) -> Cho
   proved require every later in leave + 1..known.size { is_cheapest(course, known[later], later) }
   claim is_cheapest(course, result, leave)
 
-  is_open = not course.closed.has(course.route[leave].segment)
-  var best = if is_open { known[leave + 1] } else { none }
-  var missed = 0, unfenced: Map<Text, Way>? = none
+  on_route = if course.closed.has(course.route[leave].segment) { none } else { known[leave + 1] }
+  keeping_off = improved(course, paths, leave, known, :keeping_off, on_route)
+  best = improved(course, paths, leave, known, :borrowing, keeping_off)
+  prove every other: List<Bypass> {
+    if course.gets_round(other, leave) { is_within(best, course.price(other)) }
+  } by {
+    first_step_decides(course, leave, known, best, other)
+  }
+
+  best
+}
+
+// Tries a bypass from `leave` to each later position, and returns the best of those and `so_far`.
+// It counts each one that it finds by `:borrowing` as borrowing. If one doesn't, it was already
+// tried for less, and so can't win.
+fn improved(
+  course: Course,
+  paths: Paths,
+  leave: Size,
+  known: [Choice?],
+  reach: Reach,
+  so_far: Choice?,
+) -> Choice? {
+  require leave < course.route.size and known.size == course.route.size + 1
+  proved require every leg: Leg { paths.has(leg) == course.usable.has(leg) }
+  proved require every later in leave + 1..known.size { is_sound(course, known[later], later) }
+  proved require is_sound(course, so_far, leave)
+  proved require reach is :keeping_off or every other: Bypass {
+    if other.leave == leave and not course.borrows(other) {
+      is_no_better(course, other, known, so_far)
+    }
+  }
+
+  claim is_sound(course, result, leave)
+  claim if so_far is some(before) { is_within(result, before.cost.price()) }
+  claim every other: Bypass {
+    if other.leave == leave and course.is_in_reach(other, reach) {
+      is_no_better(course, other, known, result)
+    }
+  }
+
+  var best = so_far, missed = 0, unfenced: Map<Text, Way>? = none
   first_return = course.first_return(leave)
   for rejoin in leave + 1..=course.route.size {
     invariant missed == course.missed(leave, rejoin - 1)
-    invariant if unfenced is some(ways) { is_search_from(course, paths, leave, ways) }
+    invariant if unfenced is some(ways) { is_search_from(course, paths, leave, reach, ways) }
     invariant is_sound(course, best, leave)
-    invariant if is_open and known[leave + 1] is some(on) { is_within(best, on.cost.price()) }
+    invariant if so_far is some(before) { is_within(best, before.cost.price()) }
     invariant every other: Bypass {
-      if other.leave == leave and other.rejoin < rejoin { is_no_better(course, other, known, best) }
+      if other.leave == leave and other.rejoin < rejoin and course.is_in_reach(other, reach) {
+        is_no_better(course, other, known, best)
+      }
     }
 
     missed += course.open_meters(course.route[rejoin - 1])
     rest = known[rejoin] else continue
     least = Cost {
       left_out: rest.cost.left_out + course.left_out(leave, rejoin, first_return),
+      borrowing: rest.cost.borrowing + (if reach is :borrowing { 1 } else { 0 }),
       meters: rest.cost.meters + missed,
       walked: rest.cost.walked,
       detours: rest.cost.detours + 1,
@@ -72,20 +114,14 @@ fn choice_at(course: Course, paths: Paths, leave: Size, known: [Choice?]) -> Cho
 
     // Searching is the slow part, and most positions are too far from a closure to need it.
     if not beats(least, best) { continue }
-    if unfenced is none { unfenced = search_from(course, paths, leave) }
+    if unfenced is none { unfenced = search_from(course, paths, leave, reach) }
     ways = unfenced else panic("it has just been set")
     way = ways.get(course.junction_at(rejoin)) else continue
     if not beats(walking(way.distance, least), best) { continue }
 
-    bypass = shortest_bypass(course, paths, leave, rejoin, ways) else continue
+    bypass = shortest_bypass(course, paths, leave, rejoin, reach, ways) else continue
     cost = walking(totals(bypass.legs).distance, least)
     if beats(cost, best) { best = Choice { bypasses: [bypass] + rest.bypasses, cost } }
-  }
-
-  prove every other: List<Bypass> {
-    if course.gets_round(other, leave) { is_within(best, course.price(other)) }
-  } by {
-    first_step_decides(course, leave, known, best, other)
   }
 
   best
@@ -98,14 +134,14 @@ fn walking(meters: Int, cost: Cost) -> Cost {
 }
 
 // One search serves for every place to rejoin, since more fence can only make a way longer.
-fn search_from(course: Course, paths: Paths, leave: Size) -> Map<Text, Way> {
+fn search_from(course: Course, paths: Paths, leave: Size, reach: Reach) -> Map<Text, Way> {
   require leave < course.route.size
   proved require every leg: Leg { paths.has(leg) == course.usable.has(leg) }
-  claim is_search_from(course, paths, leave, result)
+  claim is_search_from(course, paths, leave, reach, result)
 
-  (from, fence) = (course.junction_at(leave), fence_behind(course.route, leave))
+  (from, fence) = (course.junction_at(leave), fence_behind(course.route, leave, reach))
   prove every other: Bypass {
-    if other.leave == leave and course.allows(other) {
+    if other.leave == leave and course.is_in_reach(other, reach) {
       paths.lead(other.legs, from, course.junction_at(other.rejoin), fence)
     }
   }
@@ -113,11 +149,17 @@ fn search_from(course: Course, paths: Paths, leave: Size) -> Map<Text, Way> {
   paths.shortest_from(from, fence)
 }
 
-spec fn is_search_from(course: Course, paths: Paths, leave: Size, ways: Map<Text, Way>) -> Bool {
+spec fn is_search_from(
+  course: Course,
+  paths: Paths,
+  leave: Size,
+  reach: Reach,
+  ways: Map<Text, Way>,
+) -> Bool {
   leave < course.route.size
-    and paths.are_real(ways, course.junction_at(leave), fence_behind(course.route, leave))
+    and paths.are_real(ways, course.junction_at(leave), fence_behind(course.route, leave, reach))
     and every other: Bypass {
-      if other.leave == leave and course.allows(other) {
+      if other.leave == leave and course.is_in_reach(other, reach) {
         ways.get(course.junction_at(other.rejoin)) is some(way)
           and way.distance <= length(other.legs)
       }
@@ -130,18 +172,19 @@ fn shortest_bypass(
   paths: Paths,
   leave: Size,
   rejoin: Size,
+  reach: Reach,
   unfenced: Map<Text, Way>,
 ) -> Bypass? {
   require leave < rejoin <= course.route.size
   proved require every leg: Leg { paths.has(leg) == course.usable.has(leg) }
-  proved require is_search_from(course, paths, leave, unfenced)
+  proved require is_search_from(course, paths, leave, reach, unfenced)
     and unfenced.has(course.junction_at(rejoin))
   claim if result is some(found) {
-    found.leave == leave and found.rejoin == rejoin and course.allows(found)
+    found.leave == leave and found.rejoin == rejoin and course.is_in_reach(found, reach)
   }
 
   claim every other: Bypass {
-    if other.leave == leave and other.rejoin == rejoin and course.allows(other) {
+    if other.leave == leave and other.rejoin == rejoin and course.is_in_reach(other, reach) {
       result is some(found) and length(found.legs) <= length(other.legs)
     }
   }
@@ -149,9 +192,9 @@ fn shortest_bypass(
   (from, to, fence) = (
     course.junction_at(leave),
     course.junction_at(rejoin),
-    bypasses.fence(course.route, leave, rejoin),
+    bypasses.fence(course.route, leave, rejoin, reach),
   )
-  legs = paths.legs_of(unfenced, from, to, fence_behind(course.route, leave))
+  legs = paths.legs_of(unfenced, from, to, fence_behind(course.route, leave, reach))
   if legs.all(leg => fence.lets_through(leg)) { return Bypass { leave, rejoin, legs } }
   ways = paths.shortest_from(from, fence)
   if not ways.has(to) { return none }

@@ -57,16 +57,27 @@ test "the rest of a circuit isn't a detour, however short it is" {
   expect walked("ab1 bc1 cd1 da1 bx20 xc20", "abcda", "bc") == "abxcda"
 }
 
-test "the rest of a circuit isn't a detour, however many of its segments are closed" {
+test "a circuit borrows its way home only if there's no other way round" {
   // This is Beech Wood Loop, with Mill Bridge and Willow Bank beside it.
   dale = "ab15 bc17 cd11 da14 dx13 xc9"
-  expect walked(dale, "abcda", each("bc", "bc cd")) == "closed"
+  expect walked(dale, "abcda", "bc") == "adxcda"
+  expect walked(dale, "abcda", "bc cd") == "adxcxda"
+  expect walked(dale, "abcda", each("bc dx", "bc cd dx")) == "closed"
   expect walked(dale, "abcda", "cd") == "abcxda"
 }
 
-test "the rest of a circuit isn't a detour, even if it has a summit or is walked twice" {
-  expect walked("ab1 bt1 bc1 cd1 da1", "abtbcda", each("ab", "bc", "cd", "da")) == "closed"
+test "the rest of a circuit isn't a detour, even if it's walked twice" {
   expect walked("ab1 bc1 ca1", "abcabca", each("ab", "bc", "ca")) == "closed"
+}
+
+test "a circuit with a summit and no other paths gets there and back by the side that's open" {
+  expect walked("ab1 bt1 bc1 cd1 da1", "abtbcda", "ab") == "adcbtbcda"
+  expect walked("ab1 bt1 bc1 cd1 da1", "abtbcda", each("bc", "cd", "da")) == "abtba"
+}
+
+test "a detour that borrows is the shortest one, and still keeps off the segments beside it" {
+  expect walked("ab5 bc5 cd5 da5 dx2 xb2 dy1 yb4", "abcda", "ab") == "adxbcda"
+  expect walked("ab5 bc1 cd1 da5 dx9 xb9", "abcda", "ab") == "adxbcda"
 }
 
 test "a route there and back still gets to its summit if it can" {

@@ -21,8 +21,8 @@ pub const there_and_back: List<Text> = ["abcba", "abcdedcba"]
 // The summit is "d", on a line and on a circuit.
 pub const summits: List<Text> = ["abcdcef", "abcdcefa"]
 
-// A summit near the start of a line and of a circuit, a loop on a stick and on a line, an eight, and
-// two laps.
+// A summit near the start of a line and of a circuit, a loop on a stick and on a line, an eight,
+// and two laps.
 const crossing: List<Text> = ["abcbde", "abcbdea", "abcdeba", "abcdbe", "abcadea", "abcabca"]
 
 const letters = "abcdefg"
@@ -35,7 +35,8 @@ pub fn drawings(seed: u32, shapes: [Text]) -> List<Drawing> {
 // These include two routes that wander at random.
 pub fn drawings_of_every_shape(seed: u32) -> List<Drawing> {
   var rng = random.new(seed)
-  shapes = lines + circuits + there_and_back + summits + crossing + [wander(edit rng), wander(edit rng)]
+  shapes =
+    lines + circuits + there_and_back + summits + crossing + [wander(edit rng), wander(edit rng)]
   shapes.map(stops => drawing(edit rng, stops))
 }
 

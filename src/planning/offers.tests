@@ -45,8 +45,10 @@ test "both directions take the same one of two detours that tie" {
 test "a route that loses a summit is cut short, even if a longer detour takes its place" {
   ground = Ground { segments: sketch("ab5 bt1 bc5 ac20"), closures: [shut("bt"), shut("bc")] }
   route = Route { name: "Top", start: "a", chain: ["ab", "bt", "bt", "bc"] }
-  expect offered(ground, route) == "ac"
-  expect walk.standing(ground.offer(route, each(:forward, :reverse), march(1))) is :cut_short
+  cut_off = Ground { ..ground, closures: ground.closures + [shut("ab")] }
+  expect offered(ground, route) == "abac" and offered(cut_off, route) == "ac"
+  expect walk.standing(each(ground, cut_off).offer(route, each(:forward, :reverse), march(1)))
+    is :cut_short
 }
 
 // ## Drawn networks
