@@ -59,10 +59,10 @@ pub fn Paths.shortest_from(self, start: Str, fence: Fence) -> Map<Text, Way> {
     }
   }
 
-  var ways = Map<Text, Way>(), frontier = Set<Text>()
+  var ways = Map<Text, Way>(), frontier = Map<Text, Int>()
   ways[start] = Way { last: none, distance: 0 }
-  frontier.add(start)
-  while nearest(frontier, ways) is some(junction) {
+  frontier[start] = 0
+  while nearest(frontier) is some(junction) {
     invariant @are_real(ways, start, fence)
     invariant every leg: Leg {
       if @has(leg) and fence.lets_through(leg) {
@@ -80,7 +80,9 @@ pub fn Paths.shortest_from(self, start: Str, fence: Fence) -> Map<Text, Way> {
         }
       }
 
-      if fence.lets_through(leg) and try_leg(edit ways, leg) { frontier.add(leg.to) }
+      if fence.lets_through(leg) and try_leg(edit ways, leg) is some(distance) {
+        frontier[leg.to] = distance
+      }
     }
   }
 
@@ -123,21 +125,28 @@ pub fn Paths.legs_of(
   legs
 }
 
-fn nearest(frontier: Set<Text>, ways: Map<Text, Way>) -> Text? {
+// The frontier has its own copy of each distance, since looking them up took much of a search's
+// time.
+fn nearest(frontier: Map<Text, Int>) -> Text? {
   claim if result is none {
     every junction: Text { not frontier.has(junction) }
   }
 
-  frontier.keys().min_by(junction => ways.get(junction)?.distance else 0)
+  least = try frontier.values().min()
+  for junction, distance in frontier {
+    if distance == least { return junction }
+  }
+
+  panic("the least distance is one of them")
 }
 
-// Goes on along `leg`, and returns whether that's the shortest way yet to its end.
-fn try_leg(edit ways: Map<Text, Way>, leg: Leg) -> Bool {
-  so_far = ways.get(leg.from) else return false
+// Goes on along `leg`, and returns the distance if that's the shortest way yet to its end.
+fn try_leg(edit ways: Map<Text, Way>, leg: Leg) -> Int? {
+  so_far = try ways.get(leg.from)
   distance = so_far.distance + leg.distance
-  if ways.get(leg.to) is some(known) and known.distance <= distance { return false }
+  if ways.get(leg.to) is some(known) and known.distance <= distance { return none }
   ways[leg.to] = Way { last: leg, distance }
-  true
+  distance
 }
 
 pub spec fn Paths.are_real(self, ways: Map<Text, Way>, start: Str, fence: Fence) -> Bool {
