@@ -121,7 +121,14 @@ fn improved(
 
     bypass = shortest_bypass(course, paths, leave, rejoin, reach, ways) else continue
     cost = walking(totals(bypass.legs).distance, least)
-    if beats(cost, best) { best = Choice { bypasses: [bypass] + rest.bypasses, cost } }
+    if not beats(cost, best) { continue }
+    prove if reach is :borrowing and not course.borrows(bypass) {
+      is_no_better(course, bypass, known, so_far)
+    }
+
+    prove course.borrows(bypass) == (reach is :borrowing)
+    prove cost.price() == course.price_with(bypass, rest.cost.price())
+    best = Choice { bypasses: [bypass] + rest.bypasses, cost }
   }
 
   best
