@@ -27,6 +27,9 @@ pub fn avoiding(course: Course) -> Plan? {
 
   claim if result is some(plan) { is_best_walk(course, plan.legs) }
   claim if result is none { has_no_walk(course) }
+  claim if can_keep_every_loop(course) {
+    result is some(plan) and every detour in plan.detours { not detour.skips_a_loop() }
+  }
 
   Course { route, closed, .. } = course
   if not route.any(leg => closed.has(leg.segment)) {
@@ -39,6 +42,11 @@ pub fn avoiding(course: Course) -> Plan? {
   for done, bypass in chosen {
     invariant at <= route.size and is_unbroken(legs, route[0].from, course.junction_at(at))
     invariant course.gets_round(chosen[done..], at) and detours.size == done
+    invariant every i in 0..done {
+      chosen[i].rejoin <= route.size
+        and detours[i].replaces == route[chosen[i].leave..chosen[i].rejoin]
+    }
+
     invariant legs + course.walk(chosen[done..], at) == course.walk(chosen, 0)
     invariant every leg in legs {
       course.usable.has(leg) or (route.has(leg) and not closed.has(leg.segment))
@@ -52,6 +60,7 @@ pub fn avoiding(course: Course) -> Plan? {
 
   legs.extend(route[at..])
   proof is_best_with(course, chosen, legs)
+  proof keeps_what_can_be_kept(course, chosen)
   if legs.is_empty() { none } else { Plan { legs, detours } }
 }
 
@@ -72,6 +81,41 @@ pub spec fn has_no_walk(course: Course) -> Bool {
   every other: List<Bypass> {
     if course.gets_round(other, 0) { course.walk(other, 0).size == 0 }
   }
+}
+
+// Some way round loses no summit or loop. It may cross or borrow the route as much as it likes.
+pub spec fn can_keep_every_loop(course: Course) -> Bool {
+  any other: List<Bypass> {
+    course.gets_round(other, 0) and keeps_every_loop(course, other)
+  }
+}
+
+spec fn keeps_every_loop(course: Course, taken: [Bypass]) -> Bool {
+  every bypass in taken { not course.comes_back(bypass.leave, bypass.rejoin) }
+}
+
+proof fn keeps_what_can_be_kept(course: Course, chosen: List<Bypass>) {
+  require is_cheapest(course, chosen)
+  claim if can_keep_every_loop(course) {
+    keeps_every_loop(course, chosen) and course.walk(chosen, 0).size > 0
+  }
+
+  nothing_left_loses_most(course, chosen, 0)
+  what_costs_nothing(course, chosen, 0)
+  prove every other: List<Bypass> {
+    if course.gets_round(other, 0) and keeps_every_loop(course, other) {
+      course.price(other).left_out == 0
+    }
+  } by {
+    if course.gets_round(other, 0) { what_costs_nothing(course, other, 0) }
+  }
+}
+
+proof fn what_costs_nothing(course: Course, taken: [Bypass], from: Int) {
+  require course.gets_round(taken, from)
+  claim (course.price(taken).left_out == 0) == keeps_every_loop(course, taken)
+
+  if taken.size > 0 { what_costs_nothing(course, taken[1..], taken[0].rejoin) }
 }
 
 // If the cheapest bypasses leave nothing to walk, then so do any others.

@@ -72,6 +72,15 @@ pub proof fn the_cheapest_way_round_is_offered(ground: Ground, route: Route, day
   }
 }
 
+// No party calls off its day, or misses its top, with no need. This goes by where a detour may go,
+// and not by its price or by what "the rest of the route" is.
+pub proof fn nothing_is_given_up_with_no_need(ground: Ground, route: Route, day: Date) {
+  claim if ground.course(route, day) is some(course) and detours.can_keep_every_loop(course) {
+    ground.offer(route, :forward, day) is some(plan)
+      and every detour in plan.detours { not detour.skips_a_loop() }
+  }
+}
+
 // This compares two days, or a day before and after a change to the closures.
 pub proof fn closing_more_never_opens_a_route(
   before: Ground,
