@@ -111,9 +111,51 @@ proof fn keeps_what_can_be_kept(course: Course, chosen: List<Bypass>) {
   }
 }
 
+spec fn keeps_off(course: Course, taken: [Bypass]) -> Bool {
+  every bypass in taken { not course.borrows(bypass) }
+}
+
+// Whichever of the best walks is offered, it keeps off the rest of the route.
+pub spec fn never_borrows(course: Course) -> Bool {
+  every chosen: List<Bypass> {
+    if is_cheapest(course, chosen) { keeps_off(course, chosen) }
+  }
+}
+
+pub proof fn keeps_off_if_that_loses_nothing(course: Course, other: List<Bypass>) {
+  require course.gets_round(other, 0)
+    and keeps_every_loop(course, other)
+    and keeps_off(course, other)
+  claim never_borrows(course)
+
+  what_costs_nothing(course, other, 0)
+  prove every chosen: List<Bypass> {
+    if is_cheapest(course, chosen) { keeps_off(course, chosen) }
+  } by {
+    if is_cheapest(course, chosen) { what_costs_nothing(course, chosen, 0) }
+  }
+}
+
+// Any way from end to end can replace the whole of a line, and then there's no rest to borrow.
+pub proof fn a_line_need_not_borrow(course: Course, way: List<Leg>) {
+  spec size = course.route.size
+
+  require not course.comes_back(0, size)
+  require is_unbroken(way, course.junction_at(0), course.junction_at(size))
+  require every leg in way { course.usable.has(leg) }
+
+  claim never_borrows(course)
+
+  whole = Bypass { leave: 0, rejoin: size, legs: way }
+  prove course.allows(whole)
+  prove not course.borrows(whole)
+  keeps_off_if_that_loses_nothing(course, [whole])
+}
+
 proof fn what_costs_nothing(course: Course, taken: [Bypass], from: Int) {
   require course.gets_round(taken, from)
   claim (course.price(taken).left_out == 0) == keeps_every_loop(course, taken)
+  claim (course.price(taken).borrowing == 0) == keeps_off(course, taken)
 
   if taken.size > 0 { what_costs_nothing(course, taken[1..], taken[0].rejoin) }
 }

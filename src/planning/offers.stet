@@ -81,6 +81,25 @@ pub proof fn nothing_is_given_up_with_no_need(ground: Ground, route: Route, day:
   }
 }
 
+// Only a route that comes back to a junction is ever crossed or borrowed.
+pub proof fn a_line_never_borrows(ground: Ground, route: Route, day: Date) {
+  require route.flaw(ground.segments) is none
+  claim if ground.course(route, day) returns some(course)
+      and not course.comes_back(0, course.route.size)
+      and ground.offer(route, :forward, day) returns some(_) {
+    detours.never_borrows(course)
+  }
+
+  if ground.course(route, day) returns some(course)
+      and not course.comes_back(0, course.route.size)
+      and ground.offer(route, :forward, day) returns some(plan) {
+    way = plan.legs.map(leg => Leg { ..leg, is_detour: true })
+    prove every leg in plan.legs { Int(leg.grade) <= Int(route.grade) }
+    prove every leg in way { ground.is_suitable(leg, route.grade, course.closed) }
+    detours.a_line_need_not_borrow(course, way)
+  }
+}
+
 // This compares two days, or a day before and after a change to the closures.
 pub proof fn closing_more_never_opens_a_route(
   before: Ground,
