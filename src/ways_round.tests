@@ -1,7 +1,8 @@
 // The sample's routes, with its own closures lifted and one or two segments closed. The figures
 // were worked out by hand from sample.json.
 import calls { Seen }
-import server/scenarios { TestClient }
+import test_tabs { css }
+import server/scenarios { TestClient, anonymous }
 import ../share/closure { Closure, SegmentId }
 import ../share/route { Direction }
 import ../share/walk { Totals }
@@ -107,5 +108,31 @@ test "a detour that can keep off the rest of the route does, though borrowing wo
     expect segments_of("grey-pike")[..6]
       == ["Mill Lane", "Weir Path", "Beech Wood", "Larch Ride", "Moor Edge", "Miners' Rake"]
     expect totals_of("grey-pike")?.distance == 19_800
+  })
+}
+
+test "an editor's forecast, the list, the outlook and the guide all show a walk that borrows"
+    with test_tabs {
+  play(() => {
+    desk = editor_with_nothing_closed().open_tab("/closures/new")
+    desk.type("Segment", "Miners' Rake (Shepherd's Hut to Raven Col)")
+    expect desk.texts(css(".effects li > *"))[..3] == ["Grey Pike", "16.9 km", "Detour"]
+    desk.type("What's wrong", "A shaft has opened.")
+    desk.type("Last day, if known", "2027-03-02")
+    desk.click("Save closure")
+
+    tab = anonymous().open_tab("/")
+    expect tab.texts(css(".route-card h2"))[4] == "Grey Pike"
+    expect tab.texts(css(".standing"))[4] == "Detour" and tab.count(css(".missed")) == 0
+    tab.click("Grey Pike")
+    expect tab.is_visible("Mar 2: Detour") and tab.is_visible("Mar 3: Open")
+    expect tab.texts(css(".closure-alert p"))[1..] == [
+      "From Shepherd's Hut, take Peat Track and Tarn Screes to rejoin the route at Raven Col. That adds 1.6 km.",
+    ]
+    expect tab.texts(css(".totals dd"))[..3] == ["16.9 km", "832 m", "802 m"]
+
+    // Tarn Screes is a detour on the way up, and the route itself on the way down.
+    expect tab.texts(css(".stretch strong")).count(name => name == "Tarn Screes") == 2
+    expect tab.texts(css(".stretch.detour strong")) == ["Peat Track", "Tarn Screes"]
   })
 }

@@ -3,7 +3,8 @@
 
 It's a grid of 400 junctions and 760 segments, with 30 closures and 40 routes along its rows and
 columns. A circuit goes round its edge, and two routes are of the greatest length allowed: one that
-snakes across it, and one there and back.
+snakes across it, and one there and back. The circuit's first segment is closed too, so that it has
+to borrow its last.
 """
 import datetime, json, os, random, subprocess, time, urllib.error, urllib.request
 
@@ -62,6 +63,7 @@ def enter_network():
         call("club_routes/add", route=dict(name=f"R {number}", start=junctions[stops[0]], chain=chain))
 
     closed = chance.sample(list(dict.fromkeys(segments.values())), 30)
+    closed.append(segments[edge[0], edge[1]])
     today = datetime.date.fromisoformat(call("closures/board")["today"])
     for number, segment in enumerate(closed):
         last_day = str(today + datetime.timedelta(days=1 + number))
@@ -92,7 +94,9 @@ def check_guides(closed):
         assert not closed & {leg["segment"] for leg in legs}, name
         stops = [leg["to"] for leg in guide["usual"]]
         if len(set(stops)) == len(stops):
-            assert all(sum(leg["to"] == stop for leg in legs) <= 1 for stop in stops), name
+            is_circuit = stops[-1] == legs[0]["from"]
+            passed_again = [stop for stop in stops if sum(leg["to"] == stop for leg in legs) > 1]
+            assert passed_again == ([stops[-2]] if is_circuit else []), name
         assert there["totals"]["climb"] == back["totals"]["descent"], name
         assert there["totals"]["descent"] == back["totals"]["climb"], name
 

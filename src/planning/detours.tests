@@ -80,6 +80,11 @@ test "a detour that borrows is the shortest one, and still keeps off the segment
   expect walked("ab5 bc1 cd1 da5 dx9 xb9", "abcda", "ab") == "adxbcda"
 }
 
+test "having to borrow for one closure is no reason to borrow for another" {
+  // From b, the way by f and e to c is shorter than the way to d, which misses cd.
+  expect walked("ab1 bc8 cd9 de5 ef5 fa8 ec3 bf1 bd5", "abcdefa", "bc fa") == "abdefba"
+}
+
 test "a route there and back still gets to its summit if it can" {
   expect walked("ab5 bt5 bx4 xt4", "abtba", "bt") == "abxtxba"
   expect walked("ab5 bt5 ax4 xb4", "abtba", "ab") == "axbtbxa"
