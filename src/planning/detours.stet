@@ -100,7 +100,6 @@ proof fn keeps_what_can_be_kept(course: Course, chosen: List<Bypass>) {
     keeps_every_loop(course, chosen) and course.walk(chosen, 0).size > 0
   }
 
-  nothing_left_loses_most(course, chosen, 0)
   what_costs_nothing(course, chosen, 0)
   prove every other: List<Bypass> {
     if course.gets_round(other, 0) and keeps_every_loop(course, other) {
@@ -146,10 +145,7 @@ pub proof fn a_line_need_not_borrow(course: Course, way: List<Leg>) {
 
   claim never_borrows(course)
 
-  whole = Bypass { leave: 0, rejoin: size, legs: way }
-  prove course.allows(whole)
-  prove not course.borrows(whole)
-  keeps_off_if_that_loses_nothing(course, [whole])
+  keeps_off_if_that_loses_nothing(course, [Bypass { leave: 0, rejoin: size, legs: way }])
 }
 
 proof fn what_costs_nothing(course: Course, taken: [Bypass], from: Int) {

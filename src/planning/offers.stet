@@ -94,7 +94,6 @@ pub proof fn a_line_never_borrows(ground: Ground, route: Route, day: Date) {
       and not course.comes_back(0, course.route.size)
       and ground.offer(route, :forward, day) returns some(plan) {
     way = plan.legs.map(leg => Leg { ..leg, is_detour: true })
-    prove every leg in plan.legs { Int(leg.grade) <= Int(route.grade) }
     prove every leg in way { ground.is_suitable(leg, route.grade, course.closed) }
     detours.a_line_need_not_borrow(course, way)
   }
