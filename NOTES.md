@@ -1,7 +1,10 @@
 # Notes
 
 ## Open questions
-There are none.
+- **Is it worth borrowing just to get to the foot of a summit that's shut?** Today it is, since a loss
+  is counted in stops, and the foot is one. So with Summit Ridge and Miners' Rake closed, Grey Pike
+  goes up Tarn Screes to Raven Col and straight back down. The other answer would count a summit that
+  can't be reached as wholly lost, and go by Heron Tarn alone.
 
 ## Rules that must always hold
 Who may do what:

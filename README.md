@@ -1,6 +1,6 @@
 # Trail Guides
 
-A hiking club's route guides, built from shared trail segments. Walkers pick a route, a direction and a day, and get directions, totals, a map and a height chart, with the shortest suitable detour round any closure. Members report closures. Editors keep the network, and see what a report would do to each route before they accept it. NOTES.md has the rules, and the questions that the brief left open.
+A hiking club's route guides, built from shared trail segments. Walkers pick a route, a direction and a day, and get directions, totals, a map and a height chart, with the shortest suitable detour round any closure. Members report closures. Editors keep the network, and see what a report would do to each route before they accept it. NOTES.md has the rules, and a question that's still open.
 
     ADMIN_EMAIL=you@example.com ADMIN_PASSWORD=a-long-password stet run --watch
 
@@ -24,11 +24,13 @@ Of the list and the outlook:
 
 Of the choice of detours, on a route of any shape with any number of closures:
 
-- No other allowed set of detours is shorter, as NOTES.md measures that. A route is only closed if no allowed set leaves anything to walk.
+- No other allowed set of detours is better, in NOTES.md's order: the least lost of a summit or a loop, then the fewest that cross or borrow the route, then the shortest.
+- A route is only closed if no allowed set leaves anything to walk. It only skips a summit or a loop if every allowed set does.
 - Closing more segments never opens a closed route.
-- On a line or a plain circuit, a detour never gets to a junction of the route outside the part that it replaces.
+- No detour crosses or borrows the rest of the route if some set that keeps off it loses no summit or loop. On a line, whose own segments are within its grade, none ever does.
+- On a line or a plain circuit, a detour that doesn't cross or borrow never gets to a junction of the route outside the part that it replaces.
 
-What's allowed is defined in src/planning/bypasses.stet. On a route that crosses itself, the proofs take the code's word for what "the rest of the route" is, so that's only tested.
+What's allowed is defined in src/planning/bypasses.stet. On a route that crosses itself, the proofs take the code's word for what "the rest of the route" is, so that's only tested. It has no bearing on whether a route is closed, or on how much of a summit or a loop is lost.
 
 Of every change that the server can make:
 
@@ -48,12 +50,12 @@ Nothing is saved that would leave a route with a gap or a segment above its grad
 So it's this check, and not a proof, that keeps a route's own segments within its grade.
 
 ## What's only tested
-- **The rules for detours, as NOTES.md words them.** A slow planner that shares no code with the real one tries every set of detours on drawn lines, circuits, loops and routes that turn back, with up to three closures. Other drawn tests check that a walker passes no stop twice on a line or a circuit, gets to the far end of a route there and back if that can be reached, and is only refused a route between two places if nothing joins them.
+- **The rules for detours, as NOTES.md words them.** A slow planner that shares no code with the real one tries every set of detours on drawn lines, circuits, loops and routes that turn back, with up to three closures. Other drawn tests check that a walker passes no stop twice on a line, or on a circuit that needn't borrow, and gets to a summit or the far end of a route there and back if that can be reached. They also check that a route between two places is only closed if nothing joins them, and a circuit only if none of its stops has another way in.
 - **The rest of a guide,** on drawn networks: its heading, its notes on each detour, the junctions that it says are missed, the junctions on its height line, and whether it's called "Detour" or "Cut short". So are the outlook's 14 days, and what an editor is shown of a closure's effects.
 - That nobody else can tell from any other reply, such as their own list of reports, that a report was sent or what the editor answered.
 - The closures that a guide lists, walking times, unique names, the limit on waiting reports, and everything on the page. These have examples.
 - People acting at once, screens that are out of date, lost replies and crashes.
-- Size. test/large_network.py runs 760 segments, 43 routes and 30 closures through the built server. On the machine where it was last measured, the list took 0.15 s and the slowest guide 0.6 s.
+- Size. test/large_network.py runs 760 segments, 43 routes and 31 closures through the built server. On the machine where it was last measured, the list took 0.15 s and the slowest guide 0.6 s.
 
 Run the tests with `stet test --scripts`.
 
