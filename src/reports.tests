@@ -184,6 +184,19 @@ test "an editor declines a report, and another who was about to accept it is tol
   })
 }
 
+test "pressing Enter after a reply doesn't accept the report" with test_tabs {
+  play(() => {
+    (editor, id) = (editor_of_sample(), sent_by(joined("ann")))
+    tab = editor.open_tab("/reports/{id}/review")
+    tab.type("Reply to ann, if you like", "Sorry, it's open.")
+    tab.press("enter")
+    expect editor.send(Server.reports.one(id)).status == :waiting
+    tab.click("Decline")
+    expect tab.texts(css("#decided .badge")) == ["Declined"]
+    expect tab.is_visible("The editor replied: Sorry, it's open.")
+  })
+}
+
 test "a report is sent once, whatever the network does, and can be withdrawn" with test_tabs {
   play(() => {
     _ = editor_of_sample()
