@@ -197,6 +197,31 @@ test "pressing Enter after a reply doesn't accept the report" with test_tabs {
   })
 }
 
+test "no key in a field decides a report, and Enter on the Accept button does" with test_tabs {
+  play(() => {
+    (editor, id) = (editor_of_sample(), sent_by(joined("ann")))
+    tab = editor.open_tab("/reports/{id}/review")
+    fields = [
+      "Segment",
+      "First day closed",
+      "Last day, if known",
+      "What's wrong",
+      "Reply to ann, if you like",
+    ]
+
+    expect tab.count(css("form input, form select, form textarea")) == fields.size
+    for field in fields {
+      for key in ["enter", "shift+enter", "space", "escape"] {
+        tab.press_in(field, key)
+        expect (field, key, editor.send(Server.reports.one(id)).status) == (field, key, :waiting)
+      }
+    }
+
+    tab.press_in("Accept", "enter")
+    expect tab.texts(css("#decided .badge")) == ["Accepted"]
+  })
+}
+
 test "a report is sent once, whatever the network does, and can be withdrawn" with test_tabs {
   play(() => {
     _ = editor_of_sample()
