@@ -152,6 +152,9 @@ test "a member reports, an editor corrects and accepts, and a walker's open guid
 
     desk.click("Review the report on Monks' Trod")
     expect desk.texts(css(".effects li > *")) == ["Riverside Way", "Closed"]
+    desk.type("What's wrong", "")
+    desk.click("Accept")
+    expect desk.count(css(".field-error")) == 1
     desk.type("What's wrong", "A bull is loose.")
     desk.type("Last day, if known", "2027-03-02")
     desk.type("Reply to ann, if you like", "Thanks!")

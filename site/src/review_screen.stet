@@ -37,14 +37,8 @@ view DecisionForm(atlas: Atlas, report: Listed) {
   }
 
   <div class="beside">
-    <form
-      edits={edit @draft}
-      key={report.id}
-      on.submit={
-        await Server.reports.accept(report.id, @reply, form)
-        finish("The guides now allow for this closure.")
-      }
-    >
+    // Enter in a field submits a form, and a decision is final. So only the buttons decide.
+    <form edits={edit @draft} key={report.id} on.submit={}>
       <p class="muted">"If you accept it, everyone will see what's below, so correct it first."</p>
       <ClosureFields atlas={atlas} closure={edit @draft}/>
       <Field label="Reply to {report.reporter}, if you like" maxlength="500" value={edit @reply}/>
@@ -58,7 +52,16 @@ view DecisionForm(atlas: Atlas, report: Listed) {
         >
           "Decline"
         </button>
-        <button class="primary">"Accept"</button>
+        <button
+          type="button"
+          class="primary"
+          on.click={
+            await Server.reports.accept(report.id, @reply, form)
+            finish("The guides now allow for this closure.")
+          }
+        >
+          "Accept"
+        </button>
       </footer>
     </form>
     <div class="drawings">
