@@ -125,6 +125,20 @@ test "an editor sees what a closure would do, even to a detour, before saving it
   })
 }
 
+test "an editor who ends a closure, or moves it, is shown the routes that reopen" with test_tabs {
+  play(() => {
+    tab = editor_of_sample().open_tab("/closures/mill-bridge/edit")
+    (field, text) = each(
+      ("Last day, if known", "2027-02-28"),
+      ("Segment", "Mill Gorge (Old Mill to Alder Meadow)"),
+    )
+
+    tab.type(field, text)
+    expect tab.texts(css(".effects li > *"))
+      == ["Heron Tarn Round", "10 km", "Open", "Riverside Way", "6 km", "Open"]
+  })
+}
+
 test "an open guide follows a closure as it's put off, and then lifted" with test_tabs {
   play(() => {
     tab = editor_of_sample().open_tab("/closures")
