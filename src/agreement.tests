@@ -7,9 +7,10 @@ import server/backend { Now, ServerZone }
 import ../share/closure { Closure }
 import ../share/route { Direction }
 import ../share/trail { Height, Junction, Name }
+import ../share/walk { Standing }
 import ./calendar { days_after }
-import ./effects { Effect }
-import ./guides { Guide, Listing }
+import ./effects { Forecast }
+import ./guides { Card, Guide, Listing }
 import ./planning/drawn { Drawing, any_day, closure_of, drawings_of_every_shape }
 import ./state { State }
 
@@ -106,6 +107,12 @@ test "a guide's heading, notes, label and height line fit its steps" (
   }
 }
 
+// A route that a forecast leaves out is taken to stay as it is.
+fn told_of(forecast: Forecast, before: Card) -> (Standing, Int?) {
+  effect = forecast.effects.first() else return (before.standing, before.totals?.distance)
+  (effect.standing, effect.distance)
+}
+
 test "closing a segment does what the editor was told, and nothing that they weren't" (seed: u32) {
   drawings = drawings_of_every_shape(seed)
   (drawing, day) = (drawings[Int(seed) % drawings.size], days_after(any_day, 5))
@@ -115,9 +122,28 @@ test "closing a segment does what the editor was told, and nothing that they wer
     var later = copy db
     later.closures.insert("new", closure_of(id))
     [after] = list_for(later, day).cards else panic("there's one route")
-    told = effects.forecast(db, id, day, none).effects.first()
-      else Effect { route: "Drawn", standing: before.standing, distance: before.totals?.distance }
+    expect told_of(effects.forecast(db, id, day, none), before)
+      == (after.standing, after.totals?.distance)
+  }
+}
 
-    expect (told.standing, told.distance) == (after.standing, after.totals?.distance)
+test "any edit of a closure does what the editor was told, and nothing that they weren't" (
+  seed: u32,
+) {
+  drawings = drawings_of_every_shape(seed)
+  (drawing, day) = (drawings[Int(seed) % drawings.size], days_after(any_day, 5))
+  db = saved(drawing, seed)
+  [before] = list_for(db, day).cards else panic("there's one route")
+  last_days: List<Date?> = [days_after(day, -1), day, none]
+  for edited in db.closures.all().keys() {
+    for id, _ in drawing.ground.segments {
+      for last_day in last_days {
+        var later = copy db
+        later.closures.put(edited, Closure { ..closure_of(id), last_day })
+        [after] = list_for(later, day).cards else panic("there's one route")
+        expect told_of(effects.forecast(db, id, day, edited), before)
+          == (after.standing, after.totals?.distance)
+      }
+    }
   }
 }
