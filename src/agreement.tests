@@ -122,7 +122,7 @@ test "closing a segment does what the editor was told, and nothing that they wer
     var later = copy db
     later.closures.insert("new", closure_of(id))
     [after] = list_for(later, day).cards else panic("there's one route")
-    expect told_of(effects.forecast(db, id, day, none), before)
+    expect told_of(effects.forecast(db, id, day, none, none), before)
       == (after.standing, after.totals?.distance)
   }
 }
@@ -141,7 +141,7 @@ test "any edit of a closure does what the editor was told, and nothing that they
         var later = copy db
         later.closures.put(edited, Closure { ..closure_of(id), last_day })
         [after] = list_for(later, day).cards else panic("there's one route")
-        expect told_of(effects.forecast(db, id, day, edited), before)
+        expect told_of(effects.forecast(db, id, day, last_day, edited), before)
           == (after.standing, after.totals?.distance)
       }
     }

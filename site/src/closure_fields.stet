@@ -51,18 +51,23 @@ pub view SegmentPicker(atlas: Atlas, edit segment: Draft<SegmentId>) {
 // Only for an editor. `replacing` is the id of the closure that's being edited.
 pub view Effects(closure: Draft<Closure?>, replacing: Text? = none) {
   if closure.segment.value() is some(segment) and closure.first_day.value() is some(first_day) {
-    <Forecast segment={segment} first_day={first_day} replacing={replacing}/>
+    <Forecast
+      segment={segment}
+      first_day={first_day}
+      last_day={closure.last_day.value()}
+      replacing={replacing}
+    />
   }
 }
 
-view Forecast(segment: Text, first_day: time.Date, replacing: Text?) {
-  live forecast = Server.effects.of_closing(segment, first_day, replacing)
+view Forecast(segment: Text, first_day: time.Date, last_day: time.Date?, replacing: Text?) {
+  live forecast = Server.effects.of_closing(segment, first_day, last_day, replacing)
 
   if @forecast is some(forecast) {
     <div class="card stack effects">
       <h3>"What this does to the guides on {locale.date(forecast.day)}"</h3>
       if forecast.effects.is_empty() {
-        <p class="muted">"Nothing. No route would use this segment that day."</p>
+        <p class="muted">"Nothing. No walk has to change that day."</p>
       }
       <ul class="list">
         for effect in forecast.effects {
