@@ -119,6 +119,19 @@ test "raising a route's grade lets it take a harder, shorter detour" with test_t
   })
 }
 
+test "a harder segment that's taken by mistake and removed doesn't regrade the route"
+    with test_tabs {
+  play(() => {
+    tab = editor_of_sample().open_tab("/routes/riverside/edit")
+    tab.click("Remove stop 3 and those after it")
+    tab.click("Take Mill Gorge")
+    tab.click("Remove stop 3 and those after it")
+    tab.click("Take Mill Bridge")
+    tab.click("Save route")
+    expect tab.texts(css(".stretch.detour strong")) == ["Weir Path", "Willow Bank"]
+  })
+}
+
 test "a second editor's save doesn't undo the first's" with test_tabs {
   play(() => {
     editor = editor_of_sample()
