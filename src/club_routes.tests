@@ -1,6 +1,7 @@
+import random
 import test_tabs { css }
 import server/scenarios
-import ../share/trail { Junction, Segment }
+import ../share/trail { Grade, Junction, Segment }
 import ./account { joined, signed_in }
 import ./junctions
 import ./main { play }
@@ -129,6 +130,33 @@ test "a harder segment that's taken by mistake and removed doesn't regrade the r
     tab.click("Take Mill Bridge")
     tab.click("Save route")
     expect tab.texts(css(".stretch.detour strong")) == ["Weir Path", "Willow Bank"]
+  })
+}
+
+test "however a route is built, its grade only leaves the editor's for a segment that's in it"
+    with test_tabs {
+  var rng = random.new(u32(each(0..4)))
+  play(() => {
+    (tab, field) = (editor_of_sample().open_tab("/new-route"), "Grade, which also limits detours")
+    tab.type("Start", "Heron Tarn")
+    var own = Grade.easy
+    for _ in 0..25 {
+      (ways, stops) = (tab.texts(css(".ways-on b")), tab.count(css(".chosen-legs li")))
+      match rng.below(6) {
+        0 => {
+          others = Grade.all.filter(grade => grade.name != tab.value(field))
+          own = others[rng.below(others.size)]
+          tab.type(field, own.label)
+          continue
+        }
+        1 | 2 if stops > 0 => tab.click("Remove stop {2 + rng.below(stops)} and those after it")
+        else => tab.click("Take {ways[rng.below(ways.size)]}")
+      }
+
+      grade = Grade.from_name(tab.value(field)) else panic("it's a grade")
+      in_route = tab.texts(css(".chosen-legs .grade"))
+      expect grade == own or (own.is_within(grade) and in_route.has(grade.label))
+    }
   })
 }
 
