@@ -6,6 +6,7 @@ import widgets/dialog
 import ../../share/atlas { Atlas }
 import ../../share/profile
 import ../../share/route { Route }
+import ../../share/trail { Grade }
 import ../../share/walk { Leg }
 import ../../src/club_routes
 import ../../src/network
@@ -69,11 +70,26 @@ view RouteForm(atlas: Atlas, id: Text?, saved: Route?) {
   live legs = legs_so_far(atlas, @start, @draft.chain.map(part => part.text()))
   live end = @legs.last()?.to else @start
 
+  // What the grade was before a segment raised it.
+  var own_grade: Grade? = none
+
+  // The grade also limits detours, so it's only raised for as long as a segment needs that.
+  fn fit_grade() {
+    own = @own_grade else @draft.grade.value() else :easy
+    hardest = @legs.map(leg => leg.grade).max_by(grade => Int(grade)) else own
+    @own_grade = if hardest.is_within(own) { none } else { some(own) }
+    @draft.grade.set(if hardest.is_within(own) { own } else { hardest })
+  }
+
   fn go_on(segment_id: Text) {
     @draft.chain.truncate(@legs.size)
     @draft.chain.push(Draft.of(segment_id))
-    grade = atlas.segment(segment_id).grade
-    if not grade.is_within(@draft.grade.value() else :easy) { @draft.grade.set(grade) }
+    fit_grade()
+  }
+
+  fn cut(size: Size) {
+    @draft.chain.truncate(size)
+    fit_grade()
   }
 
   <div class="beside">
@@ -97,12 +113,16 @@ view RouteForm(atlas: Atlas, id: Text?, saved: Route?) {
           label="Start"
           atlas={atlas}
           value={edit @draft.start}
-          on.change={@draft.chain.clear()}
+          on.change={cut(0)}
         />
-        <GradeField label="Grade, which also limits detours" value={edit @draft.grade}/>
+        <GradeField
+          label="Grade, which also limits detours"
+          value={edit @draft.grade}
+          on.change={@own_grade = none}
+        />
       </div>
       <div class="stack" tabindex="-1" form-part={edit @draft.chain}>
-        <ChosenLegs atlas={atlas} legs={@legs} on.cut={@draft.chain.truncate(value)}/>
+        <ChosenLegs atlas={atlas} legs={@legs} on.cut={cut(value)}/>
         if atlas.junctions.has(@end) {
           <WaysOn atlas={atlas} junction={@end} on.choose={go_on(value)}/>
         }
