@@ -1,6 +1,6 @@
 import random
-import test_tabs { css }
-import server/scenarios
+import test_tabs { BrowserTab, css }
+import server/scenarios { TestClient }
 import ../share/trail { Grade, Junction, Segment }
 import ./account { joined, signed_in }
 import ./junctions
@@ -157,6 +157,38 @@ test "however a route is built, its grade only leaves the editor's for a segment
       in_route = tab.texts(css(".chosen-legs .grade"))
       expect grade == own or (own.is_within(grade) and in_route.has(grade.label))
     }
+  })
+}
+
+fn begin_route(editor: TestClient) -> BrowserTab {
+  tab = editor.open_tab("/new-route")
+  tab.type("Name", "To the Tarn")
+  tab.type("Start", "Abbey Halt")
+  for name in ["Abbey Drive", "Falls Walk", "Beck Side"] { tab.click("Take {name}") }
+  tab
+}
+
+fn expect_to_save_as_begun(tab: BrowserTab) {
+  expect tab.count(css(".chosen-legs li")) == 3
+  tab.click("Save route")
+  expect tab.texts(css("h1")) == ["To the Tarn"] and tab.texts(css("hgroup .grade")) == ["Moderate"]
+  expect tab.texts(css(".stretch strong")) == ["Abbey Drive", "Falls Walk", "Beck Side"]
+}
+
+test "a route that's being built lasts through a reload, or a look at another screen"
+    with test_tabs {
+  play(() => {
+    tab = begin_route(editor_of_sample())
+    if each(true, false) {
+      tab.reload()
+    } else {
+      tab.click("Network")
+      tab.back()
+    }
+
+    expect_to_save_as_begun(tab)
+    tab.visit("/new-route")
+    expect tab.value("Name") == "" and tab.count(css(".chosen-legs li")) == 0
   })
 }
 
