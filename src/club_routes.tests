@@ -192,6 +192,18 @@ test "a route that's being built lasts through a reload, or a look at another sc
   })
 }
 
+test "an edit of a route lasts through a reload, until it's canceled" with test_tabs {
+  play(() => {
+    tab = editor_of_sample().open_tab("/routes/riverside/edit")
+    tab.click("Remove stop 5 and those after it")
+    tab.reload()
+    expect tab.count(css(".chosen-legs li")) == 3
+    tab.click("Cancel")
+    tab.click("Edit")
+    expect tab.count(css(".chosen-legs li")) == 4
+  })
+}
+
 test "a second editor's save doesn't undo the first's" with test_tabs {
   play(() => {
     editor = editor_of_sample()

@@ -1,5 +1,6 @@
 // What the screens share.
 import avatar { Avatar }
+import drafts
 import icons { Icon }
 import router
 import widgets/dialog
@@ -59,6 +60,7 @@ pub view Shell(children: view()) in Layout {
         }
       </div>
     </header>
+    <drafts.UnsavedDrafts/>
     children()
   </div>
 }

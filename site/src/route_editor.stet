@@ -1,5 +1,6 @@
 // Where an editor names a route, grades it and chains its segments.
 import calls
+import drafts
 import editing { Draft }
 import router
 import widgets/dialog
@@ -106,6 +107,8 @@ view RouteForm(atlas: Atlas, id: Text?, saved: Route?) {
         }
       }
     >
+      // The page keeps what's in a field by itself, but not a chain.
+      <drafts.Autosave name="route"/>
       <Field label="Name" value={edit @draft.name} required/>
       <div><label>"Description" <textarea value={edit @draft.summary}></textarea></label></div>
       <div class="fields">
@@ -130,7 +133,10 @@ view RouteForm(atlas: Atlas, id: Text?, saved: Route?) {
       <footer>
         <button
           type="button"
-          on.click={router.push(if id is some(known) { "/routes/{known}" } else { "/" })}
+          on.click={
+            form.reset()
+            router.push(if id is some(known) { "/routes/{known}" } else { "/" })
+          }
         >
           "Cancel"
         </button>
