@@ -192,6 +192,15 @@ test "a route that's being built lasts through a reload, or a look at another sc
   })
 }
 
+test "a route's stops come back if its start is changed by mistake and put back" with test_tabs {
+  play(() => {
+    tab = begin_route(editor_of_sample())
+    tab.type("Start", "Old Mill")
+    tab.type("Start", "Abbey Halt")
+    expect_to_save_as_begun(tab)
+  })
+}
+
 test "an edit of a route lasts through a reload, until it's canceled" with test_tabs {
   play(() => {
     tab = editor_of_sample().open_tab("/routes/riverside/edit")
