@@ -201,6 +201,24 @@ test "a route's stops come back if its start is changed by mistake and put back"
   })
 }
 
+test "no choice in the route's form, once it's undone, has cost the editor anything"
+    with test_tabs {
+  play(() => {
+    tab = begin_route(editor_of_sample())
+    choices = [("Start", "Abbey Halt"), ("Grade, which also limits detours", "Moderate")]
+    expect tab.count(css("form select")) == choices.size
+    for (field, chosen) in choices {
+      for option in tab.texts(css("form select:has(option[value={tab.value(field)}]) option")) {
+        tab.type(field, option)
+      }
+
+      tab.type(field, chosen)
+    }
+
+    expect_to_save_as_begun(tab)
+  })
+}
+
 test "an edit of a route lasts through a reload, until it's canceled" with test_tabs {
   play(() => {
     tab = editor_of_sample().open_tab("/routes/riverside/edit")
