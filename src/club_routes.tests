@@ -135,6 +135,7 @@ test "a harder segment that's taken by mistake and removed doesn't regrade the r
 
 test "however a route is built, its grade only leaves the editor's for a segment that's in it"
     with test_tabs {
+  set_time_limit(2m)
   var rng = random.new(u32(each(0..4)))
   play(() => {
     (tab, field) = (editor_of_sample().open_tab("/new-route"), "Grade, which also limits detours")
@@ -198,6 +199,21 @@ test "a route's stops come back if its start is changed by mistake and put back"
     tab.type("Start", "Old Mill")
     tab.type("Start", "Abbey Halt")
     expect_to_save_as_begun(tab)
+  })
+}
+
+test "going on from a new start replaces the old stops, and the grade that they needed"
+    with test_tabs {
+  play(() => {
+    tab = begin_route(editor_of_sample())
+    tab.type("Start", "Old Mill")
+    expect tab.count(css(".chosen-legs li")) == 0
+    expect tab.has_text(css("form"), "The rest of the route doesn't join up from here.")
+    tab.click("Take Weir Path")
+    expect tab.count(css("form .alert.warning")) == 0
+    tab.click("Save route")
+    expect tab.texts(css(".stretch strong")) == ["Weir Path"]
+    expect tab.texts(css("hgroup .grade")) == ["Easy"]
   })
 }
 

@@ -11,7 +11,8 @@ pub fn ways_on(atlas: Atlas, junction: Str) -> List<Leg> {
   legs.sorted_by(leg => Text(atlas.segment(leg.segment).name))
 }
 
-// The chain's legs, as far as they join up. They may not, if another editor has moved a segment.
+// The chain's legs, as far as they join up. They may not, if the start has been changed or another
+// editor has moved a segment.
 pub fn legs_so_far(atlas: Atlas, start: Str, chain: [Text]) -> List<Leg> {
   for size in reverse 1..=chain.size {
     if route.follow(start, chain[..size], atlas.segments) is some(legs) { return legs }

@@ -3,11 +3,11 @@ import locale
 import ../../share/atlas { Atlas }
 import ../../share/trail { JunctionId }
 
-pub view JunctionField(label: Str, atlas: Atlas, edit value: Draft<JunctionId>, on.change) {
+pub view JunctionField(label: Str, atlas: Atlas, edit value: Draft<JunctionId>) {
   <div>
     <label>
       {label}
-      <select value={edit @value} required on.change={on.change()}>
+      <select value={edit @value} required>
         <option value="">"Choose…"</option>
         for id in ids_by_name(atlas) { <option value={id}>{atlas.junction_name(id)}</option> }
       </select>

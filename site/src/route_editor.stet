@@ -112,12 +112,7 @@ view RouteForm(atlas: Atlas, id: Text?, saved: Route?) {
       <Field label="Name" value={edit @draft.name} required/>
       <div><label>"Description" <textarea value={edit @draft.summary}></textarea></label></div>
       <div class="fields">
-        <JunctionField
-          label="Start"
-          atlas={atlas}
-          value={edit @draft.start}
-          on.change={cut(0)}
-        />
+        <JunctionField label="Start" atlas={atlas} value={edit @draft.start}/>
         <GradeField
           label="Grade, which also limits detours"
           value={edit @draft.grade}
@@ -126,6 +121,11 @@ view RouteForm(atlas: Atlas, id: Text?, saved: Route?) {
       </div>
       <div class="stack" tabindex="-1" form-part={edit @draft.chain}>
         <ChosenLegs atlas={atlas} legs={@legs} on.cut={cut(value)}/>
+        if @draft.chain.size > @legs.size {
+          <p class="alert warning" role="status">
+            "The rest of the route doesn't join up from here. Put its start back if you changed that, or choose where to go next to replace it."
+          </p>
+        }
         if atlas.junctions.has(@end) {
           <WaysOn atlas={atlas} junction={@end} on.choose={go_on(value)}/>
         }
