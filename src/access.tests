@@ -1,5 +1,5 @@
 import server/access_test { Customer }
-import server/scenarios { anonymous }
+import server/scenarios { anonymous, wait }
 import server/two_worlds
 import ../share/closure { Closure, Reason }
 import ./account { joined, signed_in }
@@ -65,6 +65,27 @@ test "only its reporter and the editors can tell what the reply to a report was"
       () => editor.post_call(Server.reports.accept(id, "Stay off it next time.", landslip())),
     )
     _ = bo.post_call(Server.reports.one(id))
+    _ = bo.send(Server.guides.guide("riverside", :forward, landslip().first_day))
+  })
+}
+
+// Someone who knows who was on the path at that time could tell who the reporter was.
+test "an accepted report's closure doesn't show when the report was sent" with scenarios {
+  set_time_limit(5m)
+  two_worlds.run(play, worlds => {
+    (editor, ann, bo) = (editor_of_sample(), joined("ann"), joined("bo"))
+    sending = Server.reports.send(landslip())
+    _ = worlds.secretly_either(
+      owner: ann,
+      outsiders: [bo, anonymous()],
+      () => {
+        wait(1m)
+        ann.post_call(sending)
+      },
+      () => ann.post_call(sending),
+    )
+    id = editor.send(Server.reports.inbox()).waiting[0].id
+    editor.send(Server.reports.accept(id, "", landslip()))
     _ = bo.send(Server.guides.guide("riverside", :forward, landslip().first_day))
   })
 }
