@@ -1,8 +1,9 @@
 // Proofs that a reply doesn't depend on a report. Each makes a reply, changes the reports, and
 // makes it again. Nothing calls them, and main.stet imports this file so that they're proved.
 import time { Date }
-import server/backend { Now, ServerZone, User }
+import server/backend { Now, ServerZone, Staff, Tx, User }
 import server/private_rows { Private }
+import ../share/closure { Closure }
 import ../share/route { Direction }
 import ./access
 import ./closures
@@ -83,4 +84,27 @@ pub fn others_reports_stay_hidden(
   file(edit db, filed)
   after = outcome(() => reports.one(user, db, asked_id))
   proof_only(identical(before, after))
+}
+
+// Accepting a report saves the very closure that the editor could have added with no report, id and
+// all. So the walkers do get it, and it tells them nothing about the report.
+pub fn accepting_is_like_adding(
+  staff: Staff,
+  edit db: State,
+  edit tx: Tx,
+  zone: ServerZone,
+  id: Text,
+  reply: reports.Reply,
+  closure: Closure,
+) -> ProofOnly<Bool> fails nothing {
+  claim result
+
+  var added = copy db, other_tx = copy tx
+  reports.accept(staff, edit db, edit tx, zone, id, reply, closure) catch _ {
+    return proof_only(true)
+  }
+
+  // allow(lost-edit): The copies are only compared.
+  closures.add(staff, edit added, edit other_tx, zone, closure) catch _ { return proof_only(false) }
+  proof_only(identical(db.closures, added.closures))
 }
