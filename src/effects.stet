@@ -39,13 +39,14 @@ pub fn forecast(db: State, segment: Str, day: Date, last_day: Date?, replacing: 
   // An editor records a path that has reopened by giving its closure a last day that has passed.
   is_closing = day <= (last_day else day)
   var after = copy without
-  if is_closing { after.closures.push(Closure { segment: id, first_day: day, reason: "Proposed" }) }
+  if is_closing {
+    after.closures.push(Closure { segment: id, first_day: day, reason: "Proposed" })
+  }
 
   effects = db.routes.all().values().filter_map(route => {
     was = without.offer(route, :forward, day)
     is_blocked = is_closing and was is some(plan) and plan.legs.any(leg => leg.segment == id)
-    is_affected =
-      is_blocked or (replacing is not none and saved.offer(route, :forward, day) != was)
+    is_affected = is_blocked or (replacing is not none and saved.offer(route, :forward, day) != was)
     if not is_affected { return none }
     offer = after.offer(route, :forward, day)
     Effect {

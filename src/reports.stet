@@ -1,5 +1,6 @@
 // Members report closures, and an editor accepts or declines each one. A report never changes once
-// it's sent, and accepting it adds a closure under the same id.
+// it's sent, and accepting it adds a closure. That has an id of its own, since an id shows when it
+// was made.
 import calls
 import server/backend { ServerZone, Staff, Tx, User }
 import server/private_rows { Private }
@@ -99,7 +100,7 @@ export mutation accept(
   check_is_waiting(db, id)
   closures.check_can_begin(db, closure, calendar.today(tx.now, zone))
   db.decisions.insert(id, Decision { is_accepted: true, reply })
-  db.closures.insert(id, closure)
+  db.closures.insert(tx.new_id(), closure)
 }
 
 export mutation decline(_: Staff, edit db: State, id: Text, reply: Reply) {

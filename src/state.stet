@@ -150,11 +150,11 @@ pub State is saved_state.Stored {
     kept_decisions = tx.keeps_rule("a report is decided once, by an editor", decided_once)
     proved require kept_decisions
 
-    only_accepted = closures.all_changes(before.closures, (id, _, _) => {
-      not reports.has(id) or decisions.get(id)?.is_accepted == true
-    })
-
-    tx.guard_rule("a report only becomes a closure if it's accepted", only_accepted)
+    none_is_declined =
+      decisions.all_changes(before.decisions, (_, _, now) => now?.is_accepted == true)
+    kept_declined =
+      tx.keeps_rule("declining a report changes no guide", none_is_declined or guides_are_untouched)
+    proved require kept_declined
   }
 
   // These are true of all the rows. They're checked after every change, and when a new release

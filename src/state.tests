@@ -113,10 +113,10 @@ test "a report is decided once, by an editor" {
   expect not is_allowed("ed", db => db.decisions.remove("declined"))
 }
 
-test "a report only becomes a closure if it's accepted" {
-  expect not is_allowed("ed", db => db.closures.put(each("waiting", "declined"), flood))
-  expect is_allowed("ed", db => {
-    db.decisions.put("waiting", approval)
-    db.closures.put("waiting", flood)
+test "declining a report changes no guide" {
+  (decision, key) = (each(approval, refusal), each("waiting", "new"))
+  expect decision.is_accepted == is_allowed("ed", db => {
+    db.decisions.put("waiting", decision)
+    db.closures.put(key, flood)
   })
 }
