@@ -1,9 +1,11 @@
 // The figures here were worked out by hand from sample.json.
-import calls { Seen }
+import calls { Edit, Seen }
 import test_tabs { css }
 import server/scenarios { anonymous, becomes_true, kill, start }
 import ../share/closure { Closure }
+import ../share/route { Summary }
 import ./account { signed_in }
+import ./club_routes
 import ./main { play }
 import ./sample { editor_of_sample, march }
 
@@ -254,6 +256,23 @@ test "no screen is wider than a phone" with test_tabs {
     tab.visit(
       each("/", "/routes/skyline", "/routes/skyline/edit", "/closures", "/closures/new", "/network")
     )
+    expect not tab.overflows_horizontally(css("html"))
+  })
+}
+
+test "a link in a route's description doesn't make its guide wider than a phone" with test_tabs {
+  play(() => {
+    editor = editor_of_sample()
+    saved = editor.send(Server.club_routes.to_edit("riverside"))
+    summary =
+      Summary("Trains: https://example.com/timetables/AbbeyHalt_SummerSundaysAndHolidays.pdf")
+    _ = editor.send(Server.club_routes.update("riverside", Edit.of(saved, Route {
+      ..saved,
+      summary,
+    })))
+
+    tab = anonymous().open_tab("/routes/riverside")
+    tab.resize(360, 740)
     expect not tab.overflows_horizontally(css("html"))
   })
 }
