@@ -1,13 +1,16 @@
 // The figures here were worked out by hand from sample.json.
 import calls { Edit, Seen }
 import test_tabs { css }
-import server/scenarios { anonymous, becomes_true, kill, start }
+import server/scenarios { TestClient, anonymous, becomes_true, kill, start }
 import ../share/closure { Closure }
 import ../share/route { Summary }
+import ../share/trail { Junction, Name, Segment }
 import ./account { signed_in }
 import ./club_routes
+import ./junctions
 import ./main { play }
 import ./sample { editor_of_sample, march }
+import ./segments
 
 with scenarios
 
@@ -274,6 +277,46 @@ test "a link in a route's description doesn't make its guide wider than a phone"
     tab = anonymous().open_tab("/routes/riverside")
     tab.resize(360, 740)
     expect not tab.overflows_horizontally(css("html"))
+  })
+}
+
+// Gives each junction, segment and route a name of the greatest length, with nowhere to break it.
+fn lengthen_names(editor: TestClient) {
+  atlas = editor.send(Server.network.atlas())
+  for id, was in atlas.junctions {
+    now = Junction { ..was, name: Name(id.pad_end(80, 'x')) }
+    _ = editor.send(Server.junctions.update(id, Edit.of(was, now)))
+  }
+
+  for id, was in atlas.segments {
+    now = Segment { ..was, name: Name(id.pad_end(80, 'x')) }
+    _ = editor.send(Server.segments.update(id, Edit.of(was, now)))
+  }
+
+  for card in editor.send(Server.guides.list(none)).cards {
+    (id, was) = (card.heading.id, editor.send(Server.club_routes.to_edit(card.heading.id)))
+    now = Route { ..was, name: Name(id.pad_end(80, 'x')) }
+    _ = editor.send(Server.club_routes.update(id, Edit.of(was, now)))
+  }
+}
+
+test "no screen is wider than a phone, however long the names are" with test_tabs {
+  play(() => {
+    editor = editor_of_sample()
+    lengthen_names(editor)
+    tab = editor.open_tab("/")
+    tab.resize(360, 740)
+    screens = [
+      "/", "/routes/riverside", "/routes/riverside/edit", "/closures", "/closures/mill-bridge/edit",
+      "/network", "/network/segments/mill-lane", "/reports/new",
+    ]
+
+    too_wide = screens.filter(screen => {
+      tab.visit(screen)
+      tab.overflows_horizontally(css("html"))
+    })
+
+    expect too_wide == []
   })
 }
 
