@@ -13,6 +13,10 @@
 h2, h3 { font-family: var(--font-heading) }
 h2 { font-size: 1.3rem }
 .card p, .alert p, form p, li p { margin-block: 0 }
+/* What people type may have nowhere to break, as a link hasn't. */
+:is(h1, h2, h3, p, label, .list, .segmented button, .stretch, .ways-on) { overflow-wrap: anywhere }
+.segmented { max-width: 100% }
+.segmented button { flex: auto; height: auto; white-space: normal }
 .brand { font-family: var(--font-heading); font-size: 1.15rem }
 nav .badge { border-radius: 1rem; background: var(--closed); color: var(--background) }
 .narrow form.card { max-width: none }
