@@ -247,6 +247,19 @@ test "an edit of a route lasts through a reload, until it's canceled" with test_
   })
 }
 
+test "a draft that's discarded leaves no grade behind" with test_tabs {
+  play(() => {
+    (tab, field) = (begin_route(editor_of_sample()), "Grade, which also limits detours")
+    tab.reload()
+    tab.click("Take Tarn Screes")
+    tab.click("Discard")
+    tab.click("Discard them all")
+    tab.type("Start", "Abbey Halt")
+    tab.click("Take Abbey Drive")
+    expect tab.value(field) == "easy"
+  })
+}
+
 test "a second editor's save doesn't undo the first's" with test_tabs {
   play(() => {
     editor = editor_of_sample()
