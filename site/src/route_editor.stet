@@ -65,21 +65,26 @@ view EditRouteScreen(id: Text) at "/routes/{id}/edit" in Shell {
   </main>
 }
 
+// What the form last did to the grade. It no longer counts once something else has changed that, as
+// a discarded draft or another editor may.
+data Raise { from: Grade, to: Grade }
+
 view RouteForm(atlas: Atlas, id: Text?, saved: Route?) {
   var draft = Draft.of(saved)
   live start = @draft.start.text()
   live legs = legs_so_far(atlas, @start, @draft.chain.map(part => part.text()))
   live end = @legs.last()?.to else @start
 
-  // What the grade was before a segment raised it.
-  var own_grade: Grade? = none
+  var raise: Raise? = none
 
   // The grade also limits detours, so it's only raised for as long as a segment needs that.
   fn fit_grade() {
-    own = @own_grade else @draft.grade.value() else :easy
-    hardest = @legs.map(leg => leg.grade).max_by(grade => Int(grade)) else own
-    @own_grade = if hardest.is_within(own) { none } else { some(own) }
-    @draft.grade.set(if hardest.is_within(own) { own } else { hardest })
+    shown = @draft.grade.value() else :easy
+    own = if @raise is some(last) and last.to == shown { last.from } else { shown }
+    needed = @legs.map(leg => leg.grade).max_by(grade => Int(grade)) else own
+    fitted = if needed.is_within(own) { own } else { needed }
+    @raise = Raise { from: own, to: fitted }
+    @draft.grade.set(fitted)
   }
 
   fn go_on(segment_id: Text) {
@@ -116,7 +121,7 @@ view RouteForm(atlas: Atlas, id: Text?, saved: Route?) {
         <GradeField
           label="Grade, which also limits detours"
           value={edit @draft.grade}
-          on.change={@own_grade = none}
+          on.change={@raise = none}
         />
       </div>
       <div class="stack" tabindex="-1" form-part={edit @draft.chain}>
