@@ -18,6 +18,9 @@ import ./state { State }
 // What's the same on every day. `start` and `finish` are for walking it forward.
 pub data Heading { id: Text, name: Text, summary: Text, grade: Grade, start: Text, finish: Text }
 
+// A walker goes by the grade that they're shown, so it has to be the one that limits the detours.
+spec fn Heading.is_of(self, saved: Route) -> Bool { @name == saved.name and @grade == saved.grade }
+
 // The figures are the day's. A route that's closed has none.
 pub data Card {
   heading: Heading,
@@ -44,6 +47,7 @@ export query list(
   claim if succeeds {
     every it in result.cards {
       db.routes.row(it.heading.id) is some(saved)
+        and it.heading.is_of(saved)
         and it.shows(network.ground_of(db).offer(saved, :forward, result.day), network.atlas_of(db))
     }
   }
@@ -62,7 +66,7 @@ export query list(
 }
 
 fn card(id: Str, route: Route, offer: Plan?, atlas: Atlas) -> Card {
-  claim result.heading.id == id and result.shows(offer, atlas)
+  claim result.heading.id == id and result.heading.is_of(route) and result.shows(offer, atlas)
 
   Card {
     heading: heading(id, route, atlas),
@@ -78,7 +82,7 @@ spec fn Card.shows(self, offer: Plan?, atlas: Atlas) -> Bool {
     some(plan) => @totals == walk.totals(plan.legs)
       and @profile == profile.of(plan.legs, atlas)
       and @missed == itinerary.missed(plan, atlas)
-    none => @totals is none
+    none => @totals is none and @profile.is_empty() and @missed.is_empty()
   }
 }
 
@@ -133,6 +137,12 @@ export query guide(
 
   claim if succeeds {
     result.today == zone.to_local(now).date and result.day == (date else result.today)
+  }
+
+  // The rest would all hold of a server that refused every guide.
+  claim fails == (db.routes.row(id) is none)
+  claim if succeeds {
+    db.routes.row(id) is some(saved) and result.heading.is_of(saved)
   }
 
   // It begins and ends where the saved route does, in the direction that was asked for.
