@@ -5,6 +5,18 @@
   is counted in stops, and the foot is one. So with Summit Ridge and Miners' Rake closed, Grey Pike
   goes up Tarn Screes to Raven Col and straight back down. The other answer would count a summit that
   can't be reached as wholly lost, and go by Heron Tarn alone.
+- **Should a top or a sight that a route only passes through be kept too?** Today "a summit" is only
+  a part that the route goes to and comes back from. So with Eagle Edge closed, The Skyline misses
+  Grey Pike though Summit Ridge is open. With Mill Bridge, Willow Bank and Beech Wood closed, Heron
+  Tarn Round never gets to the tarn. Both say "Detour", and name what's missed. The other answer
+  would have an editor mark a route's sights, and keep those first, or else say "Cut short".
+- **Should an editor see who really sent a report?** Today they see only the name that the member
+  chose, and two members may share one. So a stranger who joins as "Admin", or as a trusted member,
+  is shown as them. The other answer would show editors the reporter's email address beside it.
+- **Should an editor's forecast cover all of a closure's days?** Today it's for one day, which it
+  names. So closing Beck Side in the sample lists only Grey Pike, though it also changes The
+  Skyline's detour once Eagle Edge shuts. The other answer would add each later day on which the
+  closures change, and take that many times as long.
 
 ## Rules that must always hold
 Who may do what:
@@ -30,7 +42,7 @@ Reports:
 
 6. A member's report changes no guide until an editor accepts it.
 7. Only its reporter and the editors can read a report.
-8. Nobody can send or withdraw a report in someone else's name, or reword one that has been sent.
+8. Nobody can send or withdraw a report for another account, or reword one that has been sent.
 9. A report is decided once, by an editor.
 
 The network:
@@ -74,6 +86,12 @@ Everything else:
 - A route may pass a junction or a segment more than once, and has up to 200 segments.
 - A segment can't be moved or regraded if that would break a route, or make it harder than its
   grade. The editor has to change the route first. Removing a segment removes its closures.
+- A route's form raises its grade for a harder segment, and puts it back if that's removed. After a
+  reload, the raised grade counts as the editor's own.
+- A route that's being built or edited stays on the editor's device until it's saved or canceled.
+  Changing its start only replaces its stops once the editor goes on from there.
+- An editor's forecast is for a closure's first day, or today if that has passed. It includes any
+  route that reopens because a closure is ended or moved.
 - No two junctions, segments or routes share a name, whatever its capitals.
 - Totals add up the climb and descent that were entered for each segment. The height chart goes by
   the junctions' heights, with one top or dip between each two. A segment's form warns if the two
@@ -82,5 +100,6 @@ Everything else:
 - A closure that's already over can't be reported, accepted or added. A past day's guide can be read,
   with a warning, and goes by the closures as they're recorded now.
 - An editor may correct a report's segment, days and wording as they accept it. The closure is then
-  public, without the reporter's name.
+  public, without the reporter's name or the time of the report.
+- Only the Accept and Decline buttons decide a report. Enter in a field does nothing.
 - A member may have 20 reports waiting. The list of reports shows the newest 50 that were decided.

@@ -1,6 +1,6 @@
 # Trail Guides
 
-A hiking club's route guides, built from shared trail segments. Walkers pick a route, a direction and a day, and get directions, totals, a map and a height chart, with the shortest suitable detour round any closure. Members report closures. Editors keep the network, and see what a report would do to each route before they accept it. NOTES.md has the rules, and a question that's still open.
+A hiking club's route guides, built from shared trail segments. Walkers pick a route, a direction and a day, and get directions, totals, a map and a height chart, with the shortest suitable detour round any closure. Members report closures. Editors keep the network, and see what a report would do to each route on its first day before they accept it. NOTES.md has the rules, and the questions that are still open.
 
     ADMIN_EMAIL=you@example.com ADMIN_PASSWORD=a-long-password stet run --watch
 
@@ -11,6 +11,7 @@ Anyone can read the guides, and anyone can join with a code that's mailed to the
 ## What's proved
 `stet prove` shows these for every network, route and day. Of the guide that's sent, against the saved rows:
 
+- It's only refused if there's no such route, and it has the route's own name and grade.
 - Its steps are one unbroken walk from the route's start to its finish, or the other way if it's reversed.
 - No step is on a segment that's closed that day. Each is either part of the route, or a detour that's no harder than the route's grade.
 - Each step has the name, figures and directions that were entered for the way that it's walked. The totals, and each distance so far, are the sums of the steps.
@@ -19,7 +20,7 @@ Anyone can read the guides, and anyone can join with a code that's mailed to the
 
 Of the list and the outlook:
 
-- Every route is in the list, with the standing, totals, height line and missed junctions of its forward guide for that day.
+- Every route is in the list, with its name and grade, and the standing, totals, height line and missed junctions of its forward guide for that day.
 - Each day of an outlook has the standing of that day's guide, in either direction.
 
 Of the choice of detours, on a route of any shape with any number of closures:
@@ -30,29 +31,30 @@ Of the choice of detours, on a route of any shape with any number of closures:
 - No detour crosses or borrows the rest of the route if some set that keeps off it loses no summit or loop. On a line, whose own segments are within its grade, none ever does.
 - On a line or a plain circuit, a detour that doesn't cross or borrow never gets to a junction of the route outside the part that it replaces.
 
-What's allowed is defined in src/planning/bypasses.stet. On a route that crosses itself, the proofs take the code's word for what "the rest of the route" is, so that's only tested. It has no bearing on whether a route is closed, or on how much of a summit or a loop is lost.
+A summit or a loop here is a part from which the route comes back to the same junction. Nothing is proved about keeping a top that it only passes over. What's allowed is defined in src/planning/bypasses.stet. On a route that crosses itself, the proofs take the code's word for what "the rest of the route" is, so that's only tested. It has no bearing on whether a route is closed, or on how much of a summit or a loop is lost.
 
 Of every change that the server can make:
 
-- Only an editor can change a junction, a segment, a route or a closure, and sending or withdrawing a report changes none of them.
+- Only an editor can change a junction, a segment, a route or a closure, and sending, withdrawing or declining a report changes none of them.
 - A report is never reworded, and is only sent or withdrawn by its reporter. It's decided once, by an editor.
 
 Of reports:
 
-- No guide, and nothing in the list of routes, depends on a report or on a decision. They go by the closure that accepting one adds.
+- No guide, and nothing in the list of routes, depends on a report or on a decision.
+- Accepting one saves just the closure that the editor could have added with no report. That this has the segment and days that they entered is only tested.
 - Only one function can open a saved report, and it does so just for its reporter or an editor. A member who asks for a report by its id gets the same reply whatever other people have reported, or been told.
 
 The proofs stop at the server's replies, and so don't cover the page. They take the word of Stet's store and sign-in, and say nothing about timing, or about a call that panics or doesn't end.
 
 ## What's checked on every change
-Nothing is saved that would leave a route with a gap or a segment above its grade, a segment without its junctions, a closure without its segment, or a report as a closure without its being accepted. Nor can a member set someone else's name.
+Nothing is saved that would leave a route with a gap or a segment above its grade, a segment without its junctions, or a closure without its segment. Nor can a member set someone else's name.
 
 So it's this check, and not a proof, that keeps a route's own segments within its grade.
 
 ## What's only tested
 - **The rules for detours, as NOTES.md words them.** A slow planner that shares no code with the real one tries every set of detours on drawn lines, circuits, loops and routes that turn back, with up to three closures. Other drawn tests check that a walker passes no stop twice on a line, or on a circuit that needn't borrow, and gets to a summit or the far end of a route there and back if that can be reached. They also check that a route between two places is only closed if nothing joins them, and a circuit only if none of its stops has another way in.
-- **The rest of a guide,** on drawn networks: its heading, its notes on each detour, the junctions that it says are missed, the junctions on its height line, and whether it's called "Detour" or "Cut short". So are the outlook's 14 days, and what an editor is shown of a closure's effects.
-- That nobody else can tell from any other reply, such as their own list of reports, that a report was sent or what the editor answered.
+- **The rest of a guide,** on drawn networks: the ends in its heading, its notes on each detour, the junctions that it says are missed, the junctions on its height line, and whether it's called "Detour" or "Cut short". So are the outlook's 14 days, and what an editor is shown of the effects of adding, moving or ending a closure.
+- That nobody else can tell from any other reply, such as their own list of reports, that a report was sent, when it was, or what the editor answered.
 - The closures that a guide lists, walking times, unique names, the limit on waiting reports, and everything on the page. These have examples.
 - People acting at once, screens that are out of date, lost replies and crashes.
 - Size. test/large_network.py runs 760 segments, 43 routes and 31 closures through the built server. On the machine where it was last measured, the list took 0.15 s and the slowest guide 0.6 s.
@@ -66,7 +68,7 @@ Run the tests with `stet test --scripts`.
 - share/ has the types and sums that both sides use.
 - site/ is the page, which starts in site/src/app.stet.
 
-The page uses Stet's look, data_table, zoomable, dialog, tabs, toasts and icons. It leaves two parts that might have fitted. A route isn't built with extra/sortable, since nearly any new order would break its chain. Junctions and segments are picked from a plain select or the map, since combobox's SelectField edits an optional text, and these fields are required and have types of their own.
+The page uses Stet's look, data_table, zoomable, dialog, tabs, toasts, drafts and icons. It leaves two parts that might have fitted. A route isn't built with extra/sortable, since nearly any new order would break its chain. Junctions and segments are picked from a plain select or the map, since combobox's SelectField edits an optional text, and these fields are required and have types of their own.
 
 ## Putting it online
 Stet's pages are experimental, and `stet doc KNOWN.pages` lists their known bugs.

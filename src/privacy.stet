@@ -1,5 +1,5 @@
-// Proofs that a reply doesn't depend on a report. Each makes a reply, changes the reports, and
-// makes it again. Nothing calls them, and main.stet imports this file so that they're proved.
+// Proofs that what others see doesn't depend on a report. Most make a reply, change the reports,
+// and make it again. Nothing calls them, and main.stet imports this file so that they're proved.
 import time { Date }
 import server/backend { Now, ServerZone, Staff, Tx, User }
 import server/private_rows { Private }
