@@ -1,22 +1,10 @@
 # Notes
 
 ## Open questions
-- **Is it worth borrowing just to get to the foot of a summit that's shut?** Today it is, since a loss
-  is counted in stops, and the foot is one. So with Summit Ridge and Miners' Rake closed, Grey Pike
-  goes up Tarn Screes to Raven Col and straight back down. The other answer would count a summit that
-  can't be reached as wholly lost, and go by Heron Tarn alone.
-- **Should a top or a sight that a route only passes through be kept too?** Today "a summit" is only
-  a part that the route goes to and comes back from. So with Eagle Edge closed, The Skyline misses
-  Grey Pike though Summit Ridge is open. With Mill Bridge, Willow Bank and Beech Wood closed, Heron
-  Tarn Round never gets to the tarn. Both say "Detour", and name what's missed. The other answer
-  would have an editor mark a route's sights, and keep those first, or else say "Cut short".
-- **Should an editor see who really sent a report?** Today they see only the name that the member
-  chose, and two members may share one. So a stranger who joins as "Admin", or as a trusted member,
-  is shown as them. The other answer would show editors the reporter's email address beside it.
-- **Should an editor's forecast cover all of a closure's days?** Today it's for one day, which it
-  names. So closing Beck Side in the sample lists only Grey Pike, though it also changes The
-  Skyline's detour once Eagle Edge shuts. The other answer would add each later day on which the
-  closures change, and take that many times as long.
+- **Is a grade that the form raised the editor's own once it's saved?** Today it is, since they saw
+  it and saved it. So if Riverside Way is saved as Hard with Mill Gorge, it stays Hard when a later
+  edit takes the gorge out. The other answer would save the chosen grade with each route, and go
+  back to it then.
 
 ## Rules that must always hold
 Who may do what:
@@ -24,8 +12,8 @@ Who may do what:
 - **Anyone** may read the routes, their guides, the map and the closures.
 - **A member** may also report a closure, read their own reports and the replies to them, and
   withdraw one that's still waiting.
-- **An editor** may also change junctions, segments, routes and closures, read every report, accept
-  or decline it, and invite or disable members.
+- **An editor** may also change junctions, segments, routes and closures, read every report and its
+  reporter's email address, accept or decline it, and invite or disable members.
 - **An admin** may also give out roles.
 
 Guides:
@@ -50,6 +38,13 @@ The network:
 10. Only an editor can change a junction, a segment, a route or a closure.
 11. A saved route is always an unbroken chain of segments, none of them harder than its grade. So a
     segment that a route uses can't be removed, and nor can a junction that a segment meets.
+12. A route is only saved harder than the editor chose if one of its own segments needs that.
+13. Once a closure is saved, each route has, on every day from today on, the label and distance that
+    the forecast gave it, or else those that it had before.
+
+People:
+
+14. Nobody but an editor is sent another person's email address.
 
 ## Other rules that a user would notice
 Detours:
@@ -74,6 +69,20 @@ Detours:
      Comparing whole walks instead would favor skipping most of a route.
   4. the least walking on detours, and then the fewest detours
 - Two detours may share a path, so a walker may take that one twice.
+- A walk may borrow just to get to the foot of a summit that's shut, since that's a stop of the route.
+- A top or a sight that a route only passes through isn't kept. The owner will ask for that
+  separately.
+
+An editor's forecast:
+
+- It compares the guides as they are with the guides as they'd be if the form were saved, on every
+  day from today on. For an edit, that takes in the days that the closure would no longer cover.
+- It lists, by name, each route whose walk would differ, even if its label and distance wouldn't.
+- Under each route are the days that would differ, as spans in order, each with the label and distance
+  that the route would then have. Days that follow one another with the same two make one span.
+- The form can be used, and saved, while the forecast is being worked out. That's done again if the
+  form's segment or days change, if someone else changes what guides are made from, and at midnight.
+- There's none while the form's last day is before its first, since that can't be saved.
 
 Everything else:
 
@@ -86,12 +95,10 @@ Everything else:
 - A route may pass a junction or a segment more than once, and has up to 200 segments.
 - A segment can't be moved or regraded if that would break a route, or make it harder than its
   grade. The editor has to change the route first. Removing a segment removes its closures.
-- A route's form raises its grade for a harder segment, and puts it back if that's removed. After a
-  reload, the raised grade counts as the editor's own.
+- A route's form raises its grade for a harder segment, and puts it back if that's removed, even
+  after a reload. A grade that the editor picks below a segment's is refused when they save.
 - A route that's being built or edited stays on the editor's device until it's saved or canceled.
   Changing its start only replaces its stops once the editor goes on from there.
-- An editor's forecast is for a closure's first day, or today if that has passed. It includes any
-  route that reopens because a closure is ended or moved.
 - No two junctions, segments or routes share a name, whatever its capitals.
 - Totals add up the climb and descent that were entered for each segment. The height chart goes by
   the junctions' heights, with one top or dip between each two. A segment's form warns if the two
@@ -99,7 +106,9 @@ Everything else:
 - Walking time is 4 km an hour, plus an hour for each 600 m of climb, rounded up to five minutes.
 - A closure that's already over can't be reported, accepted or added. A past day's guide can be read,
   with a warning, and goes by the closures as they're recorded now.
+- Members may share a name, so an editor sees the reporter's email address beside it on every report,
+  even one that's decided or is from a disabled account.
 - An editor may correct a report's segment, days and wording as they accept it. The closure is then
-  public, without the reporter's name or the time of the report.
+  public, without the reporter's name or address, or the time of the report.
 - Only the Accept and Decline buttons decide a report. Enter in a field does nothing.
 - A member may have 20 reports waiting. The list of reports shows the newest 50 that were decided.
