@@ -133,6 +133,25 @@ test "a harder segment that's taken by mistake and removed doesn't regrade the r
   })
 }
 
+test "a reload between taking a harder segment and removing it doesn't regrade the route"
+    with test_tabs {
+  chosen = each(Grade.easy, Grade.moderate)
+  play(() => {
+    tab = editor_of_sample().open_tab("/routes/riverside/edit")
+    if chosen is not :easy { tab.type("Grade, which also limits detours", chosen.label) }
+    tab.click("Remove stop 3 and those after it")
+    tab.click("Take Mill Gorge")
+    tab.reload()
+    expect tab.value("Grade, which also limits detours") == "hard"
+    tab.click("Remove stop 3 and those after it")
+    for name in ["Mill Bridge", "Monks' Trod", "Abbey Drive"] { tab.click("Take {name}") }
+    tab.click("Save route")
+    expect tab.texts(css("hgroup .grade")) == [chosen.label]
+    expect tab.texts(css(".totals dd"))[0] == "6.75 km"
+    expect tab.texts(css(".stretch.detour strong")) == ["Weir Path", "Willow Bank"]
+  })
+}
+
 test "however a route is built, its grade only leaves the editor's for a segment that's in it"
     with test_tabs {
   set_time_limit(2m)
