@@ -1,12 +1,13 @@
 import random
 import test_tabs { BrowserTab, css }
-import server/scenarios { TestClient }
+import server/scenarios { TestClient, wait }
 import ../share/trail { Grade, Junction, Segment }
 import ./account { joined, signed_in }
 import ./junctions
 import ./main { play }
 import ./sample { editor_of_sample }
 import ./segments { unsaved_lane }
+import ./network
 
 with scenarios
 
@@ -152,15 +153,27 @@ test "a reload between taking a harder segment and removing it doesn't regrade t
   })
 }
 
+fn interrupt(tab: BrowserTab, is_reload: Bool) {
+  if is_reload { return tab.reload() }
+  tab.click("Network")
+  tab.back()
+}
+
 test "however a route is built, its grade only leaves the editor's for a segment that's in it"
     with test_tabs {
-  set_time_limit(2m)
+  set_time_limit(3m)
   var rng = random.new(u32(each(0..4)))
   play(() => {
     (tab, field) = (editor_of_sample().open_tab("/new-route"), "Grade, which also limits detours")
     tab.type("Start", "Heron Tarn")
     var own = Grade.easy
     for _ in 0..25 {
+      if rng.below(4) == 0 {
+        shown = tab.value(field)
+        interrupt(tab, rng.below(2) == 0)
+        expect tab.value(field) == shown
+      }
+
       (ways, stops) = (tab.texts(css(".ways-on b")), tab.count(css(".chosen-legs li")))
       match rng.below(6) {
         0 => {
@@ -173,10 +186,30 @@ test "however a route is built, its grade only leaves the editor's for a segment
         else => tab.click("Take {ways[rng.below(ways.size)]}")
       }
 
-      grade = Grade.from_name(tab.value(field)) else panic("it's a grade")
       in_route = tab.texts(css(".chosen-legs .grade"))
-      expect grade == own or (own.is_within(grade) and in_route.has(grade.label))
+      hardest = Grade.all.last_where(grade => grade == own or in_route.has(grade.label))
+      expect tab.value(field) == hardest?.name
     }
+  })
+}
+
+test "whatever another editor does to a segment, a route is only saved as hard as that needs"
+    with test_tabs {
+  grade = each(Grade.easy, Grade.moderate, Grade.hard)
+  play(() => {
+    editor = editor_of_sample()
+    tab = editor.open_tab("/routes/riverside/edit")
+    tab.click("Remove stop 3 and those after it")
+    tab.click("Take Mill Gorge")
+    gorge: Segment = editor.send(Server.network.atlas()).segment("mill-gorge")
+    _ = editor.send(Server.segments.update("mill-gorge", Edit.of(gorge, Segment {
+      ..gorge,
+      grade,
+    })))
+
+    wait(2s)
+    tab.click("Save route")
+    expect tab.texts(css("hgroup .grade")) == [grade.label]
   })
 }
 
@@ -199,13 +232,7 @@ test "a route that's being built lasts through a reload, or a look at another sc
     with test_tabs {
   play(() => {
     tab = begin_route(editor_of_sample())
-    if each(true, false) {
-      tab.reload()
-    } else {
-      tab.click("Network")
-      tab.back()
-    }
-
+    interrupt(tab, each(true, false))
     expect_to_save_as_begun(tab)
     tab.visit("/new-route")
     expect tab.value("Name") == "" and tab.count(css(".chosen-legs li")) == 0
