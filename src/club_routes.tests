@@ -15,7 +15,7 @@ test "a route is refused if it has a gap, or is graded below one of its segments
   play(() => {
     editor = signed_in("admin")
     lane = Segment { ..unsaved_lane(editor), grade: :moderate }
-    stroll = Route {
+    stroll = RouteEntry {
       name: "Stroll",
       start: lane.from,
       chain: [editor.send(Server.segments.add(lane))],
@@ -25,10 +25,10 @@ test "a route is refused if it has a gap, or is graded below one of its segments
       and e.message == "Lane is moderate, so the route can't be graded easy."
 
     elsewhere = editor.send(Server.junctions.add(Junction { name: "Inn", height: 90 }))
-    expect editor.send(Server.club_routes.add(Route { ..stroll, start: elsewhere })) fails e
+    expect editor.send(Server.club_routes.add(RouteEntry { ..stroll, start: elsewhere })) fails e
       and e.message.starts_with("Those segments don't join up.")
 
-    sound = Server.club_routes.add(Route { ..stroll, grade: :hard })
+    sound = Server.club_routes.add(RouteEntry { ..stroll, grade: :hard })
     expect joined("ann").send(sound) fails e and e.kind is :forbidden
     _ = editor.send(sound)
   })
@@ -38,7 +38,7 @@ test "two segments can't share a name, and nor can two routes" {
   play(() => {
     editor = signed_in("admin")
     lane = unsaved_lane(editor)
-    stroll = Route {
+    stroll = RouteEntry {
       name: "Stroll",
       start: lane.from,
       chain: [editor.send(Server.segments.add(lane))],
@@ -48,7 +48,7 @@ test "two segments can't share a name, and nor can two routes" {
       and e.message == "There's already a segment called Lane."
 
     _ = editor.send(Server.club_routes.add(stroll))
-    expect editor.send(Server.club_routes.add(Route { ..stroll, name: "stroll" })) fails e
+    expect editor.send(Server.club_routes.add(RouteEntry { ..stroll, name: "stroll" })) fails e
       and e.message == "There's already a route called Stroll."
   })
 }
@@ -58,7 +58,7 @@ test "a segment can't be moved, regraded or removed from under a route" {
     editor = signed_in("admin")
     lane = unsaved_lane(editor)
     id = editor.send(Server.segments.add(lane))
-    stroll = Route { name: "Stroll", start: lane.from, chain: [id, id] }
+    stroll = RouteEntry { name: "Stroll", start: lane.from, chain: [id, id] }
     stroll_id = editor.send(Server.club_routes.add(stroll))
     inn = editor.send(Server.junctions.add(Junction { name: "Inn", height: 90 }))
 
@@ -319,6 +319,28 @@ test "a second editor's save doesn't undo the first's" with test_tabs {
     phone.click("Save route")
     saved = editor.send(Server.club_routes.to_edit("riverside"))
     expect saved.name == "River Walk" and saved.chain.size == 3
+  })
+}
+
+test "an editor is told if another has regraded the route, and keeps only a grade that they chose"
+    with test_tabs {
+  has_chosen = each(true, false)
+  play(() => {
+    editor = editor_of_sample()
+    (tab, field) = (editor.open_tab("/routes/riverside/edit"), "Grade, which also limits detours")
+    if has_chosen { tab.type(field, "Severe") }
+    tab.click("Remove stop 3 and those after it")
+    tab.click("Take Mill Gorge")
+    saved = editor.send(Server.club_routes.to_edit("riverside"))
+    regraded = RouteEntry { ..saved, grade: :moderate }
+    _ = editor.send(Server.club_routes.update("riverside", Edit.of(saved, regraded)))
+    wait(2s)
+    tab.click("Save route")
+    expect tab.has_text(css("form"), "“Moderate”")
+    if has_chosen { tab.click("Keep mine") }
+    tab.click("Remove stop 3 and those after it")
+    tab.click("Save route")
+    expect tab.texts(css("hgroup .grade")) == [if has_chosen { "Severe" } else { "Moderate" }]
   })
 }
 

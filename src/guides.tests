@@ -11,6 +11,7 @@ import ./junctions
 import ./main { play }
 import ./sample { editor_of_sample, march }
 import ./segments
+import ../share/route_entry { RouteEntry }
 
 with scenarios
 
@@ -269,7 +270,7 @@ test "a link in a route's description doesn't make its guide wider than a phone"
     saved = editor.send(Server.club_routes.to_edit("riverside"))
     summary =
       Summary("Trains: https://example.com/timetables/AbbeyHalt_SummerSundaysAndHolidays.pdf")
-    _ = editor.send(Server.club_routes.update("riverside", Edit.of(saved, Route {
+    _ = editor.send(Server.club_routes.update("riverside", Edit.of(saved, RouteEntry {
       ..saved,
       summary,
     })))
@@ -295,7 +296,7 @@ fn lengthen_names(editor: TestClient) {
 
   for card in editor.send(Server.guides.list(none)).cards {
     (id, was) = (card.heading.id, editor.send(Server.club_routes.to_edit(card.heading.id)))
-    now = Route { ..was, name: Name(id.pad_end(80, 'x')) }
+    now = RouteEntry { ..was, name: Name(id.pad_end(80, 'x')) }
     _ = editor.send(Server.club_routes.update(id, Edit.of(was, now)))
   }
 }

@@ -86,7 +86,11 @@ pub fn State.flaw_in(self, route: Route) -> Flaw? {
     }
   }
 
-  route.flaw(Map.of(@segments.get_all(route.chain), row => row))
+  route.flaw(@segments_in(route.chain))
+}
+
+pub fn State.segments_in(self, chain: [Text]) -> Map<Text, Segment> {
+  Map.of(@segments.get_all(chain), row => row)
 }
 
 pub const database = saved_state.Database<State>.new()

@@ -1,15 +1,14 @@
-import editing { Draft }
 import ../../share/trail { Grade }
 
 pub view GradeBadge(grade: Grade) {
   <span class="badge grade grade-{grade.name}">{grade.label}</span>
 }
 
-pub view GradeField(label: Str, edit value: Draft<Grade>, on.change) {
+pub view GradeField(label: Str, ...select) {
   <div>
     <label>
       {label}
-      <select value={edit @value} on.change={on.change()}>
+      <select ...>
         for grade in Grade.all key grade { <option value={grade.name}>{grade.label}</option> }
       </select>
     </label>

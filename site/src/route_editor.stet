@@ -6,8 +6,7 @@ import router
 import widgets/dialog
 import ../../share/atlas { Atlas }
 import ../../share/profile
-import ../../share/route { Route }
-import ../../share/trail { Grade }
+import ../../share/route_entry { RouteEntry }
 import ../../share/walk { Leg }
 import ../../src/club_routes
 import ../../src/network
@@ -65,37 +64,28 @@ view EditRouteScreen(id: Text) at "/routes/{id}/edit" in Shell {
   </main>
 }
 
-// What the form last did to the grade. It no longer counts once something else has changed that, as
-// a discarded draft or another editor may.
-data Raise { from: Grade, to: Grade }
-
-view RouteForm(atlas: Atlas, id: Text?, saved: Route?) {
+view RouteForm(atlas: Atlas, id: Text?, saved: RouteEntry?) {
+  // A reload only keeps the draft, so everything else is worked out from that.
   var draft = Draft.of(saved)
   live start = @draft.start.text()
-  live legs = legs_so_far(atlas, @start, @draft.chain.map(part => part.text()))
+  live chain = @draft.chain.map(part => Text(part.text()))
+  live legs = legs_so_far(atlas, @start, @chain)
   live end = @legs.last()?.to else @start
-
-  var raise: Raise? = none
-
-  // The grade also limits detours, so it's only raised for as long as a segment needs that.
-  fn fit_grade() {
-    shown = @draft.grade.value() else :easy
-    own = if @raise is some(last) and last.to == shown { last.from } else { shown }
-    needed = @legs.map(leg => leg.grade).max_by(grade => Int(grade)) else own
-    fitted = if needed.is_within(own) { own } else { needed }
-    @raise = Raise { from: own, to: fitted }
-    @draft.grade.set(fitted)
-  }
-
-  fn go_on(segment_id: Text) {
-    @draft.chain.truncate(@legs.size)
-    @draft.chain.push(Draft.of(segment_id))
-    fit_grade()
+  live chosen = @draft.grade.value() else :easy
+  live grade = if @draft.may_raise_grade.value() == true {
+    route_entry.raised(@chosen, @chain, atlas.segments)
+  } else {
+    @chosen
   }
 
   fn cut(size: Size) {
     @draft.chain.truncate(size)
-    fit_grade()
+    @draft.may_raise_grade.set(true)
+  }
+
+  fn go_on(segment_id: Text) {
+    cut(@legs.size)
+    @draft.chain.push(Draft.of(segment_id))
   }
 
   <div class="beside">
@@ -120,8 +110,12 @@ view RouteForm(atlas: Atlas, id: Text?, saved: Route?) {
         <JunctionField label="Start" atlas={atlas} value={edit @draft.start}/>
         <GradeField
           label="Grade, which also limits detours"
-          value={edit @draft.grade}
-          on.change={@raise = none}
+          value={@grade}
+          form-part={edit @draft.grade}
+          on.change={
+            @draft.grade.set(value)
+            @draft.may_raise_grade.set(false)
+          }
         />
       </div>
       <div class="stack" tabindex="-1" form-part={edit @draft.chain}>
