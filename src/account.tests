@@ -8,15 +8,17 @@ import ./people { invited }
 
 // `Server.FILE.NAME(…)` makes the call that the page would. A client's `send` sends it and returns
 // the result, or fails as it would on the page. `post_call` returns the whole reply.
-pub fn joined(name: Str) -> TestClient {
-  if not anyone_may_join { return invited(name).0 }
+// Their address begins with `name`, even if they give another to be `known_as`.
+pub fn joined(name: Str, known_as: Text? = none) -> TestClient {
+  if not anyone_may_join { return invited(name, known_as: known_as).0 }
   since = checkpoint()
-  _ = post_join(name, none)
-  as_user(name).with_login(post_join(name, mailed_code(name, since)))
+  _ = post_join(name, none, known_as: known_as)
+  as_user(name).with_login(post_join(name, mailed_code(name, since), known_as: known_as))
 }
 
-fn post_join(name: Str, code: Text?) -> Reply {
-  anonymous().post_call(Server.account.join(name, "{name}@example.com", "a-password", code))
+fn post_join(name: Str, code: Text?, known_as: Text? = none) -> Reply {
+  joining = Server.account.join(known_as else name, "{name}@example.com", "a-password", code)
+  anonymous().post_call(joining)
 }
 
 // Returns the code in the newest mail to them, which starts with that or with a link that ends in

@@ -7,7 +7,7 @@ import ./account { joined, sign_in_by_form }
 import ./guides { guide_to }
 import ./main { play }
 import ./network
-import ./people { invited }
+import ./people { id_of, invited }
 import ./sample { editor_of_sample, march }
 import ./segments
 
@@ -184,6 +184,38 @@ test "an editor declines a report, and another who was about to accept it is tol
       () => second.screen().contains("An editor has already declined that report."),
     )
     expect guide_to("riverside", day: 2).standing is :detoured
+  })
+}
+
+test "an editor can tell two members of one name apart, and nobody else is sent their addresses"
+    with test_tabs {
+  play(() => {
+    (editor, bo) = (editor_of_sample(), joined("bo"))
+    ids = [sent_by(joined("ann")), sent_by(joined("stranger", known_as: "ann"))]
+    addresses: List<Text> = ["ann@example.com", "stranger@example.com"]
+    tab = editor.open_tab("/reports")
+    expect tab.texts(css("#waiting .reporter-address")) == addresses
+    for i, id in ids {
+      tab.visit("/reports/{id}/review")
+      expect tab.texts(css(".reporter-address")) == [addresses[i]]
+      tab.click(["Accept", "Decline"][i])
+    }
+
+    editor.send(Server.people.set_disabled(id_of(editor, "stranger"), true))
+    tab.visit("/reports")
+    expect tab.texts(css("#decided .reporter-address")) == addresses.reversed()
+    for i, id in ids {
+      tab.visit("/reports/{id}/review")
+      expect tab.texts(css(".reporter-address")) == [addresses[i]]
+    }
+
+    for outsider in [bo, anonymous()] {
+      other = outsider.open_tab("/")
+      for screen in ["/closures", "/routes/riverside", "/reports", "/reports/{ids[0]}/review"] {
+        other.visit(screen)
+        expect not addresses.any(address => other.received_text().contains(address))
+      }
+    }
   })
 }
 
