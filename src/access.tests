@@ -37,6 +37,26 @@ test "only staff can tell what a member's email address is" with scenarios {
   })
 }
 
+test "only staff can tell which address a report came from, even once it's accepted"
+    with scenarios {
+  set_time_limit(5m)
+  two_worlds.run(play, worlds => {
+    (editor, bo) = (editor_of_sample(), joined("bo"))
+    (ann, stranger) = (joined("ann"), joined("stranger", known_as: "ann"))
+    sending = Server.reports.send(landslip())
+    _ = worlds.secretly_either(
+      owner: editor,
+      outsiders: [bo, anonymous()],
+      () => ann.post_call(sending),
+      () => stranger.post_call(sending),
+    )
+    id = editor.send(Server.reports.inbox()).waiting[0].id
+    editor.send(Server.reports.accept(id, "", landslip()))
+    _ = bo.post_call(Server.reports.one(id))
+    _ = bo.send(Server.guides.guide("riverside", :forward, landslip().first_day))
+  })
+}
+
 test "only its reporter and the editors can tell that a report has been sent" with scenarios {
   set_time_limit(5m)
   two_worlds.run(play, worlds => {

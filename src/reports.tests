@@ -219,6 +219,31 @@ test "an editor can tell two members of one name apart, and nobody else is sent 
   })
 }
 
+test "whatever name a stranger takes, no report of theirs looks like a member's to an editor"
+    with test_tabs {
+  (name, status) = (each("ann", "Admin", "ann@example.com"), each(Status.all))
+  play(() => {
+    editor = editor_of_sample()
+    ids = [sent_by(joined("ann")), sent_by(editor), sent_by(joined("stranger", known_as: name))]
+    for id in ids {
+      match status {
+        :waiting => {}
+        :accepted => editor.send(Server.reports.accept(id, "", landslip()))
+        :declined => editor.send(Server.reports.decline(id, ""))
+      }
+    }
+
+    tab = editor.open_tab("/reports")
+    expect Set.of(tab.texts(css(".cards > li"))).size == ids.size
+    reviewed = ids.flat_map(id => {
+      tab.visit("/reports/{id}/review")
+      tab.texts(css(".cards > li"))
+    })
+
+    expect Set.of(reviewed).size == ids.size
+  })
+}
+
 test "pressing Enter after a reply doesn't accept the report" with test_tabs {
   play(() => {
     (editor, id) = (editor_of_sample(), sent_by(joined("ann")))
