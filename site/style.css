@@ -50,6 +50,7 @@ nav .badge { border-radius: 1rem; background: var(--closed); color: var(--backgr
 .cards h3 { font-size: 1.15rem }
 .cards .reply { padding-inline-start: .75rem; border-inline-start: 3px solid var(--border) }
 .cards .days { font-weight: 600 }
+.reporter-address { padding: .1em .4em; border: 1px solid var(--border); border-radius: var(--radius); color: var(--foreground); font-weight: 600 }
 
 .lone-map { width: 100%; max-width: 42rem; margin-inline: auto }
 

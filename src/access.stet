@@ -2,6 +2,7 @@
 // only an editor or an admin can supply.
 import calls
 import server/backend { User }
+import server/members { Members }
 import server/private_rows
 import ../share/closure { Closure }
 import ../share/route { Route }
@@ -25,6 +26,11 @@ pub fn route(db: State, id: Str) -> Route {
 
 pub fn closure(db: State, id: Str) -> Closure {
   db.closures.get(id) else fail calls.not_found("That closure has been lifted.")
+}
+
+// Only an editor may know someone's email address.
+pub fn address(accounts: Members, user: User, member_id: Str) -> Text? {
+  if is_editor(user) { accounts.get(member_id)?.name } else { none }
 }
 
 // ## Reports

@@ -4,14 +4,15 @@ import test_tabs { css }
 import server/scenarios { TestClient, anonymous, becomes_true, kill, start }
 import ../share/closure { Closure }
 import ../share/route { Summary }
+import ../share/route_entry { RouteEntry }
 import ../share/trail { Junction, Name, Segment }
-import ./account { signed_in }
+import ./account { joined, signed_in }
 import ./club_routes
 import ./junctions
 import ./main { play }
+import ./reports { landslip }
 import ./sample { editor_of_sample, march }
 import ./segments
-import ../share/route_entry { RouteEntry }
 
 with scenarios
 
@@ -305,11 +306,14 @@ test "no screen is wider than a phone, however long the names are" with test_tab
   play(() => {
     editor = editor_of_sample()
     lengthen_names(editor)
+    joined("a".repeat(64)).send(Server.reports.send(landslip()))
+    report_id = editor.send(Server.reports.inbox()).waiting[0].id
     tab = editor.open_tab("/")
     tab.resize(360, 740)
-    screens = [
+    screens: List<Text> = [
       "/", "/routes/riverside", "/routes/riverside/edit", "/closures", "/closures/mill-bridge/edit",
-      "/network", "/network/segments/mill-lane", "/reports/new",
+      "/network", "/network/segments/mill-lane", "/reports/new", "/reports",
+      "/reports/{report_id}/review",
     ]
 
     too_wide = screens.filter(screen => {

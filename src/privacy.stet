@@ -2,6 +2,7 @@
 // and make it again. Nothing calls them, and main.stet imports this file so that they're proved.
 import time { Date }
 import server/backend { Now, ServerZone, Staff, Tx, User }
+import server/members { Members }
 import server/private_rows { Private }
 import ../share/closure { Closure }
 import ../share/route { Direction }
@@ -9,6 +10,7 @@ import ./access
 import ./closures
 import ./guides
 import ./reports
+import ./roles { Role }
 import ./state { Decision, Report, State }
 
 // Whatever is saved under one id. Sending, withdrawing or declining a report changes only this.
@@ -73,6 +75,7 @@ pub fn no_report_changes_the_list(
 pub fn others_reports_stay_hidden(
   edit db: State,
   filed: Filed,
+  accounts: Members,
   user: User,
   asked_id: Text,
 ) -> ProofOnly<Bool> fails nothing {
@@ -80,10 +83,28 @@ pub fn others_reports_stay_hidden(
 
   is_theirs = db.reports.get(filed.id)?.owner == user.id or filed.report?.owner == user.id
   if is_theirs or access.is_editor(user) { return proof_only(true) }
-  before = outcome(() => reports.one(user, db, asked_id))
+  before = outcome(() => reports.listed(user, db, accounts, asked_id))
   file(edit db, filed)
-  after = outcome(() => reports.one(user, db, asked_id))
+  after = outcome(() => reports.listed(user, db, accounts, asked_id))
   proof_only(identical(before, after))
+}
+
+// A member is sent the same reports whatever the accounts hold, and so learns nobody's address.
+pub fn addresses_stay_hidden(
+  db: State,
+  accounts: Members,
+  other_accounts: Members,
+  user: User,
+  asked_id: Text,
+) -> ProofOnly<Bool> fails nothing {
+  claim result
+
+  if user.role >= Role.editor.rank() { return proof_only(true) }
+  one = outcome(() => reports.listed(user, db, accounts, asked_id))
+  other = outcome(() => reports.listed(user, db, other_accounts, asked_id))
+  all = outcome(() => reports.inbox_for(user, db, accounts))
+  all_other = outcome(() => reports.inbox_for(user, db, other_accounts))
+  proof_only(identical(one, other) and identical(all, all_other))
 }
 
 // Accepting a report saves the very closure that the editor could have added with no report, id and

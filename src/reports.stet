@@ -3,13 +3,14 @@
 // was made.
 import calls
 import server/backend { ServerZone, Staff, Tx, User }
+import server/members { Members }
 import server/private_rows { Private }
 import ../share/closure { Closure }
 import ./access
 import ./account
 import ./calendar
 import ./closures
-import ./state { Decision, Report, State }
+import ./state { Decision, Report, State, database }
 
 pub type Reply = state.Reply
 
@@ -24,6 +25,7 @@ pub data Listed {
   closure: Closure,
   segment_name: Text,
   reporter: Text,
+  reporter_address: Text?,  // Names needn't be unique. It's none for anyone but an editor.
   sent_at: Moment,
   status: Status,
   reply: Text,
@@ -38,16 +40,40 @@ const most_decided_shown = 50
 // This keeps one account from burying the editors.
 const most_waiting_each = 20
 
-export query inbox(user: User, db: State) -> Inbox {
+// Addresses are kept with the accounts, which a query that takes `db` can't read. So privacy.stet's
+// proofs are of the two functions below these, and these claim to send just what those give.
+export query inbox(user: User) -> Inbox {
+  claim if succeeds {
+    any inbox_for(asker, _, _) returned found {
+      identical(asker, user) and identical(found, result)
+    }
+  }
+
+  inbox_for(user, database.state(), database.members())
+}
+
+export query one(user: User, id: Text) -> Listed {
+  claim if succeeds {
+    any listed(asker, _, _, asked_id) returned found {
+      identical(asker, user) and asked_id == id and identical(found, result)
+    }
+  }
+
+  listed(user, database.state(), database.members(), id)
+}
+
+pub fn inbox_for(user: User, db: State, accounts: Members) -> Inbox {
   ids = access.report_ids(db, user)
+  waiting = ids.filter(id => not db.decisions.has(id))
   decided = ids.reversed().filter(id => db.decisions.has(id))
+  newest = decided[..min(decided.size, most_decided_shown)]
   Inbox {
-    waiting: ids.filter(id => not db.decisions.has(id)).map(id => one(user, db, id)),
-    decided: decided[..min(decided.size, most_decided_shown)].map(id => one(user, db, id)),
+    waiting: waiting.map(id => listed(user, db, accounts, id)),
+    decided: newest.map(id => listed(user, db, accounts, id)),
   }
 }
 
-export query one(user: User, db: State, id: Text) -> Listed {
+pub fn listed(user: User, db: State, accounts: Members, id: Text) -> Listed {
   (reporter_id, report) = access.report(db, user, id)
   decision = db.decisions.get(id)
   Listed {
@@ -56,6 +82,7 @@ export query one(user: User, db: State, id: Text) -> Listed {
     segment_name: db.segments.get(report.closure.segment)?.name
       else "A segment that has been removed",
     reporter: account.name_of(db, reporter_id),
+    reporter_address: access.address(accounts, user, reporter_id),
     sent_at: report.sent_at,
     status: match decision?.is_accepted {
       none => :waiting

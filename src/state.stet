@@ -21,7 +21,7 @@ pub data Report { closure: Closure, sent_at: Moment }
 pub data Decision { is_accepted: Bool, reply: Reply }
 
 pub type State {
-  // By user id. Show these to others, and not email addresses.
+  // By user id. Only an editor is shown an email address beside one.
   pub names: store.Table<Text, UserName> = store.Table(),
 
   // Guides are made from these four.

@@ -47,7 +47,16 @@ pub view ReportSummary(report: Listed) {
   </div>
   <p class="days">"Reported closed {wording.days(report.closure)}"</p>
   <p>{report.closure.reason}</p>
-  <small class="muted">"Sent by {report.reporter} on {locale.moment_date(report.sent_at)}"</small>
+
+  // A name can be anything, so it mustn't be able to pass for the address, or to reorder it.
+  <small class="muted">
+    "Sent by "
+    <bdi>{report.reporter}</bdi>
+    if report.reporter_address is some(address) {
+      " " <bdi class="reporter-address">{address}</bdi>
+    }
+    " on {locale.moment_date(report.sent_at)}"
+  </small>
   if not report.reply.is_blank() { <p class="reply">"The editor replied: {report.reply}"</p> }
 }
 
