@@ -125,6 +125,17 @@ test "an editor sees what a closure would do, even to a detour, before saving it
   })
 }
 
+test "the forecast shows a route that only closes on later days, with another closure"
+    with test_tabs {
+  play(() => {
+    tab = editor_of_sample().open_tab("/closures/new")
+    tab.type("Segment", "Weir Path (Old Mill to Stepping Stones)")
+    wait(1s)
+    riverside = tab.texts(css(".effects li", showing: "Riverside Way"))
+    expect riverside.any(text => text.contains("7.45 km") and text.contains("Closed"))
+  })
+}
+
 test "an editor who ends a closure, or moves it, is shown the routes that reopen" with test_tabs {
   play(() => {
     tab = editor_of_sample().open_tab("/closures/mill-bridge/edit")
