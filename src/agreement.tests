@@ -107,23 +107,31 @@ test "a guide's heading, notes, label and height line fit its steps" (
   }
 }
 
-// A route that a forecast leaves out is taken to stay as it is.
-fn told_of(forecast: Forecast, before: Card) -> (Standing, Int?) {
-  effect = forecast.effects.first() else return (before.standing, before.totals?.distance)
-  (effect.standing, effect.distance)
+// Every drawn closure has begun by the last of these, and has ended if it's going to.
+fn coming_days() -> List<Date> { any_day.through(days_after(any_day, 17)) }
+
+fn figures_on(day: Date, db: State) -> (Standing, Int?) {
+  [card] = list_for(db, day).cards else panic("there's one route")
+  (card.standing, card.totals?.distance)
+}
+
+// Wherever the forecast says nothing, the route is taken to stay as it is.
+fn expect_as_told(forecast: Forecast, before: State, after: State) {
+  for day in coming_days() {
+    told = forecast.effects.first_where(_ => day == forecast.day)
+    expect figures_on(day, after)
+      == (told.map(it => (it.standing, it.distance)) else figures_on(day, before))
+  }
 }
 
 test "closing a segment does what the editor was told, and nothing that they weren't" (seed: u32) {
   drawings = drawings_of_every_shape(seed)
   (drawing, day) = (drawings[Int(seed) % drawings.size], days_after(any_day, 5))
   db = saved(drawing, seed)
-  [before] = list_for(db, day).cards else panic("there's one route")
   for id, _ in drawing.ground.segments {
     var later = copy db
-    later.closures.insert("new", closure_of(id))
-    [after] = list_for(later, day).cards else panic("there's one route")
-    expect told_of(effects.forecast(db, id, day, none, none), before)
-      == (after.standing, after.totals?.distance)
+    later.closures.insert("new", Closure { ..closure_of(id), first_day: day })
+    expect_as_told(effects.forecast(db, id, day, none, none), db, later)
   }
 }
 
@@ -133,16 +141,13 @@ test "any edit of a closure does what the editor was told, and nothing that they
   drawings = drawings_of_every_shape(seed)
   (drawing, day) = (drawings[Int(seed) % drawings.size], days_after(any_day, 5))
   db = saved(drawing, seed)
-  [before] = list_for(db, day).cards else panic("there's one route")
   last_days: List<Date?> = [days_after(day, -1), day, none]
   for edited in db.closures.all().keys() {
     for id, _ in drawing.ground.segments {
       for last_day in last_days {
         var later = copy db
         later.closures.put(edited, Closure { ..closure_of(id), last_day })
-        [after] = list_for(later, day).cards else panic("there's one route")
-        expect told_of(effects.forecast(db, id, day, last_day, edited), before)
-          == (after.standing, after.totals?.distance)
+        expect_as_told(effects.forecast(db, id, any_day, last_day, edited), db, later)
       }
     }
   }
