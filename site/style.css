@@ -45,7 +45,7 @@ nav .badge { border-radius: 1rem; background: var(--closed); color: var(--backgr
 
 /* Closures and reports, one under another. */
 .cards { display: grid; gap: .75rem; margin: 0; padding: 0; list-style: none }
-.cards:empty, .effects ul:empty { display: none }
+.cards:empty { display: none }
 .cards > li { display: grid; gap: .3rem; margin: 0; overflow-wrap: anywhere }
 .cards h3 { font-size: 1.15rem }
 .cards .reply { padding-inline-start: .75rem; border-inline-start: 3px solid var(--border) }

@@ -7,10 +7,11 @@ import server/backend { Now, ServerZone }
 import ../share/closure { Closure }
 import ../share/route { Direction }
 import ../share/trail { Height, Junction, Name }
-import ../share/walk { Standing }
+import ../share/walk { Leg, Standing }
 import ./calendar { days_after }
-import ./effects { Forecast }
+import ./effects { Effect }
 import ./guides { Card, Guide, Listing }
+import ./network
 import ./planning/drawn { Drawing, any_day, closure_of, drawings_of_every_shape }
 import ./state { State }
 
@@ -27,12 +28,17 @@ fn saved(drawing: Drawing, seed: u32) -> State {
   for id, segment in drawing.ground.segments { db.segments.insert(id, segment) }
   db.routes.insert("drawn", drawing.route)
   for i, closure in drawing.ground.closures {
-    first_day = days_after(any_day, rng.below(12) - 4)
-    last_day = if rng.below(3) == 0 { none } else { some(days_after(first_day, rng.below(9))) }
-    db.closures.insert("{i}", Closure { ..closure, first_day, last_day })
+    db.closures.insert("{i}", with_drawn_days(closure, edit rng))
   }
 
   db
+}
+
+// It may have begun before today, or even be over.
+fn with_drawn_days(closure: Closure, edit rng: random.Rng) -> Closure {
+  first_day = days_after(any_day, rng.below(12) - 4)
+  last_day = if rng.below(3) == 0 { none } else { some(days_after(first_day, rng.below(9))) }
+  Closure { ..closure, first_day, last_day }
 }
 
 fn utc() -> ServerZone {
@@ -107,31 +113,50 @@ test "a guide's heading, notes, label and height line fit its steps" (
   }
 }
 
-// Every drawn closure has begun by the last of these, and has ended if it's going to.
-fn coming_days() -> List<Date> { any_day.through(days_after(any_day, 17)) }
+// Every drawn closure has begun within 17 days, and has ended if it's going to.
+fn coming_days() -> List<Date> {
+  any_day.through(days_after(any_day, 17)) + [days_after(any_day, 9_999)]
+}
 
 fn figures_on(day: Date, db: State) -> (Standing, Int?) {
   [card] = list_for(db, day).cards else panic("there's one route")
   (card.standing, card.totals?.distance)
 }
 
+fn walk_on(day: Date, db: State) -> List<Leg>? {
+  route = db.routes.get("drawn") else panic("it's saved")
+  network.ground_of(db).offer(route, :forward, day).map(plan => copy plan.legs)
+}
+
 // Wherever the forecast says nothing, the route is taken to stay as it is.
-fn expect_as_told(forecast: Forecast, before: State, after: State) {
+fn expect_as_told(forecast: [Effect], before: State, after: State) {
+  expect forecast.size <= 1 and forecast.all(it => it.route == "Drawn" and not it.spans.is_empty())
+  spans = forecast.flat_map(it => copy it.spans)
   for day in coming_days() {
-    told = forecast.effects.first_where(_ => day == forecast.day)
+    told = spans.first_where(it => it.first_day <= day <= (it.last_day else day))?.outcome
     expect figures_on(day, after)
       == (told.map(it => (it.standing, it.distance)) else figures_on(day, before))
+    expect (told is none) == (walk_on(day, after) == walk_on(day, before))
+  }
+
+  expect spans.all(it => any_day <= it.first_day <= (it.last_day else it.first_day))
+  for i in 1..spans.size {
+    next_day = days_after(spans[i - 1].last_day else panic("only the last span is endless"), 1)
+    expect next_day < spans[i].first_day
+      or (next_day == spans[i].first_day and spans[i - 1].outcome != spans[i].outcome)
   }
 }
 
 test "closing a segment does what the editor was told, and nothing that they weren't" (seed: u32) {
   drawings = drawings_of_every_shape(seed)
-  (drawing, day) = (drawings[Int(seed) % drawings.size], days_after(any_day, 5))
+  drawing = drawings[Int(seed) % drawings.size]
   db = saved(drawing, seed)
+  var rng = random.new(seed +% 1)
   for id, _ in drawing.ground.segments {
+    closure = with_drawn_days(closure_of(id), edit rng)
     var later = copy db
-    later.closures.insert("new", Closure { ..closure_of(id), first_day: day })
-    expect_as_told(effects.forecast(db, id, day, none, none), db, later)
+    later.closures.insert("1 new", closure)
+    expect_as_told(effects.forecast(db, closure, none, any_day), db, later)
   }
 }
 
@@ -139,15 +164,17 @@ test "any edit of a closure does what the editor was told, and nothing that they
   seed: u32,
 ) {
   drawings = drawings_of_every_shape(seed)
-  (drawing, day) = (drawings[Int(seed) % drawings.size], days_after(any_day, 5))
+  drawing = drawings[Int(seed) % drawings.size]
   db = saved(drawing, seed)
-  last_days: List<Date?> = [days_after(day, -1), day, none]
-  for edited in db.closures.all().keys() {
+  var rng = random.new(seed +% 1)
+  for (edited, was) in db.closures.all().to_list() {
+    expect effects.forecast(db, Closure { ..was, reason: "Reworded" }, edited, any_day) == []
     for id, _ in drawing.ground.segments {
-      for last_day in last_days {
+      for _ in 0..3 {
+        closure = with_drawn_days(closure_of(id), edit rng)
         var later = copy db
-        later.closures.put(edited, Closure { ..closure_of(id), last_day })
-        expect_as_told(effects.forecast(db, id, any_day, last_day, edited), db, later)
+        later.closures.put(edited, closure)
+        expect_as_told(effects.forecast(db, closure, edited, any_day), db, later)
       }
     }
   }

@@ -1,6 +1,7 @@
 import test_tabs { css }
 import server/scenarios { anonymous, becomes_true, wait }
 import ./account { joined }
+import ./effects { forecast_in }
 import ./main { play, play_in_zone }
 import ./network
 import ./sample { editor_of_sample, march }
@@ -106,13 +107,24 @@ test "an editor sees what a closure would do, even to a detour, before saving it
     tab = editor_of_sample().open_tab("/closures")
     tab.click("Close a segment")
     tab.type("Segment", "Willow Bank (Stepping Stones to Alder Meadow)")
-    expect tab.texts(css(".effects li > *"))
-      == ["Heron Tarn Round", "5.7 km", "Cut short", "Riverside Way", "Closed"]
+    expect forecast_in(tab) == [
+      "Heron Tarn Round",
+      "Mar 1 to Mar 2 5.7 km Cut short",
+      "Mar 3 to Mar 5 8.6 km Detour",
+      "From Mar 6, with no end 5.7 km Cut short",
+      "Riverside Way",
+      "From Mar 1, with no end Closed",
+    ]
 
     // By then Beech Wood is shut too, so the round comes home by Larch Knoll and Church Path.
     tab.type("First day closed", "2027-03-04")
-    expect tab.texts(css(".effects li > *"))
-      == ["Heron Tarn Round", "8.6 km", "Detour", "Riverside Way", "Closed"]
+    expect forecast_in(tab) == [
+      "Heron Tarn Round",
+      "Mar 4 to Mar 5 8.6 km Detour",
+      "From Mar 6, with no end 5.7 km Cut short",
+      "Riverside Way",
+      "From Mar 4, with no end Closed",
+    ]
     tab.type("First day closed", "2027-03-01")
 
     tab.type("What's wrong", "The boardwalk is under water.")
@@ -125,17 +137,6 @@ test "an editor sees what a closure would do, even to a detour, before saving it
   })
 }
 
-test "the forecast shows a route that only closes on later days, with another closure"
-    with test_tabs {
-  play(() => {
-    tab = editor_of_sample().open_tab("/closures/new")
-    tab.type("Segment", "Weir Path (Old Mill to Stepping Stones)")
-    wait(1s)
-    riverside = tab.texts(css(".effects li", showing: "Riverside Way"))
-    expect riverside.any(text => text.contains("7.45 km") and text.contains("Closed"))
-  })
-}
-
 test "an editor who ends a closure, or moves it, is shown the routes that reopen" with test_tabs {
   play(() => {
     tab = editor_of_sample().open_tab("/closures/mill-bridge/edit")
@@ -145,8 +146,14 @@ test "an editor who ends a closure, or moves it, is shown the routes that reopen
     )
 
     tab.type(field, text)
-    expect tab.texts(css(".effects li > *"))
-      == ["Heron Tarn Round", "10 km", "Open", "Riverside Way", "6 km", "Open"]
+    expect forecast_in(tab) == [
+      "Beech Wood Loop",
+      "Mar 3 to Mar 5 6.15 km Detour",
+      "Heron Tarn Round",
+      "From Mar 1, with no end 10 km Open",
+      "Riverside Way",
+      "From Mar 1, with no end 6 km Open",
+    ]
   })
 }
 
@@ -155,8 +162,10 @@ test "an open guide follows a closure as it's put off, and then lifted" with tes
     tab = editor_of_sample().open_tab("/closures")
     walker = anonymous().open_tab("/routes/riverside", browser: "phone")
     tab.click("Edit the closure of Mill Bridge")
-    expect tab.texts(css(".effects .muted")) == ["10.75 km", "6.75 km"]
+    expect forecast_in(tab) == []
     tab.type("First day closed", "2027-03-02")
+    expect forecast_in(tab)
+      == ["Heron Tarn Round", "Mar 1 10 km Open", "Riverside Way", "Mar 1 6 km Open"]
     tab.click("Save closure")
     expect becomes_true(15s, () => walker.is_visible("Mar 1: Open"))
     expect walker.is_visible("Mar 2: Detour") and walker.texts(css(".totals dd"))[0] == "6 km"

@@ -1,60 +1,55 @@
-// What closing a segment would do to the routes, for an editor to see before they decide.
+// What saving a closure would do to the routes, for an editor to see before they decide.
+import calls
+import cores
+import error
+import tasks
 import time { Date }
 import server/backend { Now, ServerZone, Staff }
 import ../share/closure { Closure, SegmentId }
-import ../share/walk { Standing, totals }
 import ./calendar
 import ./network
 import ./planning/offers { Ground }
-import ./state { State }
+import ./planning/spans
+import ./state { State, database }
 
-// `distance` is the whole walk's, and is none if the route would be closed.
-pub data Effect { key route: Text, standing: Standing, distance: Int? }
+pub type Span = spans.Span
 
-pub data Forecast { day: Date, effects: List<Effect> }
+pub data Effect { key route: Text, spans: List<Span> }
 
-// This is for the closure's first day, or today if it has begun. It includes a route whose detour
-// uses the segment. `replacing` is the id of a closure that's being edited, and the routes that it
-// diverts as it's saved are included too.
+// `replacing` is the id of a closure that's being edited.
 export query of_closing(
   _: Staff,
-  db: State,
   now: Now,
   zone: ServerZone,
-  segment: Text,
+  segment: SegmentId,
   first_day: Date,
   last_day: Date?,
   replacing: Text?,
-) -> Forecast {
-  today = calendar.today(now, zone)
-  forecast(db, segment, if first_day < today { today } else { first_day }, last_day, replacing)
-}
-
-pub fn forecast(db: State, segment: Str, day: Date, last_day: Date?, replacing: Text?) -> Forecast {
-  id = SegmentId.of(segment) else return Forecast { day, effects: [] }
-  saved = network.ground_of(db)
-  others = db.closures.all().to_list().filter(row => row.0 != replacing).map(row => row.1)
-  without = Ground { ..saved, closures: others }
-
-  // An editor records a path that has reopened by giving its closure a last day that has passed.
-  is_closing = day <= (last_day else day)
-  var after = copy without
-  if is_closing {
-    after.closures.push(Closure { segment: id, first_day: day, reason: "Proposed" })
+) -> List<Effect> {
+  if last_day is some(last) and last < first_day {
+    fail calls.invalid("The last day can't be before the first.")
   }
 
-  effects = db.routes.all().values().filter_map(route => {
-    was = without.offer(route, :forward, day)
-    is_blocked = is_closing and was is some(plan) and plan.legs.any(leg => leg.segment == id)
-    is_affected = is_blocked or (replacing is not none and saved.offer(route, :forward, day) != was)
-    if not is_affected { return none }
-    offer = after.offer(route, :forward, day)
-    Effect {
-      route: route.name,
-      standing: walk.standing(offer),
-      distance: offer.map(plan => totals(plan.legs).distance),
-    }
+  closure = Closure { segment, first_day, last_day, reason: "Proposed" }
+  forecast(database.state(), closure, replacing, calendar.today(now, zone))
+}
+
+const routes_at_once = 4
+
+// By name, with only the routes that would change.
+pub fn forecast(db: State, closure: Closure, replacing: Text?, today: Date) -> List<Effect> {
+  before = network.ground_of(db)
+  var closures = db.closures.all().to_map()
+  closures[replacing else ""] = closure
+  after = Ground { ..before, closures: closures.values() }
+
+  // On a large network this takes seconds in all, so helper threads share the routes, and the
+  // server goes on answering other people.
+  effects = tasks.map(db.routes.all().values(), max_tasks: routes_at_once, route => Effect {
+    route: route.name,
+    spans: cores.compute(() => spans.of_changes(before, after, route, today))
+      else fail error.unavailable(code: "busy"),
   })
 
-  Forecast { day, effects: effects.sorted_by(effect => Text(effect.route)) }
+  effects.filter(effect => not effect.spans.is_empty()).sorted_by(effect => Text(effect.route))
 }

@@ -4,6 +4,7 @@ import test_tabs { BrowserTab, css }
 import server/scenarios { TestClient, anonymous, becomes_true, wait }
 import ../share/trail { Segment }
 import ./account { joined, sign_in_by_form }
+import ./effects { forecast_in }
 import ./guides { guide_to }
 import ./main { play }
 import ./network
@@ -151,7 +152,7 @@ test "a member reports, an editor corrects and accepts, and a walker's open guid
     expect walker.is_visible("Mar 1: Detour")
 
     desk.click("Review the report on Monks' Trod")
-    expect desk.texts(css(".effects li > *")) == ["Riverside Way", "Closed"]
+    expect forecast_in(desk) == ["Riverside Way", "From Mar 1, with no end Closed"]
     desk.type("What's wrong", "")
     desk.click("Accept")
     expect desk.count(css(".field-error")) == 1

@@ -7,6 +7,7 @@ import ../share/closure { Closure, SegmentId }
 import ../share/route { Direction }
 import ../share/walk { Totals }
 import ./closures
+import ./effects { forecast_in }
 import ./guides { guide_to, segments_of }
 import ./main { play }
 import ./sample { editor_of_sample, march }
@@ -116,7 +117,7 @@ test "an editor's forecast, the list, the outlook and the guide all show a walk 
   play(() => {
     desk = editor_with_nothing_closed().open_tab("/closures/new")
     desk.type("Segment", "Miners' Rake (Shepherd's Hut to Raven Col)")
-    expect desk.texts(css(".effects li > *"))[..3] == ["Grey Pike", "16.9 km", "Detour"]
+    expect forecast_in(desk)[..2] == ["Grey Pike", "From Mar 1, with no end 16.9 km Detour"]
     desk.type("What's wrong", "A shaft has opened.")
     desk.type("Last day, if known", "2027-03-02")
     desk.click("Save closure")

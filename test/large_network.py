@@ -1,5 +1,6 @@
 #!/usr/bin/env python3
-"""Enters a network far larger than a club's into the built server, and reads every guide.
+"""Enters a network far larger than a club's into the built server, and reads every guide and
+a forecast.
 
 It's a grid of 400 junctions and 760 segments, with 30 closures and 40 routes along its rows and
 columns. A circuit goes round its edge, and two routes are of the greatest length allowed: one that
@@ -101,11 +102,39 @@ def check_guides(closed):
         assert there["totals"]["descent"] == back["totals"]["climb"], name
 
 
+def figures_on(day):
+    cards = call("guides/list", date=day)["cards"]
+    return {card["heading"]["name"]: (card["standing"], (card.get("totals") or {}).get("distance")) for card in cards}
+
+
+def check_forecast():
+    """The segment is on four routes, and its closure has no end, so every route is planned twice for
+    each of the 32 sets of closures to come."""
+    listing = call("guides/list")
+    today = datetime.date.fromisoformat(listing["today"])
+    days = [str(today + datetime.timedelta(days=count)) for count in range(34)]
+    first_row = call("club_routes/to_edit", id=listing["cards"][0]["heading"]["id"])
+    closure = dict(segment=first_row["chain"][9], first_day=str(today))
+    effects = timed("the forecast", "effects/of_closing", **closure)
+    assert {"R 0", "R 40", "R 41", "R 42"} <= {effect["route"] for effect in effects}
+
+    told = {day: figures_on(day) for day in days}
+    for effect in effects:
+        for span in effect["spans"]:
+            for day in days:
+                if span["first_day"] <= day <= (span.get("last_day") or day):
+                    told[day][effect["route"]] = (span["outcome"]["standing"], span["outcome"].get("distance"))
+    call("closures/add", closure=dict(closure, reason="Mud"))
+    for day in days:
+        assert figures_on(day) == told[day], day
+
+
 settings = dict(os.environ, ADMIN_EMAIL="admin@example.com", ADMIN_PASSWORD="a-long-password")
 server = subprocess.Popen([os.environ["PROGRAM"]], env=settings, stderr=subprocess.DEVNULL)
 try:
     sign_in()
     check_guides(enter_network())
+    check_forecast()
 finally:
     server.terminate()
     server.wait()

@@ -6,7 +6,8 @@ import ../../share/atlas { Atlas }
 import ../../share/closure { Closure }
 import ../../src/closures
 import ../../src/network
-import ./closure_fields { ClosureFields, Effects, SegmentPicker }
+import ./closure_fields { ClosureFields, SegmentPicker }
+import ./forecast { Effects }
 import ./layout { Shell }
 
 view NewClosureScreen() at "/closures/new" in Shell {

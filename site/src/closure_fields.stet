@@ -1,14 +1,10 @@
 // The parts of a form for a closure, whether a member reports it or an editor enters it.
 import editing { Draft }
 import locale
-import time
 import ../../share/atlas { Atlas }
 import ../../share/closure { Closure, SegmentId }
-import ../../src/effects
 import ./layout { Field }
-import ./standing_badge { StandingBadge }
 import ./trail_map { Marks, TrailMap }
-import ./wording
 
 pub view ClosureFields(atlas: Atlas, edit closure: Draft<Closure?>) {
   <div>
@@ -46,40 +42,4 @@ pub view SegmentPicker(atlas: Atlas, edit segment: Draft<SegmentId>) {
     marks={Marks { choices: atlas.segments.keys(), chosen: @segment.text() }}
     on.pick={if SegmentId.of(value) is some(id) { @segment.set(id) }}
   />
-}
-
-// Only for an editor. `replacing` is the id of the closure that's being edited.
-pub view Effects(closure: Draft<Closure?>, replacing: Text? = none) {
-  if closure.segment.value() is some(segment) and closure.first_day.value() is some(first_day) {
-    <Forecast
-      segment={segment}
-      first_day={first_day}
-      last_day={closure.last_day.value()}
-      replacing={replacing}
-    />
-  }
-}
-
-view Forecast(segment: Text, first_day: time.Date, last_day: time.Date?, replacing: Text?) {
-  live forecast = Server.effects.of_closing(segment, first_day, last_day, replacing)
-
-  if @forecast is some(forecast) {
-    <div class="card stack effects">
-      <h3>"What this does to the guides on {locale.date(forecast.day)}"</h3>
-      if forecast.effects.is_empty() {
-        <p class="muted">"Nothing. No walk has to change that day."</p>
-      }
-      <ul class="list">
-        for effect in forecast.effects {
-          <li>
-            <div>{effect.route}</div>
-            if effect.distance is some(meters) {
-              <span class="muted">{wording.distance(meters)}</span>
-            }
-            <StandingBadge standing={effect.standing}/>
-          </li>
-        }
-      </ul>
-    </div>
-  }
 }

@@ -6,7 +6,8 @@ import ../../share/atlas { Atlas }
 import ../../share/closure { Closure }
 import ../../src/network
 import ../../src/reports { Listed }
-import ./closure_fields { ClosureFields, Effects, SegmentPicker }
+import ./closure_fields { ClosureFields, SegmentPicker }
+import ./forecast { Effects }
 import ./layout { Field, Shell }
 import ./reports_screen { ReportSummary }
 

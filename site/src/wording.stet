@@ -1,5 +1,6 @@
 // How figures are written, so that every screen writes them alike.
 import locale
+import time { Date }
 import ../../share/closure { Closure }
 import ../../share/walk { Leg }
 
@@ -31,4 +32,10 @@ pub fn days(closure: Closure) -> Text {
   first = locale.date(closure.first_day)
   last = closure.last_day else return "from {first} until further notice"
   if last == closure.first_day { "on {first}" } else { "from {first} through {locale.date(last)}" }
+}
+
+pub fn span(first_day: Date, last_day: Date?) -> Text {
+  first = locale.date(first_day)
+  last = last_day else return "From {first}, with no end"
+  if last == first_day { first } else { "{first} to {locale.date(last)}" }
 }
