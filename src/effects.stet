@@ -1,7 +1,10 @@
 // What saving a closure would do to the routes, for an editor to see before they decide.
 import calls
+import codec
 import cores
 import error
+import json
+import sha256
 import tasks
 import time { Date }
 import server/backend { Now, ServerZone, Staff }
@@ -15,6 +18,18 @@ import ./state { State, database }
 pub type Span = spans.Span
 
 pub data Effect { key route: Text, spans: List<Span> }
+
+// A fingerprint of all that a forecast goes by. A page can follow this cheaply, and only ask for
+// another forecast when it changes.
+export query basis(_: Staff, db: State, now: Now, zone: ServerZone) -> Text {
+  rows = [
+    json.encode(db.segments.all().to_map()),
+    json.encode(db.routes.all().to_map()),
+    json.encode(db.closures.all().to_map()),
+  ]
+
+  "{calendar.today(now, zone)} {codec.hex(sha256.sha256(rows.join("")))}"
+}
 
 // `replacing` is the id of a closure that's being edited.
 export query of_closing(

@@ -1,16 +1,23 @@
 // The figures here are the ticket's, or were worked out by hand from sample.json.
+import calls { Edit, Seen }
+import test_server
 import test_tabs { BrowserTab, css }
-import server/scenarios { wait }
+import server/scenarios { anonymous, wait }
+import ../share/route_entry { RouteEntry }
+import ../share/trail { Segment }
 import ./account { joined }
-import ./main { play }
-import ./reports
+import ./closures
+import ./club_routes
+import ./main { play, play_in_zone }
+import ./reports { landslip }
 import ./sample { editor_of_sample, march }
+import ./segments
 
 with scenarios
 
 // Each route's name and then its spans, with this year left out of their days.
 pub fn forecast_in(tab: BrowserTab) -> List<Text> {
-  wait(1s)
+  wait(3s)  // A page asks an editor's queries for changes every 2 seconds.
   rows = tab.texts(css(".effects h4, .effects .span"))
   expect tab.is_visible("No walk changes, on any day from today on.") == rows.is_empty()
   expect tab.screen().contains("wouldn't change are left out.") == not rows.is_empty()
@@ -112,5 +119,93 @@ test "there's no forecast for days that can't be saved" with test_tabs {
     expect tab.count(css(".effects")) == 0
     expect editor.send(Server.effects.of_closing("beech-wood", march(3), march(2), none)) fails e
       and e.message == "The last day can't be before the first."
+  })
+}
+
+// ## While the form is open
+
+const forecast_call = "/_calls/effects/of_closing"
+
+test "the form can be filled in and saved while the forecast is on its way" with test_tabs {
+  play(() => {
+    tab = editor_of_sample().open_tab("/closures/new")
+    tab.type("Segment", "Beck Side (Silver Falls to Heron Tarn)")
+    expect forecast_in(tab).size == 4
+    tab.set_network(:lost_reply(test_server.every_time), only: forecast_call)
+    tab.type("Segment", weir_path)
+    wait(1s)
+    expect tab.is_visible("Working out every day from today on…") and tab.count(css(".span")) == 0
+    tab.type("What's wrong", "Flood")
+    tab.click("Save closure")
+    expect tab.texts(css("#current h3")) == ["Mill Bridge", "Weir Path"]
+  })
+}
+
+test "a forecast that comes late isn't shown for what has been entered since" with test_tabs {
+  play(() => {
+    tab = editor_of_sample().open_tab("/closures/new")
+    tab.set_network(:late_reply(1500ms), only: forecast_call)
+    tab.type("Segment", weir_path)
+    wait(500ms)
+    tab.type("Segment", "Mill Gorge (Old Mill to Alder Meadow)")
+    wait(3s)
+    expect forecast_in(tab) == []
+  })
+}
+
+test "a forecast that can't be had says so, and can be asked for again" with test_tabs {
+  play(() => {
+    tab = editor_of_sample().open_tab("/closures/new")
+    tab.set_network(:lost_request(test_server.every_time), only: forecast_call)
+    tab.type("Segment", weir_path)
+    wait(40s)
+    expect tab.has_text(css(".effects"), "That couldn't be worked out.")
+    tab.set_network(:ok)
+    tab.click("Try again")
+    expect forecast_in(tab).size == 11
+  })
+}
+
+test "a forecast follows another editor's change to a closure, a segment or a route"
+    with test_tabs {
+  play(() => {
+    editor = editor_of_sample()
+    tab = editor.open_tab("/closures/new")
+    tab.type("Segment", weir_path)
+    expect forecast_in(tab).has("Mar 3 to Mar 5 Closed")
+
+    felling = editor.send(Server.closures.to_edit("beech-wood"))
+    editor.send(Server.closures.lift("beech-wood", Seen.of(felling)))
+    expect forecast_in(tab).last() == "From Mar 1, with no end 7.45 km Detour"
+
+    bank: Segment = anonymous().send(Server.network.atlas()).segment("willow-bank")
+    longer = Segment { ..bank, distance: 1_000 }
+    _ = editor.send(Server.segments.update("willow-bank", Edit.of(bank, longer)))
+    expect forecast_in(tab).last() == "From Mar 1, with no end 7.5 km Detour"
+
+    riverside = editor.send(Server.club_routes.to_edit("riverside"))
+    harder = RouteEntry { ..riverside, grade: :hard }
+    _ = editor.send(Server.club_routes.update("riverside", Edit.of(riverside, harder)))
+    expect not forecast_in(tab).has("Riverside Way")
+  })
+}
+
+test "a forecast starts from the new day at midnight, and isn't asked for until then"
+    with test_tabs {
+  // It's 23:00 there.
+  play_in_zone("LINT-14", () => {
+    editor = editor_of_sample()
+    wait(59m)
+    tab = editor.open_tab("/closures/new")
+    tab.type("Segment", weir_path)
+    expect forecast_in(tab)[1] == "Mar 1 to Mar 2 Closed"
+    tab.set_network(:lost_request(test_server.every_time), only: forecast_call, optional: true)
+    tab.type("What's wrong", "Flood")
+    joined("ann").send(Server.reports.send(landslip()))
+    wait(45s)
+    expect forecast_in(tab)[1] == "Mar 1 to Mar 2 Closed"
+    tab.set_network(:ok)
+    wait(20s)
+    expect forecast_in(tab)[1] == "Mar 2 Closed"
   })
 }

@@ -1,7 +1,7 @@
 // The figures here were worked out by hand from sample.json.
 import calls { Edit, Seen }
 import test_tabs { css }
-import server/scenarios { TestClient, anonymous, becomes_true, kill, start }
+import server/scenarios { TestClient, anonymous, becomes_true, kill, start, wait }
 import ../share/closure { Closure }
 import ../share/route { Summary }
 import ../share/route_entry { RouteEntry }
@@ -318,10 +318,11 @@ test "no screen is wider than a phone, however long the names are" with test_tab
 
     too_wide = screens.filter(screen => {
       tab.visit(screen)
+      wait(1s)  // for a forecast
       tab.overflows_horizontally(css("html"))
     })
 
-    expect too_wide == []
+    expect too_wide == [] and tab.count(css(".effects .span")) > 0
   })
 }
 

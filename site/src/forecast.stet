@@ -17,15 +17,39 @@ pub view Effects(closure: Draft<Closure?>, replacing: Text? = none) {
   }
 }
 
-view Forecast(segment: SegmentId, first_day: Date, last_day: Date?, replacing: Text?) {
-  live forecast = Server.effects.of_closing(segment, first_day, last_day, replacing)
+type Progress = waiting | done(effects: List<Effect>) | failed(message: Text)
 
-  if @forecast is some(effects) {
-    <div class="card stack effects">
-      <h3>"What this does to the guides"</h3>
-      <Changes effects={effects}/>
-    </div>
+// A live query would be run again every 2 seconds, and a save would wait for it. So a task asks for
+// the forecast, and starts over as soon as the one that's shown could be wrong.
+view Forecast(segment: SegmentId, first_day: Date, last_day: Date?, replacing: Text?) {
+  live basis = Server.effects.basis()
+  var progress = Progress.waiting
+  var retries = 0
+
+  task ask {
+    restart on segment, first_day, last_day, @basis, @retries
+
+    @progress = :waiting
+    await sleep(300ms)  // A year that's being typed passes through three others.
+    effects = await Server.effects.of_closing(segment, first_day, last_day, replacing) catch e {
+      @progress = :failed(e.message)
+      return
+    }
+
+    @progress = :done(effects)
   }
+
+  <div class="card stack effects">
+    <h3>"What this does to the guides"</h3>
+    match @progress {
+      :waiting => <p class="muted" role="status">"Working out every day from today on…"</p>
+      :done(effects) => <Changes effects={effects}/>
+      :failed(message) => <p role="alert">
+        "That couldn't be worked out. {message} "
+        <button type="button" class="link" on.click={@retries += 1}>"Try again"</button>
+      </p>
+    }
+  </div>
 }
 
 view Changes(effects: List<Effect>) {
