@@ -1,12 +1,12 @@
 # Trail Guides
 
-A hiking club's route guides, built from shared trail segments. Walkers pick a route, a direction and a day, and get directions, totals, a map and a height chart, with the shortest suitable detour round any closure. Members report closures. Editors keep the network, and see what a report would do to each route on its first day before they accept it. NOTES.md has the rules, and the questions that are still open.
+A hiking club's route guides, built from shared trail segments. Walkers pick a route, a direction and a day, and get directions, totals, a map and a height chart, with the shortest suitable detour round any closure. Members report closures. Editors keep the network, and see who sent a report, and what it would do to each route on every day from today on, before they accept it. NOTES.md has the rules, and the questions that are still open.
 
     ADMIN_EMAIL=you@example.com ADMIN_PASSWORD=a-long-password stet run --watch
 
 Open http://127.0.0.1:8081, sign in, and press "Load a sample dale" to look around. To start afresh afterward, stop the server and delete its data folder. It needs Node 22.15 or later.
 
-Anyone can read the guides, and anyone can join with a code that's mailed to them, which `stet run` prints. Admins make people editors on the People screen, and can demote or disable each other. Editors can invite members and disable them.
+Anyone can read the guides, and anyone can join with a code that's mailed to them, which `stet run` prints. Admins make people editors on the People screen, and can demote or disable each other. Editors can invite members and disable them. There's no rate limit on reading the guides.
 
 ## What's proved
 `stet prove` shows these for every network, route and day. Of the guide that's sent, against the saved rows:
@@ -33,6 +33,15 @@ Of the choice of detours, on a route of any shape with any number of closures:
 
 A summit or a loop here is a part from which the route comes back to the same junction. Nothing is proved about keeping a top that it only passes over. What's allowed is defined in src/planning/bypasses.stet. On a route that crosses itself, the proofs take the code's word for what "the rest of the route" is, so that's only tested. It has no bearing on whether a route is closed, or on how much of a summit or a loop is lost.
 
+Of the spans that a forecast gives a route, from the closures as they are and as they'd be:
+
+- A day from today on is in a span just when the route's walk or its label would differ, and the span has the label and distance that it would then have. The spans are in order, and no two neighbors could be one.
+- Making those two lists of closures from the saved rows and the form, and listing each route that has spans, are only tested.
+
+Of a route that an editor adds or edits:
+
+- It's saved with the grade that the form sent as their choice, or with a harder one that one of its own segments has. That the form keeps their choice, as through a reload, is only tested.
+
 Of every change that the server can make:
 
 - Only an editor can change a junction, a segment, a route or a closure, and sending, withdrawing or declining a report changes none of them.
@@ -43,6 +52,7 @@ Of reports:
 - No guide, and nothing in the list of routes, depends on a report or on a decision.
 - Accepting one saves just the closure that the editor could have added with no report. That this has the segment and days that they entered is only tested.
 - Only one function can open a saved report, and it does so just for its reporter or an editor. A member who asks for a report by its id gets the same reply whatever other people have reported, or been told.
+- A report or a list of reports that's sent to a member doesn't depend on the accounts, which is where email addresses are kept.
 
 The proofs stop at the server's replies, and so don't cover the page. They take the word of Stet's store and sign-in, and say nothing about timing, or about a call that panics or doesn't end.
 
@@ -53,16 +63,16 @@ So it's this check, and not a proof, that keeps a route's own segments within it
 
 ## What's only tested
 - **The rules for detours, as NOTES.md words them.** A slow planner that shares no code with the real one tries every set of detours on drawn lines, circuits, loops and routes that turn back, with up to three closures. Other drawn tests check that a walker passes no stop twice on a line, or on a circuit that needn't borrow, and gets to a summit or the far end of a route there and back if that can be reached. They also check that a route between two places is only closed if nothing joins them, and a circuit only if none of its stops has another way in.
-- **The rest of a guide,** on drawn networks: the ends in its heading, its notes on each detour, the junctions that it says are missed, the junctions on its height line, and whether it's called "Detour" or "Cut short". So are the outlook's 14 days, and what an editor is shown of the effects of adding, moving or ending a closure.
-- That nobody else can tell from any other reply, such as their own list of reports, that a report was sent, when it was, or what the editor answered.
+- **The rest of a guide,** on drawn networks: the ends in its heading, its notes on each detour, the junctions that it says are missed, the junctions on its height line, and whether it's called "Detour" or "Cut short". So are the outlook's 14 days, and that once a closure is added or edited, the list has on each day what the forecast said, or else what it had before.
+- That nobody else can tell from any other reply, such as their own list of reports, that a report was sent, when it was, which address it came from, or what the editor answered. That an editor sees the right address.
 - The closures that a guide lists, walking times, unique names, the limit on waiting reports, and everything on the page. These have examples.
 - People acting at once, screens that are out of date, lost replies and crashes.
-- Size. test/large_network.py runs 760 segments, 43 routes and 31 closures through the built server. On the machine where it was last measured, the list took 0.15 s and the slowest guide 0.6 s.
+- Size. test/large_network.py runs 760 segments, 43 routes and 31 closures through the built server. On the machine where it was last measured, the list took 0.08 s, the slowest guide 0.4 s and a forecast 1.4 s, on up to four threads. With 100 more blocked routes of 200 segments, a forecast took 27 s, and a request is given up after 30.
 
 Run the tests with `stet test --scripts`.
 
 ## Finding your way
-- src/planning/ works out a day's walk. Start at offers.stet, which has the claims. bypasses.stet says where a detour may go and what it costs, and cheapest.stet chooses them.
+- src/planning/ works out a day's walk. Start at offers.stet, which has the claims. bypasses.stet says where a detour may go and what it costs, and cheapest.stet chooses them. spans.stet finds the days on which a closure would change a walk, for the forecast in src/effects.stet.
 - src/guides.stet has the claims about what's sent, and src/privacy.stet has those about reports.
 - src/state.stet has the saved data and its rules, and src/access.stet says who may read what. The other files in src/ export what the page calls.
 - share/ has the types and sums that both sides use.
