@@ -81,7 +81,8 @@ An editor's forecast:
 - Under each route are the days that would differ, as spans in order, each with the label and distance
   that the route would then have. Days that follow one another with the same two make one span.
 - The form can be used, and saved, while the forecast is being worked out. That's done again if the
-  form's segment or days change, if someone else changes what guides are made from, and at midnight.
+  form's segment or days change, and within about 2 seconds of midnight, or of someone else's change
+  to a segment, a route or a closure. The old one is taken down meanwhile.
 - There's none while the form's last day is before its first, since that can't be saved.
 
 Everything else:
