@@ -1,10 +1,8 @@
 # Notes
 
 ## Open questions
-- **Is a grade that the form raised the editor's own once it's saved?** Today it is, since they saw
-  it and saved it. So if Riverside Way is saved as Hard with Mill Gorge, it stays Hard when a later
-  edit takes the gorge out. The other answer would save the chosen grade with each route, and go
-  back to it then.
+- **Should a "Closed" span of a forecast name the route's sights as missed?** Today it doesn't, just
+  as a closed route's card and guide name no missed junctions: there's no walk to miss them.
 
 ## Rules that must always hold
 Who may do what:
@@ -21,10 +19,12 @@ Guides:
 1. A route that's offered is one unbroken walk from its start to its finish.
 2. It never uses a segment that's closed on the chosen day.
 3. Its detours are never harder than the route's own grade, and nor is any other part of it.
-4. Its detours are the best ones that are allowed, as "Detours" below has it. So no route is closed,
-   or loses a summit or a loop, while those rules allow a way round that keeps it. Closing another
-   segment never opens a closed route.
+4. Its detours are the best ones that are allowed, as "Detours" and "Sights" below have it. So no
+   route is closed, or loses a summit or a loop, while those rules allow a way round that keeps it.
+   Closing another segment never opens a closed route.
 5. Reversing a route swaps its climb and descent exactly, with or without detours.
+
+Those five hold of the shorter way too, whose detours are the best for the route with no sights.
 
 Reports:
 
@@ -35,16 +35,23 @@ Reports:
 
 The network:
 
-10. Only an editor can change a junction, a segment, a route or a closure.
+10. Only an editor can change a junction, a segment, a route, its sights or a closure.
 11. A saved route is always an unbroken chain of segments, none of them harder than its grade. So a
     segment that a route uses can't be removed, and nor can a junction that a segment meets.
 12. A route is only saved harder than the editor chose if one of its own segments needs that.
-13. Once a closure is saved, each route has, on every day from today on, the label and distance that
-    the forecast gave it, or else those that it had before.
+13. Once a closure is saved, each route has, on every day from today on, the label, distance and
+    missed sights that the forecast gave it, or else those that it had before.
 
 People:
 
 14. Nobody but an editor is sent another person's email address.
+
+Sights:
+
+15. Unless the walker chose the shorter way, an offered walk passes every sight within reach.
+16. Marking a sight never closes a route. A route with no sights has the walks and labels that
+    "Detours" alone gives it.
+17. A saved route's sights are junctions that it passes, other than its start.
 
 ## Other rules that a user would notice
 Detours:
@@ -70,8 +77,33 @@ Detours:
   4. the least walking on detours, and then the fewest detours
 - Two detours may share a path, so a walker may take that one twice.
 - A walk may borrow just to get to the foot of a summit that's shut, since that's a stop of the route.
-- A top or a sight that a route only passes through isn't kept. The owner will ask for that
-  separately.
+- A top that a route only passes through isn't kept, unless it's marked as a sight.
+
+Sights:
+
+- An editor marks them on a route's form, and they belong to that route. A mark goes once the saved
+  route no longer passes that junction, or starts there, even if that's because a segment was moved.
+  Until the form is saved, a mark comes back with its stop.
+- A sight is within reach if open segments, none harder than the route's grade, join it to the start.
+- If the walk that the route would have with no sights passes every sight within reach, that's the
+  day's walk. If none is within reach, a closed route stays closed.
+- Otherwise the detours are chosen again, in the same order, but none may skip a stop at a sight
+  within reach. A detour that leaves from a sight may take the segment just before it, and one that
+  rejoins at a sight may take the segment just after it. That counts as borrowing, as it would for any
+  other part of the route.
+- There's no limit on the distance that this adds. A route whose finish can't be reached is closed.
+- A walk that misses a sight is "Cut short", whether or not the sight is within reach.
+- Where a walk leaves a sight by the segment that it came on, the directions say to turn back, even
+  if that's the route's usual way.
+- A card names its route's sights, in the order that the route first comes to them. A card and a guide
+  name missed sights apart from other missed junctions.
+
+The shorter way:
+
+- It's the walk that the route would have with no sights, on a day when that's of less distance than
+  the day's walk. The guide gives its distance, its time and the sights that it misses.
+- A walker's choice of it is in the guide's address, and the outlook follows it. On a day with no
+  shorter way they see the day's walk, and the choice stays. The list and the forecast ignore it.
 
 An editor's forecast:
 
@@ -79,7 +111,9 @@ An editor's forecast:
   day from today on. For an edit, that takes in the days that the closure would no longer cover.
 - It lists, by name, each route whose walk would differ, even if its label and distance wouldn't.
 - Under each route are the days that would differ, as spans in order, each with the label and distance
-  that the route would then have. Days that follow one another with the same two make one span.
+  that the route would then have, and the sights that it would miss. Days that follow one another with
+  the same three make one span.
+- On a phone, it comes before the buttons that accept or save.
 - The form can be used, and saved, while the forecast is being worked out. That's done again if the
   form's segment or days change, and within about 2 seconds of midnight, or of someone else's change
   to a segment, a route or a closure. The old one is taken down meanwhile.
@@ -93,11 +127,13 @@ Everything else:
 - A closure shuts a whole segment in both directions, from its first day to its last, including
   both. With no last day, it lasts until an editor lifts it.
 - "Today" is the day in the server's time zone.
+- The map's zoom buttons cover no stop when a guide opens.
 - A route may pass a junction or a segment more than once, and has up to 200 segments.
 - A segment can't be moved or regraded if that would break a route, or make it harder than its
   grade. The editor has to change the route first. Removing a segment removes its closures.
 - A route's form raises its grade for a harder segment, and puts it back if that's removed, even
-  after a reload. A grade that the editor picks below a segment's is refused when they save.
+  after a reload. A grade that the editor picks below a segment's is refused when they save. A
+  raised grade is the editor's own once it's saved.
 - A route that's being built or edited stays on the editor's device until it's saved or canceled.
   Changing its start only replaces its stops once the editor goes on from there.
 - No two junctions, segments or routes share a name, whatever its capitals.
