@@ -7,12 +7,14 @@ pub type Summary = Text where it.char_count() <= 600, "Keep the description to 6
 
 pub type Chain = List<Text> where 1 <= it.size <= 200, "A route needs from 1 to 200 segments."
 
+// `sights` are the junctions that a detour mustn't skip, in the order that the route comes to them.
 pub data Route {
   name: Name,
   summary: Summary = "",
   grade: Grade = :easy,
   start: JunctionId,
   chain: Chain,
+  sights: List<Text> = [],
 }
 
 pub Route is Json
@@ -48,8 +50,23 @@ pub fn follow(start: Str, chain: [Text], segments: Map<Text, Segment>) -> List<L
   legs
 }
 
+// The junctions that a route with these legs may have as sights, which are all but its start.
+pub fn possible_sights(legs: [Leg]) -> List<Text> {
+  claim every id: Text {
+    result.has(id) == any leg in legs { leg.to == id and id != legs[0].from }
+  }
+
+  Set.of(legs.map(leg => Text(leg.to))).keys().filter(id => id != legs[0].from)
+}
+
+// The same route, without the marks on junctions that it doesn't pass, or that it starts at.
+pub fn Route.without_stray_sights(self, segments: Map<Text, Segment>) -> Route {
+  legs = follow(@start, @chain, segments) else return self
+  Route { ..self, sights: possible_sights(legs).filter(id => @sights.has(id)) }
+}
+
 // Why a route can't be saved.
-pub type Flaw = broken | too_hard(segment: Text)
+pub type Flaw = broken | too_hard(segment: Text) | stray_sight
 
 pub fn Route.flaw(self, segments: Map<Text, Segment>) -> Flaw? {
   claim (result == some(:broken)) == (follow(@start, @chain, segments) is none)
@@ -59,6 +76,14 @@ pub fn Route.flaw(self, segments: Map<Text, Segment>) -> Flaw? {
     }
   }
 
+  claim if result is none and follow(@start, @chain, segments) is some(legs) {
+    every sight in @sights {
+      sight != @start and any leg in legs { leg.to == sight }
+    }
+  }
+
   legs = follow(@start, @chain, segments) else return :broken
+  possible = possible_sights(legs)
+  if not @sights.all(id => possible.has(id)) { return :stray_sight }
   :too_hard((try legs.first_where(leg => not leg.grade.is_within(@grade))).segment)
 }

@@ -58,5 +58,6 @@ fn check_fits(db: State, id: Str, route: Route) {
         field: "grade",
       )
     }
+    :stray_sight => panic("those marks have been dropped")
   }
 }

@@ -20,6 +20,7 @@ export mutation update(_: Staff, edit db: State, id: Text, change: Edit<Segment>
   segment = change.over(access.segment(db, id))
   check_fits(db, id, segment)
   db.segments.put(id, segment)
+  drop_stray_sights(edit db, id)
   for route in db.routes_along(id) { check_still_fits(db, route) }
   segment
 }
@@ -49,6 +50,14 @@ fn check_fits(db: State, id: Str, segment: Segment) {
   }
 }
 
+// Moving the segment at a route's finish, or at a dead end, takes a junction out of that route.
+fn drop_stray_sights(edit db: State, segment_id: Str) {
+  for (id, route) in db.routes.all_with_key(it => it.segment, segment_id).to_list() {
+    kept = route.without_stray_sights(db.segments_in(route.chain))
+    if kept != route { db.routes.put(id, kept) }
+  }
+}
+
 // A route's grade also limits its detours, so it's never raised without the editor's say.
 fn check_still_fits(db: State, route: Route) {
   match db.flaw_in(route) else return {
@@ -57,5 +66,6 @@ fn check_still_fits(db: State, route: Route) {
       "{route.name} uses this segment, and is graded {route.grade.name}. Raise its grade first.",
       field: "grade",
     )
+    :stray_sight => panic("those marks have been dropped")
   }
 }

@@ -192,7 +192,7 @@ pub State is saved_state.Stored {
     })
 
     checks.guard_rule(
-      "a route is an unbroken chain, within its grade",
+      "a route is an unbroken chain, within its grade, that passes its sights",
       starts_sound and stays_sound,
     )
   }

@@ -81,6 +81,27 @@ test "a route is an unbroken chain, within its grade" {
   expect not is_allowed("ed", db => db.segments.remove("lane"))
 }
 
+test "a route's sights are junctions that it passes, other than its start" {
+  scenic = Route { ..stroll, chain: ["lane", "lane"], sights: ["mill"] }
+  expect is_only_for_editors(db => db.routes.put("stroll", scenic))
+  stray = Route { ..scenic, sights: ["mill", each("ford", "nowhere")] }
+  expect not is_allowed("ed", db => db.routes.put("stroll", stray))
+}
+
+test "a segment can't be moved from under a sight that stays marked" {
+  var before = sample_state(), tx = saved_state.fake_tx("ed", Moment.epoch(), Role.editor.rank())
+  before.junctions.insert("inn", Junction { name: "Inn", height: 100 })
+  is_marked = each(false, true)
+  if is_marked {
+    before.routes.put("stroll", Route { ..stroll, sights: ["mill"] })
+  }
+
+  var after = copy before
+  after.segments.put("lane", Segment { ..lane, to: "inn" })
+  saved_state.run_rules(before, after, edit tx)
+  expect (tx.broken_rule is not none) == is_marked
+}
+
 test "a closure's segment exists" {
   expect not is_allowed("ed", db => db.closures.put("new", Closure { ..flood, segment: "gone" }))
   expect not is_allowed("ed", db => {

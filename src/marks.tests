@@ -1,0 +1,106 @@
+// How an editor marks a route's sights, and when a mark goes.
+import calls { Edit }
+import server/scenarios { TestClient, kill, start }
+import ../share/route_entry { RouteEntry }
+import ../share/trail { JunctionId, Segment }
+import ./account { joined }
+import ./club_routes
+import ./main { play }
+import ./network
+import ./sample { editor_of_sample }
+import ./segments
+
+with scenarios
+
+pub fn mark(editor: TestClient, route_id: Str, sights: List<Text>) {
+  saved = editor.send(Server.club_routes.to_edit(route_id))
+  marked = RouteEntry { ..saved, sights }
+  _ = editor.send(Server.club_routes.update(route_id, Edit.of(saved, marked)))
+}
+
+fn sights_of(editor: TestClient, route_id: Str) -> List<Text> {
+  editor.send(Server.club_routes.to_edit(route_id)).sights
+}
+
+fn move_end(editor: TestClient, segment_id: Str, to: JunctionId) {
+  was: Segment = editor.send(Server.network.atlas()).segment(segment_id)
+  _ = editor.send(Server.segments.update(segment_id, Edit.of(was, Segment { ..was, to })))
+}
+
+test "marks belong to one route, and are saved once each, in its order" {
+  play(() => {
+    editor = editor_of_sample()
+    mark(editor, "grey-pike", ["halt", "col", "pike", "col"])
+    kill()
+    start([])
+    expect sights_of(editor, "grey-pike") == ["col", "pike", "halt"]
+    expect sights_of(editor, "riverside") == []
+  })
+}
+
+test "a route's start can't be marked, and nor can a junction that it doesn't pass" {
+  id = each("skyline", "tarn-round")
+  play(() => {
+    editor = editor_of_sample()
+    mark(editor, id, ["green", "gate", "stones", "nowhere", ""])
+    expect sights_of(editor, id) == ["gate"]
+  })
+}
+
+test "a member can't change a mark" {
+  play(() => {
+    editor = editor_of_sample()
+    mark(editor, "skyline", ["crag"])
+    saved = editor.send(Server.club_routes.to_edit("skyline"))
+    change = Edit.of(saved, RouteEntry { ..saved, sights: [] })
+    expect joined("ann").send(Server.club_routes.update("skyline", change)) fails e
+      and e.kind is :forbidden
+    expect sights_of(editor, "skyline") == ["crag"]
+  })
+}
+
+test "a mark goes once its route starts there" {
+  play(() => {
+    editor = editor_of_sample()
+    mark(editor, "beech-loop", ["gate", "mill"])
+    saved = editor.send(Server.club_routes.to_edit("beech-loop"))
+    from_the_mill = RouteEntry {
+      ..saved,
+      start: "mill",
+      chain: ["mill-lane", "church-path", "beech-wood", "weir-path"],
+    }
+
+    _ = editor.send(Server.club_routes.update("beech-loop", Edit.of(saved, from_the_mill)))
+    expect sights_of(editor, "beech-loop") == ["gate"]
+  })
+}
+
+test "a mark goes for good when a segment is moved away from it" {
+  play(() => {
+    editor = editor_of_sample()
+    lane = RouteEntry {
+      name: "Gorge",
+      grade: :hard,
+      start: "green",
+      chain: ["mill-lane", "mill-gorge"],
+      sights: ["mill", "meadow"],
+    }
+
+    id = editor.send(Server.club_routes.add(lane))
+    mark(editor, "riverside", ["meadow"])
+    move_end(editor, "mill-gorge", "stones")
+    expect sights_of(editor, id) == ["mill"]
+    move_end(editor, "mill-gorge", "meadow")
+    expect sights_of(editor, id) == ["mill"] and sights_of(editor, "riverside") == ["meadow"]
+  })
+}
+
+test "a move that's refused takes no mark off" {
+  play(() => {
+    editor = editor_of_sample()
+    mark(editor, "grey-pike", ["pike"])
+    expect move_end(editor, "summit-ridge", "crag") fails e
+      and e.message == "Moving this segment would leave a gap in The Skyline."
+    expect sights_of(editor, "grey-pike") == ["pike"]
+  })
+}
