@@ -6,6 +6,7 @@ import router
 import widgets/dialog
 import ../../share/atlas { Atlas }
 import ../../share/profile
+import ../../share/route { possible_sights }
 import ../../share/route_entry { RouteEntry }
 import ../../share/walk { Leg }
 import ../../src/club_routes
@@ -129,6 +130,7 @@ view RouteForm(atlas: Atlas, id: Text?, saved: RouteEntry?) {
           <WaysOn atlas={atlas} junction={@end} on.choose={go_on(value)}/>
         }
       </div>
+      <SightsField atlas={atlas} legs={@legs} sights={edit @draft.sights}/>
       <footer>
         <button
           type="button"
@@ -144,6 +146,21 @@ view RouteForm(atlas: Atlas, id: Text?, saved: RouteEntry?) {
     </form>
     <Preview atlas={atlas} legs={@legs} end={@end} on.choose={go_on(value)}/>
   </div>
+}
+
+// A junction has one box, however often the route passes it.
+view SightsField(atlas: Atlas, legs: List<Leg>, edit sights: Draft<List<Text>>) {
+  if legs.is_empty() { return }
+
+  <fieldset class="sights-field">
+    <legend>"Sights"</legend>
+    <small class="muted">"A detour still takes walkers to these, if they can be reached."</small>
+    for id in possible_sights(legs) {
+      <label>
+        <input type="checkbox" value={id} checked={edit @sights}/>{atlas.junction_name(id)}
+      </label>
+    }
+  </fieldset>
 }
 
 view Preview(atlas: Atlas, legs: List<Leg>, end: Text, on.choose: Text) {
