@@ -63,6 +63,10 @@ pub spec fn is_unbroken(legs: [Leg], start: Str, finish: Str) -> Bool {
     and every i in 1..legs.size { legs[i - 1].to == legs[i].from }
 }
 
+pub fn passes(legs: [Leg], junction: Str) -> Bool {
+  legs.any(leg => leg.from == junction or leg.to == junction)
+}
+
 pub data Totals { distance: Int, climb: Int, descent: Int }
 
 pub fn totals(legs: [Leg]) -> Totals {
@@ -127,7 +131,14 @@ fn Detour.reversed(self) -> Detour {
 }
 
 // A route as it can be walked on one day. `legs` is the whole walk, including its detours.
-pub data Plan { legs: List<Leg>, detours: List<Detour> }
+// `sights` are all of the route's, whether or not it gets to them.
+pub data Plan { legs: List<Leg>, detours: List<Detour>, sights: List<Text> = [] }
+
+pub fn Plan.missed_sights(self) -> List<Text> {
+  claim every id: Text { result.has(id) == (@sights.has(id) and not passes(@legs, id)) }
+
+  @sights.filter(sight => not passes(@legs, sight))
+}
 
 // Reversing mirrors the plan, and doesn't search again. Otherwise, of two detours that tie, each
 // direction could get a different one, and their climb and descent wouldn't swap.
@@ -136,7 +147,7 @@ pub fn Plan.reversed(self) -> Plan {
 
   detours = @detours.reversed().map(detour => detour.reversed())
   proof mirrored_detours_count_the_same(@detours, detours)
-  Plan { legs: reversed(@legs), detours }
+  Plan { legs: reversed(@legs), detours, sights: @sights.reversed() }
 }
 
 proof fn mirrored_detours_count_the_same(there: [Detour], back: [Detour]) {
@@ -157,7 +168,7 @@ pub table Standing | label: Str {
   closed           | "Closed"
 }
 
-// Calling it a detour would mislead if a summit or a loop is left out, or a quarter of the
+// Calling it a detour would mislead if a sight, a summit or a loop is left out, or a quarter of the
 // route's distance is lost.
 pub fn standing(offer: Plan?) -> Standing {
   claim (result is :closed) == (offer is none)
@@ -166,13 +177,17 @@ pub fn standing(offer: Plan?) -> Standing {
     spec walked = plan.legs.sum(leg => leg.distance)
     spec lost = -plan.detours.sum(it => it.exact_added())
     (result is :cut_short)
-      == (lost * 4 >= walked + lost or any it in plan.detours { comes_back(it.replaces) })
+      == (lost * 4 >= walked + lost
+        or (any it in plan.detours { comes_back(it.replaces) })
+        or any sight in plan.sights { not passes(plan.legs, sight) })
   }
 
   plan = offer else return :closed
   if plan.detours.is_empty() { return :open }
   walked = totals(plan.legs).distance
   usual = walked - plan.detours.sum(detour => detour.added())
-  is_short = walked * 4 <= usual * 3 or plan.detours.any(detour => detour.skips_a_loop())
+  is_short = walked * 4 <= usual * 3
+    or plan.detours.any(detour => detour.skips_a_loop())
+    or not plan.missed_sights().is_empty()
   if is_short { :cut_short } else { :detoured }
 }

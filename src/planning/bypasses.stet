@@ -5,14 +5,21 @@
 import ../../share/walk { Leg, is_unbroken, reversed, totals }
 import ./shortest { Fence, length }
 
-// A route on one day. `usable` has the legs that are open and within its grade.
-pub data Course { route: List<Leg>, closed: Set<Text>, usable: List<Leg> }
+// A route on one day. `usable` has the legs that are open and within its grade. `sights` are the
+// junctions whose stops have to be kept.
+pub data Course { route: List<Leg>, closed: Set<Text>, usable: List<Leg>, sights: Set<Text> = Set() }
   where 0 < route.size <= 200
 
 pub fn Course.junction_at(self, position: Size) -> Str {
   require position <= @route.size
 
   if position < @route.size { @route[position].from } else { @route[position - 1].to }
+}
+
+pub fn Course.is_sight(self, position: Size) -> Bool {
+  require position <= @route.size
+
+  @sights.has(@junction_at(position))
 }
 
 // With no legs, it's a cut: the route comes back to the same junction, and what's between is left
@@ -28,16 +35,32 @@ pub spec fn Course.allows(self, bypass: Bypass) -> Bool {
   (from, to) = (@junction_at(bypass.leave), @junction_at(bypass.rejoin))
   is_unbroken(bypass.legs, from, to)
     and (from != to or bypass.legs.is_empty())
-    and every leg in bypass.legs {
-      @usable.has(leg) and may_take(@route, bypass.leave, bypass.rejoin, leg)
-    }
+    and @skips_no_sight(bypass.leave, bypass.rejoin)
+    and every leg in bypass.legs { @usable.has(leg) and @may_take(bypass.leave, bypass.rejoin, leg) }
 }
 
-// A detour never takes the segment on either side of it.
-spec fn may_take(route: [Leg], leave: Size, rejoin: Size, leg: Leg) -> Bool {
-  leave < rejoin <= route.size
-    and (leave == 0 or leg.segment != route[leave - 1].segment)
-    and (rejoin == route.size or leg.segment != route[rejoin].segment)
+pub spec fn Course.skips_no_sight(self, leave: Size, rejoin: Size) -> Bool {
+  rejoin <= @route.size and every stop in leave + 1..rejoin { not @is_sight(stop) }
+}
+
+// The last position at which a detour from `leave` may rejoin, which is the next sight or the finish.
+pub fn Course.last_rejoin(self, leave: Size) -> Size {
+  require leave < @route.size
+  claim leave < result <= @route.size and (result == @route.size or @is_sight(result))
+  claim every rejoin in leave + 1..=@route.size { (rejoin <= result) == @skips_no_sight(leave, rejoin) }
+
+  for stop in leave + 1..@route.size {
+    if @is_sight(stop) { return stop }
+  }
+
+  @route.size
+}
+
+// A detour only takes the segment on either side of it to turn back at a sight.
+spec fn Course.may_take(self, leave: Size, rejoin: Size, leg: Leg) -> Bool {
+  leave < rejoin <= @route.size
+    and (leave == 0 or @is_sight(leave) or leg.segment != @route[leave - 1].segment)
+    and (rejoin == @route.size or @is_sight(rejoin) or leg.segment != @route[rejoin].segment)
 }
 
 // Whether it crosses or borrows the rest of the route. That's allowed, but it counts in its cost.
@@ -61,9 +84,8 @@ pub spec fn Course.is_in_reach(self, bypass: Bypass, reach: Reach) -> Bool {
   @allows(bypass) and (reach is :borrowing or not @borrows(bypass))
 }
 
-spec fn may_reach(route: [Leg], leave: Size, rejoin: Size, reach: Reach, leg: Leg) -> Bool {
-  may_take(route, leave, rejoin, leg)
-    and (reach is :borrowing or keeps_off(route, leave, rejoin, leg))
+spec fn Course.may_reach(self, leave: Size, rejoin: Size, reach: Reach, leg: Leg) -> Bool {
+  @may_take(leave, rejoin, leg) and (reach is :borrowing or keeps_off(@route, leave, rejoin, leg))
 }
 
 // Whether the bypasses are allowed and in order, and leave nothing closed from `from` to the
@@ -88,20 +110,21 @@ pub spec fn Course.is_open(self, from: Int, to: Int) -> Bool {
 }
 
 // What a detour has to keep off, in the form that a search takes.
-pub fn fence(route: [Leg], leave: Size, rejoin: Size, reach: Reach) -> Fence {
-  require leave < rejoin <= route.size <= 200
+pub fn fence(course: Course, leave: Size, rejoin: Size, reach: Reach) -> Fence {
+  require leave < rejoin <= course.route.size
   claim every leg: Leg {
-    result.lets_through(leg) == may_reach(route, leave, rejoin, reach, leg)
+    result.lets_through(leg) == course.may_reach(leave, rejoin, reach, leg)
   }
 
+  route = course.route
   var found = if reach is :borrowing {
     Fence {}
   } else {
     fence_round_the_rest(route, leave, rejoin)
   }
 
-  if leave > 0 { found.segments.add(route[leave - 1].segment) }
-  if rejoin < route.size { found.segments.add(route[rejoin].segment) }
+  if leave > 0 and not course.is_sight(leave) { found.segments.add(route[leave - 1].segment) }
+  if rejoin < route.size and not course.is_sight(rejoin) { found.segments.add(route[rejoin].segment) }
   found
 }
 
@@ -137,22 +160,23 @@ fn fence_round_the_rest(route: [Leg], leave: Size, rejoin: Size) -> Fence {
 
 // A part of the fence that's the same wherever a detour rejoins. It has the stops just behind that
 // the route doesn't come to again, which saves most of the searches on a long route.
-pub fn fence_behind(route: [Leg], leave: Size, reach: Reach) -> Fence {
-  require leave < route.size <= 200
-  claim every rejoin in leave + 1..=route.size {
+pub fn fence_behind(course: Course, leave: Size, reach: Reach) -> Fence {
+  require leave < course.route.size
+  claim every rejoin in leave + 1..=course.route.size {
     every leg: Leg {
-      if may_reach(route, leave, rejoin, reach, leg) { result.lets_through(leg) }
+      if course.may_reach(leave, rejoin, reach, leg) { result.lets_through(leg) }
     }
   }
 
+  route = course.route
   var behind = Fence {}
-  if leave > 0 { behind.segments.add(route[leave - 1].segment) }
+  if leave > 0 and not course.is_sight(leave) { behind.segments.add(route[leave - 1].segment) }
   if reach is :borrowing { return behind }
   if route[..leave].any(leg => leg.from == route[leave - 1].to) { return behind }
   ahead = Set.of(route[leave..].flat_map(leg => [Text(leg.from), Text(leg.to)]))
   for stop in reverse 0..leave {
     invariant every id: Text {
-      behind.segments.has(id) == (leave > 0 and id == route[leave - 1].segment)
+      behind.segments.has(id) == (leave > 0 and not course.is_sight(leave) and id == route[leave - 1].segment)
     }
 
     invariant every i in stop..leave { not ahead.has(route[i].from) }

@@ -60,9 +60,9 @@ fn choice_at(course: Course, paths: Paths, leave: Size, known: [Choice?]) -> Cho
   best
 }
 
-// Tries a bypass from `leave` to each later position, and returns the best of those and `so_far`.
-// It counts each one that it finds by `:borrowing` as borrowing. If one doesn't, it was already
-// tried for less, and so can't win.
+// Tries a bypass from `leave` to each position where one may rejoin, and returns the best of those
+// and `so_far`. It counts each one that it finds by `:borrowing` as borrowing. If one doesn't, it was
+// already tried for less, and so can't win.
 fn improved(
   course: Course,
   paths: Paths,
@@ -91,7 +91,7 @@ fn improved(
 
   var best = so_far, missed = 0, unfenced: Map<Text, Way>? = none
   first_return = course.first_return(leave)
-  for rejoin in leave + 1..=course.route.size {
+  for rejoin in leave + 1..=course.last_rejoin(leave) {
     invariant missed == course.missed(leave, rejoin - 1)
     invariant if unfenced is some(ways) { is_search_from(course, paths, leave, reach, ways) }
     invariant is_sound(course, best, leave)
@@ -146,7 +146,7 @@ fn search_from(course: Course, paths: Paths, leave: Size, reach: Reach) -> Map<T
   proved require every leg: Leg { paths.has(leg) == course.usable.has(leg) }
   claim is_search_from(course, paths, leave, reach, result)
 
-  (from, fence) = (course.junction_at(leave), fence_behind(course.route, leave, reach))
+  (from, fence) = (course.junction_at(leave), fence_behind(course, leave, reach))
   prove every other: Bypass {
     if other.leave == leave and course.is_in_reach(other, reach) {
       paths.lead(other.legs, from, course.junction_at(other.rejoin), fence)
@@ -164,7 +164,7 @@ spec fn is_search_from(
   ways: Map<Text, Way>,
 ) -> Bool {
   leave < course.route.size
-    and paths.are_real(ways, course.junction_at(leave), fence_behind(course.route, leave, reach))
+    and paths.are_real(ways, course.junction_at(leave), fence_behind(course, leave, reach))
     and every other: Bypass {
       if other.leave == leave and course.is_in_reach(other, reach) {
         ways.get(course.junction_at(other.rejoin)) is some(way)
@@ -199,9 +199,9 @@ fn shortest_bypass(
   (from, to, fence) = (
     course.junction_at(leave),
     course.junction_at(rejoin),
-    bypasses.fence(course.route, leave, rejoin, reach),
+    bypasses.fence(course, leave, rejoin, reach),
   )
-  legs = paths.legs_of(unfenced, from, to, fence_behind(course.route, leave, reach))
+  legs = paths.legs_of(unfenced, from, to, fence_behind(course, leave, reach))
   if legs.all(leg => fence.lets_through(leg)) { return Bypass { leave, rejoin, legs } }
   ways = paths.shortest_from(from, fence)
   if not ways.has(to) { return none }

@@ -139,7 +139,7 @@ pub proof fn keeps_off_if_that_loses_nothing(course: Course, other: List<Bypass>
 pub proof fn a_line_need_not_borrow(course: Course, way: List<Leg>) {
   spec size = course.route.size
 
-  require not course.comes_back(0, size)
+  require course.sights.is_empty() and not course.comes_back(0, size)
   require is_unbroken(way, course.junction_at(0), course.junction_at(size))
   require every leg in way { course.usable.has(leg) }
 
@@ -181,7 +181,8 @@ proof fn nothing_left_loses_most(course: Course, taken: [Bypass], from: Int) {
 
 // With more closed, any way round that's left was there before.
 pub proof fn ways_round_only_get_fewer(before: Course, after: Course, taken: [Bypass], from: Int) {
-  require identical(before.route, after.route) and after.gets_round(taken, from)
+  require identical(before.route, after.route) and identical(before.sights, after.sights)
+  require after.gets_round(taken, from)
   require every id: Text {
     if before.closed.has(id) { after.closed.has(id) }
   }

@@ -40,6 +40,22 @@ pub fn drawings_of_every_shape(seed: u32) -> List<Drawing> {
   shapes.map(stops => drawing(edit rng, stops))
 }
 
+// The same drawings, each with one to three of its junctions marked as sights.
+pub fn drawings_with_sights(seed: u32) -> List<Drawing> {
+  var rng = random.new(seed +% 2), found = drawings_of_every_shape(seed)
+  for edit it in found {
+    stops = it.stops.chars.list().map(stop => "{stop}").filter(stop => stop != "a")
+    marked = List.filled_by(1 + rng.below(3), _ => Text(stops[rng.below(stops.size)]))
+    it.route.sights = Set.of(stops).keys().filter(stop => marked.has(stop))
+  }
+
+  found
+}
+
+pub fn Drawing.with_no_sights(self) -> Drawing {
+  Drawing { ..self, route: Route { ..@route, sights: [] } }
+}
+
 fn wander(edit rng: random.Rng) -> Text {
   var stops = "a", at = 0
   for _ in 0..3 + rng.below(5) {
@@ -94,5 +110,5 @@ pub fn closure_of(id: Str) -> Closure {
 pub fn Drawing.described(self) -> Text {
   network =
     @ground.segments.map((id, it) => "{id}:{it.distance}{if it.grade is :hard { "!" } else { "" }}")
-  "{@stops} on {network.join(" ")}, without {@ground.closures.map(it => Text(it.segment)).join(" ")}"
+  "{@stops} to see [{@route.sights.join("")}] on {network.join(" ")}, without {@ground.closures.map(it => Text(it.segment)).join(" ")}"
 }

@@ -1,8 +1,8 @@
 // What must never happen to a walker, put without regard to how detours are chosen.
 import ../../share/walk { Leg, Standing }
 import ./drawn {
-  Drawing, any_day, circuits, closure_of, drawings, drawings_of_every_shape, lines, summits,
-  there_and_back,
+  Drawing, any_day, circuits, closure_of, drawings, drawings_of_every_shape, drawings_with_sights,
+  lines, summits, there_and_back,
 }
 import ./offers { Ground }
 import ./sketches { spelled }
@@ -32,7 +32,7 @@ fn can_reach(drawing: Drawing, goal: u8, without: [Text] = []) -> Bool {
 }
 
 test "closing another segment never opens a closed route" (seed: u32) {
-  for drawing in drawings_of_every_shape(seed) {
+  for drawing in drawings_of_every_shape(seed) + drawings_with_sights(seed) {
     if walk_on(drawing) is not none { continue }
     for id, _ in drawing.ground.segments {
       var worse = copy drawing
@@ -91,7 +91,7 @@ test "a circuit isn't closed while one of its stops can be reached by another wa
 }
 
 test "a route of any shape between two places is only closed if nothing joins them" (seed: u32) {
-  for drawing in drawings_of_every_shape(seed) {
+  for drawing in drawings_of_every_shape(seed) + drawings_with_sights(seed) {
     finish = drawing.stops[drawing.stops.size - 1]
     if finish == drawing.stops[0] { continue }
     expect_of(drawing, (walk_on(drawing) is not none) == can_reach(drawing, finish))
@@ -99,11 +99,33 @@ test "a route of any shape between two places is only closed if nothing joins th
 }
 
 test "a walker is never sent off a part of the route that's all open" (seed: u32) {
-  for drawing in drawings_of_every_shape(seed) {
+  for drawing in drawings_of_every_shape(seed) + drawings_with_sights(seed) {
     plan = drawing.ground.offer(drawing.route, :forward, any_day) else continue
     for detour in plan.detours {
       closures = drawing.ground.closures
       expect_of(drawing, detour.replaces.any(leg => closures.any(it => it.segment == leg.segment)))
+    }
+  }
+}
+
+test "a walker gets to every sight that can be reached, and is told if they miss any other" (
+  seed: u32,
+) {
+  for drawing in drawings_with_sights(seed) {
+    plan = drawing.ground.offer(drawing.route, :forward, any_day) else continue
+    for sight in drawing.route.sights {
+      gets_there = spelled(plan.legs).contains(sight)
+      expect_of(drawing, gets_there == can_reach(drawing, sight[0]))
+      expect_of(drawing, gets_there or walk.standing(plan) is :cut_short)
+    }
+  }
+}
+
+test "marking one more sight never closes a route" (seed: u32) {
+  for drawing in drawings_with_sights(seed) {
+    var fewer = copy drawing
+    while fewer.route.sights.pop() is not none {
+      expect_of(drawing, walk_on(drawing) is not none or walk_on(fewer) is none)
     }
   }
 }
@@ -125,4 +147,17 @@ test "the drawings have every standing but open, and circuits that borrow or hav
   }
 
   expect most_detours >= 2 and borrowing >= 5
+}
+
+test "the drawings have sights that open a route, that change its walk, and that are out of reach" {
+  var opened = 0, changed = 0, out_of_reach = 0
+  for seed in 0..20 {
+    for drawing in drawings_with_sights(u32(seed)) {
+      (legs, plain) = (walk_on(drawing) else continue, walk_on(drawing.with_no_sights()))
+      if plain is none { opened += 1 } else if plain != legs { changed += 1 }
+      if drawing.route.sights.any(sight => not can_reach(drawing, sight[0])) { out_of_reach += 1 }
+    }
+  }
+
+  expect opened >= 5 and changed >= 5 and out_of_reach >= 5
 }

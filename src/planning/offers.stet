@@ -7,6 +7,7 @@ import ../../share/trail { Grade, Segment }
 import ../../share/walk { Leg, Plan, is_unbroken, totals }
 import ./bypasses { Bypass, Course }
 import ./detours
+import ./sights
 
 // All that a plan is made from. Members' reports are no part of it.
 pub data Ground { segments: Map<Text, Segment>, closures: List<Closure> }
@@ -51,7 +52,7 @@ pub fn Ground.offer(self, route: Route, direction: Direction, day: Date) -> Plan
   }
 
   course = try @course(route, day)
-  plan = try detours.avoiding(course)
+  plan = Plan { ..try sights.days_walk(course, route.sights), sights: route.sights }
   prove every leg in plan.legs {
     leg.is_true_to(@segments) and not @is_closed(leg.segment, day)
   }

@@ -1,7 +1,7 @@
 // A slow planner, written from NOTES.md, that tries every set of detours there is. It shares no
 // code with the real one, and has to stay that way.
 import ../../share/walk { Plan }
-import ./drawn { Drawing, any_day, drawings_of_every_shape }
+import ./drawn { Drawing, any_day, drawings_of_every_shape, drawings_with_sights }
 
 // Stops lost with a summit or a loop, detours that cross or borrow the rest of the route, detours
 // plus open route missed, detours alone, and their count.
@@ -59,7 +59,33 @@ fn rest_of_route(drawing: Drawing, near: Int, far: Int, step: Int) -> List<(u8, 
 fn may_take(drawing: Drawing, leave: Int, rejoin: Int, id: Str) -> Bool {
   chain = drawing.route.chain
   if is_shut(drawing, id) or drawing.ground.segments.get(id)?.grade == some(:hard) { return false }
-  (leave == 0 or chain[leave - 1] != id) and chain.get(rejoin) != id
+  (leave == 0 or chain[leave - 1] != id or is_at_a_sight(drawing, leave))
+    and (chain.get(rejoin) != id or is_at_a_sight(drawing, rejoin))
+}
+
+// Whether the stop is at a sight that's within reach.
+fn is_at_a_sight(drawing: Drawing, stop: Int) -> Bool {
+  drawing.route.sights.has(drawing.stops[stop..stop + 1])
+    and is_joined(drawing, [drawing.stops[0]], drawing.stops[stop])
+}
+
+fn is_joined(drawing: Drawing, reached: [u8], goal: u8) -> Bool {
+  for id, segment in drawing.ground.segments {
+    if is_shut(drawing, id) or segment.grade is :hard { continue }
+    if reached.has(id[0]) != reached.has(id[1]) {
+      return is_joined(drawing, reached + [id[0], id[1]], goal)
+    }
+  }
+
+  reached.has(goal)
+}
+
+fn skips_a_sight(drawing: Drawing, leave: Int, rejoin: Int) -> Bool {
+  for stop in leave + 1..rejoin {
+    if is_at_a_sight(drawing, stop) { return true }
+  }
+
+  false
 }
 
 fn is_on_the_rest(drawing: Drawing, leave: Int, rejoin: Int, id: Str, to: u8) -> Bool {
@@ -94,6 +120,7 @@ fn every_way(drawing: Drawing, at: Int) -> List<(Price, Bool)> {
 
   for rejoin in at + 1..=chain.size {
     if not chain[at..rejoin].any(id => is_shut(drawing, id)) { continue }
+    if skips_a_sight(drawing, at, rejoin) { continue }
     detour = least_price(drawing, at, rejoin, []) else continue
     for (rest, has_walking) in every_way(drawing, rejoin) {
       found.push((plus(detour, rest), has_walking or detour.3 > 0))
@@ -128,6 +155,7 @@ fn price_of(
       and plan.legs[done..].starts_with(detour.legs) {
     rejoin = at + detour.replaces.size
     if detour.legs.all(leg => may_take(drawing, at, rejoin, leg.segment))
+        and not skips_a_sight(drawing, at, rejoin)
         and price_of(drawing, plan, detours_done + 1, rejoin, done + detour.legs.size)
           is some(rest) {
       steps = detour.legs.map(leg => (Text(leg.segment), leg.to[0]))
@@ -147,5 +175,28 @@ test "a route of any shape gets the cheapest detours that are allowed, and is cl
       .map(plan => price_of(drawing, plan) else panic("not allowed: {drawing.described()}"))
 
     expect (drawing.described(), offered) == (drawing.described(), cheapest(drawing))
+  }
+}
+
+fn misses_one_within_reach(drawing: Drawing, offer: Plan?) -> Bool {
+  passed = (offer?.legs else []).map(leg => leg.to[0])
+  drawing.route.sights.any(
+    sight => not passed.has(sight[0]) and is_joined(drawing, [drawing.stops[0]], sight[0])
+  )
+}
+
+test "detours are only chosen again if they miss a sight within reach, and then are the cheapest that skip none" (
+  seed: u32,
+) {
+  for drawing in drawings_with_sights(seed) {
+    plain = drawing.ground.offer(drawing.with_no_sights().route, :forward, any_day)
+    offer = drawing.ground.offer(drawing.route, :forward, any_day)
+    if misses_one_within_reach(drawing, plain) {
+      offered =
+        offer.map(plan => price_of(drawing, plan) else panic("not allowed: {drawing.described()}"))
+      expect (drawing.described(), offered) == (drawing.described(), cheapest(drawing))
+    } else {
+      expect (drawing.described(), offer?.legs) == (drawing.described(), plain?.legs)
+    }
   }
 }
