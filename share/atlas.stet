@@ -7,6 +7,8 @@ pub fn Atlas.junction_name(self, id: Str) -> Text {
   @junctions.get(id)?.name else "a junction that has been removed"
 }
 
+pub fn Atlas.junction_names(self, ids: [Text]) -> List<Text> { ids.map(id => @junction_name(id)) }
+
 // These two are for an id that was found in this same atlas.
 pub fn Atlas.junction(self, id: Str) -> read Junction {
   @junctions.get(id) else panic("a segment's junctions exist")

@@ -7,6 +7,7 @@
   --font-size: 15px;
   --route: light-dark(#2f6b3f, #7cc48c);
   --detour: light-dark(#c26a00, #f2a93b);
+  --sight: light-dark(#7a3fb0, #c9a2f2);
   --closed: light-dark(#c22f2f, #f27d72);
 }
 
@@ -51,6 +52,8 @@ nav .badge { border-radius: 1rem; background: var(--closed); color: var(--backgr
 .cards .reply { padding-inline-start: .75rem; border-inline-start: 3px solid var(--border) }
 .cards .days { font-weight: 600 }
 .reporter-address { padding: .1em .4em; border: 1px solid var(--border); border-radius: var(--radius); color: var(--foreground); font-weight: 600 }
+
+.missed-sights { color: var(--sight); font-weight: 600; overflow-wrap: anywhere }
 
 .lone-map { width: 100%; max-width: 42rem; margin-inline: auto }
 

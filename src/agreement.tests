@@ -12,7 +12,9 @@ import ./calendar { days_after }
 import ./effects { Effect }
 import ./guides { Card, Guide, Listing }
 import ./network
-import ./planning/drawn { Drawing, any_day, closure_of, drawings_of_every_shape }
+import ./planning/drawn {
+  Drawing, any_day, closure_of, drawings_of_every_shape, drawings_with_sights,
+}
 import ./state { State }
 
 // A junction's name is its letter. The closures begin and end on days around the outlook's.
@@ -32,6 +34,10 @@ fn saved(drawing: Drawing, seed: u32) -> State {
   }
 
   db
+}
+
+fn with_and_without_sights(seed: u32) -> List<Drawing> {
+  drawings_of_every_shape(seed) + drawings_with_sights(seed)
 }
 
 // It may have begun before today, or even be over.
@@ -58,7 +64,7 @@ test "the outlook is the next 14 days, each as the list and the guide have it" (
   seed: u32,
   direction: Direction,
 ) {
-  drawings = drawings_of_every_shape(seed)
+  drawings = with_and_without_sights(seed)
   db = saved(drawings[Int(seed) % drawings.size], seed)
 
   // It begins today, whichever day's guide it's on.
@@ -73,6 +79,7 @@ test "the outlook is the next 14 days, each as the list and the guide have it" (
     totals = guide.itinerary?.totals
     expect card.totals?.climb == if direction is :forward { totals?.climb } else { totals?.descent }
     expect card.missed.sorted() == (guide.itinerary?.missed else []).sorted()
+    expect card.missed_sights.sorted() == (guide.itinerary?.missed_sights else []).sorted()
   }
 }
 
@@ -80,16 +87,20 @@ test "a guide's heading, notes, label and height line fit its steps" (
   seed: u32,
   direction: Direction,
 ) {
-  for drawing in drawings_of_every_shape(seed) {
+  for drawing in with_and_without_sights(seed) {
     guide = guide_for(saved(drawing, seed), days_after(any_day, 5), direction: direction)
     stops = drawing.stops
     expect (guide.heading.start, guide.heading.finish) == (stops[..1], stops[stops.size - 1..])
+    sights = drawing.route.sights
+    expect guide.heading.sights == sights
     sent = guide.itinerary else continue
 
     passed = sent.start + sent.steps.map(step => Text(step.to)).join("")
     unreached =
       Set.of(stops.chars.list().map(stop => "{stop}").filter(stop => not passed.contains(stop)))
-    expect Set.of(sent.missed) == unreached and sent.missed.size == unreached.size
+    expect (sent.missed_sights + sent.missed).sorted() == unreached.keys().sorted()
+    expect sent.missed_sights.all(it => sights.has(it))
+      and not sent.missed.any(it => sights.has(it))
 
     usual = guide.usual.sum(leg => leg.distance)
     expect usual + sent.detours.sum(note => note.added) == sent.totals.distance
@@ -98,8 +109,8 @@ test "a guide's heading, notes, label and height line fit its steps" (
       expect passed.contains(note.from) and passed.contains(note.to)
     }
 
-    // On a route that doesn't cross itself, only the distance can make it "Cut short".
-    is_short = sent.totals.distance * 4 <= usual * 3
+    // On a route that doesn't cross itself, only the distance or a sight can make it "Cut short".
+    is_short = sent.totals.distance * 4 <= usual * 3 or sights.any(it => unreached.has(it))
     if is_short
         or Set.of(stops.bytes[1..]).size == stops.size - 1
           and not stops[1..stops.size - 1].contains(stops[..1]) {

@@ -65,11 +65,11 @@ test "a route is listed for just the days on which its detour would change" with
       "Grey Pike",
       "From Mar 1, with no end 15.6 km Detour",
       "The Skyline",
-      "Mar 8 to Apr 30 13.8 km Detour",
+      "Mar 8 to Apr 30 17.4 km Detour",
     ]
     tab.type("Last day, if known", "2027-03-08")
     expect forecast_in(tab)
-      == ["Grey Pike", "Mar 1 to Mar 8 15.6 km Detour", "The Skyline", "Mar 8 13.8 km Detour"]
+      == ["Grey Pike", "Mar 1 to Mar 8 15.6 km Detour", "The Skyline", "Mar 8 17.4 km Detour"]
     tab.type("Last day, if known", "2027-03-07")
     expect forecast_in(tab) == ["Grey Pike", "Mar 1 to Mar 7 15.6 km Detour"]
     tab.type("Last day, if known", "9999-12-31")

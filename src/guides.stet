@@ -15,8 +15,16 @@ import ./network
 import ./planning/offers { Ground }
 import ./state { State }
 
-// What's the same on every day. `start` and `finish` are for walking it forward.
-pub data Heading { id: Text, name: Text, summary: Text, grade: Grade, start: Text, finish: Text }
+// What's the same on every day. `start`, `finish` and `sights` are names, for walking it forward.
+pub data Heading {
+  id: Text,
+  name: Text,
+  summary: Text,
+  grade: Grade,
+  start: Text,
+  finish: Text,
+  sights: List<Text>,
+}
 
 // A walker goes by the grade that they're shown, so it has to be the one that limits the detours.
 spec fn Heading.is_of(self, saved: Route) -> Bool { @name == saved.name and @grade == saved.grade }
@@ -27,6 +35,7 @@ pub data Card {
   standing: Standing,
   totals: Totals?,
   profile: List<Point>,
+  missed_sights: List<Text>,
   missed: List<Text>,
 }
 
@@ -73,6 +82,7 @@ fn card(id: Str, route: Route, offer: Plan?, atlas: Atlas) -> Card {
     standing: walk.standing(offer),
     totals: offer.map(plan => walk.totals(plan.legs)),
     profile: profile.of(offer?.legs else [], atlas),
+    missed_sights: offer.map(plan => atlas.junction_names(plan.missed_sights())) else [],
     missed: offer.map(plan => itinerary.missed(plan, atlas)) else [],
   }
 }
@@ -81,8 +91,10 @@ spec fn Card.shows(self, offer: Plan?, atlas: Atlas) -> Bool {
   @standing == walk.standing(offer) and match offer {
     some(plan) => @totals == walk.totals(plan.legs)
       and @profile == profile.of(plan.legs, atlas)
+      and @missed_sights == atlas.junction_names(plan.missed_sights())
       and @missed == itinerary.missed(plan, atlas)
-    none => @totals is none and @profile.is_empty() and @missed.is_empty()
+    none =>
+      @totals is none and @profile.is_empty() and @missed_sights.is_empty() and @missed.is_empty()
   }
 }
 
@@ -269,6 +281,7 @@ fn heading(id: Str, route: Route, atlas: Atlas) -> Heading {
     grade: route.grade,
     start: atlas.junction_name(route.start),
     finish: atlas.junction_name(legs[legs.size - 1].to),
+    sights: atlas.junction_names(route.sights),
   }
 }
 
@@ -342,7 +355,9 @@ pub proof fn the_list_agrees_with_each_guide(
           and if direction is :forward {
             it.totals == sent.itinerary?.totals
               and if sent.itinerary is some(walked) {
-                it.profile == walked.profile and it.missed == walked.missed
+                it.profile == walked.profile
+                  and it.missed_sights == walked.missed_sights
+                  and it.missed == walked.missed
               }
           }
       }

@@ -10,6 +10,7 @@ import ./account { joined, signed_in }
 import ./club_routes
 import ./junctions
 import ./main { play }
+import ./marks { mark }
 import ./reports { landslip }
 import ./sample { editor_of_sample, march }
 import ./segments
@@ -20,7 +21,7 @@ pub fn guide_to(id: Str, day: Int = 1, direction: Direction = :forward) -> Guide
   anonymous().send(Server.guides.guide(id, direction, march(day)))
 }
 
-fn walked(id: Str, day: Int = 1, direction: Direction = :forward) -> Itinerary {
+pub fn walked(id: Str, day: Int = 1, direction: Direction = :forward) -> Itinerary {
   guide_to(id, day: day, direction: direction).itinerary else panic("{id} isn't offered")
 }
 
@@ -94,6 +95,9 @@ test "a guide names what its detour misses" {
 
     expect guide_to("grey-pike").standing is :cut_short
     expect walked("grey-pike").missed == ["Grey Pike"]
+    expect walked("skyline", day: 8).missed_sights == ["Grey Pike"]
+    expect walked("skyline", day: 8).missed == ["Eagle Crag"]
+    mark(editor, "skyline", [])
     expect walked("skyline").missed == ["Grey Pike", "Eagle Crag"]
   })
 }
@@ -224,7 +228,7 @@ test "on a day with no way round, there are no directions to follow" with test_t
 
 test "the day that's chosen in the list goes with the walker to a guide" with test_tabs {
   play(() => {
-    _ = editor_of_sample()
+    mark(editor_of_sample(), "skyline", [])
     tab = anonymous().open_tab("/?date=2027-03-10")
     expect tab.texts(css(".missed")) == ["Misses Grey Pike and Eagle Crag"]
     tab.click("The Skyline")

@@ -10,7 +10,8 @@ pub data Step { leg: Leg, name: Text, directions: Text, to: Text, to_height: Int
 // `via` is empty if part of the route is left out. `added` is in meters, and may be negative.
 pub data DetourNote { from: Text, to: Text, via: List<Text>, added: Int }
 
-// `missed` names the route's junctions that this walk doesn't get to.
+// `missed_sights` names the route's sights that this walk doesn't get to, and `missed` the other
+// junctions.
 pub data Itinerary {
   start: Text,
   start_height: Int,
@@ -18,6 +19,7 @@ pub data Itinerary {
   totals: Totals,
   profile: List<Point>,
   detours: List<DetourNote>,
+  missed_sights: List<Text>,
   missed: List<Text>,
 }
 
@@ -77,6 +79,7 @@ pub fn of(plan: Plan, atlas: Atlas) -> Itinerary {
     totals: totals(plan.legs),
     profile: profile.of(plan.legs, atlas),
     detours: plan.detours.map(detour => note(detour, atlas)),
+    missed_sights: atlas.junction_names(plan.missed_sights()),
     missed: missed(plan, atlas),
   }
 }
@@ -122,5 +125,5 @@ fn note(detour: Detour, atlas: Atlas) -> DetourNote {
 pub fn missed(plan: Plan, atlas: Atlas) -> List<Text> {
   passed = Set.of(plan.legs.flat_map(leg => [Text(leg.from), Text(leg.to)]))
   replaced = plan.detours.flat_map(detour => detour.replaces.map(leg => Text(leg.to)))
-  Set.of(replaced).keys().filter(id => not passed.has(id)).map(id => atlas.junction_name(id))
+  atlas.junction_names(Set.of(replaced).keys().filter(id => not passed.has(id) and not plan.sights.has(id)))
 }

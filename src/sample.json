@@ -151,7 +151,8 @@
     "skyline": {
       "name": "The Skyline", "grade": "severe", "start": "green",
       "summary": "Every top in the dale in one day, with an airy scramble to finish.",
-      "chain": ["church-path", "larch-ride", "moor-edge", "miners-rake", "summit-ridge", "eagle-edge", "crag-zigzags", "falls-walk", "abbey-drive"]
+      "chain": ["church-path", "larch-ride", "moor-edge", "miners-rake", "summit-ridge", "eagle-edge", "crag-zigzags", "falls-walk", "abbey-drive"],
+      "sights": ["pike"]
     }
   }
 }

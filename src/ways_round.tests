@@ -23,7 +23,7 @@ fn editor_with_nothing_closed() -> TestClient {
   editor
 }
 
-fn close(editor: TestClient, segment: Str) {
+pub fn close(editor: TestClient, segment: Str) {
   closure = Closure { segment: SegmentId(segment), first_day: march(1), reason: "Flood" }
   editor.send(Server.closures.add(closure))
 }

@@ -13,3 +13,6 @@ h2 a::after { content: ""; position: absolute; inset: 0; z-index: 1 }
 .figures :global(svg) { color: var(--muted-foreground) }
 .no-way { display: grid; place-items: center; min-height: 6rem; padding: 1rem 1.25rem; text-align: center; color: var(--muted-foreground); background: var(--muted) }
 .missed { margin-top: .25rem; color: var(--muted-foreground) }
+.sights { display: flex; align-items: baseline; gap: .35rem }
+.sights :global(svg) { flex: none; translate: 0 .15em; color: var(--sight); fill: currentColor }
+.words .missed-sights { margin-top: .25rem }

@@ -75,11 +75,22 @@ view RouteCard(card: Card, date: Date?, span: Int) {
         </a>
       </h2>
       <p class="muted">{wording.ends(@heading.start, @heading.finish)}</p>
+      if not @heading.sights.is_empty() {
+        <p class="sights">
+          <Icon name={icons.star}/>
+          "{if @heading.sights.size == 1 { "Sight" } else { "Sights" }}: {locale.list(@heading.sights)}"
+        </p>
+      }
       <div class="row">
         <GradeBadge grade={@heading.grade}/><StandingBadge standing={card.standing}/>
       </div>
+      if not card.missed_sights.is_empty() {
+        <small class="missed-sights">"Misses {wording.sights(card.missed_sights)}"</small>
+      }
       if not card.missed.is_empty() {
-        <small class="missed">"Misses {locale.list(card.missed)}"</small>
+        <small class="missed">
+          "{if card.missed_sights.is_empty() { "Misses" } else { "Also misses" }} {locale.list(card.missed)}"
+        </small>
       }
     </div>
     if card.totals is some(totals) {

@@ -23,6 +23,11 @@ pub fn ends(start: Str, finish: Str) -> Text {
   if start == finish { "From {start} and back" } else { "{start} to {finish}" }
 }
 
+// As in "the sight Grey Pike".
+pub fn sights(names: [Text]) -> Text {
+  "the {if names.size == 1 { "sight" } else { "sights" }} {locale.list(names)}"
+}
+
 pub fn figures(leg: Leg) -> Text {
   "{distance(leg.distance)} · {height(leg.climb)} up · {height(leg.descent)} down"
 }
