@@ -5,17 +5,29 @@ import ./trail { Shape }
 import ./walk { Leg }
 
 // `distance` is from the start, and `is_detour` is about the stretch that leads to this point.
-pub data Point { distance: Int, height: Int, is_junction: Bool = true, is_detour: Bool = false }
+pub data Point {
+  distance: Int,
+  height: Int,
+  is_junction: Bool = true,
+  is_detour: Bool = false,
+  is_sight: Bool = false,
+}
 
-pub fn of(legs: [Leg], atlas: Atlas) -> List<Point> {
+pub fn of(legs: [Leg], sights: [Text], atlas: Atlas) -> List<Point> {
   first = legs.first() else return []
-  var last = Point { distance: 0, height: atlas.junction(first.from).height }
+  var last = Point {
+    distance: 0,
+    height: atlas.junction(first.from).height,
+    is_sight: sights.has(first.from),
+  }
+
   var points: List<Point> = [last]
   for leg in legs {
     end = Point {
       distance: last.distance + leg.distance,
       height: atlas.junction(leg.to).height,
       is_detour: leg.is_detour,
+      is_sight: sights.has(leg.to),
     }
 
     if turn(last, end, min(leg.climb, leg.descent), atlas.segment(leg.segment).shape)

@@ -23,8 +23,14 @@ pub fn RouteEntry.of(saved: Route) -> RouteEntry {
 
 pub fn RouteEntry.to_route(self, segments: Map<Text, Segment>) -> Route {
   grade = if @may_raise_grade { raised(@grade, @chain, segments) } else { @grade }
-  Route { name: @name, summary: @summary, grade, start: @start, chain: @chain, sights: @sights }
-    .without_stray_sights(segments)
+  Route {
+    name: @name,
+    summary: @summary,
+    grade,
+    start: @start,
+    chain: @chain,
+    sights: @sights,
+  }.without_stray_sights(segments)
 }
 
 // The grade also limits detours, so it's raised no further than a segment needs.

@@ -135,7 +135,9 @@ fn Detour.reversed(self) -> Detour {
 pub data Plan { legs: List<Leg>, detours: List<Detour>, sights: List<Text> = [] }
 
 pub fn Plan.missed_sights(self) -> List<Text> {
-  claim every id: Text { result.has(id) == (@sights.has(id) and not passes(@legs, id)) }
+  claim every id: Text {
+    result.has(id) == (@sights.has(id) and not passes(@legs, id))
+  }
 
   @sights.filter(sight => not passes(@legs, sight))
 }

@@ -74,6 +74,8 @@ nav .badge { border-radius: 1rem; background: var(--closed); color: var(--backgr
   border-radius: 50%; background: var(--foreground); color: var(--background);
   font-size: calc(var(--size) * .55); font-weight: 600; line-height: 1; print-color-adjust: exact;
 }
+/* A sight's is square, so that it stands out without its color too. */
+.stop.sight { border-radius: 18%; background: var(--sight) }
 
 /* The grades have the colors of ski runs, which most walkers know. */
 .grade::before { content: ""; width: .55em; height: .55em; border-radius: 50%; background: var(--grade) }

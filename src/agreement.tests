@@ -121,6 +121,16 @@ test "a guide's heading, notes, label and height line fit its steps" (
         .filter(point => point.is_junction)
         .map(point => (point.distance, point.height))
       == [(0, sent.start_height)] + sent.steps.map(step => (step.so_far, step.to_height))
+
+    are_sights = passed.chars.list().map(stop => sights.has("{stop}"))
+    expect sent.profile.filter(point => point.is_junction).map(point => point.is_sight)
+      == are_sights
+    expect [sent.starts_at_a_sight] + sent.steps.map(step => step.arrival is not :junction)
+      == are_sights
+    for i, step in sent.steps {
+      retraces = sent.steps.get(i + 1)?.leg.segment == step.leg.segment
+      expect (step.arrival is :sight_to_turn_back_at) == (are_sights[i + 1] and retraces)
+    }
   }
 }
 

@@ -81,7 +81,7 @@ fn card(id: Str, route: Route, offer: Plan?, atlas: Atlas) -> Card {
     heading: heading(id, route, atlas),
     standing: walk.standing(offer),
     totals: offer.map(plan => walk.totals(plan.legs)),
-    profile: profile.of(offer?.legs else [], atlas),
+    profile: offer.map(plan => profile.of(plan.legs, plan.sights, atlas)) else [],
     missed_sights: offer.map(plan => atlas.junction_names(plan.missed_sights())) else [],
     missed: offer.map(plan => itinerary.missed(plan, atlas)) else [],
   }
@@ -90,7 +90,7 @@ fn card(id: Str, route: Route, offer: Plan?, atlas: Atlas) -> Card {
 spec fn Card.shows(self, offer: Plan?, atlas: Atlas) -> Bool {
   @standing == walk.standing(offer) and match offer {
     some(plan) => @totals == walk.totals(plan.legs)
-      and @profile == profile.of(plan.legs, atlas)
+      and @profile == profile.of(plan.legs, plan.sights, atlas)
       and @missed_sights == atlas.junction_names(plan.missed_sights())
       and @missed == itinerary.missed(plan, atlas)
     none =>
@@ -107,6 +107,7 @@ pub data Guide {
   standing: Standing,
   itinerary: Itinerary?,   // It's none if the route is closed.
   usual: List<Leg>,        // the route with nothing closed, forward
+  sights: List<Text>,      // by id, for the map
   closures: List<Notice>,  // all of the day's, whether or not they're on this route
   outlook: List<Outlook>,
   atlas: Atlas,
@@ -251,6 +252,7 @@ export query guide(
     standing: walk.standing(offer),
     itinerary: offer.map(plan => itinerary.of(plan, atlas)),
     usual,
+    sights: route.sights,
     closures: closures.notices(db, closure => closure.covers(day)),
     outlook: outlook(ground, route, today),
     atlas,

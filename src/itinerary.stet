@@ -4,8 +4,19 @@ import ../share/profile { Point }
 import ../share/trail { Junction, Segment }
 import ../share/walk { Detour, Leg, Plan, Totals, totals }
 
-// `so_far` is the distance from the start to the end of this leg.
-pub data Step { leg: Leg, name: Text, directions: Text, to: Text, to_height: Int, so_far: Int }
+// `so_far` is the distance from the start to the end of this leg, and `arrival` is what's there.
+pub data Step {
+  leg: Leg,
+  name: Text,
+  directions: Text,
+  to: Text,
+  to_height: Int,
+  so_far: Int,
+  arrival: Arrival,
+}
+
+// A walker turns back at a sight if they leave it by the segment that they came on.
+pub type Arrival = junction | sight | sight_to_turn_back_at
 
 // `via` is empty if part of the route is left out. `added` is in meters, and may be negative.
 pub data DetourNote { from: Text, to: Text, via: List<Text>, added: Int }
@@ -15,6 +26,7 @@ pub data DetourNote { from: Text, to: Text, via: List<Text>, added: Int }
 pub data Itinerary {
   start: Text,
   start_height: Int,
+  starts_at_a_sight: Bool,  // as it may in reverse
   steps: List<Step>,
   totals: Totals,
   profile: List<Point>,
@@ -75,16 +87,17 @@ pub fn of(plan: Plan, atlas: Atlas) -> Itinerary {
   Itinerary {
     start: start.name,
     start_height: start.height,
-    steps: steps(plan.legs, atlas),
+    starts_at_a_sight: plan.sights.has(plan.legs[0].from),
+    steps: steps(plan.legs, plan.sights, atlas),
     totals: totals(plan.legs),
-    profile: profile.of(plan.legs, atlas),
+    profile: profile.of(plan.legs, plan.sights, atlas),
     detours: plan.detours.map(detour => note(detour, atlas)),
     missed_sights: atlas.junction_names(plan.missed_sights()),
     missed: missed(plan, atlas),
   }
 }
 
-fn steps(legs: [Leg], atlas: Atlas) -> List<Step> {
+fn steps(legs: [Leg], sights: [Text], atlas: Atlas) -> List<Step> {
   proved require every leg in legs { leg.is_true_to(atlas.segments) }
   claim result.size == legs.size and every i in 0..legs.size { result[i].leg == legs[i] }
   claim every step in result { step.is_in(atlas) }
@@ -106,10 +119,16 @@ fn steps(legs: [Leg], atlas: Atlas) -> List<Step> {
       to: to.name,
       to_height: to.height,
       so_far,
+      arrival: arrival(leg, legs.get(done + 1), sights),
     })
   }
 
   found
+}
+
+fn arrival(leg: Leg, next: Leg?, sights: [Text]) -> Arrival {
+  if not sights.has(leg.to) { return :junction }
+  if next?.segment == leg.segment { :sight_to_turn_back_at } else { :sight }
 }
 
 fn note(detour: Detour, atlas: Atlas) -> DetourNote {
@@ -125,5 +144,7 @@ fn note(detour: Detour, atlas: Atlas) -> DetourNote {
 pub fn missed(plan: Plan, atlas: Atlas) -> List<Text> {
   passed = Set.of(plan.legs.flat_map(leg => [Text(leg.from), Text(leg.to)]))
   replaced = plan.detours.flat_map(detour => detour.replaces.map(leg => Text(leg.to)))
-  atlas.junction_names(Set.of(replaced).keys().filter(id => not passed.has(id) and not plan.sights.has(id)))
+  atlas.junction_names(
+    Set.of(replaced).keys().filter(id => not passed.has(id) and not plan.sights.has(id))
+  )
 }

@@ -133,6 +133,8 @@ test "a new route's marks stay with its draft, and are saved with it" with test_
     tab.type("Start", "Old Mill")
     tab.type("Start", "Abbey Halt")
     expect tab.is_checked("Heron Tarn") and not tab.is_checked("Silver Falls")
+    expect tab.texts(css(".height-chart .sight")) == ["2", "4"]
+      and tab.count(css(".place.sight")) == 2
     tab.click("Save route")
     expect sights_of(editor, tab.address().replace("/routes/", "")) == ["abbey", "tarn"]
   })

@@ -124,3 +124,50 @@ test "a card names its route's sights, and names those that it misses apart from
       == ["You'll miss the sight Grey Pike.", "You won't get to Eagle Crag."]
   })
 }
+
+test "a guide picks out its sights in the directions, on the map and on the height chart"
+    with test_tabs {
+  play(() => {
+    editor = editor_of_sample()
+    mark(editor, "skyline", ["pike", "halt"])
+    tab = anonymous().open_tab("/routes/skyline?date=2027-03-08")
+    expect tab.texts(css(".junction:has(.sight-badge) h3")) == ["Grey Pike", "Abbey Halt"]
+    expect tab.texts(css(".place.sight.passed text")) == ["11", "★ Abbey Halt", "6", "★ Grey Pike"]
+    expect tab.texts(css(".height-chart .sight")) == ["6", "11"]
+    tab.click("From Abbey Halt")
+    expect tab.texts(css(".directions .stop.sight")) == ["1", "6"]
+    expect tab.texts(css(".height-chart .sight")) == ["1", "6"]
+
+    close(editor, "summit-ridge")
+    tab.reload()
+    expect tab.texts(css(".place.sight:not(.passed)")) == ["★ Grey Pike"]
+    tab.visit("/routes/grey-pike")
+    expect tab.count(css(".sight, .key-sight")) == 0
+  })
+}
+
+test "the directions say to turn back just where a sight is left by the segment that led to it"
+    with test_tabs {
+  play(() => {
+    editor = editor_of_sample()
+    mark(editor, "skyline", ["col", "pike", "crag"])
+    tab = anonymous().open_tab("/routes/skyline?date=2027-03-08")
+    turns: List<Text> = [
+      "Turn back at Grey Pike, and return along Summit Ridge.",
+      "Turn back at Eagle Crag, and return along Crag Zigzags.",
+    ]
+
+    expect tab.texts(css(".turn-back")) == turns
+    tab.click("From Abbey Halt")
+    expect tab.texts(css(".turn-back")) == turns.reversed()
+    tab.click("Mar 7: Open")
+    expect tab.count(css(".turn-back")) == 0
+
+    tab.visit("/routes/falls-stroll")
+    expect tab.count(css(".turn-back")) == 0
+    mark(editor, "falls-stroll", ["abbey", "falls"])
+    tab.reload()
+    expect tab.texts(css(".turn-back"))
+      == ["Turn back at Silver Falls, and return along Falls Walk."]
+  })
+}

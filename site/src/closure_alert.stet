@@ -21,7 +21,11 @@ pub view ClosureAlert(guide: Guide) {
       if guide.itinerary is some(itinerary) {
         for i, detour in itinerary.detours key i { <p>{advice(detour)}</p> }
         if not itinerary.missed_sights.is_empty() {
-          <p><span class="missed-sights">"You'll miss {wording.sights(itinerary.missed_sights)}."</span></p>
+          <p>
+            <span class="missed-sights">
+              "You'll miss {wording.sights(itinerary.missed_sights)}."
+            </span>
+          </p>
         }
         if not itinerary.missed.is_empty() {
           <p>"You won't get to {locale.list(itinerary.missed)}."</p>

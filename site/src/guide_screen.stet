@@ -106,6 +106,7 @@ view GuideMap(guide: Guide) {
       .map(leg => Text(leg.segment))
       .filter(id => not @walk.any(leg => leg.segment == id)),
     closed: guide.closures.map(notice => Text(notice.closure.segment)),
+    sights: guide.sights,
   }
 
   <TrailMap atlas={guide.atlas} marks={@marks} is_close_up/>

@@ -12,3 +12,5 @@ polyline { fill: none; stroke: currentColor; stroke-width: 2.5; stroke-linejoin:
 .level span { position: absolute; right: calc(100% + .85rem); translate: 0 -50%; white-space: nowrap }
 .milestone { position: absolute; top: calc(100% + .6rem); translate: -50%; white-space: nowrap }
 .stop { position: absolute; translate: -50% -50%; --size: 1.2rem }
+.stop.sight { z-index: 1 }
+.stop.sight::before { content: "★"; position: absolute; bottom: 100%; color: var(--sight); font-size: .95rem }

@@ -66,6 +66,7 @@ pub view HeightChart(points: List<Point>) {
     for i, point in points.filter(point => point.is_junction) key i {
       <span
         class="stop"
+        class.sight={point.is_sight}
         style.left="{@scale.x(point.distance)}%"
         style.top="{@scale.y(point.height)}%"
       >

@@ -72,6 +72,8 @@ view RouteForm(atlas: Atlas, id: Text?, saved: RouteEntry?) {
   live chain = @draft.chain.map(part => Text(part.text()))
   live legs = legs_so_far(atlas, @start, @chain)
   live end = @legs.last()?.to else @start
+  live marked = @draft.sights.value() else []
+  live sights = possible_sights(@legs).filter(junction => @marked.has(junction))
   live chosen = @draft.grade.value() else :easy
   live grade = if @draft.may_raise_grade.value() == true {
     route_entry.raised(@chosen, @chain, atlas.segments)
@@ -144,7 +146,7 @@ view RouteForm(atlas: Atlas, id: Text?, saved: RouteEntry?) {
         <button class="primary">"Save route"</button>
       </footer>
     </form>
-    <Preview atlas={atlas} legs={@legs} end={@end} on.choose={go_on(value)}/>
+    <Preview atlas={atlas} legs={@legs} sights={@sights} end={@end} on.choose={go_on(value)}/>
   </div>
 }
 
@@ -163,18 +165,18 @@ view SightsField(atlas: Atlas, legs: List<Leg>, edit sights: Draft<List<Text>>) 
   </fieldset>
 }
 
-view Preview(atlas: Atlas, legs: List<Leg>, end: Text, on.choose: Text) {
+view Preview(atlas: Atlas, legs: List<Leg>, sights: List<Text>, end: Text, on.choose: Text) {
   live choices = ways_on(atlas, end).map(leg => Text(leg.segment))
 
   <div class="drawings">
     <TrailMap
       atlas={atlas}
-      marks={Marks { walk: legs, choices: @choices }}
+      marks={Marks { walk: legs, sights, choices: @choices }}
       on.pick={on.choose(value)}
     />
     if not legs.is_empty() {
       <TotalsView totals={walk.totals(legs)}/>
-      <figure class="card"><HeightChart points={profile.of(legs, atlas)}/></figure>
+      <figure class="card"><HeightChart points={profile.of(legs, sights, atlas)}/></figure>
     }
   </div>
 }

@@ -26,6 +26,11 @@ text { text-anchor: middle }
 .has-route .place:not(.passed) .name { fill: var(--muted-foreground) }
 .passed .name { font-weight: 600 }
 
+/* A sight that the walk misses is hollow. */
+.sight rect { fill: var(--paper); stroke: var(--sight); stroke-width: .16em }
+.sight.passed rect { fill: var(--sight); stroke: var(--paper); stroke-width: .1em }
+.has-route .place.sight .name { fill: var(--sight) }
+
 figure { display: grid; gap: .4rem; margin: 0; break-inside: avoid }
 figcaption { display: flex; flex-wrap: wrap; gap: .2rem .9rem; font-size: .8rem; color: var(--muted-foreground) }
 .key { display: inline-flex; align-items: center; gap: .35rem }
@@ -33,6 +38,7 @@ figcaption { display: flex; flex-wrap: wrap; gap: .2rem .9rem; font-size: .8rem;
 .key-detour::before { border-top: 3px dashed var(--detour) }
 .key-skipped::before { border-top-style: dotted }
 .key-closed::before { width: 0; border: .35rem solid var(--closed); border-radius: 50% }
+.key-sight::before { width: 0; border: .35rem solid var(--sight); border-radius: 18% }
 .scale-note { margin-inline-start: auto }
 
 /* On a phone, names need to be larger, and the zoom buttons need a strip of their own. */

@@ -11,6 +11,7 @@ pub data Marks {
   walk: List<Leg> = [],
   skipped: List<Text> = [],
   closed: List<Text> = [],
+  sights: List<Text> = [],
   choices: List<Text> = [],
   chosen: Text = "",
 }
@@ -38,6 +39,7 @@ view MapKey(marks: Marks) {
     if marks.walk.any(leg => leg.is_detour) { <span class="key key-detour">"Detour"</span> }
     if not marks.skipped.is_empty() { <span class="key key-skipped">"Usual route"</span> }
     if not marks.closed.is_empty() { <span class="key key-closed">"Closed"</span> }
+    if not marks.sights.is_empty() { <span class="key key-sight">"Sight"</span> }
     <span class="scale-note">"Not to scale"</span>
   </figcaption>
 }
@@ -77,7 +79,11 @@ pub view MapSheet(atlas: Atlas, marks: Marks, frame: Frame, on.pick: Text, child
       </g>
     }
     for id, junction in atlas.junctions key id {
-      <Place junction={junction} number={number_of(id, marks.walk)}/>
+      <Place
+        junction={junction}
+        number={number_of(id, marks.walk)}
+        is_sight={marks.sights.has(id)}
+      />
     }
     children()
   </svg>
@@ -132,15 +138,21 @@ fn number_of(junction: Str, walk: [Leg]) -> Int? {
   walk.find_where(leg => leg.to == junction).map(position => position + 2)
 }
 
-view Place(junction: Junction, number: Int?) {
+view Place(junction: Junction, number: Int?, is_sight: Bool) {
   <g
     class="place"
     class.passed={number is not none}
+    class.sight={is_sight}
     transform="translate({junction.x} {junction.y})"
   >
-    <circle r={if number is none { "0.28em" } else { "0.72em" }}/>
+    if is_sight {
+      <rect x="-0.72em" y="-0.72em" width="1.44em" height="1.44em" rx="0.25em"/>
+    } else {
+      <circle r={if number is none { "0.28em" } else { "0.72em" }}/>
+    }
     if number is some(shown) { <text class="count" dy="0.35em">"{shown}"</text> }
-    <text class="name" dy={if number is none { "1.4em" } else { "1.8em" }}>
+    <text class="name" dy={if number is none and not is_sight { "1.4em" } else { "1.8em" }}>
+      if is_sight { "★ " }
       {junction.name}
     </text>
   </g>

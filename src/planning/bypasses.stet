@@ -7,8 +7,12 @@ import ./shortest { Fence, length }
 
 // A route on one day. `usable` has the legs that are open and within its grade. `sights` are the
 // junctions whose stops have to be kept.
-pub data Course { route: List<Leg>, closed: Set<Text>, usable: List<Leg>, sights: Set<Text> = Set() }
-  where 0 < route.size <= 200
+pub data Course {
+  route: List<Leg>,
+  closed: Set<Text>,
+  usable: List<Leg>,
+  sights: Set<Text> = Set(),
+} where 0 < route.size <= 200
 
 pub fn Course.junction_at(self, position: Size) -> Str {
   require position <= @route.size
@@ -36,18 +40,23 @@ pub spec fn Course.allows(self, bypass: Bypass) -> Bool {
   is_unbroken(bypass.legs, from, to)
     and (from != to or bypass.legs.is_empty())
     and @skips_no_sight(bypass.leave, bypass.rejoin)
-    and every leg in bypass.legs { @usable.has(leg) and @may_take(bypass.leave, bypass.rejoin, leg) }
+    and every leg in bypass.legs {
+      @usable.has(leg) and @may_take(bypass.leave, bypass.rejoin, leg)
+    }
 }
 
 pub spec fn Course.skips_no_sight(self, leave: Size, rejoin: Size) -> Bool {
   rejoin <= @route.size and every stop in leave + 1..rejoin { not @is_sight(stop) }
 }
 
-// The last position at which a detour from `leave` may rejoin, which is the next sight or the finish.
+// The last position at which a detour from `leave` may rejoin, which is the next sight or the
+// finish.
 pub fn Course.last_rejoin(self, leave: Size) -> Size {
   require leave < @route.size
   claim leave < result <= @route.size and (result == @route.size or @is_sight(result))
-  claim every rejoin in leave + 1..=@route.size { (rejoin <= result) == @skips_no_sight(leave, rejoin) }
+  claim every rejoin in leave + 1..=@route.size {
+    (rejoin <= result) == @skips_no_sight(leave, rejoin)
+  }
 
   for stop in leave + 1..@route.size {
     if @is_sight(stop) { return stop }
@@ -124,7 +133,10 @@ pub fn fence(course: Course, leave: Size, rejoin: Size, reach: Reach) -> Fence {
   }
 
   if leave > 0 and not course.is_sight(leave) { found.segments.add(route[leave - 1].segment) }
-  if rejoin < route.size and not course.is_sight(rejoin) { found.segments.add(route[rejoin].segment) }
+  if rejoin < route.size and not course.is_sight(rejoin) {
+    found.segments.add(route[rejoin].segment)
+  }
+
   found
 }
 
@@ -176,7 +188,8 @@ pub fn fence_behind(course: Course, leave: Size, reach: Reach) -> Fence {
   ahead = Set.of(route[leave..].flat_map(leg => [Text(leg.from), Text(leg.to)]))
   for stop in reverse 0..leave {
     invariant every id: Text {
-      behind.segments.has(id) == (leave > 0 and not course.is_sight(leave) and id == route[leave - 1].segment)
+      behind.segments.has(id)
+        == (leave > 0 and not course.is_sight(leave) and id == route[leave - 1].segment)
     }
 
     invariant every i in stop..leave { not ahead.has(route[i].from) }

@@ -61,8 +61,8 @@ fn choice_at(course: Course, paths: Paths, leave: Size, known: [Choice?]) -> Cho
 }
 
 // Tries a bypass from `leave` to each position where one may rejoin, and returns the best of those
-// and `so_far`. It counts each one that it finds by `:borrowing` as borrowing. If one doesn't, it was
-// already tried for less, and so can't win.
+// and `so_far`. It counts each one that it finds by `:borrowing` as borrowing. If one doesn't, it
+// was already tried for less, and so can't win.
 fn improved(
   course: Course,
   paths: Paths,
