@@ -21,6 +21,13 @@ pub Route is Json
 
 pub type Direction = forward | reverse
 
+// Which walk a walker wants, on a day when getting to the sights makes it longer.
+pub type Preference = sights | shorter
+
+pub fn Preference.other(self) -> Preference {
+  if self is :sights { :shorter } else { :sights }
+}
+
 // The segment as it's walked from `junction`, or none if it doesn't end there.
 pub fn leg_from(junction: Str, id: Str, segment: Segment) -> Leg? {
   leg = Leg.along(id, segment)

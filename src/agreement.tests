@@ -5,7 +5,7 @@ import time { Date }
 import zone
 import server/backend { Now, ServerZone }
 import ../share/closure { Closure }
-import ../share/route { Direction }
+import ../share/route { Direction, Preference }
 import ../share/trail { Height, Junction, Name }
 import ../share/walk { Leg, Standing }
 import ./calendar { days_after }
@@ -52,8 +52,13 @@ fn utc() -> ServerZone {
 }
 
 // A test's clock starts on `any_day`.
-fn guide_for(db: State, day: Date, direction: Direction = :forward) -> Guide {
-  guides.guide(none, db, Now(Clock.now()), utc(), "drawn", direction, day)
+fn guide_for(
+  db: State,
+  day: Date,
+  direction: Direction = :forward,
+  prefer: Preference = :sights,
+) -> Guide {
+  guides.guide(none, db, Now(Clock.now()), utc(), "drawn", direction, day, prefer: prefer)
 }
 
 fn list_for(db: State, day: Date) -> Listing { guides.list(none, db, Now(Clock.now()), utc(), day) }
@@ -86,9 +91,11 @@ test "the outlook is the next 14 days, each as the list and the guide have it" (
 test "a guide's heading, notes, label and height line fit its steps" (
   seed: u32,
   direction: Direction,
+  prefer: Preference,
 ) {
   for drawing in with_and_without_sights(seed) {
-    guide = guide_for(saved(drawing, seed), days_after(any_day, 5), direction: direction)
+    guide =
+      guide_for(saved(drawing, seed), days_after(any_day, 5), direction: direction, prefer: prefer)
     stops = drawing.stops
     expect (guide.heading.start, guide.heading.finish) == (stops[..1], stops[stops.size - 1..])
     sights = drawing.route.sights
@@ -130,6 +137,36 @@ test "a guide's heading, notes, label and height line fit its steps" (
     for i, step in sent.steps {
       retraces = sent.steps.get(i + 1)?.leg.segment == step.leg.segment
       expect (step.arrival is :sight_to_turn_back_at) == (are_sights[i + 1] and retraces)
+    }
+  }
+}
+
+fn legs_of(guide: Guide) -> List<Leg> { (guide.itinerary?.steps else []).map(step => step.leg) }
+
+test "the shorter way is the walk with no sights, on just the days when that's shorter" (
+  seed: u32,
+  direction: Direction,
+) {
+  day = days_after(any_day, 5)
+  for drawing in drawings_with_sights(seed) {
+    db = saved(drawing, seed)
+    full = guide_for(db, day, direction: direction)
+    chosen = guide_for(db, day, direction: direction, prefer: :shorter)
+    plain = guide_for(saved(drawing.with_no_sights(), seed), day, direction: direction)
+    expect chosen.outlook[5].standing == chosen.standing and plain.shorter_way is none
+
+    if plain.itinerary is some(short)
+        and distance_of(full) is some(meters)
+        and short.totals.distance < meters {
+      expect legs_of(chosen) == legs_of(plain) and chosen.standing is :cut_short
+      for (guide, is_taken) in [(full, false), (chosen, true)] {
+        way = guide.shorter_way else panic("it's shorter")
+        expect way.totals == short.totals and way.is_taken == is_taken
+        expect way.missed_sights.sorted()
+          == short.missed.filter(it => drawing.route.sights.has(it)).sorted()
+      }
+    } else {
+      expect full.shorter_way is none and chosen == Guide { ..full, outlook: chosen.outlook }
     }
   }
 }

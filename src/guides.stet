@@ -4,7 +4,7 @@ import time { Date }
 import server/backend { Now, ServerZone, User }
 import ../share/atlas { Atlas }
 import ../share/profile { Point }
-import ../share/route { Direction, Route }
+import ../share/route { Direction, Preference, Route }
 import ../share/trail { Grade }
 import ../share/walk { Leg, Plan, Standing, Totals, is_unbroken }
 import ./access
@@ -13,6 +13,7 @@ import ./closures { Notice }
 import ./itinerary { Itinerary }
 import ./network
 import ./planning/offers { Ground }
+import ./planning/sights { is_shorter }
 import ./state { State }
 
 // What's the same on every day. `start`, `finish` and `sights` are names, for walking it forward.
@@ -100,12 +101,16 @@ spec fn Card.shows(self, offer: Plan?, atlas: Atlas) -> Bool {
 
 pub data Outlook { key day: Date, standing: Standing }
 
+// If it `is_taken`, the rest of the guide is about it.
+pub data ShorterWay { totals: Totals, missed_sights: List<Text>, is_taken: Bool }
+
 pub data Guide {
   heading: Heading,
   today: Date,
   day: Date,
   standing: Standing,
-  itinerary: Itinerary?,   // It's none if the route is closed.
+  itinerary: Itinerary?,  // It's none if the route is closed.
+  shorter_way: ShorterWay?,
   usual: List<Leg>,        // the route with nothing closed, forward
   sights: List<Text>,      // by id, for the map
   closures: List<Notice>,  // all of the day's, whether or not they're on this route
@@ -121,6 +126,7 @@ export query guide(
   id: Text,
   direction: Direction,
   date: Date?,
+  prefer: Preference = :sights,
 ) -> Guide by anyone {
   // These are the harms that matter most, claimed of the steps that are sent and the rows that are
   // saved. No walker is sent down a closed path, left between two steps, or led out of their depth.
@@ -190,7 +196,10 @@ export query guide(
   // Its steps are the planner's, so what offers.stet proves about the choice of detours is true of
   // them.
   claim if succeeds and db.routes.row(id) is some(saved) {
-    match (result.itinerary, network.ground_of(db).offer(saved, direction, result.day)) {
+    match (
+      result.itinerary,
+      network.ground_of(db).offer(saved, direction, result.day, prefer: prefer),
+    ) {
       (some(sent), some(plan)) => sent.steps.size == plan.legs.size
         and every i in 0..plan.legs.size { sent.steps[i].leg == plan.legs[i] }
       (none, none) => true
@@ -222,18 +231,18 @@ export query guide(
   // Its standing is the forward walk's, as it is in the list and for each day of the outlook.
   claim if succeeds
       and db.routes.row(id) is some(saved)
-      and standing_on(result.day, saved, network.ground_of(db)) returns forward {
+      and standing_on(result.day, saved, prefer, network.ground_of(db)) returns forward {
     result.standing == forward
   }
 
   claim if succeeds and db.routes.row(id) is some(saved) {
-    every it in result.outlook { it.is_right(saved, network.ground_of(db)) }
+    every it in result.outlook { it.is_right(saved, prefer, network.ground_of(db)) }
   }
 
   (route, today) = (access.route(db, id), calendar.today(now, zone))
   (day, atlas, ground) = (date else today, network.atlas_of(db), network.ground_of(db))
-  (usual, offer) = (usual_legs(route, atlas), ground.offer(route, direction, day))
-  proof offers.standing_is_the_same_both_ways(ground, route, day)
+  (usual, offer) = (usual_legs(route, atlas), ground.offer(route, direction, day, prefer: prefer))
+  proof offers.standing_is_the_same_both_ways(ground, route, day, prefer)
   prove identical(atlas.segments, ground.segments)
   prove is_chain_of(route, usual, db)
   prove (offer is some(plan) and plan.detours.is_empty())
@@ -251,10 +260,11 @@ export query guide(
     day,
     standing: walk.standing(offer),
     itinerary: offer.map(plan => itinerary.of(plan, atlas)),
+    shorter_way: shorter_way(ground, route, direction, day, prefer, offer, atlas),
     usual,
     sights: route.sights,
     closures: closures.notices(db, closure => closure.covers(day)),
-    outlook: outlook(ground, route, today),
+    outlook: outlook(ground, route, prefer, today),
     atlas,
   }
 }
@@ -287,29 +297,52 @@ fn heading(id: Str, route: Route, atlas: Atlas) -> Heading {
   }
 }
 
-fn standing_on(day: Date, route: Route, ground: Ground) -> Standing {
-  walk.standing(ground.offer(route, :forward, day))
+// `offer` is the walk that the walker prefers, so only the other has to be planned.
+fn shorter_way(
+  ground: Ground,
+  route: Route,
+  direction: Direction,
+  day: Date,
+  prefer: Preference,
+  offer: Plan?,
+  atlas: Atlas,
+) -> ShorterWay? {
+  if route.sights.is_empty() { return none }
+  chosen = try offer
+  other = try ground.offer(route, direction, day, prefer: prefer.other())
+  short = if prefer is :shorter { chosen } else { other }
+  if not (is_shorter(short, chosen) or is_shorter(short, other)) { return none }
+  ShorterWay {
+    totals: walk.totals(short.legs),
+    missed_sights: atlas.junction_names(short.missed_sights()),
+    is_taken: prefer is :shorter,
+  }
 }
 
-spec fn Outlook.is_right(self, route: Route, ground: Ground) -> Bool {
-  standing_on(@day, route, ground) returns _ and @standing == standing_on(@day, route, ground)
+fn standing_on(day: Date, route: Route, prefer: Preference, ground: Ground) -> Standing {
+  walk.standing(ground.offer(route, :forward, day, prefer: prefer))
+}
+
+spec fn Outlook.is_right(self, route: Route, prefer: Preference, ground: Ground) -> Bool {
+  standing_on(@day, route, prefer, ground) returns _
+    and @standing == standing_on(@day, route, prefer, ground)
 }
 
 const outlook_days = 14
 
 // Most days have the same closures as the one before, and so needn't be planned again.
-fn outlook(ground: Ground, route: Route, today: Date) -> List<Outlook> {
-  claim every it in result { it.is_right(route, ground) }
+fn outlook(ground: Ground, route: Route, prefer: Preference, today: Date) -> List<Outlook> {
+  claim every it in result { it.is_right(route, prefer, ground) }
 
   var days = List<Outlook>()
   for day in today.through(calendar.days_after(today, outlook_days - 1)) {
-    invariant every it in days { it.is_right(route, ground) }
+    invariant every it in days { it.is_right(route, prefer, ground) }
 
     standing = if days.last() is some(last)
         and ground.closed_ids(last.day) == ground.closed_ids(day) {
       last.standing
     } else {
-      standing_on(day, route, ground)
+      standing_on(day, route, prefer, ground)
     }
 
     days.push(Outlook { day, standing })
@@ -327,9 +360,10 @@ pub proof fn reversing_a_guide_swaps_its_totals(
   zone: ServerZone,
   id: Text,
   date: Date?,
+  prefer: Preference,
 ) {
-  claim if guide(user, db, now, zone, id, :forward, date) returns there
-      and guide(user, db, now, zone, id, :reverse, date) returns back {
+  claim if guide(user, db, now, zone, id, :forward, date, prefer: prefer) returns there
+      and guide(user, db, now, zone, id, :reverse, date, prefer: prefer) returns back {
     match (there.itinerary, back.itinerary) {
       (some(one), some(other)) => other.totals.climb == one.totals.descent
         and other.totals.descent == one.totals.climb
@@ -377,9 +411,10 @@ pub proof fn the_outlook_agrees_with_each_guide(
   date: Date?,
   other_direction: Direction,
   day: Date,
+  prefer: Preference,
 ) {
-  claim if guide(user, db, now, zone, id, direction, date) returns sent
-      and guide(user, db, now, zone, id, other_direction, day) returns that_day {
+  claim if guide(user, db, now, zone, id, direction, date, prefer: prefer) returns sent
+      and guide(user, db, now, zone, id, other_direction, day, prefer: prefer) returns that_day {
     every it in sent.outlook {
       if it.day == day { it.standing == that_day.standing }
     }

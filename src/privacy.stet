@@ -5,7 +5,7 @@ import server/backend { Now, ServerZone, Staff, Tx, User }
 import server/members { Members }
 import server/private_rows { Private }
 import ../share/closure { Closure }
-import ../share/route { Direction }
+import ../share/route { Direction, Preference }
 import ./access
 import ./closures
 import ./guides
@@ -46,12 +46,13 @@ pub fn no_report_changes_a_guide(
   id: Text,
   direction: Direction,
   date: Date?,
+  prefer: Preference,
 ) -> ProofOnly<Bool> fails nothing {
   claim result
 
-  before = outcome(() => guides.guide(user, db, now, zone, id, direction, date))
+  before = outcome(() => guides.guide(user, db, now, zone, id, direction, date, prefer: prefer))
   file(edit db, filed)
-  after = outcome(() => guides.guide(user, db, now, zone, id, direction, date))
+  after = outcome(() => guides.guide(user, db, now, zone, id, direction, date, prefer: prefer))
   proof_only(identical(before, after))
 }
 

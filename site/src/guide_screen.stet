@@ -1,8 +1,9 @@
-// One route's guide. The direction and the day are in the address, so a link shows the same walk.
+// One route's guide. The direction, the day and any choice of the shorter way are in the address,
+// so a link shows the same walk.
 import icons { Icon }
 import locale
 import time { Date }
-import ../../share/route { Direction }
+import ../../share/route { Direction, Preference }
 import ../../src/account
 import ../../src/guides { Guide, Heading }
 import ./closure_alert { ClosureAlert }
@@ -12,6 +13,7 @@ import ./grades { GradeBadge }
 import ./height_chart { HeightChart }
 import ./layout { Shell }
 import ./outlook_strip { OutlookStrip }
+import ./shorter_way { ShorterWayChoice }
 import ./totals_view { TotalsView }
 import ./trail_map { Marks, TrailMap }
 
@@ -19,9 +21,10 @@ view GuideScreen(
   id: Text,
   edit direction: Direction = :forward,
   edit date: Date? = none,
+  edit prefer: Preference = :sights,
 ) at "/routes/{id}" in Shell {
   live viewer = await Server.account.viewer()
-  live guide = await Server.guides.guide(id, @direction, @date)
+  live guide = await Server.guides.guide(id, @direction, @date, prefer: @prefer)
   live heading = @guide.heading
 
   <title>{@heading.name}</title>
@@ -54,6 +57,7 @@ view GuideScreen(
     />
     <PastDayWarning day={@guide.day} today={@guide.today}/>
     if @guide.standing is not :open { <ClosureAlert guide={@guide}/> }
+    <ShorterWayChoice shorter_way={@guide.shorter_way} prefer={edit @prefer}/>
     <Walk guide={@guide}/>
     <p class="muted screen-only">
       "Found a path blocked? " <a href="/reports/new">"Report a closure"</a>

@@ -2,7 +2,7 @@
 // guides are claimed here, in terms of the rows that an editor saves.
 import time { Date }
 import ../../share/closure { Closure }
-import ../../share/route { Direction, Route, follow }
+import ../../share/route { Direction, Preference, Route, follow }
 import ../../share/trail { Grade, Segment }
 import ../../share/walk { Leg, Plan, is_unbroken, totals }
 import ./bypasses { Bypass, Course }
@@ -12,8 +12,15 @@ import ./sights
 // All that a plan is made from. Members' reports are no part of it.
 pub data Ground { segments: Map<Text, Segment>, closures: List<Closure> }
 
-// It's none if the route can't be walked that day.
-pub fn Ground.offer(self, route: Route, direction: Direction, day: Date) -> Plan? {
+// It's none if the route can't be walked that day. A walker who prefers the shorter way gets the
+// day's walk if there's none.
+pub fn Ground.offer(
+  self,
+  route: Route,
+  direction: Direction,
+  day: Date,
+  prefer: Preference = :sights,
+) -> Plan? {
   claim if result is some(plan) {
     follow(route.start, route.chain, @segments) is some(usual)
       and plan.legs.size > 0
@@ -52,7 +59,7 @@ pub fn Ground.offer(self, route: Route, direction: Direction, day: Date) -> Plan
   }
 
   course = try @course(route, day)
-  plan = Plan { ..try sights.days_walk(course, route.sights), sights: route.sights }
+  plan = Plan { ..try sights.taking_in(course, route.sights, prefer), sights: route.sights }
   prove every leg in plan.legs {
     leg.is_true_to(@segments) and not @is_closed(leg.segment, day)
   }
@@ -131,9 +138,14 @@ pub proof fn closing_more_never_opens_a_route(
   }
 }
 
-pub proof fn reversing_swaps_climb_and_descent(ground: Ground, route: Route, day: Date) {
-  spec there = ground.offer(route, :forward, day)
-  spec back = ground.offer(route, :reverse, day)
+pub proof fn reversing_swaps_climb_and_descent(
+  ground: Ground,
+  route: Route,
+  day: Date,
+  prefer: Preference,
+) {
+  spec there = ground.offer(route, :forward, day, prefer: prefer)
+  spec back = ground.offer(route, :reverse, day, prefer: prefer)
   claim (there is none) == (back is none)
   claim if there is some(one) and back is some(other) { other.legs == walk.reversed(one.legs) }
   claim if there is some(one) and back is some(other) {
@@ -143,9 +155,14 @@ pub proof fn reversing_swaps_climb_and_descent(ground: Ground, route: Route, day
   }
 }
 
-pub proof fn standing_is_the_same_both_ways(ground: Ground, route: Route, day: Date) {
-  claim walk.standing(ground.offer(route, :reverse, day))
-    == walk.standing(ground.offer(route, :forward, day))
+pub proof fn standing_is_the_same_both_ways(
+  ground: Ground,
+  route: Route,
+  day: Date,
+  prefer: Preference,
+) {
+  claim walk.standing(ground.offer(route, :reverse, day, prefer: prefer))
+    == walk.standing(ground.offer(route, :forward, day, prefer: prefer))
 }
 
 // This spells out the dates, so that a slip in `Closure.covers` can't change the claims too.
