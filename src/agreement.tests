@@ -176,9 +176,9 @@ fn coming_days() -> List<Date> {
   any_day.through(days_after(any_day, 17)) + [days_after(any_day, 9_999)]
 }
 
-fn figures_on(day: Date, db: State) -> (Standing, Int?) {
+fn figures_on(day: Date, db: State) -> (Standing, Int?, List<Text>) {
   [card] = list_for(db, day).cards else panic("there's one route")
-  (card.standing, card.totals?.distance)
+  (card.standing, card.totals?.distance, card.missed_sights)
 }
 
 fn walk_on(day: Date, db: State) -> List<Leg>? {
@@ -193,7 +193,7 @@ fn expect_as_told(forecast: [Effect], before: State, after: State) {
   for day in coming_days() {
     told = spans.first_where(it => it.first_day <= day <= (it.last_day else day))?.outcome
     expect figures_on(day, after)
-      == (told.map(it => (it.standing, it.distance)) else figures_on(day, before))
+      == (told.map(it => (it.standing, it.distance, it.missed_sights)) else figures_on(day, before))
     expect (told is none) == (walk_on(day, after) == walk_on(day, before))
   }
 
@@ -206,7 +206,7 @@ fn expect_as_told(forecast: [Effect], before: State, after: State) {
 }
 
 test "closing a segment does what the editor was told, and nothing that they weren't" (seed: u32) {
-  drawings = drawings_of_every_shape(seed)
+  drawings = with_and_without_sights(seed)
   drawing = drawings[Int(seed) % drawings.size]
   db = saved(drawing, seed)
   var rng = random.new(seed +% 1)
@@ -221,7 +221,7 @@ test "closing a segment does what the editor was told, and nothing that they wer
 test "any edit of a closure does what the editor was told, and nothing that they weren't" (
   seed: u32,
 ) {
-  drawings = drawings_of_every_shape(seed)
+  drawings = with_and_without_sights(seed)
   drawing = drawings[Int(seed) % drawings.size]
   db = saved(drawing, seed)
   var rng = random.new(seed +% 1)

@@ -4,11 +4,13 @@ import test_server
 import test_tabs { BrowserTab, css }
 import server/scenarios { anonymous, wait }
 import ../share/route_entry { RouteEntry }
-import ../share/trail { Segment }
+import ../share/trail { Junction, Segment }
 import ./account { joined }
 import ./closures
 import ./club_routes
+import ./junctions
 import ./main { play, play_in_zone }
+import ./marks { mark }
 import ./reports { landslip }
 import ./sample { editor_of_sample, march }
 import ./segments
@@ -74,6 +76,35 @@ test "a route is listed for just the days on which its detour would change" with
     expect forecast_in(tab) == ["Grey Pike", "Mar 1 to Mar 7 15.6 km Detour"]
     tab.type("Last day, if known", "9999-12-31")
     expect forecast_in(tab)[1] == "Mar 1 to Dec 31, 9999 15.6 km Detour"
+  })
+}
+
+const summit_ridge = "Summit Ridge (Raven Col to Grey Pike)"
+
+test "a span names the sights that would be missed, as they're called now" with test_tabs {
+  play(() => {
+    editor = editor_of_sample()
+    tab = editor.open_tab("/closures/new")
+    tab.type("Segment", summit_ridge)
+    expect forecast_in(tab) == [
+      "Grey Pike",
+      "From Mar 1, with no end 11.7 km Cut short",
+      "The Skyline",
+      "Mar 1 to Mar 7 20.1 km Detour",
+      "Mar 8 to Apr 30 13.5 km Cut short Misses the sight Grey Pike",
+      "From May 1, with no end 20.1 km Detour",
+    ]
+
+    pike: Junction = editor.send(Server.network.atlas()).junction("pike")
+    _ = editor.send(Server.junctions.update("pike", Edit.of(pike, Junction {
+      ..pike,
+      name: "High Pike",
+    })))
+
+    expect forecast_in(tab)[4].ends_with("Misses the sight High Pike")
+    mark(editor, "skyline", [])
+    expect forecast_in(tab)[2..]
+      == ["The Skyline", "Mar 1 to Mar 7 13.5 km Detour", "From May 1, with no end 13.5 km Detour"]
   })
 }
 

@@ -50,7 +50,7 @@ view ClosureForm(atlas: Atlas, today: Date, id: Text?, saved: Closure?) {
       }
     >
       <ClosureFields atlas={atlas} closure={edit @draft}/>
-      <Effects closure={@draft} replacing={id}/>
+      <Effects atlas={atlas} closure={@draft} replacing={id}/>
       <footer>
         <button type="button" on.click={router.push("/closures")}>"Cancel"</button>
         <button class="primary">"Save closure"</button>

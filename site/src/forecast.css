@@ -6,3 +6,4 @@ h4 { margin: .5rem 0 .25rem; overflow-wrap: anywhere }
 .span { display: flex; flex-wrap: wrap; align-items: center; justify-content: space-between; gap: .1rem .75rem; padding: .3rem .5rem; border-top: 1px solid var(--border) }
 .outcome { display: flex; align-items: center; gap: .5rem; margin-inline-start: auto }
 .closed { background: color-mix(in oklab, var(--closed) 12%, transparent); box-shadow: inset 3px 0 var(--closed); font-weight: 600 }
+.missed-sights { flex-basis: 100%; font-size: .875rem }

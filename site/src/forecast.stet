@@ -1,19 +1,26 @@
 // What an editor is shown of a closure's effects, before they save it.
 import editing { Draft }
 import time { Date }
+import ../../share/atlas { Atlas }
 import ../../share/closure { Closure, SegmentId }
 import ../../src/effects { Effect, Span }
 import ./standing_badge { StandingBadge }
 import ./wording
 
 // `replacing` is the id of the closure that's being edited.
-pub view Effects(closure: Draft<Closure?>, replacing: Text? = none) {
+pub view Effects(atlas: Atlas, closure: Draft<Closure?>, replacing: Text? = none) {
   last_day = closure.last_day.value()
 
   if closure.segment.value() is some(segment)
       and closure.first_day.value() is some(first_day)
       and first_day <= (last_day else first_day) {
-    <Forecast segment={segment} first_day={first_day} last_day={last_day} replacing={replacing}/>
+    <Forecast
+      atlas={atlas}
+      segment={segment}
+      first_day={first_day}
+      last_day={last_day}
+      replacing={replacing}
+    />
   }
 }
 
@@ -21,7 +28,13 @@ type Progress = waiting | done(effects: List<Effect>) | failed(message: Text)
 
 // A live query would be run again every 2 seconds, and a save would wait for it. So a task asks for
 // the forecast, and starts over as soon as the one that's shown could be wrong.
-view Forecast(segment: SegmentId, first_day: Date, last_day: Date?, replacing: Text?) {
+view Forecast(
+  atlas: Atlas,
+  segment: SegmentId,
+  first_day: Date,
+  last_day: Date?,
+  replacing: Text?,
+) {
   live basis = Server.effects.basis()
   var progress = Progress.waiting
   var retries = 0
@@ -43,7 +56,7 @@ view Forecast(segment: SegmentId, first_day: Date, last_day: Date?, replacing: T
     <h3>"What this does to the guides"</h3>
     match @progress {
       :waiting => <p class="muted" role="status">"Working out every day from today on…"</p>
-      :done(effects) => <Changes effects={effects}/>
+      :done(effects) => <Changes atlas={atlas} effects={effects}/>
       :failed(message) => <p role="alert">
         "That couldn't be worked out. {message} "
         <button type="button" class="link" on.click={@retries += 1}>"Try again"</button>
@@ -52,7 +65,7 @@ view Forecast(segment: SegmentId, first_day: Date, last_day: Date?, replacing: T
   </div>
 }
 
-view Changes(effects: List<Effect>) {
+view Changes(atlas: Atlas, effects: List<Effect>) {
   if effects.is_empty() {
     <p class="muted">"No walk changes, on any day from today on."</p>
     return
@@ -63,14 +76,14 @@ view Changes(effects: List<Effect>) {
       <li>
         <h4>{effect.route}</h4>
         <ul>
-          for span in effect.spans { <SpanRow span={span}/> }
+          for span in effect.spans { <SpanRow atlas={atlas} span={span}/> }
         </ul>
       </li>
     }
   </ul>
 }
 
-view SpanRow(span: Span) {
+view SpanRow(atlas: Atlas, span: Span) {
   <li class="span" class.closed={span.outcome.standing is :closed}>
     <div>{wording.span(span.first_day, span.last_day)}</div>
     <div class="outcome">
@@ -79,5 +92,10 @@ view SpanRow(span: Span) {
       }
       <StandingBadge standing={span.outcome.standing}/>
     </div>
+    if not span.outcome.missed_sights.is_empty() {
+      <div class="missed-sights">
+        "Misses {wording.sights(atlas.junction_names(span.outcome.missed_sights))}"
+      </div>
+    }
   </li>
 }

@@ -66,7 +66,7 @@ view DecisionForm(atlas: Atlas, report: Listed) {
       </footer>
     </form>
     <div class="drawings">
-      <Effects closure={@draft}/>
+      <Effects atlas={atlas} closure={@draft}/>
       <SegmentPicker atlas={atlas} segment={edit @draft.segment}/>
     </div>
   </div>

@@ -6,13 +6,15 @@ import ../../share/route { Route }
 import ../../share/walk { Plan, Standing, totals }
 import ./offers { Ground }
 
-// `distance` is the whole walk's, and is none if the route is closed.
-pub data Outcome { standing: Standing, distance: Int? }
+// `distance` is the whole walk's, and is none if the route is closed. `missed_sights` are ids, so
+// that renaming a junction needs no new forecast.
+pub data Outcome { standing: Standing, distance: Int?, missed_sights: List<Text> }
 
 spec fn Outcome.is_of(self, offer: Plan?) -> Bool {
   @standing == walk.standing(offer) and match offer {
-    some(plan) => @distance == plan.legs.sum(leg => leg.distance)
-    none => @distance is none
+    some(plan) =>
+      @distance == plan.legs.sum(leg => leg.distance) and @missed_sights == plan.missed_sights()
+    none => @distance is none and @missed_sights.is_empty()
   }
 }
 
@@ -118,6 +120,7 @@ fn outcome_of(offer: Plan?) -> Outcome {
   Outcome {
     standing: walk.standing(offer),
     distance: offer.map(plan => totals(plan.legs).distance),
+    missed_sights: offer.map(plan => plan.missed_sights()) else [],
   }
 }
 
