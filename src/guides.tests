@@ -258,6 +258,30 @@ test "the map marks the walk, its detour and the closures, and numbers it as the
   })
 }
 
+test "the map's zoom buttons cover no stop when a guide opens" with test_tabs {
+  set_time_limit(2m)
+  play(() => {
+    editor = editor_of_sample()
+    mark(editor, "skyline", ["pike", "halt"])
+    tab = anonymous().open_tab("/")
+    var covered = List<Text>()
+    for card in editor.send(Server.guides.list(none)).cards {
+      tab.visit("/routes/{card.heading.id}?date=2027-03-08")
+      for width in [320, 640, 700, 960, 1_280] {
+        tab.resize(width, 800)
+        (buttons, stops) =
+          (tab.bounding_boxes(css(".trail-map button")), tab.bounding_boxes(css(".place.passed")))
+        expect buttons.size == 3
+        if stops.any(stop => buttons.any(button => button.overlaps(stop))) {
+          covered.push("{card.heading.name} at {width}")
+        }
+      }
+    }
+
+    expect covered == []
+  })
+}
+
 test "no screen is wider than a phone" with test_tabs {
   play(() => {
     tab = editor_of_sample().open_tab("/")

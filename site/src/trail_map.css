@@ -41,8 +41,8 @@ figcaption { display: flex; flex-wrap: wrap; gap: .2rem .9rem; font-size: .8rem;
 .key-sight::before { width: 0; border: .35rem solid var(--sight); border-radius: 18% }
 .scale-note { margin-inline-start: auto }
 
-/* On a phone, names need to be larger, and the zoom buttons need a strip of their own. */
-@media (max-width: 40rem) {
-  .place { font-size: 1.3em }
-  .trail-map .sheet { padding-bottom: 2.75rem }
-}
+/* The zoom buttons have a strip of their own, since a stop may be in any corner. */
+.trail-map .sheet { padding-bottom: 2.75rem }
+
+/* On a phone, names need to be larger. */
+@media (max-width: 40rem) { .place { font-size: 1.3em } }
