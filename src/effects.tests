@@ -153,6 +153,30 @@ test "there's no forecast for days that can't be saved" with test_tabs {
   })
 }
 
+test "on a phone, the forecast comes before the buttons that accept or save" with test_tabs {
+  is_reported = each(false, true)
+  play(() => {
+    tab = editor_of_sample().open_tab("/closures/new")
+    tab.resize(360, 740)
+    if is_reported {
+      joined("ann").send(Server.reports.send(Closure {
+        segment: "weir-path",
+        first_day: march(1),
+        reason: "Flood",
+      }))
+
+      tab.visit("/reports")
+      tab.click("Review the report on Weir Path")
+    } else {
+      tab.type("Segment", weir_path)
+    }
+
+    expect forecast_in(tab).size == 11
+    (forecast, buttons) = (tab.bounding_box(css(".effects")), tab.bounding_box(css("form footer")))
+    expect forecast.y + forecast.height <= buttons.y
+  })
+}
+
 // ## While the form is open
 
 const forecast_call = "/_calls/effects/of_closing"

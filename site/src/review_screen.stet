@@ -42,6 +42,7 @@ view DecisionForm(atlas: Atlas, report: Listed) {
     <form edits={edit @draft} key={report.id} on.submit={}>
       <p class="muted">"If you accept it, everyone will see what's below, so correct it first."</p>
       <ClosureFields atlas={atlas} closure={edit @draft}/>
+      <Effects atlas={atlas} closure={@draft}/>
       <Field label="Reply to {report.reporter}, if you like" maxlength="500" value={edit @reply}/>
       <footer>
         <button
@@ -65,9 +66,6 @@ view DecisionForm(atlas: Atlas, report: Listed) {
         </button>
       </footer>
     </form>
-    <div class="drawings">
-      <Effects atlas={atlas} closure={@draft}/>
-      <SegmentPicker atlas={atlas} segment={edit @draft.segment}/>
-    </div>
+    <div class="drawings"><SegmentPicker atlas={atlas} segment={edit @draft.segment}/></div>
   </div>
 }
