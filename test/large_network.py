@@ -6,6 +6,8 @@ It's a grid of 400 junctions and 760 segments, with 30 closures and 40 routes al
 columns. A circuit goes round its edge, and two routes are of the greatest length allowed: one that
 snakes across it, and one there and back. The circuit's first segment is closed too, so that it has
 to borrow its last.
+
+Then it gives each route five sights, and reads them all again.
 """
 import datetime, json, os, random, subprocess, time, urllib.error, urllib.request
 
@@ -102,12 +104,52 @@ def check_guides(closed):
         assert there["totals"]["descent"] == back["totals"]["climb"], name
 
 
+def stops_of(guide):
+    return {step["leg"]["to"] for step in guide["itinerary"]["steps"]}
+
+
+def mark_sights():
+    """The junctions that a route's walk misses come first, since those have it planned twice. Returns
+    each route's guide from before."""
+    chance, plain_guides = random.Random(2), {}
+    for card in call("guides/list")["cards"]:
+        id = card["heading"]["id"]
+        plain = plain_guides[id] = call("guides/guide", id=id, direction="forward")
+        saved = call("club_routes/to_edit", id=id)
+        stops = list(dict.fromkeys(leg["to"] for leg in plain["usual"] if leg["to"] != saved["start"]))
+        chance.shuffle(stops)
+        sights = sorted(stops, key=stops_of(plain).__contains__)[:5]
+        call("club_routes/update", id=id, change=dict(was=saved, now=dict(saved, sights=sights)))
+    return plain_guides
+
+
+def check_sights(closed, plain_guides):
+    """The closures cut off no junction, so every sight is within reach."""
+    shorter_ways = 0
+    for card in timed("the list, with sights", "guides/list")["cards"]:
+        name, id = card["heading"]["name"], card["heading"]["id"]
+        guide = timed(f"{name}, with sights", "guides/guide", id=id, direction="forward")
+        legs = [step["leg"] for step in guide["itinerary"]["steps"]]
+        assert len(guide["sights"]) == 5 and set(guide["sights"]) <= stops_of(guide), name
+        assert all(a["to"] == b["from"] for a, b in zip(legs, legs[1:])), name
+        assert not closed & {leg["segment"] for leg in legs}, name
+        assert card["totals"] == guide["itinerary"]["totals"], name
+
+        plain = plain_guides[id]["itinerary"]["totals"]
+        is_shorter = plain["distance"] < card["totals"]["distance"]
+        chosen = timed(f"{name}, the shorter way", "guides/guide", id=id, direction="forward", prefer="shorter")
+        assert chosen["itinerary"]["totals"] == (plain if is_shorter else card["totals"]), name
+        assert bool(guide.get("shorter_way")) == is_shorter, name
+        shorter_ways += is_shorter
+    assert shorter_ways >= 5
+
+
 def figures_on(day):
     cards = call("guides/list", date=day)["cards"]
     return {card["heading"]["name"]: (card["standing"], (card.get("totals") or {}).get("distance")) for card in cards}
 
 
-def check_forecast():
+def check_forecast(label):
     """The segment is on four routes, and its closure has no end, so every route is planned twice for
     each of the 32 sets of closures to come."""
     listing = call("guides/list")
@@ -115,7 +157,7 @@ def check_forecast():
     days = [str(today + datetime.timedelta(days=count)) for count in range(34)]
     first_row = call("club_routes/to_edit", id=listing["cards"][0]["heading"]["id"])
     closure = dict(segment=first_row["chain"][9], first_day=str(today))
-    effects = timed("the forecast", "effects/of_closing", **closure)
+    effects = timed(label, "effects/of_closing", **closure)
     assert {"R 0", "R 40", "R 41", "R 42"} <= {effect["route"] for effect in effects}
 
     told = {day: figures_on(day) for day in days}
@@ -128,13 +170,20 @@ def check_forecast():
     for day in days:
         assert figures_on(day) == told[day], day
 
+    notices = call("closures/board")["notices"]
+    [added] = [notice for notice in notices if not notice["closure"].get("last_day")]
+    call("closures/lift", id=added["id"], seen=added["closure"])
+
 
 settings = dict(os.environ, ADMIN_EMAIL="admin@example.com", ADMIN_PASSWORD="a-long-password")
 server = subprocess.Popen([os.environ["PROGRAM"]], env=settings, stderr=subprocess.DEVNULL)
 try:
     sign_in()
-    check_guides(enter_network())
-    check_forecast()
+    closed = enter_network()
+    check_guides(closed)
+    check_forecast("the forecast")
+    check_sights(closed, mark_sights())
+    check_forecast("the forecast, with sights")
 finally:
     server.terminate()
     server.wait()
