@@ -201,11 +201,11 @@ fn shortest_bypass(
     course.junction_at(rejoin),
     bypasses.fence(course, leave, rejoin, reach),
   )
-  legs = paths.legs_of(unfenced, from, to, fence_behind(course, leave, reach))
+  legs = paths.legs_of(unfenced, from, to, proof_only(fence_behind(course, leave, reach)))
   if legs.all(leg => fence.lets_through(leg)) { return Bypass { leave, rejoin, legs } }
   ways = paths.shortest_from(from, fence)
   if not ways.has(to) { return none }
-  Bypass { leave, rejoin, legs: paths.legs_of(ways, from, to, fence) }
+  Bypass { leave, rejoin, legs: paths.legs_of(ways, from, to, proof_only(fence)) }
 }
 
 spec fn is_no_better(course: Course, other: Bypass, known: [Choice?], best: Choice?) -> Bool {

@@ -72,17 +72,21 @@ pub fn Paths.shortest_from(self, start: Str, fence: Fence) -> Map<Text, Way> {
 
     frontier.swap_remove(junction)
     onward = @leaving.get(junction) else continue
+    so_far = (ways.get(junction) else continue).distance
     for done, leg in onward {
-      invariant @are_real(ways, start, fence)
+      invariant @are_real(ways, start, fence) and ways.get(junction)?.distance == so_far
       invariant every other: Leg {
         if @has(other) and fence.lets_through(other) {
           frontier.has(other.from) or is_no_shortcut(other, ways) or onward[done..].has(other)
         }
       }
 
-      if fence.lets_through(leg) and try_leg(edit ways, leg) is some(distance) {
-        frontier[leg.to] = distance
-      }
+      // Most legs are no shortcut, and that's quicker to look up than the fence.
+      distance = so_far + leg.distance
+      if ways.get(leg.to) is some(known) and known.distance <= distance { continue }
+      if not fence.lets_through(leg) { continue }
+      ways[leg.to] = Way { last: leg, distance }
+      frontier[leg.to] = distance
     }
   }
 
@@ -105,7 +109,7 @@ pub fn Paths.legs_of(
   ways: Map<Text, Way>,
   start: Str,
   finish: Str,
-  fence: Fence,
+  fence: ProofOnly<Fence>,
 ) -> List<Leg> {
   proved require @are_real(ways, start, fence) and ways.has(finish)
   claim @lead(result, start, finish, fence)
@@ -138,15 +142,6 @@ fn nearest(frontier: Map<Text, Int>) -> Text? {
   }
 
   panic("the least distance is one of them")
-}
-
-// Goes on along `leg`, and returns the distance if that's the shortest way yet to its end.
-fn try_leg(edit ways: Map<Text, Way>, leg: Leg) -> Int? {
-  so_far = try ways.get(leg.from)
-  distance = so_far.distance + leg.distance
-  if ways.get(leg.to) is some(known) and known.distance <= distance { return none }
-  ways[leg.to] = Way { last: leg, distance }
-  distance
 }
 
 pub spec fn Paths.are_real(self, ways: Map<Text, Way>, start: Str, fence: Fence) -> Bool {
