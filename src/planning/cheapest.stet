@@ -183,6 +183,7 @@ fn shortest_bypass(
   unfenced: Map<Text, Way>,
 ) -> Bypass? {
   require leave < rejoin <= course.route.size
+  proved require course.skips_no_sight(leave, rejoin)
   proved require every leg: Leg { paths.has(leg) == course.usable.has(leg) }
   proved require is_search_from(course, paths, leave, reach, unfenced)
     and unfenced.has(course.junction_at(rejoin))

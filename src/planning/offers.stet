@@ -72,7 +72,7 @@ pub fn Ground.offer(
 }
 
 pub proof fn the_cheapest_way_round_is_offered(ground: Ground, route: Route, day: Date) {
-  claim if ground.course(route, day) is some(course) {
+  claim if ground.course_in_force(route, day) is some(course) {
     match ground.offer(route, :forward, day) {
       some(plan) => detours.is_best_walk(course, plan.legs)
       none => detours.has_no_walk(course)
@@ -83,13 +83,14 @@ pub proof fn the_cheapest_way_round_is_offered(ground: Ground, route: Route, day
 // No party calls off its day, or misses its top, with no need. This goes by where a detour may go,
 // and not by its price or by what "the rest of the route" is.
 pub proof fn nothing_is_given_up_with_no_need(ground: Ground, route: Route, day: Date) {
-  claim if ground.course(route, day) is some(course) and detours.can_keep_every_loop(course) {
+  claim if ground.course_in_force(route, day) is some(course)
+      and detours.can_keep_every_loop(course) {
     ground.offer(route, :forward, day) is some(plan)
       and every detour in plan.detours { not detour.skips_a_loop() }
   }
 }
 
-// Only a route that comes back to a junction is ever crossed or borrowed.
+// With no sights, only a route that comes back to a junction is ever crossed or borrowed.
 pub proof fn a_line_never_borrows(ground: Ground, route: Route, day: Date) {
   require route.flaw(ground.segments) is none
   claim if ground.course(route, day) returns some(course)
@@ -116,6 +117,7 @@ pub proof fn closing_more_never_opens_a_route(
   other_day: Date,
 ) {
   require identical(before.segments, after.segments)
+  require route.sights.is_empty() or route.flaw(before.segments) is none
   require every id: Text {
     if before.is_closed(id, day) { after.is_closed(id, other_day) }
   }
@@ -135,6 +137,12 @@ pub proof fn closing_more_never_opens_a_route(
     } by {
       detours.ways_round_only_get_fewer(less, more, taken, 0)
     }
+
+    prove every id: Text {
+      if sights.is_within_reach(more, id) { sights.is_within_reach(less, id) }
+    }
+
+    prove if sights.can_be_walked(more, route.sights) { sights.can_be_walked(less, route.sights) }
   }
 }
 
@@ -189,8 +197,20 @@ fn Ground.course(self, route: Route, day: Date) -> Course? {
     }
   }
 
+  claim if result is some(course) and route.flaw(@segments) returns none {
+    sights.is_sound(course, route.sights)
+  }
+
   (usual, closed) = (try follow(route.start, route.chain, @segments), @closed_on(day))
   Course { route: usual, usable: @suitable_legs(route.grade, closed), closed }
+}
+
+// What the day's detours are chosen for. Only claims use this.
+fn Ground.course_in_force(self, route: Route, day: Date) -> Course? {
+  claim if route.sights.is_empty() { identical(result, @course(route, day)) }
+
+  course = try @course(route, day)
+  sights.course_in_force(course, route.sights, detours.avoiding(course))
 }
 
 fn Ground.suitable_legs(self, limit: Grade, closed: Set<Text>) -> List<Leg> {
