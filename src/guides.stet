@@ -154,6 +154,19 @@ export query guide(
     }
   }
 
+  // Nor does one miss a sight that they could get to, unless they chose the shorter way.
+  claim if succeeds
+      and prefer is :sights
+      and result.itinerary is some(sent)
+      and db.routes.row(id) is some(saved)
+      and saved.flaw(result.atlas.segments) returns none {
+    every sight in saved.sights {
+      if network.ground_of(db).is_within_reach(saved, result.day, sight) {
+        any step in sent.steps { step.leg.from == sight or step.leg.to == sight }
+      }
+    }
+  }
+
   claim if succeeds {
     result.today == zone.to_local(now).date and result.day == (date else result.today)
   }
@@ -244,6 +257,14 @@ export query guide(
   (usual, offer) = (usual_legs(route, atlas), ground.offer(route, direction, day, prefer: prefer))
   proof offers.standing_is_the_same_both_ways(ground, route, day, prefer)
   prove identical(atlas.segments, ground.segments)
+  prove if prefer is :sights and route.flaw(atlas.segments) returns none and offer is some(plan) {
+    every sight in route.sights {
+      if ground.is_within_reach(route, day, sight) { walk.passes(plan.legs, sight) }
+    }
+  } by {
+    offers.every_sight_within_reach_is_passed(ground, route, direction, day)
+  }
+
   prove is_chain_of(route, usual, db)
   prove (offer is some(plan) and plan.detours.is_empty())
     == every leg in usual { not ground.is_closed(leg.segment, day) }
@@ -371,6 +392,27 @@ pub proof fn reversing_a_guide_swaps_its_totals(
       (none, none) => true
       else => false
     }
+  }
+}
+
+// What a guide says of the shorter way is what a walker gets by switching to it.
+pub proof fn the_shorter_way_is_as_it_was_told(
+  user: User?,
+  db: State,
+  now: Now,
+  zone: ServerZone,
+  id: Text,
+  direction: Direction,
+  date: Date?,
+) {
+  claim if guide(user, db, now, zone, id, direction, date) returns sent
+      and guide(user, db, now, zone, id, direction, date, prefer: :shorter) returns switched
+      and sent.shorter_way is some(told) {
+    sent.itinerary is some(long)
+      and switched.itinerary is some(short)
+      and short.totals == told.totals
+      and short.missed_sights == told.missed_sights
+      and short.totals.distance < long.totals.distance
   }
 }
 

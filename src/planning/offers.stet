@@ -4,9 +4,11 @@ import time { Date }
 import ../../share/closure { Closure }
 import ../../share/route { Direction, Preference, Route, follow }
 import ../../share/trail { Grade, Segment }
-import ../../share/walk { Leg, Plan, is_unbroken, totals }
+import ../../share/walk { Leg, Plan, is_unbroken, passes, totals }
 import ./bypasses { Bypass, Course }
 import ./detours
+import ./reach
+import ./shortest { length }
 import ./sights
 
 // All that a plan is made from. Members' reports are no part of it.
@@ -51,6 +53,11 @@ pub fn Ground.offer(
         :forward => usual
         :reverse => walk.reversed(usual)
       }
+  }
+
+  // Its label goes by all of the route's sights, and by no others.
+  claim if result is some(plan) {
+    every id: Text { plan.sights.has(id) == route.sights.has(id) }
   }
 
   // A walker is only told that a route is open if it is.
@@ -172,6 +179,112 @@ pub proof fn standing_is_the_same_both_ways(
   claim walk.standing(ground.offer(route, :reverse, day, prefer: prefer))
     == walk.standing(ground.offer(route, :forward, day, prefer: prefer))
 }
+
+// ## Sights
+
+// No walker comes home without seeing a sight that they could have got to, unless they chose to.
+pub proof fn every_sight_within_reach_is_passed(
+  ground: Ground,
+  route: Route,
+  direction: Direction,
+  day: Date,
+) {
+  claim if route.flaw(ground.segments) returns none
+      and ground.offer(route, direction, day) returns some(plan) {
+    every sight in route.sights {
+      if ground.is_within_reach(route, day, sight) { passes(plan.legs, sight) }
+    }
+  }
+
+  reach_is_the_same(ground, route, day)
+}
+
+// The two routes are the same, but for more marks on the second.
+pub proof fn marking_a_sight_never_closes_a_route(
+  ground: Ground,
+  route: Route,
+  marked: Route,
+  direction: Direction,
+  day: Date,
+  prefer: Preference,
+) {
+  require identical(marked, Route { ..route, sights: marked.sights })
+  require marked.flaw(ground.segments) is none
+  require every sight in route.sights { marked.sights.has(sight) }
+  claim if ground.offer(route, direction, day, prefer: prefer) returns some(_)
+      and ground.offer(marked, direction, day, prefer: prefer) returns offer {
+    offer is not none
+  }
+}
+
+// Sights only change a walk that would miss one within reach.
+pub proof fn a_walk_that_passes_its_sights_is_kept(ground: Ground, route: Route, day: Date) {
+  claim if ground.offer(Route { ..route, sights: [] }, :forward, day) returns plain
+      and ground.offer(route, :forward, day) returns offer
+      and every sight in route.sights {
+        if ground.is_within_reach(route, day, sight) {
+          plain is some(plan) and passes(plan.legs, sight)
+        }
+      } {
+    offer?.legs == plain?.legs and offer?.detours == plain?.detours
+  }
+
+  reach_is_the_same(ground, route, day)
+}
+
+// A walker who is short of daylight gets the walk with no sights if that's shorter, and else the
+// day's walk.
+pub proof fn the_shorter_way_is_the_walk_with_no_sights(ground: Ground, route: Route, day: Date) {
+  claim if ground.offer(Route { ..route, sights: [] }, :forward, day) returns plain
+      and ground.offer(route, :forward, day) returns scenic
+      and ground.offer(route, :forward, day, prefer: :shorter) returns offer {
+    if plain is some(short) and scenic is some(long) and length(short.legs) < length(long.legs) {
+      offer?.legs == short.legs and offer?.detours == short.detours
+    } else {
+      offer == scenic
+    }
+  }
+}
+
+// Open segments, none harder than the route's grade, join the junction to its start.
+pub spec fn Ground.is_within_reach(self, route: Route, day: Date, junction: Str) -> Bool {
+  any way: List<Leg> {
+    is_unbroken(way, route.start, junction)
+      and every leg in way { @may_walk(leg, route.grade, day) }
+  }
+}
+
+spec fn Ground.may_walk(self, leg: Leg, limit: Grade, day: Date) -> Bool {
+  leg.is_true_to(@segments) and Int(leg.grade) <= Int(limit) and not @is_closed(leg.segment, day)
+}
+
+proof fn reach_is_the_same(ground: Ground, route: Route, day: Date) {
+  claim if ground.course(route, day) returns some(course) {
+    every id: Text {
+      ground.is_within_reach(route, day, id) == sights.is_within_reach(course, id)
+    }
+  }
+
+  if ground.course(route, day) returns some(course) {
+    prove every id: Text {
+      every way: List<Leg> {
+        if is_unbroken(way, route.start, id)
+            and every leg in way { ground.may_walk(leg, route.grade, day) } {
+          sights.is_within_reach(course, id)
+        }
+      }
+    } by {
+      reach.any_way_joins(
+        course.usable,
+        way.map(leg => Leg { ..leg, is_detour: true }),
+        route.start,
+        id,
+      )
+    }
+  }
+}
+
+// ## The ground on one day
 
 // This spells out the dates, so that a slip in `Closure.covers` can't change the claims too.
 pub spec fn Ground.is_closed(self, segment: Str, day: Date) -> Bool {
