@@ -1,6 +1,6 @@
 # Trail Guides
 
-A hiking club's route guides, built from shared trail segments. Walkers pick a route, a direction and a day, and get directions, totals, a map and a height chart, with the shortest suitable detour round any closure. Members report closures. Editors keep the network, and see who sent a report, and what it would do to each route on every day from today on, before they accept it. NOTES.md has the rules, and the questions that are still open.
+A hiking club's route guides, built from shared trail segments. Walkers pick a route, a direction and a day, and get directions, totals, a map and a height chart, with the shortest suitable detour round any closure. A detour still takes in the sights that editors mark on a route, and a walker who is short of daylight can switch to the shorter way that leaves them out. Members report closures. Editors keep the network, and see who sent a report, and what it would do to each route on every day from today on, before they accept it. NOTES.md has the rules, and the questions that are still open.
 
     ADMIN_EMAIL=you@example.com ADMIN_PASSWORD=a-long-password stet run --watch
 
@@ -9,7 +9,7 @@ Open http://127.0.0.1:8081, sign in, and press "Load a sample dale" to look arou
 Anyone can read the guides, and anyone can join with a code that's mailed to them, which `stet run` prints. Admins make people editors on the People screen, and can demote or disable each other. Editors can invite members and disable them. There's no rate limit on reading the guides.
 
 ## What's proved
-`stet prove` shows these for every network, route and day. Of the guide that's sent, against the saved rows:
+`stet prove` shows these for every network, route and day. Of the guide that's sent, whether or not it's the shorter way, against the saved rows:
 
 - It's only refused if there's no such route, and it has the route's own name and grade.
 - Its steps are one unbroken walk from the route's start to its finish, or the other way if it's reversed.
@@ -18,24 +18,32 @@ Anyone can read the guides, and anyone can join with a code that's mailed to the
 - Reversing it swaps the climb and descent in its totals exactly, and keeps the distance.
 - It says "Open" just when none of the route is closed, and its steps are then the route's own, in order. It says "Closed" just when it has no directions.
 
+Of sights, on any route that passes the check below:
+
+- Unless the walker chose the shorter way, a guide's steps pass every sight that open segments within the route's grade join to its start.
+- Marking a sight never closes a route.
+- If the walk that the route would have with no sights passes all of those, it's the day's walk.
+- A walker who chooses the shorter way gets the walk with no sights if that's shorter, and else the day's walk. If a guide tells of a shorter way, switching gives the totals and missed sights that it told of, and less distance. That it always tells of one that there is, is only tested.
+- A walk with a detour that misses one of its route's sights is "Cut short".
+
 Of the list and the outlook:
 
-- Every route is in the list, with its name and grade, and the standing, totals, height line and missed junctions of its forward guide for that day.
-- Each day of an outlook has the standing of that day's guide, in either direction.
+- Every route is in the list, with its name and grade, and the standing, totals, height line, missed sights and other missed junctions of its forward guide for that day.
+- Each day of an outlook has the standing of that day's guide, in either direction, with the same choice of the shorter way.
 
-Of the choice of detours, on a route of any shape with any number of closures:
+Of the choice of detours for the day's walk, on a route of any shape with any number of closures. Where the walk with no sights would miss one within reach, "allowed" also means that none of those is skipped.
 
 - No other allowed set of detours is better, in NOTES.md's order: the least lost of a summit or a loop, then the fewest that cross or borrow the route, then the shortest.
 - A route is only closed if no allowed set leaves anything to walk. It only skips a summit or a loop if every allowed set does.
 - Closing more segments never opens a closed route.
-- No detour crosses or borrows the rest of the route if some set that keeps off it loses no summit or loop. On a line, whose own segments are within its grade, none ever does.
+- No detour crosses or borrows the rest of the route if some set that keeps off it loses no summit or loop. On a line with no sights, whose own segments are within its grade, none ever does.
 - On a line or a plain circuit, a detour that doesn't cross or borrow never gets to a junction of the route outside the part that it replaces.
 
-A summit or a loop here is a part from which the route comes back to the same junction. Nothing is proved about keeping a top that it only passes over. What's allowed is defined in src/planning/bypasses.stet. On a route that crosses itself, the proofs take the code's word for what "the rest of the route" is, so that's only tested. It has no bearing on whether a route is closed, or on how much of a summit or a loop is lost.
+A summit or a loop here is a part from which the route comes back to the same junction. A top that it only passes over is only sure to be kept if it's a sight. What's allowed is defined in src/planning/bypasses.stet. On a route that crosses itself, the proofs take the code's word for what "the rest of the route" is, so that's only tested. It has no bearing on whether a route is closed, or on how much of a summit or a loop is lost.
 
 Of the spans that a forecast gives a route, from the closures as they are and as they'd be:
 
-- A day from today on is in a span just when the route's walk or its label would differ, and the span has the label and distance that it would then have. The spans are in order, and no two neighbors could be one.
+- A day from today on is in a span just when the route's walk or its label would differ, and the span has the label, distance and missed sights that it would then have. The spans are in order, and no two neighbors could be one.
 - Making those two lists of closures from the saved rows and the form, and listing each route that has spans, are only tested.
 
 Of a route that an editor adds or edits:
@@ -44,7 +52,7 @@ Of a route that an editor adds or edits:
 
 Of every change that the server can make:
 
-- Only an editor can change a junction, a segment, a route or a closure, and sending, withdrawing or declining a report changes none of them.
+- Only an editor can change a junction, a segment, a route, its sights or a closure, and sending, withdrawing or declining a report changes none of them.
 - A report is never reworded, and is only sent or withdrawn by its reporter. It's decided once, by an editor.
 
 Of reports:
@@ -57,22 +65,23 @@ Of reports:
 The proofs stop at the server's replies, and so don't cover the page. They take the word of Stet's store and sign-in, and say nothing about timing, or about a call that panics or doesn't end.
 
 ## What's checked on every change
-Nothing is saved that would leave a route with a gap or a segment above its grade, a segment without its junctions, or a closure without its segment. Nor can a member set someone else's name.
+Nothing is saved that would leave a route with a gap, a segment above its grade, or a sight that it doesn't pass or that it starts at. Nor is anything that would leave a segment without its junctions, or a closure without its segment. Nor can a member set someone else's name.
 
-So it's this check, and not a proof, that keeps a route's own segments within its grade.
+So it's this check, and not a proof, that keeps a route's own segments within its grade, and its sights on it.
 
 ## What's only tested
-- **The rules for detours, as NOTES.md words them.** A slow planner that shares no code with the real one tries every set of detours on drawn lines, circuits, loops and routes that turn back, with up to three closures. Other drawn tests check that a walker passes no stop twice on a line, or on a circuit that needn't borrow, and gets to a summit or the far end of a route there and back if that can be reached. They also check that a route between two places is only closed if nothing joins them, and a circuit only if none of its stops has another way in.
-- **The rest of a guide,** on drawn networks: the ends in its heading, its notes on each detour, the junctions that it says are missed, the junctions on its height line, and whether it's called "Detour" or "Cut short". So are the outlook's 14 days, and that once a closure is added or edited, the list has on each day what the forecast said, or else what it had before.
+- **The rules for detours, as NOTES.md words them.** A slow planner that shares no code with the real one tries every set of detours on drawn lines, circuits, loops and routes that turn back, with up to three closures, and with and without sights. Other drawn tests check that a walker passes no stop twice on a line, or on a circuit that needn't borrow, and gets to a summit or the far end of a route there and back if that can be reached. They also check that a route between two places is only closed if nothing joins them, and a circuit only if none of its stops has another way in.
+- **The rest of a guide,** on drawn networks: the ends in its heading, its notes on each detour, the junctions that it says are missed, the junctions on its height line, and the other reasons for calling it "Cut short". So are the outlook's 14 days, and that once a closure is added or edited, the list has on each day what the forecast said, or else what it had before.
+- Which marks are saved, and that one goes once its route no longer passes it. Where the directions say to turn back, and which stops are picked out as sights.
 - That nobody else can tell from any other reply, such as their own list of reports, that a report was sent, when it was, which address it came from, or what the editor answered. That an editor sees the right address.
 - The closures that a guide lists, walking times, unique names, the limit on waiting reports, and everything on the page. These have examples.
 - People acting at once, screens that are out of date, lost replies and crashes.
-- Size. test/large_network.py runs 760 segments, 43 routes and 31 closures through the built server. On the machine where it was last measured, the list took 0.08 s, the slowest guide 0.4 s and a forecast 1.4 s, on up to four threads. With 100 more blocked routes of 200 segments, a forecast took 27 s, and a request is given up after 30.
+- Size. test/large_network.py runs 760 segments, 43 routes and 31 closures through the built server. On the machine where it was last measured, the list took 0.05 s, the slowest guide 0.25 s and a forecast 1.1 s, on up to four threads. With five sights on each route, picked so that it has to be planned twice, they took 0.08 s, 0.6 s and 2.2 s. With 100 more blocked routes of 200 segments and no sights, a forecast once took 27 s, and a request is given up after 30.
 
 Run the tests with `stet test --scripts`.
 
 ## Finding your way
-- src/planning/ works out a day's walk. Start at offers.stet, which has the claims. bypasses.stet says where a detour may go and what it costs, and cheapest.stet chooses them. spans.stet finds the days on which a closure would change a walk, for the forecast in src/effects.stet.
+- src/planning/ works out a day's walk. Start at offers.stet, which has the claims. bypasses.stet says where a detour may go and what it costs, and cheapest.stet chooses them. sights.stet has them chosen again if they miss a sight, or keeps the shorter way. spans.stet finds the days on which a closure would change a walk, for the forecast in src/effects.stet.
 - src/guides.stet has the claims about what's sent, and src/privacy.stet has those about reports.
 - src/state.stet has the saved data and its rules, and src/access.stet says who may read what. The other files in src/ export what the page calls.
 - share/ has the types and sums that both sides use.
