@@ -263,11 +263,20 @@ test "the map's zoom buttons cover no stop when a guide opens" with test_tabs {
   play(() => {
     editor = editor_of_sample()
     mark(editor, "skyline", ["pike", "halt"])
-    tab = anonymous().open_tab("/")
+    (desktop, phone) = (anonymous().open_tab("/"), test_tabs.open_blank_tab(browser: "phone"))
+    phone.add_touch_screen()
     var covered = List<Text>()
     for card in editor.send(Server.guides.list(none)).cards {
-      tab.visit("/routes/{card.heading.id}?date=2027-03-08")
-      for width in [320, 640, 700, 960, 1_280] {
+      for tab in [desktop, phone] { tab.visit("/routes/{card.heading.id}?date=2027-03-08") }
+      for (tab, width) in [
+        (phone, 320),
+        (phone, 960),
+        (desktop, 320),
+        (desktop, 640),
+        (desktop, 700),
+        (desktop, 960),
+        (desktop, 1_280),
+      ] {
         tab.resize(width, 800)
         (buttons, stops) =
           (tab.bounding_boxes(css(".trail-map button")), tab.bounding_boxes(css(".place.passed")))
