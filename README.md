@@ -23,8 +23,8 @@ Of sights, on any route that passes the check below:
 - Unless the walker chose the shorter way, a guide's steps pass every sight that open segments within the route's grade join to its start.
 - Marking a sight never closes a route.
 - If the walk that the route would have with no sights passes all of those, it's the day's walk.
-- A walker who chooses the shorter way gets the walk with no sights if that's shorter, and else the day's walk. If a guide tells of a shorter way, switching gives the totals and missed sights that it told of, and less distance. That it always tells of one that there is, is only tested.
-- A walk with a detour that misses one of its route's sights is "Cut short".
+- A walker who chooses the shorter way gets the walk with no sights if that's shorter, and else the day's walk. If a guide tells of a shorter way, switching gives the totals and missed sights that it told of, and less distance. It's only tested that a guide tells of it whenever there is one.
+- If a walk has a detour and misses one of its route's sights, it's "Cut short".
 
 Of the list and the outlook:
 
@@ -35,11 +35,11 @@ Of the choice of detours for the day's walk, on a route of any shape with any nu
 
 - No other allowed set of detours is better, in NOTES.md's order: the least lost of a summit or a loop, then the fewest that cross or borrow the route, then the shortest.
 - A route is only closed if no allowed set leaves anything to walk. It only skips a summit or a loop if every allowed set does.
-- Closing more segments never opens a closed route.
+- Closing more segments never opens a closed route. With sights, that's for a route that passes the check below.
 - No detour crosses or borrows the rest of the route if some set that keeps off it loses no summit or loop. On a line with no sights, whose own segments are within its grade, none ever does.
 - On a line or a plain circuit, a detour that doesn't cross or borrow never gets to a junction of the route outside the part that it replaces.
 
-A summit or a loop here is a part from which the route comes back to the same junction. A top that it only passes over is only sure to be kept if it's a sight. What's allowed is defined in src/planning/bypasses.stet. On a route that crosses itself, the proofs take the code's word for what "the rest of the route" is, so that's only tested. It has no bearing on whether a route is closed, or on how much of a summit or a loop is lost.
+A summit or a loop here is a part from which the route comes back to the same junction. A top that it only passes over is only sure to be kept if it's a sight. What's allowed is defined in src/planning/bypasses.stet. On a route that crosses itself, the proofs take the code's word for what "the rest of the route" is, so that's only tested. It has no bearing on whether a route is closed, or, if it has no sights, on how much of a summit or a loop is lost.
 
 Of the spans that a forecast gives a route, from the closures as they are and as they'd be:
 
