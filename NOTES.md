@@ -1,8 +1,10 @@
 # Notes
 
 ## Open questions
-- **Should a "Closed" span of a forecast name the route's sights as missed?** Today it doesn't, just
-  as a closed route's card and guide name no missed junctions: there's no walk to miss them.
+- **Should a split ask which part a closure or a waiting report is about?** The ticket mentions
+  neither. Today both go on covering the whole path, since nothing says where on it the trouble is.
+- **Should a split be able to take a route past 200 segments?** Today it's refused, and names the
+  route, since that limit is older than the ticket and the ticket doesn't lift it.
 
 ## Rules that must always hold
 Who may do what:
@@ -35,7 +37,8 @@ Reports:
 
 The network:
 
-10. Only an editor can change a junction, a segment, a route, its sights or a closure.
+10. Only an editor can change a junction, a segment, a route, its sights or a closure, or split a
+    segment.
 11. A saved route is always an unbroken chain of segments, none of them harder than its grade. So a
     segment that a route uses can't be removed, and nor can a junction that a segment meets.
 12. A route is only saved harder than the editor chose if one of its own segments needs that.
@@ -52,6 +55,13 @@ Sights:
 16. Marking a sight never closes a route. A route with no sights has the walks and labels that
     "Detours" alone gives it.
 17. A saved route's sights are junctions that it passes, other than its start.
+
+Splits:
+
+18. A split leaves each route with the start, finish, grade and sights that it had, and the same usual
+    distance, climb and descent.
+19. A split opens nothing and closes nothing: both parts are closed on just the days that the whole was.
+20. A split is saved whole or not at all.
 
 ## Other rules that a user would notice
 Detours:
@@ -112,12 +122,33 @@ An editor's forecast:
 - It lists, by name, each route whose walk would differ, even if its label and distance wouldn't.
 - Under each route are the days that would differ, as spans in order, each with the label and distance
   that the route would then have, and the sights that it would miss. Days that follow one another with
-  the same three make one span.
+  the same three make one span. A "Closed" span names no missed sights.
 - On a phone, it comes before the buttons that accept or save.
 - The form can be used, and saved, while the forecast is being worked out. That's done again if the
   form's segment or days change, and within about 2 seconds of midnight, or of someone else's change
   to a segment, a route or a closure. The old one is taken down meanwhile.
 - There's none while the form's last day is before its first, since that can't be saved.
+
+Splitting a segment:
+
+- An editor enters the new junction, the figures of the first part, which runs from the segment's
+  "From" junction, and each part's name and directions. The second part gets what's left of the
+  figures. Both have the segment's difficulty, and its choice of a top or a dip.
+- The spot starts midway between the ends, the first part's name as the old one, and all the
+  directions as the old ones. The form warns of figures that don't fit the heights, as a segment's does.
+- Each part is at least 1 m long, and the first can't climb or descend more than the whole. Either part
+  may keep the old name, but not both. A refusal names its field, and keeps what was typed.
+- It's refused if the segment has been changed, split or removed since the form was opened, or if a
+  route would have over 200 segments.
+- A route takes both parts each time that it took the segment, in the order that it comes to them. The
+  new junction isn't a sight until it's marked.
+- Each of the segment's closures, even one that's over, becomes one for each part. From then on they're
+  edited and lifted separately.
+- A report on the segment keeps the old name, and lists the parts that there are now. Accepting it
+  closes them all, as its forecast shows, unless the editor picks one. A new report or closure that
+  arrives just after the split covers them all too.
+- A route that's still being built on someone's device isn't changed. Its form says that the rest
+  doesn't join up, as it does after a segment is removed.
 
 Everything else:
 
