@@ -138,6 +138,7 @@ fn set_up_users(name: Str) -> Customer {
       "/_calls/club_routes/*",
       "/_calls/junctions/*",
       "/_calls/segments/*",
+      "/_calls/splits/*",
       "/_calls/network/atlas_to_edit",
     ],
     refused: [(signed_out, "/_calls/account/my_name"), (clerk, only_for_admins)],

@@ -1,0 +1,285 @@
+// The figures here are the ticket's, or were worked out by hand from sample.json.
+import calls { Edit }
+import tasks
+import server/scenarios { TestClient, anonymous, kill, start, wait }
+import ../share/atlas { Atlas }
+import ../share/route_entry { RouteEntry }
+import ../share/trail { Junction, Name }
+import ../share/walk { Standing }
+import ./account { joined }
+import ./closures
+import ./club_routes
+import ./guides { Guide, guide_to, segments_of, walked }
+import ./main { play }
+import ./marks { mark }
+import ./network
+import ./people { invited }
+import ./sample { editor_of_sample, march }
+import ./segments
+import ./ways_round { close }
+
+with scenarios
+
+pub fn part(name: Name) -> Part {
+  Part { name, directions: "On by {name}.", directions_back: "Back by {name}." }
+}
+
+// The ticket's first split, which is of Peat Track.
+pub fn at_the_cairn() -> Split {
+  Split {
+    junction: Junction { name: "The Cairn", height: 520 },
+    distance: 800,
+    climb: 40,
+    descent: 0,
+    first: part("Peat Track"),
+    second: part("Cairn Path"),
+  }
+}
+
+// This fits any segment that's over 300 m long.
+pub fn into(first: Name, second: Name) -> Split {
+  Split {
+    junction: Junction { name: "End of {first}", height: 200 },
+    distance: 300,
+    climb: 0,
+    descent: 0,
+    first: part(first),
+    second: part(second),
+  }
+}
+
+pub fn atlas() -> Atlas { anonymous().send(Server.network.atlas()) }
+
+pub fn sizes() -> (Int, Int) { (atlas().junctions.size, atlas().segments.size) }
+
+pub fn segment_id(name: Str) -> Text {
+  atlas().segments.keys().first_where(id => atlas().segment(id).name == name)
+    else panic("there's no {name}")
+}
+
+fn junction_id(name: Str) -> JunctionId {
+  JunctionId(
+    atlas().junctions.keys().first_where(id => atlas().junction(id).name == name)
+      else panic("there's no {name}")
+  )
+}
+
+pub fn split_by(editor: TestClient, id: Str, split: Split) {
+  editor.send(Server.splits.save(id, Seen.of(atlas().segment(id)), split))
+}
+
+fn figures_of(id: Str, day: Int = 1) -> (Standing, Int) {
+  (guide_to(id, day: day).standing, walked(id, day: day).totals.distance)
+}
+
+test "a route takes both parts of a segment, and has the new junction as a stop" {
+  play(() => {
+    split_by(editor_of_sample(), "peat-track", at_the_cairn())
+    kill()
+    start([])
+    expect sizes() == (15, 22)
+    second: Segment = atlas().segment(segment_id("Cairn Path"))
+    expect (second.distance, second.climb, second.descent) == (1_300, 0, 110)
+    expect second.grade is :moderate
+      and atlas().segment(segment_id("Peat Track")).grade is :moderate
+    expect figures_of("tarn-round") == (:detoured, 10_750)
+      and walked("tarn-round").totals.climb == 365
+
+    there = walked("tarn-round").steps[2]
+    expect (there.to, there.so_far, there.directions) == ("The Cairn", 4_200, "On by Peat Track.")
+    back = walked("tarn-round", direction: :reverse).steps[4]
+    expect (back.to, back.so_far, back.name) == ("The Cairn", 6_550, "Cairn Path")
+    expect back.directions == "Back by Cairn Path."
+  })
+}
+
+test "a detour can leave from the new junction" {
+  play(() => {
+    editor = editor_of_sample()
+    split_by(editor, "peat-track", at_the_cairn())
+    _ = editor.send(Server.segments.add(Segment {
+      name: "Shore Path",
+      from: junction_id("The Cairn"),
+      to: "tarn",
+      distance: 1_600,
+      climb: 0,
+      descent: 110,
+      grade: :moderate,
+      directions: "Down.",
+      directions_back: "Up.",
+    }))
+
+    close(editor, segment_id("Cairn Path"))
+    expect figures_of("tarn-round") == (:detoured, 11_050)
+    expect segments_of("tarn-round")[2..4] == ["Peat Track", "Shore Path"]
+  })
+}
+
+test "the new junction is only a sight once it's marked" {
+  play(() => {
+    editor = editor_of_sample()
+    split_by(editor, "peat-track", at_the_cairn())
+    expect guide_to("tarn-round").heading.sights == []
+
+    mark(editor, "tarn-round", [junction_id("The Cairn")])
+    close(editor, segment_id("Cairn Path"))
+    expect figures_of("tarn-round") == (:detoured, 11_100)
+    turns = walked("tarn-round").steps.filter(step => step.arrival is :sight_to_turn_back_at)
+    expect turns.map(step => Text(step.to)) == ["The Cairn"]
+    expect guide_to("tarn-round").shorter_way?.totals.distance == 5_700
+  })
+}
+
+test "a split reaches every route that shares the segment, and no other" {
+  play(() => {
+    editor = editor_of_sample()
+    others = [guide_to("riverside"), guide_to("falls-stroll")]
+    gate = Junction { name: "Lych Gate", height: 190 }
+    split = Split { ..into("Church Lane", "Church Path"), junction: gate, climb: 10 }
+    split_by(editor, "church-path", split)
+
+    sharing = ["beech-loop", "tarn-round", "grey-pike", "skyline"]
+    expect sharing.all(id => walked(id).steps[0].to == "Lych Gate")
+    expect sharing.map(id => walked(id).totals.distance) == [5_700, 10_750, 15_300, 15_500]
+    expect segments_of("skyline")[..2] == ["Church Lane", "Church Path"]
+    expect guide_to("skyline").heading.sights == ["Grey Pike"]
+    for was in others {
+      expect guide_to(was.heading.id) == Guide { ..was, atlas: atlas() }
+    }
+  })
+}
+
+test "a route there and back takes the parts in the order that it comes to them" {
+  play(() => {
+    split_by(editor_of_sample(), "abbey-drive", into("Gatehouse", "Avenue"))
+    expect segments_of("falls-stroll")
+      == ["Avenue", "Gatehouse", "Falls Walk", "Falls Walk", "Gatehouse", "Avenue"]
+    expect figures_of("falls-stroll") == (:open, 6_400)
+  })
+}
+
+test "both parts are closed on the days that the whole was, and are lifted separately" {
+  play(() => {
+    editor = editor_of_sample()
+    over = Closure {
+      segment: "beech-wood",
+      first_day: march(1),
+      last_day: march(1),
+      reason: "Hunt",
+    }
+
+    editor.send(Server.closures.add(over))
+    wait(24h)
+    split_by(editor, "beech-wood", into("Broad Ride", "Kiln Path"))
+    for day in 1..=6 {
+      shut = guide_to("beech-loop", day: day).closures.map(notice => Text(notice.segment_name))
+      was_shut = day is 1 | 3..=5
+      expect shut.has("Broad Ride") == was_shut and shut.has("Kiln Path") == was_shut
+    }
+
+    notices = editor.send(Server.closures.board()).notices[1..3].list()
+    expect notices.all(notice => notice.closure.reason.starts_with("Foresters"))
+    editor.send(Server.closures.lift(notices[0].id, Seen.of(notices[0].closure)))
+    expect editor.send(Server.closures.board()).notices[1] == notices[1]
+  })
+}
+
+test "a split that doesn't fit is refused at the field that's wrong, and saves nothing" {
+  play(() => {
+    (editor, cairn) = (editor_of_sample(), at_the_cairn())
+    wrong: List<(Text, Split)> = [
+      ("distance", Split { ..cairn, distance: 2_100 }),
+      ("climb", Split { ..cairn, climb: 41 }),
+      ("descent", Split { ..cairn, descent: 111 }),
+      ("junction.name", Split { ..cairn, junction: Junction { name: "heron tarn", height: 520 } }),
+      ("first.name", Split { ..cairn, first: part("Beck Side") }),
+      ("second.name", Split { ..cairn, second: part("Beck Side") }),
+      ("second.name", Split { ..cairn, second: part("Peat Track") }),
+      ("second.name", Split { ..cairn, first: part("CAIRN PATH") }),
+    ]
+
+    for (field, split) in wrong {
+      expect split_by(editor, "peat-track", split) fails e and e.field == field
+      expect sizes() == (14, 21)
+    }
+
+    split_by(editor, "peat-track", Split { ..cairn, distance: 2_099, descent: 110 })
+    expect atlas().segment(segment_id("Cairn Path")).distance == 1
+  })
+}
+
+test "a split can take a route up to 200 segments, and no further" {
+  play(() => {
+    editor = editor_of_sample()
+    chain = Chain(List.filled(198, Text("mill-lane")) + ["church-path"])
+    _ = editor.send(Server.club_routes.add(RouteEntry { name: "Laps", start: "green", chain }))
+    split_by(editor, "church-path", into("Church Lane", "Pasture"))
+    before = guide_to("skyline")
+    expect split_by(editor, segment_id("Pasture"), into("Low Field", "High Field")) fails e
+      and e.message == "This would take Laps over 200 segments. Shorten that route first."
+    expect sizes() == (15, 22) and guide_to("skyline") == before
+  })
+}
+
+test "a split is refused once its segment has been changed, split or removed" {
+  play(() => {
+    editor = editor_of_sample()
+    was: Segment = atlas().segment("mill-gorge")
+    match each("changed", "split", "removed") {
+      "changed" => {
+        edited = Edit.of(was, Segment { ..was, directions: "Mind the rungs." })
+        _ = editor.send(Server.segments.update("mill-gorge", edited))
+      }
+      "split" => split_by(editor, "mill-gorge", into("Rungs", "Ledge"))
+      else => editor.send(Server.segments.remove("mill-gorge", Seen.of(was)))
+    }
+
+    before = atlas()
+    expect editor.send(Server.splits.save("mill-gorge", Seen.of(was), into("Up", "Down"))) fails e
+      and e.message.starts_with("This segment has changed")
+    expect atlas() == before
+  })
+}
+
+test "a member or a visitor can't split a segment" {
+  play(() => {
+    _ = editor_of_sample()
+    expect split_by(joined("ann"), "peat-track", at_the_cairn()) fails e and e.kind is :forbidden
+    expect split_by(anonymous(), "peat-track", at_the_cairn()) fails e and e.kind is :signed_out
+    expect sizes() == (14, 21)
+  })
+}
+
+test "when two editors split a segment at once, just one of them succeeds" {
+  play(() => {
+    editors = [editor_of_sample(), invited("ed", :editor).0]
+    splits = [at_the_cairn(), into("Brow", "Shore")]
+    seen = Seen.of(atlas().segment("peat-track"))
+    simulate(only: [], () => {
+      replies = tasks.map_index(2, i => {
+        editors[i].post_call(Server.splits.save("peat-track", seen, splits[i]))
+      })
+
+      expect replies.count(reply => reply.status() == 200) == 1 and sizes() == (15, 22)
+      expect segments_of("tarn-round").has("Cairn Path") == (replies[0].status() == 200)
+    })
+  })
+}
+
+// The junctions, the segments, the closures and the legs of Riverside Way.
+fn counts() -> List<Int> {
+  notices = anonymous().send(Server.closures.board()).notices
+  [sizes().0, sizes().1, notices.size, guide_to("riverside").usual.size]
+}
+
+test "a split is saved whole or not at all, even if the server crashes or its disk fails" {
+  play(() => {
+    same_call = editor_of_sample().with_header("idempotency-key", "split")
+    seen = Seen.of(atlas().segment("mill-bridge"))
+    saving = Server.splits.save("mill-bridge", seen, into("Footbridge", "River Bank"))
+    _ = simulate(() => same_call.post_call(saving))
+    expect counts() == [14, 21, 3, 4] or counts() == [15, 22, 4, 5]
+    same_call.send(saving)
+    expect counts() == [15, 22, 4, 5]
+  })
+}
