@@ -16,8 +16,10 @@ pub fn junction(db: State, id: Str) -> Junction {
   db.junctions.get(id) else fail calls.not_found("That junction has been removed.")
 }
 
+pub fn no_such_segment() -> calls.CallError { calls.not_found("That segment has been removed.") }
+
 pub fn segment(db: State, id: Str) -> Segment {
-  db.segments.get(id) else fail calls.not_found("That segment has been removed.")
+  db.segments.get(id) else fail no_such_segment()
 }
 
 pub fn route(db: State, id: Str) -> Route {

@@ -2,7 +2,7 @@
 import calls { Edit, Seen }
 import time { Date }
 import server/backend { Now, ServerZone, Staff, Tx, User }
-import ../share/closure { Closure }
+import ../share/closure { Closure, SegmentId }
 import ./access
 import ./calendar
 import ./state { State }
@@ -33,7 +33,16 @@ export query to_edit(_: Staff, db: State, id: Text) -> Closure { access.closure(
 // allow(mass-assignment): An editor sets every field.
 export mutation add(_: Staff, edit db: State, edit tx: Tx, zone: ServerZone, closure: Closure) {
   check_can_begin(db, closure, calendar.today(tx.now, zone))
-  db.closures.insert(tx.new_id(), closure)
+  begin(edit db, edit tx, closure)
+}
+
+pub fn begin(edit db: State, edit tx: Tx, closure: Closure) {
+  for each_one in on_each_part(db, closure) { db.closures.insert(tx.new_id(), each_one) }
+}
+
+// It's just the closure itself, unless its segment has been split or removed.
+pub fn on_each_part(db: State, closure: Closure) -> List<Closure> {
+  db.standing_for(closure.segment).map(id => Closure { ..closure, segment: SegmentId(id) })
 }
 
 // The new last day may have passed, since that's how an editor records a path that has reopened.
@@ -53,7 +62,7 @@ export mutation lift(_: Staff, edit db: State, id: Text, seen: Seen<Closure>) {
 }
 
 pub fn check_can_begin(db: State, closure: Closure, today: Date) {
-  _ = access.segment(db, closure.segment)
+  if db.standing_for(closure.segment).is_empty() { fail access.no_such_segment() }
   if closure.is_over_by(today) {
     fail calls.invalid("That day has already passed.", field: "last_day")
   }

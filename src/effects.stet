@@ -10,6 +10,7 @@ import time { Date }
 import server/backend { Now, ServerZone, Staff }
 import ../share/closure { Closure, SegmentId }
 import ./calendar
+import ./closures
 import ./network
 import ./planning/offers { Ground }
 import ./planning/spans
@@ -54,9 +55,8 @@ const routes_at_once = 4
 // By name, with only the routes that would change.
 pub fn forecast(db: State, closure: Closure, replacing: Text?, today: Date) -> List<Effect> {
   before = network.ground_of(db)
-  var closures = db.closures.all().to_map()
-  closures[replacing else ""] = closure
-  after = Ground { ..before, closures: closures.values() }
+  kept = db.closures.all().to_list().filter(row => row.0 != replacing).map(row => copy row.1)
+  after = Ground { ..before, closures: kept + closures.on_each_part(db, closure) }
 
   // On a large network this takes seconds in all, so helper threads share the routes, and the
   // server goes on answering other people.

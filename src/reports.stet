@@ -24,6 +24,7 @@ pub data Listed {
   key id: Text,
   closure: Closure,
   segment_name: Text,
+  parts: Map<Text, Text>,  // If the segment has since been split, its parts' names by their ids.
   reporter: Text,
   reporter_address: Text?,  // Names needn't be unique. It's none for anyone but an editor.
   sent_at: Moment,
@@ -76,11 +77,12 @@ pub fn inbox_for(user: User, db: State, accounts: Members) -> Inbox {
 pub fn listed(user: User, db: State, accounts: Members, id: Text) -> Listed {
   (reporter_id, report) = access.report(db, user, id)
   decision = db.decisions.get(id)
+  (segment_name, parts) = name_and_parts(db, report.closure.segment)
   Listed {
     id,
     closure: report.closure,
-    segment_name: db.segments.get(report.closure.segment)?.name
-      else "A segment that has been removed",
+    segment_name,
+    parts,
     reporter: account.name_of(db, reporter_id),
     reporter_address: access.address(accounts, user, reporter_id),
     sent_at: report.sent_at,
@@ -92,6 +94,16 @@ pub fn listed(user: User, db: State, accounts: Members, id: Text) -> Listed {
     reply: decision?.reply else "",
     may_withdraw: reporter_id == user.id and decision is none,
   }
+}
+
+fn name_and_parts(db: State, id: Str) -> (Text, Map<Text, Text>) {
+  if db.segments.get(id) is some(segment) { return (segment.name, Map()) }
+  parts = Map.of(db.segments.get_all(db.standing_for(id)), row => (Text(row.0), Text(row.1.name)))
+  if db.former_segments.get(id) is some(former) and not parts.is_empty() {
+    return (former.name, parts)
+  }
+
+  ("A segment that has been removed", Map())
 }
 
 // allow(mass-assignment): This is only what the member proposes.
@@ -127,7 +139,7 @@ export mutation accept(
   check_is_waiting(db, id)
   closures.check_can_begin(db, closure, calendar.today(tx.now, zone))
   db.decisions.insert(id, Decision { is_accepted: true, reply })
-  db.closures.insert(tx.new_id(), closure)
+  closures.begin(edit db, edit tx, closure)
 }
 
 export mutation decline(_: Staff, edit db: State, id: Text, reply: Reply) {

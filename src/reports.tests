@@ -5,12 +5,13 @@ import server/scenarios { TestClient, anonymous, becomes_true, wait }
 import ../share/trail { Segment }
 import ./account { joined, sign_in_by_form }
 import ./effects { forecast_in }
-import ./guides { guide_to }
+import ./guides { guide_to, walked }
 import ./main { play }
 import ./network
 import ./people { id_of, invited }
 import ./sample { editor_of_sample, march }
 import ./segments
+import ./splits { atlas, into, segment_id, split_by }
 
 with scenarios
 
@@ -125,6 +126,74 @@ test "a member may have twenty reports waiting" {
       and e.message.starts_with("You have 20")
     editor.send(Server.reports.decline(first, ""))
     ann.send(Server.reports.send(landslip()))
+  })
+}
+
+// ## A segment that has been split
+
+fn closed_for(reason: Str) -> List<Text> {
+  notices = anonymous().send(Server.closures.board()).notices
+  notices.filter(it => it.closure.reason == reason).map(it => Text(it.segment_name)).sorted()
+}
+
+test "a report covers all that's left of its segment, however often that's split" {
+  play(() => {
+    (editor, ann, ice) =
+      (editor_of_sample(), joined("ann"), Closure { ..landslip(), segment: "mill-gorge" })
+    id = sent_by(ann, closure: ice)
+    split_by(editor, "mill-gorge", into("Rungs", "Ledge"))
+    split_by(editor, segment_id("Ledge"), into("Low Ledge", "High Ledge"))
+    expect ann.send(Server.reports.one(id)).parts.values() == ["Rungs", "Low Ledge", "High Ledge"]
+
+    low = segment_id("Low Ledge")
+    editor.send(Server.segments.remove(low, Seen.of(atlas().segment(low))))
+    expect closed_for("Landslip") == []
+    editor.send(Server.reports.accept(id, "", ice))
+    expect closed_for("Landslip") == ["High Ledge", "Rungs"]
+    expect ann.send(Server.reports.one(id)).segment_name == "Mill Gorge"
+  })
+}
+
+test "a closure or a report that races with a split ends up shutting both parts" {
+  play(() => {
+    (editor, (other, _), ann) = (editor_of_sample(), invited("ed", :editor), joined("ann"))
+    seen = Seen.of(atlas().segment("monks-trod"))
+    simulate(only: [], () => {
+      replies = tasks.map_index(3, i => match i {
+        0 => editor.post_call(Server.splits.save("monks-trod", seen, into("Flags", "Fields")))
+        1 => other.post_call(Server.closures.add(Closure { ..landslip(), reason: "Bull" }))
+        else => ann.post_call(Server.reports.send(landslip()))
+      })
+
+      expect replies.all(reply => reply.status() == 200)
+      id = ann.send(Server.reports.inbox()).waiting[0].id
+      editor.send(Server.reports.accept(id, "", landslip()))
+      expect closed_for("Bull") == ["Fields", "Flags"]
+        and closed_for("Landslip") == ["Fields", "Flags"]
+    })
+  })
+}
+
+test "an editor who reviews a report on a split segment closes both parts, or picks one"
+    with test_tabs {
+  picks_one = each(false, true)
+  play(() => {
+    editor = editor_of_sample()
+    id = sent_by(joined("ann"), closure: Closure { ..landslip(), segment: "summit-ridge" })
+    tab = editor.open_tab("/reports/{id}/review")
+    split_by(editor, "summit-ridge", into("Shoulder", "Summit Ridge"))
+    expect forecast_in(tab)[..2] == ["Grey Pike", "Mar 2 to Mar 4 11.7 km Cut short"]
+    expect tab.texts(css(".parts")) == ["It has been split, and is now Shoulder and Summit Ridge."]
+    expect tab.count(css(".trail.chosen")) == 2
+
+    tab.type("Segment", "Summit Ridge (End of Shoulder to Grey Pike)")
+    expect forecast_in(tab)[..2] == ["Grey Pike", "Mar 2 to Mar 4 12.3 km Cut short"]
+    expect tab.count(css(".trail.chosen")) == 1
+    if not picks_one { tab.type("Segment", "All of what was Summit Ridge") }
+    tab.click("Accept")
+    expect closed_for("Landslip")
+      == if picks_one { ["Summit Ridge"] } else { ["Shoulder", "Summit Ridge"] }
+    expect walked("grey-pike", day: 2).totals.distance == if picks_one { 12_300 } else { 11_700 }
   })
 }
 

@@ -5,10 +5,10 @@ import server/backend { Staff, Tx }
 import ../share/closure { Closure, SegmentId }
 import ../share/route { Chain, Route, follow }
 import ../share/split { Part, Split }
-import ../share/trail { Distance, JunctionId, Rise, Segment }
+import ../share/trail { Distance, JunctionId, Name, Rise, Segment }
 import ../share/walk { Leg }
 import ./names
-import ./state { State }
+import ./state { FormerSegment, State }
 
 const has_changed = "This segment has changed since you opened the form"
 
@@ -34,6 +34,7 @@ export mutation save(
   db.segments.insert(ids.second, second)
   move_routes(edit db, id, ids)
   move_closures(edit db, edit tx, id, ids)
+  record_parts(edit db, id, whole.name, ids)
   db.segments.remove(id)
 }
 
@@ -99,4 +100,16 @@ fn move_closures(edit db: State, edit tx: Tx, id: Str, ids: PartIds) {
     db.closures.put(key, Closure { ..closure, segment: ids.first })
     db.closures.insert(tx.new_id(), Closure { ..closure, segment: ids.second })
   }
+}
+
+// The segment may itself be a part of one that was split earlier.
+fn record_parts(edit db: State, id: Str, name: Name, ids: PartIds) {
+  both: List<Text> = [ids.first, ids.second]
+  for (key, earlier) in db.former_segments.all().to_list() {
+    at = earlier.parts.find(id) else continue
+    now = earlier.parts[..at] + both + earlier.parts[at + 1..]
+    db.former_segments.put(key, FormerSegment { ..earlier, parts: now })
+  }
+
+  db.former_segments.put(id, FormerSegment { name, parts: both })
 }

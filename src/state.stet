@@ -6,7 +6,7 @@ import server/saved_state
 import server/store
 import ../share/closure { Closure }
 import ../share/route { Flaw, Route }
-import ../share/trail { Junction, Segment }
+import ../share/trail { Junction, Name, Segment }
 import ./roles { Role }
 
 // A form shows the message that follows each `where`.
@@ -20,6 +20,9 @@ pub data Report { closure: Closure, sent_at: Moment }
 
 pub data Decision { is_accepted: Bool, reply: Reply }
 
+// A segment that has been split. `parts` are what it became, through any later splits too.
+pub data FormerSegment { name: Name, parts: List<Text> }
+
 pub type State {
   // By user id. Only an editor is shown an email address beside one.
   pub names: store.Table<Text, UserName> = store.Table(),
@@ -29,6 +32,9 @@ pub type State {
   pub segments: store.Table<Text, Segment, store.InMemory, SegmentIndexes> = store.Table(),
   pub routes: store.Table<Text, Route, store.InMemory, RouteIndexes> = store.Table(),
   pub closures: store.Table<Text, Closure, store.InMemory, ClosureIndexes> = store.Table(),
+
+  // By the id that each had. A report never changes, so it may still have such an id.
+  pub former_segments: store.Table<Text, FormerSegment> = store.Table(),
 
   // A report is waiting until there's a decision under its id.
   pub reports: store.Table<Text, Private<Report>, store.InMemory, ReportIndexes> = store.Table(),
@@ -93,6 +99,13 @@ pub fn State.segments_in(self, chain: [Text]) -> Map<Text, Segment> {
   Map.of(@segments.get_all(chain), row => row)
 }
 
+// The segments that a closure of this id has to shut: the segment itself, or else its parts. One
+// that has been removed is left out.
+pub fn State.standing_for(self, id: Str) -> List<Text> {
+  if @segments.has(id) { return [id] }
+  (@former_segments.get(id)?.parts else []).filter(part => @segments.has(part))
+}
+
 pub const database = saved_state.Database<State>.new()
 
 // Users sign in with an email address that they've shown is theirs. Their session is in a cookie.
@@ -112,7 +125,8 @@ pub State is saved_state.Stored {
   // This runs after every change, and if a rule is broken, nothing is saved. Each `proved require`
   // has `stet prove` show that no mutation can break that rule.
   fn rules(before: State, after: State, edit tx: saved_state.Tx) {
-    State { names, junctions, segments, routes, closures, reports, decisions } = after
+    State { names, junctions, segments, routes, closures, former_segments, reports, decisions } =
+      after
     is_editor = tx.role >= Role.editor.rank()
 
     only_own_name = names.all_changes(before.names, (member_id, _, _) => member_id == tx.user_id)
@@ -122,6 +136,7 @@ pub State is saved_state.Stored {
       and segments.all_changes(before.segments, (_, _, _) => false)
       and routes.all_changes(before.routes, (_, _, _) => false)
       and closures.all_changes(before.closures, (_, _, _) => false)
+      and former_segments.all_changes(before.former_segments, (_, _, _) => false)
     kept_guides = tx.keeps_rule(
       "only an editor can change what guides are made from",
       is_editor or guides_are_untouched,

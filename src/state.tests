@@ -62,6 +62,8 @@ test "only an editor can change what guides are made from" {
   expect is_only_for_editors(db => db.segments.put("lane", Segment { ..lane, climb: 5 }))
   expect is_only_for_editors(db => db.routes.remove("stroll"))
   expect is_only_for_editors(db => db.closures.put("new", flood))
+  former = FormerSegment { name: "Old Lane", parts: ["lane"] }
+  expect is_only_for_editors(db => db.former_segments.put("old", former))
 }
 
 test "a segment's junctions exist" {

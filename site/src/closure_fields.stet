@@ -3,15 +3,21 @@ import editing { Draft }
 import locale
 import ../../share/atlas { Atlas }
 import ../../share/closure { Closure, SegmentId }
+import ../../src/reports { Listed }
 import ./layout { Field }
 import ./trail_map { Marks, TrailMap }
 
-pub view ClosureFields(atlas: Atlas, edit closure: Draft<Closure?>) {
+// `report` is the one that's being reviewed. If its segment has since been split, the whole is still
+// a choice.
+pub view ClosureFields(atlas: Atlas, edit closure: Draft<Closure?>, report: Listed? = none) {
   <div>
     <label>
       "Segment"
       <select value={edit @closure.segment} required>
         <option value="">"Choose here or on the map…"</option>
+        if report is some(it) and not it.parts.is_empty() {
+          <option value={it.closure.segment}>"All of what was {it.segment_name}"</option>
+        }
         for id in ids_by_name(atlas) {
           segment = atlas.segment(id)
           <option value={id}>
@@ -36,10 +42,16 @@ fn ids_by_name(atlas: Atlas) -> List<Text> {
   ids
 }
 
-pub view SegmentPicker(atlas: Atlas, edit segment: Draft<SegmentId>) {
+pub view SegmentPicker(atlas: Atlas, edit segment: Draft<SegmentId>, report: Listed? = none) {
+  live chosen = if report is some(it) and it.closure.segment == @segment.text() and not it.parts.is_empty() {
+    it.parts.keys()
+  } else {
+    [Text(@segment.text())]
+  }
+
   <TrailMap
     atlas={atlas}
-    marks={Marks { choices: atlas.segments.keys(), chosen: @segment.text() }}
+    marks={Marks { choices: atlas.segments.keys(), chosen: @chosen }}
     on.pick={if SegmentId.of(value) is some(id) { @segment.set(id) }}
   />
 }

@@ -45,6 +45,9 @@ pub view ReportSummary(report: Listed) {
     <h3>{report.segment_name}</h3>
     <span class="badge end {tone(report.status)}">{report.status.label}</span>
   </div>
+  if not report.parts.is_empty() {
+    <p class="muted parts">"It has been split, and is now {locale.list(report.parts.values())}."</p>
+  }
   <p class="days">"Reported closed {wording.days(report.closure)}"</p>
   <p>{report.closure.reason}</p>
 

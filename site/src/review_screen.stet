@@ -41,7 +41,7 @@ view DecisionForm(atlas: Atlas, report: Listed) {
     // Enter in a field submits a form, and a decision is final. So only the buttons decide.
     <form edits={edit @draft} key={report.id} on.submit={}>
       <p class="muted">"If you accept it, everyone will see what's below, so correct it first."</p>
-      <ClosureFields atlas={atlas} closure={edit @draft}/>
+      <ClosureFields atlas={atlas} closure={edit @draft} report={report}/>
       <Effects atlas={atlas} closure={@draft}/>
       <Field label="Reply to {report.reporter}, if you like" maxlength="500" value={edit @reply}/>
       <footer>
@@ -66,6 +66,6 @@ view DecisionForm(atlas: Atlas, report: Listed) {
         </button>
       </footer>
     </form>
-    <div class="drawings"><SegmentPicker atlas={atlas} segment={edit @draft.segment}/></div>
+    <div class="drawings"><SegmentPicker atlas={atlas} segment={edit @draft.segment} report={report}/></div>
   </div>
 }

@@ -13,7 +13,7 @@ pub data Marks {
   closed: List<Text> = [],
   sights: List<Text> = [],
   choices: List<Text> = [],
-  chosen: Text = "",
+  chosen: List<Text> = [],
 }
 
 pub view TrailMap(atlas: Atlas, marks: Marks, is_close_up: Bool = false, on.pick: Text) {
@@ -121,7 +121,7 @@ view Trail(line: Curve, atlas: Atlas, marks: Marks, on.pick) {
     class.detour={@legs.any(leg => leg.is_detour)}
     class.skipped={marks.skipped.has(line.id)}
     class.choice={marks.choices.has(line.id)}
-    class.chosen={marks.chosen == line.id}
+    class.chosen={marks.chosen.has(line.id)}
     data-segment={line.id}
     role="presentation"
     on.click={if marks.choices.has(line.id) { on.pick() }}
