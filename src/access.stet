@@ -18,9 +18,7 @@ pub fn junction(db: State, id: Str) -> Junction {
 
 pub fn no_such_segment() -> calls.CallError { calls.not_found("That segment has been removed.") }
 
-pub fn segment(db: State, id: Str) -> Segment {
-  db.segments.get(id) else fail no_such_segment()
-}
+pub fn segment(db: State, id: Str) -> Segment { db.segments.get(id) else fail no_such_segment() }
 
 pub fn route(db: State, id: Str) -> Route {
   db.routes.get(id) else fail calls.not_found("That route has been removed.")

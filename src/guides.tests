@@ -348,8 +348,16 @@ test "no screen is wider than a phone, however long the names are" with test_tab
     tab = editor.open_tab("/")
     tab.resize(360, 740)
     screens: List<Text> = [
-      "/", "/routes/riverside", "/routes/riverside/edit", "/closures", "/closures/mill-bridge/edit",
-      "/network", "/network/segments/mill-lane", "/reports/new", "/reports",
+      "/",
+      "/routes/riverside",
+      "/routes/riverside/edit",
+      "/closures",
+      "/closures/mill-bridge/edit",
+      "/network",
+      "/network/segments/mill-lane",
+      "/network/segments/mill-lane/split",
+      "/reports/new",
+      "/reports",
       "/reports/{report_id}/review",
     ]
 
@@ -366,8 +374,15 @@ test "no screen is wider than a phone, however long the names are" with test_tab
 test "an editor who clicks and types at random can't break the page" with test_tabs {
   set_time_limit(2m)
   play(() => {
-    tab = editor_of_sample()
-      .open_tab(each("/routes/tarn-round", "/routes/riverside/edit", "/closures/new", "/network"))
+    tab = editor_of_sample().open_tab(
+      each(
+        "/routes/tarn-round",
+        "/routes/riverside/edit",
+        "/closures/new",
+        "/network",
+        "/network/segments/peat-track/split",
+      )
+    )
     tab.run_random_steps(40)
   })
 }

@@ -1,6 +1,7 @@
 // The figures here are the ticket's, or were worked out by hand from sample.json.
 import calls { Edit }
 import tasks
+import test_tabs { BrowserTab, css }
 import server/scenarios { TestClient, anonymous, kill, start, wait }
 import ../share/atlas { Atlas }
 import ../share/route_entry { RouteEntry }
@@ -281,5 +282,143 @@ test "a split is saved whole or not at all, even if the server crashes or its di
     expect counts() == [14, 21, 3, 4] or counts() == [15, 22, 4, 5]
     same_call.send(saving)
     expect counts() == [15, 22, 4, 5]
+  })
+}
+
+// ## Through the page
+
+fn filled_in_form(editor: TestClient, junction: Str = "The Cairn") -> BrowserTab {
+  tab = editor.open_tab("/network")
+  tab.click("Split Peat Track")
+  tab.type("Junction's name", junction)
+  tab.type("Height in meters", "520")
+  tab.type("Distance in meters", "800")
+  tab.type("Climb in meters", "40")
+  tab.type("Descent in meters", "0")
+  tab.type("Second part's name", "Cairn Path")
+  tab
+}
+
+test "an editor splits a segment on one form, which starts from the old one" with test_tabs {
+  is_reloaded = each(false, true)
+  play(() => {
+    editor = editor_of_sample()
+    whole: Segment = atlas().segment("peat-track")
+    tab = filled_in_form(editor)
+    if is_reloaded { tab.reload() }
+    expect tab.texts(css(".left-over dd")) == ["1,300 m", "0 m", "110 m"]
+    expect tab.count(css(".alert.warning")) == 0
+    tab.type("Height in meters", "500")
+    expect tab.count(css(".alert.warning")) == 2
+    expect tab.value("Directions to The Cairn") == whole.directions
+      and tab.value("Directions back to The Cairn") == whole.directions_back
+    tab.type("Directions to The Cairn", "Go over the brow.")
+    tab.type("Directions back to The Cairn", "Leave by the western shore.")
+    tab.click("Save split")
+    expect tab.is_visible("Split Cairn Path") and sizes() == (15, 22)
+
+    cairn = junction_id("The Cairn")
+    expect atlas().junction(cairn) == Junction { name: "The Cairn", height: 500, x: 475, y: 292 }
+    expect atlas().segment(segment_id("Peat Track"))
+      == Segment { ..whole, to: cairn, distance: 800, descent: 0, directions: "Go over the brow." }
+    expect atlas().segment(segment_id("Cairn Path")) == Segment {
+      ..whole,
+      name: "Cairn Path",
+      from: cairn,
+      distance: 1_300,
+      climb: 0,
+      directions_back: "Leave by the western shore.",
+    }
+
+    tab.visit("/routes/tarn-round")
+    expect tab.texts(css(".directions h3"))[3] == "The Cairn"
+  })
+}
+
+test "the form says which field is wrong, and keeps what was typed" with test_tabs {
+  play(() => {
+    tab = filled_in_form(editor_of_sample())
+    for (field, wrong, message) in [
+      ("Distance in meters", "0", "Enter whole meters, from 1 to 100,000."),
+      (
+        "Distance in meters",
+        "2100",
+        "The whole is 2,100 m, and each part needs at least 1 m of that.",
+      ),
+      ("Climb in meters", "41", "The whole only climbs 40 m."),
+      ("Descent in meters", "111", "The whole only descends 110 m."),
+      ("Junction's name", "heron tarn", "There's already a junction called Heron Tarn."),
+      ("First part's name", "Beck Side", "There's already a segment called Beck Side."),
+      ("Second part's name", "Beck Side", "There's already a segment called Beck Side."),
+      ("Second part's name", "Peat Track", "There's already a segment called Peat Track."),
+    ] {
+      right = tab.value(field)
+      tab.type(field, wrong)
+      expect tab.texts(css(".left-over dd")).has("–") == field.ends_with("in meters")
+      tab.click("Save split")
+      expect tab.texts(css(".field-error")) == [message]
+      expect tab.attribute(field, "aria-invalid") == "true" and tab.value(field) == wrong
+      expect sizes() == (14, 21)
+      tab.type(field, right)
+    }
+
+    tab.type("Distance in meters", "2099")
+    expect tab.texts(css(".left-over dd"))[0] == "1 m"
+    tab.click("Save split")
+    expect atlas().segment(segment_id("Cairn Path")).distance == 1
+  })
+}
+
+test "an editor whose form has been open while the segment changed is told so" with test_tabs {
+  was_split = each(true, false)
+  play(() => {
+    (editor, (other, _)) = (editor_of_sample(), invited("ed", :editor))
+    late = filled_in_form(other, junction: "Peat Hags")
+    if was_split {
+      filled_in_form(editor).click("Save split")
+    } else {
+      was: Segment = atlas().segment("peat-track")
+      _ = editor.send(Server.segments.update("peat-track", Edit.of(was, Segment {
+        ..was,
+        climb: 45,
+      })))
+    }
+
+    wait(10s)  // The page has had the change by now.
+    for _ in 0..2 {
+      late.click("Save split")
+      expect late.has_text(css(".form-error"), "This segment has changed since you opened the form")
+    }
+
+    expect late.value("Junction's name") == "Peat Hags"
+    expect sizes() == if was_split { (15, 22) } else { (14, 21) }
+    late.click("Cancel")
+    late.click("Split Peat Track")
+    expect late.has_text(css("form"), if was_split { "800 m long" } else { "45 m of climb" })
+  })
+}
+
+test "a split is saved once, whatever the network does" with test_tabs {
+  play(() => {
+    tab = filled_in_form(editor_of_sample())
+    tab.set_network(each(:lost_request(1), :lost_reply(1), :repeat(5s)))
+    tab.click("Save split")
+    wait(45s)
+    expect tab.is_visible("Split Cairn Path") and sizes() == (15, 22)
+    tab.back()
+    wait(45s)
+    expect tab.is_visible("That segment has been split or removed.")
+  })
+}
+
+test "a member or a visitor is offered no Split" with test_tabs {
+  play(() => {
+    _ = editor_of_sample()
+    for outsider in [joined("ann"), anonymous()] {
+      tab = outsider.open_tab("/network")
+      expect tab.screen().contains("Peat Track") and not tab.screen().contains("Split")
+      tab.visit("/network/segments/peat-track/split")
+      expect not tab.is_visible("Save split")
+    }
   })
 }

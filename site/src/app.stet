@@ -17,6 +17,7 @@ import ./route_editor
 import ./routes_screen
 import ./segment_screen
 import ./sign_in { SignInForm }
+import ./split_screen
 
 const config = site.Config {}
 

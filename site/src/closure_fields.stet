@@ -7,9 +7,9 @@ import ../../src/reports { Listed }
 import ./layout { Field }
 import ./trail_map { Marks, TrailMap }
 
-// `report` is the one that's being reviewed. If its segment has since been split, the whole is still
-// a choice.
-pub view ClosureFields(atlas: Atlas, edit closure: Draft<Closure?>, report: Listed? = none) {
+// `report` is the one that's being reviewed. If its segment has since been split, the whole is
+// still a choice.
+pub view ClosureFields(atlas: Atlas, edit closure: Draft<Closure?>, report: read Listed? = none) {
   <div>
     <label>
       "Segment"
@@ -42,8 +42,10 @@ fn ids_by_name(atlas: Atlas) -> List<Text> {
   ids
 }
 
-pub view SegmentPicker(atlas: Atlas, edit segment: Draft<SegmentId>, report: Listed? = none) {
-  live chosen = if report is some(it) and it.closure.segment == @segment.text() and not it.parts.is_empty() {
+pub view SegmentPicker(atlas: Atlas, edit segment: Draft<SegmentId>, report: read Listed? = none) {
+  live chosen = if report is some(it)
+      and it.closure.segment == @segment.text()
+      and not it.parts.is_empty() {
     it.parts.keys()
   } else {
     [Text(@segment.text())]

@@ -40,8 +40,13 @@ pub view JunctionDialog(atlas: Atlas, id: Text?, on.close) {
   </dialog.AlertDialog>
 }
 
-// The sliders do for a keyboard what a click on the map does.
-view SpotPicker(atlas: Atlas, edit x: Draft<MapX>, edit y: Draft<MapY>) {
+// The sliders do for a keyboard what a click on the map does. `chosen` segments are picked out.
+pub view SpotPicker(
+  atlas: Atlas,
+  edit x: Draft<MapX>,
+  edit y: Draft<MapY>,
+  chosen: List<Text> = [],
+) {
   fn move_to(click: PointerEvent) {
     across = F64(whole_map.left) + click.x / click.width * F64(whole_map.width)
     down = F64(whole_map.top) + click.y / click.height * F64(whole_map.height)
@@ -51,7 +56,7 @@ view SpotPicker(atlas: Atlas, edit x: Draft<MapX>, edit y: Draft<MapY>) {
 
   <p class="muted">"Click the sketch map where it belongs."</p>
   <div class="spot-picker" role="presentation" on.click={move_to(event)}>
-    <MapSheet atlas={atlas} marks={Marks {}} frame={whole_map}>
+    <MapSheet atlas={atlas} marks={Marks { chosen }} frame={whole_map}>
       if @x.value() is some(across) and @y.value() is some(down) {
         <circle class="pin" cx={across} cy={down} r="0.6em"/>
       }

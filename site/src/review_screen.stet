@@ -66,6 +66,8 @@ view DecisionForm(atlas: Atlas, report: Listed) {
         </button>
       </footer>
     </form>
-    <div class="drawings"><SegmentPicker atlas={atlas} segment={edit @draft.segment} report={report}/></div>
+    <div class="drawings">
+      <SegmentPicker atlas={atlas} segment={edit @draft.segment} report={report}/>
+    </div>
   </div>
 }

@@ -104,7 +104,7 @@ view SegmentForm(atlas: Atlas, id: Text?) {
 // Measured figures seldom agree to the meter, so one that's well out is only pointed at.
 const allowed_height_error = 10
 
-view HeightHint(gain: Int, climb: Int?, descent: Int?) {
+pub view HeightHint(gain: Int, climb: Int?, descent: Int?) {
   live is_out =
     climb is some(up) and descent is some(down) and (up - down - gain).abs() > allowed_height_error
 

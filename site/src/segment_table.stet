@@ -50,7 +50,7 @@ fn columns(may_edit: Bool) -> List<data_table.Column> {
     column("segment.grade", "Difficulty", filter: true),
   ]
 
-  if may_edit { shown.push(data_table.actions_column("Change", width: 96)) }
+  if may_edit { shown.push(data_table.actions_column("Change", width: 148)) }
   shown
 }
 
@@ -69,5 +69,13 @@ view Buttons(row: Row) {
         await Server.segments.remove(row.id, @decision.seen)
       }
     }
-  />
+  >
+    <button
+      class="ghost small"
+      aria-label="Split {row.segment.name}"
+      on.click={router.push("/network/segments/{row.id}/split")}
+    >
+      "Split"
+    </button>
+  </RowButtons>
 }
