@@ -141,7 +141,8 @@ Splitting a segment:
 - It's refused if the segment has been changed, split or removed since the form was opened, or if a
   route would have over 200 segments.
 - A route takes both parts each time that it took the segment, in the order that it comes to them. The
-  new junction isn't a sight until it's marked.
+  new junction isn't a sight until it's marked. It counts among the stops lost with a summit or a
+  loop, so on a route that crosses itself a split can change which detour is best.
 - Each of the segment's closures, even one that's over, becomes one for each part. From then on they're
   edited and lifted separately.
 - A report on the segment keeps the old name, and lists the parts that there are now. Accepting it

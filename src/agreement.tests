@@ -4,17 +4,21 @@ import random
 import time { Date }
 import zone
 import server/backend { Now, ServerZone }
+import server/saved_state
 import ../share/closure { Closure }
 import ../share/route { Direction, Preference }
-import ../share/trail { Height, Junction, Name }
-import ../share/walk { Leg, Standing }
+import ../share/split { Split }
+import ../share/trail { Distance, Height, Junction, Name, Rise, Segment }
+import ../share/walk { Leg, Standing, totals }
 import ./calendar { days_after }
 import ./effects { Effect }
 import ./guides { Card, Guide, Listing }
 import ./network
 import ./planning/drawn {
-  Drawing, any_day, closure_of, drawings_of_every_shape, drawings_with_sights,
+  Drawing, any_day, circuits, closure_of, drawings_of_every_shape, drawings_with_sights, lines,
 }
+import ./roles { Role }
+import ./splits { into }
 import ./state { State }
 
 // A junction's name is its letter. The closures begin and end on days around the outlook's.
@@ -235,5 +239,48 @@ test "any edit of a closure does what the editor was told, and nothing that they
         expect_as_told(effects.forecast(db, closure, edited, any_day), db, later)
       }
     }
+  }
+}
+
+// ## Splits
+
+// Returns the state after a segment has been split, with drawn figures for its first part.
+fn after_split(db: State, id: Str, whole: Segment, edit rng: random.Rng) -> State {
+  var later = copy db, tx = saved_state.fake_tx("ed", Clock.now(), Role.editor.rank())
+  splits.replace_by_parts(edit later, edit tx, id, Split {
+    ..into("One", "Two"),
+    distance: Distance(1 + rng.below(whole.distance - 1)),
+    climb: Rise(rng.below(whole.climb + 1)),
+    descent: Rise(rng.below(whole.descent + 1)),
+  })
+
+  saved_state.run_rules(db, later, edit tx)
+  expect tx.broken_rule is none
+  later
+}
+
+test "a split leaves a route's heading and usual totals, and sends nobody along a closed path" (
+  seed: u32,
+) {
+  drawings = with_and_without_sights(seed)
+  drawing = drawings[Int(seed) % drawings.size]
+  (db, day) = (saved(drawing, seed), days_after(any_day, 5))
+  was = guide_for(db, day)
+  var rng = random.new(seed +% 1)
+  for id, whole in drawing.ground.segments {
+    if whole.distance == 1 { continue }
+    now = guide_for(after_split(db, id, whole, edit rng), day)
+    expect now.heading == was.heading and totals(now.usual) == totals(was.usual)
+    if network.ground_of(db).closed_on(day).has(id) {
+      expect legs_of(now).all(leg => db.segments.has(leg.segment))
+    }
+
+    // Where a route crosses itself or has sights, one more stop can tip the choice of detours.
+    if (lines + circuits).has(drawing.stops) and drawing.route.sights.is_empty() {
+      expect now.outlook == was.outlook and distance_of(now) == distance_of(was)
+    }
+
+    expect now.outlook.map(it => it.standing is :closed)
+      == was.outlook.map(it => it.standing is :closed)
   }
 }

@@ -7,6 +7,7 @@ import ../share/route { Chain, Route, follow }
 import ../share/split { Part, Split }
 import ../share/trail { Distance, JunctionId, Name, Rise, Segment }
 import ../share/walk { Leg }
+import ./access
 import ./names
 import ./state { FormerSegment, State }
 
@@ -25,7 +26,11 @@ export mutation save(
     db.segments.get(id) else fail calls.invalid("{has_changed}: it has been split or removed.")
   seen.check_unchanged(whole, message: "{has_changed}. Cancel, and choose Split again.")
   check_names(db, id, split)
+  replace_by_parts(edit db, edit tx, id, split)
+}
 
+pub fn replace_by_parts(edit db: State, edit tx: Tx, id: Str, split: Split) {
+  whole = access.segment(db, id)
   junction = JunctionId(tx.new_id())
   (first, second) = parts(whole, split, junction)
   ids = PartIds { first: SegmentId(tx.new_id()), second: SegmentId(tx.new_id()) }

@@ -7,7 +7,7 @@ columns. A circuit goes round its edge, and two routes are of the greatest lengt
 snakes across it, and one there and back. The circuit's first segment is closed too, so that it has
 to borrow its last.
 
-Then it gives each route five sights, and reads them all again.
+Then it gives each route five sights, and reads them all again. Last, it splits the closed segments.
 """
 import datetime, json, os, random, subprocess, time, urllib.error, urllib.request
 
@@ -175,6 +175,24 @@ def check_forecast(label):
     call("closures/lift", id=added["id"], seen=added["closure"])
 
 
+def check_splits(closed):
+    """A split is refused if the segment is on one of the routes that are as long as is allowed."""
+    segments, before = call("network/atlas")["segments"], figures_on(None)
+    chains = [call("club_routes/to_edit", id=card["heading"]["id"])["chain"] for card in call("guides/list")["cards"]]
+    on_longest = {id for chain in chains if len(chain) == 200 for id in chain}
+    assert closed & on_longest and closed - on_longest
+    for number, id in enumerate(sorted(closed)):
+        first, second = [dict(name=f"{which} {number}", directions="x" * 2000, directions_back="x" * 2000) for which in "AB"]
+        split = dict(junction=dict(name=f"M {number}", height=100), distance=100, climb=0, descent=0, first=first, second=second)
+        try:
+            timed(f"split {number}", "splits/save", id=id, seen=segments[id], split=split)
+            assert id not in on_longest
+        except urllib.error.HTTPError as refusal:
+            assert id in on_longest and b"over 200 segments" in refusal.read()
+    assert len(call("network/atlas")["segments"]) == len(segments) + len(closed - on_longest)
+    assert figures_on(None) == before
+
+
 settings = dict(os.environ, ADMIN_EMAIL="admin@example.com", ADMIN_PASSWORD="a-long-password")
 server = subprocess.Popen([os.environ["PROGRAM"]], env=settings, stderr=subprocess.DEVNULL)
 try:
@@ -184,6 +202,7 @@ try:
     check_forecast("the forecast")
     check_sights(closed, mark_sights())
     check_forecast("the forecast, with sights")
+    check_splits(closed)
 finally:
     server.terminate()
     server.wait()
