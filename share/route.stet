@@ -36,15 +36,17 @@ pub fn leg_from(junction: Str, id: Str, segment: Segment) -> Leg? {
 
 // Follows a chain from `start`. It's none if a segment is missing, or doesn't go on from the last.
 pub fn follow(start: Str, chain: [Text], segments: Map<Text, Segment>) -> List<Leg>? {
-  claim if result is some(legs) {
-    legs.size == chain.size
-      and (legs.is_empty() or is_unbroken(legs, start, legs[legs.size - 1].to))
-      and every i in 0..legs.size { legs[i].segment == chain[i] and not legs[i].is_detour }
-      and every leg in legs { leg.is_true_to(segments) }
+  claim if result is some(legs) { goes_along(legs, start, chain, segments) }
+  claim every way: List<Leg> {
+    if goes_along(way, start, chain, segments) { result == some(way) }
   }
 
   var legs = List<Leg>(), at = Text(start)
   for done, id in chain {
+    invariant every way: List<Leg> {
+      if goes_along(way, start, chain, segments) { legs == way[..done] }
+    }
+
     invariant legs.size == done and is_unbroken(legs, start, at)
     invariant every i in 0..done { legs[i].segment == chain[i] and not legs[i].is_detour }
     invariant every leg in legs { leg.is_true_to(segments) }
@@ -55,6 +57,18 @@ pub fn follow(start: Str, chain: [Text], segments: Map<Text, Segment>) -> List<L
   }
 
   legs
+}
+
+pub spec fn goes_along(
+  legs: [Leg],
+  start: Str,
+  chain: [Text],
+  segments: Map<Text, Segment>,
+) -> Bool {
+  legs.size == chain.size
+    and (legs.is_empty() or is_unbroken(legs, start, legs[legs.size - 1].to))
+    and every i in 0..legs.size { legs[i].segment == chain[i] and not legs[i].is_detour }
+    and every leg in legs { leg.is_true_to(segments) }
 }
 
 // The junctions that a route with these legs may have as sights, which are all but its start.

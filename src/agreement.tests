@@ -247,7 +247,7 @@ test "any edit of a closure does what the editor was told, and nothing that they
 // Returns the state after a segment has been split, with drawn figures for its first part.
 fn after_split(db: State, id: Str, whole: Segment, edit rng: random.Rng) -> State {
   var later = copy db, tx = saved_state.fake_tx("ed", Clock.now(), Role.editor.rank())
-  splits.replace_by_parts(edit later, edit tx, id, Split {
+  _ = splits.replace_by_parts(edit later, edit tx, id, Split {
     ..into("One", "Two"),
     distance: Distance(1 + rng.below(whole.distance - 1)),
     climb: Rise(rng.below(whole.climb + 1)),

@@ -20,11 +20,13 @@ pub table Status | label: Str {
   declined       | "Declined"
 }
 
+pub data NamedPart { id: Text, name: Text }
+
 pub data Listed {
   key id: Text,
   closure: Closure,
   segment_name: Text,
-  parts: Map<Text, Text>,  // If the segment has since been split, its parts' names by their ids.
+  parts: List<NamedPart>,  // It's empty unless the segment has since been split.
   reporter: Text,
   reporter_address: Text?,  // Names needn't be unique. It's none for anyone but an editor.
   sent_at: Moment,
@@ -96,14 +98,15 @@ pub fn listed(user: User, db: State, accounts: Members, id: Text) -> Listed {
   }
 }
 
-fn name_and_parts(db: State, id: Str) -> (Text, Map<Text, Text>) {
-  if db.segments.get(id) is some(segment) { return (segment.name, Map()) }
-  parts = Map.of(db.segments.get_all(db.standing_for(id)), row => (Text(row.0), Text(row.1.name)))
-  if db.former_segments.get(id) is some(former) and not parts.is_empty() {
-    return (former.name, parts)
+fn name_and_parts(db: State, id: Str) -> (Text, List<NamedPart>) {
+  if db.segments.get(id) is some(segment) { return (segment.name, []) }
+  if db.former_segments.get(id) is some(former) {
+    parts = former.parts.filter_map(part => db.segments.get(part)
+      .map(it => NamedPart { id: part, name: it.name }))
+    if not parts.is_empty() { return (former.name, parts) }
   }
 
-  ("A segment that has been removed", Map())
+  ("A segment that has been removed", [])
 }
 
 // allow(mass-assignment): This is only what the member proposes.
@@ -138,8 +141,8 @@ export mutation accept(
 ) {
   check_is_waiting(db, id)
   closures.check_can_begin(db, closure, calendar.today(tx.now, zone))
-  db.decisions.insert(id, Decision { is_accepted: true, reply })
   closures.begin(edit db, edit tx, closure)
+  db.decisions.insert(id, Decision { is_accepted: true, reply })
 }
 
 export mutation decline(_: Staff, edit db: State, id: Text, reply: Reply) {

@@ -143,7 +143,8 @@ test "a report covers all that's left of its segment, however often that's split
     id = sent_by(ann, closure: ice)
     split_by(editor, "mill-gorge", into("Rungs", "Ledge"))
     split_by(editor, segment_id("Ledge"), into("Low Ledge", "High Ledge"))
-    expect ann.send(Server.reports.one(id)).parts.values() == ["Rungs", "Low Ledge", "High Ledge"]
+    expect ann.send(Server.reports.one(id)).parts.map(part => Text(part.name))
+      == ["Rungs", "Low Ledge", "High Ledge"]
 
     low = segment_id("Low Ledge")
     editor.send(Server.segments.remove(low, Seen.of(atlas().segment(low))))

@@ -1,14 +1,17 @@
 // How an editor splits a segment at a new junction. Both parts get new ids, so that nothing which
 // still has the old one can take a part for the whole.
 import calls { Seen }
+import time { Date }
 import server/backend { Staff, Tx }
 import ../share/closure { Closure, SegmentId }
-import ../share/route { Chain, Route, follow }
+import ../share/route { Route }
 import ../share/split { Part, Split }
 import ../share/trail { Distance, JunctionId, Name, Rise, Segment }
 import ../share/walk { Leg }
 import ./access
 import ./names
+import ./network { is_closed }
+import ./rerouting { Cut, ends_alike, is_usual_walk }
 import ./state { FormerSegment, State }
 
 const has_changed = "This segment has changed since you opened the form"
@@ -22,14 +25,28 @@ export mutation save(
   seen: Seen<Segment>,
   split: Split,
 ) {
+  claim if succeeds {
+    (old db).segments.row(id) == seen.value and keeps_every_route(old db, db)
+  }
+
+  claim if succeeds {
+    any ids: PartIds {
+      is_in_two(old db, db, id, split, ids) and keeps_closures(old db, db, id, ids)
+    }
+  }
+
   whole =
     db.segments.get(id) else fail calls.invalid("{has_changed}: it has been split or removed.")
   seen.check_unchanged(whole, message: "{has_changed}. Cancel, and choose Split again.")
   check_names(db, id, split)
-  replace_by_parts(edit db, edit tx, id, split)
+  _ = replace_by_parts(edit db, edit tx, id, split)
 }
 
-pub fn replace_by_parts(edit db: State, edit tx: Tx, id: Str, split: Split) {
+pub fn replace_by_parts(edit db: State, edit tx: Tx, id: Str, split: Split) -> PartIds {
+  claim if succeeds { keeps_every_route(old db, db) }
+  claim if succeeds { is_in_two(old db, db, id, split, result) }
+  claim if succeeds { keeps_closures(old db, db, id, result) }
+
   whole = access.segment(db, id)
   junction = JunctionId(tx.new_id())
   (first, second) = parts(whole, split, junction)
@@ -37,13 +54,33 @@ pub fn replace_by_parts(edit db: State, edit tx: Tx, id: Str, split: Split) {
   db.junctions.insert(junction, split.junction)
   db.segments.insert(ids.first, first)
   db.segments.insert(ids.second, second)
-  move_routes(edit db, id, ids)
+  cut = Cut { id, first: Leg.along(ids.first, first), second: Leg.along(ids.second, second) }
+  rerouting.move_routes(edit db, cut)
+  spec with_all_three = db.segments
+  db.segments.remove(id)
+  prove every legs: List<Leg> {
+    every route: Route {
+      if is_usual_walk(legs, route, (old db).segments) {
+        is_usual_walk(legs, route, with_all_three)
+      }
+    }
+  }
+
+  prove every legs: List<Leg> {
+    every route: Route {
+      if is_usual_walk(legs, route, with_all_three) and not route.chain.has(id) {
+        is_usual_walk(legs, route, db.segments)
+      }
+    }
+  }
+
+  prove keeps_every_route(old db, db)
   move_closures(edit db, edit tx, id, ids)
   record_parts(edit db, id, whole.name, ids)
-  db.segments.remove(id)
+  ids
 }
 
-data PartIds { first: SegmentId, second: SegmentId }
+pub data PartIds { first: SegmentId, second: SegmentId }
 
 fn check_names(db: State, id: Str, split: Split) {
   junctions = db.junctions.all().values().map(junction => Text(junction.name))
@@ -82,26 +119,36 @@ fn reworded(whole: Segment, part: Part) -> Segment {
   Segment { ..whole, name, directions, directions_back }
 }
 
-fn move_routes(edit db: State, id: Str, ids: PartIds) {
-  for (key, route) in db.routes.all_with_key(it => it.segment, id).to_list() {
-    legs = follow(route.start, route.chain, db.segments_in(route.chain))
-      else panic("a saved route is unbroken")
-    chain = Chain.of(legs.flat_map(leg => in_place_of(leg, id, ids))) else fail calls.invalid(
-      "This would take {route.name} over 200 segments. Shorten that route first."
-    )
-    db.routes.put(key, Route { ..route, chain })
-  }
-}
-
-// A route may take the segment more than once, and from either end.
-fn in_place_of(leg: Leg, id: Str, ids: PartIds) -> List<Text> {
-  if leg.segment != id { return [leg.segment] }
-  if leg.is_backward { [ids.second, ids.first] } else { [ids.first, ids.second] }
-}
-
 // A closure doesn't say where on its segment the trouble is, so it has to shut both parts.
 fn move_closures(edit db: State, edit tx: Tx, id: Str, ids: PartIds) {
-  for (key, closure) in db.closures.all_with_key(it => it.segment, id).to_list() {
+  proved require ids.first != id and ids.second != id
+  claim identical(db, State { ..old db, closures: db.closures })
+  claim keeps_closures(old db, db, id, ids)
+
+  rows = db.closures.all_with_key(it => it.segment, id).to_list()
+  spec before = db
+  for done, (key, closure) in rows {
+    invariant identical(db, State { ..before, closures: db.closures })
+    invariant every other: Text {
+      if before.closures.row(other) is some(was) {
+        db.closures.row(other)
+          == if any i in 0..done { rows[i].0 == other } {
+            Closure { ..was, segment: ids.first }
+          } else {
+            was
+          }
+      } else if db.closures.row(other) is some(now) {
+        any i in 0..done { now == Closure { ..rows[i].1, segment: ids.second } }
+      }
+    }
+
+    invariant every i in 0..done {
+      any other: Text {
+        before.closures.row(other) is none
+          and db.closures.row(other) == Closure { ..rows[i].1, segment: ids.second }
+      }
+    }
+
     db.closures.put(key, Closure { ..closure, segment: ids.first })
     db.closures.insert(tx.new_id(), Closure { ..closure, segment: ids.second })
   }
@@ -109,6 +156,8 @@ fn move_closures(edit db: State, edit tx: Tx, id: Str, ids: PartIds) {
 
 // The segment may itself be a part of one that was split earlier.
 fn record_parts(edit db: State, id: Str, name: Name, ids: PartIds) {
+  claim identical(db, State { ..old db, former_segments: db.former_segments })
+
   both: List<Text> = [ids.first, ids.second]
   for (key, earlier) in db.former_segments.all().to_list() {
     at = earlier.parts.find(id) else continue
@@ -117,4 +166,59 @@ fn record_parts(edit db: State, id: Str, name: Name, ids: PartIds) {
   }
 
   db.former_segments.put(id, FormerSegment { name, parts: both })
+}
+
+// ## What a split keeps
+
+// The parts meet at the new junction and add up to the whole, and no other segment is touched.
+spec fn is_in_two(before: State, after: State, id: Str, split: Split, ids: PartIds) -> Bool {
+  whole = before.segments.row(id) else return false
+  first = after.segments.row(ids.first) else return false
+  second = after.segments.row(ids.second) else return false
+  (first.from, first.to, second.to) == (whole.from, second.from, whole.to)
+    and after.junctions.row(first.to) == split.junction
+    and (first.distance, first.climb, first.descent) == (split.distance, split.climb, split.descent)
+    and first.distance + second.distance == whole.distance
+    and first.climb + second.climb == whole.climb
+    and first.descent + second.descent == whole.descent
+    and first.grade == whole.grade
+    and second.grade == whole.grade
+    and after.segments.row(id) is none
+    and every other: Text {
+      if other == ids.first or other == ids.second {
+        before.segments.row(other) is none
+      } else if other != id {
+        after.segments.row(other) == before.segments.row(other)
+      }
+    }
+}
+
+// No route comes or goes, and only its chain may differ. That has the same finish and totals.
+spec fn keeps_every_route(before: State, after: State) -> Bool {
+  every key: Text {
+    if before.routes.row(key) is some(was) {
+      after.routes.row(key) is some(now)
+        and now == Route { ..was, chain: now.chain }
+        and every legs: List<Leg> {
+          if is_usual_walk(legs, was, before.segments) {
+            any new: List<Leg> {
+              is_usual_walk(new, now, after.segments) and ends_alike(new, legs)
+            }
+          }
+        }
+    } else {
+      after.routes.row(key) is none
+    }
+  }
+}
+
+// A part is closed just when the whole was, and any other segment just when it was.
+spec fn keeps_closures(before: State, after: State, id: Str, ids: PartIds) -> Bool {
+  every segment: Text {
+    every day: Date {
+      is_closed(after, segment, day)
+        == (segment != id and is_closed(before, segment, day)
+          or (segment == ids.first or segment == ids.second) and is_closed(before, id, day))
+    }
+  }
 }

@@ -18,6 +18,7 @@ import ./people { invited }
 import ./sample { editor_of_sample, march }
 import ./segments
 import ./ways_round { close }
+import ../share/route { Chain }
 
 with scenarios
 

@@ -46,7 +46,7 @@ pub view SegmentPicker(atlas: Atlas, edit segment: Draft<SegmentId>, report: rea
   live chosen = if report is some(it)
       and it.closure.segment == @segment.text()
       and not it.parts.is_empty() {
-    it.parts.keys()
+    it.parts.map(part => Text(part.id))
   } else {
     [Text(@segment.text())]
   }

@@ -46,7 +46,9 @@ pub view ReportSummary(report: Listed) {
     <span class="badge end {tone(report.status)}">{report.status.label}</span>
   </div>
   if not report.parts.is_empty() {
-    <p class="muted parts">"It has been split, and is now {locale.list(report.parts.values())}."</p>
+    <p class="muted parts">
+      "It has been split, and is now {locale.list(report.parts.map(part => Text(part.name)))}."
+    </p>
   }
   <p class="days">"Reported closed {wording.days(report.closure)}"</p>
   <p>{report.closure.reason}</p>
