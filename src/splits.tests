@@ -423,3 +423,26 @@ test "a member or a visitor is offered no Split" with test_tabs {
     }
   })
 }
+
+test "a route's form that's open during a split can't undo it, or save a part for the whole"
+    with test_tabs {
+  play(() => {
+    editor = editor_of_sample()
+    (edited, built) = (editor.open_tab("/routes/tarn-round/edit"), editor.open_tab("/new-route"))
+    edited.type("Name", "Tarn Circuit")
+    built.type("Name", "To the Tarn")
+    built.type("Start", "Shepherd's Hut")
+    built.click("Take Peat Track")
+    split_by(editor, "peat-track", at_the_cairn())
+    wait(10s)
+
+    // The first press is stopped, to point out the change.
+    for _ in 0..2 { edited.click("Save route") }
+    expect guide_to("tarn-round").heading.name == "Tarn Circuit"
+    expect segments_of("tarn-round")[2..4] == ["Peat Track", "Cairn Path"]
+
+    expect built.screen().contains("The rest of the route doesn't join up from here.")
+    built.click("Save route")
+    expect built.has_text(css(".form-error"), "Those segments don't join up.")
+  })
+}
