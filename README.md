@@ -1,6 +1,6 @@
 # Trail Guides
 
-A hiking club's route guides, built from shared trail segments. Walkers pick a route, a direction and a day, and get directions, totals, a map and a height chart, with the shortest suitable detour round any closure. A detour still takes in the sights that editors mark on a route, and a walker who is short of daylight can switch to the shorter way that leaves them out. Members report closures. Editors keep the network, and see who sent a report, and what it would do to each route on every day from today on, before they accept it. NOTES.md has the rules, and the questions that are still open.
+A hiking club's route guides, built from shared trail segments. Walkers pick a route, a direction and a day, and get directions, totals, a map and a height chart, with the shortest suitable detour round any closure. A detour still takes in the sights that editors mark on a route, and a walker who is short of daylight can switch to the shorter way that leaves them out. Members report closures. Editors keep the network, and can split a segment on one form where a new path meets it. They see who sent a report, and what it would do to each route on every day from today on, before they accept it. NOTES.md has the rules, and the questions that are still open.
 
     ADMIN_EMAIL=you@example.com ADMIN_PASSWORD=a-long-password stet run --watch
 
@@ -50,15 +50,22 @@ Of a route that an editor adds or edits:
 
 - It's saved with the grade that the form sent as their choice, or with a harder one that one of its own segments has. That the form keeps their choice, as through a reload, is only tested.
 
+Of a split that's saved:
+
+- The segment was still as the form sent it. It's replaced by two parts that meet at the new junction and have its difficulty. The first has the figures that were entered, and the two add up to the whole. No other segment changes.
+- Each route has the name, start, finish, grade and sights that it had, and the same usual distance, climb and descent.
+- Both parts are closed on just the days that the whole was, and every other segment on just the days that it was.
+- That a split which fits is accepted, the parts' names and directions, and that the form sends the segment as it was on opening, are only tested.
+
 Of every change that the server can make:
 
-- Only an editor can change a junction, a segment, a route, its sights or a closure, and sending, withdrawing or declining a report changes none of them.
+- Only an editor can change a junction, a segment, a route, its sights or a closure, or split a segment, and sending, withdrawing or declining a report changes none of them.
 - A report is never reworded, and is only sent or withdrawn by its reporter. It's decided once, by an editor.
 
 Of reports:
 
 - No guide, and nothing in the list of routes, depends on a report or on a decision.
-- Accepting one saves just the closure that the editor could have added with no report. That this has the segment and days that they entered is only tested.
+- Accepting one saves just what the editor could have added with no report. That this has the segment and days that they entered, or each part of a segment that has since been split, is only tested.
 - Only one function can open a saved report, and it does so just for its reporter or an editor. A member who asks for a report by its id gets the same reply whatever other people have reported, or been told.
 - A report or a list of reports that's sent to a member doesn't depend on the accounts, which is where email addresses are kept.
 
@@ -75,14 +82,16 @@ So it's this check, and not a proof, that keeps a route's own segments within it
 - Which marks are saved, and that one goes once its route no longer passes it. Where the directions say to turn back, and which stops are picked out as sights.
 - That nobody else can tell from any other reply, such as their own list of reports, that a report was sent, when it was, which address it came from, or what the editor answered. That an editor sees the right address.
 - The closures that a guide lists, walking times, unique names, the limit on waiting reports, and everything on the page. These have examples.
-- People acting at once, screens that are out of date, lost replies and crashes.
-- Size. test/large_network.py runs 760 segments, 43 routes and 31 closures through the built server. On the machine where it was last measured, the list took 0.05 s, the slowest guide 0.25 s and a forecast 1.1 s, on up to four threads. With five sights on each route, picked so that it has to be planned twice, they took 0.08 s, 0.6 s and 2.2 s. With 100 more blocked routes of 200 segments and no sights, a forecast once took 27 s, and a request is given up after 30.
+- That a report on a segment that has been split keeps its name and lists its parts. On drawn networks, that a split neither opens nor closes a route, and leaves the label and distance of a line or a circuit with no sights.
+- People acting at once, screens that are out of date, lost replies and crashes. That a split is saved whole or not at all rests on its being one change to the store, and is tested with crashes.
+- Size. test/large_network.py runs 760 segments, 43 routes and 31 closures through the built server. On the machine where it was last measured, the list took 0.05 s, the slowest guide 0.25 s and a forecast 1.1 s, on up to four threads. With five sights on each route, picked so that it has to be planned twice, they took 0.08 s, 0.6 s and 2.2 s. With 100 more blocked routes of 200 segments and no sights, a forecast once took 27 s, and a request is given up after 30. A split took 2 ms, and once 0.2 s on a segment with 1,000 closures and 1,000 routes that each take it 100 times.
 
 Run the tests with `stet test --scripts`.
 
 ## Finding your way
 - src/planning/ works out a day's walk. Start at offers.stet, which has the claims. bypasses.stet says where a detour may go and what it costs, and cheapest.stet chooses them. sights.stet has them chosen again if they miss a sight, or keeps the shorter way. spans.stet finds the days on which a closure would change a walk, for the forecast in src/effects.stet.
 - src/guides.stet has the claims about what's sent, and src/privacy.stet has those about reports.
+- src/splits.stet splits a segment and has the claims about that, and src/rerouting.stet puts the parts into each route.
 - src/state.stet has the saved data and its rules, and src/access.stet says who may read what. The other files in src/ export what the page calls.
 - share/ has the types and sums that both sides use.
 - site/ is the page, which starts in site/src/app.stet.
