@@ -9,7 +9,9 @@ Open http://127.0.0.1:8081, sign in, and press "Load a sample dale" to look arou
 Anyone can read the guides, and anyone can join with a code that's mailed to them, which `stet run` prints. Admins make people editors on the People screen, and can demote or disable each other. Editors can invite members and disable them. There's no rate limit on reading the guides.
 
 ## What's proved
-`stet prove` shows these for every network, route and day. Of the guide that's sent, whether or not it's the shorter way, against the saved rows:
+`stet prove` shows these for every network, route and day. The proofs stop at the server's replies, so what the page shows, and what its forms send, are only tested. They take the word of Stet's store and sign-in, and say nothing about timing, or about a call that panics or doesn't end.
+
+Of a guide, whether or not it's the shorter way:
 
 - It's only refused if there's no such route, and it has the route's own name and grade.
 - Its steps are one unbroken walk from the route's start to its finish, or the other way if it's reversed.
@@ -18,44 +20,44 @@ Anyone can read the guides, and anyone can join with a code that's mailed to the
 - Reversing it swaps the climb and descent in its totals exactly, and keeps the distance.
 - It says "Open" just when none of the route is closed, and its steps are then the route's own, in order. It says "Closed" just when it has no directions.
 
-Of sights, on any route that passes the check below:
+Of sights, on any route that can be saved (see "What's checked on every change"). A sight is within reach if open segments, none harder than the route's grade, join it to the start.
 
-- Unless the walker chose the shorter way, a guide's steps pass every sight that open segments within the route's grade join to its start.
+- Unless the walker chose the shorter way, a guide's steps pass every sight within reach.
 - Marking a sight never closes a route.
-- If the walk that the route would have with no sights passes all of those, it's the day's walk.
-- A walker who chooses the shorter way gets the walk with no sights if that's shorter, and else the day's walk. If a guide tells of a shorter way, switching gives the totals and missed sights that it told of, and less distance. It's only tested that a guide tells of it whenever there is one.
+- If the walk that the route would have with no sights passes every sight within reach, it's the day's walk.
+- A walker who chooses the shorter way gets the walk with no sights if that's shorter, and else the day's walk. If a guide offers a shorter way, it is shorter, and has the totals and missed sights that the guide said. That it's offered whenever there is one is only tested.
 - If a walk has a detour and misses one of its route's sights, it's "Cut short".
 
-Of the list and the outlook:
+Of the list of routes, and a guide's two-week outlook:
 
-- Every route is in the list, with its name and grade, and the standing, totals, height line, missed sights and other missed junctions of its forward guide for that day.
-- Each day of an outlook has the standing of that day's guide, in either direction, with the same choice of the shorter way.
+- Every route is in the list, with its name and grade. Its card has the same label (such as "Detour"), totals, height chart and missed junctions and sights as its forward guide for that day.
+- Each day of an outlook has the label of that day's guide, in either direction, with the same choice of the shorter way.
 
-Of the choice of detours for the day's walk, on a route of any shape with any number of closures. Where the walk with no sights would miss one within reach, "allowed" also means that none of those is skipped.
+Of the choice of detours for the day's walk, on a route of any shape with any number of closures. A detour is allowed if it's open, is within the route's grade, and doesn't take the route's segment just before it or just after it. When detours are chosen again to take in sights, they may turn back at one, and may skip none that's within reach.
 
-- No other allowed set of detours is better, in NOTES.md's order: the least lost of a summit or a loop, then the fewest that cross or borrow the route, then the shortest.
+- No other allowed set of detours is better. The best loses the fewest stops of a summit or a loop, then has the fewest detours that cross or borrow the rest of the route, and then is the shortest. That counts the detours' own distance plus the open route that they miss, so it needn't be the shortest whole walk.
 - A route is only closed if no allowed set leaves anything to walk. It only skips a summit or a loop if every allowed set does.
-- Closing more segments never opens a closed route. With sights, that's for a route that passes the check below.
-- No detour crosses or borrows the rest of the route if some set that keeps off it loses no summit or loop. On a line with no sights, whose own segments are within its grade, none ever does.
-- On a line or a plain circuit, a detour that doesn't cross or borrow never gets to a junction of the route outside the part that it replaces.
+- Closing more segments never opens a saved route that's closed.
+- No detour crosses or borrows the rest of the route if the walk could keep off it without losing a summit or a loop. None ever does on a saved route that has no sights and passes no junction twice.
+- On a route that passes no junction twice, or a plain circuit, a detour that doesn't cross or borrow never gets to a junction of the route outside the part that it replaces.
 
 A summit or a loop here is a part from which the route comes back to the same junction. A top that it only passes over is only sure to be kept if it's a sight. What's allowed is defined in src/planning/bypasses.stet. On a route that crosses itself, the proofs take the code's word for what "the rest of the route" is, so that's only tested. It has no bearing on whether a route is closed, or, if it has no sights, on how much of a summit or a loop is lost.
 
-Of the spans that a forecast gives a route, from the closures as they are and as they'd be:
+Of an editor's forecast, which gives each route the spans of days that a closure would change:
 
 - A day from today on is in a span just when the route's walk or its label would differ, and the span has the label, distance and missed sights that it would then have. The spans are in order, and no two neighbors could be one.
-- Making those two lists of closures from the saved rows and the form, and listing each route that has spans, are only tested.
+- That's given the closures as they are and as they'd be. Working those out from the form, and listing every route that has spans, are only tested.
 
 Of a route that an editor adds or edits:
 
-- It's saved with the grade that the form sent as their choice, or with a harder one that one of its own segments has. That the form keeps their choice, as through a reload, is only tested.
+- It's saved with the grade that the editor chose, or with a harder one that one of its own segments has.
 
 Of a split that's saved:
 
-- The segment was still as the form sent it. It's replaced by two parts that meet at the new junction and have its difficulty. The first has the figures that were entered, and the two add up to the whole. No other segment changes.
-- Each route has the name, start, finish, grade and sights that it had, and the same usual distance, climb and descent.
+- The segment was still as the form had it. It's replaced by two parts that meet at the new junction and have its difficulty. The first has the figures that were entered, and the two add up to the whole. No other segment changes.
+- Each route has the name, start, finish, grade and sights that it had, and with nothing closed, the same distance, climb and descent. Its detours aren't promised to stay the same, and on a route that crosses itself they can change.
 - Both parts are closed on just the days that the whole was, and every other segment on just the days that it was.
-- That a split which fits is accepted, the parts' names and directions, and that the form sends the segment as it was on opening, are only tested.
+- It's only tested that a route takes the two parts where it took the whole and keeps its other stops, that the parts have the names and directions that were entered, and that a split which fits is accepted.
 
 Of every change that the server can make:
 
@@ -65,11 +67,9 @@ Of every change that the server can make:
 Of reports:
 
 - No guide, and nothing in the list of routes, depends on a report or on a decision.
-- Accepting one saves just what the editor could have added with no report. That this has the segment and days that they entered, or each part of a segment that has since been split, is only tested.
-- Only one function can open a saved report, and it does so just for its reporter or an editor. A member who asks for a report by its id gets the same reply whatever other people have reported, or been told.
-- A report or a list of reports that's sent to a member doesn't depend on the accounts, which is where email addresses are kept.
-
-The proofs stop at the server's replies, and so don't cover the page. They take the word of Stet's store and sign-in, and say nothing about timing, or about a call that panics or doesn't end.
+- Accepting one adds just the closures that the editor would get by entering the same details themselves. It's only tested that those have the segment and days that were entered, and cover each part of a segment that has since been split.
+- A saved report is only opened for its reporter or an editor. A member who asks for a report by its id gets the same reply whatever other people have reported, or been told.
+- A report or a list of reports that's sent to a member takes nothing from the accounts, where email addresses are kept.
 
 ## What's checked on every change
 Nothing is saved that would leave a route with a gap, a segment above its grade, or a sight that it doesn't pass or that it starts at. Nor is anything that would leave a segment without its junctions, or a closure without its segment. Nor can a member set someone else's name.
@@ -78,9 +78,10 @@ So it's this check, and not a proof, that keeps a route's own segments within it
 
 ## What's only tested
 - **The rules for detours, as NOTES.md words them.** A slow planner that shares no code with the real one tries every set of detours on drawn lines, circuits, loops and routes that turn back, with up to three closures, and with and without sights. Other drawn tests check that a walker passes no stop twice on a line, or on a circuit that needn't borrow, and gets to a summit or the far end of a route there and back if that can be reached. They also check that a route between two places is only closed if nothing joins them, and a circuit only if none of its stops has another way in.
-- **The rest of a guide,** on drawn networks: the ends in its heading, its notes on each detour, the junctions that it says are missed, the junctions on its height line, and the other reasons for calling it "Cut short". So are the outlook's 14 days, and that once a closure is added or edited, the list has on each day what the forecast said, or else what it had before.
+- **The rest of a guide,** on drawn networks: the ends in its heading, its notes on each detour, the junctions that it says are missed, the junctions on its height chart, and the other reasons for calling it "Cut short". So are the outlook's 14 days, and that once a closure is added or edited, the list has on each day what the forecast said, or else what it had before.
 - Which marks are saved, and that one goes once its route no longer passes it. Where the directions say to turn back, and which stops are picked out as sights.
 - That nobody else can tell from any other reply, such as their own list of reports, that a report was sent, when it was, which address it came from, or what the editor answered. That an editor sees the right address.
+- Who may give out roles, and invite or disable people. The proofs that say "only an editor" rely on that.
 - The closures that a guide lists, walking times, unique names, the limit on waiting reports, and everything on the page. These have examples.
 - That a report on a segment that has been split keeps its name and lists its parts. On drawn networks, that a split neither opens nor closes a route, and leaves the label and distance of a line or a circuit with no sights.
 - People acting at once, screens that are out of date, lost replies and crashes. That a split is saved whole or not at all rests on its being one change to the store, and is tested with crashes.
