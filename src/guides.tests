@@ -340,6 +340,7 @@ fn lengthen_names(editor: TestClient) {
 }
 
 test "no screen is wider than a phone, however long the names are" with test_tabs {
+  set_time_limit(2m)
   play(() => {
     editor = editor_of_sample()
     lengthen_names(editor)

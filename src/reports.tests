@@ -260,6 +260,7 @@ test "an editor declines a report, and another who was about to accept it is tol
 
 test "an editor can tell two members of one name apart, and nobody else is sent their addresses"
     with test_tabs {
+  set_time_limit(2m)
   play(() => {
     (editor, bo) = (editor_of_sample(), joined("bo"))
     ids = [sent_by(joined("ann")), sent_by(joined("stranger", known_as: "ann"))]

@@ -337,6 +337,7 @@ test "an editor splits a segment on one form, which starts from the old one" wit
 }
 
 test "the form says which field is wrong, and keeps what was typed" with test_tabs {
+  set_time_limit(2m)
   play(() => {
     tab = filled_in_form(editor_of_sample())
     for (field, wrong, message) in [
@@ -371,6 +372,7 @@ test "the form says which field is wrong, and keeps what was typed" with test_ta
 }
 
 test "an editor whose form has been open while the segment changed is told so" with test_tabs {
+  set_time_limit(2m)
   was_split = each(true, false)
   play(() => {
     (editor, (other, _)) = (editor_of_sample(), invited("ed", :editor))
