@@ -1,10 +1,7 @@
 # Notes
 
 ## Open questions
-- **Should a split ask which part a closure or a waiting report is about?** The ticket mentions
-  neither. Today both go on covering the whole path, since nothing says where on it the trouble is.
-- **Should a split be able to take a route past 200 segments?** Today it's refused, and names the
-  route, since that limit is older than the ticket and the ticket doesn't lift it.
+There are none.
 
 ## Rules that must always hold
 Who may do what:
@@ -143,8 +140,8 @@ Splitting a segment:
 - A route takes both parts each time that it took the segment, in the order that it comes to them. The
   new junction isn't a sight until it's marked. It counts among the stops lost with a summit or a
   loop, so on a route that crosses itself a split can change which detour is best.
-- Each of the segment's closures, even one that's over, becomes one for each part. From then on they're
-  edited and lifted separately.
+- It doesn't ask which part a closure or a report is about. Each of the segment's closures, even one
+  that's over, becomes one for each part. From then on they're edited and lifted separately.
 - A report on the segment keeps the old name, and lists the parts that there are now. Accepting it
   closes them all, as its forecast shows, unless the editor picks one. A new report or closure that
   arrives just after the split covers them all too.

@@ -1,6 +1,6 @@
 # Trail Guides
 
-A hiking club's route guides, built from shared trail segments. Walkers pick a route, a direction and a day, and get directions, totals, a map and a height chart, with the shortest suitable detour round any closure. A detour still takes in the sights that editors mark on a route, and a walker who is short of daylight can switch to the shorter way that leaves them out. Members report closures. Editors keep the network, and can split a segment on one form where a new path meets it. They see who sent a report, and what it would do to each route on every day from today on, before they accept it. NOTES.md has the rules, and the questions that are still open.
+A hiking club's route guides, built from shared trail segments. Walkers pick a route, a direction and a day, and get directions, totals, a map and a height chart, with the shortest suitable detour round any closure. A detour still takes in the sights that editors mark on a route, and a walker who is short of daylight can switch to the shorter way that leaves them out. Members report closures. Editors keep the network, and can split a segment on one form where a new path meets it. They see who sent a report, and what it would do to each route on every day from today on, before they accept it. NOTES.md has the rules.
 
     ADMIN_EMAIL=you@example.com ADMIN_PASSWORD=a-long-password stet run --watch
 
