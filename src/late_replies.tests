@@ -1,9 +1,12 @@
 // What a walker is shown while the walk that they chose hasn't arrived. The figures are the
 // ticket's.
+import random
 import test_tabs { BrowserTab, css }
 import server/scenarios { anonymous, becomes_true, wait }
 import ../share/closure { Closure }
+import ../share/route { Direction, Preference }
 import ./closures
+import ./guides
 import ./main { play }
 import ./sample { editor_of_sample, march }
 
@@ -134,5 +137,98 @@ test "a guide says that it's still showing the full walk, offline or while a rep
     tab.set_network(:ok)
     expect becomes_true(15s, () => tab.texts(css(".totals dd"))[0] == "13.5 km")
     expect warning_in(tab) == []
+  })
+}
+
+// ## Whatever the walker presses, and whenever the signal goes
+
+// The Skyline is open on the 7th, has a shorter way on the 8th and 9th, and is closed on the 10th.
+data Choice { day: Int = 8, direction: Direction = :forward, prefer: Preference = :sights }
+
+fn close_the_skyline_on_the_10th() {
+  editor_of_sample().send(Server.closures.add(Closure {
+    segment: "abbey-drive",
+    first_day: march(10),
+    last_day: march(10),
+    reason: "Resurfacing",
+  }))
+}
+
+fn start_of(direction: Direction) -> Str {
+  if direction is :forward { "Village Green" } else { "Abbey Halt" }
+}
+
+// The choice that a walker would take the screen to be for, having read any warning.
+fn understood(tab: BrowserTab, chosen: Choice) -> Choice {
+  words = warning_in(tab).last() else return chosen
+  Choice {
+    day: [7, 8, 9, 10].first_where(day => words.contains("March {day},")) else panic("no day"),
+    direction: if words.contains(start_of(:reverse)) { :reverse } else { :forward },
+    prefer: if words.contains("the shorter way") { :shorter } else { :sights },
+  }
+}
+
+// Returns whether there's a signal, which there is one time in three.
+fn draw_signal(tab: BrowserTab, edit rng: random.Rng) -> Bool {
+  has_signal = rng.below(3) == 0
+  tab.set_network(if has_signal { :ok } else { :offline })
+  has_signal
+}
+
+test "the walk on the screen is the one that was chosen, or the page says which it is"
+    with test_tabs {
+  set_time_limit(2m)
+  var rng = random.new(each(1, 2, 3))
+  play(() => {
+    close_the_skyline_on_the_10th()
+    tab = anonymous().open_tab("/routes/skyline?date=2027-03-08")
+    var chosen = Choice {}
+    for _ in 0..30 {
+      has_signal = draw_signal(tab, edit rng)
+      match rng.below(3) {
+        0 => {
+          chosen.day = 7 + rng.below(4)
+          choose_day(tab, chosen.day)
+        }
+        1 => {
+          chosen.direction = Direction.all[rng.below(2)]
+          tab.click("From {start_of(chosen.direction)}")
+        }
+        else => if tab.count(css(".shorter-way button")) == 1 {
+          chosen.prefer = chosen.prefer.other()
+          tab.click(css(".shorter-way button"))
+        }
+      }
+
+      wait(1s)
+      Choice { day, direction, prefer } = understood(tab, chosen)
+      right =
+        anonymous().send(Server.guides.guide("skyline", direction, march(day), prefer: prefer))
+      expect tab.texts(css(".stretch p"))
+        == (right.itinerary?.steps else []).map(step => Text(step.directions))
+      expect tab.attribute(css(".outlook [aria-pressed=true]"), "aria-label")
+          .map(label => label.starts_with("Mar {day}:"))
+        == true
+      if has_signal { expect warning_in(tab) == [] }
+    }
+  })
+}
+
+test "the list on the screen is for the day that was chosen, or the page says which it is"
+    with test_tabs {
+  set_time_limit(2m)
+  var rng = random.new(1)
+  play(() => {
+    close_the_skyline_on_the_10th()
+    tab = anonymous().open_tab("/?date=2027-03-08")
+    for _ in 0..20 {
+      has_signal = draw_signal(tab, edit rng)
+      chosen = Choice { day: 7 + rng.below(4) }
+      choose_day(tab, chosen.day)
+      wait(1s)
+      right = anonymous().send(Server.guides.list(march(understood(tab, chosen).day)))
+      expect tab.texts(css(".standing")) == right.cards.map(card => Text(card.standing.label))
+      if has_signal { expect warning_in(tab) == [] }
+    }
   })
 }
