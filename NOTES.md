@@ -60,6 +60,10 @@ Splits:
 19. A split opens nothing and closes nothing: both parts are closed on just the days that the whole was.
 20. A split is saved whole or not at all.
 
+The page:
+
+21. A walk that stays on the screen is the one that the walker chose, or the page says which it is.
+
 ## Other rules that a user would notice
 Detours:
 
@@ -111,6 +115,12 @@ The shorter way:
   the day's walk. The guide gives its distance, its time and the sights that it misses.
 - A walker's choice of it is in the guide's address, and the outlook follows it. On a day with no
   shorter way they see the day's walk, and the choice stays. The list and the forecast ignore it.
+
+A walk that hasn't arrived:
+
+- Until the walk for the chosen day, direction and way arrives, the old one stays, under a warning that
+  names both. The warning comes within a second, and can't be dismissed. The list does the same for its day.
+- There's none for going back to the full walk on a day with no shorter way, since that's the same walk.
 
 An editor's forecast:
 

@@ -108,6 +108,7 @@ pub data Guide {
   heading: Heading,
   today: Date,
   day: Date,
+  direction: Direction,
   standing: Standing,
   itinerary: Itinerary?,  // It's none if the route is closed.
   shorter_way: ShorterWay?,
@@ -169,6 +170,12 @@ export query guide(
 
   claim if succeeds {
     result.today == zone.to_local(now).date and result.day == (date else result.today)
+  }
+
+  // The page goes by these, and by the day, to tell whether it has the walk that was chosen.
+  claim if succeeds {
+    result.direction == direction
+      and if result.shorter_way is some(way) { way.is_taken == (prefer is :shorter) }
   }
 
   // The rest would all hold of a server that refused every guide.
@@ -279,6 +286,7 @@ export query guide(
     heading: heading(id, route, atlas),
     today,
     day,
+    direction,
     standing: walk.standing(offer),
     itinerary: offer.map(plan => itinerary.of(plan, atlas)),
     shorter_way: shorter_way(ground, route, direction, day, prefer, offer, atlas),

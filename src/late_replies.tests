@@ -140,6 +140,29 @@ test "a guide says that it's still showing the full walk, offline or while a rep
   })
 }
 
+test "a quick reply doesn't make the warning flash, and more presses don't put it off"
+    with test_tabs {
+  play(() => {
+    _ = editor_of_sample()
+    tab = anonymous().open_tab("/routes/tarn-round")
+    tab.set_network(:late_reply(500ms), only: "/_calls/guides/guide")
+    tab.click("In reverse")
+    expect tab.texts(css(".stretch strong"))[0] == "Church Path"
+    expect not becomes_true(2s, () => warning_in(tab) != [])
+
+    tab.set_network(:offline)
+    for day in [2, 3] {
+      choose_day(tab, day)
+      wait(500ms)
+    }
+
+    expect warning_in(tab) == [
+      "The full walk for March 3, 2027, in reverse, hasn't arrived.",
+      "This is still the full walk for March 1, 2027, in reverse.",
+    ]
+  })
+}
+
 // ## Whatever the walker presses, and whenever the signal goes
 
 // The Skyline is open on the 7th, has a shorter way on the 8th and 9th, and is closed on the 10th.

@@ -12,6 +12,7 @@ import ./directions { Directions }
 import ./grades { GradeBadge }
 import ./height_chart { HeightChart }
 import ./layout { Shell }
+import ./not_arrived { NotArrived }
 import ./outlook_strip { OutlookStrip }
 import ./shorter_way { ShorterWayChoice }
 import ./totals_view { TotalsView }
@@ -55,6 +56,12 @@ view GuideScreen(
       chosen={@guide.day}
       on.choose={@date = if value == @guide.today { none } else { value }}
     />
+    <StillShowing
+      guide={@guide}
+      day={@date else @guide.today}
+      direction={@direction}
+      prefer={@prefer}
+    />
     <PastDayWarning day={@guide.day} today={@guide.today}/>
     if @guide.standing is not :open { <ClosureAlert guide={@guide}/> }
     <ShorterWayChoice shorter_way={@guide.shorter_way} prefer={edit @prefer}/>
@@ -81,6 +88,38 @@ fn direction_label(heading: Heading, direction: Direction) -> Text {
     (:reverse, true) => "In reverse"
     (:forward, false) => "From {heading.start}"
     (:reverse, false) => "From {heading.finish}"
+  }
+}
+
+// On a day with no shorter way, either choice gives the same walk.
+view StillShowing(guide: Guide, day: Date, direction: Direction, prefer: Preference) {
+  is_other_way = guide.shorter_way is some(way) and way.is_taken != (prefer is :shorter)
+
+  if day == guide.day and direction == guide.direction and not is_other_way { return }
+
+  chosen = way_words(prefer is :shorter)
+  shown = if guide.itinerary is none {
+    "guide"
+  } else {
+    way_words(guide.shorter_way?.is_taken == true)
+  }
+
+  <NotArrived
+    missing="The {chosen} for {locale.date(day, :long)}, {direction_words(guide.heading, direction)}, hasn't arrived."
+    showing="This is still the {shown} for {locale.date(guide.day, :long)}, {direction_words(guide.heading, guide.direction)}."
+  />
+}
+
+fn way_words(is_shorter: Bool) -> Str {
+  if is_shorter { "shorter way" } else { "full walk" }
+}
+
+fn direction_words(heading: Heading, direction: Direction) -> Text {
+  match (direction, heading.start == heading.finish) {
+    (:forward, true) => "the usual way"
+    (:reverse, true) => "in reverse"
+    (:forward, false) => "from {heading.start}"
+    (:reverse, false) => "from {heading.finish}"
   }
 }
 

@@ -11,12 +11,14 @@ import ./day_picker { DayPicker, PastDayWarning }
 import ./grades { GradeBadge }
 import ./height_chart { Skyline, shared_span }
 import ./layout { Shell }
+import ./not_arrived { NotArrived }
 import ./standing_badge { StandingBadge }
 import ./wording
 
 view RoutesScreen(edit date: Date? = none, edit up_to: Grade = :severe) at "/" in Shell {
   live viewer = await Server.account.viewer()
   live listing = await Server.guides.list(@date)
+  live chosen_day = @date else @listing.today
   live shown = @listing.cards.filter(card => card.heading.grade.is_within(@up_to))
   live span = shared_span(@listing.cards.map(card => card.profile))
 
@@ -45,6 +47,12 @@ view RoutesScreen(edit date: Date? = none, edit up_to: Grade = :severe) at "/" i
           </select>
         </label>
       </div>
+      if @chosen_day != @listing.day {
+        <NotArrived
+          missing="The routes for {locale.date(@chosen_day, :long)} haven't arrived."
+          showing="These are still for {locale.date(@listing.day, :long)}."
+        />
+      }
       <PastDayWarning day={@listing.day} today={@listing.today}/>
       if @shown.is_empty() { <p class="empty">"None of the routes is that easy."</p> }
       <ul class="route-cards">
