@@ -21,7 +21,7 @@ pub fn landslip() -> Closure {
 }
 
 // Returns the report's id.
-fn sent_by(member: TestClient, closure: Closure = landslip()) -> Text {
+pub fn sent_by(member: TestClient, closure: Closure = landslip()) -> Text {
   member.send(Server.reports.send(closure))
   waiting = member.send(Server.reports.inbox()).waiting
   waiting[waiting.size - 1].id
