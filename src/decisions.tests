@@ -2,12 +2,13 @@
 import calls { Edit, Seen }
 import test_tabs { BrowserTab, css }
 import server/scenarios { TestClient, anonymous, kill, start }
-import ../share/closure { Closure }
+import ../share/closure { Closure, SegmentId }
 import ./account { joined }
 import ./closures { Notice }
 import ./main { play }
 import ./reports { sent_by }
 import ./sample { editor_of_sample, march }
+import ./splits { at_the_cairn, segment_id, split_by }
 
 with scenarios
 
@@ -17,6 +18,10 @@ fn bog() -> Closure {
 
 fn notices_for(reason: Str) -> List<Notice> {
   anonymous().send(Server.closures.board()).notices.filter(it => it.closure.reason == reason)
+}
+
+fn lift(editor: TestClient, notice: Notice) {
+  editor.send(Server.closures.lift(notice.id, Seen.of(notice.closure)))
 }
 
 // The lines of the one report that's shown, but for who sent it.
@@ -60,5 +65,56 @@ test "a corrected report is shown beside what was accepted, whatever becomes of 
     other = bo.open_tab("/reports")
     expect card_in(other) == [] and not other.received_text().contains("Loose steps")
     expect bo.send(Server.reports.one(id)) fails e and e.kind is :not_found
+  })
+}
+
+// The report as it was sent, and with each set of its parts changed.
+fn every_way_to_accept(sent: Closure, other_segments: [Text]) -> List<Closure> {
+  var ways = List<Closure>()
+  for segment in [Text(sent.segment)] + other_segments {
+    for first_day in [sent.first_day, march(2)] {
+      for last_day in [sent.last_day, some(march(3)), none] {
+        for reason in [sent.reason, "bog"] {
+          ways.push(Closure { segment: SegmentId(segment), first_day, last_day, reason })
+        }
+      }
+    }
+  }
+
+  ways
+}
+
+// The segments, days and wording that a reader of the card would take to be in force.
+fn understood(tab: BrowserTab) -> List<Text> {
+  accepted = tab.texts(css(".correction :is(h4, .days, .reason)"))
+  if not accepted.is_empty() { return accepted }
+  lines = card_in(tab)
+  [.., days, reason] = lines else panic("a card has days and a reason")
+  parts = tab.texts(css(".parts")).first()?.strip_prefix("It has been split, and is now ")
+  [parts?.strip_suffix(".") else lines[0], days.replace("Reported closed", "Closed"), reason]
+}
+
+test "however a report is accepted, its card says what the list of closures then does"
+    with test_tabs {
+  set_time_limit(3m)
+  is_split = each(false, true)
+  play(() => {
+    (editor, ann) = (editor_of_sample(), joined("ann"))
+    for notice in editor.send(Server.closures.board()).notices { lift(editor, notice) }
+
+    // A report that's sent with the old id is the same as one that waited through the split.
+    if is_split { split_by(editor, "peat-track", at_the_cairn()) }
+    other = if is_split { segment_id("Peat Track") } else { "tarn-steps" }
+    (card, board) = (editor.open_tab("/reports"), anonymous().open_tab("/closures"))
+    for accepted in every_way_to_accept(bog(), [other]) {
+      id = sent_by(ann, closure: bog())
+      editor.send(Server.reports.accept(id, "", accepted))
+      card.visit("/reports/{id}/review")
+      board.reload()
+      names = board.texts(css(".cards h3")).join(" and ")
+      expect understood(card) == [names] + board.texts(css(".cards p"))[..2]
+      expect card.screen().contains("corrected") == (accepted != bog())
+      for notice in editor.send(Server.closures.board()).notices { lift(editor, notice) }
+    }
   })
 }
