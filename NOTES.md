@@ -28,7 +28,7 @@ Those five hold of the shorter way too, whose detours are the best for the route
 Reports:
 
 6. A member's report changes no guide until an editor accepts it.
-7. Only its reporter and the editors can read a report.
+7. Only its reporter and the editors can read a report, or what became of it.
 8. Nobody can send or withdraw a report for another account, or reword one that has been sent.
 9. A report is decided once, by an editor.
 
@@ -186,5 +186,10 @@ Everything else:
   even one that's decided or is from a disabled account.
 - An editor may correct a report's segment, days and wording as they accept it. The closure is then
   public, without the reporter's name or address, or the time of the report.
+- A report that was accepted with any of those changed is "Accepted as corrected", and shows what was
+  accepted beside what was sent. Closing all of a segment that has been split isn't a change, and nor is
+  a stray space or line break. Picking one part is. A report that was accepted before such records
+  were kept is just "Accepted".
+- That record never changes, so it has the names that its segments had when it was accepted.
 - Only the Accept and Decline buttons decide a report. Enter in a field does nothing.
 - A member may have 20 reports waiting. The list of reports shows the newest 50 that were decided.

@@ -51,6 +51,8 @@ nav .badge { border-radius: 1rem; background: var(--closed); color: var(--backgr
 .cards h3 { font-size: 1.15rem }
 .cards .reply { padding-inline-start: .75rem; border-inline-start: 3px solid var(--border) }
 .cards .days { font-weight: 600 }
+.correction .stack { gap: .3rem }
+.correction :is(h4, p) { margin-block: 0; color: var(--foreground) }
 .reporter-address { padding: .1em .4em; border: 1px solid var(--border); border-radius: var(--radius); color: var(--foreground); font-weight: 600 }
 
 .missed-sights { color: var(--sight); font-weight: 600; overflow-wrap: anywhere }

@@ -89,6 +89,24 @@ test "only its reporter and the editors can tell what the reply to a report was"
   })
 }
 
+// The closure is the same in both worlds.
+test "only its reporter and the editors can tell that a report was corrected" with scenarios {
+  set_time_limit(5m)
+  two_worlds.run(play, worlds => {
+    (editor, ann, bo) = (editor_of_sample(), joined("ann"), joined("bo"))
+    _ = worlds.secretly_either(
+      owner: ann,
+      outsiders: [bo, anonymous()],
+      () => ann.post_call(Server.reports.send(Closure { ..landslip(), segment: "peat-track" })),
+      () => ann.post_call(Server.reports.send(landslip())),
+    )
+    id = editor.send(Server.reports.inbox()).waiting[0].id
+    editor.send(Server.reports.accept(id, "", landslip()))
+    _ = bo.post_call(Server.reports.one(id))
+    _ = bo.send(Server.guides.guide("riverside", :forward, landslip().first_day))
+  })
+}
+
 // Someone who knows who was on the path at that time could tell who the reporter was.
 test "an accepted report's closure doesn't show when the report was sent" with scenarios {
   set_time_limit(5m)

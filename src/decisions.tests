@@ -1,14 +1,19 @@
 // What a reporter and the editors are told of a report once it's decided.
 import calls { Edit, Seen }
 import test_tabs { BrowserTab, css }
+import server/backend { fake_user }
+import server/private_rows { Private }
+import server/saved_state
 import server/scenarios { TestClient, anonymous, kill, start }
-import ../share/closure { Closure, SegmentId }
+import ../share/closure { Closure, Reason, SegmentId }
 import ./account { joined }
 import ./closures { Notice }
 import ./main { play }
-import ./reports { sent_by }
+import ./reports { Inbox, sent_by }
 import ./sample { editor_of_sample, march }
-import ./splits { at_the_cairn, segment_id, split_by }
+import ./segments
+import ./splits { at_the_cairn, atlas, into, segment_id, split_by }
+import ./state { Decision, Report, State }
 
 with scenarios
 
@@ -66,6 +71,54 @@ test "a corrected report is shown beside what was accepted, whatever becomes of 
     expect card_in(other) == [] and not other.received_text().contains("Loose steps")
     expect bo.send(Server.reports.one(id)) fails e and e.kind is :not_found
   })
+}
+
+test "a correction still names its segment once that has been split and removed" {
+  play(() => {
+    (editor, ann) = (editor_of_sample(), joined("ann"))
+    (id, accepted) = (sent_by(ann, closure: bog()), Closure { ..bog(), segment: "mill-gorge" })
+    editor.send(Server.reports.accept(id, "", accepted))
+    split_by(editor, "mill-gorge", into("Rungs", "Ledge"))
+    for part in [segment_id("Rungs"), segment_id("Ledge")] {
+      editor.send(Server.segments.remove(part, Seen.of(atlas().segment(part))))
+    }
+
+    expect ann.send(Server.reports.one(id)).correction?.segment_names == ["Mill Gorge"]
+  })
+}
+
+test "a change of spacing alone isn't a correction" {
+  play(() => {
+    (editor, ann) = (editor_of_sample(), joined("ann"))
+    reasons: List<Reason> = [" Deep\r\n bog\n", "Deepbog", "Deep bog."]
+    corrected = reasons.map(reason => {
+      id = sent_by(ann, closure: Closure { ..bog(), reason: "Deep bog" })
+      editor.send(Server.reports.accept(id, "", Closure { ..bog(), reason }))
+      ann.send(Server.reports.one(id)).correction is not none
+    })
+
+    expect corrected == [false, true, true]
+  })
+}
+
+// Ann's reports, with these ids, as they were saved when a decision was just a verdict and a reply.
+fn with_early_decisions(ids: [Str]) -> State {
+  var db = State {}
+  for id in ids {
+    db.reports.insert(id, Private("ann", Report { closure: bog(), sent_at: Moment.epoch() }))
+    db.decisions.insert(id, Decision { is_accepted: true, reply: "" })
+  }
+
+  db
+}
+
+fn inbox_of_ann(db: State) -> Inbox {
+  reports.inbox_for(fake_user("ann"), db, saved_state.fake_tx("ann", Moment.epoch(), 0).members)
+}
+
+test "a report that an early release accepted isn't called corrected" {
+  [report] = inbox_of_ann(with_early_decisions(["a"])).decided else panic("there's one")
+  expect report.status is :accepted and report.correction is none
 }
 
 // The report as it was sent, and with each set of its parts changed.

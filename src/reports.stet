@@ -10,7 +10,7 @@ import ./access
 import ./account
 import ./calendar
 import ./closures
-import ./state { Decision, Report, State, database }
+import ./state { Acceptance, Decision, Report, State, database }
 
 pub type Reply = state.Reply
 
@@ -22,6 +22,9 @@ pub table Status | label: Str {
 
 pub data NamedPart { id: Text, name: Text }
 
+// What was accepted in a report's place. It has several names if it shut the parts of a segment.
+pub data Correction { closure: Closure, segment_names: List<Text> }
+
 pub data Listed {
   key id: Text,
   closure: Closure,
@@ -31,6 +34,7 @@ pub data Listed {
   reporter_address: Text?,  // Names needn't be unique. It's none for anyone but an editor.
   sent_at: Moment,
   status: Status,
+  correction: Correction?,
   reply: Text,
   may_withdraw: Bool,
 }
@@ -77,6 +81,20 @@ pub fn inbox_for(user: User, db: State, accounts: Members) -> Inbox {
 }
 
 pub fn listed(user: User, db: State, accounts: Members, id: Text) -> Listed {
+  // A reader takes the correction, or else the report, for what was accepted.
+  claim if succeeds and db.decisions.row(id)?.acceptance is some(it) {
+    spec told = result.correction?.closure else result.closure
+    told.segment == it.closure.segment
+      and told.first_day == it.closure.first_day
+      and told.last_day == it.closure.last_day
+      and words_of(told) == words_of(it.closure)
+  }
+
+  claim if succeeds and result.correction is some(it) {
+    it.closure != result.closure
+      and db.decisions.row(id)?.acceptance?.segment_names == it.segment_names
+  }
+
   (reporter_id, report) = access.report(db, user, id)
   decision = db.decisions.get(id)
   (segment_name, parts) = name_and_parts(db, report.closure.segment)
@@ -93,10 +111,22 @@ pub fn listed(user: User, db: State, accounts: Members, id: Text) -> Listed {
       some(true) => :accepted
       some(false) => :declined
     },
+    correction: correction_of(report.closure, decision?.acceptance),
     reply: decision?.reply else "",
     may_withdraw: reporter_id == user.id and decision is none,
   }
 }
+
+// A segment that has been split is accepted whole under its old id, so that's no correction.
+fn correction_of(sent: Closure, acceptance: Acceptance?) -> Correction? {
+  Acceptance { closure, segment_names } = try acceptance
+  is_as_sent =
+    Closure { ..closure, reason: sent.reason } == sent and words_of(closure) == words_of(sent)
+  if is_as_sent { none } else { Correction { closure, segment_names } }
+}
+
+// A stray space or line break doesn't show on the page, and isn't a change of wording.
+fn words_of(closure: Closure) -> Text { closure.reason.words().list().join(" ") }
 
 fn name_and_parts(db: State, id: Str) -> (Text, List<NamedPart>) {
   if db.segments.get(id) is some(segment) { return (segment.name, []) }
@@ -128,7 +158,7 @@ export mutation withdraw(_: User, edit db: State, edit tx: Tx, id: Text) {
   db.reports.remove(id)
 }
 
-// The editor may have corrected the days or the wording, which everyone will read.
+// The editor may have corrected the segment, the days or the wording, which everyone will read.
 // allow(mass-assignment): An editor sets every field.
 export mutation accept(
   _: Staff,
@@ -139,10 +169,14 @@ export mutation accept(
   reply: Reply,
   closure: Closure,
 ) {
+  claim if succeeds { db.decisions.row(id)?.acceptance?.closure == closure }
+
   check_is_waiting(db, id)
   closures.check_can_begin(db, closure, calendar.today(tx.now, zone))
   closures.begin(edit db, edit tx, closure)
-  db.decisions.insert(id, Decision { is_accepted: true, reply })
+  shut = db.segments.get_all(db.standing_for(closure.segment))
+  acceptance = Acceptance { closure, segment_names: shut.map(row => Text(row.1.name)) }
+  db.decisions.insert(id, Decision { is_accepted: true, reply, acceptance })
 }
 
 export mutation decline(_: Staff, edit db: State, id: Text, reply: Reply) {

@@ -192,6 +192,8 @@ test "an editor who reviews a report on a split segment closes both parts, or pi
     expect tab.count(css(".trail.chosen")) == 1
     if not picks_one { tab.type("Segment", "All of what was Summit Ridge") }
     tab.click("Accept")
+    expect tab.texts(css("#decided :is(.badge, h4)"))
+      == if picks_one { ["Accepted as corrected", "Summit Ridge"] } else { ["Accepted"] }
     expect closed_for("Landslip")
       == if picks_one { ["Summit Ridge"] } else { ["Shoulder", "Summit Ridge"] }
     expect walked("grey-pike", day: 2).totals.distance == if picks_one { 12_300 } else { 11_700 }
@@ -236,7 +238,7 @@ test "a member reports, an editor corrects and accepts, and a walker's open guid
       () => walker.is_visible("Mar 2: Closed") and walker.is_visible("Mar 3: Detour"),
     )
     expect walker.screen().contains("A bull is loose.") and not walker.screen().contains("I think")
-    expect becomes_true(15s, () => ann.texts(css("#decided .badge")) == ["Accepted"])
+    expect becomes_true(15s, () => ann.texts(css("#decided .badge")) == ["Accepted as corrected"])
     expect ann.is_visible("The editor replied: Thanks!")
   })
 }

@@ -18,7 +18,15 @@ pub type Reply = Text where it.char_count() <= 500, "Keep the reply to 500 chara
 // The closure that a member proposes. It's owned by them.
 pub data Report { closure: Closure, sent_at: Moment }
 
-pub data Decision { is_accepted: Bool, reply: Reply }
+// The closure as an editor accepted it, and what the segments that it shut were called then. It's
+// a copy, since any of those may be changed or removed.
+pub data Acceptance { closure: Closure, segment_names: List<Text> }
+
+pub data Decision {
+  is_accepted: Bool,
+  reply: Reply,
+  acceptance: Acceptance? = none,  // A report that an early release accepted has none.
+}
 
 // A segment that has been split. `parts` are what it became, through any later splits too.
 pub data FormerSegment { name: Name, parts: List<Text> }
@@ -168,6 +176,13 @@ pub State is saved_state.Stored {
 
     kept_decisions = tx.keeps_rule("a report is decided once, by an editor", decided_once)
     proved require kept_decisions
+
+    is_recorded = decisions.all_changes(before.decisions, (_, _, now) => {
+      now is some(it) and it.is_accepted == (it.acceptance is not none)
+    })
+
+    kept_record = tx.keeps_rule("a decision records what was accepted", is_recorded)
+    proved require kept_record
 
     none_is_declined =
       decisions.all_changes(before.decisions, (_, _, now) => now?.is_accepted == true)

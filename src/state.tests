@@ -19,7 +19,8 @@ const stroll = Route { name: "Stroll", start: "ford", chain: ["lane"] }
 
 const flood = Closure { segment: "lane", first_day: time.date(Moment.epoch()), reason: "Flood" }
 
-const approval = Decision { is_accepted: true, reply: "" }
+const acceptance = Acceptance { closure: flood, segment_names: ["Lane"] }
+const approval = Decision { is_accepted: true, reply: "", acceptance }
 const refusal = Decision { is_accepted: false, reply: "" }
 
 fn report_by(user_id: Str, closure: Closure = flood) -> Private<Report> {
@@ -134,6 +135,11 @@ test "a report is decided once, by an editor" {
   expect is_only_for_editors(db => db.decisions.put("waiting", approval))
   expect not is_allowed("ed", db => db.decisions.put(each("declined", "unsent"), approval))
   expect not is_allowed("ed", db => db.decisions.remove("declined"))
+}
+
+test "a decision records what was accepted" {
+  wrong = each(Decision { ..approval, acceptance: none }, Decision { ..refusal, acceptance })
+  expect not is_allowed("ed", db => db.decisions.put("waiting", wrong))
 }
 
 test "declining a report changes no guide" {

@@ -3,7 +3,7 @@ import icons { Icon }
 import locale
 import widgets/dialog
 import ../../src/account
-import ../../src/reports { Listed, Status }
+import ../../src/reports { Correction, Listed, Status }
 import ./layout { Narrow }
 import ./wording
 
@@ -43,7 +43,9 @@ view ReportsScreen() at "/reports" in Narrow {
 pub view ReportSummary(report: Listed) {
   <div class="row">
     <h3>{report.segment_name}</h3>
-    <span class="badge end {tone(report.status)}">{report.status.label}</span>
+    <span class="badge end {tone(report.status)}">
+      if report.correction is none { "{report.status.label}" } else { "Accepted as corrected" }
+    </span>
   </div>
   if not report.parts.is_empty() {
     <p class="muted parts">
@@ -62,7 +64,19 @@ pub view ReportSummary(report: Listed) {
     }
     " on {locale.moment_date(report.sent_at)}"
   </small>
+  if report.correction is some(correction) { <CorrectionNote correction={correction}/> }
   if not report.reply.is_blank() { <p class="reply">"The editor replied: {report.reply}"</p> }
+}
+
+view CorrectionNote(correction: Correction) {
+  <div class="alert warning correction">
+    <div class="stack">
+      <p>"The editor corrected this report, and accepted:"</p>
+      <h4>{locale.list(correction.segment_names)}</h4>
+      <p class="days">"Closed {wording.days(correction.closure)}"</p>
+      <p class="reason">{correction.closure.reason}</p>
+    </div>
+  </div>
 }
 
 table tone(status: Status) -> Literal {
