@@ -153,7 +153,7 @@ test "a reload between taking a harder segment and removing it doesn't regrade t
   })
 }
 
-fn interrupt(tab: BrowserTab, is_reload: Bool) {
+pub fn interrupt(tab: BrowserTab, is_reload: Bool) {
   if is_reload { return tab.reload() }
   tab.click("Network")
   tab.back()

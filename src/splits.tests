@@ -59,7 +59,7 @@ pub fn segment_id(name: Str) -> Text {
     else panic("there's no {name}")
 }
 
-fn junction_id(name: Str) -> JunctionId {
+pub fn junction_id(name: Str) -> JunctionId {
   JunctionId(
     atlas().junctions.keys().first_where(id => atlas().junction(id).name == name)
       else panic("there's no {name}")
@@ -288,7 +288,7 @@ test "a split is saved whole or not at all, even if the server crashes or its di
 
 // ## Through the page
 
-fn filled_in_form(editor: TestClient, junction: Str = "The Cairn") -> BrowserTab {
+pub fn filled_in_form(editor: TestClient, junction: Str = "The Cairn") -> BrowserTab {
   tab = editor.open_tab("/network")
   tab.click("Split Peat Track")
   tab.type("Junction's name", junction)

@@ -1,0 +1,93 @@
+// A form keeps what was typed in it and what was picked on its map, until it's saved or canceled.
+import test_tabs { BrowserTab, css }
+import server/scenarios
+import ../share/closure { Closure }
+import ./account { joined }
+import ./club_routes { interrupt }
+import ./effects { forecast_in }
+import ./main { play }
+import ./reports { sent_by }
+import ./sample { editor_of_sample, march }
+import ./splits { atlas, filled_in_form, junction_id }
+
+with scenarios
+
+fn pick_segment(tab: BrowserTab, id: Str) {
+  tab.fire_event(css(".trail[data-segment={id}]"), "click")
+}
+
+fn pick_spot(tab: BrowserTab) {
+  box = tab.bounding_box(css(".spot-picker"))
+  tab.point_at(css(".spot-picker"), box.width / 4.0, box.height * 3.0 / 4.0)
+  tab.pointer_down()
+  tab.pointer_up()
+}
+
+fn values_of(tab: BrowserTab, fields: [Str]) -> List<Text> { fields.map(field => tab.value(field)) }
+
+test "a split keeps its fields and its spot through a reload and Back, and is saved there"
+    with test_tabs {
+  play(() => {
+    tab = filled_in_form(editor_of_sample())
+    pick_spot(tab)
+    spot = values_of(tab, ["West to east", "North to south"])
+    expect spot != ["475", "292"]
+    for is_reload in [true, false] {
+      interrupt(tab, is_reload)
+      expect values_of(tab, [
+        "Junction's name", "Height in meters", "Distance in meters", "Climb in meters",
+        "Descent in meters", "Second part's name",
+      ]) == ["The Cairn", "520", "800", "40", "0", "Cairn Path"]
+      expect values_of(tab, ["West to east", "North to south"]) == spot
+    }
+
+    tab.click("Save split")
+    cairn = atlas().junction(junction_id("The Cairn"))
+    expect spot == ["{cairn.x}", "{cairn.y}"]
+  })
+}
+
+test "a new report or closure keeps its words and its segment, and the next starts afresh"
+    with test_tabs {
+  (is_report, is_reload) = (each(true, false), each(true, false))
+  play(() => {
+    editor = editor_of_sample()
+    address = if is_report { "/reports/new" } else { "/closures/new" }
+    tab = (if is_report { joined("ann") } else { editor }).open_tab(address)
+    tab.type("What's wrong", "Bog")
+    pick_segment(tab, "peat-track")
+    interrupt(tab, is_reload)
+    expect values_of(tab, ["Segment", "What's wrong"]) == ["peat-track", "Bog"]
+    expect tab.attribute(css(".trail.chosen"), "data-segment") == "peat-track"
+
+    tab.click(if is_report { "Send report" } else { "Save closure" })
+    expect tab.is_visible("Peat Track") and tab.is_visible("Bog")
+    tab.click(if is_report { "Report a closure" } else { "Close a segment" })
+    expect values_of(tab, ["Segment", "What's wrong"]) == ["", ""]
+  })
+}
+
+test "a review keeps its words, its segment and its reply, and its forecast is for that segment"
+    with test_tabs {
+  is_reload = each(true, false)
+  play(() => {
+    editor = editor_of_sample()
+    bog = Closure { segment: "peat-track", first_day: march(1), reason: "Bog" }
+    id = sent_by(joined("ann"), closure: bog)
+    tab = editor.open_tab("/reports/{id}/review")
+    for_peat_track = forecast_in(tab)
+    tab.type("What's wrong", "Loose steps")
+    tab.type("Reply to ann, if you like", "Thanks!")
+    pick_segment(tab, "tarn-steps")
+    for_tarn_steps = forecast_in(tab)
+    expect for_tarn_steps != for_peat_track
+
+    interrupt(tab, is_reload)
+    expect values_of(tab, ["Segment", "What's wrong", "Reply to ann, if you like"])
+      == ["tarn-steps", "Loose steps", "Thanks!"]
+    expect forecast_in(tab) == for_tarn_steps
+    tab.click("Accept")
+    expect tab.texts(css(".correction :is(h4, .reason)")) == ["Tarn Steps", "Loose steps"]
+    expect tab.is_visible("The editor replied: Thanks!")
+  })
+}
