@@ -1,4 +1,5 @@
 // A form keeps what was typed in it and what was picked on its map, until it's saved or canceled.
+import random
 import test_tabs { BrowserTab, css }
 import server/scenarios
 import ../share/closure { Closure }
@@ -89,5 +90,111 @@ test "a review keeps its words, its segment and its reply, and its forecast is f
     tab.click("Accept")
     expect tab.texts(css(".correction :is(h4, .reason)")) == ["Tarn Steps", "Loose steps"]
     expect tab.is_visible("The editor replied: Thanks!")
+  })
+}
+
+// ## Every screen that has a form and a map
+
+type Screen = split | report | new_closure | edited_closure | review | route
+
+fn address_of(screen: Screen) -> Text {
+  match screen {
+    :split => "/network/segments/peat-track/split"
+    :report => "/reports/new"
+    :new_closure => "/closures/new"
+    :edited_closure => "/closures/beech-wood/edit"
+    :review => "/reports/{sent_by(joined("ann"))}/review"
+    :route => "/routes/riverside/edit"
+  }
+}
+
+// Each field's label, and something to enter in it.
+fn entries(screen: Screen, tab: BrowserTab) -> List<(Text, Text)> {
+  closure: List<(Text, Text)> = [
+    ("Segment", "Mill Lane (Village Green to Old Mill)"),
+    ("First day closed", "2027-03-04"),
+    ("Last day, if known", "2027-03-20"),
+    ("What's wrong", "Deep mud"),
+  ]
+
+  match screen {
+    :split => {
+      is_named = not tab.value("Junction's name").is_empty()
+      middle = if is_named { "The Cairn" } else { "the new junction" }
+      [
+        ("Junction's name", "The Cairn"),
+        ("Height in meters", "520"),
+        ("West to east", "100"),
+        ("North to south", "200"),
+        ("Distance in meters", "800"),
+        ("Climb in meters", "forty"),  // An entry that doesn't fit is kept too.
+        ("Descent in meters", "0"),
+        ("First part's name", "Brow"),
+        ("Directions to {middle}", "Go up."),
+        ("Directions back to Shepherd's Hut", "Go down."),
+        ("Second part's name", "Shore"),
+        ("Directions to Heron Tarn", "Go on."),
+        ("Directions back to {middle}", ""),
+      ]
+    }
+    :report | :new_closure | :edited_closure => closure
+    :review => closure + [("Reply to ann, if you like", "Thanks!")]
+    :route => [
+      ("Name", "River Walk"),
+      ("Description", "Flat."),
+      ("Grade, which also limits detours", "Hard"),
+    ]
+  }
+}
+
+fn pick_on_map(screen: Screen, tab: BrowserTab) {
+  match screen {
+    :split => pick_spot(tab)
+    :route => pick_segment(tab, "abbey-drive")
+    else => pick_segment(tab, "tarn-steps")
+  }
+}
+
+// What's in the fields, and what's marked on the map.
+fn contents(screen: Screen, tab: BrowserTab) -> List<Text> {
+  entries(screen, tab).map(((label, _)) => tab.value(label))
+    + tab.texts(css(".trail.chosen title, .chosen-legs li"))
+}
+
+test "whatever is typed or picked on a form with a map outlasts a reload and Back, until Cancel"
+    with test_tabs {
+  set_time_limit(3m)
+  (screen, seed) = (each(Screen.all), each(1, 2))
+  play(() => {
+    editor = editor_of_sample()
+    address = address_of(screen)
+    tab = editor.open_tab(address)
+    (fresh, count) = (contents(screen, tab), entries(screen, tab).size)
+    if screen is not :route {
+      expect tab.count(css("form :is(input, select, textarea)")) == count
+    }
+
+    // The step after the last field's is a click on the map.
+    var steps = List.filled_by(count + 1, i => i), rng = random.new(seed)
+    rng.shuffle(edit steps)
+    for step in steps {
+      earlier = contents(screen, tab)
+      if entries(screen, tab).get(step) is some((label, text)) {
+        tab.type(label, text)
+      } else {
+        pick_on_map(screen, tab)
+      }
+
+      entered = contents(screen, tab)
+      expect entered != earlier
+      interrupt(tab, rng.below(2) == 0)
+      expect contents(screen, tab) == entered
+    }
+
+    // A review has no Cancel.
+    if screen is :review { return }
+    tab.click("Cancel")
+    tab.visit(address)
+    expect contents(screen, tab) == fresh
   })
 }
