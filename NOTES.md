@@ -158,6 +158,14 @@ Splitting a segment:
 - A route that's still being built on someone's device isn't changed. Its form says that the rest
   doesn't join up, as it does after a segment is removed.
 
+A form that hasn't been saved:
+
+- A split, a report, a closure or a review stays on the device, with what was picked on its map, until
+  it's saved, decided or canceled. Only the account that began it is shown it, even after a sign-out.
+- If the form would now start differently, as a new report does on another day, what was entered is
+  listed above it, and "Continue here" puts it back.
+- A junction's dialog isn't kept. A reload closes it, and a notice quotes what was typed.
+
 Everything else:
 
 - Anyone who joins with an email address that they've confirmed is a member. To have editors invite

@@ -57,6 +57,10 @@ nav .badge { border-radius: 1rem; background: var(--closed); color: var(--backgr
 
 .missed-sights { color: var(--sight); font-weight: 600; overflow-wrap: anywhere }
 
+/* What was typed in a form that has since gone. */
+.shell > .draft { width: min(51rem, 100% - 2rem); margin: 1.5rem auto 0; overflow-wrap: anywhere }
+.draft button + button { margin-inline-start: .5rem }
+
 .lone-map { width: 100%; max-width: 42rem; margin-inline: auto }
 
 .closure-alert .stack { gap: .35rem; overflow-wrap: anywhere }

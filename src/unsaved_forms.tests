@@ -3,7 +3,7 @@ import random
 import test_tabs { BrowserTab, css }
 import server/scenarios
 import ../share/closure { Closure }
-import ./account { joined }
+import ./account { joined, sign_in_by_form }
 import ./club_routes { interrupt }
 import ./effects { forecast_in }
 import ./main { play }
@@ -90,6 +90,61 @@ test "a review keeps its words, its segment and its reply, and its forecast is f
     tab.click("Accept")
     expect tab.texts(css(".correction :is(h4, .reason)")) == ["Tarn Steps", "Loose steps"]
     expect tab.is_visible("The editor replied: Thanks!")
+  })
+}
+
+test "a review is refused at the field that's wrong, and leaves no draft once it's decided"
+    with test_tabs {
+  is_accepted = each(true, false)
+  play(() => {
+    (editor, id) = (editor_of_sample(), sent_by(joined("ann")))
+    tab = editor.open_tab("/reports/{id}/review")
+    tab.type("First day closed", "2027-02-01")
+    tab.type("Last day, if known", "2027-02-02")
+    tab.click("Accept")
+    expect tab.texts(css(".field-error")) == ["That day has already passed."]
+    expect tab.attribute("Last day, if known", "aria-invalid") == "true"
+
+    // Declining doesn't need a closure that could be saved.
+    tab.type("Last day, if known", if is_accepted { "" } else { "2027-01-01" })
+    tab.reload()
+    expect tab.count(css(".draft")) == 1
+    tab.click(if is_accepted { "Accept" } else { "Decline" })
+    tab.visit("/reports/{id}/review")
+    expect tab.is_visible("See the others") and tab.count(css(".draft")) == 0
+  })
+}
+
+test "a report that was begun yesterday is offered back, with the day that it had" with test_tabs {
+  play(() => {
+    _ = editor_of_sample()
+    tab = joined("ann").open_tab("/reports/new")
+    tab.type("What's wrong", "Bog")
+    pick_segment(tab, "peat-track")
+    tab.hide()
+    scenarios.wait(15h)
+    tab.show()
+    tab.reload()
+    tab.click("Continue here")
+    expect values_of(tab, ["Segment", "First day closed", "What's wrong"])
+      == ["peat-track", "2027-03-01", "Bog"]
+  })
+}
+
+test "an unsent report isn't shown to the next person at the device" with test_tabs {
+  play(() => {
+    _ = (editor_of_sample(), joined("ann"), joined("bo"))
+    tab = test_tabs.open_tab("/reports/new", browser: "clubhouse")
+    sign_in_by_form(tab, "ann", "a-password")
+    tab.type("What's wrong", "Bog")
+    pick_segment(tab, "peat-track")
+    tab.click("Your account")
+    tab.click("Sign out")
+    tab.visit("/reports/new")
+    expect not tab.screen().contains("Bog")
+    sign_in_by_form(tab, "bo", "a-password")
+    expect values_of(tab, ["Segment", "What's wrong"]) == ["", ""]
+    expect not tab.screen().contains("Bog")
   })
 }
 

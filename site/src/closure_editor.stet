@@ -1,4 +1,5 @@
 // Where an editor closes a segment without a report, or changes a closure.
+import drafts
 import editing { Draft }
 import router
 import time { Date }
@@ -49,10 +50,25 @@ view ClosureForm(atlas: Atlas, today: Date, id: Text?, saved: Closure?) {
         router.push("/closures")
       }
     >
+      <drafts.Autosave name="closure"/>
       <ClosureFields atlas={atlas} closure={edit @draft}/>
-      <Effects atlas={atlas} closure={@draft} replacing={id}/>
+      <Effects
+        atlas={atlas}
+        segment={@draft.segment.value()}
+        first_day={@draft.first_day.value()}
+        last_day={@draft.last_day.value()}
+        replacing={id}
+      />
       <footer>
-        <button type="button" on.click={router.push("/closures")}>"Cancel"</button>
+        <button
+          type="button"
+          on.click={
+            form.reset()
+            router.push("/closures")
+          }
+        >
+          "Cancel"
+        </button>
         <button class="primary">"Save closure"</button>
       </footer>
     </form>

@@ -1,23 +1,25 @@
 // What an editor is shown of a closure's effects, before they save it.
-import editing { Draft }
 import time { Date }
 import ../../share/atlas { Atlas }
-import ../../share/closure { Closure, SegmentId }
+import ../../share/closure { SegmentId }
 import ../../src/effects { Effect, Span }
 import ./standing_badge { StandingBadge }
 import ./wording
 
-// `replacing` is the id of the closure that's being edited.
-pub view Effects(atlas: Atlas, closure: Draft<Closure?>, replacing: Text? = none) {
-  last_day = closure.last_day.value()
-
-  if closure.segment.value() is some(segment)
-      and closure.first_day.value() is some(first_day)
-      and first_day <= (last_day else first_day) {
+// The segment and days are none while their fields are blank or don't fit. `replacing` is the id of
+// the closure that's being edited.
+pub view Effects(
+  atlas: Atlas,
+  segment: SegmentId?,
+  first_day: Date?,
+  last_day: Date?,
+  replacing: Text? = none,
+) {
+  if segment is some(id) and first_day is some(first) and first <= (last_day else first) {
     <Forecast
       atlas={atlas}
-      segment={segment}
-      first_day={first_day}
+      segment={id}
+      first_day={first}
       last_day={last_day}
       replacing={replacing}
     />

@@ -1,4 +1,5 @@
 // Where a member reports a closure.
+import drafts
 import editing { Draft }
 import router
 import widgets/toasts
@@ -38,6 +39,7 @@ view NewReportScreen() at "/reports/new" in Shell {
           router.push("/reports")
         }
       >
+        <drafts.Autosave name="report"/>
         <ClosureFields atlas={@atlas} closure={edit @draft}/>
         for notice in @known {
           <p class="alert warning" role="status">
@@ -45,7 +47,15 @@ view NewReportScreen() at "/reports/new" in Shell {
           </p>
         }
         <footer>
-          <button type="button" on.click={router.push("/reports")}>"Cancel"</button>
+          <button
+            type="button"
+            on.click={
+              form.reset()
+              router.push("/reports")
+            }
+          >
+            "Cancel"
+          </button>
           <button class="primary">"Send report"</button>
         </footer>
       </form>

@@ -1,4 +1,5 @@
 // Where an editor accepts or declines a report.
+import drafts
 import editing { Draft }
 import router
 import widgets/toasts
@@ -27,10 +28,16 @@ view ReviewScreen(id: Text) at "/reports/{id}/review" in Shell {
   </main>
 }
 
+// Only a form's draft lasts through a reload, so the reply is part of that.
+data Review { closure: Closure, reply: Text }
+
 // A report can't be reworded, so the one that's decided is always the one that was read.
 view DecisionForm(atlas: Atlas, report: Listed) {
-  var draft = Draft<Closure?>.blank().preset((edit new) => new.set(report.closure))
-  var reply = ""
+  var draft = Draft<Review>.blank().preset((edit new) => new.closure.set(report.closure))
+
+  fn accept(review: Review) {
+    await Server.reports.accept(report.id, review.reply, review.closure)
+  }
 
   fn finish(message: Str) {
     toasts.show(message, kind: :success)
@@ -40,15 +47,26 @@ view DecisionForm(atlas: Atlas, report: Listed) {
   <div class="beside">
     // Enter in a field submits a form, and a decision is final. So only the buttons decide.
     <form edits={edit @draft} key={report.id} on.submit={}>
+      <drafts.Autosave name="review"/>
       <p class="muted">"If you accept it, everyone will see what's below, so correct it first."</p>
-      <ClosureFields atlas={atlas} closure={edit @draft} report={report}/>
-      <Effects atlas={atlas} closure={@draft}/>
-      <Field label="Reply to {report.reporter}, if you like" maxlength="500" value={edit @reply}/>
+      <ClosureFields atlas={atlas} closure={edit @draft.closure} report={report}/>
+      <Effects
+        atlas={atlas}
+        segment={@draft.closure.segment.value()}
+        first_day={@draft.closure.first_day.value()}
+        last_day={@draft.closure.last_day.value()}
+      />
+      <Field
+        label="Reply to {report.reporter}, if you like"
+        maxlength="500"
+        value={edit @draft.reply}
+      />
       <footer>
         <button
           type="button"
           on.click={
-            await Server.reports.decline(report.id, @reply)
+            await Server.reports.decline(report.id, @draft.reply.text())
+            form.reset()
             finish("The report was declined, and no guide has changed.")
           }
         >
@@ -58,7 +76,8 @@ view DecisionForm(atlas: Atlas, report: Listed) {
           type="button"
           class="primary"
           on.click={
-            await Server.reports.accept(report.id, @reply, form)
+            await accept(form)
+            form.reset()
             finish("The guides now allow for this closure.")
           }
         >
@@ -67,7 +86,7 @@ view DecisionForm(atlas: Atlas, report: Listed) {
       </footer>
     </form>
     <div class="drawings">
-      <SegmentPicker atlas={atlas} segment={edit @draft.segment} report={report}/>
+      <SegmentPicker atlas={atlas} segment={edit @draft.closure.segment} report={report}/>
     </div>
   </div>
 }

@@ -1,5 +1,6 @@
 // Where an editor splits a segment at a new junction.
 import calls { Seen }
+import drafts
 import editing { Draft }
 import router
 import ../../share/atlas { Atlas }
@@ -64,6 +65,7 @@ view SplitForm(atlas: Atlas, id: Text, opened: Opened) {
       router.push("/network")
     }
   >
+    <drafts.Autosave name="split"/>
     <p class="muted">
       "It's {meters(@whole.distance)} long, with {meters(@whole.climb)} of climb and {meters(@whole.descent)} of descent. Its routes will take both parts, and its closures will shut both."
     </p>
@@ -105,7 +107,15 @@ view SplitForm(atlas: Atlas, id: Text, opened: Opened) {
     }
     <PartFields which="Second" from={@middle} to={opened.to.name} part={edit @draft.second}/>
     <footer>
-      <button type="button" on.click={router.push("/network")}>"Cancel"</button>
+      <button
+        type="button"
+        on.click={
+          form.reset()
+          router.push("/network")
+        }
+      >
+        "Cancel"
+      </button>
       <button class="primary">"Save split"</button>
     </footer>
   </form>
