@@ -1,7 +1,8 @@
-import test_tabs { css }
+import test_tabs { BrowserTab, css }
 import server/scenarios { anonymous, becomes_true, wait }
 import ./account { joined }
 import ./effects { forecast_in }
+import ./guides { guide_to, walked }
 import ./main { play, play_in_zone }
 import ./network
 import ./sample { editor_of_sample, march }
@@ -173,5 +174,40 @@ test "an open guide follows a closure as it's put off, and then lifted" with tes
     tab.click("Lift the closure of Mill Bridge")
     tab.click("Lift it")
     expect becomes_true(15s, () => walker.is_visible("Mar 2: Open"))
+  })
+}
+
+// ## The question before a closure is lifted
+
+const promise = "The guides will stop avoiding it."
+
+// Presses "Lift" on the closure that has this reason, and returns what the question says of it.
+fn ask_to_lift(tab: BrowserTab, reason: Str) -> List<Text> {
+  wait(1s)  // A click is dropped if a change has only just moved its button.
+  tab.click(test_tabs.in_row(reason, css("button")))
+  tab.texts(css("dialog[open] p"))
+}
+
+test "lifting one of a segment's two closures says that it's still closed" with test_tabs {
+  play(() => {
+    editor = editor_of_sample()
+    editor.send(Server.closures.add(Closure {
+      segment: "mill-bridge",
+      first_day: march(1),
+      last_day: march(10),
+      reason: "Repairs",
+    }))
+
+    tab = editor.open_tab("/closures")
+    expect ask_to_lift(tab, "The footbridge was washed out in the storm.")
+      == ["Mill Bridge is still closed from Mar 1, 2027 through Mar 10, 2027."]
+    tab.click("Lift it")
+    for day in [1, 10] {
+      expect guide_to("riverside", day: day).standing is :detoured
+        and walked("riverside", day: day).totals.distance == 6_750
+    }
+
+    expect guide_to("riverside", day: 11).standing is :open
+    expect ask_to_lift(tab, "Repairs") == [promise]
   })
 }
