@@ -1,3 +1,4 @@
+import random
 import test_tabs { BrowserTab, css }
 import server/scenarios { anonymous, becomes_true, wait }
 import ./account { joined }
@@ -209,5 +210,58 @@ test "lifting one of a segment's two closures says that it's still closed" with 
 
     expect guide_to("riverside", day: 11).standing is :open
     expect ask_to_lift(tab, "Repairs") == [promise]
+  })
+}
+
+// The days of each closure that a guide goes by on this segment, from the 3rd on.
+fn days_still_closed(segment: Str) -> List<Text> {
+  var days = Map<Text, Text>()
+  for day in 3..=9 {
+    for notice in guide_to("riverside", day: day).closures {
+      if notice.closure.segment != segment { continue }
+      Closure { first_day, last_day, .. } = notice.closure
+      first = "Mar {first_day.day}, 2027"
+      days[notice.id] = match last_day {
+        none => "from {first} until further notice"
+        some(last) if last == first_day => "on {first}"
+        some(last) => "from {first} through Mar {last.day}, 2027"
+      }
+    }
+  }
+
+  days.values()
+}
+
+test "what the question says of a segment is what the guides do once its closure is lifted"
+    with test_tabs {
+  set_time_limit(2m)
+  var rng = random.new(each(1, 2, 3))
+  play(() => {
+    editor = editor_of_sample()
+    var drawn = List<Closure>()
+    for i in 0..8 {
+      first = 1 + rng.below(5)
+      last_day = if rng.below(4) == 0 { none } else { some(march(first + rng.below(3))) }
+      segment: SegmentId = if rng.below(3) == 0 { "mill-lane" } else { "weir-path" }
+      drawn.push(Closure { segment, first_day: march(first), last_day, reason: "Reason {i}" })
+    }
+
+    // One is over by the 3rd, and two have the same days.
+    drawn.push(Closure { ..drawn[0], first_day: march(1), last_day: march(2), reason: "Over" })
+    drawn.push(Closure { ..drawn[1], reason: "Again" })
+    for closure in drawn { editor.send(Server.closures.add(closure)) }
+    wait(48h)
+
+    tab = editor.open_tab("/closures")
+    rng.shuffle(edit drawn)
+    for closure in drawn {
+      if closure.is_over_by(march(3)) { continue }
+      [told] = ask_to_lift(tab, closure.reason) else panic("the question has one paragraph")
+      tab.click("Lift it")
+      left = days_still_closed(closure.segment)
+      expect told.contains(promise) == left.is_empty()
+      expect left.all(days => told.contains(days))
+      expect told.split_text("2027").list().size == left.join(" ").split_text("2027").list().size
+    }
   })
 }
