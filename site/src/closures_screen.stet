@@ -4,7 +4,7 @@ import icons { Icon }
 import locale
 import widgets/dialog
 import ../../src/account
-import ../../src/closures { Notice }
+import ../../src/closures { Notice, Noticeboard }
 import ../../src/network
 import ./layout { Shell }
 import ./trail_map { Marks, TrailMap }
@@ -33,10 +33,10 @@ view ClosuresScreen() at "/closures" in Shell {
       <div class="stack">
         <h2>"Closed today"</h2>
         if @current.is_empty() { <p class="empty">"Every path is open today."</p> }
-        <Notices id="current" notices={@current} may_edit={@viewer.is_editor}/>
+        <Notices id="current" notices={@current} board={@board} may_edit={@viewer.is_editor}/>
         if not @coming.is_empty() {
           <h2>"Coming up"</h2>
-          <Notices id="coming" notices={@coming} may_edit={@viewer.is_editor}/>
+          <Notices id="coming" notices={@coming} board={@board} may_edit={@viewer.is_editor}/>
         }
       </div>
       if not @atlas.junctions.is_empty() {
@@ -51,13 +51,15 @@ view ClosuresScreen() at "/closures" in Shell {
   </main>
 }
 
-view Notices(notices: List<Notice>, may_edit: Bool, ...ul) {
+view Notices(notices: List<Notice>, board: Noticeboard, may_edit: Bool, ...ul) {
   <ul class="cards" ...>
-    for notice in notices { <NoticeCard notice={notice} may_edit={may_edit}/> }
+    for notice in notices {
+      <NoticeCard notice={notice} board={board} may_edit={may_edit}/>
+    }
   </ul>
 }
 
-view NoticeCard(notice: Notice, may_edit: Bool) {
+view NoticeCard(notice: Notice, board: Noticeboard, may_edit: Bool) {
   live name = notice.segment_name
   live decision = calls.deciding_on(notice.closure)
 
@@ -78,7 +80,7 @@ view NoticeCard(notice: Notice, may_edit: Bool) {
           on.click={
             if await dialog.confirm(
               "Lift the closure of {@name}?",
-              detail: "The guides will stop avoiding it.",
+              detail: once_lifted(notice, board),
               accept: "Lift it",
             ) {
               await Server.closures.lift(notice.id, @decision.seen)
@@ -95,4 +97,12 @@ view NoticeCard(notice: Notice, may_edit: Bool) {
       <small class="muted">"Part of {locale.list(notice.routes)}"</small>
     }
   </li>
+}
+
+// The board has every closure that isn't over.
+fn once_lifted(lifted: Notice, board: Noticeboard) -> Text {
+  others =
+    board.notices.filter(it => it.closure.segment == lifted.closure.segment and it.id != lifted.id)
+  if others.is_empty() { return "The guides will stop avoiding it." }
+  "{lifted.segment_name} is still closed {locale.list(others.map(it => wording.days(it.closure)))}."
 }
