@@ -171,3 +171,26 @@ test "however a report is accepted, its card says what the list of closures then
     }
   })
 }
+
+// ## "Recently decided"
+
+fn numbered(number: Int) -> Closure { Closure { ..bog(), reason: "Report {number}" } }
+
+test "a report that waited through 50 later ones is at the top once it's decided" with test_tabs {
+  set_time_limit(2m)
+  play(() => {
+    (editor, ann) = (editor_of_sample(), joined("ann"))
+    first = sent_by(ann, closure: numbered(1))
+    for number in 2..=51 {
+      editor.send(Server.reports.decline(sent_by(ann, closure: numbered(number)), ""))
+    }
+
+    editor.send(Server.reports.decline(first, "Sorry"))
+    for reader in [ann, editor] {
+      tab = reader.open_tab("/reports")
+      expect tab.texts(css("#decided .days + p"))
+        == ["Report 1"] + List.filled_by(49, i => "Report {51 - i}")
+      expect tab.texts(css("#decided li:first-child .reply")) == ["The editor replied: Sorry"]
+    }
+  })
+}
