@@ -1,5 +1,6 @@
 // What a reporter and the editors are told of a report once it's decided.
 import calls { Edit, Seen }
+import random
 import test_tabs { BrowserTab, css }
 import server/backend { fake_user }
 import server/private_rows { Private }
@@ -192,5 +193,44 @@ test "a report that waited through 50 later ones is at the top once it's decided
         == ["Report 1"] + List.filled_by(49, i => "Report {51 - i}")
       expect tab.texts(css("#decided li:first-child .reply")) == ["The editor replied: Sorry"]
     }
+  })
+}
+
+test "each reader's list has the last 50 decisions that they may see, in whatever order those came" {
+  set_time_limit(2m)
+  var rng = random.new(each(1, 2))
+  play(() => {
+    (editor, members) = (editor_of_sample(), [joined("ann"), joined("bo")])
+
+    // Each has the member who sent it. Ann sends most, so she gets past 50 and Bo doesn't.
+    var waiting = List<(Int, Text)>(), decided = List<(Int, Text)>()
+    while decided.size < 90 {
+      if waiting.size < 15 {
+        member = if rng.below(4) == 0 { 1 } else { 0 }
+        waiting.push((member, sent_by(members[member])))
+        continue
+      }
+
+      (member, id) = waiting.remove(rng.below(waiting.size))
+      if rng.below(2) == 0 {
+        editor.send(Server.reports.accept(id, "", bog()))
+      } else {
+        editor.send(Server.reports.decline(id, ""))
+      }
+
+      decided.insert(0, (member, id))
+      if decided.size == 45 {
+        kill()
+        start([])
+      }
+
+      own = decided.filter(it => it.0 == member)
+      for (reader, visible) in [(editor, decided), (members[member], own)] {
+        expect reader.send(Server.reports.inbox()).decided.map(it => Text(it.id))
+          == visible[..min(visible.size, 50)].map(it => Text(it.1))
+      }
+    }
+
+    expect decided.count(it => it.0 == 0) > 50
   })
 }
