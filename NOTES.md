@@ -202,4 +202,7 @@ Everything else:
   were kept is just "Accepted".
 - That record never changes, so it has the names that its segments had when it was accepted.
 - Only the Accept and Decline buttons decide a report. Enter in a field does nothing.
-- A member may have 20 reports waiting. The list of reports shows the newest 50 that were decided.
+- A member may have 20 reports waiting.
+- "Recently decided" has the 50 reports that were decided last, of those that the reader may see, with
+  the latest decision first. Any that were decided before their order was kept come after the rest, with
+  the newest report first.

@@ -234,3 +234,12 @@ test "each reader's list has the last 50 decisions that they may see, in whateve
     expect decided.count(it => it.0 == 0) > 50
   })
 }
+
+test "an early release's decisions come after the rest, with the newest report first" {
+  var db = with_early_decisions(["a", "b", "c", "d", "e"])
+  for (id, number) in [("d", 4), ("b", 5)] {
+    db.decisions.put(id, Decision { is_accepted: false, reply: "", number })
+  }
+
+  expect inbox_of_ann(db).decided.map(it => Text(it.id)) == ["b", "d", "e", "c", "a"]
+}

@@ -39,7 +39,7 @@ pub data Listed {
   may_withdraw: Bool,
 }
 
-// The waiting ones are oldest first, and the rest newest first.
+// The waiting ones are oldest first, and the rest have the latest decision first.
 pub data Inbox { waiting: List<Listed>, decided: List<Listed> }
 
 const most_decided_shown = 50
@@ -72,11 +72,14 @@ export query one(user: User, id: Text) -> Listed {
 pub fn inbox_for(user: User, db: State, accounts: Members) -> Inbox {
   ids = access.report_ids(db, user)
   waiting = ids.filter(id => not db.decisions.has(id))
-  decided = ids.reversed().filter(id => db.decisions.has(id))
-  newest = decided[..min(decided.size, most_decided_shown)]
+
+  // The sort is stable, so decisions that have no number stay with the newest report first.
+  numbered = ids.reversed().filter_map(id => db.decisions.get(id).map(it => (Text(id), it.number)))
+  decided = numbered.sorted_by(((_, number)) => -number)
+  latest = decided[..min(decided.size, most_decided_shown)]
   Inbox {
     waiting: waiting.map(id => listed(user, db, accounts, id)),
-    decided: newest.map(id => listed(user, db, accounts, id)),
+    decided: latest.map(((id, _)) => listed(user, db, accounts, id)),
   }
 }
 
@@ -176,12 +179,14 @@ export mutation accept(
   closures.begin(edit db, edit tx, closure)
   shut = db.segments.get_all(db.standing_for(closure.segment))
   acceptance = Acceptance { closure, segment_names: shut.map(row => Text(row.1.name)) }
-  db.decisions.insert(id, Decision { is_accepted: true, reply, acceptance })
+  number = db.next_decision_number()
+  db.decisions.insert(id, Decision { is_accepted: true, reply, acceptance, number })
 }
 
 export mutation decline(_: Staff, edit db: State, id: Text, reply: Reply) {
   check_is_waiting(db, id)
-  db.decisions.insert(id, Decision { is_accepted: false, reply })
+  number = db.next_decision_number()
+  db.decisions.insert(id, Decision { is_accepted: false, reply, number })
 }
 
 fn check_is_waiting(db: State, id: Str) {

@@ -26,6 +26,9 @@ pub data Decision {
   is_accepted: Bool,
   reply: Reply,
   acceptance: Acceptance? = none,  // A report that an early release accepted has none.
+
+  // Later decisions have higher ones, whatever the clock does. An early release's all have 0.
+  number: Int = 0,
 }
 
 // A segment that has been split. `parts` are what it became, through any later splits too.
@@ -114,6 +117,9 @@ pub fn State.standing_for(self, id: Str) -> List<Text> {
   (@former_segments.get(id)?.parts else []).filter(part => @segments.has(part))
 }
 
+// No decision is ever removed.
+pub fn State.next_decision_number(self) -> Int { @decisions.size() + 1 }
+
 pub const database = saved_state.Database<State>.new()
 
 // Users sign in with an email address that they've shown is theirs. Their session is in a cookie.
@@ -183,6 +189,13 @@ pub State is saved_state.Stored {
 
     kept_record = tx.keeps_rule("a decision records what was accepted", is_recorded)
     proved require kept_record
+
+    is_in_order = decisions.all_changes(before.decisions, (_, _, now) => {
+      now?.number == before.next_decision_number()
+    })
+
+    kept_order = tx.keeps_rule("decisions are numbered as they're made", is_in_order)
+    proved require kept_order
 
     none_is_declined =
       decisions.all_changes(before.decisions, (_, _, now) => now?.is_accepted == true)

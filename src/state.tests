@@ -20,8 +20,10 @@ const stroll = Route { name: "Stroll", start: "ford", chain: ["lane"] }
 const flood = Closure { segment: "lane", first_day: time.date(Moment.epoch()), reason: "Flood" }
 
 const acceptance = Acceptance { closure: flood, segment_names: ["Lane"] }
-const approval = Decision { is_accepted: true, reply: "", acceptance }
-const refusal = Decision { is_accepted: false, reply: "" }
+
+// Either could be the next decision in `sample_state`.
+const approval = Decision { is_accepted: true, reply: "", acceptance, number: 2 }
+const refusal = Decision { is_accepted: false, reply: "", number: 2 }
 
 fn report_by(user_id: Str, closure: Closure = flood) -> Private<Report> {
   Private(user_id, Report { closure, sent_at: Moment.epoch() })
@@ -34,7 +36,7 @@ fn sample_state() -> State {
   sample.segments.insert("lane", lane)
   sample.routes.insert("stroll", stroll)
   for id in ["waiting", "declined"] { sample.reports.insert(id, report_by("ann")) }
-  sample.decisions.insert("declined", refusal)
+  sample.decisions.insert("declined", Decision { ..refusal, number: 1 })
   sample
 }
 
@@ -139,6 +141,11 @@ test "a report is decided once, by an editor" {
 
 test "a decision records what was accepted" {
   wrong = each(Decision { ..approval, acceptance: none }, Decision { ..refusal, acceptance })
+  expect not is_allowed("ed", db => db.decisions.put("waiting", wrong))
+}
+
+test "decisions are numbered as they're made" {
+  wrong = Decision { ..refusal, number: each(0, 1, 3) }
   expect not is_allowed("ed", db => db.decisions.put("waiting", wrong))
 }
 
