@@ -47,6 +47,8 @@ pub fn report(db: State, user: User, id: Str) -> (Text, Report) {
       and (stored.owner == user.id or user.role >= Role.editor.rank())
   }
 
+  claim if fails refusal { refusal == no_such_report() }
+
   stored = db.reports.get(id) else fail no_such_report()
   reader = private_rows.read_as(if is_editor(user) { stored.owner } else { user.id })
   (stored.owner, stored.read(reader) else fail no_such_report())

@@ -103,6 +103,20 @@ pub fn addresses_stay_hidden(
   if user.role >= Role.editor.rank() { return proof_only(true) }
   one = outcome(() => reports.listed(user, db, accounts, asked_id))
   other = outcome(() => reports.listed(user, db, other_accounts, asked_id))
+
+  // The list is made of single reports, and each of those is the same.
+  prove every id: Text {
+    if reports.listed(user, db, accounts, id) returns it {
+      reports.listed(user, db, other_accounts, id) returns same and identical(it, same)
+    }
+  }
+
+  prove every id: Text {
+    if reports.listed(user, db, other_accounts, id) returns _ {
+      reports.listed(user, db, accounts, id) returns _
+    }
+  }
+
   all = outcome(() => reports.inbox_for(user, db, accounts))
   all_other = outcome(() => reports.inbox_for(user, db, other_accounts))
   proof_only(identical(one, other) and identical(all, all_other))

@@ -70,20 +70,28 @@ export query one(user: User, id: Text) -> Listed {
 }
 
 pub fn inbox_for(user: User, db: State, accounts: Members) -> Inbox {
+  // So a refusal gives nothing away, which privacy.stet's proofs rely on.
+  claim if fails refusal { refusal == access.no_such_report() }
+
   ids = access.report_ids(db, user)
   waiting = ids.filter(id => not db.decisions.has(id))
-
-  // The sort is stable, so decisions that have no number stay with the newest report first.
-  numbered = ids.reversed().filter_map(id => db.decisions.get(id).map(it => (Text(id), it.number)))
-  decided = numbered.sorted_by(((_, number)) => -number)
-  latest = decided[..min(decided.size, most_decided_shown)]
   Inbox {
     waiting: waiting.map(id => listed(user, db, accounts, id)),
-    decided: latest.map(((id, _)) => listed(user, db, accounts, id)),
+    decided: decided_last(db, ids).map(id => listed(user, db, accounts, id)),
   }
 }
 
+// `ids` are oldest first. The sort is stable, so decisions that have no number stay with the newest
+// report first.
+fn decided_last(db: State, ids: [Text]) -> List<Text> {
+  numbered = ids.reversed().filter_map(id => db.decisions.get(id).map(it => (Text(id), it.number)))
+  decided = numbered.sorted_by(((_, number)) => -number)
+  decided[..min(decided.size, most_decided_shown)].map(((id, _)) => Text(id))
+}
+
 pub fn listed(user: User, db: State, accounts: Members, id: Text) -> Listed {
+  claim if fails refusal { refusal == access.no_such_report() }
+
   // A reader takes the correction, or else the report, for what was accepted.
   claim if succeeds and db.decisions.row(id)?.acceptance is some(it) {
     spec told = result.correction?.closure else result.closure
