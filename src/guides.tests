@@ -2,7 +2,7 @@
 import calls { Edit, Seen }
 import test_tabs { css }
 import server/scenarios { TestClient, anonymous, becomes_true, kill, start, wait }
-import ../share/closure { Closure }
+import ../share/closure { Closure, Reason }
 import ../share/route { Summary }
 import ../share/route_entry { RouteEntry }
 import ../share/trail { Junction, Name, Segment }
@@ -11,7 +11,7 @@ import ./club_routes
 import ./junctions
 import ./main { play }
 import ./marks { mark }
-import ./reports { landslip }
+import ./reports { landslip, sent_by }
 import ./sample { editor_of_sample, march }
 import ./segments
 
@@ -345,6 +345,8 @@ test "no screen is wider than a phone, however long the names are" with test_tab
     editor = editor_of_sample()
     lengthen_names(editor)
     joined("a".repeat(64)).send(Server.reports.send(landslip()))
+    corrected = Closure { ..landslip(), segment: "tarn-steps", reason: Reason("x".repeat(500)) }
+    editor.send(Server.reports.accept(sent_by(joined("bo")), "", corrected))
     report_id = editor.send(Server.reports.inbox()).waiting[0].id
     tab = editor.open_tab("/")
     tab.resize(360, 740)
@@ -369,6 +371,12 @@ test "no screen is wider than a phone, however long the names are" with test_tab
     })
 
     expect too_wide == [] and tab.count(css(".effects .span")) > 0
+
+    tab.visit("/routes/riverside")
+    tab.set_network(:offline)
+    tab.click(css(".segmented button:last-child"))
+    wait(1s)
+    expect tab.count(css(".not-arrived")) == 1 and not tab.overflows_horizontally(css("html"))
   })
 }
 

@@ -7,7 +7,8 @@ columns. A circuit goes round its edge, and two routes are of the greatest lengt
 snakes across it, and one there and back. The circuit's first segment is closed too, so that it has
 to borrow its last.
 
-Then it gives each route five sights, and reads them all again. Last, it splits the closed segments.
+Then it gives each route five sights, and reads them all again. It splits the closed segments.
+Last, it decides 2,000 reports of the greatest length.
 """
 import datetime, json, os, random, subprocess, time, urllib.error, urllib.request
 
@@ -193,6 +194,23 @@ def check_splits(closed):
     assert figures_on(None) == before
 
 
+def check_decisions():
+    """Each 20 are decided in the opposite order to that in which they were sent."""
+    sent = dict(segment=next(iter(call("network/atlas")["segments"])), first_day="9999-12-30", reason="x" * 500)
+    decided = []
+    for batch in range(100):
+        for _ in range(20):
+            call("reports/send", closure=sent)
+        for report in reversed(call("reports/inbox")["waiting"]):
+            if batch % 2:
+                call("reports/accept", id=report["id"], reply="y" * 500, closure=dict(sent, reason="z" * 500))
+            else:
+                call("reports/decline", id=report["id"], reply="y" * 500)
+            decided.append((report["id"], bool(batch % 2)))
+    listed = timed("the list of reports", "reports/inbox")["decided"]
+    assert [(report["id"], bool(report.get("correction"))) for report in listed] == decided[:-51:-1]
+
+
 settings = dict(os.environ, ADMIN_EMAIL="admin@example.com", ADMIN_PASSWORD="a-long-password")
 server = subprocess.Popen([os.environ["PROGRAM"]], env=settings, stderr=subprocess.DEVNULL)
 try:
@@ -203,6 +221,7 @@ try:
     check_sights(closed, mark_sights())
     check_forecast("the forecast, with sights")
     check_splits(closed)
+    check_decisions()
 finally:
     server.terminate()
     server.wait()
