@@ -191,7 +191,7 @@ pub State is saved_state.Stored {
     proved require kept_record
 
     is_in_order = decisions.all_changes(before.decisions, (_, _, now) => {
-      now?.number == before.next_decision_number()
+      now?.number == before.decisions.size() + 1
     })
 
     kept_order = tx.keeps_rule("decisions are numbered as they're made", is_in_order)
