@@ -1,6 +1,6 @@
 # Trail Guides
 
-A hiking club's route guides, built from shared trail segments. Walkers pick a route, a direction and a day, and get directions, totals, a map and a height chart, with the shortest suitable detour round any closure. A detour still takes in the sights that editors mark on a route, and a walker who is short of daylight can switch to the shorter way that leaves them out. Members report closures. Editors keep the network, and can split a segment on one form where a new path meets it. They see who sent a report, and what it would do to each route on every day from today on, before they accept it. NOTES.md has the rules.
+A hiking club's route guides, built from shared trail segments. Walkers pick a route, a direction and a day, and get directions, totals, a map and a height chart, with the shortest suitable detour round any closure. A detour still takes in the sights that editors mark on a route, and a walker who is short of daylight can switch to the shorter way that leaves them out. If the walk that they chose hasn't arrived, as with no signal, the guide says which one it's still showing. Members report closures, and see what an editor corrected in accepting one. Editors keep the network, and can split a segment on one form where a new path meets it. They see who sent a report, and what it would do to each route on every day from today on, before they accept it. NOTES.md has the rules.
 
     ADMIN_EMAIL=you@example.com ADMIN_PASSWORD=a-long-password stet run --watch
 
@@ -14,6 +14,7 @@ Anyone can read the guides, and anyone can join with a code that's mailed to the
 Of a guide, whether or not it's the shorter way:
 
 - It's only refused if there's no such route, and it has the route's own name and grade.
+- It says which day and direction it's for, and if it offers a shorter way, whether that was chosen. The page's warning that a walk hasn't arrived goes by those, and is only tested.
 - Its steps are one unbroken walk from the route's start to its finish, or the other way if it's reversed.
 - No step is on a segment that's closed that day. Each is either part of the route, or a detour that's no harder than the route's grade.
 - Each step has the name, figures and directions that were entered for the way that it's walked. The totals, and each distance so far, are the sums of the steps.
@@ -62,12 +63,14 @@ Of a split that's saved:
 Of every change that the server can make:
 
 - Only an editor can change a junction, a segment, a route, its sights or a closure, or split a segment, and sending, withdrawing or declining a report changes none of them.
-- A report is never reworded, and is only sent or withdrawn by its reporter. It's decided once, by an editor.
+- A report is never reworded, and is only sent or withdrawn by its reporter. It's decided once, by an editor, and the decision is never changed.
+- Each new decision is numbered after those before it. That "Recently decided" goes by those numbers is only tested.
 
 Of reports:
 
 - No guide, and nothing in the list of routes, depends on a report or on a decision.
 - Accepting one adds just the closures that the editor would get by entering the same details themselves. It's only tested that those have the segment and days that were entered, and cover each part of a segment that has since been split.
+- Accepting one records the closure that the editor entered. If that has another segment, other days or other words than the report, it's sent beside the report as a correction. If the two are the same, there's no correction. That comparing the words ignores nothing but spacing, and that the record has the right names for its segments, are only tested.
 - A saved report is only opened for its reporter or an editor. A member who asks for a report by its id gets the same reply whatever other people have reported, or been told.
 - A report or a list of reports that's sent to a member takes nothing from the accounts, where email addresses are kept.
 
@@ -80,12 +83,13 @@ So it's this check, and not a proof, that keeps a route's own segments within it
 - **The rules for detours, as NOTES.md words them.** A slow planner that shares no code with the real one tries every set of detours on drawn lines, circuits, loops and routes that turn back, with up to three closures, and with and without sights. Other drawn tests check that a walker passes no stop twice on a line, or on a circuit that needn't borrow, and gets to a summit or the far end of a route there and back if that can be reached. They also check that a route between two places is only closed if nothing joins them, and a circuit only if none of its stops has another way in.
 - **The rest of a guide,** on drawn networks: the ends in its heading, its notes on each detour, the junctions that it says are missed, the junctions on its height chart, and the other reasons for calling it "Cut short". So are the outlook's 14 days, and that once a closure is added or edited, the list has on each day what the forecast said, or else what it had before.
 - Which marks are saved, and that one goes once its route no longer passes it. Where the directions say to turn back, and which stops are picked out as sights.
-- That nobody else can tell from any other reply, such as their own list of reports, that a report was sent, when it was, which address it came from, or what the editor answered. That an editor sees the right address.
+- That nobody else can tell from any other reply, such as their own list of reports, that a report was sent, when it was, which address it came from, whether it was corrected, or what the editor answered. That an editor sees the right address.
 - Who may give out roles, and invite or disable people. The proofs that say "only an editor" rely on that.
 - The closures that a guide lists, walking times, unique names, the limit on waiting reports, and everything on the page. These have examples.
 - That a report on a segment that has been split keeps its name and lists its parts. On drawn networks, that a split neither opens nor closes a route, and leaves the label and distance of a line or a circuit with no sights.
+- On drawn presses, with the signal coming and going, that the walk or the list on the screen is the chosen one or says which it is. That each form with a map, but for a junction's dialog, keeps whatever is entered through a reload or Back. On drawn closures, that the question before a lift agrees with the guides after it.
 - People acting at once, screens that are out of date, lost replies and crashes. That a split is saved whole or not at all rests on its being one change to the store, and is tested with crashes.
-- Size. test/large_network.py runs 760 segments, 43 routes and 31 closures through the built server. On the machine where it was last measured, the list took 0.05 s, the slowest guide 0.25 s and a forecast 1.1 s, on up to four threads. With five sights on each route, picked so that it has to be planned twice, they took 0.08 s, 0.6 s and 2.2 s. With 100 more blocked routes of 200 segments and no sights, a forecast once took 27 s, and a request is given up after 30. A split took 2 ms, and once 0.2 s on a segment with 1,000 closures and 1,000 routes that each take it 100 times.
+- Size. test/large_network.py runs 760 segments, 43 routes and 31 closures through the built server. On the machine where it was last measured, the list took 0.05 s, the slowest guide 0.25 s and a forecast 1.1 s, on up to four threads. With five sights on each route, picked so that it has to be planned twice, they took 0.08 s, 0.6 s and 2.2 s. With 100 more blocked routes of 200 segments and no sights, a forecast once took 27 s, and a request is given up after 30. A split took 2 ms, and once 0.2 s on a segment with 1,000 closures and 1,000 routes that each take it 100 times. The list of reports took 4 ms with 10,000 decided.
 
 Run the tests with `stet test --scripts`.
 
