@@ -24,6 +24,8 @@ fn pick_spot(tab: BrowserTab) {
   tab.pointer_up()
 }
 
+fn offers_a_draft(tab: BrowserTab) -> Bool { tab.screen().contains("You typed this earlier") }
+
 fn values_of(tab: BrowserTab, fields: [Str]) -> List<Text> { fields.map(field => tab.value(field)) }
 
 test "a split keeps its fields and its spot through a reload and Back, and is saved there"
@@ -64,7 +66,7 @@ test "a new report or closure keeps its words and its segment, and the next star
     tab.click(if is_report { "Send report" } else { "Save closure" })
     expect tab.is_visible("Peat Track") and tab.is_visible("Bog")
     tab.click(if is_report { "Report a closure" } else { "Close a segment" })
-    expect values_of(tab, ["Segment", "What's wrong"]) == ["", ""]
+    expect values_of(tab, ["Segment", "What's wrong"]) == ["", ""] and not offers_a_draft(tab)
   })
 }
 
@@ -108,10 +110,10 @@ test "a review is refused at the field that's wrong, and leaves no draft once it
     // Declining doesn't need a closure that could be saved.
     tab.type("Last day, if known", if is_accepted { "" } else { "2027-01-01" })
     tab.reload()
-    expect tab.count(css(".draft")) == 1
+    expect offers_a_draft(tab)
     tab.click(if is_accepted { "Accept" } else { "Decline" })
     tab.visit("/reports/{id}/review")
-    expect tab.is_visible("See the others") and tab.count(css(".draft")) == 0
+    expect tab.is_visible("See the others") and not offers_a_draft(tab)
   })
 }
 
@@ -250,6 +252,6 @@ test "whatever is typed or picked on a form with a map outlasts a reload and Bac
     if screen is :review { return }
     tab.click("Cancel")
     tab.visit(address)
-    expect contents(screen, tab) == fresh
+    expect contents(screen, tab) == fresh and not offers_a_draft(tab)
   })
 }
