@@ -6,63 +6,39 @@ There are none.
 ## Rules that must always hold
 Who may do what:
 
-- **Anyone** may read the routes, their guides, the map and the closures.
-- **A member** may also report a closure, read their own reports and the replies to them, and
-  withdraw one that's still waiting.
-- **An editor** may also change junctions, segments, routes and closures, read every report and its
-  reporter's email address, accept or decline it, and invite or disable members.
-- **An admin** may also give out roles.
+1. Anyone may read the routes, their guides, the map and the closures. Only an editor can change a
+   junction, a segment, a route, its sights or a closure, so a member's report changes no guide until
+   an editor accepts it.
+2. A member may send reports, and withdraw one that's still waiting, but never for another account.
+   Nobody can reword one that has been sent. It's decided once, by an editor.
+3. Only its reporter and the editors can read a report, or what became of it. Nobody but an editor is
+   sent another person's email address.
+4. An editor may do all that a member may, and invite or disable members. An admin may also give out
+   roles.
 
-Guides:
+Guides, including the shorter way:
 
-1. A route that's offered is one unbroken walk from its start to its finish.
-2. It never uses a segment that's closed on the chosen day.
-3. Its detours are never harder than the route's own grade, and nor is any other part of it.
-4. Its detours are the best ones that are allowed, as "Detours" and "Sights" below have it. So no
-   route is closed, or loses a summit or a loop, while those rules allow a way round that keeps it.
-   Closing another segment never opens a closed route.
-5. Reversing a route swaps its climb and descent exactly, with or without detours.
-
-Those five hold of the shorter way too, whose detours are the best for the route with no sights.
-
-Reports:
-
-6. A member's report changes no guide until an editor accepts it.
-7. Only its reporter and the editors can read a report, or what became of it.
-8. Nobody can send or withdraw a report for another account, or reword one that has been sent.
-9. A report is decided once, by an editor.
+5. A walk that's offered is unbroken from the route's start to its finish, and uses no segment that's
+   closed on the chosen day.
+6. No part of a route, or of a detour on it, is harder than the route's grade. A route is only saved
+   harder than the editor chose if one of its own segments needs that.
+7. Its detours are the best ones that are allowed, as "Detours", "Sights" and "The shorter way" below
+   have it. So no route is closed, or loses a summit or a loop, while those rules allow a way round
+   that keeps it.
+8. Closing another segment never opens a closed route, and marking a sight never closes one.
+9. Unless the walker chose the shorter way, a walk passes every sight within reach.
+10. Reversing a route swaps its climb and descent exactly, with or without detours.
+11. A walk that stays on the screen is the one that the walker chose, or the page says which it is.
 
 The network:
 
-10. Only an editor can change a junction, a segment, a route, its sights or a closure, or split a
-    segment.
-11. A saved route is always an unbroken chain of segments, none of them harder than its grade. So a
-    segment that a route uses can't be removed, and nor can a junction that a segment meets.
-12. A route is only saved harder than the editor chose if one of its own segments needs that.
+12. A saved route is an unbroken chain of segments, and its sights are junctions that it passes, other
+    than its start. So a segment that a route uses can't be removed, and nor can a junction that a
+    segment meets.
 13. Once a closure is saved, each route has, on every day from today on, the label, distance and
     missed sights that the forecast gave it, or else those that it had before.
-
-People:
-
-14. Nobody but an editor is sent another person's email address.
-
-Sights:
-
-15. Unless the walker chose the shorter way, an offered walk passes every sight within reach.
-16. Marking a sight never closes a route. A route with no sights has the walks and labels that
-    "Detours" alone gives it.
-17. A saved route's sights are junctions that it passes, other than its start.
-
-Splits:
-
-18. A split leaves each route with the start, finish, grade and sights that it had, and the same usual
-    distance, climb and descent.
-19. A split opens nothing and closes nothing: both parts are closed on just the days that the whole was.
-20. A split is saved whole or not at all.
-
-The page:
-
-21. A walk that stays on the screen is the one that the walker chose, or the page says which it is.
+14. A split is saved whole or not at all. Each route keeps its start, finish, grade and sights, and its
+    usual distance, climb and descent. Both parts are closed on just the days that the whole was.
 
 ## Other rules that a user would notice
 Detours:
@@ -118,15 +94,14 @@ The shorter way:
 
 A walk that hasn't arrived:
 
-- Until the walk for the chosen day, direction and way arrives, the old one stays, under a warning that
-  names both. The warning comes within a second, and can't be dismissed. The list does the same for its day.
+- Rule 11's warning names the day, direction and way of both walks. It comes within a second, and
+  can't be dismissed. The list has one for its day.
 - There's none for going back to the full walk on a day with no shorter way, since that's the same walk.
 
 An editor's forecast:
 
-- It compares the guides as they are with the guides as they'd be if the form were saved, on every
-  day from today on. For an edit, that takes in the days that the closure would no longer cover.
-- It lists, by name, each route whose walk would differ, even if its label and distance wouldn't.
+- It lists, by name, each route whose walk would differ if the form were saved, even if its label and
+  distance wouldn't. For an edit, that takes in the days that the closure would no longer cover.
 - Under each route are the days that would differ, as spans in order, each with the label and distance
   that the route would then have, and the sights that it would miss. Days that follow one another with
   the same three make one span. A "Closed" span names no missed sights.
@@ -148,50 +123,15 @@ Splitting a segment:
 - It's refused if the segment has been changed, split or removed since the form was opened, or if a
   route would have over 200 segments.
 - A route takes both parts each time that it took the segment, in the order that it comes to them. The
-  new junction isn't a sight until it's marked. It counts among the stops lost with a summit or a
-  loop, so on a route that crosses itself a split can change which detour is best.
+  new junction is a stop like any other, and isn't a sight until it's marked.
 - It doesn't ask which part a closure or a report is about. Each of the segment's closures, even one
   that's over, becomes one for each part. From then on they're edited and lifted separately.
 - A report on the segment keeps the old name, and lists the parts that there are now. Accepting it
   closes them all, as its forecast shows, unless the editor picks one. A new report or closure that
   arrives just after the split covers them all too.
-- A route that's still being built on someone's device isn't changed. Its form says that the rest
-  doesn't join up, as it does after a segment is removed.
 
-A form that hasn't been saved:
+Reports:
 
-- A split, a report, a closure or a review stays on the device, with what was picked on its map, until
-  it's saved, decided or canceled. Only the account that began it is shown it, even after a sign-out.
-- If the form would now start differently, as a new report does on another day, what was entered is
-  listed above it, and "Continue here" puts it back.
-- A junction's dialog isn't kept. A reload closes it, and a notice quotes what was typed.
-
-Everything else:
-
-- Anyone who joins with an email address that they've confirmed is a member. To have editors invite
-  everyone instead, change share/joining.stet.
-- The grades are easy, moderate, hard and severe. A segment has one grade for both directions.
-- A closure shuts a whole segment in both directions, from its first day to its last, including
-  both. With no last day, it lasts until an editor lifts it.
-- "Lift" lifts one closure. If the segment has others that aren't over when it's pressed, the question
-  gives the days of each, and otherwise says that the guides will stop avoiding it.
-- "Today" is the day in the server's time zone.
-- The map's zoom buttons cover no stop when a guide opens.
-- A route may pass a junction or a segment more than once, and has up to 200 segments.
-- A segment can't be moved or regraded if that would break a route, or make it harder than its
-  grade. The editor has to change the route first. Removing a segment removes its closures.
-- A route's form raises its grade for a harder segment, and puts it back if that's removed, even
-  after a reload. A grade that the editor picks below a segment's is refused when they save. A
-  raised grade is the editor's own once it's saved.
-- A route that's being built or edited stays on the editor's device until it's saved or canceled.
-  Changing its start only replaces its stops once the editor goes on from there.
-- No two junctions, segments or routes share a name, whatever its capitals.
-- Totals add up the climb and descent that were entered for each segment. The height chart goes by
-  the junctions' heights, with one top or dip between each two. A segment's form warns if the two
-  disagree by over 10 m, but still saves it.
-- Walking time is 4 km an hour, plus an hour for each 600 m of climb, rounded up to five minutes.
-- A closure that's already over can't be reported, accepted or added. A past day's guide can be read,
-  with a warning, and goes by the closures as they're recorded now.
 - Members may share a name, so an editor sees the reporter's email address beside it on every report,
   even one that's decided or is from a disabled account.
 - An editor may correct a report's segment, days and wording as they accept it. The closure is then
@@ -206,3 +146,36 @@ Everything else:
 - "Recently decided" has the 50 reports that were decided last, of those that the reader may see, with
   the latest decision first. Any that were decided before their order was kept come after the rest, with
   the newest report first.
+
+A form that hasn't been saved:
+
+- A route, a split, a report, a closure or a review stays on the device, with what was picked on its
+  map, until it's saved, decided or canceled. Only the account that began it is shown it.
+- If the form would now start differently, as a new report does on another day, what was entered is
+  listed above it, and "Continue here" puts it back.
+- Changing a route's start only replaces its stops once the editor goes on from there.
+
+Everything else:
+
+- Anyone who joins with an email address that they've confirmed is a member. To have editors invite
+  everyone instead, change share/joining.stet.
+- The grades are easy, moderate, hard and severe. A segment has one grade for both directions.
+- A closure shuts a whole segment in both directions, from its first day to its last, including
+  both. With no last day, it lasts until an editor lifts it.
+- "Lift" lifts one closure. If the segment has others that aren't over when it's pressed, the question
+  gives the days of each, and otherwise says that the guides will stop avoiding it.
+- "Today" is the day in the server's time zone.
+- The map's zoom buttons cover no stop when a guide opens.
+- A route may pass a junction or a segment more than once, and has up to 200 segments.
+- Moving or regrading a segment is refused if that would break rule 6 or 12, so the editor has to
+  change the route first. Removing a segment removes its closures.
+- A route's form raises its grade for a harder segment, and puts it back if that's removed, even
+  after a reload. A grade that the editor picks below a segment's is refused when they save. A
+  raised grade is the editor's own once it's saved.
+- No two junctions, segments or routes share a name, whatever its capitals.
+- Totals add up the climb and descent that were entered for each segment. The height chart goes by
+  the junctions' heights, with one top or dip between each two. A segment's form warns if the two
+  disagree by over 10 m, but still saves it.
+- Walking time is 4 km an hour, plus an hour for each 600 m of climb, rounded up to five minutes.
+- A closure that's already over can't be reported, accepted or added. A past day's guide can be read,
+  with a warning, and goes by the closures as they're recorded now.

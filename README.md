@@ -8,6 +8,14 @@ Open http://127.0.0.1:8081, sign in, and press "Load a sample dale" to look arou
 
 Anyone can read the guides, and anyone can join with a code that's mailed to them, which `stet run` prints. Admins make people editors on the People screen, and can demote or disable each other. Editors can invite members and disable them. There's no rate limit on reading the guides.
 
+## Limits
+- A split can change the detour on a route that crosses itself, because the new junction is one more stop to lose. It also cuts off a route that's still unsaved on someone's device, and the stops from that segment on have to be chosen again.
+- A split's form that comes back after a reload or Back goes by the segment as it is then, and doesn't point out that it has changed.
+- Names that differ only by the spaces inside them count as different.
+- Removing or regrading a segment has no forecast, and can close a route whose detour needed it.
+- A walk may take a long loop to keep one stop.
+- Drafts stay on the device through a sign-out. A junction's dialog isn't kept, so a reload closes it, and a notice quotes what was typed.
+
 ## What's proved
 `stet prove` shows these for every network, route and day. The proofs stop at the server's replies, so what the page shows, and what its forms send, are only tested. They take the word of Stet's store and sign-in, and say nothing about timing, or about a call that panics or doesn't end.
 
@@ -56,7 +64,7 @@ Of a route that an editor adds or edits:
 Of a split that's saved:
 
 - The segment was still as the form had it. It's replaced by two parts that meet at the new junction and have its difficulty. The first has the figures that were entered, and the two add up to the whole. No other segment changes.
-- Each route has the name, start, finish, grade and sights that it had, and with nothing closed, the same distance, climb and descent. Its detours aren't promised to stay the same, and on a route that crosses itself they can change.
+- Each route has the name, start, finish, grade and sights that it had, and with nothing closed, the same distance, climb and descent.
 - Both parts are closed on just the days that the whole was, and every other segment on just the days that it was.
 - It's only tested that a route takes the two parts where it took the whole and keeps its other stops, that the parts have the names and directions that were entered, and that a split which fits is accepted.
 
