@@ -4,10 +4,11 @@ import server/two_worlds
 import ../share/closure { Closure, Reason }
 import ./account { joined, signed_in }
 import ./guides
+import ./helpers/edits { editor_of_sample }
+import ./helpers/reporting { landslip }
 import ./main { play }
 import ./people { invited }
-import ./reports { landslip }
-import ./sample { editor_of_sample }
+import ./reports
 
 // This fails if a user can see or change what's another's, or use what's only for staff. It finds
 // each export by itself, apart from those that are listed here as meant for everyone.

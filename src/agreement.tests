@@ -12,13 +12,15 @@ import ../share/trail { Distance, Height, Junction, Name, Rise, Segment }
 import ../share/walk { Leg, Standing, totals }
 import ./calendar { days_after }
 import ./effects { Effect }
-import ./guides { Card, Guide, Listing }
+import ./guides { Guide, Listing }
+import ./helpers/dates { shut }
+import ./helpers/splitting { into }
 import ./network
 import ./planning/drawn {
-  Drawing, any_day, circuits, closure_of, drawings_of_every_shape, drawings_with_sights, lines,
+  Drawing, any_day, circuits, drawings_of_every_shape, drawings_with_sights, lines,
 }
 import ./roles { Role }
-import ./splits { into }
+import ./splits
 import ./state { State }
 
 // A junction's name is its letter. The closures begin and end on days around the outlook's.
@@ -215,7 +217,7 @@ test "closing a segment does what the editor was told, and nothing that they wer
   db = saved(drawing, seed)
   var rng = random.new(seed +% 1)
   for id, _ in drawing.ground.segments {
-    closure = with_drawn_days(closure_of(id), edit rng)
+    closure = with_drawn_days(shut(id), edit rng)
     var later = copy db
     later.closures.insert("1 new", closure)
     expect_as_told(effects.forecast(db, closure, none, any_day), db, later)
@@ -233,7 +235,7 @@ test "any edit of a closure does what the editor was told, and nothing that they
     expect effects.forecast(db, Closure { ..was, reason: "Reworded" }, edited, any_day) == []
     for id, _ in drawing.ground.segments {
       for _ in 0..3 {
-        closure = with_drawn_days(closure_of(id), edit rng)
+        closure = with_drawn_days(shut(id), edit rng)
         var later = copy db
         later.closures.put(edited, closure)
         expect_as_told(effects.forecast(db, closure, edited, any_day), db, later)

@@ -2,27 +2,24 @@ import random
 import test_tabs { BrowserTab, css }
 import server/scenarios { anonymous, becomes_true, wait }
 import ./account { joined }
-import ./effects { forecast_in }
-import ./guides { guide_to, walked }
+import ./helpers/dates { march }
+import ./helpers/edits { editor_of_sample }
+import ./helpers/reads { guide_to, names_in, noticeboard, walked }
+import ./helpers/tabs { forecast_in }
 import ./main { play, play_in_zone }
 import ./network
-import ./sample { editor_of_sample, march }
 import ./segments
 
 with scenarios
-
-fn listed() -> List<Text> {
-  anonymous().send(Server.closures.board()).notices.map(notice => Text(notice.segment_name))
-}
 
 test "a closure is listed until its last day has ended in the club's time zone" {
   // It's 21:00 there, so the 5th ends four days and three hours from now.
   play_in_zone("NZST-12", () => {
     _ = editor_of_sample()
     wait(98h)
-    expect listed() == ["Mill Bridge", "Beech Wood", "Eagle Edge"]
+    expect names_in(noticeboard()) == ["Mill Bridge", "Beech Wood", "Eagle Edge"]
     wait(1h)
-    expect listed() == ["Mill Bridge", "Eagle Edge"]
+    expect names_in(noticeboard()) == ["Mill Bridge", "Eagle Edge"]
   })
 }
 
@@ -82,7 +79,7 @@ test "removing a segment removes its closures" {
     gorge = editor.send(Server.network.atlas()).segments.get("mill-gorge")
       else panic("it's in the sample")
     editor.send(Server.segments.remove("mill-gorge", Seen.of(gorge)))
-    expect not listed().has("Mill Gorge")
+    expect not names_in(noticeboard()).has("Mill Gorge")
   })
 }
 

@@ -3,11 +3,12 @@ import test_tabs { BrowserTab, css }
 import server/scenarios { TestClient, wait }
 import ../share/trail { Grade, Junction, Segment }
 import ./account { joined, signed_in }
+import ./helpers/edits { editor_of_sample, unsaved_lane }
+import ./helpers/tabs { interrupt }
 import ./junctions
 import ./main { play }
-import ./sample { editor_of_sample }
-import ./segments { unsaved_lane }
 import ./network
+import ./segments
 
 with scenarios
 
@@ -151,12 +152,6 @@ test "a reload between taking a harder segment and removing it doesn't regrade t
     expect tab.texts(css(".totals dd"))[0] == "6.75 km"
     expect tab.texts(css(".stretch.detour strong")) == ["Weir Path", "Willow Bank"]
   })
-}
-
-pub fn interrupt(tab: BrowserTab, is_reload: Bool) {
-  if is_reload { return tab.reload() }
-  tab.click("Network")
-  tab.back()
 }
 
 test "however a route is built, its grade only leaves the editor's for a segment that's in it"

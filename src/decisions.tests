@@ -5,30 +5,21 @@ import test_tabs { BrowserTab, css }
 import server/backend { fake_user }
 import server/private_rows { Private }
 import server/saved_state
-import server/scenarios { TestClient, anonymous, kill, start }
+import server/scenarios { anonymous, kill, start }
 import ../share/closure { Closure, Reason, SegmentId }
 import ./account { joined }
-import ./closures { Notice }
+import ./closures
+import ./helpers/dates { march }
+import ./helpers/edits { editor_of_sample, lift }
+import ./helpers/reads { atlas, noticeboard, notices_for, segment_id }
+import ./helpers/reporting { bog, sent_by }
+import ./helpers/splitting { at_the_cairn, into, split_by }
 import ./main { play }
-import ./reports { Inbox, sent_by }
-import ./sample { editor_of_sample, march }
+import ./reports { Inbox }
 import ./segments
-import ./splits { at_the_cairn, atlas, into, segment_id, split_by }
 import ./state { Decision, Report, State }
 
 with scenarios
-
-fn bog() -> Closure {
-  Closure { segment: "peat-track", first_day: march(1), last_day: march(31), reason: "Bog" }
-}
-
-fn notices_for(reason: Str) -> List<Notice> {
-  anonymous().send(Server.closures.board()).notices.filter(it => it.closure.reason == reason)
-}
-
-fn lift(editor: TestClient, notice: Notice) {
-  editor.send(Server.closures.lift(notice.id, Seen.of(notice.closure)))
-}
 
 // The lines of the one report that's shown, but for who sent it.
 fn card_in(tab: BrowserTab) -> List<Text> { tab.texts(css(".cards :is(h3, h4, .badge, p)")) }
@@ -154,7 +145,7 @@ test "however a report is accepted, its card says what the list of closures then
   is_split = each(false, true)
   play(() => {
     (editor, ann) = (editor_of_sample(), joined("ann"))
-    for notice in editor.send(Server.closures.board()).notices { lift(editor, notice) }
+    for notice in noticeboard() { lift(editor, notice) }
 
     // A report that's sent with the old id is the same as one that waited through the split.
     if is_split { split_by(editor, "peat-track", at_the_cairn()) }
@@ -168,7 +159,7 @@ test "however a report is accepted, its card says what the list of closures then
       names = board.texts(css(".cards h3")).join(" and ")
       expect understood(card) == [names] + board.texts(css(".cards p"))[..2]
       expect card.screen().contains("corrected") == (accepted != bog())
-      for notice in editor.send(Server.closures.board()).notices { lift(editor, notice) }
+      for notice in noticeboard() { lift(editor, notice) }
     }
   })
 }

@@ -1,30 +1,23 @@
-// The figures here are the ticket's, or were worked out by hand from sample.json.
+// The figures here were worked out by hand from sample.json.
 import calls { Edit, Seen }
 import test_server
-import test_tabs { BrowserTab, css }
+import test_tabs { css }
 import server/scenarios { anonymous, wait }
 import ../share/route_entry { RouteEntry }
 import ../share/trail { Junction, Segment }
 import ./account { joined }
 import ./closures
 import ./club_routes
+import ./helpers/dates { march }
+import ./helpers/edits { editor_of_sample, mark }
+import ./helpers/reporting { landslip }
+import ./helpers/tabs { forecast_in }
 import ./junctions
 import ./main { play, play_in_zone }
-import ./marks { mark }
-import ./reports { landslip }
-import ./sample { editor_of_sample, march }
+import ./reports
 import ./segments
 
 with scenarios
-
-// Each route's name and then its spans, with this year left out of their days.
-pub fn forecast_in(tab: BrowserTab) -> List<Text> {
-  wait(3s)  // A page asks an editor's queries for changes every 2 seconds.
-  rows = tab.texts(css(".effects h4, .effects .span"))
-  expect tab.is_visible("No walk changes, on any day from today on.") == rows.is_empty()
-  expect tab.screen().contains("wouldn't change are left out.") == not rows.is_empty()
-  rows.map(row => row.replace(", 2027", ""))
-}
 
 const weir_path = "Weir Path (Old Mill to Stepping Stones)"
 

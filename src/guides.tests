@@ -8,26 +8,16 @@ import ../share/route_entry { RouteEntry }
 import ../share/trail { Junction, Name, Segment }
 import ./account { joined, signed_in }
 import ./club_routes
+import ./helpers/dates { march }
+import ./helpers/edits { editor_of_sample, mark }
+import ./helpers/reads { guide_to, segments_of, walked }
+import ./helpers/reporting { landslip, sent_by }
 import ./junctions
 import ./main { play }
-import ./marks { mark }
-import ./reports { landslip, sent_by }
-import ./sample { editor_of_sample, march }
+import ./reports
 import ./segments
 
 with scenarios
-
-pub fn guide_to(id: Str, day: Int = 1, direction: Direction = :forward) -> Guide {
-  anonymous().send(Server.guides.guide(id, direction, march(day)))
-}
-
-pub fn walked(id: Str, day: Int = 1, direction: Direction = :forward) -> Itinerary {
-  guide_to(id, day: day, direction: direction).itinerary else panic("{id} isn't offered")
-}
-
-pub fn segments_of(id: Str, day: Int = 1) -> List<Text> {
-  walked(id, day: day).steps.map(step => Text(step.name))
-}
 
 test "an easy route goes round by the stepping stones, and not by the shorter gorge" {
   play(() => {

@@ -1,6 +1,7 @@
 import test_tabs { css }
 import server/scenarios { anonymous }
 import ./account { joined, signed_in }
+import ./helpers/tabs { pick_spot }
 import ./main { play }
 import ./network
 
@@ -70,10 +71,7 @@ test "a click on the map puts the junction there" with test_tabs {
     tab.click("Add a junction")
     tab.type("Name", "Ford")
     tab.type("Height in meters", "100")
-    box = tab.bounding_box(css(".spot-picker"))
-    tab.point_at(css(".spot-picker"), box.width / 4.0, box.height * 3.0 / 4.0)
-    tab.pointer_down()
-    tab.pointer_up()
+    pick_spot(tab)
     tab.click("Save junction")
 
     // The picture is 1,140 by 710 with its margins, and a pixel is about two of those units.

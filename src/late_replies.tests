@@ -1,14 +1,13 @@
-// What a walker is shown while the walk that they chose hasn't arrived. The figures are the
-// ticket's.
+// What a walker is shown while the walk that they chose hasn't arrived. The figures were worked
+// out by hand from sample.json.
 import random
 import test_tabs { BrowserTab, css }
 import server/scenarios { anonymous, becomes_true, wait }
-import ../share/closure { Closure }
 import ../share/route { Direction, Preference }
-import ./closures
 import ./guides
+import ./helpers/dates { march }
+import ./helpers/edits { close, editor_of_sample }
 import ./main { play }
-import ./sample { editor_of_sample, march }
 
 with scenarios
 
@@ -19,15 +18,6 @@ fn choose_day(tab: BrowserTab, day: Int) {
   tab.press("enter")
 }
 
-fn close_abbey_drive_tomorrow() {
-  editor_of_sample().send(Server.closures.add(Closure {
-    segment: "abbey-drive",
-    first_day: march(2),
-    last_day: march(2),
-    reason: "Resurfacing",
-  }))
-}
-
 fn dismiss_every_notice(tab: BrowserTab) {
   expect tab.count(css("#notices button")) > 0
   while tab.count(css("#notices button")) > 0 { tab.click(css("#notices button")) }
@@ -35,7 +25,7 @@ fn dismiss_every_notice(tab: BrowserTab) {
 
 test "with no signal, a guide says which day it's still showing" with test_tabs {
   play(() => {
-    close_abbey_drive_tomorrow()
+    close(editor_of_sample(), "abbey-drive", first: 2, last: 2)
     tab = anonymous().open_tab("/routes/falls-stroll")
     tab.set_network(:offline)
     choose_day(tab, 2)
@@ -66,7 +56,7 @@ test "with no signal, a guide says which day it's still showing" with test_tabs 
 
 test "with no signal, the list says which day it's still showing" with test_tabs {
   play(() => {
-    close_abbey_drive_tomorrow()
+    close(editor_of_sample(), "abbey-drive", first: 2, last: 2)
     tab = anonymous().open_tab("/?up_to=easy")
     tab.set_network(:offline)
     choose_day(tab, 2)
@@ -165,17 +155,9 @@ test "a quick reply doesn't make the warning flash, and more presses don't put i
 
 // ## Whatever the walker presses, and whenever the signal goes
 
-// The Skyline is open on the 7th, has a shorter way on the 8th and 9th, and is closed on the 10th.
+// The Skyline is open on the 7th, has a shorter way on the 8th and 9th, and is closed on the 10th,
+// when these tests shut Abbey Drive.
 data Choice { day: Int = 8, direction: Direction = :forward, prefer: Preference = :sights }
-
-fn close_the_skyline_on_the_10th() {
-  editor_of_sample().send(Server.closures.add(Closure {
-    segment: "abbey-drive",
-    first_day: march(10),
-    last_day: march(10),
-    reason: "Resurfacing",
-  }))
-}
 
 fn start_of(direction: Direction) -> Str {
   if direction is :forward { "Village Green" } else { "Abbey Halt" }
@@ -203,7 +185,7 @@ test "the walk on the screen is the one that was chosen, or the page says which 
   set_time_limit(2m)
   var rng = random.new(each(1, 2, 3))
   play(() => {
-    close_the_skyline_on_the_10th()
+    close(editor_of_sample(), "abbey-drive", first: 10, last: 10)
     tab = anonymous().open_tab("/routes/skyline?date=2027-03-08")
     var chosen = Choice {}
     for _ in 0..30 {
@@ -242,7 +224,7 @@ test "the list on the screen is for the day that was chosen, or the page says wh
   set_time_limit(2m)
   var rng = random.new(1)
   play(() => {
-    close_the_skyline_on_the_10th()
+    close(editor_of_sample(), "abbey-drive", first: 10, last: 10)
     tab = anonymous().open_tab("/?date=2027-03-08")
     for _ in 0..20 {
       has_signal = draw_signal(tab, edit rng)

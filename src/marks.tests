@@ -6,18 +6,12 @@ import ../share/route_entry { RouteEntry }
 import ../share/trail { JunctionId, Segment }
 import ./account { joined }
 import ./club_routes
+import ./helpers/edits { editor_of_sample, mark }
 import ./main { play }
 import ./network
-import ./sample { editor_of_sample }
 import ./segments
 
 with scenarios
-
-pub fn mark(editor: TestClient, route_id: Str, sights: List<Text>) {
-  saved = editor.send(Server.club_routes.to_edit(route_id))
-  marked = RouteEntry { ..saved, sights }
-  _ = editor.send(Server.club_routes.update(route_id, Edit.of(saved, marked)))
-}
 
 fn sights_of(editor: TestClient, route_id: Str) -> List<Text> {
   editor.send(Server.club_routes.to_edit(route_id)).sights

@@ -1,31 +1,22 @@
 import calls { Seen }
 import tasks
 import test_tabs { BrowserTab, css }
-import server/scenarios { TestClient, anonymous, becomes_true, wait }
+import server/scenarios { anonymous, becomes_true, wait }
 import ../share/trail { Segment }
 import ./account { joined, sign_in_by_form }
-import ./effects { forecast_in }
-import ./guides { guide_to, walked }
+import ./helpers/dates { march }
+import ./helpers/edits { editor_of_sample }
+import ./helpers/reads { atlas, guide_to, names_in, notices_for, segment_id, walked }
+import ./helpers/reporting { landslip, sent_by }
+import ./helpers/splitting { into, split_by }
+import ./helpers/tabs { forecast_in }
 import ./main { play }
 import ./network
 import ./people { id_of, invited }
-import ./sample { editor_of_sample, march }
 import ./segments
-import ./splits { atlas, into, segment_id, split_by }
+import ./splits
 
 with scenarios
-
-// This shuts the last stretch but one of Riverside Way, which has no easy way round.
-pub fn landslip() -> Closure {
-  Closure { segment: "monks-trod", first_day: march(2), last_day: march(4), reason: "Landslip" }
-}
-
-// Returns the report's id.
-pub fn sent_by(member: TestClient, closure: Closure = landslip()) -> Text {
-  member.send(Server.reports.send(closure))
-  waiting = member.send(Server.reports.inbox()).waiting
-  waiting[waiting.size - 1].id
-}
 
 test "a report changes no guide while it's waiting, or if it's declined or withdrawn" {
   play(() => {
@@ -131,11 +122,6 @@ test "a member may have twenty reports waiting" {
 
 // ## A segment that has been split
 
-fn closed_for(reason: Str) -> List<Text> {
-  notices = anonymous().send(Server.closures.board()).notices
-  notices.filter(it => it.closure.reason == reason).map(it => Text(it.segment_name)).sorted()
-}
-
 test "a report covers all that's left of its segment, however often that's split" {
   play(() => {
     (editor, ann, ice) =
@@ -148,9 +134,9 @@ test "a report covers all that's left of its segment, however often that's split
 
     low = segment_id("Low Ledge")
     editor.send(Server.segments.remove(low, Seen.of(atlas().segment(low))))
-    expect closed_for("Landslip") == []
+    expect names_in(notices_for("Landslip")).sorted() == []
     editor.send(Server.reports.accept(id, "", ice))
-    expect closed_for("Landslip") == ["High Ledge", "Rungs"]
+    expect names_in(notices_for("Landslip")).sorted() == ["High Ledge", "Rungs"]
     expect ann.send(Server.reports.one(id)).segment_name == "Mill Gorge"
   })
 }
@@ -169,8 +155,8 @@ test "a closure or a report that races with a split ends up shutting both parts"
       expect replies.all(reply => reply.status() == 200)
       id = ann.send(Server.reports.inbox()).waiting[0].id
       editor.send(Server.reports.accept(id, "", landslip()))
-      expect closed_for("Bull") == ["Fields", "Flags"]
-        and closed_for("Landslip") == ["Fields", "Flags"]
+      expect names_in(notices_for("Bull")).sorted() == ["Fields", "Flags"]
+        and names_in(notices_for("Landslip")).sorted() == ["Fields", "Flags"]
     })
   })
 }
@@ -194,7 +180,7 @@ test "an editor who reviews a report on a split segment closes both parts, or pi
     tab.click("Accept")
     expect tab.texts(css("#decided :is(.badge, h4)"))
       == if picks_one { ["Accepted as corrected", "Summit Ridge"] } else { ["Accepted"] }
-    expect closed_for("Landslip")
+    expect names_in(notices_for("Landslip")).sorted()
       == if picks_one { ["Summit Ridge"] } else { ["Shoulder", "Summit Ridge"] }
     expect walked("grey-pike", day: 2).totals.distance == if picks_one { 12_300 } else { 11_700 }
   })

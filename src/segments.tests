@@ -1,28 +1,13 @@
 import test_tabs { css }
-import server/scenarios { TestClient }
+import server/scenarios
 import ../share/trail { Junction }
 import ./account { joined, signed_in }
+import ./helpers/edits { unsaved_lane }
 import ./junctions
 import ./main { play }
 import ./network
 
 with scenarios
-
-// Adds two junctions, and returns a segment that would join them.
-pub fn unsaved_lane(editor: TestClient) -> Segment {
-  ford = editor.send(Server.junctions.add(Junction { name: "Ford", height: 100 }))
-  mill = editor.send(Server.junctions.add(Junction { name: "Mill", height: 160 }))
-  Segment {
-    name: "Lane",
-    from: ford,
-    to: mill,
-    distance: 900,
-    climb: 70,
-    descent: 10,
-    directions: "Go east.",
-    directions_back: "Go west.",
-  }
-}
 
 test "an editor enters a segment, is told of their mistakes, and edits it" with test_tabs {
   play(() => {

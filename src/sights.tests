@@ -1,24 +1,12 @@
-// The day's walk on a route with sights. The figures are the ticket's, or were worked out by hand
-// from sample.json.
+// The day's walk on a route with sights. The figures were worked out by hand from sample.json.
 import test_tabs { css }
 import server/scenarios { anonymous }
-import ../share/walk { Standing, Totals }
-import ./guides { guide_to, walked }
+import ../share/walk { Totals }
+import ./helpers/edits { close, editor_of_sample, mark }
+import ./helpers/reads { figures_of, guide_to, stops_of, walked }
 import ./main { play }
-import ./marks { mark }
-import ./sample { editor_of_sample }
-import ./ways_round { close }
 
 with scenarios
-
-fn figures_of(id: Str, day: Int = 1) -> (Standing, Int) {
-  (guide_to(id, day: day).standing, walked(id, day: day).totals.distance)
-}
-
-fn stops_of(id: Str, day: Int = 1) -> List<Text> {
-  itinerary = walked(id, day: day)
-  [Text(itinerary.start)] + itinerary.steps.map(step => Text(step.to))
-}
 
 fn shorter_distance(id: Str, day: Int = 1) -> Int? {
   guide_to(id, day: day).shorter_way?.totals.distance

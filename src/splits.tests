@@ -1,78 +1,28 @@
-// The figures here are the ticket's, or were worked out by hand from sample.json.
+// The figures here were worked out by hand from sample.json.
 import calls { Edit }
 import tasks
-import test_tabs { BrowserTab, css }
-import server/scenarios { TestClient, anonymous, kill, start, wait }
-import ../share/atlas { Atlas }
+import test_tabs { css }
+import server/scenarios { anonymous, kill, start, wait }
+import ../share/route { Chain }
 import ../share/route_entry { RouteEntry }
 import ../share/trail { Junction, Name }
-import ../share/walk { Standing }
 import ./account { joined }
 import ./closures
 import ./club_routes
-import ./guides { Guide, guide_to, segments_of, walked }
+import ./guides { Guide }
+import ./helpers/dates { march }
+import ./helpers/edits { close, editor_of_sample, mark }
+import ./helpers/reads {
+  atlas, figures_of, guide_to, junction_id, noticeboard, segment_id, segments_of, walked,
+}
+import ./helpers/splitting { at_the_cairn, filled_in_split, into, part, split_by }
 import ./main { play }
-import ./marks { mark }
-import ./network
 import ./people { invited }
-import ./sample { editor_of_sample, march }
 import ./segments
-import ./ways_round { close }
-import ../share/route { Chain }
 
 with scenarios
 
-pub fn part(name: Name) -> Part {
-  Part { name, directions: "On by {name}.", directions_back: "Back by {name}." }
-}
-
-// The ticket's first split, which is of Peat Track.
-pub fn at_the_cairn() -> Split {
-  Split {
-    junction: Junction { name: "The Cairn", height: 520 },
-    distance: 800,
-    climb: 40,
-    descent: 0,
-    first: part("Peat Track"),
-    second: part("Cairn Path"),
-  }
-}
-
-// This fits any segment that's over 300 m long.
-pub fn into(first: Name, second: Name) -> Split {
-  Split {
-    junction: Junction { name: "End of {first}", height: 200 },
-    distance: 300,
-    climb: 0,
-    descent: 0,
-    first: part(first),
-    second: part(second),
-  }
-}
-
-pub fn atlas() -> Atlas { anonymous().send(Server.network.atlas()) }
-
-pub fn sizes() -> (Int, Int) { (atlas().junctions.size, atlas().segments.size) }
-
-pub fn segment_id(name: Str) -> Text {
-  atlas().segments.keys().first_where(id => atlas().segment(id).name == name)
-    else panic("there's no {name}")
-}
-
-pub fn junction_id(name: Str) -> JunctionId {
-  JunctionId(
-    atlas().junctions.keys().first_where(id => atlas().junction(id).name == name)
-      else panic("there's no {name}")
-  )
-}
-
-pub fn split_by(editor: TestClient, id: Str, split: Split) {
-  editor.send(Server.splits.save(id, Seen.of(atlas().segment(id)), split))
-}
-
-fn figures_of(id: Str, day: Int = 1) -> (Standing, Int) {
-  (guide_to(id, day: day).standing, walked(id, day: day).totals.distance)
-}
+fn sizes() -> (Int, Int) { (atlas().junctions.size, atlas().segments.size) }
 
 test "a route takes both parts of a segment, and has the new junction as a stop" {
   play(() => {
@@ -270,8 +220,7 @@ test "when two editors split a segment at once, just one of them succeeds" {
 
 // The junctions, the segments, the closures and the legs of Riverside Way.
 fn counts() -> List<Int> {
-  notices = anonymous().send(Server.closures.board()).notices
-  [sizes().0, sizes().1, notices.size, guide_to("riverside").usual.size]
+  [sizes().0, sizes().1, noticeboard().size, guide_to("riverside").usual.size]
 }
 
 test "a split is saved whole or not at all, even if the server crashes or its disk fails" {
@@ -288,24 +237,12 @@ test "a split is saved whole or not at all, even if the server crashes or its di
 
 // ## Through the page
 
-pub fn filled_in_form(editor: TestClient, junction: Str = "The Cairn") -> BrowserTab {
-  tab = editor.open_tab("/network")
-  tab.click("Split Peat Track")
-  tab.type("Junction's name", junction)
-  tab.type("Height in meters", "520")
-  tab.type("Distance in meters", "800")
-  tab.type("Climb in meters", "40")
-  tab.type("Descent in meters", "0")
-  tab.type("Second part's name", "Cairn Path")
-  tab
-}
-
 test "an editor splits a segment on one form, which starts from the old one" with test_tabs {
   is_reloaded = each(false, true)
   play(() => {
     editor = editor_of_sample()
     whole: Segment = atlas().segment("peat-track")
-    tab = filled_in_form(editor)
+    tab = filled_in_split(editor)
     if is_reloaded { tab.reload() }
     expect tab.texts(css(".left-over dd")) == ["1,300 m", "0 m", "110 m"]
     expect tab.count(css(".alert.warning")) == 0
@@ -339,7 +276,7 @@ test "an editor splits a segment on one form, which starts from the old one" wit
 test "the form says which field is wrong, and keeps what was typed" with test_tabs {
   set_time_limit(2m)
   play(() => {
-    tab = filled_in_form(editor_of_sample())
+    tab = filled_in_split(editor_of_sample())
     for (field, wrong, message) in [
       ("Distance in meters", "0", "Enter whole meters, from 1 to 100,000."),
       (
@@ -376,9 +313,9 @@ test "an editor whose form has been open while the segment changed is told so" w
   was_split = each(true, false)
   play(() => {
     (editor, (other, _)) = (editor_of_sample(), invited("ed", :editor))
-    late = filled_in_form(other, junction: "Peat Hags")
+    late = filled_in_split(other, junction: "Peat Hags")
     if was_split {
-      filled_in_form(editor).click("Save split")
+      filled_in_split(editor).click("Save split")
     } else {
       was: Segment = atlas().segment("peat-track")
       _ = editor.send(Server.segments.update("peat-track", Edit.of(was, Segment {
@@ -403,7 +340,7 @@ test "an editor whose form has been open while the segment changed is told so" w
 
 test "a split is saved once, whatever the network does" with test_tabs {
   play(() => {
-    tab = filled_in_form(editor_of_sample())
+    tab = filled_in_split(editor_of_sample())
     tab.set_network(each(:lost_request(1), :lost_reply(1), :repeat(5s)))
     tab.click("Save split")
     wait(45s)

@@ -4,25 +4,15 @@ import test_tabs { BrowserTab, css }
 import server/scenarios
 import ../share/closure { Closure }
 import ./account { joined, sign_in_by_form }
-import ./club_routes { interrupt }
-import ./effects { forecast_in }
+import ./helpers/dates { march }
+import ./helpers/edits { editor_of_sample }
+import ./helpers/reads { atlas, junction_id }
+import ./helpers/reporting { sent_by }
+import ./helpers/splitting { filled_in_split }
+import ./helpers/tabs { forecast_in, interrupt, pick_segment, pick_spot }
 import ./main { play }
-import ./reports { sent_by }
-import ./sample { editor_of_sample, march }
-import ./splits { atlas, filled_in_form, junction_id }
 
 with scenarios
-
-fn pick_segment(tab: BrowserTab, id: Str) {
-  tab.fire_event(css(".trail[data-segment={id}]"), "click")
-}
-
-fn pick_spot(tab: BrowserTab) {
-  box = tab.bounding_box(css(".spot-picker"))
-  tab.point_at(css(".spot-picker"), box.width / 4.0, box.height * 3.0 / 4.0)
-  tab.pointer_down()
-  tab.pointer_up()
-}
 
 fn offers_a_draft(tab: BrowserTab) -> Bool { tab.screen().contains("You typed this earlier") }
 
@@ -31,7 +21,7 @@ fn values_of(tab: BrowserTab, fields: [Str]) -> List<Text> { fields.map(field =>
 test "a split keeps its fields and its spot through a reload and Back, and is saved there"
     with test_tabs {
   play(() => {
-    tab = filled_in_form(editor_of_sample())
+    tab = filled_in_split(editor_of_sample())
     pick_spot(tab)
     spot = values_of(tab, ["West to east", "North to south"])
     expect spot != ["475", "292"]

@@ -1,32 +1,15 @@
 // The sample's routes, with its own closures lifted and one or two segments closed. The figures
 // were worked out by hand from sample.json.
-import calls { Seen }
 import test_tabs { css }
-import server/scenarios { TestClient, anonymous }
-import ../share/closure { Closure, SegmentId }
+import server/scenarios { anonymous }
 import ../share/route { Direction }
 import ../share/walk { Totals }
-import ./closures
-import ./effects { forecast_in }
-import ./guides { guide_to, segments_of }
+import ./helpers/edits { close, editor_with_nothing_closed }
+import ./helpers/reads { guide_to, segments_of }
+import ./helpers/tabs { forecast_in }
 import ./main { play }
-import ./sample { editor_of_sample, march }
 
 with scenarios
-
-fn editor_with_nothing_closed() -> TestClient {
-  editor = editor_of_sample()
-  for notice in editor.send(Server.closures.board()).notices {
-    editor.send(Server.closures.lift(notice.id, Seen.of(notice.closure)))
-  }
-
-  editor
-}
-
-pub fn close(editor: TestClient, segment: Str) {
-  closure = Closure { segment: SegmentId(segment), first_day: march(1), reason: "Flood" }
-  editor.send(Server.closures.add(closure))
-}
 
 fn totals_of(id: Str, direction: Direction = :forward) -> Totals? {
   guide_to(id, direction: direction).itinerary?.totals

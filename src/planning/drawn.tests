@@ -2,9 +2,10 @@
 // distances make for many ties, loops and parallel segments.
 import random
 import time { Date }
-import ../../share/closure { Closure, SegmentId }
+import ../../share/closure { Closure }
 import ../../share/route { Chain, Route }
 import ../../share/trail { Distance, Grade, JunctionId, Rise, Segment }
+import ../helpers/dates { march, shut }
 import ./offers { Ground }
 import ./sketches { segment }
 
@@ -12,7 +13,7 @@ import ./sketches { segment }
 // that it joins.
 pub data Drawing { stops: Text, route: Route, ground: Ground }
 
-pub const any_day: Date = Date.of(2027, 3, 1) else panic("it's a day")
+pub const any_day: Date = march(1)
 
 pub const lines: List<Text> = ["abc", "abcde", "abcdef"]
 pub const circuits: List<Text> = ["abca", "abcda", "abcdefa"]
@@ -83,9 +84,9 @@ fn drawing(edit rng: random.Rng, stops: Str) -> Drawing {
     segments[id] = path(edit rng, id, Grade.all[rng.below(5) / 2])
   }
 
-  var closures: List<Closure> = [closure_of(chain[rng.below(chain.size)])]
+  var closures: List<Closure> = [shut(chain[rng.below(chain.size)])]
   for _ in 0..rng.below(3) {
-    closures.push(closure_of(segments.keys()[rng.below(segments.size)]))
+    closures.push(shut(segments.keys()[rng.below(segments.size)]))
   }
 
   route = Route {
@@ -100,10 +101,6 @@ fn drawing(edit rng: random.Rng, stops: Str) -> Drawing {
 
 fn path(edit rng: random.Rng, id: Str, grade: Grade) -> Segment {
   segment(id[..1], id[1..2], Distance(1 + rng.below(9)), grade: grade, climb: Rise(rng.below(9)))
-}
-
-pub fn closure_of(id: Str) -> Closure {
-  Closure { segment: SegmentId(id), first_day: any_day, reason: "Flood" }
 }
 
 // For a failing test to print. A "!" marks a segment that is too hard.

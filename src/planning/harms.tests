@@ -1,10 +1,10 @@
 // What must never happen to a walker, put without regard to how detours are chosen.
 import ../../share/walk { Leg, Standing }
+import ../helpers/dates { shut }
 import ./drawn {
-  Drawing, any_day, circuits, closure_of, drawings, drawings_of_every_shape, drawings_with_sights,
-  lines, summits, there_and_back,
+  Drawing, any_day, circuits, drawings, drawings_of_every_shape, drawings_with_sights, lines,
+  summits, there_and_back,
 }
-import ./offers { Ground }
 import ./sketches { spelled }
 import ./slow_planner { has_to_borrow }
 
@@ -36,7 +36,7 @@ test "closing another segment never opens a closed route" (seed: u32) {
     if walk_on(drawing) is not none { continue }
     for id, _ in drawing.ground.segments {
       var worse = copy drawing
-      worse.ground.closures.push(closure_of(id))
+      worse.ground.closures.push(shut(id))
       expect_of(worse, walk_on(worse) is none)
     }
   }

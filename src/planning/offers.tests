@@ -1,20 +1,8 @@
 // The proofs cover what an offer may contain. These tests compare which one is chosen with a slow
 // search of every way there is.
-import ../../share/closure { SegmentId }
 import ../../share/route { Chain }
-import ../../share/trail { JunctionId }
+import ../helpers/dates { march, shut }
 import ./sketches { both_ways, segment, sketch, spelled }
-
-fn march(day: Int) -> Date { Date.of(2027, 3, day) else panic("no such day") }
-
-fn shut(id: Str, first: Int = 1, last: Int? = none) -> Closure {
-  Closure {
-    segment: SegmentId(id),
-    first_day: march(first),
-    last_day: last.map(march),
-    reason: "Flood",
-  }
-}
 
 fn offered(ground: Ground, route: Route, day: Int = 1, direction: Direction = :forward) -> Text {
   spelled((ground.offer(route, direction, march(day)) else return "closed").legs)
