@@ -3,12 +3,10 @@ import test_tabs { BrowserTab, css }
 import server/scenarios { anonymous, becomes_true, wait }
 import ./account { joined }
 import ./helpers/dates { march }
-import ./helpers/edits { editor_of_sample }
+import ./helpers/edits { close, edit_closure, editor_of_sample, remove_segment }
 import ./helpers/reads { guide_to, names_in, noticeboard, walked }
 import ./helpers/tabs { forecast_in }
 import ./main { play, play_in_zone }
-import ./network
-import ./segments
 
 with scenarios
 
@@ -26,16 +24,9 @@ test "a closure is listed until its last day has ended in the club's time zone" 
 test "a new closure may end today, but not before" {
   play(() => {
     editor = editor_of_sample()
-    flood = Closure {
-      segment: "mill-lane",
-      first_day: march(1),
-      last_day: march(1),
-      reason: "Flood",
-    }
-
-    editor.send(Server.closures.add(flood))
+    close(editor, "mill-lane", last: 1)
     wait(24h)
-    expect editor.send(Server.closures.add(flood)) fails e
+    expect close(editor, "mill-lane", last: 1) fails e
       and e.message == "That day has already passed."
   })
 }
@@ -57,11 +48,7 @@ test "a closure isn't lifted by an editor who hasn't seen that it was changed" {
   play(() => {
     editor = editor_of_sample()
     Notice { id, closure, .. } = editor.send(Server.closures.board()).notices[1]
-    _ = editor.send(Server.closures.update(id, Edit.of(closure, Closure {
-      ..closure,
-      last_day: none,
-    })))
-
+    edit_closure(editor, id, it => Closure { ..it, last_day: none })
     expect editor.send(Server.closures.lift(id, Seen.of(closure))) fails e
       and e.code == "changed_elsewhere"
   })
@@ -70,15 +57,8 @@ test "a closure isn't lifted by an editor who hasn't seen that it was changed" {
 test "removing a segment removes its closures" {
   play(() => {
     editor = editor_of_sample()
-    editor.send(Server.closures.add(Closure {
-      segment: "mill-gorge",
-      first_day: march(1),
-      reason: "Ice",
-    }))
-
-    gorge = editor.send(Server.network.atlas()).segments.get("mill-gorge")
-      else panic("it's in the sample")
-    editor.send(Server.segments.remove("mill-gorge", Seen.of(gorge)))
+    close(editor, "mill-gorge")
+    remove_segment(editor, "mill-gorge")
     expect not names_in(noticeboard()).has("Mill Gorge")
   })
 }

@@ -3,11 +3,10 @@ import test_tabs { BrowserTab, css }
 import server/scenarios { TestClient, wait }
 import ../share/trail { Grade, Junction, Segment }
 import ./account { joined, signed_in }
-import ./helpers/edits { editor_of_sample, unsaved_lane }
+import ./helpers/edits { edit_route, edit_segment, editor_of_sample, remove_segment, unsaved_lane }
 import ./helpers/tabs { interrupt }
 import ./junctions
 import ./main { play }
-import ./network
 import ./segments
 
 with scenarios
@@ -63,21 +62,15 @@ test "a segment can't be moved, regraded or removed from under a route" {
     stroll_id = editor.send(Server.club_routes.add(stroll))
     inn = editor.send(Server.junctions.add(Junction { name: "Inn", height: 90 }))
 
-    expect editor.send(Server.segments.update(id, Edit.of(lane, Segment {
-      ..lane,
-      from: inn,
-    }))) fails e and e.message == "Moving this segment would leave a gap in Stroll."
-
-    expect editor.send(Server.segments.update(id, Edit.of(lane, Segment {
-      ..lane,
-      grade: :hard,
-    }))) fails e
+    expect edit_segment(editor, id, it => Segment { ..it, from: inn }) fails e
+      and e.message == "Moving this segment would leave a gap in Stroll."
+    expect edit_segment(editor, id, it => Segment { ..it, grade: :hard }) fails e
       and e.message == "Stroll uses this segment, and is graded easy. Raise its grade first."
-    expect editor.send(Server.segments.remove(id, Seen.of(lane))) fails e
+    expect remove_segment(editor, id) fails e
       and e.message == "First take Lane out of the routes that use it: Stroll."
 
     editor.send(Server.club_routes.remove(stroll_id, Seen.of(stroll)))
-    editor.send(Server.segments.remove(id, Seen.of(lane)))
+    remove_segment(editor, id)
   })
 }
 
@@ -196,12 +189,7 @@ test "whatever another editor does to a segment, a route is only saved as hard a
     tab = editor.open_tab("/routes/riverside/edit")
     tab.click("Remove stop 3 and those after it")
     tab.click("Take Mill Gorge")
-    gorge: Segment = editor.send(Server.network.atlas()).segment("mill-gorge")
-    _ = editor.send(Server.segments.update("mill-gorge", Edit.of(gorge, Segment {
-      ..gorge,
-      grade,
-    })))
-
+    edit_segment(editor, "mill-gorge", it => Segment { ..it, grade })
     wait(2s)
     tab.click("Save route")
     expect tab.texts(css("hgroup .grade")) == [grade.label]
@@ -326,9 +314,7 @@ test "an editor is told if another has regraded the route, and keeps only a grad
     if has_chosen { tab.type(field, "Severe") }
     tab.click("Remove stop 3 and those after it")
     tab.click("Take Mill Gorge")
-    saved = editor.send(Server.club_routes.to_edit("riverside"))
-    regraded = RouteEntry { ..saved, grade: :moderate }
-    _ = editor.send(Server.club_routes.update("riverside", Edit.of(saved, regraded)))
+    edit_route(editor, "riverside", it => RouteEntry { ..it, grade: :moderate })
     wait(2s)
     tab.click("Save route")
     expect tab.has_text(css("form"), "“Moderate”")

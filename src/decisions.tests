@@ -1,5 +1,4 @@
 // What a reporter and the editors are told of a report once it's decided.
-import calls { Edit, Seen }
 import random
 import test_tabs { BrowserTab, css }
 import server/backend { fake_user }
@@ -8,15 +7,15 @@ import server/saved_state
 import server/scenarios { anonymous, kill, start }
 import ../share/closure { Closure, Reason, SegmentId }
 import ./account { joined }
-import ./closures
 import ./helpers/dates { march }
-import ./helpers/edits { editor_of_sample, lift }
-import ./helpers/reads { atlas, noticeboard, notices_for, segment_id }
+import ./helpers/edits {
+  edit_closure, editor_of_sample, editor_with_nothing_closed, lift, lift_all, remove_segment,
+}
+import ./helpers/reads { notices_for, segment_id }
 import ./helpers/reporting { bog, sent_by }
 import ./helpers/splitting { at_the_cairn, into, split_by }
 import ./main { play }
 import ./reports { Inbox }
-import ./segments
 import ./state { Decision, Report, State }
 
 with scenarios
@@ -49,10 +48,10 @@ test "a corrected report is shown beside what was accepted, whatever becomes of 
 
     [notice] = notices_for("Loose steps") else panic("one closure was added")
     edited = Closure { segment: "mill-lane", first_day: march(9), reason: "Roadworks" }
-    _ = editor.send(Server.closures.update(notice.id, Edit.of(notice.closure, edited)))
+    edit_closure(editor, notice.id, _ => edited)
     expect card_in(ann.open_tab("/reports")) == card
 
-    editor.send(Server.closures.lift(notice.id, Seen.of(edited)))
+    lift(editor, notice.id)
     kill()
     start([])
     expect card_in(ann.open_tab("/reports")) == card
@@ -71,10 +70,7 @@ test "a correction still names its segment once that has been split and removed"
     (id, accepted) = (sent_by(ann, closure: bog()), Closure { ..bog(), segment: "mill-gorge" })
     editor.send(Server.reports.accept(id, "", accepted))
     split_by(editor, "mill-gorge", into("Rungs", "Ledge"))
-    for part in [segment_id("Rungs"), segment_id("Ledge")] {
-      editor.send(Server.segments.remove(part, Seen.of(atlas().segment(part))))
-    }
-
+    for name in ["Rungs", "Ledge"] { remove_segment(editor, segment_id(name)) }
     expect ann.send(Server.reports.one(id)).correction?.segment_names == ["Mill Gorge"]
   })
 }
@@ -144,8 +140,7 @@ test "however a report is accepted, its card says what the list of closures then
   set_time_limit(3m)
   is_split = each(false, true)
   play(() => {
-    (editor, ann) = (editor_of_sample(), joined("ann"))
-    for notice in noticeboard() { lift(editor, notice) }
+    (editor, ann) = (editor_with_nothing_closed(), joined("ann"))
 
     // A report that's sent with the old id is the same as one that waited through the split.
     if is_split { split_by(editor, "peat-track", at_the_cairn()) }
@@ -159,7 +154,7 @@ test "however a report is accepted, its card says what the list of closures then
       names = board.texts(css(".cards h3")).join(" and ")
       expect understood(card) == [names] + board.texts(css(".cards p"))[..2]
       expect card.screen().contains("corrected") == (accepted != bog())
-      for notice in noticeboard() { lift(editor, notice) }
+      lift_all(editor)
     }
   })
 }

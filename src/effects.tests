@@ -1,21 +1,17 @@
 // The figures here were worked out by hand from sample.json.
-import calls { Edit, Seen }
+import calls { Edit }
 import test_server
 import test_tabs { css }
-import server/scenarios { anonymous, wait }
+import server/scenarios { wait }
 import ../share/route_entry { RouteEntry }
 import ../share/trail { Junction, Segment }
 import ./account { joined }
-import ./closures
-import ./club_routes
-import ./helpers/dates { march }
-import ./helpers/edits { editor_of_sample, mark }
+import ./helpers/dates { march, shut }
+import ./helpers/edits { edit_junction, edit_route, edit_segment, editor_of_sample, lift, mark }
 import ./helpers/reporting { landslip }
 import ./helpers/tabs { forecast_in }
-import ./junctions
 import ./main { play, play_in_zone }
 import ./reports
-import ./segments
 
 with scenarios
 
@@ -26,8 +22,7 @@ test "the forecast shows the days on which another closure makes this one worse"
   play(() => {
     tab = editor_of_sample().open_tab("/closures/new")
     if is_reported {
-      flood = Closure { segment: "weir-path", first_day: march(1), reason: "Flood" }
-      joined("ann").send(Server.reports.send(flood))
+      joined("ann").send(Server.reports.send(shut("weir-path")))
       tab.visit("/reports")
       tab.click("Review the report on Weir Path")
     } else {
@@ -88,12 +83,7 @@ test "a span names the sights that would be missed, as they're called now" with 
       "From May 1, with no end 20.1 km Detour",
     ]
 
-    pike: Junction = editor.send(Server.network.atlas()).junction("pike")
-    _ = editor.send(Server.junctions.update("pike", Edit.of(pike, Junction {
-      ..pike,
-      name: "High Pike",
-    })))
-
+    edit_junction(editor, "pike", it => Junction { ..it, name: "High Pike" })
     expect forecast_in(tab)[4].ends_with("Misses the sight High Pike")
     mark(editor, "skyline", [])
     expect forecast_in(tab)[2..]
@@ -152,12 +142,7 @@ test "on a phone, the forecast comes before the buttons that accept or save" wit
     tab = editor_of_sample().open_tab("/closures/new")
     tab.resize(360, 740)
     if is_reported {
-      joined("ann").send(Server.reports.send(Closure {
-        segment: "weir-path",
-        first_day: march(1),
-        reason: "Flood",
-      }))
-
+      joined("ann").send(Server.reports.send(shut("weir-path")))
       tab.visit("/reports")
       tab.click("Review the report on Weir Path")
     } else {
@@ -222,18 +207,13 @@ test "a forecast follows another editor's change to a closure, a segment or a ro
     tab.type("Segment", weir_path)
     expect forecast_in(tab).has("Mar 3 to Mar 5 Closed")
 
-    felling = editor.send(Server.closures.to_edit("beech-wood"))
-    editor.send(Server.closures.lift("beech-wood", Seen.of(felling)))
+    lift(editor, "beech-wood")
     expect forecast_in(tab).last() == "From Mar 1, with no end 7.45 km Detour"
 
-    bank: Segment = anonymous().send(Server.network.atlas()).segment("willow-bank")
-    longer = Segment { ..bank, distance: 1_000 }
-    _ = editor.send(Server.segments.update("willow-bank", Edit.of(bank, longer)))
+    edit_segment(editor, "willow-bank", it => Segment { ..it, distance: 1_000 })
     expect forecast_in(tab).last() == "From Mar 1, with no end 7.5 km Detour"
 
-    riverside = editor.send(Server.club_routes.to_edit("riverside"))
-    harder = RouteEntry { ..riverside, grade: :hard }
-    _ = editor.send(Server.club_routes.update("riverside", Edit.of(riverside, harder)))
+    edit_route(editor, "riverside", it => RouteEntry { ..it, grade: :hard })
     expect not forecast_in(tab).has("Riverside Way")
   })
 }

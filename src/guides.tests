@@ -1,5 +1,4 @@
 // The figures here were worked out by hand from sample.json.
-import calls { Edit, Seen }
 import test_tabs { css }
 import server/scenarios { TestClient, anonymous, becomes_true, kill, start, wait }
 import ../share/closure { Closure, Reason }
@@ -7,15 +6,14 @@ import ../share/route { Summary }
 import ../share/route_entry { RouteEntry }
 import ../share/trail { Junction, Name, Segment }
 import ./account { joined, signed_in }
-import ./club_routes
 import ./helpers/dates { march }
-import ./helpers/edits { editor_of_sample, mark }
-import ./helpers/reads { guide_to, segments_of, walked }
+import ./helpers/edits {
+  close, edit_junction, edit_route, edit_segment, editor_of_sample, lift, mark,
+}
+import ./helpers/reads { atlas, guide_to, segments_of, walked }
 import ./helpers/reporting { landslip, sent_by }
-import ./junctions
 import ./main { play }
 import ./reports
-import ./segments
 
 with scenarios
 
@@ -53,18 +51,13 @@ test "a route with no way round isn't offered on just those days" {
 test "closing more of a circuit doesn't open it" {
   play(() => {
     editor = editor_of_sample()
-    editor.send(Server.closures.add(Closure {
-      segment: "weir-path",
-      first_day: march(4),
-      reason: "Flood",
-    }))
+    close(editor, "weir-path", first: 4)
 
     // Beech Wood is closed from the 3rd to the 5th, and Mill Bridge is closed until it's lifted.
     expect guide_to("beech-loop").outlook[1..6].map(it => it.standing)
       == [:open, :closed, :closed, :closed, :closed]
 
-    bridge = editor.send(Server.closures.to_edit("mill-bridge"))
-    editor.send(Server.closures.lift("mill-bridge", Seen.of(bridge)))
+    lift(editor, "mill-bridge")
     expect guide_to("beech-loop").outlook[1..6].map(it => it.standing)
       == [:open, :detoured, :detoured, :detoured, :detoured]
     expect segments_of("beech-loop", day: 4)
@@ -77,12 +70,7 @@ test "closing more of a circuit doesn't open it" {
 test "a guide names what its detour misses" {
   play(() => {
     editor = editor_of_sample()
-    editor.send(Server.closures.add(Closure {
-      segment: "summit-ridge",
-      first_day: march(1),
-      reason: "Ice",
-    }))
-
+    close(editor, "summit-ridge")
     expect guide_to("grey-pike").standing is :cut_short
     expect walked("grey-pike").missed == ["Grey Pike"]
     expect walked("skyline", day: 8).missed_sights == ["Grey Pike"]
@@ -294,38 +282,29 @@ test "no screen is wider than a phone" with test_tabs {
 
 test "a link in a route's description doesn't make its guide wider than a phone" with test_tabs {
   play(() => {
-    editor = editor_of_sample()
-    saved = editor.send(Server.club_routes.to_edit("riverside"))
     summary =
       Summary("Trains: https://example.com/timetables/AbbeyHalt_SummerSundaysAndHolidays.pdf")
-    _ = editor.send(Server.club_routes.update("riverside", Edit.of(saved, RouteEntry {
-      ..saved,
-      summary,
-    })))
-
+    edit_route(editor_of_sample(), "riverside", it => RouteEntry { ..it, summary })
     tab = anonymous().open_tab("/routes/riverside")
     tab.resize(360, 740)
     expect not tab.overflows_horizontally(css("html"))
   })
 }
 
-// Gives each junction, segment and route a name of the greatest length, with nowhere to break it.
+// It's of the greatest length, with nowhere to break it.
+fn long_name(id: Str) -> Name { Name(id.pad_end(80, 'x')) }
+
 fn lengthen_names(editor: TestClient) {
-  atlas = editor.send(Server.network.atlas())
-  for id, was in atlas.junctions {
-    now = Junction { ..was, name: Name(id.pad_end(80, 'x')) }
-    _ = editor.send(Server.junctions.update(id, Edit.of(was, now)))
+  for id in atlas().junctions.keys() {
+    edit_junction(editor, id, it => Junction { ..it, name: long_name(id) })
   }
 
-  for id, was in atlas.segments {
-    now = Segment { ..was, name: Name(id.pad_end(80, 'x')) }
-    _ = editor.send(Server.segments.update(id, Edit.of(was, now)))
+  for id in atlas().segments.keys() {
+    edit_segment(editor, id, it => Segment { ..it, name: long_name(id) })
   }
 
   for card in editor.send(Server.guides.list(none)).cards {
-    (id, was) = (card.heading.id, editor.send(Server.club_routes.to_edit(card.heading.id)))
-    now = RouteEntry { ..was, name: Name(id.pad_end(80, 'x')) }
-    _ = editor.send(Server.club_routes.update(id, Edit.of(was, now)))
+    edit_route(editor, card.heading.id, it => RouteEntry { ..it, name: long_name(card.heading.id) })
   }
 }
 

@@ -1,9 +1,9 @@
 import test_tabs { css }
 import server/scenarios { anonymous }
 import ./account { joined, signed_in }
+import ./helpers/reads { atlas }
 import ./helpers/tabs { pick_spot }
 import ./main { play }
-import ./network
 
 with scenarios
 
@@ -57,7 +57,7 @@ test "anyone can read the junctions, and only an editor can add one" with test_t
     expect ann.send(adding) fails e and e.kind is :forbidden
     expect anonymous().send(adding) fails e and e.kind is :signed_out
     _ = signed_in("admin").send(adding)
-    expect anonymous().send(Server.network.atlas()).junctions.size == 1
+    expect atlas().junctions.size == 1
     tab = ann.open_tab("/network?show=junctions")
     expect tab.is_visible("Ford") and not tab.is_visible("Edit Ford")
     expect not tab.is_visible("Add a junction")
@@ -75,7 +75,7 @@ test "a click on the map puts the junction there" with test_tabs {
     tab.click("Save junction")
 
     // The picture is 1,140 by 710 with its margins, and a pixel is about two of those units.
-    saved = editor.send(Server.network.atlas()).junctions.values()[0]
+    saved = atlas().junctions.values()[0]
     expect (saved.x - 215).abs() <= 3 and (saved.y - 497).abs() <= 3
   })
 }

@@ -6,10 +6,8 @@ import ../share/route_entry { RouteEntry }
 import ../share/trail { JunctionId, Segment }
 import ./account { joined }
 import ./club_routes
-import ./helpers/edits { editor_of_sample, mark }
+import ./helpers/edits { edit_route, edit_segment, editor_of_sample, mark }
 import ./main { play }
-import ./network
-import ./segments
 
 with scenarios
 
@@ -18,8 +16,7 @@ fn sights_of(editor: TestClient, route_id: Str) -> List<Text> {
 }
 
 fn move_end(editor: TestClient, segment_id: Str, to: JunctionId) {
-  was: Segment = editor.send(Server.network.atlas()).segment(segment_id)
-  _ = editor.send(Server.segments.update(segment_id, Edit.of(was, Segment { ..was, to })))
+  edit_segment(editor, segment_id, it => Segment { ..it, to })
 }
 
 test "marks belong to one route, and are saved once each, in its order" {
@@ -58,14 +55,12 @@ test "a mark goes once its route starts there" {
   play(() => {
     editor = editor_of_sample()
     mark(editor, "beech-loop", ["gate", "mill"])
-    saved = editor.send(Server.club_routes.to_edit("beech-loop"))
-    from_the_mill = RouteEntry {
-      ..saved,
+    edit_route(editor, "beech-loop", it => RouteEntry {
+      ..it,
       start: "mill",
       chain: ["mill-lane", "church-path", "beech-wood", "weir-path"],
-    }
+    })
 
-    _ = editor.send(Server.club_routes.update("beech-loop", Edit.of(saved, from_the_mill)))
     expect sights_of(editor, "beech-loop") == ["gate"]
   })
 }

@@ -2,18 +2,15 @@ import calls { Seen }
 import tasks
 import test_tabs { BrowserTab, css }
 import server/scenarios { anonymous, becomes_true, wait }
-import ../share/trail { Segment }
 import ./account { joined, sign_in_by_form }
 import ./helpers/dates { march }
-import ./helpers/edits { editor_of_sample }
-import ./helpers/reads { atlas, guide_to, names_in, notices_for, segment_id, walked }
+import ./helpers/edits { editor_of_sample, remove_segment }
+import ./helpers/reads { atlas, guide_to, names_in, noticeboard, notices_for, segment_id, walked }
 import ./helpers/reporting { landslip, sent_by }
 import ./helpers/splitting { into, split_by }
 import ./helpers/tabs { forecast_in }
 import ./main { play }
-import ./network
 import ./people { id_of, invited }
-import ./segments
 import ./splits
 
 with scenarios
@@ -78,8 +75,7 @@ test "a report is accepted once, even if the server crashes or its disk fails" {
     same_call = editor.with_header("idempotency-key", "accept")
     _ = simulate(() => same_call.post_call(accepting))
     same_call.send(accepting)
-    notices = ann.send(Server.closures.board()).notices
-    expect notices.count(notice => notice.segment_name == "Monks' Trod") == 1
+    expect noticeboard().count(notice => notice.segment_name == "Monks' Trod") == 1
     expect ann.send(Server.reports.inbox()).decided.map(it => it.status) == [:accepted]
   })
 }
@@ -100,8 +96,7 @@ test "a report outlasts its segment, and can then only be declined" {
   play(() => {
     (editor, ice) = (editor_of_sample(), Closure { ..landslip(), segment: "mill-gorge" })
     id = sent_by(joined("ann"), closure: ice)
-    gorge: Segment = editor.send(Server.network.atlas()).segment("mill-gorge")
-    editor.send(Server.segments.remove("mill-gorge", Seen.of(gorge)))
+    remove_segment(editor, "mill-gorge")
     expect editor.send(Server.reports.accept(id, "", ice)) fails e
       and e.message == "That segment has been removed."
     editor.send(Server.reports.decline(id, ""))
@@ -132,8 +127,7 @@ test "a report covers all that's left of its segment, however often that's split
     expect ann.send(Server.reports.one(id)).parts.map(part => Text(part.name))
       == ["Rungs", "Low Ledge", "High Ledge"]
 
-    low = segment_id("Low Ledge")
-    editor.send(Server.segments.remove(low, Seen.of(atlas().segment(low))))
+    remove_segment(editor, segment_id("Low Ledge"))
     expect names_in(notices_for("Landslip")).sorted() == []
     editor.send(Server.reports.accept(id, "", ice))
     expect names_in(notices_for("Landslip")).sorted() == ["High Ledge", "Rungs"]

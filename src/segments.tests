@@ -3,9 +3,9 @@ import server/scenarios
 import ../share/trail { Junction }
 import ./account { joined, signed_in }
 import ./helpers/edits { unsaved_lane }
+import ./helpers/reads { atlas }
 import ./junctions
 import ./main { play }
-import ./network
 
 with scenarios
 
@@ -58,7 +58,7 @@ test "a junction stays for as long as a segment ends there" with test_tabs {
     tab.click("Junctions")
     tab.click("Remove Mill")
     tab.click("Remove")
-    expect editor.send(Server.network.atlas()).junctions.size == 1
+    expect atlas().junctions.size == 1
   })
 }
 

@@ -1,5 +1,4 @@
 // The figures here were worked out by hand from sample.json.
-import calls { Edit }
 import tasks
 import test_tabs { css }
 import server/scenarios { anonymous, kill, start, wait }
@@ -7,11 +6,9 @@ import ../share/route { Chain }
 import ../share/route_entry { RouteEntry }
 import ../share/trail { Junction, Name }
 import ./account { joined }
-import ./closures
 import ./club_routes
 import ./guides { Guide }
-import ./helpers/dates { march }
-import ./helpers/edits { close, editor_of_sample, mark }
+import ./helpers/edits { close, edit_segment, editor_of_sample, lift, mark, remove_segment }
 import ./helpers/reads {
   atlas, figures_of, guide_to, junction_id, noticeboard, segment_id, segments_of, walked,
 }
@@ -113,14 +110,7 @@ test "a route there and back takes the parts in the order that it comes to them"
 test "both parts are closed on the days that the whole was, and are lifted separately" {
   play(() => {
     editor = editor_of_sample()
-    over = Closure {
-      segment: "beech-wood",
-      first_day: march(1),
-      last_day: march(1),
-      reason: "Hunt",
-    }
-
-    editor.send(Server.closures.add(over))
+    close(editor, "beech-wood", last: 1)
     wait(24h)
     split_by(editor, "beech-wood", into("Broad Ride", "Kiln Path"))
     for day in 1..=6 {
@@ -129,10 +119,10 @@ test "both parts are closed on the days that the whole was, and are lifted separ
       expect shut.has("Broad Ride") == was_shut and shut.has("Kiln Path") == was_shut
     }
 
-    notices = editor.send(Server.closures.board()).notices[1..3].list()
+    notices = noticeboard()[1..3].list()
     expect notices.all(notice => notice.closure.reason.starts_with("Foresters"))
-    editor.send(Server.closures.lift(notices[0].id, Seen.of(notices[0].closure)))
-    expect editor.send(Server.closures.board()).notices[1] == notices[1]
+    lift(editor, notices[0].id)
+    expect noticeboard()[1] == notices[1]
   })
 }
 
@@ -178,12 +168,10 @@ test "a split is refused once its segment has been changed, split or removed" {
     editor = editor_of_sample()
     was: Segment = atlas().segment("mill-gorge")
     match each("changed", "split", "removed") {
-      "changed" => {
-        edited = Edit.of(was, Segment { ..was, directions: "Mind the rungs." })
-        _ = editor.send(Server.segments.update("mill-gorge", edited))
-      }
+      "changed" =>
+        edit_segment(editor, "mill-gorge", it => Segment { ..it, directions: "Mind the rungs." })
       "split" => split_by(editor, "mill-gorge", into("Rungs", "Ledge"))
-      else => editor.send(Server.segments.remove("mill-gorge", Seen.of(was)))
+      else => remove_segment(editor, "mill-gorge")
     }
 
     before = atlas()
@@ -317,11 +305,7 @@ test "an editor whose form has been open while the segment changed is told so" w
     if was_split {
       filled_in_split(editor).click("Save split")
     } else {
-      was: Segment = atlas().segment("peat-track")
-      _ = editor.send(Server.segments.update("peat-track", Edit.of(was, Segment {
-        ..was,
-        climb: 45,
-      })))
+      edit_segment(editor, "peat-track", it => Segment { ..it, climb: 45 })
     }
 
     wait(10s)  // The page has had the change by now.

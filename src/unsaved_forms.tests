@@ -4,10 +4,9 @@ import test_tabs { BrowserTab, css }
 import server/scenarios
 import ../share/closure { Closure }
 import ./account { joined, sign_in_by_form }
-import ./helpers/dates { march }
 import ./helpers/edits { editor_of_sample }
 import ./helpers/reads { atlas, junction_id }
-import ./helpers/reporting { sent_by }
+import ./helpers/reporting { bog, sent_by }
 import ./helpers/splitting { filled_in_split }
 import ./helpers/tabs { forecast_in, interrupt, pick_segment, pick_spot }
 import ./main { play }
@@ -65,8 +64,7 @@ test "a review keeps its words, its segment and its reply, and its forecast is f
   is_reload = each(true, false)
   play(() => {
     editor = editor_of_sample()
-    bog = Closure { segment: "peat-track", first_day: march(1), reason: "Bog" }
-    id = sent_by(joined("ann"), closure: bog)
+    id = sent_by(joined("ann"), closure: Closure { ..bog(), last_day: none })
     tab = editor.open_tab("/reports/{id}/review")
     for_peat_track = forecast_in(tab)
     tab.type("What's wrong", "Loose steps")

@@ -1,15 +1,17 @@
 // An editor's changes, made by the calls that the page would make.
 import calls { Edit, Seen }
 import server/scenarios { TestClient }
+import ../../share/closure { Closure }
 import ../../share/route_entry { RouteEntry }
 import ../../share/trail { Junction, Segment }
 import ../account { signed_in }
-import ../closures { Notice }
+import ../closures
 import ../club_routes
 import ../junctions
 import ../sample
+import ../segments
 import ./dates { shut }
-import ./reads { noticeboard }
+import ./reads { atlas, noticeboard }
 
 // ## Networks to begin with
 
@@ -23,7 +25,7 @@ pub fn editor_of_sample() -> TestClient {
 
 pub fn editor_with_nothing_closed() -> TestClient {
   editor = editor_of_sample()
-  for notice in noticeboard() { lift(editor, notice) }
+  lift_all(editor)
   editor
 }
 
@@ -49,14 +51,42 @@ pub fn close(editor: TestClient, segment: Str, first: Int = 1, last: Int? = none
   editor.send(Server.closures.add(shut(segment, first: first, last: last)))
 }
 
-pub fn lift(editor: TestClient, notice: Notice) {
-  editor.send(Server.closures.lift(notice.id, Seen.of(notice.closure)))
+// Each of the sample's closures has its segment's id.
+pub fn lift(editor: TestClient, id: Str) {
+  editor.send(Server.closures.lift(id, Seen.of(editor.send(Server.closures.to_edit(id)))))
+}
+
+pub fn lift_all(editor: TestClient) {
+  for notice in noticeboard() { lift(editor, notice.id) }
 }
 
 // ## Rows that are saved
+// Each reads the row first, as a form that has just been opened would.
+
+pub fn edit_junction(editor: TestClient, id: Str, change: fn(Junction) -> Junction) {
+  was: Junction = atlas().junction(id)
+  _ = editor.send(Server.junctions.update(id, Edit.of(was, change(was))))
+}
+
+pub fn edit_segment(editor: TestClient, id: Str, change: fn(Segment) -> Segment) {
+  was: Segment = atlas().segment(id)
+  _ = editor.send(Server.segments.update(id, Edit.of(was, change(was))))
+}
+
+pub fn edit_route(editor: TestClient, id: Str, change: fn(RouteEntry) -> RouteEntry) {
+  was = editor.send(Server.club_routes.to_edit(id))
+  _ = editor.send(Server.club_routes.update(id, Edit.of(was, change(was))))
+}
+
+pub fn edit_closure(editor: TestClient, id: Str, change: fn(Closure) -> Closure) {
+  was = editor.send(Server.closures.to_edit(id))
+  _ = editor.send(Server.closures.update(id, Edit.of(was, change(was))))
+}
 
 pub fn mark(editor: TestClient, route_id: Str, sights: List<Text>) {
-  saved = editor.send(Server.club_routes.to_edit(route_id))
-  marked = RouteEntry { ..saved, sights }
-  _ = editor.send(Server.club_routes.update(route_id, Edit.of(saved, marked)))
+  edit_route(editor, route_id, it => RouteEntry { ..it, sights })
+}
+
+pub fn remove_segment(editor: TestClient, id: Str) {
+  editor.send(Server.segments.remove(id, Seen.of(atlas().segment(id))))
 }
