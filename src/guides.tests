@@ -1,12 +1,12 @@
 // The figures here were worked out by hand from sample.json.
 import test_tabs { css }
 import server/scenarios { anonymous, becomes_true, kill, start }
+import ../share/trail { Segment }
 import ./account { signed_in }
 import ./helpers/dates { march }
-import ./helpers/edits { close, editor_of_sample, lift, mark }
+import ./helpers/edits { close, edit_segment, editor_of_sample, lift, mark }
 import ./helpers/reads { guide_to, segments_of, walked }
 import ./main { play }
-import ./reports
 
 with scenarios
 
@@ -163,6 +163,37 @@ test "a guide gives the detour, the totals and the directions, and then their re
     expect tab.texts(css(".stretch small"))[3] == "1.1 km · 5 m up · 15 m down"
     tab.reload()
     expect tab.texts(css(".directions h3"))[0] == "Abbey Halt"
+  })
+}
+
+test "a guide says to leave out a summit that can't be reached" with test_tabs {
+  play(() => {
+    close(editor_of_sample(), "summit-ridge")
+    tab = anonymous().open_tab("/routes/grey-pike")
+    expect tab.is_visible("Leave out the part from Raven Col and back. That's 3.6 km shorter.")
+    expect tab.texts(css(".totals dd"))[..3] == ["11.7 km", "555 m", "525 m"]
+  })
+}
+
+test "a guide says when its detour adds no distance" with test_tabs {
+  play(() => {
+    edit_segment(editor_of_sample(), "willow-bank", it => Segment { ..it, distance: 200 })
+    tab = anonymous().open_tab("/routes/riverside")
+    expect tab.is_visible("Mar 1: Detour") and tab.texts(css(".totals dd"))[0] == "6 km"
+    expect tab.texts(css(".closure-alert p"))[1..] == [
+      "From Old Mill, take Weir Path and Willow Bank to rejoin the route at Alder Meadow. That's the same distance.",
+    ]
+  })
+}
+
+test "a printed guide says which day it's for, and has no field to choose another" with test_tabs {
+  play(() => {
+    _ = editor_of_sample()
+    tab = anonymous().open_tab("/routes/riverside?date=2027-03-08")
+    dated = "For Monday, March 8, 2027, as things stood on March 1, 2027."
+    expect tab.is_visible("Walking on") and not tab.is_visible(dated)
+    tab.set_printing(true)
+    expect tab.is_visible(dated) and not tab.is_visible("Walking on")
   })
 }
 

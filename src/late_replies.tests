@@ -130,6 +130,34 @@ test "a guide says that it's still showing the full walk, offline or while a rep
   })
 }
 
+test "a guide that's still showing a closed day doesn't call that a walk" with test_tabs {
+  play(() => {
+    _ = editor_of_sample()
+    tab = anonymous().open_tab("/routes/beech-loop?date=2027-03-03")
+    tab.set_network(:offline)
+    choose_day(tab, 6)
+    wait(1s)
+    expect warning_in(tab) == [
+      "The full walk for March 6, 2027, the usual way, hasn't arrived.",
+      "This is still the guide for March 3, 2027, the usual way.",
+    ]
+  })
+}
+
+test "a guide says that it's still showing the shorter way" with test_tabs {
+  play(() => {
+    _ = editor_of_sample()
+    tab = anonymous().open_tab("/routes/skyline?date=2027-03-08")
+    tab.click("Take the shorter way")
+    press_unanswered(tab, "Back to the full walk", each(true, false), [
+      "The full walk for March 8, 2027, from Village Green, hasn't arrived.",
+      "This is still the shorter way for March 8, 2027, from Village Green.",
+    ])
+
+    expect tab.texts(css(".totals dd"))[0] == "13.5 km"
+  })
+}
+
 test "a quick reply doesn't make the warning flash, and more presses don't put it off"
     with test_tabs {
   play(() => {

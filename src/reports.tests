@@ -3,9 +3,11 @@ import tasks
 import test_tabs { BrowserTab, css }
 import server/scenarios { anonymous, becomes_true, wait }
 import ./account { joined, sign_in_by_form }
-import ./helpers/dates { march }
+import ./helpers/dates { march, shut }
 import ./helpers/edits { editor_of_sample, remove_segment }
-import ./helpers/reads { atlas, guide_to, names_in, noticeboard, notices_for, segment_id, walked }
+import ./helpers/reads {
+  atlas, figures_of, guide_to, names_in, noticeboard, notices_for, segment_id, walked,
+}
 import ./helpers/reporting { landslip, sent_by }
 import ./helpers/splitting { into, split_by }
 import ./helpers/tabs { forecast_in }
@@ -100,6 +102,18 @@ test "a report outlasts its segment, and can then only be declined" {
     expect editor.send(Server.reports.accept(id, "", ice)) fails e
       and e.message == "That segment has been removed."
     editor.send(Server.reports.decline(id, ""))
+  })
+}
+
+test "a waiting report says that its segment has been removed, and the guides do without that"
+    with test_tabs {
+  play(() => {
+    (editor, ann) = (editor_of_sample(), joined("ann"))
+    _ = sent_by(ann, closure: shut("willow-bank"))
+    remove_segment(editor, "willow-bank")
+    expect ann.open_tab("/reports").texts(css("#waiting h3")) == ["A segment that has been removed"]
+    expect guide_to("riverside").standing is :closed
+    expect figures_of("tarn-round") == (:cut_short, 5_700)
   })
 }
 

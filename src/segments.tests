@@ -1,8 +1,8 @@
 import test_tabs { css }
 import server/scenarios
-import ../share/trail { Junction }
+import ../share/trail { Junction, Name }
 import ./account { joined, signed_in }
-import ./helpers/edits { unsaved_lane }
+import ./helpers/edits { edit_segment, editor_of_sample, unsaved_lane }
 import ./helpers/reads { atlas }
 import ./junctions
 import ./main { play }
@@ -40,6 +40,37 @@ test "an editor enters a segment, is told of their mistakes, and edits it" with 
     tab.type("Difficulty", "Hard")
     tab.click("Save segment")
     expect tab.texts(css("tbody .grade")) == ["Hard"]
+  })
+}
+
+test "a segment's form only warns of figures that are over 10 m out" with test_tabs {
+  play(() => {
+    tab = editor_of_sample().open_tab("/network/segments/mill-lane")
+    tab.type("Climb in meters", "30")
+    expect tab.count(css(".alert.warning")) == 0
+    tab.type("Climb in meters", "31")
+    expect tab.texts(css(".alert.warning"))
+      == ["It ends 10 m higher, so the climb should be that much more than the descent."]
+
+    tab.visit("/network/segments/peat-track")
+    expect tab.is_visible(
+      "It ends 70 m lower, so the descent should be that much more than the climb."
+    )
+    expect tab.count(css(".alert.warning")) == 0
+  })
+}
+
+test "a segment may take its own name in capitals, or a junction's, but not another segment's" {
+  play(() => {
+    editor = editor_of_sample()
+    allowed: List<Name> = ["PEAT TRACK", "Heron Tarn"]
+    for name in allowed {
+      edit_segment(editor, "peat-track", it => Segment { ..it, name })
+      expect atlas().segment("peat-track").name == name
+    }
+
+    expect edit_segment(editor, "peat-track", it => Segment { ..it, name: "beck side" }) fails e
+      and e.message == "There's already a segment called Beck Side."
   })
 }
 

@@ -1,11 +1,11 @@
-// The sample's routes, with its own closures lifted and one or two segments closed. The figures
-// were worked out by hand from sample.json.
+// The sample's routes, with a few segments closed, and mostly with its own closures lifted. The
+// figures were worked out by hand from sample.json.
 import test_tabs { css }
 import server/scenarios { anonymous }
 import ../share/route { Direction }
 import ../share/walk { Totals }
-import ./helpers/edits { close, editor_with_nothing_closed }
-import ./helpers/reads { guide_to, segments_of }
+import ./helpers/edits { close, editor_of_sample, editor_with_nothing_closed }
+import ./helpers/reads { guide_to, segments_of, stops_of }
 import ./helpers/tabs { forecast_in }
 import ./main { play }
 
@@ -92,6 +92,20 @@ test "a detour that can keep off the rest of the route does, though borrowing wo
     expect segments_of("grey-pike")[..6]
       == ["Mill Lane", "Weir Path", "Beech Wood", "Larch Ride", "Moor Edge", "Miners' Rake"]
     expect totals_of("grey-pike")?.distance == 19_800
+  })
+}
+
+test "a walk takes a long loop to keep one stop, and has no shorter way without sights" {
+  play(() => {
+    editor = editor_of_sample()
+    for id in ["miners-rake", "peat-track", "tarn-screes"] { close(editor, id) }
+    expect guide_to("grey-pike").standing == :cut_short
+      and guide_to("grey-pike").shorter_way is none
+    expect totals_of("grey-pike") == Totals { distance: 16_350, climb: 645, descent: 615 }
+    expect stops_of("grey-pike") == [
+      "Village Green", "Beech Gate", "Shepherd's Hut", "Larch Knoll", "Beech Gate",
+      "Stepping Stones", "Alder Meadow", "Heron Tarn", "Silver Falls", "Abbey Ruins", "Abbey Halt",
+    ]
   })
 }
 
