@@ -16,90 +16,7 @@ import ./planning/offers { Ground }
 import ./planning/sights { is_shorter }
 import ./state { State }
 
-// What's the same on every day. `start`, `finish` and `sights` are names, for walking it forward.
-pub data Heading {
-  id: Text,
-  name: Text,
-  summary: Text,
-  grade: Grade,
-  start: Text,
-  finish: Text,
-  sights: List<Text>,
-}
-
-// A walker goes by the grade that they're shown, so it has to be the one that limits the detours.
-spec fn Heading.is_of(self, saved: Route) -> Bool { @name == saved.name and @grade == saved.grade }
-
-// The figures are the day's. A route that's closed has none.
-pub data Card {
-  heading: Heading,
-  standing: Standing,
-  totals: Totals?,
-  profile: List<Point>,
-  missed_sights: List<Text>,
-  missed: List<Text>,
-}
-
-pub data Listing { today: Date, day: Date, cards: List<Card> }
-
-// The easiest come first.
-export query list(
-  _user: User?,
-  db: State,
-  now: Now,
-  zone: ServerZone,
-  date: Date?,
-) -> Listing by anyone {
-  claim if succeeds {
-    result.today == zone.to_local(now).date and result.day == (date else result.today)
-  }
-
-  claim if succeeds {
-    every it in result.cards {
-      db.routes.row(it.heading.id) is some(saved)
-        and it.heading.is_of(saved)
-        and it.shows(network.ground_of(db).offer(saved, :forward, result.day), network.atlas_of(db))
-    }
-  }
-
-  claim if succeeds {
-    every id: Text {
-      db.routes.row(id) is none or any it in result.cards { it.heading.id == id }
-    }
-  }
-
-  today = calendar.today(now, zone)
-  (day, atlas, ground) = (date else today, network.atlas_of(db), network.ground_of(db))
-  routes = db.routes.all().to_list().sorted_by(((_, route)) => (Int(route.grade), Text(route.name)))
-  cards = routes.map(((id, route)) => card(id, route, ground.offer(route, :forward, day), atlas))
-  Listing { today, day, cards }
-}
-
-fn card(id: Str, route: Route, offer: Plan?, atlas: Atlas) -> Card {
-  claim result.heading.id == id and result.heading.is_of(route) and result.shows(offer, atlas)
-
-  Card {
-    heading: heading(id, route, atlas),
-    standing: walk.standing(offer),
-    totals: offer.map(plan => walk.totals(plan.legs)),
-    profile: offer.map(plan => profile.of(plan.legs, plan.sights, atlas)) else [],
-    missed_sights: offer.map(plan => atlas.junction_names(plan.missed_sights())) else [],
-    missed: offer.map(plan => itinerary.missed(plan, atlas)) else [],
-  }
-}
-
-spec fn Card.shows(self, offer: Plan?, atlas: Atlas) -> Bool {
-  @standing == walk.standing(offer) and match offer {
-    some(plan) => @totals == walk.totals(plan.legs)
-      and @profile == profile.of(plan.legs, plan.sights, atlas)
-      and @missed_sights == atlas.junction_names(plan.missed_sights())
-      and @missed == itinerary.missed(plan, atlas)
-    none =>
-      @totals is none and @profile.is_empty() and @missed_sights.is_empty() and @missed.is_empty()
-  }
-}
-
-pub data Outlook { key day: Date, standing: Standing }
+part guides/heading, guides/list, guides/outlook, guides/comparisons
 
 // If it `is_taken`, the rest of the guide is about it.
 pub data ShorterWay { totals: Totals, missed_sights: List<Text>, is_taken: Bool }
@@ -309,23 +226,6 @@ spec fn is_chain_of(saved: Route, legs: [Leg], db: State) -> Bool {
     }
 }
 
-fn usual_legs(saved: Route, atlas: Atlas) -> List<Leg> {
-  route.follow(saved.start, saved.chain, atlas.segments) else panic("a saved route is unbroken")
-}
-
-fn heading(id: Str, route: Route, atlas: Atlas) -> Heading {
-  legs = usual_legs(route, atlas)
-  Heading {
-    id,
-    name: route.name,
-    summary: route.summary,
-    grade: route.grade,
-    start: atlas.junction_name(route.start),
-    finish: atlas.junction_name(legs[legs.size - 1].to),
-    sights: atlas.junction_names(route.sights),
-  }
-}
-
 // `offer` is the walk that the walker prefers, so only the other has to be planned.
 fn shorter_way(
   ground: Ground,
@@ -345,128 +245,5 @@ fn shorter_way(
     totals: walk.totals(short.legs),
     missed_sights: atlas.junction_names(short.missed_sights()),
     is_taken: prefer is :shorter,
-  }
-}
-
-fn standing_on(day: Date, route: Route, prefer: Preference, ground: Ground) -> Standing {
-  walk.standing(ground.offer(route, :forward, day, prefer: prefer))
-}
-
-spec fn Outlook.is_right(self, route: Route, prefer: Preference, ground: Ground) -> Bool {
-  standing_on(@day, route, prefer, ground) returns _
-    and @standing == standing_on(@day, route, prefer, ground)
-}
-
-const outlook_days = 14
-
-// Most days have the same closures as the one before, and so needn't be planned again.
-fn outlook(ground: Ground, route: Route, prefer: Preference, today: Date) -> List<Outlook> {
-  claim every it in result { it.is_right(route, prefer, ground) }
-
-  var days = List<Outlook>()
-  for day in today.through(calendar.days_after(today, outlook_days - 1)) {
-    invariant every it in days { it.is_right(route, prefer, ground) }
-
-    standing = if days.last() is some(last)
-        and ground.closed_ids(last.day) == ground.closed_ids(day) {
-      last.standing
-    } else {
-      standing_on(day, route, prefer, ground)
-    }
-
-    days.push(Outlook { day, standing })
-  }
-
-  days
-}
-
-// ## What one reply says of another
-
-pub proof fn reversing_a_guide_swaps_its_totals(
-  user: User?,
-  db: State,
-  now: Now,
-  zone: ServerZone,
-  id: Text,
-  date: Date?,
-  prefer: Preference,
-) {
-  claim if guide(user, db, now, zone, id, :forward, date, prefer: prefer) returns there
-      and guide(user, db, now, zone, id, :reverse, date, prefer: prefer) returns back {
-    match (there.itinerary, back.itinerary) {
-      (some(one), some(other)) => other.totals.climb == one.totals.descent
-        and other.totals.descent == one.totals.climb
-        and other.totals.distance == one.totals.distance
-      (none, none) => true
-      else => false
-    }
-  }
-}
-
-// What a guide says of the shorter way is what a walker gets by switching to it.
-pub proof fn the_shorter_way_is_as_it_was_told(
-  user: User?,
-  db: State,
-  now: Now,
-  zone: ServerZone,
-  id: Text,
-  direction: Direction,
-  date: Date?,
-) {
-  claim if guide(user, db, now, zone, id, direction, date) returns sent
-      and guide(user, db, now, zone, id, direction, date, prefer: :shorter) returns switched
-      and sent.shorter_way is some(told) {
-    sent.itinerary is some(long)
-      and switched.itinerary is some(short)
-      and short.totals == told.totals
-      and short.missed_sights == told.missed_sights
-      and short.totals.distance < long.totals.distance
-  }
-}
-
-pub proof fn the_list_agrees_with_each_guide(
-  user: User?,
-  db: State,
-  now: Now,
-  zone: ServerZone,
-  id: Text,
-  direction: Direction,
-  date: Date?,
-) {
-  claim if list(user, db, now, zone, date) returns listing
-      and guide(user, db, now, zone, id, direction, date) returns sent {
-    every it in listing.cards {
-      if it.heading.id == id {
-        it.standing == sent.standing
-          and if direction is :forward {
-            it.totals == sent.itinerary?.totals
-              and if sent.itinerary is some(walked) {
-                it.profile == walked.profile
-                  and it.missed_sights == walked.missed_sights
-                  and it.missed == walked.missed
-              }
-          }
-      }
-    }
-  }
-}
-
-pub proof fn the_outlook_agrees_with_each_guide(
-  user: User?,
-  db: State,
-  now: Now,
-  zone: ServerZone,
-  id: Text,
-  direction: Direction,
-  date: Date?,
-  other_direction: Direction,
-  day: Date,
-  prefer: Preference,
-) {
-  claim if guide(user, db, now, zone, id, direction, date, prefer: prefer) returns sent
-      and guide(user, db, now, zone, id, other_direction, day, prefer: prefer) returns that_day {
-    every it in sent.outlook {
-      if it.day == day { it.standing == that_day.standing }
-    }
   }
 }
