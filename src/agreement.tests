@@ -90,7 +90,8 @@ test "the outlook is the next 14 days, each as the list and the guide have it" (
     totals = guide.itinerary?.totals
     expect card.totals?.climb == if direction is :forward { totals?.climb } else { totals?.descent }
     expect card.missed.sorted() == (guide.itinerary?.missed else []).sorted()
-    expect card.missed_sights.sorted() == (guide.itinerary?.missed_sights else []).sorted()
+    expect card.missed_sight_names.sorted()
+      == (guide.itinerary?.missed_sight_names else []).sorted()
   }
 }
 
@@ -105,14 +106,14 @@ test "a guide's heading, notes, label and height line fit its steps" (
     stops = drawing.stops
     expect (guide.heading.start, guide.heading.finish) == (stops[..1], stops[stops.size - 1..])
     sights = drawing.route.sights
-    expect guide.heading.sights == sights
+    expect guide.heading.sight_names == sights
     sent = guide.itinerary else continue
 
     passed = sent.start + sent.steps.map(step => Text(step.to)).join("")
     unreached =
       Set.of(stops.chars.list().map(stop => "{stop}").filter(stop => not passed.contains(stop)))
-    expect (sent.missed_sights + sent.missed).sorted() == unreached.keys().sorted()
-    expect sent.missed_sights.all(it => sights.has(it))
+    expect (sent.missed_sight_names + sent.missed).sorted() == unreached.keys().sorted()
+    expect sent.missed_sight_names.all(it => sights.has(it))
       and not sent.missed.any(it => sights.has(it))
 
     usual = guide.usual.sum(leg => leg.distance)
@@ -168,7 +169,7 @@ test "the shorter way is the walk with no sights, on just the days when that's s
       for (guide, is_taken) in [(full, false), (chosen, true)] {
         way = guide.shorter_way else panic("it's shorter")
         expect way.totals == short.totals and way.is_taken == is_taken
-        expect way.missed_sights.sorted()
+        expect way.missed_sight_names.sorted()
           == short.missed.filter(it => drawing.route.sights.has(it)).sorted()
       }
     } else {
@@ -184,7 +185,7 @@ fn coming_days() -> List<Date> {
 
 fn figures_on(day: Date, db: State) -> (Standing, Int?, List<Text>) {
   [card] = list_for(db, day).cards else panic("there's one route")
-  (card.standing, card.totals?.distance, card.missed_sights)
+  (card.standing, card.totals?.distance, card.missed_sight_names)
 }
 
 fn walk_on(day: Date, db: State) -> List<Leg>? {

@@ -1,5 +1,6 @@
 // What walkers read: the list of routes, and one route's guide. Both are for a day, which is today
 // unless they choose another.
+import json { Json }
 import time { Date }
 import server/backend { Now, ServerZone, User }
 import ../share/atlas { Atlas }
@@ -19,7 +20,9 @@ import ./state { State }
 part guides/heading, guides/list, guides/outlook, guides/promises, guides/comparisons
 
 // If it `is_taken`, the rest of the guide is about it.
-pub data ShorterWay { totals: Totals, missed_sights: List<Text>, is_taken: Bool }
+pub data ShorterWay { totals: Totals, missed_sight_names: List<Text>, is_taken: Bool }
+
+pub ShorterWay is Json { missed_sight_names as "missed_sights" }
 
 pub data Guide {
   heading: Heading,
@@ -119,7 +122,7 @@ fn shorter_way(
   if not is_shorter(short, full) { return none }
   ShorterWay {
     totals: walk.totals(short.legs),
-    missed_sights: atlas.junction_names(short.missed_sights()),
+    missed_sight_names: atlas.junction_names(short.missed_sights()),
     is_taken: prefer is :shorter,
   }
 }

@@ -66,7 +66,7 @@ test "a guide names what its detour misses" {
     close(editor, "summit-ridge")
     expect guide_to("grey-pike").standing is :cut_short
     expect walked("grey-pike").missed == ["Grey Pike"]
-    expect walked("skyline", day: 8).missed_sights == ["Grey Pike"]
+    expect walked("skyline", day: 8).missed_sight_names == ["Grey Pike"]
     expect walked("skyline", day: 8).missed == ["Eagle Crag"]
     mark(editor, "skyline", [])
     expect walked("skyline").missed == ["Grey Pike", "Eagle Crag"]

@@ -1,4 +1,5 @@
 // Puts a plan into words and figures.
+import json { Json }
 import ../share/atlas { Atlas }
 import ../share/profile { Point }
 import ../share/trail { Junction, Segment }
@@ -21,8 +22,8 @@ pub type Arrival = junction | sight | sight_to_turn_back_at
 // `via` is empty if part of the route is left out. `added` is in meters, and may be negative.
 pub data DetourNote { from: Text, to: Text, via: List<Text>, added: Int }
 
-// `missed_sights` names the route's sights that this walk doesn't get to, and `missed` the other
-// junctions.
+// `missed_sight_names` has the route's sights that this walk doesn't get to, and `missed` names the
+// other junctions.
 pub data Itinerary {
   start: Text,
   start_height: Int,
@@ -31,9 +32,11 @@ pub data Itinerary {
   totals: Totals,
   profile: List<Point>,
   detours: List<DetourNote>,
-  missed_sights: List<Text>,
+  missed_sight_names: List<Text>,
   missed: List<Text>,
 }
+
+pub Itinerary is Json { missed_sight_names as "missed_sights" }
 
 // Whether the totals, and each step's distance so far, are the sums of the steps.
 pub spec fn Itinerary.adds_up(self) -> Bool {
@@ -92,7 +95,7 @@ pub fn of(plan: Plan, atlas: Atlas) -> Itinerary {
     totals: totals(plan.legs),
     profile: profile.of(plan.legs, plan.sights, atlas),
     detours: plan.detours.map(detour => note(detour, atlas)),
-    missed_sights: atlas.junction_names(plan.missed_sights()),
+    missed_sight_names: atlas.junction_names(plan.missed_sights()),
     missed: missed(plan, atlas),
   }
 }

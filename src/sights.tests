@@ -26,7 +26,7 @@ test "with Eagle Edge shut, The Skyline goes up Grey Pike and turns back" {
       == up_to_the_pike + ["Raven Col", "Heron Tarn", "Silver Falls", "Abbey Ruins", "Abbey Halt"]
     there = walked("skyline", day: 8)
     expect there.totals == Totals { distance: 17_100, climb: 817, descent: 787 }
-    expect there.missed == ["Eagle Crag"] and there.missed_sights == []
+    expect there.missed == ["Eagle Crag"] and there.missed_sight_names == []
     expect walked("skyline", day: 8, direction: :reverse).totals
       == Totals { distance: 17_100, climb: 787, descent: 817 }
   })
@@ -43,7 +43,7 @@ test "a sight at each end of a closure is visited from its own side" {
         "Abbey Halt",
       ]
     expect shorter_distance("skyline", day: 8) == 13_500
-    expect guide_to("skyline", day: 8).shorter_way?.missed_sights
+    expect guide_to("skyline", day: 8).shorter_way?.missed_sight_names
       == some(["Grey Pike", "Eagle Crag"])
 
     mark(editor, "skyline", [])
@@ -70,7 +70,7 @@ test "Heron Tarn Round gets to the tarn for as long as a path within its grade d
     close(editor, "beck-side")
     expect figures_of("tarn-round") == (:cut_short, 5_700)
       and shorter_distance("tarn-round") is none
-    expect walked("tarn-round").missed_sights == ["Heron Tarn"]
+    expect walked("tarn-round").missed_sight_names == ["Heron Tarn"]
   })
 }
 
@@ -82,7 +82,7 @@ test "a circuit that would be closed becomes a walk to its sights and back" {
     mark(editor, "beech-loop", ["gate"])
     expect figures_of("beech-loop", day: 3) == (:cut_short, 3_000)
     expect stops_of("beech-loop", day: 3) == ["Village Green", "Beech Gate", "Village Green"]
-    expect walked("beech-loop", day: 3).missed_sights == []
+    expect walked("beech-loop", day: 3).missed_sight_names == []
       and shorter_distance("beech-loop", day: 3) is none
 
     mark(editor, "beech-loop", ["gate", "stones"])

@@ -68,7 +68,7 @@ test "the new junction is only a sight once it's marked" {
   play(() => {
     editor = editor_of_sample()
     split_by(editor, "peat-track", at_the_cairn())
-    expect guide_to("tarn-round").heading.sights == []
+    expect guide_to("tarn-round").heading.sight_names == []
 
     mark(editor, "tarn-round", [junction_id("The Cairn")])
     close(editor, segment_id("Cairn Path"))
@@ -91,7 +91,7 @@ test "a split reaches every route that shares the segment, and no other" {
     expect sharing.all(id => walked(id).steps[0].to == "Lych Gate")
     expect sharing.map(id => walked(id).totals.distance) == [5_700, 10_750, 15_300, 15_500]
     expect segments_of("skyline")[..2] == ["Church Lane", "Church Path"]
-    expect guide_to("skyline").heading.sights == ["Grey Pike"]
+    expect guide_to("skyline").heading.sight_names == ["Grey Pike"]
     for was in others {
       expect guide_to(was.heading.id) == Guide { ..was, atlas: atlas() }
     }

@@ -20,10 +20,10 @@ pub view ClosureAlert(guide: Guide) {
       }
       if guide.itinerary is some(itinerary) {
         for i, detour in itinerary.detours key i { <p>{advice(detour)}</p> }
-        if not itinerary.missed_sights.is_empty() {
+        if not itinerary.missed_sight_names.is_empty() {
           <p>
             <span class="missed-sights">
-              "You'll miss {wording.sights(itinerary.missed_sights)}."
+              "You'll miss {wording.sights(itinerary.missed_sight_names)}."
             </span>
           </p>
         }

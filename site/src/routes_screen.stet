@@ -83,21 +83,21 @@ view RouteCard(card: Card, date: Date?, span: Int) {
         </a>
       </h2>
       <p class="muted">{wording.ends(@heading.start, @heading.finish)}</p>
-      if not @heading.sights.is_empty() {
+      if not @heading.sight_names.is_empty() {
         <p class="sights">
           <Icon name={icons.star}/>
-          "{if @heading.sights.size == 1 { "Sight" } else { "Sights" }}: {locale.list(@heading.sights)}"
+          "{if @heading.sight_names.size == 1 { "Sight" } else { "Sights" }}: {locale.list(@heading.sight_names)}"
         </p>
       }
       <div class="row">
         <GradeBadge grade={@heading.grade}/><StandingBadge standing={card.standing}/>
       </div>
-      if not card.missed_sights.is_empty() {
-        <small class="missed-sights">"Misses {wording.sights(card.missed_sights)}"</small>
+      if not card.missed_sight_names.is_empty() {
+        <small class="missed-sights">"Misses {wording.sights(card.missed_sight_names)}"</small>
       }
       if not card.missed.is_empty() {
         <small class="missed">
-          "{if card.missed_sights.is_empty() { "Misses" } else { "Also misses" }} {locale.list(card.missed)}"
+          "{if card.missed_sight_names.is_empty() { "Misses" } else { "Also misses" }} {locale.list(card.missed)}"
         </small>
       }
     </div>

@@ -15,7 +15,7 @@ pub view ShorterWayChoice(shorter_way: ShorterWay?, edit prefer: Preference) {
           if way.is_taken { "This is the shorter way. " } else { "Short of daylight? " }
         </strong>
         if way.is_taken { "It's " } else { "There's a shorter way. It's " }
-        "{wording.distance(way.totals.distance)}, takes {wording.minutes(way.totals.minutes())}, and misses {wording.sights(way.missed_sights)}."
+        "{wording.distance(way.totals.distance)}, takes {wording.minutes(way.totals.minutes())}, and misses {wording.sights(way.missed_sight_names)}."
       } else {
         "There's no shorter way on this day. You'll see it on days that have one."
       }

@@ -38,7 +38,7 @@ pub proof fn the_shorter_way_is_as_it_was_told(
     sent.itinerary is some(long)
       and switched.itinerary is some(short)
       and short.totals == told.totals
-      and short.missed_sights == told.missed_sights
+      and short.missed_sight_names == told.missed_sight_names
       and short.totals.distance < long.totals.distance
   }
 }
@@ -61,7 +61,7 @@ pub proof fn the_list_agrees_with_each_guide(
             it.totals == sent.itinerary?.totals
               and if sent.itinerary is some(walked) {
                 it.profile == walked.profile
-                  and it.missed_sights == walked.missed_sights
+                  and it.missed_sight_names == walked.missed_sight_names
                   and it.missed == walked.missed
               }
           }

@@ -1,7 +1,7 @@
 // What a card and a guide both say of a route.
 part of guides
 
-// What's the same on every day. `start`, `finish` and `sights` are names, for walking it forward.
+// What's the same on every day. `start` and `finish` are names, for walking it forward.
 pub data Heading {
   id: Text,
   name: Text,
@@ -9,8 +9,10 @@ pub data Heading {
   grade: Grade,
   start: Text,
   finish: Text,
-  sights: List<Text>,
+  sight_names: List<Text>,
 }
+
+pub Heading is Json { sight_names as "sights" }
 
 // A walker goes by the grade that they're shown, so it has to be the one that limits the detours.
 spec fn Heading.is_of(self, saved: Route) -> Bool { @name == saved.name and @grade == saved.grade }
@@ -24,7 +26,7 @@ fn heading(id: Str, route: Route, atlas: Atlas) -> Heading {
     grade: route.grade,
     start: atlas.junction_name(route.start),
     finish: atlas.junction_name(legs[legs.size - 1].to),
-    sights: atlas.junction_names(route.sights),
+    sight_names: atlas.junction_names(route.sights),
   }
 }
 

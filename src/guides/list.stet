@@ -7,9 +7,11 @@ pub data Card {
   standing: Standing,
   totals: Totals?,
   profile: List<Point>,
-  missed_sights: List<Text>,
+  missed_sight_names: List<Text>,
   missed: List<Text>,
 }
+
+pub Card is Json { missed_sight_names as "missed_sights" }
 
 pub data Listing { today: Date, day: Date, cards: List<Card> }
 
@@ -54,7 +56,7 @@ fn card(id: Str, route: Route, offer: Plan?, atlas: Atlas) -> Card {
     standing: walk.standing(offer),
     totals: offer.map(plan => walk.totals(plan.legs)),
     profile: offer.map(plan => profile.of(plan.legs, plan.sights, atlas)) else [],
-    missed_sights: offer.map(plan => atlas.junction_names(plan.missed_sights())) else [],
+    missed_sight_names: offer.map(plan => atlas.junction_names(plan.missed_sights())) else [],
     missed: offer.map(plan => itinerary.missed(plan, atlas)) else [],
   }
 }
@@ -63,9 +65,11 @@ spec fn Card.shows(self, offer: Plan?, atlas: Atlas) -> Bool {
   @standing == walk.standing(offer) and match offer {
     some(plan) => @totals == walk.totals(plan.legs)
       and @profile == profile.of(plan.legs, plan.sights, atlas)
-      and @missed_sights == atlas.junction_names(plan.missed_sights())
+      and @missed_sight_names == atlas.junction_names(plan.missed_sights())
       and @missed == itinerary.missed(plan, atlas)
-    none =>
-      @totals is none and @profile.is_empty() and @missed_sights.is_empty() and @missed.is_empty()
+    none => @totals is none
+      and @profile.is_empty()
+      and @missed_sight_names.is_empty()
+      and @missed.is_empty()
   }
 }
