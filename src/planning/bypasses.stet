@@ -74,11 +74,13 @@ spec fn Course.may_take(self, leave: Size, rejoin: Size, leg: Leg) -> Bool {
 
 // Whether it crosses or borrows the rest of the route. That's allowed, but it counts in its cost.
 pub spec fn Course.borrows(self, bypass: Bypass) -> Bool {
-  any leg in bypass.legs { not keeps_off(@route, bypass.leave, bypass.rejoin, leg) }
+  any leg in bypass.legs {
+    not is_off_the_rest(@route, bypass.leave, bypass.rejoin, leg)
+  }
 }
 
 // Whatever a detour replaces isn't the rest of the route, even if the route comes that way again.
-spec fn keeps_off(route: [Leg], leave: Size, rejoin: Size, leg: Leg) -> Bool {
+spec fn is_off_the_rest(route: [Leg], leave: Size, rejoin: Size, leg: Leg) -> Bool {
   if not (leave < rejoin <= route.size <= 200) { return false }
   (rest, replaced) = (rest_of(route, leave, rejoin), route[leave..rejoin])
   (replaced.any(it => it.segment == leg.segment) or not rest.any(it => it.segment == leg.segment))
@@ -86,15 +88,16 @@ spec fn keeps_off(route: [Leg], leave: Size, rejoin: Size, leg: Leg) -> Bool {
       or not rest.any(it => it.to == leg.to))
 }
 
-// Which bypasses a search is for.
-pub type Reach = keeping_off | borrowing
+// Whether a search has to keep off the rest of the route, or may cross or borrow it.
+pub type Leeway = keeping_off | borrowing
 
-pub spec fn Course.is_in_reach(self, bypass: Bypass, reach: Reach) -> Bool {
-  @allows(bypass) and (reach is :borrowing or not @borrows(bypass))
+pub spec fn Course.allows_with(self, bypass: Bypass, leeway: Leeway) -> Bool {
+  @allows(bypass) and (leeway is :borrowing or not @borrows(bypass))
 }
 
-spec fn Course.may_reach(self, leave: Size, rejoin: Size, reach: Reach, leg: Leg) -> Bool {
-  @may_take(leave, rejoin, leg) and (reach is :borrowing or keeps_off(@route, leave, rejoin, leg))
+spec fn Course.may_take_with(self, leave: Size, rejoin: Size, leeway: Leeway, leg: Leg) -> Bool {
+  @may_take(leave, rejoin, leg)
+    and (leeway is :borrowing or is_off_the_rest(@route, leave, rejoin, leg))
 }
 
 // Whether the bypasses are allowed and in order, and leave nothing closed from `from` to the
@@ -119,14 +122,14 @@ pub spec fn Course.is_open(self, from: Int, to: Int) -> Bool {
 }
 
 // What a detour has to keep off, in the form that a search takes.
-pub fn fence(course: Course, leave: Size, rejoin: Size, reach: Reach) -> Fence {
+pub fn fence(course: Course, leave: Size, rejoin: Size, leeway: Leeway) -> Fence {
   require leave < rejoin <= course.route.size
   claim every leg: Leg {
-    result.lets_through(leg) == course.may_reach(leave, rejoin, reach, leg)
+    result.lets_through(leg) == course.may_take_with(leave, rejoin, leeway, leg)
   }
 
   route = course.route
-  var found = if reach is :borrowing {
+  var found = if leeway is :borrowing {
     Fence {}
   } else {
     fence_round_the_rest(route, leave, rejoin)
@@ -143,7 +146,7 @@ pub fn fence(course: Course, leave: Size, rejoin: Size, reach: Reach) -> Fence {
 fn fence_round_the_rest(route: [Leg], leave: Size, rejoin: Size) -> Fence {
   require leave < rejoin <= route.size <= 200
   claim every leg: Leg {
-    result.lets_through(leg) == keeps_off(route, leave, rejoin, leg)
+    result.lets_through(leg) == is_off_the_rest(route, leave, rejoin, leg)
   }
 
   rest = rest_of(route, leave, rejoin)
@@ -172,18 +175,18 @@ fn fence_round_the_rest(route: [Leg], leave: Size, rejoin: Size) -> Fence {
 
 // A part of the fence that's the same wherever a detour rejoins. It has the stops just behind that
 // the route doesn't come to again, which saves most of the searches on a long route.
-pub fn fence_behind(course: Course, leave: Size, reach: Reach) -> Fence {
+pub fn fence_behind(course: Course, leave: Size, leeway: Leeway) -> Fence {
   require leave < course.route.size
   claim every rejoin in leave + 1..=course.route.size {
     every leg: Leg {
-      if course.may_reach(leave, rejoin, reach, leg) { result.lets_through(leg) }
+      if course.may_take_with(leave, rejoin, leeway, leg) { result.lets_through(leg) }
     }
   }
 
   route = course.route
   var behind = Fence {}
   if leave > 0 and not course.is_sight(leave) { behind.segments.add(route[leave - 1].segment) }
-  if reach is :borrowing { return behind }
+  if leeway is :borrowing { return behind }
   if route[..leave].any(leg => leg.from == route[leave - 1].to) { return behind }
   ahead = Set.of(route[leave..].flat_map(leg => [Text(leg.from), Text(leg.to)]))
   for stop in reverse 0..leave {
@@ -314,13 +317,13 @@ pub spec fn Course.price_with(self, bypass: Bypass, rest: Price) -> Price {
   Price {
     left_out: rest.left_out + @stops_lost(bypass.leave, bypass.rejoin),
     borrowing: rest.borrowing + (if @borrows(bypass) { 1 } else { 0 }),
-    meters: rest.meters + length(bypass.legs) + @missed(bypass.leave, bypass.rejoin),
+    meters: rest.meters + length(bypass.legs) + @missed_meters(bypass.leave, bypass.rejoin),
     walked: rest.walked + length(bypass.legs),
     detours: rest.detours + 1,
   }
 }
 
-pub spec fn Course.missed(self, leave: Size, rejoin: Size) -> Int {
+pub spec fn Course.missed_meters(self, leave: Size, rejoin: Size) -> Int {
   if not (leave <= rejoin <= @route.size) { return 0 }
   @route[leave..rejoin].sum(leg => if @closed.has(leg.segment) { 0 } else { leg.distance })
 }

@@ -1,7 +1,7 @@
 // Chooses all of a route's detours together, since where one rejoins limits where the next may
 // leave. It works back from the finish, and finds the cheapest way on from each position.
 import ../../share/walk { Leg, totals }
-import ./bypasses { Bypass, Cost, Course, Price, Reach, fence_behind }
+import ./bypasses { Bypass, Cost, Course, Price, Leeway, fence_behind }
 import ./shortest { Fence, Paths, Way, length }
 
 // The bypasses between some position and the finish, in order.
@@ -9,23 +9,24 @@ pub data Choice { bypasses: List<Bypass>, cost: Cost }
 
 // It gets round every closure, and nothing else that does is cheaper. It's only none if nothing
 // does.
-pub spec fn is_cheapest(course: Course, found: Choice?, from: Int) -> Bool {
-  is_sound(course, found, from) and every other: List<Bypass> {
-    if course.gets_round(other, from) { is_within(found, course.price(other)) }
+pub spec fn is_best_choice(course: Course, found: Choice?, from: Int) -> Bool {
+  is_valid_choice(course, found, from) and every other: List<Bypass> {
+    if course.gets_round(other, from) { costs_at_most(found, course.price(other)) }
   }
 }
 
-spec fn is_sound(course: Course, found: Choice?, from: Int) -> Bool {
+// If there is one, it gets round every closure, and its cost is the true one.
+spec fn is_valid_choice(course: Course, found: Choice?, from: Int) -> Bool {
   chosen = found else return true
   course.gets_round(chosen.bypasses, from) and chosen.cost.price() == course.price(chosen.bypasses)
 }
 
-spec fn is_within(found: Choice?, price: Price) -> Bool {
+spec fn costs_at_most(found: Choice?, price: Price) -> Bool {
   found is some(chosen) and chosen.cost.price().is_at_most(price)
 }
 
 pub fn choice(course: Course) -> Choice? {
-  claim is_cheapest(course, result, 0)
+  claim is_best_choice(course, result, 0)
 
   var known = List<Choice?>.filled(course.route.size + 1, none)
   known[course.route.size] = Choice { bypasses: [], cost: Cost {} }
@@ -33,7 +34,7 @@ pub fn choice(course: Course) -> Choice? {
   for leave in reverse 0..course.route.size {
     // The loop goes backward, so here `leave` is the last position that was done.
     invariant known.size == course.route.size + 1
-    invariant every later in leave..known.size { is_cheapest(course, known[later], later) }
+    invariant every later in leave..known.size { is_best_choice(course, known[later], later) }
 
     known[leave] = choice_at(course, paths, leave, known)
   }
@@ -45,14 +46,17 @@ pub fn choice(course: Course) -> Choice? {
 fn choice_at(course: Course, paths: Paths, leave: Size, known: [Choice?]) -> Choice? {
   require leave < course.route.size and known.size == course.route.size + 1
   proved require every leg: Leg { paths.has(leg) == course.usable.has(leg) }
-  proved require every later in leave + 1..known.size { is_cheapest(course, known[later], later) }
-  claim is_cheapest(course, result, leave)
+  proved require every later in leave + 1..known.size {
+    is_best_choice(course, known[later], later)
+  }
+
+  claim is_best_choice(course, result, leave)
 
   on_route = if course.closed.has(course.route[leave].segment) { none } else { known[leave + 1] }
   keeping_off = improved(course, paths, leave, known, :keeping_off, on_route)
   best = improved(course, paths, leave, known, :borrowing, keeping_off)
   prove every other: List<Bypass> {
-    if course.gets_round(other, leave) { is_within(best, course.price(other)) }
+    if course.gets_round(other, leave) { costs_at_most(best, course.price(other)) }
   } by {
     first_step_decides(course, leave, known, best, other)
   }
@@ -68,36 +72,39 @@ fn improved(
   paths: Paths,
   leave: Size,
   known: [Choice?],
-  reach: Reach,
+  leeway: Leeway,
   so_far: Choice?,
 ) -> Choice? {
   require leave < course.route.size and known.size == course.route.size + 1
   proved require every leg: Leg { paths.has(leg) == course.usable.has(leg) }
-  proved require every later in leave + 1..known.size { is_sound(course, known[later], later) }
-  proved require is_sound(course, so_far, leave)
-  proved require reach is :keeping_off or every other: Bypass {
+  proved require every later in leave + 1..known.size {
+    is_valid_choice(course, known[later], later)
+  }
+
+  proved require is_valid_choice(course, so_far, leave)
+  proved require leeway is :keeping_off or every other: Bypass {
     if other.leave == leave and not course.borrows(other) {
       is_no_better(course, other, known, so_far)
     }
   }
 
-  claim is_sound(course, result, leave)
-  claim if so_far is some(before) { is_within(result, before.cost.price()) }
+  claim is_valid_choice(course, result, leave)
+  claim if so_far is some(before) { costs_at_most(result, before.cost.price()) }
   claim every other: Bypass {
-    if other.leave == leave and course.is_in_reach(other, reach) {
+    if other.leave == leave and course.allows_with(other, leeway) {
       is_no_better(course, other, known, result)
     }
   }
 
-  var best = so_far, missed = 0, unfenced: Map<Text, Way>? = none
+  var best = so_far, missed = 0, from_leave: Map<Text, Way>? = none
   first_return = course.first_return(leave)
   for rejoin in leave + 1..=course.last_rejoin(leave) {
-    invariant missed == course.missed(leave, rejoin - 1)
-    invariant if unfenced is some(ways) { is_search_from(course, paths, leave, reach, ways) }
-    invariant is_sound(course, best, leave)
-    invariant if so_far is some(before) { is_within(best, before.cost.price()) }
+    invariant missed == course.missed_meters(leave, rejoin - 1)
+    invariant if from_leave is some(ways) { is_search_from(course, paths, leave, leeway, ways) }
+    invariant is_valid_choice(course, best, leave)
+    invariant if so_far is some(before) { costs_at_most(best, before.cost.price()) }
     invariant every other: Bypass {
-      if other.leave == leave and other.rejoin < rejoin and course.is_in_reach(other, reach) {
+      if other.leave == leave and other.rejoin < rejoin and course.allows_with(other, leeway) {
         is_no_better(course, other, known, best)
       }
     }
@@ -106,7 +113,7 @@ fn improved(
     rest = known[rejoin] else continue
     least = Cost {
       left_out: rest.cost.left_out + course.left_out(leave, rejoin, first_return),
-      borrowing: rest.cost.borrowing + (if reach is :borrowing { 1 } else { 0 }),
+      borrowing: rest.cost.borrowing + (if leeway is :borrowing { 1 } else { 0 }),
       meters: rest.cost.meters + missed,
       walked: rest.cost.walked,
       detours: rest.cost.detours + 1,
@@ -114,19 +121,19 @@ fn improved(
 
     // Searching is the slow part, and most positions are too far from a closure to need it.
     if not beats(least, best) { continue }
-    if unfenced is none { unfenced = search_from(course, paths, leave, reach) }
-    ways = unfenced else panic("it has just been set")
+    if from_leave is none { from_leave = search_from(course, paths, leave, leeway) }
+    ways = from_leave else panic("it has just been set")
     way = ways.get(course.junction_at(rejoin)) else continue
     if not beats(walking(way.distance, least), best) { continue }
 
-    bypass = shortest_bypass(course, paths, leave, rejoin, reach, ways) else continue
+    bypass = shortest_bypass(course, paths, leave, rejoin, leeway, ways) else continue
     cost = walking(totals(bypass.legs).distance, least)
     if not beats(cost, best) { continue }
-    prove if reach is :borrowing and not course.borrows(bypass) {
+    prove if leeway is :borrowing and not course.borrows(bypass) {
       is_no_better(course, bypass, known, so_far)
     }
 
-    prove course.borrows(bypass) == (reach is :borrowing)
+    prove course.borrows(bypass) == (leeway is :borrowing)
     prove cost.price() == course.price_with(bypass, rest.cost.price())
     best = Choice { bypasses: [bypass] + rest.bypasses, cost }
   }
@@ -141,14 +148,14 @@ fn walking(meters: Int, cost: Cost) -> Cost {
 }
 
 // One search serves for every place to rejoin, since more fence can only make a way longer.
-fn search_from(course: Course, paths: Paths, leave: Size, reach: Reach) -> Map<Text, Way> {
+fn search_from(course: Course, paths: Paths, leave: Size, leeway: Leeway) -> Map<Text, Way> {
   require leave < course.route.size
   proved require every leg: Leg { paths.has(leg) == course.usable.has(leg) }
-  claim is_search_from(course, paths, leave, reach, result)
+  claim is_search_from(course, paths, leave, leeway, result)
 
-  (from, fence) = (course.junction_at(leave), fence_behind(course, leave, reach))
+  (from, fence) = (course.junction_at(leave), fence_behind(course, leave, leeway))
   prove every other: Bypass {
-    if other.leave == leave and course.is_in_reach(other, reach) {
+    if other.leave == leave and course.allows_with(other, leeway) {
       paths.lead(other.legs, from, course.junction_at(other.rejoin), fence)
     }
   }
@@ -160,39 +167,40 @@ spec fn is_search_from(
   course: Course,
   paths: Paths,
   leave: Size,
-  reach: Reach,
+  leeway: Leeway,
   ways: Map<Text, Way>,
 ) -> Bool {
   leave < course.route.size
-    and paths.are_real(ways, course.junction_at(leave), fence_behind(course, leave, reach))
+    and paths.are_real(ways, course.junction_at(leave), fence_behind(course, leave, leeway))
     and every other: Bypass {
-      if other.leave == leave and course.is_in_reach(other, reach) {
+      if other.leave == leave and course.allows_with(other, leeway) {
         ways.get(course.junction_at(other.rejoin)) is some(way)
           and way.distance <= length(other.legs)
       }
     }
 }
 
-// It only searches again if the `unfenced` way crosses the fence.
+// `from_leave` only keeps off the fence behind, so this searches again if its way crosses the rest
+// of the fence.
 fn shortest_bypass(
   course: Course,
   paths: Paths,
   leave: Size,
   rejoin: Size,
-  reach: Reach,
-  unfenced: Map<Text, Way>,
+  leeway: Leeway,
+  from_leave: Map<Text, Way>,
 ) -> Bypass? {
   require leave < rejoin <= course.route.size
   proved require course.skips_no_sight(leave, rejoin)
   proved require every leg: Leg { paths.has(leg) == course.usable.has(leg) }
-  proved require is_search_from(course, paths, leave, reach, unfenced)
-    and unfenced.has(course.junction_at(rejoin))
+  proved require is_search_from(course, paths, leave, leeway, from_leave)
+    and from_leave.has(course.junction_at(rejoin))
   claim if result is some(found) {
-    found.leave == leave and found.rejoin == rejoin and course.is_in_reach(found, reach)
+    found.leave == leave and found.rejoin == rejoin and course.allows_with(found, leeway)
   }
 
   claim every other: Bypass {
-    if other.leave == leave and other.rejoin == rejoin and course.is_in_reach(other, reach) {
+    if other.leave == leave and other.rejoin == rejoin and course.allows_with(other, leeway) {
       result is some(found) and length(found.legs) <= length(other.legs)
     }
   }
@@ -200,9 +208,9 @@ fn shortest_bypass(
   (from, to, fence) = (
     course.junction_at(leave),
     course.junction_at(rejoin),
-    bypasses.fence(course, leave, rejoin, reach),
+    bypasses.fence(course, leave, rejoin, leeway),
   )
-  legs = paths.legs_of(unfenced, from, to, proof_only(fence_behind(course, leave, reach)))
+  legs = paths.legs_of(from_leave, from, to, proof_only(fence_behind(course, leave, leeway)))
   if legs.all(leg => fence.lets_through(leg)) { return Bypass { leave, rejoin, legs } }
   ways = paths.shortest_from(from, fence)
   if not ways.has(to) { return none }
@@ -211,7 +219,7 @@ fn shortest_bypass(
 
 spec fn is_no_better(course: Course, other: Bypass, known: [Choice?], best: Choice?) -> Bool {
   if course.allows(other) and known.get(other.rejoin) is some(some(rest)) {
-    is_within(best, course.price_with(other, rest.cost.price()))
+    costs_at_most(best, course.price_with(other, rest.cost.price()))
   } else {
     true
   }
@@ -227,26 +235,26 @@ proof fn first_step_decides(
   other: [Bypass],
 ) {
   require leave < course.route.size and known.size == course.route.size + 1
-  require every later in leave + 1..known.size { is_cheapest(course, known[later], later) }
+  require every later in leave + 1..known.size { is_best_choice(course, known[later], later) }
   require if not course.closed.has(course.route[leave].segment) and known[leave + 1] is some(on) {
-    is_within(best, on.cost.price())
+    costs_at_most(best, on.cost.price())
   }
 
   require every first: Bypass {
     if first.leave == leave { is_no_better(course, first, known, best) }
   }
 
-  claim if course.gets_round(other, leave) { is_within(best, course.price(other)) }
+  claim if course.gets_round(other, leave) { costs_at_most(best, course.price(other)) }
 
   if not course.gets_round(other, leave) { return }
   if other.size > 0 and other[0].leave == leave {
     prove course.gets_round(other[1..], other[0].rejoin)
-    prove is_cheapest(course, known[other[0].rejoin], other[0].rejoin)
-    prove is_within(known[other[0].rejoin], course.price(other[1..]))
+    prove is_best_choice(course, known[other[0].rejoin], other[0].rejoin)
+    prove costs_at_most(known[other[0].rejoin], course.price(other[1..]))
     prove is_no_better(course, other[0], known, best)
   } else {
     prove course.gets_round(other, leave + 1)
-    prove is_cheapest(course, known[leave + 1], leave + 1)
-    prove is_within(known[leave + 1], course.price(other))
+    prove is_best_choice(course, known[leave + 1], leave + 1)
+    prove costs_at_most(known[leave + 1], course.price(other))
   }
 }

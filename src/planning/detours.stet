@@ -67,11 +67,11 @@ pub fn avoiding(course: Course) -> Plan? {
 // The legs are the route with bypasses that are allowed, and no others would be cheaper.
 pub spec fn is_best_walk(course: Course, legs: [Leg]) -> Bool {
   any chosen: List<Bypass> {
-    is_cheapest(course, chosen) and legs == course.walk(chosen, 0)
+    are_cheapest(course, chosen) and legs == course.walk(chosen, 0)
   }
 }
 
-spec fn is_cheapest(course: Course, chosen: [Bypass]) -> Bool {
+spec fn are_cheapest(course: Course, chosen: [Bypass]) -> Bool {
   course.gets_round(chosen, 0) and every other: List<Bypass> {
     if course.gets_round(other, 0) { course.price(chosen).is_at_most(course.price(other)) }
   }
@@ -95,7 +95,7 @@ spec fn keeps_every_loop(course: Course, taken: [Bypass]) -> Bool {
 }
 
 proof fn keeps_what_can_be_kept(course: Course, chosen: List<Bypass>) {
-  require is_cheapest(course, chosen)
+  require are_cheapest(course, chosen)
   claim if can_keep_every_loop(course) {
     keeps_every_loop(course, chosen) and course.walk(chosen, 0).size > 0
   }
@@ -110,28 +110,28 @@ proof fn keeps_what_can_be_kept(course: Course, chosen: List<Bypass>) {
   }
 }
 
-spec fn keeps_off(course: Course, taken: [Bypass]) -> Bool {
+spec fn none_borrows(course: Course, taken: [Bypass]) -> Bool {
   every bypass in taken { not course.borrows(bypass) }
 }
 
 // Whichever of the best walks is offered, it keeps off the rest of the route.
 pub spec fn never_borrows(course: Course) -> Bool {
   every chosen: List<Bypass> {
-    if is_cheapest(course, chosen) { keeps_off(course, chosen) }
+    if are_cheapest(course, chosen) { none_borrows(course, chosen) }
   }
 }
 
 pub proof fn keeps_off_if_that_loses_nothing(course: Course, other: List<Bypass>) {
   require course.gets_round(other, 0)
     and keeps_every_loop(course, other)
-    and keeps_off(course, other)
+    and none_borrows(course, other)
   claim never_borrows(course)
 
   what_costs_nothing(course, other, 0)
   prove every chosen: List<Bypass> {
-    if is_cheapest(course, chosen) { keeps_off(course, chosen) }
+    if are_cheapest(course, chosen) { none_borrows(course, chosen) }
   } by {
-    if is_cheapest(course, chosen) { what_costs_nothing(course, chosen, 0) }
+    if are_cheapest(course, chosen) { what_costs_nothing(course, chosen, 0) }
   }
 }
 
@@ -151,14 +151,14 @@ pub proof fn a_line_need_not_borrow(course: Course, way: List<Leg>) {
 proof fn what_costs_nothing(course: Course, taken: [Bypass], from: Int) {
   require course.gets_round(taken, from)
   claim (course.price(taken).left_out == 0) == keeps_every_loop(course, taken)
-  claim (course.price(taken).borrowing == 0) == keeps_off(course, taken)
+  claim (course.price(taken).borrowing == 0) == none_borrows(course, taken)
 
   if taken.size > 0 { what_costs_nothing(course, taken[1..], taken[0].rejoin) }
 }
 
 // If the cheapest bypasses leave nothing to walk, then so do any others.
 proof fn is_best_with(course: Course, chosen: List<Bypass>, legs: [Leg]) {
-  require is_cheapest(course, chosen) and legs == course.walk(chosen, 0)
+  require are_cheapest(course, chosen) and legs == course.walk(chosen, 0)
   claim is_best_walk(course, legs)
   claim if legs.size == 0 { has_no_walk(course) }
 

@@ -311,7 +311,7 @@ fn Ground.course(self, route: Route, day: Date) -> Course? {
   }
 
   claim if result is some(course) and route.flaw(@segments) returns none {
-    sights.is_sound(course, route.sights)
+    sights.could_be_saved(course, route.sights)
   }
 
   (usual, closed) = (try follow(route.start, route.chain, @segments), @closed_on(day))

@@ -14,7 +14,7 @@ pub fn taking_in(course: Course, marked: [Text], prefer: Preference) -> Plan? {
     }
   }
 
-  claim if marked.is_empty() or is_sound(course, marked) {
+  claim if marked.is_empty() or could_be_saved(course, marked) {
     (result is not none) == can_be_walked(course, marked)
   }
 
@@ -78,7 +78,7 @@ spec fn can_finish(course: Course) -> Bool {
 }
 
 // This is true of any route that can be saved.
-pub spec fn is_sound(course: Course, marked: [Text]) -> Bool {
+pub spec fn could_be_saved(course: Course, marked: [Text]) -> Bool {
   is_two_way(course.usable)
     and is_within_grade(course)
     and every sight in marked { is_a_stop(course, sight) }
