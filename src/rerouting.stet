@@ -1,7 +1,7 @@
 // Puts a split segment's two parts into the routes, in its place.
 import calls
 import server/store
-import ../share/route { Chain, Route, follow, goes_along }
+import ../share/route { Chain, Route, follow, goes_along, most_segments }
 import ../share/trail { Segment }
 import ../share/walk { Leg, is_unbroken }
 import ./state { SegmentIndexes, State }
@@ -50,7 +50,7 @@ fn rerouted(db: State, route: Route, cut: Cut) -> Route {
   prove is_usual_walk(usual, route, db.segments)
   legs = cut.through_parts(usual)
   chain = Chain.of(legs.map(leg => Text(leg.segment))) else fail calls.invalid(
-    "This would take {route.name} over 200 segments. Shorten that route first."
+    "This would take {route.name} over {most_segments} segments. Shorten that route first."
   )
   prove is_usual_walk(legs, Route { ..route, chain }, db.segments)
   prove ends_alike(legs, usual)

@@ -14,7 +14,7 @@ fn outlook(ground: Ground, route: Route, prefer: Preference, today: Date) -> Lis
     invariant every it in days { it.is_right(route, prefer, ground) }
 
     standing = if days.last() is some(last)
-        and ground.closed_ids(last.day) == ground.closed_ids(day) {
+        and ground.closed_on(last.day) == ground.closed_on(day) {
       last.standing
     } else {
       standing_on(day, route, prefer, ground)

@@ -2,6 +2,7 @@
 //
 // A position on a route counts the legs before it, so 0 is the start and `route.size` is the
 // finish.
+import ../../share/route { most_segments }
 import ../../share/walk { Leg, is_unbroken, reversed, totals }
 import ./shortest { Fence, length }
 
@@ -12,7 +13,7 @@ pub data Course {
   closed: Set<Text>,
   usable: List<Leg>,
   sights: Set<Text> = Set(),
-} where 0 < route.size <= 200
+} where 0 < route.size <= most_segments
 
 pub fn Course.junction_at(self, position: Size) -> Str {
   require position <= @route.size
@@ -81,7 +82,7 @@ pub spec fn Course.borrows(self, bypass: Bypass) -> Bool {
 
 // Whatever a detour replaces isn't the rest of the route, even if the route comes that way again.
 spec fn is_off_the_rest(route: [Leg], leave: Size, rejoin: Size, leg: Leg) -> Bool {
-  if not (leave < rejoin <= route.size <= 200) { return false }
+  if not (leave < rejoin <= route.size <= most_segments) { return false }
   (rest, replaced) = (rest_of(route, leave, rejoin), route[leave..rejoin])
   (replaced.any(it => it.segment == leg.segment) or not rest.any(it => it.segment == leg.segment))
     and (replaced.any(it => it.from == leg.to or it.to == leg.to)
@@ -144,7 +145,7 @@ pub fn fence(course: Course, leave: Size, rejoin: Size, leeway: Leeway) -> Fence
 }
 
 fn fence_round_the_rest(route: [Leg], leave: Size, rejoin: Size) -> Fence {
-  require leave < rejoin <= route.size <= 200
+  require leave < rejoin <= route.size <= most_segments
   claim every leg: Leg {
     result.lets_through(leg) == is_off_the_rest(route, leave, rejoin, leg)
   }
@@ -187,7 +188,11 @@ pub fn fence_behind(course: Course, leave: Size, leeway: Leeway) -> Fence {
   var behind = Fence {}
   if leave > 0 and not course.is_sight(leave) { behind.segments.add(route[leave - 1].segment) }
   if leeway is :borrowing { return behind }
+
+  // If the route has been at this junction before, the stops just behind may be on a loop from it.
+  // That isn't the rest of the route (see `onward`), so a detour is free to cross them.
   if route[..leave].any(leg => leg.from == route[leave - 1].to) { return behind }
+
   ahead = Set.of(route[leave..].flat_map(leg => [Text(leg.from), Text(leg.to)]))
   for stop in reverse 0..leave {
     invariant every id: Text {
@@ -218,7 +223,7 @@ pub fn fence_behind(course: Course, leave: Size, leeway: Leeway) -> Fence {
 }
 
 proof fn is_in_the_rest(route: [Leg], leave: Size, rejoin: Size, stop: Size) {
-  require stop < leave < rejoin <= route.size <= 200
+  require stop < leave < rejoin <= route.size <= most_segments
   require every i in 0..leave { route[i].from != route[leave - 1].to }
   require every i in stop..leave { route[i].from != route[rejoin - 1].to }
   claim rest_of(route, leave, rejoin).any(it => it.to == route[stop].from)
@@ -226,7 +231,7 @@ proof fn is_in_the_rest(route: [Leg], leave: Size, rejoin: Size, stop: Size) {
 
 // Each leg leads away from the detour.
 fn rest_of(route: [Leg], leave: Size, rejoin: Size) -> List<Leg> {
-  require leave < rejoin <= route.size <= 200
+  require leave < rejoin <= route.size <= most_segments
 
   onward(reversed(route[..leave]), route[rejoin - 1].to)
     + onward(route[rejoin..], route[leave].from)

@@ -293,13 +293,11 @@ pub spec fn Ground.is_closed(self, segment: Str, day: Date) -> Bool {
   }
 }
 
-pub fn Ground.closed_on(self, day: Date) -> Set<Text> {
+// The closed segments' ids. Two days with equal lists have the same walks, which a proof can't tell
+// from equal sets, since those may differ in their order.
+pub fn Ground.closed_on(self, day: Date) -> List<Text> {
   claim every id: Text { result.has(id) == @is_closed(id, day) }
 
-  Set.of(@closed_ids(day))
-}
-
-pub fn Ground.closed_ids(self, day: Date) -> List<Text> {
   @closures.filter(closure => closure.covers(day)).map(closure => Text(closure.segment))
 }
 
@@ -314,7 +312,7 @@ fn Ground.course(self, route: Route, day: Date) -> Course? {
     sights.could_be_saved(course, route.sights)
   }
 
-  (usual, closed) = (try follow(route.start, route.chain, @segments), @closed_on(day))
+  (usual, closed) = (try follow(route.start, route.chain, @segments), Set.of(@closed_on(day)))
   Course { route: usual, usable: @suitable_legs(route.grade, closed), closed }
 }
 

@@ -49,8 +49,8 @@ pub fn of_changes(before: Ground, after: Ground, route: Route, today: Date) -> L
     change = change_on(first_day, before, after, route)
     prove every day: Date {
       if first_day <= day <= (last_day else day) {
-        before.closed_ids(day) == before.closed_ids(first_day)
-          and after.closed_ids(day) == after.closed_ids(first_day)
+        before.closed_on(day) == before.closed_on(first_day)
+          and after.closed_on(day) == after.closed_on(first_day)
       }
     } by {
       same_in_force(before.closures, day, first_day)
@@ -103,7 +103,7 @@ fn change_on(day: Date, before: Ground, after: Ground, route: Route) -> Outcome?
   proved require identical(before.segments, after.segments)
   claim is_change_on(day, before, after, route, result)
 
-  if before.closed_ids(day) == after.closed_ids(day) { return none }
+  if before.closed_on(day) == after.closed_on(day) { return none }
   (was, offer) = (before.offer(route, :forward, day), after.offer(route, :forward, day))
   if offer?.legs == was?.legs and outcome_of(offer) == outcome_of(was) { return none }
   outcome_of(offer)
