@@ -7,7 +7,8 @@ pub type Summary = Text where it.char_count() <= 600, "Keep the description to 6
 
 pub const most_segments = 200
 
-pub type Chain = List<Text> where 1 <= it.size <= most_segments, "A route needs from 1 to 200 segments."
+pub type Chain = List<Text>
+  where 1 <= it.size <= most_segments, "A route needs from 1 to 200 segments."
 
 // `sights` are the junctions that a detour mustn't skip, in the order that the route comes to them.
 pub data Route {

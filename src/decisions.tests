@@ -94,7 +94,7 @@ fn with_early_decisions(ids: [Str]) -> State {
   var db = State {}
   for id in ids {
     db.reports.insert(id, Private("ann", Report { closure: bog(), sent_at: Moment.epoch() }))
-    db.decisions.insert(id, Decision { is_accepted: true, reply: "" })
+    db.decisions.insert(id, Decision(:accepted_unrecorded, "", none))
   }
 
   db
@@ -223,9 +223,7 @@ test "each reader's list has the last 50 decisions that they may see, in whateve
 
 test "an early release's decisions come after the rest, with the newest report first" {
   var db = with_early_decisions(["a", "b", "c", "d", "e"])
-  for (id, number) in [("d", 4), ("b", 5)] {
-    db.decisions.put(id, Decision { is_accepted: false, reply: "", number })
-  }
+  for (id, place) in [("d", 4), ("b", 5)] { db.decisions.put(id, Decision(:declined, "", place)) }
 
   expect inbox_of_ann(db).decided.map(it => Text(it.id)) == ["b", "d", "e", "c", "a"]
 }

@@ -10,20 +10,14 @@ import ./access
 import ./account
 import ./calendar
 import ./closures
-import ./state { Acceptance, Decision, Report, State, database }
+import ./state { Report, State, Verdict, database }
 
 pub type Reply = state.Reply
+pub type Acceptance = state.Acceptance
 
-pub table Status | label: Str {
-  waiting        | "Waiting"
-  accepted       | "Accepted"
-  declined       | "Declined"
-}
+pub type Status = waiting | accepted | declined
 
 pub data NamedPart { id: Text, name: Text }
-
-// What was accepted in a report's place. It has several names if it shut the parts of a segment.
-pub data Correction { closure: Closure, segment_names: List<Text> }
 
 pub data Listed {
   key id: Text,
@@ -34,7 +28,7 @@ pub data Listed {
   reporter_address: Text?,  // Names needn't be unique. It's none for anyone but an editor.
   sent_at: Moment,
   status: Status,
-  correction: Correction?,
+  correction: Acceptance?,  // It's none unless what was accepted differs from what was sent.
   reply: Text,
   may_withdraw: Bool,
 }
@@ -81,11 +75,11 @@ pub fn inbox_for(user: User, db: State, accounts: Members) -> Inbox {
   }
 }
 
-// `ids` are oldest first. The sort is stable, so decisions that have no number stay with the newest
+// `ids` are oldest first. The sort is stable, so decisions that have no place stay with the newest
 // report first.
 fn decided_last(db: State, ids: [Text]) -> List<Text> {
-  numbered = ids.reversed().filter_map(id => db.decisions.get(id).map(it => (Text(id), it.number)))
-  decided = numbered.sorted_by(((_, number)) => -number)
+  placed = ids.reversed().filter_map(id => db.decisions.get(id).map(it => (Text(id), it.place())))
+  decided = placed.sorted_by(((_, place)) => -(place else 0))
   decided[..min(decided.size, most_decided_shown)].map(((id, _)) => Text(id))
 }
 
@@ -93,7 +87,7 @@ pub fn listed(user: User, db: State, accounts: Members, id: Text) -> Listed {
   claim if fails refusal { refusal == access.no_such_report() }
 
   // A reader takes the correction, or else the report, for what was accepted.
-  claim if succeeds and db.decisions.row(id)?.acceptance is some(it) {
+  claim if succeeds and db.decisions.row(id)?.verdict() is some(:accepted(it)) {
     spec told = result.correction?.closure else result.closure
     told.segment == it.closure.segment
       and told.first_day == it.closure.first_day
@@ -102,12 +96,12 @@ pub fn listed(user: User, db: State, accounts: Members, id: Text) -> Listed {
   }
 
   claim if succeeds and result.correction is some(it) {
-    it.closure != result.closure
-      and db.decisions.row(id)?.acceptance?.segment_names == it.segment_names
+    it.closure != result.closure and db.decisions.row(id)?.verdict() == Verdict.accepted(it)
   }
 
   (reporter_id, report) = access.report(db, user, id)
   decision = db.decisions.get(id)
+  verdict = decision?.verdict()
   (segment_name, parts) = name_and_parts(db, report.closure.segment)
   Listed {
     id,
@@ -117,23 +111,27 @@ pub fn listed(user: User, db: State, accounts: Members, id: Text) -> Listed {
     reporter: account.name_of(db, reporter_id),
     reporter_address: access.address(accounts, user, reporter_id),
     sent_at: report.sent_at,
-    status: match decision?.is_accepted {
-      none => :waiting
-      some(true) => :accepted
-      some(false) => :declined
-    },
-    correction: correction_of(report.closure, decision?.acceptance),
+    status: status_of(verdict),
+    correction: correction_of(report.closure, verdict),
     reply: decision?.reply else "",
     may_withdraw: reporter_id == user.id and decision is none,
   }
 }
 
+table status_of(verdict: Verdict?) -> Status {
+  none                       => :waiting
+  some(:accepted(_))         => :accepted
+  some(:accepted_unrecorded) => :accepted
+  some(:declined)            => :declined
+}
+
 // A segment that has been split is accepted whole under its old id, so that's no correction.
-fn correction_of(sent: Closure, acceptance: Acceptance?) -> Correction? {
-  Acceptance { closure, segment_names } = try acceptance
+fn correction_of(sent: Closure, verdict: Verdict?) -> Acceptance? {
+  some(:accepted(acceptance)) = verdict else return none
+  closure = acceptance.closure
   is_as_sent =
     Closure { ..closure, reason: sent.reason } == sent and words_of(closure) == words_of(sent)
-  if is_as_sent { none } else { Correction { closure, segment_names } }
+  if is_as_sent { none } else { acceptance }
 }
 
 // A stray space or line break doesn't show on the page, and isn't a change of wording.
@@ -141,13 +139,18 @@ fn words_of(closure: Closure) -> Text { closure.reason.words().list().join(" ") 
 
 fn name_and_parts(db: State, id: Str) -> (Text, List<NamedPart>) {
   if db.segments.get(id) is some(segment) { return (segment.name, []) }
-  if db.former_segments.get(id) is some(former) {
-    parts = former.parts.filter_map(part => db.segments.get(part)
-      .map(it => NamedPart { id: part, name: it.name }))
-    if not parts.is_empty() { return (former.name, parts) }
+  parts = named_parts(db, id)
+  if db.former_segments.get(id) is some(former) and not parts.is_empty() {
+    return (former.name, parts)
   }
 
   ("A segment that has been removed", [])
+}
+
+// The segments that a closure of this id would shut.
+fn named_parts(db: State, id: Str) -> List<NamedPart> {
+  db.segments.get_all(db.standing_for(id))
+    .map(((part, it)) => NamedPart { id: part, name: it.name })
 }
 
 // allow(mass-assignment): This is only what the member proposes.
@@ -180,27 +183,26 @@ export mutation accept(
   reply: Reply,
   closure: Closure,
 ) {
-  claim if succeeds { db.decisions.row(id)?.acceptance?.closure == closure }
+  claim if succeeds {
+    db.decisions.row(id)?.verdict() is some(:accepted(it)) and it.closure == closure
+  }
 
   check_is_waiting(db, id)
   closures.check_can_begin(db, closure, calendar.today(tx.now, zone))
   closures.begin(edit db, edit tx, closure)
-  shut = db.segments.get_all(db.standing_for(closure.segment))
-  acceptance = Acceptance { closure, segment_names: shut.map(row => Text(row.1.name)) }
-  number = db.next_decision_number()
-  db.decisions.insert(id, Decision { is_accepted: true, reply, acceptance, number })
+  segment_names = named_parts(db, closure.segment).map(part => Text(part.name))
+  db.decide(id, :accepted(Acceptance { closure, segment_names }), reply)
 }
 
 export mutation decline(_: Staff, edit db: State, id: Text, reply: Reply) {
   check_is_waiting(db, id)
-  number = db.next_decision_number()
-  db.decisions.insert(id, Decision { is_accepted: false, reply, number })
+  db.decide(id, :declined, reply)
 }
 
 fn check_is_waiting(db: State, id: Str) {
   if not db.reports.has(id) { fail access.no_such_report() }
   if db.decisions.get(id) is some(decision) {
-    verdict = if decision.is_accepted { "accepted" } else { "declined" }
-    fail calls.invalid("An editor has already {verdict} that report.")
+    done = if decision.verdict() is :declined { "declined" } else { "accepted" }
+    fail calls.invalid("An editor has already {done} that report.")
   }
 }

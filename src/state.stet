@@ -1,5 +1,6 @@
 // What the server saves, and the rules that it follows. Rows are held in memory, and each change is
 // synced to a log on disk before the reply is sent.
+import json { Json }
 import server/members
 import server/private_rows { Private }
 import server/saved_state
@@ -9,27 +10,14 @@ import ../share/route { Flaw, Route }
 import ../share/trail { Junction, Name, Segment }
 import ./roles { Role }
 
+part state/decision
+
 // A form shows the message that follows each `where`.
 pub type UserName = Text
   where not it.is_blank() and it.char_count() <= 100, "Enter a name of up to 100 characters."
 
-pub type Reply = Text where it.char_count() <= 500, "Keep the reply to 500 characters."
-
 // The closure that a member proposes. It's owned by them.
 pub data Report { closure: Closure, sent_at: Moment }
-
-// The closure as an editor accepted it, and what the segments that it shut were called then. It's
-// a copy, since any of those may be changed or removed.
-pub data Acceptance { closure: Closure, segment_names: List<Text> }
-
-pub data Decision {
-  is_accepted: Bool,
-  reply: Reply,
-  acceptance: Acceptance? = none,  // A report that an early release accepted has none.
-
-  // Later decisions have higher ones, whatever the clock does. An early release's all have 0.
-  number: Int = 0,
-}
 
 // A segment that has been split. `parts` are what it became, through any later splits too.
 pub data FormerSegment { name: Name, parts: List<Text> }
@@ -116,9 +104,6 @@ pub fn State.standing_for(self, id: Str) -> List<Text> {
   if @segments.has(id) { return [id] }
   (@former_segments.get(id)?.parts else []).filter(part => @segments.has(part))
 }
-
-// No decision is ever removed.
-pub fn State.next_decision_number(self) -> Int { @decisions.size() + 1 }
 
 pub const database = saved_state.Database<State>.new()
 

@@ -144,6 +144,13 @@ test "a decision records what was accepted" {
   expect not is_allowed("ed", db => db.decisions.put("waiting", wrong))
 }
 
+test "a decision that was saved with just a yes or a no has that verdict, and no place" {
+  (yes, no) =
+    (Decision { is_accepted: true, reply: "" }, Decision { is_accepted: false, reply: "" })
+  expect yes.verdict() is :accepted_unrecorded and no.verdict() is :declined
+  expect yes.place() is none and no.place() is none and approval.place() == 2
+}
+
 test "decisions are numbered as they're made" {
   wrong = Decision { ..refusal, number: each(0, 1, 3) }
   expect not is_allowed("ed", db => db.decisions.put("waiting", wrong))

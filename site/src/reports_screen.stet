@@ -3,7 +3,7 @@ import icons { Icon }
 import locale
 import widgets/dialog
 import ../../src/account
-import ../../src/reports { Correction, Listed, Status }
+import ../../src/reports { Acceptance, Listed, Status }
 import ./layout { Narrow }
 import ./wording
 
@@ -41,11 +41,11 @@ view ReportsScreen() at "/reports" in Narrow {
 }
 
 pub view ReportSummary(report: Listed) {
+  live badge = badge_for(report.status, report.correction is not none)
+
   <div class="row">
     <h3>{report.segment_name}</h3>
-    <span class="badge end {tone(report.status)}">
-      if report.correction is none { "{report.status.label}" } else { "Accepted as corrected" }
-    </span>
+    <span class="badge end {@badge.tone}">{@badge.label}</span>
   </div>
   if not report.parts.is_empty() {
     <p class="muted parts">
@@ -68,7 +68,7 @@ pub view ReportSummary(report: Listed) {
   if not report.reply.is_blank() { <p class="reply">"The editor replied: {report.reply}"</p> }
 }
 
-view CorrectionNote(correction: Correction) {
+view CorrectionNote(correction: Acceptance) {
   <div class="alert warning correction">
     <div class="stack">
       <p>"The editor corrected this report, and accepted:"</p>
@@ -79,10 +79,13 @@ view CorrectionNote(correction: Correction) {
   </div>
 }
 
-table tone(status: Status) -> Literal {
-  :waiting  => "warning"
-  :accepted => "success"
-  :declined => "danger"
+data Badge { label: Literal, tone: Literal }
+
+table badge_for(status: Status, is_corrected: Bool) -> Badge {
+  :waiting  | _     => Badge { label: "Waiting", tone: "warning" }
+  :accepted | false => Badge { label: "Accepted", tone: "success" }
+  :accepted | true  => Badge { label: "Accepted as corrected", tone: "success" }
+  :declined | _     => Badge { label: "Declined", tone: "danger" }
 }
 
 view Buttons(report: Listed, may_decide: Bool) {
