@@ -10,7 +10,7 @@ import ../share/route { Flaw, Route }
 import ../share/trail { Junction, Name, Segment }
 import ./roles { Role }
 
-part state/decision
+part state/decision, state/rules
 
 // A form shows the message that follows each `where`.
 pub type UserName = Text
@@ -121,72 +121,12 @@ pub State is saved_state.Stored {
   keeps_jobs = true
   staff_role = Role.editor.rank()  // The lowest rank for an export that takes `Staff`.
 
-  // This runs after every change, and if a rule is broken, nothing is saved. Each `proved require`
-  // has `stet prove` show that no mutation can break that rule.
+  // This runs after every change, and if a rule is broken, nothing is saved.
   fn rules(before: State, after: State, edit tx: saved_state.Tx) {
-    State { names, junctions, segments, routes, closures, former_segments, reports, decisions } =
-      after
-    is_editor = tx.role >= Role.editor.rank()
-
-    only_own_name = names.all_changes(before.names, (member_id, _, _) => member_id == tx.user_id)
-    tx.guard_rule("only an editor can set someone else's name", only_own_name or is_editor)
-
-    guides_are_untouched = junctions.all_changes(before.junctions, (_, _, _) => false)
-      and segments.all_changes(before.segments, (_, _, _) => false)
-      and routes.all_changes(before.routes, (_, _, _) => false)
-      and closures.all_changes(before.closures, (_, _, _) => false)
-      and former_segments.all_changes(before.former_segments, (_, _, _) => false)
-    kept_guides = tx.keeps_rule(
-      "only an editor can change what guides are made from",
-      is_editor or guides_are_untouched,
-    )
-    proved require kept_guides
-
-    reports_are_untouched = reports.all_changes(before.reports, (_, _, _) => false)
-    kept_apart = tx.keeps_rule(
-      "sending or withdrawing a report changes no guide",
-      reports_are_untouched or guides_are_untouched,
-    )
-    proved require kept_apart
-
-    only_own_reports = reports.all_changes(before.reports, (id, was, now) => match (was, now) {
-      (none, some(sent)) => sent.owner == tx.user_id
-      (some(withdrawn), none) => withdrawn.owner == tx.user_id and not decisions.has(id)
-      else => false
-    })
-
-    kept_reports = tx.keeps_rule(
-      "a report is only sent by its reporter, or withdrawn by them while it's waiting",
-      only_own_reports,
-    )
-    proved require kept_reports
-
-    decided_once = decisions.all_changes(before.decisions, (id, was, _) => {
-      is_editor and was is none and reports.has(id)
-    })
-
-    kept_decisions = tx.keeps_rule("a report is decided once, by an editor", decided_once)
-    proved require kept_decisions
-
-    is_recorded = decisions.all_changes(before.decisions, (_, _, now) => {
-      now is some(it) and it.is_accepted == (it.acceptance is not none)
-    })
-
-    kept_record = tx.keeps_rule("a decision records what was accepted", is_recorded)
-    proved require kept_record
-
-    is_in_order = decisions.all_changes(before.decisions, (_, _, now) => {
-      now?.number == before.decisions.size() + 1
-    })
-
-    kept_order = tx.keeps_rule("decisions are numbered as they're made", is_in_order)
-    proved require kept_order
-
-    none_is_declined =
-      decisions.all_changes(before.decisions, (_, _, now) => now?.is_accepted == true)
-    kept_declined =
-      tx.keeps_rule("declining a report changes no guide", none_is_declined or guides_are_untouched)
-    proved require kept_declined
+    name_rules(before, after, edit tx)
+    guide_rules(before, after, edit tx)
+    report_rules(before, after, edit tx)
+    decision_rules(before, after, edit tx)
   }
 
   // These are true of all the rows. They're checked after every change, and when a new release

@@ -123,6 +123,14 @@ test "sending or withdrawing a report changes no guide" {
   })
 }
 
+test "declining a report changes no guide" {
+  (decision, key) = (each(approval, refusal), each("waiting", "new"))
+  expect decision.is_accepted == is_allowed("ed", db => {
+    db.decisions.put("waiting", decision)
+    db.closures.put(key, flood)
+  })
+}
+
 test "a report is only sent by its reporter, or withdrawn by them while it's waiting" {
   expect is_allowed("bo", db => db.reports.put("new", report_by("bo")))
   expect is_allowed("ann", db => db.reports.remove("waiting"))
@@ -154,12 +162,4 @@ test "a decision that was saved with just a yes or a no has that verdict, and no
 test "decisions are numbered as they're made" {
   wrong = Decision { ..refusal, number: each(0, 1, 3) }
   expect not is_allowed("ed", db => db.decisions.put("waiting", wrong))
-}
-
-test "declining a report changes no guide" {
-  (decision, key) = (each(approval, refusal), each("waiting", "new"))
-  expect decision.is_accepted == is_allowed("ed", db => {
-    db.decisions.put("waiting", decision)
-    db.closures.put(key, flood)
-  })
 }
