@@ -46,8 +46,7 @@ fn save(edit db: State, id: Str, entry: RouteEntry) {
 }
 
 fn check_fits(db: State, id: Str, route: Route) {
-  others = db.routes.all().to_list().filter(row => row.0 != id)
-  names.check_is_free(route.name, "route", others.map(row => Text(row.1.name)))
+  names.taken(db, :route, except: id).check_is_free(route.name)
   match db.flaw_in(route) else return {
     :broken =>
       fail calls.invalid("Those segments don't join up. One may have been moved or removed.")

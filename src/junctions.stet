@@ -9,7 +9,7 @@ import ./state { State }
 // allow(mass-assignment): An editor sets every field.
 export mutation add(_: Staff, edit db: State, edit tx: Tx, junction: Junction) -> Text {
   id = tx.new_id()
-  check_name(db, id, junction.name)
+  names.taken(db, :junction, except: id).check_is_free(junction.name)
   db.junctions.insert(id, junction)
   id
 }
@@ -17,7 +17,7 @@ export mutation add(_: Staff, edit db: State, edit tx: Tx, junction: Junction) -
 // allow(mass-assignment): An editor sets every field.
 export mutation update(_: Staff, edit db: State, id: Text, change: Edit<Junction>) -> Junction {
   junction = change.over(access.junction(db, id))
-  check_name(db, id, junction.name)
+  names.taken(db, :junction, except: id).check_is_free(junction.name)
   db.junctions.put(id, junction)
   junction
 }
@@ -33,9 +33,4 @@ export mutation remove(_: Staff, edit db: State, id: Text, seen: Seen<Junction>)
   }
 
   db.junctions.remove(id)
-}
-
-fn check_name(db: State, id: Str, name: Str) {
-  others = db.junctions.all().to_list().filter(row => row.0 != id)
-  names.check_is_free(name, "junction", others.map(row => Text(row.1.name)))
 }

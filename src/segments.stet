@@ -41,8 +41,7 @@ export mutation remove(_: Staff, edit db: State, id: Text, seen: Seen<Segment>) 
 }
 
 fn check_fits(db: State, id: Str, segment: Segment) {
-  others = db.segments.all().to_list().filter(row => row.0 != id)
-  names.check_is_free(segment.name, "segment", others.map(row => Text(row.1.name)))
+  names.taken(db, :segment, except: id).check_is_free(segment.name)
   for (field, junction) in [("from", segment.from), ("to", segment.to)] {
     if not db.junctions.has(junction) {
       fail calls.invalid("That junction has been removed.", field: field)

@@ -83,12 +83,11 @@ pub fn replace_by_parts(edit db: State, edit tx: Tx, id: Str, split: Split) -> P
 pub data PartIds { first: SegmentId, second: SegmentId }
 
 fn check_names(db: State, id: Str, split: Split) {
-  junctions = db.junctions.all().values().map(junction => Text(junction.name))
-  names.check_is_free(split.junction.name, "junction", junctions, field: "junction.name")
-  others = db.segments.all().to_list().filter(row => row.0 != id).map(row => Text(row.1.name))
-  names.check_is_free(split.first.name, "segment", others, field: "first.name")
-  taken = others + [Text(split.first.name)]
-  names.check_is_free(split.second.name, "segment", taken, field: "second.name")
+  names.taken(db, :junction).check_is_free(split.junction.name, field: "junction.name")
+  var taken = names.taken(db, :segment, except: id)
+  taken.check_is_free(split.first.name, field: "first.name")
+  taken.add(split.first.name)
+  taken.check_is_free(split.second.name, field: "second.name")
 }
 
 fn parts(whole: Segment, split: Split, junction: JunctionId) -> (Segment, Segment) {
