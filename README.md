@@ -102,7 +102,7 @@ So it's this check, and not a proof, that keeps a route's own segments within it
 Run the tests with `stet test --scripts`.
 
 ## Finding your way
-- src/planning/ works out a day's walk. Start at offers.stet, which has the claims. bypasses.stet says where a detour may go and what it costs, and cheapest.stet chooses them. sights.stet has them chosen again if they miss a sight, or keeps the shorter way. spans.stet finds the days on which a closure would change a walk, for the forecast in src/effects.stet.
+- src/planning/ works out a day's walk. Start at offers.stet, which has the claims. bypasses.stet says where a detour may go and what it costs, and cheapest.stet chooses them. sights.stet has them chosen again if they miss a sight, or keeps the shorter way. spans.stet finds the days on which a closure would change a walk, for the forecast in src/forecast.stet.
 - src/guides.stet has the claims about what's sent, and src/privacy.stet has those about reports.
 - src/splits.stet splits a segment and has the claims about that, and src/rerouting.stet puts the parts into each route.
 - src/state.stet has the saved data and its rules, and src/access.stet says who may read what. The other files in src/ export what the page calls.

@@ -152,6 +152,7 @@ fn set_up_users(name: Str) -> Customer {
       "/_calls/closures/* except /_calls/closures/board",
       "/_calls/reports/accept",
       "/_calls/reports/decline",
+      "/_calls/forecast/*",
       "/_calls/effects/*",
       "/_calls/sample/*",
       "/_calls/club_routes/*",

@@ -11,7 +11,7 @@ import ../share/split { Split }
 import ../share/trail { Distance, Height, Junction, Name, Rise, Segment }
 import ../share/walk { Leg, Standing, totals }
 import ./calendar { days_after }
-import ./effects { Effect }
+import ./forecast { RouteForecast }
 import ./guides { Guide, Listing }
 import ./helpers/dates { shut }
 import ./helpers/splitting { into }
@@ -194,9 +194,9 @@ fn walk_on(day: Date, db: State) -> List<Leg>? {
 }
 
 // Wherever the forecast says nothing, the route is taken to stay as it is.
-fn expect_as_told(forecast: [Effect], before: State, after: State) {
-  expect forecast.size <= 1 and forecast.all(it => it.route == "Drawn" and not it.spans.is_empty())
-  spans = forecast.flat_map(it => copy it.spans)
+fn expect_as_told(routes: [RouteForecast], before: State, after: State) {
+  expect routes.size <= 1 and routes.all(it => it.route == "Drawn" and not it.spans.is_empty())
+  spans = routes.flat_map(it => copy it.spans)
   for day in coming_days() {
     told = spans.first_where(it => it.first_day <= day <= (it.last_day else day))?.outcome
     expect figures_on(day, after)
@@ -221,7 +221,7 @@ test "closing a segment does what the editor was told, and nothing that they wer
     closure = with_drawn_days(shut(id), edit rng)
     var later = copy db
     later.closures.insert("1 new", closure)
-    expect_as_told(effects.forecast(db, closure, none, any_day), db, later)
+    expect_as_told(forecast.of_routes(db, closure, none, any_day), db, later)
   }
 }
 
@@ -233,13 +233,13 @@ test "any edit of a closure does what the editor was told, and nothing that they
   db = saved(drawing, seed)
   var rng = random.new(seed +% 1)
   for (edited, was) in db.closures.all().to_list() {
-    expect effects.forecast(db, Closure { ..was, reason: "Reworded" }, edited, any_day) == []
+    expect forecast.of_routes(db, Closure { ..was, reason: "Reworded" }, edited, any_day) == []
     for id, _ in drawing.ground.segments {
       for _ in 0..3 {
         closure = with_drawn_days(shut(id), edit rng)
         var later = copy db
         later.closures.put(edited, closure)
-        expect_as_told(effects.forecast(db, closure, edited, any_day), db, later)
+        expect_as_told(forecast.of_routes(db, closure, edited, any_day), db, later)
       }
     }
   }

@@ -87,7 +87,7 @@ test "no screen is wider than a phone, however long the names are" with test_tab
       tab.overflows_horizontally(css("html"))
     })
 
-    expect too_wide == [] and tab.count(css(".effects .span")) > 0
+    expect too_wide == [] and tab.count(css(".forecast .span")) > 0
 
     tab.visit("/routes/riverside")
     tab.set_network(:offline)

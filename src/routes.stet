@@ -6,6 +6,7 @@ import ./account_mail
 import ./closures
 import ./club_routes
 import ./effects
+import ./forecast
 import ./guides
 import ./junctions
 import ./network
@@ -30,6 +31,7 @@ pub fn add(edit router: backend.Router) {
   closures.add_routes(edit router)
   club_routes.add_routes(edit router)
   effects.add_routes(edit router)
+  forecast.add_routes(edit router)
   guides.add_routes(edit router)
   junctions.add_routes(edit router)
   network.add_routes(edit router)

@@ -158,15 +158,15 @@ def check_forecast(label):
     days = [str(today + datetime.timedelta(days=count)) for count in range(34)]
     first_row = call("club_routes/to_edit", id=listing["cards"][0]["heading"]["id"])
     closure = dict(segment=first_row["chain"][9], first_day=str(today))
-    effects = timed(label, "effects/of_closing", **closure)
-    assert {"R 0", "R 40", "R 41", "R 42"} <= {effect["route"] for effect in effects}
+    forecast = timed(label, "forecast/of_closing", **closure)
+    assert {"R 0", "R 40", "R 41", "R 42"} <= {changed["route"] for changed in forecast}
 
     told = {day: figures_on(day) for day in days}
-    for effect in effects:
-        for span in effect["spans"]:
+    for changed in forecast:
+        for span in changed["spans"]:
             for day in days:
                 if span["first_day"] <= day <= (span.get("last_day") or day):
-                    told[day][effect["route"]] = (span["outcome"]["standing"], span["outcome"].get("distance"))
+                    told[day][changed["route"]] = (span["outcome"]["standing"], span["outcome"].get("distance"))
     call("closures/add", closure=dict(closure, reason="Mud"))
     for day in days:
         assert figures_on(day) == told[day], day

@@ -8,7 +8,7 @@ import ../../share/closure { Closure }
 import ../../src/closures
 import ../../src/network
 import ./closure_fields { ClosureFields, SegmentPicker }
-import ./forecast { Effects }
+import ./forecast { Forecast }
 import ./layout { Shell }
 
 view NewClosureScreen() at "/closures/new" in Shell {
@@ -52,7 +52,7 @@ view ClosureForm(atlas: Atlas, today: Date, id: Text?, saved: Closure?) {
     >
       <drafts.Autosave name="closure"/>
       <ClosureFields atlas={atlas} closure={edit @draft}/>
-      <Effects
+      <Forecast
         atlas={atlas}
         segment={@draft.segment.value()}
         first_day={@draft.first_day.value()}

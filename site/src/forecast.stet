@@ -1,14 +1,14 @@
-// What an editor is shown of a closure's effects, before they save it.
+// What an editor is shown of a closure's forecast, before they save it.
 import time { Date }
 import ../../share/atlas { Atlas }
 import ../../share/closure { SegmentId }
-import ../../src/effects { Effect, Span }
+import ../../src/forecast { RouteForecast, Span }
 import ./standing_badge { StandingBadge }
 import ./wording
 
 // The segment and days are none while their fields are blank or don't fit. `replacing` is the id of
 // the closure that's being edited.
-pub view Effects(
+pub view Forecast(
   atlas: Atlas,
   segment: SegmentId?,
   first_day: Date?,
@@ -16,7 +16,7 @@ pub view Effects(
   replacing: Text? = none,
 ) {
   if segment is some(id) and first_day is some(first) and first <= (last_day else first) {
-    <Forecast
+    <ForecastCard
       atlas={atlas}
       segment={id}
       first_day={first}
@@ -26,18 +26,18 @@ pub view Effects(
   }
 }
 
-type Progress = waiting | done(effects: List<Effect>) | failed(message: Text)
+type Progress = waiting | done(routes: List<RouteForecast>) | failed(message: Text)
 
 // A live query would be run again every 2 seconds, and a save would wait for it. So a task asks for
 // the forecast, and starts over as soon as the one that's shown could be wrong.
-view Forecast(
+view ForecastCard(
   atlas: Atlas,
   segment: SegmentId,
   first_day: Date,
   last_day: Date?,
   replacing: Text?,
 ) {
-  live basis = Server.effects.basis()
+  live basis = Server.forecast.basis()
   var progress = Progress.waiting
   var retries = 0
 
@@ -46,19 +46,19 @@ view Forecast(
 
     @progress = :waiting
     await sleep(300ms)  // A year that's being typed passes through three others.
-    effects = await Server.effects.of_closing(segment, first_day, last_day, replacing) catch e {
+    routes = await Server.forecast.of_closing(segment, first_day, last_day, replacing) catch e {
       @progress = :failed(e.message)
       return
     }
 
-    @progress = :done(effects)
+    @progress = :done(routes)
   }
 
-  <div class="card stack effects">
+  <div class="card stack forecast">
     <h3>"What this does to the guides"</h3>
     match @progress {
       :waiting => <p class="muted" role="status">"Working out every day from today on…"</p>
-      :done(effects) => <Changes atlas={atlas} effects={effects}/>
+      :done(routes) => <Changes atlas={atlas} routes={routes}/>
       :failed(message) => <p role="alert">
         "That couldn't be worked out. {message} "
         <button type="button" class="link" on.click={@retries += 1}>"Try again"</button>
@@ -67,18 +67,18 @@ view Forecast(
   </div>
 }
 
-view Changes(atlas: Atlas, effects: List<Effect>) {
-  if effects.is_empty() {
+view Changes(atlas: Atlas, routes: List<RouteForecast>) {
+  if routes.is_empty() {
     <p class="muted">"No walk changes, on any day from today on."</p>
     return
   }
   <p class="muted">"From today on. Days on which a route's walk wouldn't change are left out."</p>
   <ul>
-    for effect in effects {
+    for changed in routes {
       <li>
-        <h4>{effect.route}</h4>
+        <h4>{changed.route}</h4>
         <ul>
-          for span in effect.spans { <SpanRow atlas={atlas} span={span}/> }
+          for span in changed.spans { <SpanRow atlas={atlas} span={span}/> }
         </ul>
       </li>
     }

@@ -8,7 +8,7 @@ import ../../share/closure { Closure }
 import ../../src/network
 import ../../src/reports { Listed }
 import ./closure_fields { ClosureFields, SegmentPicker }
-import ./forecast { Effects }
+import ./forecast { Forecast }
 import ./layout { Field, Shell }
 import ./reports_screen { ReportSummary }
 
@@ -50,7 +50,7 @@ view DecisionForm(atlas: Atlas, report: Listed) {
       <drafts.Autosave name="review"/>
       <p class="muted">"If you accept it, everyone will see what's below, so correct it first."</p>
       <ClosureFields atlas={atlas} closure={edit @draft.closure} report={report}/>
-      <Effects
+      <Forecast
         atlas={atlas}
         segment={@draft.closure.segment.value()}
         first_day={@draft.closure.first_day.value()}

@@ -24,7 +24,7 @@ pub fn pick_spot(tab: BrowserTab) {
 // Each route's name and then its spans, with this year left out of their days.
 pub fn forecast_in(tab: BrowserTab) -> List<Text> {
   wait(3s)  // A page asks an editor's queries for changes every 2 seconds.
-  rows = tab.texts(css(".effects h4, .effects .span"))
+  rows = tab.texts(css(".forecast h4, .forecast .span"))
   expect tab.is_visible("No walk changes, on any day from today on.") == rows.is_empty()
   expect tab.screen().contains("wouldn't change are left out.") == not rows.is_empty()
   rows.map(row => row.replace(", 2027", ""))

@@ -6,6 +6,7 @@ import server/scenarios { wait }
 import ../share/route_entry { RouteEntry }
 import ../share/trail { Junction, Segment }
 import ./account { joined }
+import ./effects
 import ./helpers/dates { march, shut }
 import ./helpers/edits { edit_junction, edit_route, edit_segment, editor_of_sample, lift, mark }
 import ./helpers/reporting { landslip }
@@ -130,9 +131,20 @@ test "there's no forecast for days that can't be saved" with test_tabs {
     tab = editor.open_tab("/closures/beech-wood/edit")
     tab.type("Last day, if known", "2027-03-02")
     wait(1s)
-    expect tab.count(css(".effects")) == 0
-    expect editor.send(Server.effects.of_closing("beech-wood", march(3), march(2), none)) fails e
+    expect tab.count(css(".forecast")) == 0
+    expect editor.send(Server.forecast.of_closing("beech-wood", march(3), march(2), none)) fails e
       and e.message == "The last day can't be before the first."
+  })
+}
+
+test "a page from an earlier release gets the same forecast at its old address" {
+  play(() => {
+    editor = editor_of_sample()
+    routes = editor.send(Server.forecast.of_closing("weir-path", march(1), march(4), "beech-wood"))
+    expect routes.size == 3
+    expect editor.send(Server.effects.of_closing("weir-path", march(1), march(4), "beech-wood"))
+      == routes
+    expect editor.send(Server.effects.basis()) == editor.send(Server.forecast.basis())
   })
 }
 
@@ -150,14 +162,14 @@ test "on a phone, the forecast comes before the buttons that accept or save" wit
     }
 
     expect forecast_in(tab).size == 11
-    (forecast, buttons) = (tab.bounding_box(css(".effects")), tab.bounding_box(css("form footer")))
+    (forecast, buttons) = (tab.bounding_box(css(".forecast")), tab.bounding_box(css("form footer")))
     expect forecast.y + forecast.height <= buttons.y
   })
 }
 
 // ## While the form is open
 
-const forecast_call = "/_calls/effects/of_closing"
+const forecast_call = "/_calls/forecast/of_closing"
 
 test "the form can be filled in and saved while the forecast is on its way" with test_tabs {
   play(() => {
@@ -192,7 +204,7 @@ test "a forecast that can't be had says so, and can be asked for again" with tes
     tab.set_network(:lost_request(test_server.every_time), only: forecast_call)
     tab.type("Segment", weir_path)
     wait(40s)
-    expect tab.has_text(css(".effects"), "That couldn't be worked out.")
+    expect tab.has_text(css(".forecast"), "That couldn't be worked out.")
     tab.set_network(:ok)
     tab.click("Try again")
     expect forecast_in(tab).size == 11
