@@ -8,7 +8,9 @@ import server/scenarios { anonymous, kill, start }
 import ../share/closure { Closure, Reason, SegmentId }
 import ./account { joined }
 import ./helpers/dates { march }
-import ./helpers/edits { edit_closure, editor_of_sample, editor_with_nothing_closed, lift, lift_all, remove_segment }
+import ./helpers/edits {
+  edit_closure, editor_of_sample, editor_with_nothing_closed, lift, lift_all, remove_segment,
+}
 import ./helpers/reads { notices_for, segment_id }
 import ./helpers/reporting { bog, sent_by }
 import ./helpers/splitting { at_the_cairn, into, split_by }

@@ -5,7 +5,9 @@ import server/scenarios { anonymous, becomes_true, wait }
 import ./account { joined, sign_in_by_form }
 import ./helpers/dates { march, shut }
 import ./helpers/edits { editor_of_sample, remove_segment }
-import ./helpers/reads { atlas, figures_of, guide_to, names_in, noticeboard, notices_for, segment_id, walked }
+import ./helpers/reads {
+  atlas, figures_of, guide_to, names_in, noticeboard, notices_for, segment_id, walked,
+}
 import ./helpers/reporting { landslip, sent_by }
 import ./helpers/splitting { into, split_by }
 import ./helpers/tabs { forecast_in }

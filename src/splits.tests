@@ -9,7 +9,9 @@ import ./account { joined }
 import ./club_routes
 import ./guides { Guide }
 import ./helpers/edits { close, edit_segment, editor_of_sample, lift, mark, remove_segment }
-import ./helpers/reads { atlas, figures_of, guide_to, junction_id, noticeboard, segment_id, segments_of, walked }
+import ./helpers/reads {
+  atlas, figures_of, guide_to, junction_id, noticeboard, segment_id, segments_of, walked,
+}
 import ./helpers/splitting { at_the_cairn, filled_in_split, into, part, split_by }
 import ./main { play }
 import ./people { invited }

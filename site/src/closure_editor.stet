@@ -7,6 +7,7 @@ import ../../share/atlas { Atlas }
 import ../../share/closure { Closure }
 import ../../src/closures
 import ../../src/network
+import ./cancel_button { CancelButton }
 import ./closure_fields { ClosureFields, SegmentPicker }
 import ./forecast { Forecast }
 import ./layout { Shell }
@@ -60,15 +61,7 @@ view ClosureForm(atlas: Atlas, today: Date, id: Text?, saved: Closure?) {
         replacing={id}
       />
       <footer>
-        <button
-          type="button"
-          on.click={
-            form.reset()
-            router.push("/closures")
-          }
-        >
-          "Cancel"
-        </button>
+        <CancelButton back_to="/closures"/>
         <button class="primary">"Save closure"</button>
       </footer>
     </form>

@@ -1,3 +1,1 @@
 .junction-dialog { width: 36rem }
-.spot-picker { overflow: hidden; border-radius: var(--radius); cursor: crosshair }
-.pin { fill: var(--detour); stroke: var(--background); stroke-width: .2em }

@@ -1,11 +1,10 @@
 import editing { Draft }
 import widgets/dialog
 import ../../share/atlas { Atlas }
-import ../../share/trail { Junction, MapX, MapY, map_height, map_width }
+import ../../share/trail { Junction }
 import ../../src/junctions
 import ./layout { Field }
-import ./map_geometry { whole_map }
-import ./trail_map { MapSheet, Marks }
+import ./spot_picker { SpotPicker }
 
 // Edits the junction that has this id, or adds one if there's no id.
 pub view JunctionDialog(atlas: Atlas, id: Text?, on.close) {
@@ -38,32 +37,4 @@ pub view JunctionDialog(atlas: Atlas, id: Text?, on.close) {
       </footer>
     </form>
   </dialog.AlertDialog>
-}
-
-// The sliders do for a keyboard what a click on the map does. `chosen` segments are picked out.
-pub view SpotPicker(
-  atlas: Atlas,
-  edit x: Draft<MapX>,
-  edit y: Draft<MapY>,
-  chosen: List<Text> = [],
-) {
-  fn move_to(click: PointerEvent) {
-    across = F64(whole_map.left) + click.x / click.width * F64(whole_map.width)
-    down = F64(whole_map.top) + click.y / click.height * F64(whole_map.height)
-    @x.set(MapX(across.round().to_int_clamped(0, map_width)))
-    @y.set(MapY(down.round().to_int_clamped(0, map_height)))
-  }
-
-  <p class="muted">"Click the sketch map where it belongs."</p>
-  <div class="spot-picker" role="presentation" on.click={move_to(event)}>
-    <MapSheet atlas={atlas} marks={Marks { chosen }} frame={whole_map}>
-      if @x.value() is some(across) and @y.value() is some(down) {
-        <circle class="pin" cx={across} cy={down} r="0.6em"/>
-      }
-    </MapSheet>
-  </div>
-  <div class="fields">
-    <Field label="West to east" type="range" min="0" max={map_width} value={edit @x}/>
-    <Field label="North to south" type="range" min="0" max={map_height} value={edit @y}/>
-  </div>
 }

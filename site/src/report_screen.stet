@@ -8,6 +8,7 @@ import ../../src/account
 import ../../src/closures
 import ../../src/network
 import ../../src/reports
+import ./cancel_button { CancelButton }
 import ./closure_fields { ClosureFields, SegmentPicker }
 import ./layout { Shell }
 import ./wording
@@ -47,15 +48,7 @@ view NewReportScreen() at "/reports/new" in Shell {
           </p>
         }
         <footer>
-          <button
-            type="button"
-            on.click={
-              form.reset()
-              router.push("/reports")
-            }
-          >
-            "Cancel"
-          </button>
+          <CancelButton back_to="/reports"/>
           <button class="primary">"Send report"</button>
         </footer>
       </form>

@@ -10,7 +10,7 @@ import ../../src/reports { Listed }
 import ./closure_fields { ClosureFields, SegmentPicker }
 import ./forecast { Forecast }
 import ./layout { Field, Shell }
-import ./reports_screen { ReportSummary }
+import ./report_summary { ReportSummary }
 
 view ReviewScreen(id: Text) at "/reports/{id}/review" in Shell {
   live atlas = await Server.network.atlas_to_edit()

@@ -11,6 +11,7 @@ import ../../share/route_entry { RouteEntry }
 import ../../share/walk { Leg }
 import ../../src/club_routes
 import ../../src/network
+import ./cancel_button { CancelButton }
 import ./chain_builder { ChosenLegs, WaysOn, legs_so_far, ways_on }
 import ./grades { GradeField }
 import ./height_chart { HeightChart }
@@ -134,15 +135,7 @@ view RouteForm(atlas: Atlas, id: Text?, saved: RouteEntry?) {
       </div>
       <SightsField atlas={atlas} legs={@legs} sights={edit @draft.sights}/>
       <footer>
-        <button
-          type="button"
-          on.click={
-            form.reset()
-            router.push(if id is some(known) { "/routes/{known}" } else { "/" })
-          }
-        >
-          "Cancel"
-        </button>
+        <CancelButton back_to={if id is some(known) { "/routes/{known}" } else { "/" }}/>
         <button class="primary">"Save route"</button>
       </footer>
     </form>

@@ -8,7 +8,7 @@ import ../../src/segments
 import ./grades { GradeField }
 import ./junction_field { JunctionField }
 import ./layout { Field, Narrow }
-import ./wording
+import ./segment_fields { DirectionFields, FigureFields, HeightHint }
 
 view NewSegmentScreen() at "/network/new-segment" in Narrow {
   live atlas = await Server.network.atlas_to_edit()
@@ -60,11 +60,11 @@ view SegmentForm(atlas: Atlas, id: Text?) {
       <JunctionField label="From" atlas={atlas} value={edit @draft.from}/>
       <JunctionField label="To" atlas={atlas} value={edit @draft.to}/>
     </div>
-    <div class="fields">
-      <Field label="Distance in meters" inputmode="numeric" value={edit @draft.distance} required/>
-      <Field label="Climb in meters" inputmode="numeric" value={edit @draft.climb} required/>
-      <Field label="Descent in meters" inputmode="numeric" value={edit @draft.descent} required/>
-    </div>
+    <FigureFields
+      distance={edit @draft.distance}
+      climb={edit @draft.climb}
+      descent={edit @draft.descent}
+    />
     if @from is some(start) and @to is some(end) {
       <HeightHint
         gain={end.height - start.height}
@@ -82,39 +82,15 @@ view SegmentForm(atlas: Atlas, id: Text?) {
         </select>
       </label>
     </div>
-    <div>
-      <label>
-        "Directions to {@to?.name else "the end"}"
-        <textarea value={edit @draft.directions} required></textarea>
-      </label>
-    </div>
-    <div>
-      <label>
-        "Directions back to {@from?.name else "the start"}"
-        <textarea value={edit @draft.directions_back} required></textarea>
-      </label>
-    </div>
+    <DirectionFields
+      from={@from?.name else "the start"}
+      to={@to?.name else "the end"}
+      there={edit @draft.directions}
+      back={edit @draft.directions_back}
+    />
     <footer>
       <button type="button" on.click={router.push("/network")}>"Cancel"</button>
       <button class="primary">"Save segment"</button>
     </footer>
   </form>
-}
-
-// Measured figures seldom agree to the meter, so one that's well out is only pointed at.
-const allowed_height_error = 10
-
-pub view HeightHint(gain: Int, climb: Int?, descent: Int?) {
-  live is_out =
-    climb is some(up) and descent is some(down) and (up - down - gain).abs() > allowed_height_error
-
-  <p class={if @is_out { "alert warning" } else { "muted" }} role="status">
-    if gain == 0 {
-      "Both ends are at the same height, so the climb and the descent should be equal."
-    } else if gain > 0 {
-      "It ends {wording.height(gain)} higher, so the climb should be that much more than the descent."
-    } else {
-      "It ends {wording.height(-gain)} lower, so the descent should be that much more than the climb."
-    }
-  </p>
 }

@@ -8,9 +8,10 @@ import ../../share/split { Part, Split }
 import ../../share/trail { Junction, MapX, MapY, Segment }
 import ../../src/network
 import ../../src/splits
-import ./junction_dialog { SpotPicker }
+import ./cancel_button { CancelButton }
 import ./layout { Field, Narrow }
-import ./segment_screen { HeightHint }
+import ./segment_fields { DirectionFields, FigureFields, HeightHint }
+import ./spot_picker { SpotPicker }
 
 view SplitScreen(id: Text) at "/network/segments/{id}/split" in Narrow {
   live atlas = await Server.network.atlas_to_edit()
@@ -82,11 +83,11 @@ view SplitForm(atlas: Atlas, id: Text, opened: Opened) {
     <SpotPicker atlas={atlas} chosen={[id]} x={edit @draft.junction.x} y={edit @draft.junction.y}/>
 
     <h2>"First part, from {opened.from.name} to {@middle}"</h2>
-    <div class="fields">
-      <Field label="Distance in meters" inputmode="numeric" value={edit @draft.distance} required/>
-      <Field label="Climb in meters" inputmode="numeric" value={edit @draft.climb} required/>
-      <Field label="Descent in meters" inputmode="numeric" value={edit @draft.descent} required/>
-    </div>
+    <FigureFields
+      distance={edit @draft.distance}
+      climb={edit @draft.climb}
+      descent={edit @draft.descent}
+    />
     if @height is some(known) {
       <HeightHint
         gain={known - opened.from.height}
@@ -107,15 +108,7 @@ view SplitForm(atlas: Atlas, id: Text, opened: Opened) {
     }
     <PartFields which="Second" from={@middle} to={opened.to.name} part={edit @draft.second}/>
     <footer>
-      <button
-        type="button"
-        on.click={
-          form.reset()
-          router.push("/network")
-        }
-      >
-        "Cancel"
-      </button>
+      <CancelButton back_to="/network"/>
       <button class="primary">"Save split"</button>
     </footer>
   </form>
@@ -132,12 +125,10 @@ fn meters(count: Int?) -> Text { "{(count else return "–").with_commas()} m" }
 
 view PartFields(which: Str, from: Str, to: Str, edit part: Draft<Part>) {
   <Field label="{which} part's name" value={edit @part.name} required/>
-  <div>
-    <label>"Directions to {to}" <textarea value={edit @part.directions} required></textarea></label>
-  </div>
-  <div>
-    <label>
-      "Directions back to {from}" <textarea value={edit @part.directions_back} required></textarea>
-    </label>
-  </div>
+  <DirectionFields
+    from={from}
+    to={to}
+    there={edit @part.directions}
+    back={edit @part.directions_back}
+  />
 }
