@@ -8,7 +8,7 @@ import ../../share/closure { Closure }
 import ../../src/closures
 import ../../src/network
 import ./cancel_button { CancelButton }
-import ./closure_fields { ClosureFields, SegmentPicker }
+import ./closure_fields { ClosureFields, SegmentPicker, every_segment }
 import ./forecast { Forecast }
 import ./layout { Shell }
 
@@ -37,6 +37,7 @@ view EditClosureScreen(id: Text) at "/closures/{id}/edit" in Shell {
 
 view ClosureForm(atlas: Atlas, today: Date, id: Text?, saved: Closure?) {
   var draft = Draft.of(saved).preset((edit new) => if saved is none { new.first_day.set(today) })
+  live choices = every_segment(atlas)
 
   <div class="beside">
     <form
@@ -52,7 +53,7 @@ view ClosureForm(atlas: Atlas, today: Date, id: Text?, saved: Closure?) {
       }
     >
       <drafts.Autosave name="closure"/>
-      <ClosureFields atlas={atlas} closure={edit @draft}/>
+      <ClosureFields choices={@choices} closure={edit @draft}/>
       <Forecast
         atlas={atlas}
         segment={@draft.segment.value()}
@@ -65,6 +66,8 @@ view ClosureForm(atlas: Atlas, today: Date, id: Text?, saved: Closure?) {
         <button class="primary">"Save closure"</button>
       </footer>
     </form>
-    <div class="drawings"><SegmentPicker atlas={atlas} segment={edit @draft.segment}/></div>
+    <div class="drawings">
+      <SegmentPicker atlas={atlas} choices={@choices} segment={edit @draft.segment}/>
+    </div>
   </div>
 }

@@ -1,29 +1,29 @@
 // The parts of a form for a closure, whether a member reports it or an editor enters it.
 import editing { Draft }
-import locale
 import ../../share/atlas { Atlas }
 import ../../share/closure { Closure, SegmentId }
-import ../../src/reports { Listed }
 import ./layout { Field }
+import ./sorting { ids_by_name }
 import ./trail_map { Marks, TrailMap }
 
-// `report` is the one that's being reviewed. If its segment has since been split, the whole is
-// still a choice.
-pub view ClosureFields(atlas: Atlas, edit closure: Draft<Closure?>, report: read Listed? = none) {
+// Something that a closure can be on. `segments` are those that it would shut.
+pub data Choice { key id: Text, label: Text, segments: List<Text> }
+
+pub fn every_segment(atlas: Atlas) -> List<Choice> {
+  ids_by_name(atlas.segments, it => Text(it.name)).map(id => {
+    segment = atlas.segment(id)
+    ends = "{atlas.junction_name(segment.from)} to {atlas.junction_name(segment.to)}"
+    Choice { id, label: "{segment.name} ({ends})", segments: [id] }
+  })
+}
+
+pub view ClosureFields(choices: List<Choice>, edit closure: Draft<Closure?>) {
   <div>
     <label>
       "Segment"
       <select value={edit @closure.segment} required>
         <option value="">"Choose here or on the map…"</option>
-        if report is some(it) and not it.parts.is_empty() {
-          <option value={it.closure.segment}>"All of what was {it.segment_name}"</option>
-        }
-        for id in ids_by_name(atlas) {
-          segment = atlas.segment(id)
-          <option value={id}>
-            "{segment.name} ({atlas.junction_name(segment.from)} to {atlas.junction_name(segment.to)})"
-          </option>
-        }
+        for choice in choices { <option value={choice.id}>{choice.label}</option> }
       </select>
     </label>
   </div>
@@ -36,20 +36,8 @@ pub view ClosureFields(atlas: Atlas, edit closure: Draft<Closure?>, report: read
   </div>
 }
 
-fn ids_by_name(atlas: Atlas) -> List<Text> {
-  var ids = atlas.segments.keys()
-  locale.sort_by(edit ids, id => atlas.segment(id).name)
-  ids
-}
-
-pub view SegmentPicker(atlas: Atlas, edit segment: Draft<SegmentId>, report: read Listed? = none) {
-  live chosen = if report is some(it)
-      and it.closure.segment == @segment.text()
-      and not it.parts.is_empty() {
-    it.parts.map(part => Text(part.id))
-  } else {
-    [Text(@segment.text())]
-  }
+pub view SegmentPicker(atlas: Atlas, choices: List<Choice>, edit segment: Draft<SegmentId>) {
+  live chosen = choices.first_where(choice => choice.id == @segment.text())?.segments else []
 
   <TrailMap
     atlas={atlas}

@@ -76,18 +76,24 @@ view DirectionPicker(guide: Guide, edit direction: Direction) {
   <div class="segmented" role="group" aria-label="Direction">
     for choice in Direction.all key choice {
       <button aria-pressed={choice == @direction} on.click={@direction = choice}>
-        {direction_label(guide.heading, choice)}
+        {name_of(choice, guide.heading).label}
       </button>
     }
   </div>
 }
 
-fn direction_label(heading: Heading, direction: Direction) -> Text {
-  match (direction, heading.start == heading.finish) {
-    (:forward, true) => "Usual way"
-    (:reverse, true) => "In reverse"
-    (:forward, false) => "From {heading.start}"
-    (:reverse, false) => "From {heading.finish}"
+// What a direction is called on its button, and in the middle of a sentence.
+data DirectionName { label: Text, phrase: Text }
+
+fn name_of(direction: Direction, heading: Heading) -> DirectionName {
+  if heading.start != heading.finish {
+    start = if direction is :forward { heading.start } else { heading.finish }
+    return DirectionName { label: "From {start}", phrase: "from {start}" }
+  }
+
+  match direction {
+    :forward => DirectionName { label: "Usual way", phrase: "the usual way" }
+    :reverse => DirectionName { label: "In reverse", phrase: "in reverse" }
   }
 }
 
@@ -105,22 +111,13 @@ view StillShowing(guide: Guide, day: Date, direction: Direction, prefer: Prefere
   }
 
   <NotArrived
-    missing="The {chosen} for {locale.date(day, :long)}, {direction_words(guide.heading, direction)}, hasn't arrived."
-    showing="This is still the {shown} for {locale.date(guide.day, :long)}, {direction_words(guide.heading, guide.direction)}."
+    missing="The {chosen} for {locale.date(day, :long)}, {name_of(direction, guide.heading).phrase}, hasn't arrived."
+    showing="This is still the {shown} for {locale.date(guide.day, :long)}, {name_of(guide.direction, guide.heading).phrase}."
   />
 }
 
 fn way_words(is_shorter: Bool) -> Str {
   if is_shorter { "shorter way" } else { "full walk" }
-}
-
-fn direction_words(heading: Heading, direction: Direction) -> Text {
-  match (direction, heading.start == heading.finish) {
-    (:forward, true) => "the usual way"
-    (:reverse, true) => "in reverse"
-    (:forward, false) => "from {heading.start}"
-    (:reverse, false) => "from {heading.finish}"
-  }
 }
 
 view Walk(guide: Guide) {

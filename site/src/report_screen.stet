@@ -9,7 +9,7 @@ import ../../src/closures
 import ../../src/network
 import ../../src/reports
 import ./cancel_button { CancelButton }
-import ./closure_fields { ClosureFields, SegmentPicker }
+import ./closure_fields { ClosureFields, SegmentPicker, every_segment }
 import ./layout { Shell }
 import ./wording
 
@@ -19,6 +19,7 @@ view NewReportScreen() at "/reports/new" in Shell {
   live atlas = await Server.network.atlas()
   live board = await Server.closures.board()
   var draft = Draft<Closure?>.blank().preset((edit new) => new.first_day.set(@board.today))
+  live choices = every_segment(@atlas)
   live known = @board.notices.filter(notice => notice.closure.segment == @draft.segment.text())
 
   <title>"Report a closure"</title>
@@ -41,7 +42,7 @@ view NewReportScreen() at "/reports/new" in Shell {
         }
       >
         <drafts.Autosave name="report"/>
-        <ClosureFields atlas={@atlas} closure={edit @draft}/>
+        <ClosureFields choices={@choices} closure={edit @draft}/>
         for notice in @known {
           <p class="alert warning" role="status">
             "The guides already have {notice.segment_name} as closed {wording.days(notice.closure)}."
@@ -52,7 +53,9 @@ view NewReportScreen() at "/reports/new" in Shell {
           <button class="primary">"Send report"</button>
         </footer>
       </form>
-      <div class="drawings"><SegmentPicker atlas={@atlas} segment={edit @draft.segment}/></div>
+      <div class="drawings">
+        <SegmentPicker atlas={@atlas} choices={@choices} segment={edit @draft.segment}/>
+      </div>
     </div>
   </main>
 }

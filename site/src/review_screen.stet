@@ -7,7 +7,7 @@ import ../../share/atlas { Atlas }
 import ../../share/closure { Closure }
 import ../../src/network
 import ../../src/reports { Listed }
-import ./closure_fields { ClosureFields, SegmentPicker }
+import ./closure_fields { Choice, ClosureFields, SegmentPicker, every_segment }
 import ./forecast { Forecast }
 import ./layout { Field, Shell }
 import ./report_summary { ReportSummary }
@@ -34,6 +34,7 @@ data Review { closure: Closure, reply: Text }
 // A report can't be reworded, so the one that's decided is always the one that was read.
 view DecisionForm(atlas: Atlas, report: Listed) {
   var draft = Draft<Review>.blank().preset((edit new) => new.closure.set(report.closure))
+  live choices = whole_if_split(report, atlas) + every_segment(atlas)
 
   fn accept(review: Review) {
     await Server.reports.accept(report.id, review.reply, review.closure)
@@ -49,7 +50,7 @@ view DecisionForm(atlas: Atlas, report: Listed) {
     <form edits={edit @draft} key={report.id} on.submit={}>
       <drafts.Autosave name="review"/>
       <p class="muted">"If you accept it, everyone will see what's below, so correct it first."</p>
-      <ClosureFields atlas={atlas} closure={edit @draft.closure} report={report}/>
+      <ClosureFields choices={@choices} closure={edit @draft.closure}/>
       <Forecast
         atlas={atlas}
         segment={@draft.closure.segment.value()}
@@ -86,7 +87,15 @@ view DecisionForm(atlas: Atlas, report: Listed) {
       </footer>
     </form>
     <div class="drawings">
-      <SegmentPicker atlas={atlas} segment={edit @draft.closure.segment} report={report}/>
+      <SegmentPicker atlas={atlas} choices={@choices} segment={edit @draft.closure.segment}/>
     </div>
   </div>
+}
+
+// If the report's segment has since been split, the whole is still a choice. An atlas from just
+// before the split has it already.
+fn whole_if_split(report: Listed, atlas: Atlas) -> List<Choice> {
+  if report.parts.is_empty() or atlas.segments.has(report.closure.segment) { return [] }
+  segments = report.parts.map(part => Text(part.id))
+  [Choice { id: report.closure.segment, label: "All of what was {report.segment_name}", segments }]
 }
