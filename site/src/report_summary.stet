@@ -4,11 +4,11 @@ import ../../src/reports { Acceptance, Listed, Status }
 import ./wording
 
 pub view ReportSummary(report: Listed) {
-  live badge = badge_for(report.status, report.correction is not none)
-
   <div class="row">
     <h3>{report.segment_name}</h3>
-    <span class="badge end {@badge.tone}">{@badge.label}</span>
+    <span class="badge end {tone(report.status)}">
+      {label(report.status, report.correction is not none)}
+    </span>
   </div>
   if not report.parts.is_empty() {
     <p class="muted parts">
@@ -42,11 +42,15 @@ view CorrectionNote(correction: Acceptance) {
   </div>
 }
 
-data Badge { label: Literal, tone: Literal }
+table label(status: Status, is_corrected: Bool) -> Str {
+  :waiting  | _     => "Waiting"
+  :accepted | false => "Accepted"
+  :accepted | true  => "Accepted as corrected"
+  :declined | _     => "Declined"
+}
 
-table badge_for(status: Status, is_corrected: Bool) -> Badge {
-  :waiting  | _     => Badge { label: "Waiting", tone: "warning" }
-  :accepted | false => Badge { label: "Accepted", tone: "success" }
-  :accepted | true  => Badge { label: "Accepted as corrected", tone: "success" }
-  :declined | _     => Badge { label: "Declined", tone: "danger" }
+table tone(status: Status) -> Literal {
+  :waiting  => "warning"
+  :accepted => "success"
+  :declined => "danger"
 }
