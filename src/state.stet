@@ -121,12 +121,57 @@ pub State is saved_state.Stored {
   keeps_jobs = true
   staff_role = Role.editor.rank()  // The lowest rank for an export that takes `Staff`.
 
-  // This runs after every change, and if a rule is broken, nothing is saved.
+  // This runs after every change, and if a rule is broken, nothing is saved. Each `proved require`
+  // has `stet prove` show that no mutation can break that rule. state/rules.stet has the
+  // conditions.
   fn rules(before: State, after: State, edit tx: saved_state.Tx) {
-    name_rules(before, after, edit tx)
-    guide_rules(before, after, edit tx)
-    report_rules(before, after, edit tx)
-    decision_rules(before, after, edit tx)
+    is_editor = tx.role >= Role.editor.rank()
+
+    // Names
+    is_own = sets_only_own_name(before, after, tx.user_id)
+    tx.guard_rule("only an editor can set someone else's name", is_own or is_editor)
+
+    // Guides
+    is_untouched = leaves_the_guides(before, after)
+    kept_guides = tx.keeps_rule(
+      "only an editor can change what guides are made from",
+      is_editor or is_untouched,
+    )
+    proved require kept_guides
+
+    kept_apart = tx.keeps_rule(
+      "sending or withdrawing a report changes no guide",
+      leaves_the_reports(before, after) or is_untouched,
+    )
+    proved require kept_apart
+
+    kept_declined = tx.keeps_rule(
+      "declining a report changes no guide",
+      declines_nothing(before, after) or is_untouched,
+    )
+    proved require kept_declined
+
+    // Reports
+    kept_reports = tx.keeps_rule(
+      "a report is only sent by its reporter, or withdrawn by them while it's waiting",
+      only_sends_or_withdraws_own(before, after, tx.user_id),
+    )
+    proved require kept_reports
+
+    // Decisions
+    kept_decisions = tx.keeps_rule(
+      "a report is decided once, by an editor",
+      decides_only_waiting_reports(before, after, is_editor),
+    )
+    proved require kept_decisions
+
+    kept_record =
+      tx.keeps_rule("a decision records what was accepted", records_acceptances(before, after))
+    proved require kept_record
+
+    kept_order =
+      tx.keeps_rule("decisions are numbered as they're made", numbers_decisions(before, after))
+    proved require kept_order
   }
 
   // These are true of all the rows. They're checked after every change, and when a new release
