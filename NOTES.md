@@ -157,14 +157,11 @@ A form that hasn't been saved:
 
 Everything else:
 
-- Anyone who joins with an email address that they've confirmed is a member. To have editors invite
-  everyone instead, change share/joining.stet.
 - The grades are easy, moderate, hard and severe. A segment has one grade for both directions.
 - A closure shuts a whole segment in both directions, from its first day to its last, including
   both. With no last day, it lasts until an editor lifts it.
 - "Lift" lifts one closure. If the segment has others that aren't over when it's pressed, the question
   gives the days of each, and otherwise says that the guides will stop avoiding it.
-- "Today" is the day in the server's time zone.
 - The map's zoom buttons cover no stop when a guide opens.
 - A route may pass a junction or a segment more than once, and has up to 200 segments.
 - Moving or regrading a segment is refused if that would break rule 6 or 12, so the editor has to

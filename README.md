@@ -1,12 +1,25 @@
 # Trail Guides
 
-A hiking club's route guides, built from shared trail segments. Walkers pick a route, a direction and a day, and get directions, totals, a map and a height chart, with the shortest suitable detour round any closure. A detour still takes in the sights that editors mark on a route, and a walker who is short of daylight can switch to the shorter way that leaves them out. If the walk that they chose hasn't arrived, as with no signal, the guide says which one it's still showing. Members report closures, and see what an editor corrected in accepting one. Editors keep the network, and can split a segment on one form where a new path meets it. They see who sent a report, and what it would do to each route on every day from today on, before they accept it. NOTES.md has the rules.
+This web app keeps a hiking club's route guides true when paths close. A club's routes share many paths, so one washed-out bridge can spoil several guides. Here an editor enters each path once, as a segment between two junctions, and chains the segments into routes. Members report closures, and an editor accepts or declines each report after seeing a forecast of what it would do to the routes.
 
-    ADMIN_EMAIL=you@example.com ADMIN_PASSWORD=a-long-password stet run --watch
+A walker picks a route, a direction and a day. They get directions, totals, a map and a height chart, with the shortest suitable detour round anything that's closed. A detour still takes in the route's sights, unless the walker chooses a shorter way that leaves them out.
 
-Open http://127.0.0.1:8081, sign in, and press "Load a sample dale" to look around. To start afresh afterward, stop the server and delete its data folder. It needs Node 22.15 or later.
+## Trying it
+You need Stet, and Node 22.15 or later. Start the server from this folder:
 
-Anyone can read the guides, and anyone can join with a code that's mailed to them, which `stet run` prints. Admins make people editors on the People screen, and can demote or disable each other. Editors can invite members and disable them. There's no rate limit on reading the guides.
+    ADMIN_EMAIL=you@example.com ADMIN_PASSWORD=a-long-password stet run
+
+1. Open http://127.0.0.1:8080, press "Members' sign-in", and sign in with that address and password.
+2. Press "Load a sample dale". It has six routes, and its Mill Bridge has been washed out.
+3. Press "Riverside Way", which is labeled "Detour".
+
+The guide is for a walk of 6.75 km, and above its directions it says:
+
+> From Old Mill, take Weir Path and Willow Bank to rejoin the route at Alder Meadow. That adds 750 m.
+
+Press "From Abbey Halt" to read it in the other direction, and its 70 m of climb and 40 m of descent swap. To start afresh, stop the server and delete the folder `data`.
+
+You don't need an account to read the guides. Anyone can join as a member with a code that's mailed to them, which `stet run` prints. To have editors invite everyone instead, change share/joining.stet. An admin makes a member an editor on the People screen, and admins can demote or disable each other. NOTES.md has the rules in full.
 
 ## Limits
 - A split can change the detour on a route that crosses itself, because the new junction is one more stop to lose. It also cuts off a route that's still unsaved on someone's device, and the stops from that segment on have to be chosen again.
@@ -15,99 +28,49 @@ Anyone can read the guides, and anyone can join with a code that's mailed to the
 - Removing or regrading a segment has no forecast, and can close a route whose detour needed it.
 - A walk may take a long loop to keep one stop.
 - Drafts stay on the device through a sign-out. A junction's dialog isn't kept, so a reload closes it, and a notice quotes what was typed.
+- There's no rate limit on reading the guides, and a request is given up after 30 seconds. With 760 segments and 43 routes, a guide takes under a second and a forecast one or two. With 100 more blocked routes of 200 segments, a forecast once took 27 seconds.
 
 ## What's proved
-`stet prove` shows these for every network, route and day. The proofs stop at the server's replies, so what the page shows, and what its forms send, are only tested. They take the word of Stet's store and sign-in, and say nothing about timing, or about a call that panics or doesn't end.
+`stet prove` shows the following for every network, route and day. The proofs stop at the server's replies. They take the word of Stet's store and sign-in, and say nothing about timing, or about a call that panics or doesn't end.
 
-Of a guide, whether or not it's the shorter way:
+**A guide is safe to follow.** It's only refused if there's no such route, and it's for the day and direction that were asked for. Its steps are one unbroken walk between the route's ends, and none is closed that day. Each step is part of the route, or is a detour within the route's grade.
 
-- It's only refused if there's no such route, and it has the route's own name and grade.
-- It says which day and direction it's for, and if it offers a shorter way, whether that was chosen. The page's warning that a walk hasn't arrived goes by those, and is only tested.
-- Its steps are one unbroken walk from the route's start to its finish, or the other way if it's reversed.
-- No step is on a segment that's closed that day. Each is either part of the route, or a detour that's no harder than the route's grade.
-- Each step has the name, figures and directions that were entered for the way that it's walked. The totals, and each distance so far, are the sums of the steps.
-- Reversing it swaps the climb and descent in its totals exactly, and keeps the distance.
-- It says "Open" just when none of the route is closed, and its steps are then the route's own, in order. It says "Closed" just when it has no directions.
+**Its figures are right.** Each step has the words and figures that were entered for the way that it's walked, and the totals are their sums. Reversing it swaps its climb and descent exactly. It's "Open" just when none of the route is closed, and "Closed" just when it has no directions. A route's card in the list has the label and totals of its full walk, going forward, and each day of the two-week outlook has the label of that day's guide.
 
-Of sights, on any route that can be saved (see "What's checked on every change"). A sight is within reach if open segments, none harder than the route's grade, join it to the start.
+**Its detours are the best that are allowed,** in the order that NOTES.md gives. A route is only closed, or loses a summit or a loop, if no allowed detours would prevent that. Closing more segments never opens a route. What's allowed is defined in src/planning/bypasses.stet. On a route that crosses itself, the proofs take the code's word for what "the rest of the route" is.
 
-- Unless the walker chose the shorter way, a guide's steps pass every sight within reach.
-- Marking a sight never closes a route.
-- If the walk that the route would have with no sights passes every sight within reach, it's the day's walk.
-- A walker who chooses the shorter way gets the walk with no sights if that's shorter, and else the day's walk. If a guide offers a shorter way, it is shorter, and has the totals and missed sights that the guide said. That it's offered whenever there is one is only tested.
-- If a walk has a detour and misses one of its route's sights, it's "Cut short".
+**A walk passes every sight within reach,** unless the walker chose the shorter way. Marking a sight never closes a route, and a detour that misses one is labeled "Cut short". A shorter way that's offered really is shorter, and has the totals and missed sights that the guide said.
 
-Of the list of routes, and a guide's two-week outlook:
+**A route's forecast is exact.** Given the closures as they are and as they'd be, it has just the days from today on when the walk would change, each with the right label, distance and missed sights.
 
-- Every route is in the list, with its name and grade. Its card has the same label (such as "Detour"), totals, height chart and missed junctions and sights as its forward guide for that day.
-- Each day of an outlook has the label of that day's guide, in either direction, with the same choice of the shorter way.
+**An editor's changes keep the routes.** A route is only saved harder than the editor chose if one of its segments needs that. The parts of a split segment add up to the whole, and are closed on just the days that it was. Each route keeps its ends, grade, sights and usual totals through a split.
 
-Of the choice of detours for the day's walk, on a route of any shape with any number of closures. A detour is allowed if it's open, is within the route's grade, and doesn't take the route's segment just before it or just after it. When detours are chosen again to take in sights, they may turn back at one, and may skip none that's within reach.
+**Only an editor can change a guide.** No guide depends on a report, and accepting one adds just the closures that the editor could have entered themselves. A report is only sent or withdrawn by its reporter, is never reworded, and is decided once, by an editor. If what was accepted differs from it, that's sent beside it as a correction.
 
-- No other allowed set of detours is better. The best loses the fewest stops of a summit or a loop, then has the fewest detours that cross or borrow the rest of the route, and then is the shortest. That counts the detours' own distance plus the open route that they miss, so it needn't be the shortest whole walk.
-- A route is only closed if no allowed set leaves anything to walk. It only skips a summit or a loop if every allowed set does.
-- Closing more segments never opens a saved route that's closed.
-- No detour crosses or borrows the rest of the route if the walk could keep off it without losing a summit or a loop. None ever does on a saved route that has no sights and passes no junction twice.
-- On a route that passes no junction twice, or a plain circuit, a detour that doesn't cross or borrow never gets to a junction of the route outside the part that it replaces.
-
-A summit or a loop here is a part from which the route comes back to the same junction. A top that it only passes over is only sure to be kept if it's a sight. What's allowed is defined in src/planning/bypasses.stet. On a route that crosses itself, the proofs take the code's word for what "the rest of the route" is, so that's only tested. It has no bearing on whether a route is closed, or, if it has no sights, on how much of a summit or a loop is lost.
-
-Of an editor's forecast, which gives each route the spans of days that a closure would change:
-
-- A day from today on is in a span just when the route's walk or its label would differ, and the span has the label, distance and missed sights that it would then have. The spans are in order, and no two neighbors could be one.
-- That's given the closures as they are and as they'd be. Working those out from the form, and listing every route that has spans, are only tested.
-
-Of a route that an editor adds or edits:
-
-- It's saved with the grade that the editor chose, or with a harder one that one of its own segments has.
-
-Of a split that's saved:
-
-- The segment was still as the form had it. It's replaced by two parts that meet at the new junction and have its difficulty. The first has the figures that were entered, and the two add up to the whole. No other segment changes.
-- Each route has the name, start, finish, grade and sights that it had, and with nothing closed, the same distance, climb and descent.
-- Both parts are closed on just the days that the whole was, and every other segment on just the days that it was.
-- It's only tested that a route takes the two parts where it took the whole and keeps its other stops, that the parts have the names and directions that were entered, and that a split which fits is accepted.
-
-Of every change that the server can make:
-
-- Only an editor can change a junction, a segment, a route, its sights or a closure, or split a segment, and sending, withdrawing or declining a report changes none of them.
-- A report is never reworded, and is only sent or withdrawn by its reporter. It's decided once, by an editor, and the decision is never changed.
-- Each new decision is numbered after those before it. That "Recently decided" goes by those numbers is only tested.
-
-Of reports:
-
-- No guide, and nothing in the list of routes, depends on a report or on a decision.
-- Accepting one adds just the closures that the editor would get by entering the same details themselves. It's only tested that those have the segment and days that were entered, and cover each part of a segment that has since been split.
-- Accepting one records the closure that the editor entered. If that has another segment, other days or other words than the report, it's sent beside the report as a correction. If the two are the same, there's no correction. That comparing the words ignores nothing but spacing, and that the record has the right names for its segments, are only tested.
-- A saved report is only opened for its reporter or an editor. A member who asks for a report by its id gets the same reply whatever other people have reported, or been told.
-- A report or a list of reports that's sent to a member takes nothing from the accounts, where email addresses are kept.
+**Reports are private.** A report is only opened for its reporter or an editor, and a member who asks for one by its id learns nothing of anyone else's. The reports that a member is sent take nothing from the accounts, where email addresses are kept.
 
 ## What's checked on every change
-Nothing is saved that would leave a route with a gap, a segment above its grade, or a sight that it doesn't pass or that it starts at. Nor is anything that would leave a segment without its junctions, or a closure without its segment. Nor can a member set someone else's name.
-
-So it's this check, and not a proof, that keeps a route's own segments within its grade, and its sights on it.
+The server refuses to save a route with a gap, a segment above its grade, or a sight that it doesn't pass or that it starts at. So it's this check, and not a proof, that keeps a route's own segments within its grade, and the proofs about sights rely on it. The server also refuses a segment without its junctions, a closure without its segment, and a member's change to someone else's name.
 
 ## What's only tested
-- **The rules for detours, as NOTES.md words them.** A slow planner that shares no code with the real one tries every set of detours on drawn lines, circuits, loops and routes that turn back, with up to three closures, and with and without sights. Other drawn tests check that a walker passes no stop twice on a line, or on a circuit that needn't borrow, and gets to a summit or the far end of a route there and back if that can be reached. They also check that a route between two places is only closed if nothing joins them, and a circuit only if none of its stops has another way in.
-- **The rest of a guide,** on drawn networks: the ends in its heading, its notes on each detour, the junctions that it says are missed, the junctions on its height chart, and the other reasons for calling it "Cut short". So are the outlook's 14 days, and that once a closure is added or edited, the list has on each day what the forecast said, or else what it had before.
-- Which marks are saved, and that one goes once its route no longer passes it. Where the directions say to turn back, and which stops are picked out as sights.
-- That nobody else can tell from any other reply, such as their own list of reports, that a report was sent, when it was, which address it came from, whether it was corrected, or what the editor answered. That an editor sees the right address.
-- Who may give out roles, and invite or disable people. The proofs that say "only an editor" rely on that.
-- The closures that a guide lists, walking times, unique names, the limit on waiting reports, and everything on the page. These have examples.
-- That a report on a segment that has been split keeps its name and lists its parts. On drawn networks, that a split neither opens nor closes a route, and leaves the label and distance of a line or a circuit with no sights.
-- On drawn presses, with the signal coming and going, that the walk or the list on the screen is the chosen one or says which it is. That each form with a map, but for a junction's dialog, keeps whatever is entered through a reload or Back. On drawn closures, that the question before a lift agrees with the guides after it.
-- People acting at once, screens that are out of date, lost replies and crashes. That a split is saved whole or not at all rests on its being one change to the store, and is tested with crashes.
-- Size. test/large_network.py runs 760 segments, 43 routes and 31 closures through the built server. On the machine where it was last measured, the list took 0.05 s, the slowest guide 0.25 s and a forecast 1.1 s, on up to four threads. With five sights on each route, picked so that it has to be planned twice, they took 0.08 s, 0.6 s and 2.2 s. With 100 more blocked routes of 200 segments and no sights, a forecast once took 27 s, and a request is given up after 30. A split took 2 ms, and once 0.2 s on a segment with 1,000 closures and 1,000 routes that each take it 100 times. The list of reports took 4 ms with 10,000 decided.
+`stet test --scripts` runs the tests. They cover these things, which aren't proved:
 
-Run the tests with `stet test --scripts`.
+- Everything on the page is only tested, including what its forms send and keep, and the warning that a walk hasn't arrived.
+- A slow planner, which shares no code with the real one, checks on drawn networks that the detours follow NOTES.md as it's worded.
+- Drawn networks also check a guide's notes on its detours, the junctions that it says are missed, its height chart, the other reasons for "Cut short", and that a shorter way is offered whenever there is one.
+- Working out a forecast's closures from the form, and listing every route that would change, are only tested. So are the segments and days of an accepted report's closures, that a change of spacing isn't a correction, and the order of "Recently decided".
+- It's only tested that a split which fits is accepted, that routes take its parts in the right places, and that the parts have the names and directions that were entered.
+- Tests check who may give out roles, which the proofs about editors rely on, and that no other reply gives away a report or an address.
+- Walking times, unique names, which sights are saved, the closures that a guide lists and the limit on waiting reports have examples.
+- Scenes have people act at once, use screens that are out of date, lose replies and crash the server. test/large_network.py runs 760 segments through the built server.
 
 ## Finding your way
-- src/planning/ works out a day's walk. Start at offers.stet, which has the claims. bypasses.stet says where a detour may go and what it costs, and cheapest.stet chooses them. sights.stet has them chosen again if they miss a sight, or keeps the shorter way. spans.stet finds the days on which a closure would change a walk, for the forecast in src/forecast.stet.
-- src/guides.stet has the claims about what's sent, and src/privacy.stet has those about reports.
-- src/splits.stet splits a segment and has the claims about that, and src/rerouting.stet puts the parts into each route.
-- src/state.stet has the saved data and its rules, and src/access.stet says who may read what. The other files in src/ export what the page calls.
-- share/ has the types and sums that both sides use.
-- site/ is the page, which starts in site/src/app.stet.
+- src/planning/ works out a day's walk. Start at offers.stet, which has the claims.
+- src/guides.stet and src/guides/ make the guide, the list and the outlook. guides/promises.stet says what a guide promises.
+- src/state.stet and src/state/ have the saved data and its rules. src/access.stet says who may read what, and src/privacy.stet has the proofs about reports.
+- Most other files in src/ export what the page calls, such as forecast.stet, reports.stet and splits.stet.
+- share/ has the types and sums that both sides use, and site/ is the page, which starts in site/src/app.stet.
+- Tests are beside the code, and the helpers that they share are in src/helpers/. AGENTS.md has advice for making a change.
 
 The page uses Stet's look, data_table, zoomable, dialog, tabs, toasts, drafts and icons. It leaves two parts that might have fitted. A route isn't built with extra/sortable, since nearly any new order would break its chain. Junctions and segments are picked from a plain select or the map, since combobox's SelectField edits an optional text, and these fields are required and have types of their own.
 
