@@ -28,7 +28,7 @@ You don't need an account to read the guides. Anyone can join as a member with a
 - Removing or regrading a segment has no forecast, and can close a route whose detour needed it.
 - A walk may take a long loop to keep one stop.
 - Drafts stay on the device through a sign-out. A junction's dialog isn't kept, so a reload closes it, and a notice quotes what was typed.
-- There's no rate limit on reading the guides, and a request is given up after 30 seconds. With 760 segments and 43 routes, a guide takes under a second and a forecast one or two. With 100 more blocked routes of 200 segments, a forecast once took 27 seconds.
+- There's no rate limit on reading the guides, and a request is given up after 30 seconds. With 760 segments and 43 routes, a guide takes under a second and a forecast two or three. With 100 more blocked routes of 200 segments, a forecast once took 27 seconds.
 
 ## What's proved
 `stet prove` shows the following for every network, route and day. The proofs stop at the server's replies. They take the word of Stet's store and sign-in, and say nothing about timing, or about a call that panics or doesn't end.
